@@ -1,7 +1,7 @@
 // The command: reads the feed, and prints what was asked for.
 import cli
 import io
-import ./plain_scanner
+import ./scanner
 
 // Cuts a feed into weather bulletins.
 data Options {
@@ -33,7 +33,7 @@ fn each_run_of_lines<E>(edit feed: io.Reader, handle: fn([u8]) fails E) {
 fn print_boundaries(edit feed: io.Reader, print: fn([u8]) fails io.Error) {
   var offset = 0
   each_run_of_lines(edit feed, lines => {
-    for found in plain_scanner.scan(lines) {
+    for found in scanner.scan(lines) {
       print("{offset + found.start} {offset + found.end} {found.kind.label}\n")
     }
 
