@@ -1,0 +1,118 @@
+// A bulletin's heading, such as `GBR01 2027-01-07T12Z COR01 PT01/02`.
+//
+// Every field has a fixed width and none is optional, so a heading that loses a byte can't be
+// mistaken for another one.
+import time
+
+// Three capitals and two digits.
+pub data Series { name: [u8; 5] }
+
+// The hour, in UTC, that a bulletin's reports describe.
+pub data Hour { year: u16, month: u8, day: u8, hour: u8 }
+
+// The original is 0, and its corrections count up from 1 in the order that they were issued.
+pub type Revision = u8 where it <= 99
+
+pub type Part = u8 where 1 <= it <= 99
+
+// What all the parts of one bulletin share. Bulletins sort by hour, and then in issued order.
+pub data Bulletin { hour: Hour, revision: Revision, series: Series, parts: Part }
+
+pub data Heading { bulletin: Bulletin, part: Part }
+
+Series is Ordered
+Hour is Ordered
+Bulletin is Ordered
+Heading is Ordered
+
+pub fn is_capital(byte: u8) -> Bool { byte is 'A'..='Z' }
+
+// In a shape, `a` stands for any capital and `n` for any digit.
+fn has_shape(word: [u8], shape: [u8]) -> Bool {
+  if word.size != shape.size { return false }
+  for at, wanted in shape {
+    fits = match wanted {
+      'a' => is_capital(word[at])
+      'n' => word[at].is_digit()
+      else => word[at] == wanted
+    }
+
+    if not fits { return false }
+  }
+
+  true
+}
+
+fn two_digits(word: [u8], at: Size) -> u8 { (word[at] - '0') * 10 + (word[at + 1] - '0') }
+
+fn parse_series(word: [u8]) -> Series? {
+  if not has_shape(word, "aaann") { return none }
+  Series { name: [word[0], word[1], word[2], word[3], word[4]] }
+}
+
+fn parse_hour(word: [u8]) -> Hour? {
+  if not has_shape(word, "nnnn-nn-nnTnnZ") { return none }
+  year = u16(two_digits(word, 0)) * 100 + two_digits(word, 2)
+  (month, day, hour) = (two_digits(word, 5), two_digits(word, 8), two_digits(word, 11))
+  if time.Date.of(year, month, day) is none or hour > 23 { return none }
+  Hour { year, month, day, hour }
+}
+
+// An original is spelled so that no changed digit can turn it into a correction.
+fn parse_revision(word: [u8]) -> Revision? {
+  if word == "FIRST" { return 0 }
+  if not has_shape(word, "CORnn") or word == "COR00" { return none }
+  Revision.of(two_digits(word, 3))
+}
+
+fn cut_last_word(text: [u8]) -> ([u8], [u8]) {
+  trimmed = text.trim_end()
+  start = (trimmed.find_last_where(byte => byte.is_space()) else -1) + 1
+  (trimmed[..start], trimmed[start..])
+}
+
+// Reads the heading that the text ends with, and also returns whatever came before it. That may
+// touch the heading, as it does when a report breaks off in the middle of a group.
+pub fn parse_at_end(text: [u8]) -> ([u8], Heading)? {
+  (before_part, part_word) = cut_last_word(text)
+  if not has_shape(part_word, "PTnn/nn") { return none }
+  part = try Part.of(two_digits(part_word, 2))
+  parts = try Part.of(two_digits(part_word, 5))
+  if part > parts { return none }
+
+  (before_revision, revision_word) = cut_last_word(before_part)
+  (before_hour, hour_word) = cut_last_word(before_revision)
+  rest = before_hour.trim_end()
+  bulletin = Bulletin {
+    hour: try parse_hour(hour_word),
+    revision: try parse_revision(revision_word),
+    series: try parse_series(rest.last_items(5)),
+    parts,
+  }
+
+  (rest[..rest.size - 5], Heading { bulletin, part })
+}
+
+pub fn revision_text(revision: Revision) -> Text {
+  if revision == 0 { "FIRST" } else { "COR{revision.zero_pad(2)}" }
+}
+
+pub Series is Shown {
+  fn text(self) -> Text { @name.utf8_lossy() }
+}
+
+pub Hour is Shown {
+  fn text(self) -> Text {
+    "{@year.zero_pad(4)}-{@month.zero_pad(2)}-{@day.zero_pad(2)}T{@hour.zero_pad(2)}Z"
+  }
+}
+
+pub Bulletin is Shown {
+  fn text(self) -> Text { "{@series} {@hour} {revision_text(@revision)}" }
+}
+
+pub Heading is Shown {
+  fn text(self) -> Text {
+    "{@bulletin} PT{@part.zero_pad(2)}/{@bulletin.parts.zero_pad(2)}"
+  }
+}
