@@ -1,0 +1,172 @@
+// Cuts a feed into headings and pieces of reports, by walking the scanner's boundaries.
+//
+// When it's in doubt it cuts, since a report that's labeled as truncated or is skipped does less
+// harm than one that holds another station's groups or is filed under the wrong heading.
+import ./damage { Damage }
+import ./heading { Heading, is_capital }
+import ./piece { Ending, Piece, Station, is_group }
+import ./scanner
+
+const blank = ascii_set(" \t\r")
+
+pub type Event = heading(Heading) | piece(Piece) | damage(line: Int, Damage)
+
+pub type Cutter {
+  line: Int = 1,
+  saw_start_signal: Bool = false,  // and no heading or end signal since
+  open: Heading? = none,
+  events: List<Event> = [],
+}
+
+// The stretch of a line that's being read. It's a report if it follows a station's name, and is
+// otherwise a heading, noise or nothing.
+data Span { start: Size, station: Station? = none, resumes: Bool = false, bad_groups: Size = 0 }
+
+pub fn Cutter.new() -> Cutter { Cutter {} }
+
+// Reads the next whole lines of the feed. The feed's last line needs no line end.
+pub fn Cutter.read(edit self, lines: [u8]) -> List<Event> {
+  var span = Span { start: 0 }
+  for found in scanner.scan(lines) {
+    if found.kind is :odd_word {
+      @read_word(lines, found.start, found.end, edit span)
+      continue
+    }
+
+    is_closed = found.kind is :separator and not report_goes_on(lines, found.end)
+    @end_span(span, lines[..found.start], if is_closed { :closed } else { :cut })
+    span = Span { start: found.end }
+    if found.kind is :line_end { @line += 1 }
+    if found.kind is :start_signal | :end_signal { @read_signal(found.kind is :start_signal) }
+  }
+
+  @end_span(span, lines, :cut)
+  @events.take()
+}
+
+// Says that the feed has ended.
+pub fn Cutter.finish(edit self) -> List<Event> {
+  @close_unended()
+  @events.take()
+}
+
+fn Cutter.read_signal(edit self, is_start: Bool) {
+  if is_start { @close_unended() } else { @open = none }
+  @saw_start_signal = is_start
+}
+
+fn Cutter.close_unended(edit self) {
+  if @open.take() is some(heading) { @note(:no_end_signal(heading)) }
+}
+
+fn Cutter.note(edit self, take found: Damage) { @events.push(:damage(@line, found)) }
+
+// Reads a word that isn't five digits. A station's name always begins a new report, even if it
+// touches the last one's groups.
+fn Cutter.read_word(edit self, lines: [u8], start: Size, end: Size, edit span: Span) {
+  station =
+    station_at_end(lines[start..end]) else return @read_other_word(lines, start, end, edit span)
+
+  name_start = end - station.name.size
+  if start < name_start and not is_group(lines[start..name_start]) {
+    @read_other_word(lines, start, name_start, edit span)
+  }
+
+  @end_span(span, lines[..name_start], :cut)
+  span = Span { start: end, station }
+}
+
+fn Cutter.read_other_word(edit self, lines: [u8], start: Size, end: Size, edit span: Span) {
+  if span.station is none { return }
+  word = lines[start..end]
+  if word == "..." {
+    if not span.resumes and lines.skip(span.start, blank) == start {
+      span = Span { ..span, start: end, resumes: true }
+    } else {
+      @end_span(span, lines[..start], :continued)
+      span = Span { start: end }
+    }
+  } else if could_be_group(word) {
+    span.bad_groups += 1
+  } else {
+    @end_span(span, lines[..start], :cut)
+    span = Span { start }
+  }
+}
+
+// Ends the span where `lines` ends.
+fn Cutter.end_span(edit self, span: Span, lines: [u8], ending: Ending) {
+  text = lines[span.start..].trim_chars(blank)
+  station = span.station else return @read_other_text(text, ending)
+  heading = @open else return @note(:no_heading(station))
+
+  if ending is :cut {
+    @note(:truncated(station))
+  } else if span.bad_groups > 0 {
+    @note(:garbled(station))
+  }
+
+  @events.push(:piece(Piece {
+    heading,
+    station,
+    resumes: span.resumes,
+    groups: evenly_spaced(text),
+    bad_groups: span.bad_groups,
+    ending,
+    line: @line,
+  }))
+}
+
+fn Cutter.read_other_text(edit self, text: [u8], ending: Ending) {
+  if text.is_empty() { return }
+  (noise, found) = heading.parse_at_end(text) else {
+    @note(damage.unreadable(text))
+    if could_be_heading(text, ending) and @open.take() is some(open) { @note(:abandoned(open)) }
+    return
+  }
+
+  if not noise.is_empty() { @note(damage.unreadable(noise.trim_end_chars(blank))) }
+  @close_unended()
+  if not @saw_start_signal { @note(:no_start_signal(found)) }
+  @saw_start_signal = false
+  @open = found
+  @events.push(:heading(found))
+}
+
+// The station whose name the word ends with, if that's a run of exactly four capitals.
+fn station_at_end(word: [u8]) -> Station? {
+  [a, b, c, d] = word.last_items(4) else return none
+  if not (is_capital(a) and is_capital(b) and is_capital(c) and is_capital(d)) { return none }
+  if word.size > 4 and is_capital(word[word.size - 5]) { return none }
+  Station { name: [a, b, c, d] }
+}
+
+// Whether the separator before `at` is only noise in the middle of a report.
+fn report_goes_on(lines: [u8], at: Size) -> Bool {
+  lines.get(lines.skip(at, blank)) is some('0'..='9' | '.')
+}
+
+fn count_non_digits(text: [u8]) -> Int {
+  text.count(byte => not byte.is_digit() and not blank.has(byte))
+}
+
+// A station's name with one fault in it fails this test, and so does each word of a heading.
+fn could_be_group(word: [u8]) -> Bool {
+  count_non_digits(word) <= 2 and word.any(byte => byte.is_digit())
+}
+
+// Whether unreadable text is more than a speck of noise, or a report with a damaged name.
+fn could_be_heading(text: [u8], ending: Ending) -> Bool {
+  count_non_digits(text) > if ending is :closed { 6 } else { 2 }
+}
+
+fn evenly_spaced(groups: [u8]) -> List<u8> {
+  var out = List<u8>()
+  for word in groups.split_in(blank) {
+    if word.is_empty() { continue }
+    if not out.is_empty() { out.push(' ') }
+    out.extend(word)
+  }
+
+  out
+}

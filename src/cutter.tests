@@ -1,0 +1,113 @@
+const first = "GBR01 2027-01-07T12Z FIRST PT01/01"
+const correction = "GBR01 2027-01-07T12Z COR01 PT01/01"
+
+fn events_in(feed: [u8]) -> List<Event> {
+  var cutter = Cutter.new()
+  cutter.read(feed) + cutter.finish()
+}
+
+// Each piece, with its revision and with the marks that it had.
+fn pieces_in(feed: [u8]) -> List<Text> {
+  events_in(feed).filter_map(event => {
+    :piece(found) = event else return none
+    start = if found.resumes { "..." } else { "" }
+    end = match found.ending {
+      :closed => "="
+      :continued => "..."
+      :cut => ""
+    }
+
+    groups = damage.printable(found.groups)
+    "{found.heading.bulletin.revision} {found.station} {start}{groups}{end}"
+  })
+}
+
+fn damage_in(feed: [u8]) -> List<Text> {
+  events_in(feed).filter_map(event => {
+    if event is :damage(line, found) { "{line}: {found}" } else { none }
+  })
+}
+
+fn bulletin(body: Str) -> Text { "< {first}\n{body}\n>\n" }
+
+test "a clean bulletin is cut into its reports, however it's spaced" {
+  feed = each(
+    bulletin("EGLL 11111 22222=\nEGPH 33333="),
+    bulletin("  EGLL  11111\t22222 = \r\n\r\nEGPH 33333=\r"),
+    bulletin("EGLL 11111 22222=EGPH 33333="),
+    "<\n{first} EGLL 11111 22222= EGPH 33333=>",
+  )
+  expect pieces_in(feed) == ["0 EGLL 11111 22222=", "0 EGPH 33333="]
+  expect damage_in(feed) == []
+}
+
+test "a report may go on from one part to the next" {
+  feed = bulletin("EGLL ... 11111=\nEGPH ... 22222 ...\nEGCC 33333 ...")
+  expect pieces_in(feed) == ["0 EGLL ...11111=", "0 EGPH ...22222...", "0 EGCC 33333..."]
+  expect damage_in(feed) == []
+}
+
+test "a missing separator doesn't merge two reports" {
+  feed = bulletin("EGLL 11111{each("\n", " ", "")}EGPH 22222=")
+  expect pieces_in(feed) == ["0 EGLL 11111", "0 EGPH 22222="]
+}
+
+test "nor does it if the next station's name is damaged too" {
+  name = each("EG#H", "EG1H", "EGH", "EGXPH", "EG PH", "E GPH", "EGP H", "####", "egph")
+  pieces = pieces_in(bulletin("EGLL 11111{each("\n", " ", "")}{name} 22222=\nEGCC 33333="))
+  expect not pieces[0].contains("22222") and not pieces[0].ends_with("=")
+  expect pieces[1..] == ["0 EGCC 33333="]
+}
+
+test "a group that isn't five digits is kept and counted" {
+  feed = bulletin("EGLL 1111 22222 3x3x3 444444=")
+  expect pieces_in(feed) == ["0 EGLL 1111 22222 3x3x3 444444="]
+  expect events_in(feed).any(event => event is :piece(found) and found.bad_groups == 3)
+  expect damage_in(feed) == ["2: the report from EGLL is garbled"]
+}
+
+test "a separator in the middle of a report doesn't make it look whole" {
+  expect pieces_in(bulletin("EGLL 11111=22222=")) == ["0 EGLL 11111"]
+  expect pieces_in(bulletin("EGLL 11111= ...")) == ["0 EGLL 11111"]
+}
+
+test "a feed may end in the middle of a report" {
+  feed = "< {first}\nEGLL 11111 22"
+  expect pieces_in(feed) == ["0 EGLL 11111 22"]
+  expect damage_in(feed) == ["2: the report from EGLL is truncated", "2: {first} never closed"]
+}
+
+test "a heading is recognized without the end signal or the start signal before it" {
+  feed = "< {correction}\nEGLL 11111{each("\n< ", "<", "\n", " ")}{first}\nEGPH 22222=\n>"
+  expect pieces_in(feed) == ["1 EGLL 11111", "0 EGPH 22222="]
+  expect damage_in(feed).any(line => line.ends_with("{correction} never closed"))
+}
+
+test "a heading is recognized in the middle of a group" {
+  feed = "< {correction}\nEGLL 11111 22{first}\nEGPH 33333=\n>"
+  expect pieces_in(feed) == ["1 EGLL 11111", "0 EGPH 33333="]
+  expect damage_in(feed) == [
+    "2: the report from EGLL is truncated",
+    "2: skipped unreadable text: 22",
+    "2: {correction} never closed",
+    "2: {first} has no start signal",
+  ]
+}
+
+test "the reports after a damaged heading aren't filed under the one before" {
+  remains = each("<", "< GBR01 2027-", "GBR01 2027-01-07T12Z FIRS PT01/01", "PT01/01", "#%&#%&")
+  feed = "< {correction}\nEGLL 11111=\n{remains}\nEGPH 22222=\n>"
+  expect pieces_in(feed) == ["1 EGLL 11111="]
+  expect damage_in(feed).has("4: skipped a report from EGPH that has no heading")
+}
+
+test "a speck of noise doesn't cost the rest of the bulletin" {
+  feed = bulletin("EGLL 11111=\n{each("#", "12345", "22222=", "EG#H 22222=")}\nEGCC 33333=")
+  expect pieces_in(feed) == ["0 EGLL 11111=", "0 EGCC 33333="]
+  expect damage_in(feed).size == 1
+}
+
+test "noise is quoted briefly, and can't control a terminal" {
+  expect damage_in(concat([[u8(27), 255], "x".repeat(50)]))
+    == ["1: skipped unreadable text: ??{"x".repeat(38)} and 12 more bytes"]
+}
