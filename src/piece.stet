@@ -34,3 +34,44 @@ pub fn Piece.condition(self) -> Condition {
 }
 
 pub fn is_group(word: [u8]) -> Bool { word.size == 5 and word.all(byte => byte.is_digit()) }
+
+pub fn Piece.good_groups(self) -> Int {
+  if @groups.is_empty() { 0 } else { @groups.count(byte => byte == ' ') + 1 - @bad_groups }
+}
+
+// Whether this is a better copy than the other. Noise is likelier to lose a group than to add one.
+pub fn Piece.is_better_than(self, other: Piece) -> Bool {
+  if @condition() != other.condition() { return Int(@condition()) > Int(other.condition()) }
+  @good_groups() > other.good_groups()
+}
+
+pub fn Piece.reads_the_same_as(self, other: Piece) -> Bool {
+  (@resumes, @ending, @bad_groups) == (other.resumes, other.ending, other.bad_groups)
+    and @groups == other.groups
+}
+
+// The best copy of a piece that has been heard so far.
+pub data Kept {
+  piece: Piece,
+  copies: Int = 1,          // including the damaged ones
+  rival_line: Int? = none,  // where a copy was heard that looks as sound, but differs
+}
+
+pub fn Kept.add_copy(edit self, take other: Piece) {
+  // One of the two is kept as it was heard, and it's never the more damaged one.
+  claim @piece == old @piece or @piece == old other
+  claim if (old @piece).condition() is :complete or (old other).condition() is :complete {
+    @piece.condition() is :complete
+  }
+
+  claim if (old @piece).ending is not :cut or (old other).ending is not :cut {
+    @piece.ending is not :cut
+  }
+
+  @copies += 1
+  if other.reads_the_same_as(@piece) { return }
+
+  are_rivals = @piece.condition() is :complete and other.condition() is :complete
+  loser = if other.is_better_than(@piece) { replace(edit @piece, other).line } else { other.line }
+  if are_rivals and @rival_line is none { @rival_line = loser }
+}

@@ -1,0 +1,28 @@
+// Helpers that make pieces for the tests.
+import ./heading { Bulletin, Heading, Hour, Series }
+import ./piece { Ending, Piece, Station, is_group }
+
+// Makes a piece from its text after the station's name, such as "... 11111 22222=".
+pub fn sample(text: Str, revision: u8 = 0, part: u8 = 1, parts: u8 = 1, line: Int = 1) -> Piece {
+  rest = text.trim_prefix("... ")
+  ending: Ending = if rest.ends_with("=") {
+    :closed
+  } else if rest.ends_with("...") {
+    :continued
+  } else {
+    :cut
+  }
+
+  groups = rest.trim_suffix("=").trim_suffix(" ...")
+  hour = Hour { year: 2027, month: 1, day: 7, hour: 12 }
+  series = Series { name: ['G', 'B', 'R', '0', '1'] }
+  Piece {
+    heading: Heading { bulletin: Bulletin { hour, revision, series, parts }, part },
+    station: Station { name: ['E', 'G', 'L', 'L'] },
+    resumes: text.starts_with("..."),
+    groups: copy groups.bytes,
+    bad_groups: groups.words().list().count(word => not is_group(word)),
+    ending,
+    line,
+  }
+}
