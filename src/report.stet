@@ -1,0 +1,100 @@
+// A report is what one bulletin says about one station, joined from the pieces in its parts.
+import ./heading { Bulletin }
+import ./piece { Condition, Kept, Piece }
+
+pub data Report { pieces: [Kept] } where pieces.size > 0
+
+// Whether nothing of the report is missing: it has its start and its separator, and each piece but
+// the last says that it goes on, in the very next part of the same bulletin.
+spec fn is_whole(pieces: [Kept]) -> Bool {
+  pieces.size > 0
+    and not pieces[0].piece.resumes
+    and pieces[pieces.size - 1].piece.ending is :closed
+    and every at in 1..pieces.size {
+      pieces[at - 1].piece.ending is :continued
+        and pieces[at].piece.resumes
+        and pieces[at].piece.heading.bulletin == pieces[at - 1].piece.heading.bulletin
+        and pieces[at].piece.heading.part == pieces[at - 1].piece.heading.part + 1
+    }
+}
+
+pub fn Report.bulletin(self) -> Bulletin { @pieces[0].piece.heading.bulletin }
+
+pub fn Report.condition(self) -> Condition {
+  claim (result is :truncated) == not is_whole(@pieces)
+  claim (result is :complete)
+    == (is_whole(@pieces) and every kept in @pieces { kept.piece.bad_groups == 0 })
+
+  for at in 0..=@pieces.size {
+    if @has_gap_before(at) { return :truncated }
+  }
+
+  if @pieces.any(kept => kept.piece.bad_groups > 0) { :garbled } else { :complete }
+}
+
+// Whether something is missing just before this piece. One past the last stands for the end.
+pub fn Report.has_gap_before(self, at: Size) -> Bool {
+  require at <= @pieces.size
+
+  if at == 0 { return @pieces[0].piece.resumes }
+  before = @pieces[at - 1].piece
+  if at == @pieces.size { return before.ending is not :closed }
+  next = @pieces[at].piece
+  is_adjacent = next.heading.bulletin == before.heading.bulletin
+    and next.heading.part - 1 == before.heading.part
+  not (is_adjacent and before.ending is :continued and next.resumes)
+}
+
+pub fn Report.good_groups(self) -> Int { @pieces.sum(kept => kept.piece.good_groups()) }
+
+// The report's groups, with `...` wherever some are missing.
+pub fn Report.text(self) -> List<u8> {
+  var words = List<[u8]>()
+  for at in 0..=@pieces.size {
+    if @has_gap_before(at) { words.push("...") }
+    if @pieces.get(at) is some(kept) and not kept.piece.groups.is_empty() {
+      words.push(kept.piece.groups)
+    }
+  }
+
+  words.join(" ")
+}
+
+// Whether two of a station's pieces are from one report, even if some of it is missing between
+// them.
+fn belong_together(before: Piece, next: Piece) -> Bool {
+  before.heading.bulletin == next.heading.bulletin
+    and before.ending is not :closed
+    and (before.ending is :continued or next.resumes)
+}
+
+// Joins one station's pieces, which are in the order of their headings.
+pub fn join(pieces: [Kept]) -> List<Report> {
+  // Every piece's bulletin has a report, and no report is from any other.
+  claim every kept in pieces {
+    any report in result { report.bulletin() == kept.piece.heading.bulletin }
+  }
+
+  claim every report in result {
+    any kept in pieces { report.bulletin() == kept.piece.heading.bulletin }
+  }
+
+  var reports = List<Report>(), start = 0
+  for at in 0..pieces.size {
+    invariant 0 <= start <= at and (start == at or at < pieces.size)
+    invariant every i in start..at {
+      pieces[i].piece.heading.bulletin == pieces[at].piece.heading.bulletin
+    }
+
+    invariant every i in 0..start {
+      any report in reports { report.bulletin() == pieces[i].piece.heading.bulletin }
+    }
+
+    if at + 1 == pieces.size or not belong_together(pieces[at].piece, pieces[at + 1].piece) {
+      reports.push(Report { pieces: pieces[start..at + 1] })
+      start = at + 1
+    }
+  }
+
+  reports
+}
