@@ -98,3 +98,19 @@ pub fn join(pieces: [Kept]) -> List<Report> {
 
   reports
 }
+
+// The line of something that was issued as this very report and looks as sound, but differs. That's
+// another copy, or one of `others` from a different bulletin.
+pub fn Report.rival_line(self, others: [Report]) -> Int? {
+  for kept in @pieces {
+    if kept.rival_line is some(line) { return line }
+  }
+
+  rival = try others.first_where(other => {
+    other.bulletin().revision == @bulletin().revision
+      and other.condition() is :complete
+      and other.text() != @text()
+  })
+
+  rival.pieces[0].piece.line
+}

@@ -1,0 +1,66 @@
+// All that has been heard about one station and hour, and which of it is current.
+import ./heading { Bulletin }
+import ./piece { Kept, Piece }
+import ./report { Report }
+
+// The pieces are in the order of their headings, with one for each.
+pub type History { pub readonly pieces: List<Kept> }
+
+pub fn History.new() -> History { History { pieces: [] } }
+
+pub spec fn History.has_heard(self, bulletin: Bulletin) -> Bool {
+  any kept in @pieces { kept.piece.heading.bulletin == bulletin }
+}
+
+pub fn History.add(edit self, take piece: Piece) {
+  // No bulletin is forgotten, and none is made up.
+  claim every bulletin: Bulletin {
+    @has_heard(bulletin)
+      == ((old self).has_heard(bulletin) or bulletin == (old piece).heading.bulletin)
+  }
+
+  at = @pieces.partition_point(kept => kept.piece.heading < piece.heading)
+  if at < @pieces.size and @pieces[at].piece.heading == piece.heading {
+    @pieces[at].add_copy(piece)
+  } else {
+    @pieces.insert(at, Kept { piece })
+  }
+}
+
+// The current report, and then the ones that it replaces. A later correction always comes first,
+// even if it's damaged, since whatever it corrects is known to be wrong.
+pub fn History.reports(self) -> List<Report> {
+  // Every bulletin that was heard is listed, and no other.
+  claim every bulletin: Bulletin {
+    @has_heard(bulletin) == any listed in result { listed.bulletin() == bulletin }
+  }
+
+  // They're in the reverse of their issued order.
+  claim every later in 0..result.size {
+    every earlier in later..result.size {
+      result[later].bulletin().revision >= result[earlier].bulletin().revision
+    }
+  }
+
+  var reports = report.join(@pieces)
+  reports.sort_by(
+    listed => (-Int(listed.bulletin().revision), -Int(listed.condition()), -listed.good_groups())
+  )
+  reports
+}
+
+// The harm that must never happen: whatever came before a correction, and whatever comes after it,
+// nothing that was issued earlier is current again. Only the prover and the tests call this.
+pub fn correction_stands(take history: History, correction: Piece, late: [Piece]) -> Bool {
+  claim result
+
+  history.add(correction)
+  for piece in late {
+    invariant history.has_heard(correction.heading.bulletin)
+
+    history.add(piece)
+  }
+
+  history.reports().first() is some(current)
+    and current.bulletin().revision >= correction.heading.bulletin.revision
+}

@@ -1,0 +1,55 @@
+import ./samples { sample }
+
+fn history_of(pieces: [Piece]) -> History {
+  var history = History.new()
+  for piece in pieces { history.add(piece) }
+  history
+}
+
+fn listed(pieces: [Piece]) -> List<Text> {
+  history = history_of(pieces)
+  history.reports().map(found => "{found.bulletin().revision}: {found.text().utf8_lossy()}")
+}
+
+fn in_other_series(take piece: Piece) -> Piece {
+  piece.heading.bulletin.series.name[4] = '2'
+  piece
+}
+
+test "corrections apply in their issued order, in whatever order the parts and repeats arrive" {
+  var waiting: List<Piece> = [
+    sample("11111="),
+    sample("11111="),
+    sample("22222 ...", revision: 2, part: 1, parts: 2),
+    sample("... 33333=", revision: 2, part: 2, parts: 2),
+    sample("44444=", revision: 10),
+  ]
+  var arrived = List<Piece>()
+  while not waiting.is_empty() { arrived.push(waiting.remove(each(0..waiting.size))) }
+  expect listed(arrived) == ["10: 44444", "2: 22222 33333", "0: 11111"]
+}
+
+test "a truncated correction replaces a whole original" {
+  expect listed([sample("22222", revision: 1), sample("11111=")]) == ["1: 22222 ...", "0: 11111"]
+}
+
+test "a late copy of an original doesn't displace its correction" {
+  expect correction_stands(history_of([sample("11111=")]), sample("22222=", 1), [sample("11111=")])
+}
+
+test "if two series carry one revision, the sounder report is current" {
+  expect listed([sample("11111"), in_other_series(sample("11111 22222="))])
+    == ["0: 11111 22222", "0: 11111 ..."]
+}
+
+test "two series are rivals only if they differ about one revision" {
+  (other, rival_line) = each<(Piece, Int?)>(
+    (sample("11117=", revision: 1, line: 9), 9),
+    (sample("11111=", revision: 1, line: 9), none),
+    (sample("1111x=", revision: 1, line: 9), none),
+    (sample("11117=", revision: 0, line: 9), none),
+  )
+  history = history_of([sample("11111=", revision: 1), in_other_series(other)])
+  reports = history.reports()
+  expect reports[0].rival_line(reports[1..]) == rival_line
+}
