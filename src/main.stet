@@ -1,14 +1,35 @@
 // The command: reads the feed, and prints what was asked for.
 import cli
 import io
+import ./archive { Archive }
+import ./cutter { Cutter, Event }
+import ./listing
 import ./scanner
 
-// Cuts a feed into weather bulletins.
+// Cuts a feed into weather bulletins, and prints the current report for each station and hour.
 data Options {
   file: cli.FileOrDash?,  // the feed, if it isn't standard input
+  show: View = :reports,  // what to print
+  quiet: Bool,            // don't list the feed's damage on standard error
 }
 
-Options is cli.Cli { file as "FILE" }
+Options is cli.Cli { file as "FILE", show as "--show", quiet as "-q --quiet" }
+
+type View = reports | boundaries
+
+// Lists the feed's damage on standard error, with one write for each batch.
+type Notices { is_quiet: Bool, pending: Text = "", saw_damage: Bool = false }
+
+fn Notices.add(edit self, notice: Str) {
+  @saw_damage = true
+  if not @is_quiet { @pending.add("bulletins: {notice}\n") }
+}
+
+fn Notices.flush(edit self) {
+  if @pending.is_empty() { return }
+  io.print_error(@pending.trim_suffix("\n"))
+  @pending.clear()
+}
 
 // Passes on the feed as it arrives, a run of whole lines at a time, so that no word is cut in two.
 // Only the last run may lack a line end.
@@ -41,13 +62,36 @@ fn print_boundaries(edit feed: io.Reader, print: fn([u8]) fails io.Error) {
   })
 }
 
-fn run(options: Options) {
+fn file_events(take events: List<Event>, edit archive: Archive, edit notices: Notices) {
+  for event in take events {
+    match take event {
+      :heading(_) => {}
+      :piece(piece) => archive.add(piece)
+      :damage(line, damage) => notices.add("line {line}: {damage}")
+    }
+  }
+
+  notices.flush()
+}
+
+fn assemble(edit feed: io.Reader, edit notices: Notices) -> Archive {
+  var archive = Archive.new(), cutter = Cutter.new()
+  each_run_of_lines(edit feed, lines => file_events(cutter.read(lines), edit archive, edit notices))
+  file_events(cutter.finish(), edit archive, edit notices)
+  archive
+}
+
+fn run(options: Options, edit notices: Notices) {
   var feed = io.reader_or_stdin(options.file?.path())
-  io.with_stdout(print => print_boundaries(edit feed, print))
+  io.with_stdout(print => match options.show {
+    :reports => listing.print_reports(assemble(edit feed, edit notices), print)
+    :boundaries => print_boundaries(edit feed, print)
+  })
 }
 
 fn main() -> u8 {
   options = cli.read<Options>("bulletins") catch e { return cli.report(e) }
-  run(options) catch e { return io.report(2, "bulletins: {e}") }
-  0
+  var notices = Notices { is_quiet: options.quiet }
+  run(options, edit notices) catch e { return io.report(2, "bulletins: {e}") }
+  if notices.saw_damage { 1 } else { 0 }
 }

@@ -1,13 +1,97 @@
 // These tests run the real main on a simulated machine.
+import tasks
 import server/scenarios { CommandResult, run_command, start_command }
 
-const feed = "<\nEGLL 12345 678=\n>"
+const feed = """
+  < GBR01 2027-01-07T12Z COR01 PT01/01
+  EGLL 10112 20087 39990=
+  >
+  < GBR01 2027-01-07T12Z FIRST PT02/02
+  EGPH ... 39871=
+  >
+  < GBR01 2027-01-07T12Z FIRST PT01/02
+  EGLL 10112 20087 39984=
+  EGPH 10054 20031 ...
+  >
+  < GBR01 2027-01-07T09Z FIRST PT01/01
+  EGPH 10040=
+  EGCC=
+  >
+  < GBR01 2027-01-07T12Z FIRST PT01/02
+  EGLL 10112 20087 39984=
+  EGPH 10054 20031 ...
+  >
+  """
+
+const noisy_feed = """
+  < GBR01 2027-01-07T12Z FIRST PT01/01
+  EGCC 10098 2007x=
+  EGLL 10112 200
+  EGPH 10054=
+  < GBR01 2027-01-07T12Z FIRST PT01/01
+  EGPH 10057=
+  >
+  """
 
 fn with_tool(scene: fn()) {
   scenarios.run(main, autostart: false, files: [("feed", feed)], scene)
 }
 
-test "it lists the boundaries of a file or of standard input" with scenarios {
+test "it prints the current reports of a file or of standard input, with their history"
+    with scenarios {
+  stdout = """
+    2027-01-07T09Z EGCC FIRST complete  (GBR01, line 13)
+    2027-01-07T09Z EGPH FIRST complete  10040 (GBR01, line 12)
+    2027-01-07T12Z EGLL COR01 complete  10112 20087 39990 (GBR01, line 2)
+                    was FIRST complete  10112 20087 39984 (GBR01, line 8, 2 copies)
+    2027-01-07T12Z EGPH FIRST complete  10054 20031 39871 (GBR01, line 9+5)
+
+    """
+  with_tool(() => {
+    expect run_command("feed") == CommandResult { stdout }
+    expect run_command("-", input: feed) == CommandResult { stdout }
+    expect run_command("", input: feed) == CommandResult { stdout }
+    expect run_command("", input: "") == CommandResult {}
+  })
+}
+
+test "damage is labeled, listed unless it's told to be quiet, and makes it exit with 1"
+    with scenarios {
+  stdout = """
+    2027-01-07T12Z EGCC FIRST garbled   10098 [2007x] (GBR01, line 2)
+    2027-01-07T12Z EGLL FIRST truncated 10112 [200] ... (GBR01, line 3)
+    2027-01-07T12Z EGPH FIRST disputed  10054 (GBR01, line 4, 2 copies, line 6 differs)
+
+    """
+  stderr = """
+    bulletins: line 2: the report from EGCC is garbled
+    bulletins: line 3: the report from EGLL is truncated
+    bulletins: line 5: GBR01 2027-01-07T12Z FIRST PT01/01 never closed
+
+    """
+  with_tool(() => {
+    expect run_command("", input: noisy_feed) == CommandResult { exit_code: 1, stdout, stderr }
+    expect run_command("-q", input: noisy_feed) == CommandResult { exit_code: 1, stdout }
+  })
+}
+
+test "the result is the same however the feed is cut into reads" with scenarios {
+  size = each(1, 7, 64)
+  with_tool(() => {
+    process = start_command("")
+    for chunk in noisy_feed.bytes.chunks(size) {
+      process.type_bytes(chunk)
+      _ = tasks.sleep(1s)
+    }
+
+    process.close_input()
+    expect process.wait_for_exit(1m) == 1
+    whole = run_command("", input: noisy_feed)
+    expect (process.stdout(), process.stderr()) == (whole.stdout, whole.stderr)
+  })
+}
+
+test "it lists the boundaries" with scenarios {
   stdout = """
     0 1 start signal
     1 2 line end
@@ -19,9 +103,8 @@ test "it lists the boundaries of a file or of standard input" with scenarios {
 
     """
   with_tool(() => {
-    expect run_command("feed") == CommandResult { stdout }
-    expect run_command("-", input: feed) == CommandResult { stdout }
-    expect run_command("", input: feed) == CommandResult { stdout }
+    expect run_command("--show boundaries", input: "<\nEGLL 12345 678=\n>")
+      == CommandResult { stdout }
   })
 }
 

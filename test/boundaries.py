@@ -15,5 +15,6 @@ expected = "".join(
     if not re.fullmatch(rb"[0-9]{5}", found[0])
 )
 
-run = subprocess.run([os.environ["PROGRAM"]], input=feed, capture_output=True, check=True)
+command = [os.environ["PROGRAM"], "--show", "boundaries"]
+run = subprocess.run(command, input=feed, capture_output=True, check=True)
 assert run.stdout.decode() == expected, "the boundaries differ"

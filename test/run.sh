@@ -18,9 +18,13 @@ expect_text() {
   grep -qF -- "$2" "$1" || { echo "expected '$2' in $1, but got: $(cat "$1")"; exit 1; }
 }
 
-printf 'EGLL 12345=' > feed
+printf '< GBR01 2027-01-07T12Z FIRST PT01/01\nEGLL 12345=\n' > feed
+expect_exit 1 "$PROGRAM" feed
+expect_text err 'never closed'
+
+echo '>' >> feed
 expect_exit 0 "$PROGRAM" feed
-expect_text out '10 11 separator'
+expect_text out 'EGLL FIRST complete  12345'
 
 expect_exit 2 "$PROGRAM" missing
 expect_text err 'no such file or folder'

@@ -1,0 +1,61 @@
+// Writes reports as the text that the command prints.
+import ./archive { Archive }
+import ./damage
+import ./heading
+import ./history { History }
+import ./piece { is_group }
+import ./report { Report }
+
+// Every station and hour, in order of hour and then of station.
+pub fn print_reports<E>(archive: Archive, print: fn([u8]) fails E) {
+  for hour in archive.hours.keys().sorted() {
+    stations = archive.hours[hour]
+    for station in stations.keys().sorted() { print(entry("{hour} {station}", stations[station])) }
+  }
+}
+
+// The current report, with those that it replaces below it.
+fn entry(title: Str, history: History) -> Text {
+  var out = ""
+  reports = history.reports()
+  for at, found in reports {
+    out.add(if at == 0 { title } else { "was".pad_start(title.size) })
+    rival_line = found.rival_line(if at == 0 { reports[1..] } else { [] })
+    out.add(" {heading.revision_text(found.bulletin().revision)} {content(found, rival_line)}")
+    out.add(" ({source(found, rival_line)})\n")
+  }
+
+  out
+}
+
+// The report's label and groups. Those that aren't five digits are in brackets.
+fn content(found: Report, rival_line: Int?) -> Text {
+  condition = found.condition()
+  label = if condition is :complete and rival_line is not none {
+    "disputed"
+  } else {
+    condition.name
+  }
+
+  var out = label.pad_end(9)
+  text = found.text()
+  for word in text.split(' ') {
+    if word.is_empty() { continue }
+    shown = damage.printable(word)
+    out.add(if is_group(word) or word == "..." { " {shown}" } else { " [{shown}]" })
+  }
+
+  out
+}
+
+// Where the report came from, and how many times all of it was sent.
+fn source(found: Report, rival_line: Int?) -> Text {
+  lines = found.pieces.map(kept => "{kept.piece.line}").join("+")
+  var out = "{found.bulletin().series}, line {lines}"
+  if found.pieces.map(kept => kept.copies).min() is some(copies) and copies > 1 {
+    out.add(", {copies} copies")
+  }
+
+  if rival_line is some(line) { out.add(", line {line} differs") }
+  out
+}
