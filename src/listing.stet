@@ -1,7 +1,7 @@
 // Writes reports as the text that the command prints.
 import ./archive { Archive }
 import ./damage
-import ./heading
+import ./heading { Bulletin, Part }
 import ./history { History }
 import ./piece { is_group }
 import ./report { Report }
@@ -12,6 +12,31 @@ pub fn print_reports<E>(archive: Archive, print: fn([u8]) fails E) {
     stations = archive.hours[hour]
     for station in stations.keys().sorted() { print(entry("{hour} {station}", stations[station])) }
   }
+}
+
+// Every bulletin, with the reports from all its parts in order of station.
+pub fn print_bulletins<E>(archive: Archive, print: fn([u8]) fails E) {
+  var bodies = Map<Bulletin, Text>()
+  for _, stations in archive.hours {
+    for station in stations.keys().sorted() {
+      for found in stations[station].reports() {
+        rival_line = found.rival_line([])
+        line = "  {station} {content(found, rival_line)} ({source(found, rival_line)})\n"
+        bodies.get_or_insert(found.bulletin(), "").add(line)
+      }
+    }
+  }
+
+  for (bulletin, missing) in archive.bulletins() {
+    print("{bulletin_title(bulletin, missing)}\n")
+    if bodies.get(bulletin) is some(body) { print(body) }
+  }
+}
+
+pub fn bulletin_title(bulletin: Bulletin, missing: [Part]) -> Text {
+  title = "{bulletin} in {Int(bulletin.parts).with_noun("part", "parts")}"
+  if missing.is_empty() { return title }
+  "{title} lacks {missing.map(part => "PT{part.zero_pad(2)}").join(", ")}"
 }
 
 // The current report, with those that it replaces below it.

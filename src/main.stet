@@ -15,7 +15,7 @@ data Options {
 
 Options is cli.Cli { file as "FILE", show as "--show", quiet as "-q --quiet" }
 
-type View = reports | boundaries
+type View = reports | bulletins | boundaries
 
 // Lists the feed's damage on standard error, with one write for each batch.
 type Notices { is_quiet: Bool, pending: Text = "", saw_damage: Bool = false }
@@ -65,8 +65,8 @@ fn print_boundaries(edit feed: io.Reader, print: fn([u8]) fails io.Error) {
 fn file_events(take events: List<Event>, edit archive: Archive, edit notices: Notices) {
   for event in take events {
     match take event {
-      :heading(_) => {}
-      :piece(piece) => archive.add(piece)
+      :heading(heading) => archive.add_heading(heading)
+      :piece(piece) => archive.add_piece(piece)
       :damage(line, damage) => notices.add("line {line}: {damage}")
     }
   }
@@ -78,6 +78,11 @@ fn assemble(edit feed: io.Reader, edit notices: Notices) -> Archive {
   var archive = Archive.new(), cutter = Cutter.new()
   each_run_of_lines(edit feed, lines => file_events(cutter.read(lines), edit archive, edit notices))
   file_events(cutter.finish(), edit archive, edit notices)
+  for (bulletin, missing) in archive.bulletins() {
+    if not missing.is_empty() { notices.add(listing.bulletin_title(bulletin, missing)) }
+  }
+
+  notices.flush()
   archive
 }
 
@@ -85,6 +90,7 @@ fn run(options: Options, edit notices: Notices) {
   var feed = io.reader_or_stdin(options.file?.path())
   io.with_stdout(print => match options.show {
     :reports => listing.print_reports(assemble(edit feed, edit notices), print)
+    :bulletins => listing.print_bulletins(assemble(edit feed, edit notices), print)
     :boundaries => print_boundaries(edit feed, print)
   })
 }

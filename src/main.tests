@@ -91,6 +91,34 @@ test "the result is the same however the feed is cut into reads" with scenarios 
   })
 }
 
+test "it rebuilds each bulletin from its parts" with scenarios {
+  stdout = """
+    GBR01 2027-01-07T09Z FIRST in 1 part
+      EGCC complete  (GBR01, line 13)
+      EGPH complete  10040 (GBR01, line 12)
+    GBR01 2027-01-07T12Z FIRST in 2 parts
+      EGLL complete  10112 20087 39984 (GBR01, line 8, 2 copies)
+      EGPH complete  10054 20031 39871 (GBR01, line 9+5)
+    GBR01 2027-01-07T12Z COR01 in 1 part
+      EGLL complete  10112 20087 39990 (GBR01, line 2)
+
+    """
+  with_tool(() => {
+    expect run_command("--show bulletins feed") == CommandResult { stdout }
+  })
+}
+
+test "it says which parts never came" with scenarios {
+  input = "< GBR01 2027-01-07T12Z COR01 PT02/03\n>\n"
+  title = "GBR01 2027-01-07T12Z COR01 in 3 parts lacks PT01, PT03\n"
+  stderr = "bulletins: {title}"
+  with_tool(() => {
+    expect run_command("", input: input) == CommandResult { exit_code: 1, stderr }
+    expect run_command("--show bulletins", input: input)
+      == CommandResult { exit_code: 1, stdout: title, stderr }
+  })
+}
+
 test "it lists the boundaries" with scenarios {
   stdout = """
     0 1 start signal
