@@ -24,6 +24,10 @@ pub fn Archive.add_piece(edit self, take piece: Piece) {
   stations.get_or_insert(piece.station, History.new()).add(piece)
 }
 
+pub fn Archive.history(self, hour: Hour, station: Station) -> read History? {
+  (try @hours.get(hour)).get(station)
+}
+
 pub fn Archive.add_heading(edit self, heading: Heading) {
   @parts_heard.get_or_insert(heading.bulletin, []).push_unique(heading.part)
 }

@@ -3,7 +3,7 @@ import ./archive { Archive }
 import ./damage
 import ./heading { Bulletin, Part }
 import ./history { History }
-import ./piece { is_group }
+import ./piece { Piece, is_group }
 import ./report { Report }
 
 // Every station and hour, in order of hour and then of station.
@@ -12,6 +12,21 @@ pub fn print_reports<E>(archive: Archive, print: fn([u8]) fails E) {
     stations = archive.hours[hour]
     for station in stations.keys().sorted() { print(entry("{hour} {station}", stations[station])) }
   }
+}
+
+// Files the piece, and prints its station's entry if that changes what's current.
+pub fn print_change<E>(edit archive: Archive, take piece: Piece, print: fn([u8]) fails E) {
+  (hour, station) = (piece.heading.bulletin.hour, piece.station)
+  before = archive.history(hour, station).map(history => current_reading(history))
+  archive.add_piece(piece)
+  history = archive.history(hour, station) else panic("its piece was just filed")
+  if current_reading(history) != before { print(entry("{hour} {station}", history)) }
+}
+
+// What the current report says, apart from where and how often it was heard.
+fn current_reading(history: History) -> Text {
+  reports = history.reports()
+  "{reports[0].bulletin().revision} {content(reports[0], reports[0].rival_line(reports[1..]))}"
 }
 
 // Every bulletin, with the reports from all its parts in order of station.

@@ -4,6 +4,7 @@ import io
 import ./archive { Archive }
 import ./cutter { Cutter, Event }
 import ./listing
+import ./piece { Piece }
 import ./scanner
 
 // Cuts a feed into weather bulletins, and prints the current report for each station and hour.
@@ -15,7 +16,7 @@ data Options {
 
 Options is cli.Cli { file as "FILE", show as "--show", quiet as "-q --quiet" }
 
-type View = reports | bulletins | boundaries
+type View = reports | bulletins | changes | boundaries
 
 // Lists the feed's damage on standard error, with one write for each batch.
 type Notices { is_quiet: Bool, pending: Text = "", saw_damage: Bool = false }
@@ -62,22 +63,19 @@ fn print_boundaries(edit feed: io.Reader, print: fn([u8]) fails io.Error) {
   })
 }
 
-fn file_events(take events: List<Event>, edit archive: Archive, edit notices: Notices) {
-  for event in take events {
-    match take event {
-      :heading(heading) => archive.add_heading(heading)
-      :piece(piece) => archive.add_piece(piece)
-      :damage(line, damage) => notices.add("line {line}: {damage}")
-    }
-  }
-
-  notices.flush()
-}
-
-fn assemble(edit feed: io.Reader, edit notices: Notices) -> Archive {
+// Reads the whole feed. `file_piece` has to add each piece to the archive.
+fn assemble<E>(
+  edit feed: io.Reader,
+  edit notices: Notices,
+  file_piece: fn(edit Archive, take Piece) fails E,
+) -> Archive {
   var archive = Archive.new(), cutter = Cutter.new()
-  each_run_of_lines(edit feed, lines => file_events(cutter.read(lines), edit archive, edit notices))
-  file_events(cutter.finish(), edit archive, edit notices)
+  each_run_of_lines(edit feed, lines => {
+    file_events(cutter.read(lines), edit archive, edit notices, file_piece)
+    notices.flush()
+  })
+
+  file_events(cutter.finish(), edit archive, edit notices, file_piece)
   for (bulletin, missing) in archive.bulletins() {
     if not missing.is_empty() { notices.add(listing.bulletin_title(bulletin, missing)) }
   }
@@ -86,11 +84,34 @@ fn assemble(edit feed: io.Reader, edit notices: Notices) -> Archive {
   archive
 }
 
+fn file_events<E>(
+  take events: List<Event>,
+  edit archive: Archive,
+  edit notices: Notices,
+  file_piece: fn(edit Archive, take Piece) fails E,
+) {
+  for event in take events {
+    match take event {
+      :heading(heading) => archive.add_heading(heading)
+      :piece(piece) => file_piece(edit archive, piece)
+      :damage(line, damage) => notices.add("line {line}: {damage}")
+    }
+  }
+}
+
 fn run(options: Options, edit notices: Notices) {
   var feed = io.reader_or_stdin(options.file?.path())
   io.with_stdout(print => match options.show {
-    :reports => listing.print_reports(assemble(edit feed, edit notices), print)
-    :bulletins => listing.print_bulletins(assemble(edit feed, edit notices), print)
+    :reports => listing.print_reports(assemble(edit feed, edit notices, Archive.add_piece), print)
+    :bulletins =>
+      listing.print_bulletins(assemble(edit feed, edit notices, Archive.add_piece), print)
+    :changes => {
+      _ = assemble(
+        edit feed,
+        edit notices,
+        (edit archive, take piece) => listing.print_change(edit archive, piece, print),
+      )
+    }
     :boundaries => print_boundaries(edit feed, print)
   })
 }

@@ -1,6 +1,6 @@
 // These tests run the real main on a simulated machine.
 import tasks
-import server/scenarios { CommandResult, run_command, start_command }
+import server/scenarios { CommandResult, HostProcess, run_command, start_command }
 
 const feed = """
   < GBR01 2027-01-07T12Z COR01 PT01/01
@@ -116,6 +116,33 @@ test "it says which parts never came" with scenarios {
     expect run_command("", input: input) == CommandResult { exit_code: 1, stderr }
     expect run_command("--show bulletins", input: input)
       == CommandResult { exit_code: 1, stdout: title, stderr }
+  })
+}
+
+// Sends more of the feed, and returns what the command prints in response.
+fn reply_to(process: HostProcess, lines: Str) -> Text {
+  before = process.stdout().size
+  process.type_text(lines)
+  _ = tasks.sleep(1s)
+  process.stdout()[before..]
+}
+
+test "on a feed that stays open, it prints each change as soon as its line arrives" with scenarios {
+  original = "< GBR01 2027-01-07T12Z FIRST PT01/01\nEGLL 11111=\n"
+  was = "                was FIRST complete  11111 (GBR01, line 2, 2 copies)\n"
+  with_tool(() => {
+    process = start_command("--show changes")
+    expect reply_to(process, original)
+      == "2027-01-07T12Z EGLL FIRST complete  11111 (GBR01, line 2)\n"
+    expect reply_to(process, original) == ""
+    expect reply_to(process, "< GBR01 2027-01-07T12Z COR01 PT01/02\nEGLL 22222 ...\n")
+      == "2027-01-07T12Z EGLL COR01 truncated 22222 ... (GBR01, line 6)\n{was}"
+    expect reply_to(process, "< GBR01 2027-01-07T12Z COR01 PT02/02\nEGLL ... 33333=\n")
+      == "2027-01-07T12Z EGLL COR01 complete  22222 33333 (GBR01, line 6+8)\n{was}"
+    expect reply_to(process, original) == ""
+
+    process.close_input()
+    expect process.wait_for_exit(1m) == 1
   })
 }
 
