@@ -160,7 +160,17 @@ fn could_be_heading(text: [u8], ending: Ending) -> Bool {
   count_non_digits(text) > if ending is :closed { 6 } else { 2 }
 }
 
-fn evenly_spaced(groups: [u8]) -> List<u8> {
+// The groups have no blank at either end.
+simd fn evenly_spaced(groups: [u8]) -> List<u8> {
+  // Nearly every report is spaced evenly already. This loop has no branch, so it's vectorized.
+  var uneven: u8 = 0
+  for at in 1..groups.size {
+    byte = groups[at]
+    uneven |= u8((byte == '\t') | (byte == '\r') | ((byte == ' ') & (groups[at - 1] == ' ')))
+  }
+
+  if uneven == 0 { return copy groups }
+
   var out = List<u8>()
   for word in groups.split_in(blank) {
     if word.is_empty() { continue }

@@ -4,8 +4,6 @@ import ./heading { Heading }
 // Four capitals.
 pub data Station { name: [u8; 4] }
 
-Station is Ordered
-
 pub Station is Shown {
   fn text(self) -> Text { @name.utf8_lossy() }
 }

@@ -47,17 +47,25 @@ pub fn Report.has_gap_before(self, at: Size) -> Bool {
 
 pub fn Report.good_groups(self) -> Int { @pieces.sum(kept => kept.piece.good_groups()) }
 
-// The report's groups, with `...` wherever some are missing.
-pub fn Report.text(self) -> List<u8> {
-  var words = List<[u8]>()
+// Passes on each piece's groups, with `...` wherever some are missing, and whether they're all
+// sound.
+pub fn Report.each_stretch(self, handle: fn([u8], Bool)) {
   for at in 0..=@pieces.size {
-    if @has_gap_before(at) { words.push("...") }
+    if @has_gap_before(at) { handle("...", true) }
     if @pieces.get(at) is some(kept) and not kept.piece.groups.is_empty() {
-      words.push(kept.piece.groups)
+      handle(kept.piece.groups, kept.piece.bad_groups == 0)
     }
   }
+}
 
-  words.join(" ")
+pub fn Report.text(self) -> List<u8> {
+  var out = List<u8>()
+  @each_stretch((words, _) => {
+    if not out.is_empty() { out.push(' ') }
+    out.extend(words)
+  })
+
+  out
 }
 
 // Whether two of a station's pieces are from one report, even if some of it is missing between
