@@ -19,7 +19,21 @@ pub type Archive {
 
 pub fn Archive.new() -> Archive { Archive { hours: Map(), parts_heard: Map() } }
 
+spec fn Archive.has_heard(self, station: Station, bulletin: Bulletin) -> Bool {
+  @hours.get(bulletin.hour) is some(stations)
+    and stations.get(station) is some(history)
+    and history.has_heard(bulletin)
+}
+
 pub fn Archive.add_piece(edit self, take piece: Piece) {
+  // The piece is filed, and no station loses a bulletin that it had.
+  claim @has_heard((old piece).station, (old piece).heading.bulletin)
+  claim every station: Station {
+    every bulletin: Bulletin {
+      if (old self).has_heard(station, bulletin) { @has_heard(station, bulletin) }
+    }
+  }
+
   edit stations = @hours.get_or_insert(piece.heading.bulletin.hour, Map())
   stations.get_or_insert(piece.station, History.new()).add(piece)
 }

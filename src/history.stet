@@ -1,5 +1,5 @@
 // All that has been heard about one station and hour, and which of it is current.
-import ./heading { Bulletin }
+import ./heading { Bulletin, Heading }
 import ./piece { Kept, Piece }
 import ./report { Report }
 
@@ -12,12 +12,25 @@ pub spec fn History.has_heard(self, bulletin: Bulletin) -> Bool {
   any kept in @pieces { kept.piece.heading.bulletin == bulletin }
 }
 
+spec fn History.has_sound_copy(self, heading: Heading) -> Bool {
+  any kept in @pieces {
+    kept.piece.heading == heading and kept.piece.condition() is :complete
+  }
+}
+
 pub fn History.add(edit self, take piece: Piece) {
   // No bulletin is forgotten, and none is made up.
   claim every bulletin: Bulletin {
     @has_heard(bulletin)
       == ((old self).has_heard(bulletin) or bulletin == (old piece).heading.bulletin)
   }
+
+  // A sound copy is never lost to a damaged one.
+  claim every had in old @pieces {
+    if had.piece.condition() is :complete { @has_sound_copy(had.piece.heading) }
+  }
+
+  claim if (old piece).condition() is :complete { @has_sound_copy((old piece).heading) }
 
   at = @pieces.partition_point(kept => kept.piece.heading < piece.heading)
   if at < @pieces.size and @pieces[at].piece.heading == piece.heading {
