@@ -20,3 +20,22 @@
    under the old one.
 5. A damaged repeat never spoils a good copy, and no original or correction drops out of the history.
 6. The boundaries agree exactly with a plain scanner's, however the feed is cut into reads.
+
+## Other rules
+- A station's name always begins a new report, even if it touches the group before it.
+- A word in a report counts as a garbled group if it has a digit, and at most two other bytes. Any
+  other word may be what's left of a name or a heading, so the report is truncated there.
+- A `=` that's followed on its line by a digit or a dot is taken for noise, and its report is truncated.
+- A heading counts even without its start signal.
+- Unreadable text is skipped. If it has more than two bytes that aren't digits or blanks (six, if it
+  ends with `=`), it may have been a heading, so the open bulletin ends there.
+- A report outside any bulletin is skipped, since its hour and revision aren't known.
+- A report is kept even if its bulletin never closes or lacks other parts.
+- Among copies of one part, a sound report beats a garbled one, which beats a truncated one. Then the
+  one with more good groups wins, and then the first. The history shows just that one, and counts all.
+- Two series that carry one revision of a report are both listed, and ranked in the same way, except
+  that a tie goes to the first series by name.
+- Parts that disagree about how many parts there are belong to different bulletins.
+- A disputed report isn't listed as damage, and doesn't change the exit code.
+- A byte of noise that isn't printable ASCII is shown as `?`.
+- No line is too long, but each is held in memory until it ends.

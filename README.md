@@ -1,4 +1,86 @@
 # Weather Bulletin Assembler
 
-A command that cuts a noisy feed into coded weather bulletins. So far it lists the feed's marks, and
-the words that aren't five digits.
+Cuts a noisy feed into coded weather bulletins, joins their parts, and prints the current report for
+each station and hour with its history. SIMD masks find the marks and the words that aren't five
+digits, 64 bytes at a time.
+
+## Running it
+In this feed a correction never closes, and its original arrives late, with its parts out of order
+and a report broken off.
+
+```sh
+stet build -o tmp/bulletins
+tmp/bulletins <<'FEED'
+< GBR01 2027-01-07T12Z COR01 PT01/01
+EGLL 10112 20087 39990=
+< GBR01 2027-01-07T12Z FIRST PT02/02
+EGPH ... 39871=
+>
+< GBR01 2027-01-07T12Z FIRST PT01/02
+EGCC 10098 200EGLL 10112 20087 39984=
+EGPH 10054 20031 ...
+>
+FEED
+```
+```text
+bulletins: line 3: GBR01 2027-01-07T12Z COR01 PT01/01 never closed
+bulletins: line 7: the report from EGCC is truncated
+2027-01-07T12Z EGCC FIRST truncated 10098 [200] ... (GBR01, line 7)
+2027-01-07T12Z EGLL COR01 complete  10112 20087 39990 (GBR01, line 2)
+                was FIRST complete  10112 20087 39984 (GBR01, line 7)
+2027-01-07T12Z EGPH FIRST complete  10054 20031 39871 (GBR01, line 8+4)
+```
+
+It reads standard input, or the file that you name.
+
+| Option | What it prints |
+|-|-|
+| `--show reports` | At the feed's end, each current report, with those that it replaced below it. This is the default. |
+| `--show changes` | The same entries, each as soon as its current report changes. Use it on a live feed. |
+| `--show bulletins` | At the feed's end, each bulletin with its parts joined, and the parts that it lacks. |
+| `--show boundaries` | The byte offsets of each mark, and of each word that isn't five digits. |
+| `-q`, `--quiet` | No list of the feed's damage on standard error. |
+
+It exits with 1 if there was damage to list, though it still prints all that it could read. It exits
+with 2 for a wrong option or a feed that it can't read.
+
+| Label | Meaning |
+|-|-|
+| `complete` | It has its start, its end mark and every part between, and each group is five digits. |
+| `disputed` | It's complete, but so is another copy that differs, whose line is given. |
+| `garbled` | Some groups aren't five digits. They're in brackets. |
+| `truncated` | It lacks its start, its end or a part. `...` shows where. |
+
+## The code
+- A **bulletin** is sent in parts. Each is a start signal `<`, a heading, reports, and an end signal `>`.
+- A **heading** is four words on one line: the series (three capitals and two digits), the hour in
+  UTC, `FIRST` or `COR01` to `COR99` in the order of issue, and the part, as in `PT01/02`.
+- A **report** is on one line: a station (four capitals), groups of five digits, and the separator `=`.
+- A report that's **split** ends with the word `...` in one part. In the next it has its station
+  again, and then `...` and the rest.
+- A **correction** replaces the whole report of each station that it names, and leaves the others.
+- Spaces, tabs and carriage returns separate words.
+
+NOTES.md says how noise is handled, and what kind can't be noticed.
+
+## What's proved, and what's only tested
+These are proved, for the reports as they're cut from the feed:
+- Once a station's correction has been filed, nothing that was issued before it is ever current
+  again. The history lists every bulletin that was filed, with the latest issue first.
+- A history holds only what was read under its own station and hour.
+- A report is labeled truncated exactly when it lacks its start, its separator or a part between,
+  and complete exactly when it lacks none and no bad group was found in it.
+- A sound copy is never lost to a truncated or garbled one.
+
+The cutting itself is only tested. That includes recognizing headings, noticing a missing end mark
+or a bad group, and keeping two stations' groups apart. The tests compare it with a model on generated
+feeds, and put nine kinds of one-byte fault at every position of a sample. The `disputed` label, the
+missing parts and the printing are only tested too.
+
+So is the agreement between the SIMD scanner and the plain one in src/plain_scanner.stet. It's tested
+on generated text and at every position in a block, and the built program is compared with a regular
+expression on 4 MB of noise.
+
+## Speed
+On one server core, a 290 MB feed with 2.7 million different reports takes about 2 s and 700 MB of
+memory. Repeats take no more memory.
