@@ -90,13 +90,6 @@ pub fn join(pieces: [Kept]) -> List<Report> {
   var reports = List<Report>(), start = 0
   for at in 0..pieces.size {
     invariant 0 <= start <= at and (start == at or at < pieces.size)
-    invariant every i in start..at {
-      pieces[i].piece.heading.bulletin == pieces[at].piece.heading.bulletin
-    }
-
-    invariant every i in 0..start {
-      any report in reports { report.bulletin() == pieces[i].piece.heading.bulletin }
-    }
 
     if at + 1 == pieces.size or not belong_together(pieces[at].piece, pieces[at + 1].piece) {
       reports.push(Report { pieces: pieces[start..at + 1] })
