@@ -42,7 +42,7 @@ It reads standard input, or the file that you name.
 | `-q`, `--quiet` | No list of the feed's damage on standard error. |
 
 It exits with 1 if there was damage to list, though it still prints all that it could read. It exits
-with 2 for a wrong option or a feed that it can't read.
+with 2 for a wrong option, a feed that it can't read or output that it can't write.
 
 | Label | Meaning |
 |-|-|
