@@ -1,6 +1,8 @@
 // These tests run the real main on a simulated machine.
 import tasks
-import server/scenarios { CommandResult, HostProcess, run_command, start_command }
+import server/scenarios { CommandResult, HostProcess, run_command, start_command, write_file }
+import ./feeds
+import ./plain
 
 const feed = """
   < GBR01 2027-01-07T12Z COR01 PT01/01
@@ -88,6 +90,16 @@ test "the result is the same however the feed is cut into reads" with scenarios 
     expect process.wait_for_exit(1m) == 1
     whole = run_command("", input: noisy_feed)
     expect (process.stdout(), process.stderr()) == (whole.stdout, whole.stderr)
+  })
+}
+
+test "each view of a generated feed is the plain version's" (parts: u8) with scenarios {
+  generated = feeds.any_feed(parts % 32)
+  with_tool(() => {
+    write_file("generated", generated)
+    for view in ["reports", "changes", "bulletins"] {
+      expect run_command("--show {view} generated") == plain.run(generated, view)
+    }
   })
 }
 

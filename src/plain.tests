@@ -1,0 +1,98 @@
+// The whole command in its plainest form, for the tests to compare the fast one with. It cuts the
+// feed by the scanner's boundaries alone, and keeps a full history for every station and hour.
+import server/scenarios { CommandResult }
+import ./cutter { Cutter }
+import ./damage
+import ./heading { Bulletin, Hour, Part }
+import ./history { History }
+import ./piece { Station, is_group }
+import ./report { Report }
+
+// What the command does with `--show view`.
+pub fn run(feed: [u8], view: Str) -> CommandResult {
+  var histories = Map<(Hour, Station), History>(), parts = Map<Bulletin, List<Part>>()
+  var cutter = Cutter.new(), changes = "", stderr = ""
+  for event in cutter.read(feed) + cutter.finish() {
+    match event {
+      :heading(heading) => parts.get_or_insert(heading.bulletin, []).push(heading.part)
+      :damage(line, found) => stderr.add("bulletins: line {line}: {found}\n")
+      :piece(piece) => {
+        hour = piece.heading.bulletin.hour
+        edit history = histories.get_or_insert((hour, piece.station), History.new())
+        before = current_reading(history)
+        history.add(piece)
+        if current_reading(history) != before { changes.add(entry(hour, piece.station, history)) }
+      }
+    }
+  }
+
+  keys = histories.keys().sorted_by(((hour, station)) => "{hour} {station}")
+  var bulletins = ""
+  for bulletin in parts.keys().sorted() {
+    var missing = List<Text>()
+    for part in 1..=bulletin.parts {
+      if not parts[bulletin].has(part) { missing.push("PT{part.zero_pad(2)}") }
+    }
+
+    var title = "{bulletin} in {Int(bulletin.parts).with_noun("part", "parts")}"
+    if not missing.is_empty() {
+      title.add(" lacks {missing.join(", ")}")
+      stderr.add("bulletins: {title}\n")
+    }
+
+    bulletins.add("{title}\n")
+    for key in keys.filter(((hour, _)) => hour == bulletin.hour) {
+      for found in histories[key].reports() {
+        if found.bulletin() == bulletin { bulletins.add("  {key.1} {line_of(found, [])}\n") }
+      }
+    }
+  }
+
+  stdout = match view {
+    "changes" => changes
+    "bulletins" => bulletins
+    else => keys.map(key => entry(key.0, key.1, histories[key])).join("")
+  }
+
+  CommandResult { exit_code: if stderr.is_empty() { 0 } else { 1 }, stdout, stderr }
+}
+
+fn current_reading(history: History) -> Text {
+  reports = history.reports()
+  current = reports.first() else return ""
+  "{current.bulletin().revision} {content(current, reports[1..])}"
+}
+
+fn entry(hour: Hour, station: Station, history: History) -> Text {
+  reports = history.reports()
+  var text = ""
+  for at, found in reports {
+    start = if at == 0 { "{hour} {station}" } else { "was".pad_start(19) }
+    revision = heading.revision_text(found.bulletin().revision)
+    text.add("{start} {revision} {line_of(found, if at == 0 { reports[1..] } else { [] })}\n")
+  }
+
+  text
+}
+
+fn line_of(found: Report, others: [Report]) -> Text {
+  lines = found.pieces.map(kept => "{kept.piece.line}").join("+")
+  var source = "{found.bulletin().series}, line {lines}"
+  copies = found.pieces.map(kept => kept.copies).min() else 1
+  if copies > 1 { source.add(", {copies} copies") }
+  if found.rival_line(others) is some(line) { source.add(", line {line} differs") }
+  "{content(found, others)} ({source})"
+}
+
+fn content(found: Report, others: [Report]) -> Text {
+  is_disputed = found.condition() is :complete and found.rival_line(others) is not none
+  var text = (if is_disputed { "disputed" } else { found.condition().name }).pad_end(9)
+  found.each_stretch(
+    (words, are_sound) => for word in words.split(' ') {
+      shown = damage.printable(word)
+      text.add(if are_sound or is_group(word) { " {shown}" } else { " [{shown}]" })
+    }
+  )
+
+  text
+}
