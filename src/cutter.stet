@@ -4,8 +4,9 @@
 // harm than one that holds another station's groups or is filed under the wrong heading.
 import ./damage { Damage }
 import ./heading { Heading, is_capital }
-import ./piece { Ending, Piece, Station, is_group }
+import ./piece { Ending, Heard, Piece, SoundPiece, Station, is_group }
 import ./scanner
+import ./shapes { group_size }
 
 const blank = ascii_set(" \t\r")
 
@@ -42,6 +43,97 @@ pub fn Cutter.read(edit self, lines: [u8]) -> List<Event> {
 
   @end_span(span, lines, :cut)
   @events.take()
+}
+
+// Does what `read` does, but passes each piece to `file` instead of returning it. Signals, headings
+// and reports that have their usual shape are taken whole, and only the other lines go to `read`.
+pub simd fn Cutter.skim<E>(edit self, lines: [u8], file: fn(take Heard) fails E) -> List<Event> {
+  // Each pass starts where `read` would be in an empty span.
+  var at: Size = 0
+  while at < lines.size {
+    if @open is some(open) { at = skim_reports(lines, at, open, edit @line, file) }
+
+    match lines.get(at) else break {
+      '\n' => (at, @line) = (at + 1, @line + 1)
+      ' ' | '\r' => at += 1
+      '>' => {
+        @read_signal(false)
+        at += 1
+      }
+      '<' => {
+        @read_signal(true)
+        at += if lines.get(at + 1) == ' ' { 2 } else { 1 }
+      }
+      else => if heading.parse_usual(lines, at) is some(found)
+          and ends_line(lines, at + heading.usual_size) {
+        at += heading.usual_size
+        @open_bulletin(found)
+      } else {
+        end = min(at + lines[at..].find_or_end('\n') + 1, lines.size)
+        @read_unusual(lines[at..end], file)
+        at = end
+      }
+    }
+  }
+
+  @events.take()
+}
+
+fn Cutter.read_unusual<E>(edit self, line: [u8], file: fn(take Heard) fails E) {
+  var events = @events.take()
+  for event in take @read(line) {
+    match take event {
+      :piece(piece) => file(:other(piece))
+      other => events.push(other)
+    }
+  }
+
+  @events = events
+}
+
+// Passes on the sound reports from `start` on, and returns where they end.
+inline fn skim_reports<E>(
+  lines: [u8],
+  start: Size,
+  heading: Heading,
+  edit line: Int,
+  file: fn(take Heard) fails E,
+) -> Size {
+  var at = start
+  while lines.size - at >= 8 and is_station(lines.load_le32(at)) {
+    resumes = lines.load_le32(at + 4) == dots
+    groups_start = if resumes { at + 8 } else { at + 4 }
+    fitting = shapes.size_of_groups(lines, groups_start)
+    var size = fitting, end = groups_start + fitting + 1, is_continued = false
+    if fitting % group_size != 0 or lines.le16(end - 1) != separator_and_line_end {
+      size = fitting - fitting % group_size
+      mark = groups_start + size
+      is_continued = lines.le32(mark) == dots and ends_line(lines, mark + 4)
+      is_closed = lines.get(mark) == '=' and not report_goes_on(lines, mark + 1)
+      if not is_continued and not is_closed { break }
+      end = if is_continued { mark + 4 } else { mark + 1 }
+    }
+
+    station = Station { name: lines.load_le32(at).le_bytes() }
+    rest = lines[groups_start..]
+    file(:sound(SoundPiece { heading, station, resumes, is_continued, rest, size, line }))
+    if lines.get(end) != '\n' { return end }
+    (at, line) = (end + 1, line + 1)
+  }
+
+  at
+}
+
+const dots = " ...".bytes.load_le32(0)
+const separator_and_line_end = "=\n".bytes.load_le16(0)
+
+// Whether all four bytes are capitals. The sums set a byte's top bit from `A` on, and after `Z`.
+inline fn is_station(name: u32) -> Bool {
+  (~name & (name +% 0x3f3f_3f3f) & ~(name +% 0x2525_2525) & 0x8080_8080) == 0x8080_8080
+}
+
+inline fn ends_line(lines: [u8], at: Size) -> Bool {
+  lines.get(at) is none | some('\n') or lines.slice(at, at + 2) == "\r\n".bytes
 }
 
 // Says that the feed has ended.
@@ -126,6 +218,10 @@ fn Cutter.read_other_text(edit self, text: [u8], ending: Ending) {
   }
 
   if not noise.is_empty() { @note(damage.unreadable(noise.trim_end_chars(blank))) }
+  @open_bulletin(found)
+}
+
+fn Cutter.open_bulletin(edit self, found: Heading) {
   @close_unended()
   if not @saw_start_signal { @note(:no_start_signal(found)) }
   @saw_start_signal = false

@@ -1,9 +1,21 @@
+import ./feeds
+
 const first = "GBR01 2027-01-07T12Z FIRST PT01/01"
 const correction = "GBR01 2027-01-07T12Z COR01 PT01/01"
 
 fn events_in(feed: [u8]) -> List<Event> {
+  expect_skim_agrees(feed)
   var cutter = Cutter.new()
   cutter.read(feed) + cutter.finish()
+}
+
+fn expect_skim_agrees(feed: [u8]) {
+  var reader = Cutter.new(), skimmer = Cutter.new(), pieces = List<Event>()
+  events = reader.read(feed)
+  others = skimmer.skim(feed, (take heard) => pieces.push(:piece(heard.to_piece())))
+  expect pieces == events.filter(event => event is :piece(_))
+  expect others == events.filter(event => event is not :piece(_))
+  expect skimmer == reader
 }
 
 // Each piece, with its revision and with the marks that it had.
@@ -110,4 +122,27 @@ test "a speck of noise doesn't cost the rest of the bulletin" {
 test "noise is quoted briefly, and can't control a terminal" {
   expect damage_in(concat([[u8(27), 255], "x".repeat(50)]))
     == ["1: skipped unreadable text: ??{"x".repeat(38)} and 12 more bytes"]
+}
+
+test "skimming a generated feed finds what reading it does" (parts: u8) {
+  expect_skim_agrees(feeds.any_feed(parts % 32))
+}
+
+test "skimming finds what reading does, with one wrong, extra or lost byte at any position" {
+  noise = each("", " ", "\r", "\n", "<", ">", "=", ".", "/", "0", "9", ":", "@", "A", "Z", "[", "é")
+  feed = bulletin("EGLL ... 11111=\nEGPH 22222=\r\nEGCC=\nEGKK 33333 ...").bytes.list()
+  for at in 0..feed.size {
+    expect_skim_agrees(concat([feed[..at], noise, feed[at..]]))
+    expect_skim_agrees(concat([feed[..at], noise, feed[at + 1..]]))
+    expect_skim_agrees(concat([feed[..at], noise]))
+  }
+}
+
+test "a station's name is four capitals, whatever byte is in any one place" {
+  var name = copy each("AAAA", "ZZZZ").bytes
+  at = each(0..4)
+  for byte in 0..=255 {
+    name[at] = u8(byte)
+    expect is_station(name.load_le32(0)) == is_capital(u8(byte))
+  }
 }

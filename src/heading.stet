@@ -3,6 +3,7 @@
 // Every field has a fixed width and none is optional, so a heading that loses a byte can't be
 // mistaken for another one.
 import time
+import ./shapes { Shape }
 
 // Three capitals and two digits.
 pub data Series { name: [u8; 5] }
@@ -51,7 +52,10 @@ fn parse_series(word: [u8]) -> Series? {
 }
 
 fn parse_hour(word: [u8]) -> Hour? {
-  if not has_shape(word, "nnnn-nn-nnTnnZ") { return none }
+  if has_shape(word, "nnnn-nn-nnTnnZ") { hour_of_digits(word) } else { none }
+}
+
+inline fn hour_of_digits(word: [u8]) -> Hour? {
   year = u16(two_digits(word, 0)) * 100 + two_digits(word, 2)
   (month, day, hour) = (two_digits(word, 5), two_digits(word, 8), two_digits(word, 11))
   if time.Date.of(year, month, day) is none or hour > 23 { return none }
@@ -91,6 +95,30 @@ pub fn parse_at_end(text: [u8]) -> ([u8], Heading)? {
   }
 
   (rest[..rest.size - 5], Heading { bulletin, part })
+}
+
+const usual_pattern = "aaann nnnn-nn-nnTnnZ ????? PTnn/nn"
+const usual_shape = Shape(usual_pattern)
+
+// The size of a heading that has one space between each two words.
+pub const usual_size = usual_pattern.size
+
+// Reads the heading that starts at `at`, if it's spaced in the usual way.
+pub inline fn parse_usual(text: [u8], at: Size) -> Heading? {
+  if usual_shape.misfits(text, at) != 0 { return none }
+  words = text[at..at + usual_size]
+  part = try Part.of(two_digits(words, 29))
+  parts = try Part.of(two_digits(words, 32))
+  if part > parts { return none }
+
+  bulletin = Bulletin {
+    hour: try hour_of_digits(words[6..20]),
+    revision: try parse_revision(words[21..26]),
+    series: Series { name: [words[0], words[1], words[2], words[3], words[4]] },
+    parts,
+  }
+
+  Heading { bulletin, part }
 }
 
 pub fn revision_text(revision: Revision) -> Text {

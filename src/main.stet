@@ -71,7 +71,8 @@ fn assemble<E>(
 ) -> Archive {
   var archive = Archive.new(), cutter = Cutter.new()
   each_run_of_lines(edit feed, lines => {
-    file_events(cutter.read(lines), edit archive, edit notices, file_piece)
+    events = cutter.skim(lines, (take heard) => file_piece(edit archive, heard.to_piece()))
+    file_events(events, edit archive, edit notices, file_piece)
     notices.flush()
   })
 

@@ -26,6 +26,40 @@ pub data Piece {
   line: Int,
 }
 
+// A piece with no damage, as it lies in the feed. Most are only compared or copied, so this doesn't
+// own its groups.
+pub data SoundPiece {
+  heading: Heading,
+  station: Station,
+  resumes: Bool,
+  is_continued: Bool,
+  rest: [u8],  // The feed from its groups on, so that they can be read in whole blocks.
+  size: Size,  // of the groups, with one space before each
+  line: Int,
+}
+
+// A piece as it's cut from the feed. `other` may be sound too, if it's spaced in an unusual way.
+pub type Heard = sound(SoundPiece) | other(Piece)
+
+pub fn Heard.to_piece(take self) -> Piece {
+  match take self {
+    :sound(sound) => sound.to_piece()
+    :other(piece) => piece
+  }
+}
+
+pub fn SoundPiece.to_piece(self) -> Piece {
+  Piece {
+    heading: @heading,
+    station: @station,
+    resumes: @resumes,
+    groups: copy @rest[min(@size, 1)..@size],
+    bad_groups: 0,
+    ending: if @is_continued { :continued } else { :closed },
+    line: @line,
+  }
+}
+
 // How well this copy came through. A whole report may need other pieces too.
 pub fn Piece.condition(self) -> Condition {
   if @ending is :cut { :truncated } else if @bad_groups > 0 { :garbled } else { :complete }
