@@ -1,6 +1,8 @@
 // These tests send bulletins through a bad line, and compare what's filed with what was sent.
 // Each group spells out its station, hour and revision, so one that's misfiled can be seen.
 import ./cutter { Cutter }
+import ./history { History }
+import ./piece { Station }
 
 type SentHour = u8 where it <= 1
 type SentRevision = u8 where it <= 2
@@ -38,16 +40,24 @@ fn Sent.lines(self) -> List<(Int, Text)> {
 
 fn archive_of(feed: [u8]) -> Archive {
   var archive = Archive.new(), cutter = Cutter.new()
-  for event in cutter.read(feed) {
-    if event is :piece(piece) { archive.add_piece(piece) }
+  _ = cutter.skim(feed, (take heard) => archive.add(heard))
+  archive
+}
+
+fn Archive.histories(self) -> Map<(Hour, Station), History> {
+  var found = Map<(Hour, Station), History>()
+  for hour, filed in @hours {
+    for at in filed.order() {
+      found[(hour, filed.entries.key_at(at))] = filed.with_history(at, history => copy history)
+    }
   }
 
-  archive
+  found
 }
 
 // No report holds another's groups, and one that's labeled complete is exactly what was sent.
 fn is_faithful(archive: Archive) -> Bool {
-  archive.hours.all((hour, filed) => filed.all((name, history) => {
+  archive.histories().all(((hour, name), history) => {
     station = stations.find("{name}") else return true  // Noise can spell a name.
     history.reports().all(report => {
       sent = whole_report(station, hour.hour, report.bulletin().revision)
@@ -56,7 +66,7 @@ fn is_faithful(archive: Archive) -> Bool {
       groups.all(word => sent.contains(word))
         and (report.condition() is not :complete or text == sent)
     })
-  }))
+  })
 }
 
 type Fault = intact | loses_line | loses_end(u8) | runs_on
@@ -111,12 +121,13 @@ test "repeats, late parts and lost marks give the model's histories" (
   archive = archive_of(feed)
   expect is_faithful(archive)
 
+  histories = archive.histories()
   for hour in [u8(0), 1] {
     for station, name in stations {
       letter = name.bytes[0]
       when = Hour { year: 2027, month: 1, day: 7, hour }
       var found = List<(u8, Bool)>()
-      if archive.history(when, Station { name: [letter; 4] }) is some(history) {
+      if histories.get((when, Station { name: [letter; 4] })) is some(history) {
         for report in history.reports() {
           found.push((report.bulletin().revision, report.condition() is :complete))
         }

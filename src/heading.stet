@@ -129,10 +129,22 @@ pub Series is Shown {
   fn text(self) -> Text { @name.utf8_lossy() }
 }
 
-pub Hour is Shown {
-  fn text(self) -> Text {
-    "{@year.zero_pad(4)}-{@month.zero_pad(2)}-{@day.zero_pad(2)}T{@hour.zero_pad(2)}Z"
+pub type HourText = [u8; 14]
+
+pub fn Hour.digits(self) -> HourText {
+  var text = [u8(0); 14]
+  text.copy_from("0000-00-00T00Z")
+  pairs = [(0, u8(@year / 100)), (2, u8(@year % 100)), (5, @month), (8, @day), (11, @hour)]
+  for (at, pair) in pairs {
+    text[at] += pair / 10
+    text[at + 1] += pair % 10
   }
+
+  text
+}
+
+pub Hour is Shown {
+  fn text(self) -> Text { @digits().utf8_lossy() }
 }
 
 pub Bulletin is Shown {

@@ -8,6 +8,8 @@ pub type History { pub readonly pieces: List<Kept> }
 
 pub fn History.new() -> History { History { pieces: [] } }
 
+pub fn History.of(take kept: Kept) -> History { History { pieces: [kept] } }
+
 pub spec fn History.has_heard(self, bulletin: Bulletin) -> Bool {
   any kept in @pieces { kept.piece.heading.bulletin == bulletin }
 }

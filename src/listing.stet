@@ -1,48 +1,87 @@
 // Writes reports as the text that the command prints. Each `put_` function adds to a buffer, so
 // that a sound report is printed with no allocation for its text.
-import ./archive { Archive }
+import ./blocks
 import ./damage
-import ./heading { Bulletin, Part }
+import ./heading { Bulletin, HourText }
 import ./history { History }
-import ./piece { Piece, Station, is_group }
+import ./ledger { Ledger, Lone }
+import ./piece { Heard, Piece, Station, is_group }
 import ./report { Report }
+import ./roster { Tally }
 
-const revision_names: List<Text> =
-  List.filled_by(100, revision => heading.revision_text(u8(revision)))
+const revision_names: List<[u8; 5]> = List.filled_by(100, revision => {
+  var name = [u8(0); 5]
+  name.copy_from(heading.revision_text(u8(revision)))
+  name
+})
 
 const label_width = "truncated".size
 
-// Every station and hour, in order of hour and then of station.
-pub fn print_reports<E>(archive: Archive, print: fn([u8]) fails E) {
-  var out = List<u8>()
-  for hour in archive.hours.keys().sorted() {
-    hour_text = "{hour}"
-    each_station(
-      archive.hours[hour],
-      (station, history) => put_entry(edit out, hour_text, station, history),
-    )
-    print(out)
-    out.clear()
+// Every station's entry for the hour, in order of station.
+pub simd fn put_reports(edit out: List<u8>, ledger: Ledger) {
+  hour_text = ledger.hour.digits()
+  for at in ledger.order() {
+    station = ledger.entries.key_at(at)
+    match ledger.entries.value_at(at) {
+      :lone(lone) => put_lone(edit out, hour_text, station, lone, ledger.groups[lone.start..])
+      :full(history) => put_entry(edit out, hour_text, station, history)
+    }
   }
 }
 
-fn each_station(stations: Map<Station, History>, handle: fn(Station, History)) {
-  var positions = List.filled_by(stations.size, at => at)
-  positions.sort_by_int(at => stations.key_at(at).name.load_be32(0))
-  for at in positions { handle(stations.key_at(at), stations.value_at(at)) }
+// The entry that `put_entry` would write for a lone report. Its groups are at the start of
+// `groups`.
+inline fn put_lone(edit out: List<u8>, hour: HourText, station: Station, lone: Lone, groups: [u8]) {
+  out.extend(hour)
+  out.push(' ')
+  out.extend(station.name)
+  out.push(' ')
+  out.extend(revision_names[lone.heading.bulletin.revision])
+  out.extend(" complete ")
+  blocks.extend(edit out, groups, lone.size)
+  out.extend(" (")
+  out.extend(lone.heading.bulletin.series.name)
+  out.extend(", line ")
+  out.extend_number(lone.line, 10)
+  put_copies(edit out, lone.copies)
+  out.extend(")\n")
 }
 
-// Files the piece, and prints its station's entry if that changes what's current.
-pub fn print_change<E>(edit archive: Archive, take piece: Piece, print: fn([u8]) fails E) {
-  (hour, station) = (piece.heading.bulletin.hour, piece.station)
-  before = archive.history(hour, station).map(history => current_reading(history))
-  archive.add_piece(piece)
-  history = archive.history(hour, station) else panic("its piece was just filed")
-  if current_reading(history) == before { return }
+inline fn put_copies(edit out: List<u8>, copies: Int) {
+  if copies > 9 { return out.extend(", {copies} copies") }
 
-  var out = List<u8>()
-  put_entry(edit out, "{hour}", station, history)
-  print(out)
+  // Whether a report was repeated can't be predicted, so this doesn't branch on it.
+  start = out.size
+  out.extend(", 0 copies")
+  out[start + 2] += u8(copies)
+  out.truncate(start + ", 0 copies".size * Int(copies > 1))
+}
+
+// Files the piece in its hour's ledger, and writes its station's entry if that changes what's
+// current.
+pub inline fn put_change(
+  edit out: List<u8>,
+  hour: HourText,
+  edit ledger: Ledger,
+  take heard: Heard,
+) {
+  if heard is :sound(sound) {
+    match ledger.add_lone(sound) {
+      :first(lone) => return put_lone(edit out, hour, sound.station, lone, sound.rest)
+      :repeat => return
+      :refused => {}
+    }
+  }
+
+  put_history_change(edit out, hour, edit ledger, heard.to_piece())
+}
+
+fn put_history_change(edit out: List<u8>, hour: HourText, edit ledger: Ledger, take piece: Piece) {
+  station = piece.station
+  before = ledger.entries.position(station).map(at => ledger.with_history(at, current_reading))
+  ledger.add_to_history(piece)
+  :full(history) = ledger.entries[station] else panic("its piece was just filed")
+  if current_reading(history) != before { put_entry(edit out, hour, station, history) }
 }
 
 // What the current report says, apart from where and how often it was heard.
@@ -53,37 +92,36 @@ fn current_reading(history: History) -> List<u8> {
   out
 }
 
-// Every bulletin, with the reports from all its parts in order of station.
-pub fn print_bulletins<E>(archive: Archive, print: fn([u8]) fails E) {
-  for of_one_hour in archive.bulletins().chunks_by(((bulletin, _)) => bulletin.hour) {
-    var bodies = Map<Bulletin, List<u8>>()
-    if archive.hours.get(of_one_hour[0].0.hour) is some(stations) {
-      each_station(
-        stations,
-        (station, history) => for found in history.reports() {
-          edit out = bodies.get_or_insert(found.bulletin(), [])
-          out.extend("  ")
-          out.extend(station.name)
-          put_report(edit out, found, found.rival_line([]))
-        },
-      )
-    }
+// The hour's bulletins, each with the reports from all its parts in order of station.
+pub fn put_bulletins(edit out: List<u8>, tallies: [Tally], ledger: Ledger) {
+  var bodies = Map<Bulletin, List<u8>>()
+  for at in ledger.order() {
+    station = ledger.entries.key_at(at)
+    ledger.with_history(
+      at,
+      history => for found in history.reports() {
+        edit body = bodies.get_or_insert(found.bulletin(), [])
+        body.extend("  ")
+        body.extend(station.name)
+        put_report(edit body, found, found.rival_line([]))
+      },
+    )
+  }
 
-    for (bulletin, missing) in of_one_hour {
-      print("{bulletin_title(bulletin, missing)}\n")
-      if bodies.get(bulletin) is some(body) { print(body) }
-    }
+  for tally in tallies {
+    out.extend("{bulletin_title(tally)}\n")
+    if bodies.get(tally.bulletin) is some(body) { out.extend(body) }
   }
 }
 
-pub fn bulletin_title(bulletin: Bulletin, missing: [Part]) -> Text {
-  title = "{bulletin} in {Int(bulletin.parts).with_noun("part", "parts")}"
-  if missing.is_empty() { return title }
-  "{title} lacks {missing.map(part => "PT{part.zero_pad(2)}").join(", ")}"
+pub fn bulletin_title(tally: Tally) -> Text {
+  title = "{tally.bulletin} in {Int(tally.bulletin.parts).with_noun("part", "parts")}"
+  if tally.missing.is_empty() { return title }
+  "{title} lacks {tally.missing.map(part => "PT{part.zero_pad(2)}").join(", ")}"
 }
 
 // The current report, with those that it replaces below it.
-fn put_entry(edit out: List<u8>, hour: Str, station: Station, history: History) {
+fn put_entry(edit out: List<u8>, hour: HourText, station: Station, history: History) {
   reports = history.reports()
   for at, found in reports {
     if at == 0 {
@@ -140,6 +178,6 @@ fn put_source(edit out: List<u8>, found: Report, rival_line: Int?) {
     copies = min(copies, kept.copies)
   }
 
-  if copies > 1 { out.extend(", {copies} copies") }
+  put_copies(edit out, copies)
   if rival_line is some(line) { out.extend(", line {line} differs") }
 }

@@ -4,7 +4,8 @@ import io
 import ./archive { Archive }
 import ./cutter { Cutter, Event }
 import ./listing
-import ./piece { Piece }
+import ./piece { Heard }
+import ./roster { Roster }
 import ./scanner
 
 // Cuts a feed into weather bulletins, and prints the current report for each station and hour.
@@ -63,56 +64,66 @@ fn print_boundaries(edit feed: io.Reader, print: fn([u8]) fails io.Error) {
   })
 }
 
-// Reads the whole feed. `file_piece` has to add each piece to the archive.
-fn assemble<E>(
+// Reads the whole feed, lists its damage, and passes each piece to `file`.
+fn cut_feed<E>(
   edit feed: io.Reader,
   edit notices: Notices,
-  file_piece: fn(edit Archive, take Piece) fails E,
-) -> Archive {
-  var archive = Archive.new(), cutter = Cutter.new()
+  file: fn(take Heard) fails E,
+) -> Roster {
+  var roster = Roster.new(), cutter = Cutter.new()
   each_run_of_lines(edit feed, lines => {
-    events = cutter.skim(lines, (take heard) => file_piece(edit archive, heard.to_piece()))
-    file_events(events, edit archive, edit notices, file_piece)
+    note_events(cutter.skim(lines, file), edit roster, edit notices)
     notices.flush()
   })
 
-  file_events(cutter.finish(), edit archive, edit notices, file_piece)
-  for (bulletin, missing) in archive.bulletins() {
-    if not missing.is_empty() { notices.add(listing.bulletin_title(bulletin, missing)) }
-  }
-
+  note_events(cutter.finish(), edit roster, edit notices)
+  for tally in roster.unfinished() { notices.add(listing.bulletin_title(tally)) }
   notices.flush()
-  archive
+  roster
 }
 
-fn file_events<E>(
-  take events: List<Event>,
-  edit archive: Archive,
-  edit notices: Notices,
-  file_piece: fn(edit Archive, take Piece) fails E,
-) {
-  for event in take events {
-    match take event {
-      :heading(heading) => archive.add_heading(heading)
-      :piece(piece) => file_piece(edit archive, piece)
-      :damage(line, damage) => notices.add("line {line}: {damage}")
-    }
+fn note_events(events: [Event], edit roster: Roster, edit notices: Notices) {
+  for event in events {
+    if event is :heading(heading) { roster.add(heading) }
+    if event is :damage(line, damage) { notices.add("line {line}: {damage}") }
   }
+}
+
+fn print_at_end(
+  edit feed: io.Reader,
+  view: View,
+  edit notices: Notices,
+  print: fn([u8]) fails io.Error,
+) {
+  var archive = Archive.new(), out = List<u8>()
+  roster = cut_feed(edit feed, edit notices, (take heard) => archive.add(heard))
+  for hour in roster.sorted_hours() {
+    if view is :bulletins {
+      listing.put_bulletins(edit out, roster.bulletins(hour), archive.ledger(hour))
+    } else {
+      listing.put_reports(edit out, archive.ledger(hour))
+    }
+
+    print(out)
+    out.clear()
+  }
+}
+
+fn print_changes(edit feed: io.Reader, edit notices: Notices, print: fn([u8]) fails io.Error) {
+  var archive = Archive.new(), out = List<u8>()
+  _ = cut_feed(edit feed, edit notices, (take heard) => {
+    hour = heard.hour()
+    listing.put_change(edit out, hour.digits(), edit archive.ledger(hour), heard)
+    if not out.is_empty() { print(out) }
+    out.clear()
+  })
 }
 
 fn run(options: Options, edit notices: Notices) {
   var feed = io.reader_or_stdin(options.file?.path())
   io.with_stdout(print => match options.show {
-    :reports => listing.print_reports(assemble(edit feed, edit notices, Archive.add_piece), print)
-    :bulletins =>
-      listing.print_bulletins(assemble(edit feed, edit notices, Archive.add_piece), print)
-    :changes => {
-      _ = assemble(
-        edit feed,
-        edit notices,
-        (edit archive, take piece) => listing.print_change(edit archive, piece, print),
-      )
-    }
+    :reports | :bulletins => print_at_end(edit feed, options.show, edit notices, print)
+    :changes => print_changes(edit feed, edit notices, print)
     :boundaries => print_boundaries(edit feed, print)
   })
 }

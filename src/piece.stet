@@ -1,5 +1,5 @@
 // A piece is as much of a station's report as one copy of one part holds, which is usually all.
-import ./heading { Heading }
+import ./heading { Heading, Hour }
 
 // Four capitals.
 pub data Station { name: [u8; 4] }
@@ -41,7 +41,14 @@ pub data SoundPiece {
 // A piece as it's cut from the feed. `other` may be sound too, if it's spaced in an unusual way.
 pub type Heard = sound(SoundPiece) | other(Piece)
 
-pub fn Heard.to_piece(take self) -> Piece {
+pub inline fn Heard.hour(self) -> Hour {
+  match self {
+    :sound(sound) => sound.heading.bulletin.hour
+    :other(piece) => piece.heading.bulletin.hour
+  }
+}
+
+pub inline fn Heard.to_piece(take self) -> Piece {
   match take self {
     :sound(sound) => sound.to_piece()
     :other(piece) => piece

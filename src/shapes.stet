@@ -2,8 +2,7 @@
 // shows where a report's separator is, or else its first group that isn't five digits.
 import hint
 import masks
-
-const block_size = 64
+import ./blocks { block_size }
 
 // Byte k fits if it's from `lowest[k]` to `lowest[k] + spread[k]`.
 pub type Shape { lowest: [u8; block_size], spread: [u8; block_size] }
@@ -68,11 +67,10 @@ const stride = 21 * group_size
 pub inline fn size_of_groups(text: [u8], start: Size) -> Size {
   var at = start
   loop {
-    first = masks.first_set_bit(first_block.misfits(text, at))
-    second = masks.first_set_bit(second_block.misfits(text, at + block_size))
-
-    // Reports end in either block, so a branch here would often be mispredicted.
-    size = first + (second & -(first >> 6))
+    size = blocks.first_in_two(
+      first_block.misfits(text, at),
+      second_block.misfits(text, at + block_size),
+    )
     if size < 2 * block_size { return at - start + size }
     at += stride
   }

@@ -1,0 +1,42 @@
+import ./samples { sample }
+
+// A sound piece of `count` groups, which are at the start of `rest`.
+fn sound(rest: [u8], count: Size, line: Int = 1) -> SoundPiece {
+  Piece { heading, station, .. } = sample("=")
+  SoundPiece { heading, station, resumes: false, is_continued: false, rest, size: count * 6, line }
+}
+
+// Files the pieces in a ledger and in a history, which have to agree, and says if the entry is
+// lone.
+fn stays_lone(pieces: [SoundPiece]) -> Bool {
+  var ledger = Ledger.new(pieces[0].heading.bulletin.hour), history = History.new()
+  for piece in pieces {
+    ledger.add(:sound(piece))
+    history.add(piece.to_piece())
+  }
+
+  expect ledger.with_history(0, filed => filed == history)
+  ledger.entries.value_at(0) is :lone(_)
+}
+
+test "a report stays lone while only exact repeats of it come" {
+  expect stays_lone([sound(" 11111=", 1), sound(" 11111 ", 1, line: 5)])
+}
+
+test "anything else gives it a history, which has all that was heard before" {
+  first = sound(" 11111 22222", 2)
+  other = each(
+    sound(" 11111 22222", 1),
+    sound(" 11111 22223", 2),
+    SoundPiece { ..first, resumes: true },
+    SoundPiece { ..first, is_continued: true },
+    SoundPiece { ..first, heading: sample("=", revision: 1).heading },
+  )
+  expect not stays_lone([first, first, other, first])
+  expect not stays_lone([other, first])
+}
+
+test "a lone report's small fields put no limit on its copies or its groups" {
+  expect not stays_lone(List.filled(1 << 16, sound(" 11111", 1)))
+  expect not stays_lone([sound(" 11111".repeat(11_000), 11_000)])
+}

@@ -1,0 +1,47 @@
+// Notes which parts of each bulletin have come.
+import ./heading { Bulletin, Heading, Hour, Part }
+
+// Bit n is set if part n has come.
+type PartSet = [u32; 4]
+
+// A feed stays on one hour for a while, so that hour's small map stays in the processor's cache.
+pub type Roster { hours: Map<Hour, Map<Bulletin, PartSet>> }
+
+pub data Tally { bulletin: Bulletin, missing: List<Part> }
+
+pub fn Roster.new() -> Roster { Roster { hours: Map() } }
+
+pub fn Roster.add(edit self, heading: Heading) {
+  edit bulletins = @hours.get_or_insert_by(heading.bulletin.hour, () => Map())
+  edit heard = bulletins.get_or_insert(heading.bulletin, [0; 4])
+  heard[heading.part / 32] |= u32(1) << (heading.part % 32)
+}
+
+// Every hour that a heading has named, in order.
+pub fn Roster.sorted_hours(self) -> List<Hour> { @hours.keys().sorted() }
+
+// The hour's bulletins, in issued order.
+pub fn Roster.bulletins(self, hour: Hour) -> List<Tally> { @tallies(hour, 0) }
+
+// The bulletins that lack a part, by hour and then in issued order.
+pub fn Roster.unfinished(self) -> List<Tally> {
+  @sorted_hours().flat_map(hour => @tallies(hour, 1))
+}
+
+fn Roster.tallies(self, hour: Hour, least_missing: Int) -> List<Tally> {
+  var found = List<Tally>()
+  bulletins = @hours.get(hour) else return found
+  for bulletin, heard in bulletins {
+    if bulletin.parts - heard.sum(bits => bits.count_ones()) < least_missing { continue }
+
+    var missing = List<Part>()
+    for part in 1..=bulletin.parts {
+      if ((heard[part / 32] >> (part % 32)) & 1) == 0 { missing.push(part) }
+    }
+
+    found.push(Tally { bulletin, missing })
+  }
+
+  found.sort_by(tally => tally.bulletin)
+  found
+}
