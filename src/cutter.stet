@@ -10,9 +10,13 @@ import ./shapes { group_size }
 
 const blank = ascii_set(" \t\r")
 
-pub type Event = heading(Heading) | piece(Piece) | damage(line: Int, Damage)
+// A point in the feed.
+pub data Place { offset: Size, line: Int }
+
+pub type Event = heading(Heading, end: Place) | piece(Piece) | damage(line: Int, Damage)
 
 pub type Cutter {
+  offset: Size = 0,  // of the text that it's given next, or is reading
   line: Int = 1,
   saw_start_signal: Bool = false,  // and no heading or end signal since
   open: Heading? = none,
@@ -25,7 +29,19 @@ data Span { start: Size, station: Station? = none, resumes: Bool = false, bad_gr
 
 pub fn Cutter.new() -> Cutter { Cutter {} }
 
-// Reads the next whole lines of the feed. The feed's last line needs no line end.
+// These two take up a feed in the middle, at points where it doesn't matter what came before.
+pub fn Cutter.after_start_signal(place: Place) -> Cutter {
+  Cutter { offset: place.offset, line: place.line, saw_start_signal: true }
+}
+
+pub fn Cutter.after_heading(open: Heading, end: Place) -> Cutter {
+  Cutter { offset: end.offset, line: end.line, open }
+}
+
+pub fn Cutter.place(self) -> Place { Place { offset: @offset, line: @line } }
+
+// Reads the next whole lines of the feed. They may instead end with a start signal, a heading or
+// the feed itself.
 pub fn Cutter.read(edit self, lines: [u8]) -> List<Event> {
   var span = Span { start: 0 }
   for found in scanner.scan(lines) {
@@ -42,12 +58,15 @@ pub fn Cutter.read(edit self, lines: [u8]) -> List<Event> {
   }
 
   @end_span(span, lines, :cut)
+  @offset += lines.size
   @events.take()
 }
 
 // Does what `read` does, but passes each piece to `file` instead of returning it. Signals, headings
 // and reports that have their usual shape are taken whole, and only the other lines go to `read`.
 pub simd fn Cutter.skim<E>(edit self, lines: [u8], file: fn(take Heard) fails E) -> List<Event> {
+  offset = @offset
+
   // Each pass starts where `read` would be in an empty span.
   var at: Size = 0
   while at < lines.size {
@@ -67,15 +86,17 @@ pub simd fn Cutter.skim<E>(edit self, lines: [u8], file: fn(take Heard) fails E)
       else => if heading.parse_usual(lines, at) is some(found)
           and ends_line(lines, at + heading.usual_size) {
         at += heading.usual_size
-        @open_bulletin(found)
+        @open_bulletin(found, offset + at)
       } else {
         end = min(at + lines[at..].find_or_end('\n') + 1, lines.size)
+        @offset = offset + at
         @read_unusual(lines[at..end], file)
         at = end
       }
     }
   }
 
+  @offset = offset + lines.size
   @events.take()
 }
 
@@ -189,7 +210,8 @@ fn Cutter.read_other_word(edit self, lines: [u8], start: Size, end: Size, edit s
 // Ends the span where `lines` ends.
 fn Cutter.end_span(edit self, span: Span, lines: [u8], ending: Ending) {
   text = lines[span.start..].trim_chars(blank)
-  station = span.station else return @read_other_text(text, ending)
+  station =
+    span.station else return @read_other_text(text, lines.trim_end_chars(blank).size, ending)
   heading = @open else return @note(:no_heading(station))
 
   if ending is :cut {
@@ -209,7 +231,7 @@ fn Cutter.end_span(edit self, span: Span, lines: [u8], ending: Ending) {
   }))
 }
 
-fn Cutter.read_other_text(edit self, text: [u8], ending: Ending) {
+fn Cutter.read_other_text(edit self, text: [u8], end: Size, ending: Ending) {
   if text.is_empty() { return }
   (noise, found) = heading.parse_at_end(text) else {
     @note(damage.unreadable(text))
@@ -218,15 +240,15 @@ fn Cutter.read_other_text(edit self, text: [u8], ending: Ending) {
   }
 
   if not noise.is_empty() { @note(damage.unreadable(noise.trim_end_chars(blank))) }
-  @open_bulletin(found)
+  @open_bulletin(found, @offset + end)
 }
 
-fn Cutter.open_bulletin(edit self, found: Heading) {
+fn Cutter.open_bulletin(edit self, found: Heading, end: Size) {
   @close_unended()
   if not @saw_start_signal { @note(:no_start_signal(found)) }
   @saw_start_signal = false
   @open = found
-  @events.push(:heading(found))
+  @events.push(:heading(found, Place { offset: end, line: @line }))
 }
 
 // The station whose name the word ends with, if that's a run of exactly four capitals.

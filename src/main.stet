@@ -4,9 +4,12 @@ import io
 import ./archive { Archive }
 import ./cutter { Cutter, Event }
 import ./listing
+import ./notices { Notices }
 import ./piece { Heard }
+import ./replay { Replay }
 import ./roster { Roster }
 import ./scanner
+import ./survey { Survey }
 
 // Cuts a feed into weather bulletins, and prints the current report for each station and hour.
 data Options {
@@ -19,19 +22,8 @@ Options is cli.Cli { file as "FILE", show as "--show", quiet as "-q --quiet" }
 
 type View = reports | bulletins | changes | boundaries
 
-// Lists the feed's damage on standard error, with one write for each batch.
-type Notices { is_quiet: Bool, pending: Text = "", saw_damage: Bool = false }
-
-fn Notices.add(edit self, notice: Str) {
-  @saw_damage = true
-  if not @is_quiet { @pending.add("bulletins: {notice}\n") }
-}
-
-fn Notices.flush(edit self) {
-  if @pending.is_empty() { return }
-  io.print_error(@pending.trim_suffix("\n"))
-  @pending.clear()
-}
+// A file that's larger than this is replayed in two passes on all cores, and not read as a stream.
+const chunk_size = 256 * 1024
 
 // Passes on the feed as it arrives, a run of whole lines at a time, so that no word is cut in two.
 // Only the last run may lack a line end.
@@ -77,15 +69,14 @@ fn cut_feed<E>(
   })
 
   note_events(cutter.finish(), edit roster, edit notices)
-  for tally in roster.unfinished() { notices.add(listing.bulletin_title(tally)) }
-  notices.flush()
+  notices.finish(roster)
   roster
 }
 
 fn note_events(events: [Event], edit roster: Roster, edit notices: Notices) {
   for event in events {
-    if event is :heading(heading) { roster.add(heading) }
-    if event is :damage(line, damage) { notices.add("line {line}: {damage}") }
+    if event is :heading(heading, _) { roster.add(heading) }
+    if event is :damage(line, damage) { notices.add_damage(line, "{damage}") }
   }
 }
 
@@ -119,18 +110,44 @@ fn print_changes(edit feed: io.Reader, edit notices: Notices, print: fn([u8]) fa
   })
 }
 
-fn run(options: Options, edit notices: Notices) {
-  var feed = io.reader_or_stdin(options.file?.path())
+// These two return whether the feed had damage.
+fn stream(take feed: io.Reader, options: Options) -> Bool {
+  var notices = Notices.new(options.quiet)
   io.with_stdout(print => match options.show {
     :reports | :bulletins => print_at_end(edit feed, options.show, edit notices, print)
     :changes => print_changes(edit feed, edit notices, print)
     :boundaries => print_boundaries(edit feed, print)
   })
+
+  notices.saw_damage
 }
 
-fn main() -> u8 {
-  options = cli.read<Options>("bulletins") catch e { return cli.report(e) }
-  var notices = Notices { is_quiet: options.quiet }
-  run(options, edit notices) catch e { return io.report(2, "bulletins: {e}") }
-  if notices.saw_damage { 1 } else { 0 }
+fn replay_file(file: io.File, size: Size, options: Options, chunk: Size) -> Bool {
+  survey = Survey.of_file(file, size, chunk, Notices.new(options.quiet))
+  replay = Replay { file, runs: survey.runs, job_size: chunk, read_size: min(chunk, 64 * 1024) }
+  replay.print_hours(if options.show is :bulletins { survey.roster } else { none })
+  survey.notices.saw_damage
 }
+
+fn run(options: Options, chunk: Size) -> Bool {
+  file = match options.file?.path() {
+    some(path) => io.open(path)
+    none => io.open_stdin() else return stream(io.stdin(), options)
+  }
+
+  stat = file.stat()
+  if stat.kind is :file and stat.size > chunk and options.show is :reports | :bulletins {
+    return replay_file(file, stat.size, options, chunk)
+  }
+
+  stream(file.into_reader(), options)
+}
+
+// The tests pass a smaller chunk size, so that they can replay a small feed.
+fn command(chunk: Size) -> u8 {
+  options = cli.read<Options>("bulletins") catch e { return cli.report(e) }
+  saw_damage = run(options, chunk) catch e { return io.report(2, "bulletins: {e}") }
+  if saw_damage { 1 } else { 0 }
+}
+
+fn main() -> u8 { command(chunk_size) }

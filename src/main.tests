@@ -1,4 +1,5 @@
 // These tests run the real main on a simulated machine.
+import sim
 import tasks
 import server/scenarios { CommandResult, HostProcess, run_command, start_command, write_file }
 import ./feeds
@@ -97,6 +98,16 @@ test "each view of a generated feed is the plain version's" (parts: u8) with sce
   generated = feeds.any_feed(parts % 32)
   with_tool(() => {
     write_file("generated", generated)
+    for view in ["reports", "changes", "bulletins"] {
+      expect run_command("--show {view} generated") == plain.run(generated, view)
+    }
+  })
+}
+
+test "so is each view of a replay, whatever the size of its chunks" (parts: u8) with scenarios {
+  generated = feeds.any_feed(parts % 32)
+  chunk = sim.one_of([13, 64, 200, 1000])
+  scenarios.run(() => command(chunk), autostart: false, files: [("generated", generated)], () => {
     for view in ["reports", "changes", "bulletins"] {
       expect run_command("--show {view} generated") == plain.run(generated, view)
     }

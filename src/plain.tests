@@ -14,7 +14,7 @@ pub fn run(feed: [u8], view: Str) -> CommandResult {
   var cutter = Cutter.new(), changes = "", stderr = ""
   for event in cutter.read(feed) + cutter.finish() {
     match event {
-      :heading(heading) => parts.get_or_insert(heading.bulletin, []).push(heading.part)
+      :heading(heading, _) => parts.get_or_insert(heading.bulletin, []).push(heading.part)
       :damage(line, found) => stderr.add("bulletins: line {line}: {found}\n")
       :piece(piece) => {
         hour = piece.heading.bulletin.hour

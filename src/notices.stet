@@ -1,0 +1,30 @@
+// Lists the feed's damage on standard error, with one write for each batch.
+import unix { Stderr }
+import ./listing
+import ./roster { Roster }
+
+// Every notice is printable ASCII, so none needs escaping.
+pub type Notices { is_quiet: Bool, pending: Text = "", pub readonly saw_damage: Bool = false }
+
+pub fn Notices.new(is_quiet: Bool) -> Notices { Notices { is_quiet } }
+
+pub fn Notices.add_damage(edit self, line: Int, message: Str) {
+  @saw_damage = true
+  if not @is_quiet { @pending.add("bulletins: line {line}: {message}\n") }
+}
+
+// Lists the parts that never came, at the feed's end.
+pub fn Notices.finish(edit self, roster: Roster) {
+  for tally in roster.unfinished() {
+    @saw_damage = true
+    if not @is_quiet { @pending.add("bulletins: {listing.bulletin_title(tally)}\n") }
+  }
+
+  @flush()
+}
+
+pub fn Notices.flush(edit self) {
+  // If this fails, there's nowhere left to say so.
+  if not @pending.is_empty() { _ = Stderr.write(@pending) }
+  @pending.clear()
+}

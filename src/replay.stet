@@ -1,0 +1,82 @@
+// The second of a replay's two passes over a file. No hour depends on another, so each is read
+// again, filed and printed by itself, on all cores. Only the hours under way are ever in memory.
+import cores
+import io
+import ./cutter { Cutter }
+import ./heading { Hour }
+import ./ledger { Ledger }
+import ./listing
+import ./piece { Heard }
+import ./roster { Roster }
+import ./survey { Run }
+
+// `job_size` is the least that a core takes at once, and `read_size` the most that it reads at
+// once.
+pub data Replay {
+  file: read io.File,
+  runs: read Map<Hour, List<Run>>,
+  job_size: Size,
+  read_size: Size,
+} where read_size > 0
+
+// Prints the reports, or the bulletins if it's given their roster.
+pub fn Replay.print_hours(self, roster: Roster?) {
+  _ = cores.fold(
+    @jobs(@runs.keys().sorted()),
+    :in_order,
+    (),
+    hours => {
+      var out = List<u8>(), buffer = List.filled(@read_size, u8(0))
+      for hour in hours {
+        var ledger = Ledger.new(hour)
+        for run in @runs[hour] {
+          cut_run(@file, run, edit buffer, (take heard) => ledger.add(heard))
+        }
+
+        match roster {
+          some(heard) => listing.put_bulletins(edit out, heard.bulletins(hour), ledger)
+          none => listing.put_reports(edit out, ledger)
+        }
+      }
+
+      out
+    },
+    (edit _, take out) => io.with_stdout(print => print(out)),
+  )
+}
+
+fn Replay.size_of(self, hour: Hour) -> Size { @runs[hour].sum(run => run.end - run.start.offset) }
+
+// Gathers the hours, in order, into jobs that are large enough to be worth handing to a core.
+fn Replay.jobs(self, hours: [Hour]) -> List<List<Hour>> {
+  var jobs = List<List<Hour>>(), job = List<Hour>(), size = 0
+  for at, hour in hours {
+    job.push(hour)
+    size += @size_of(hour)
+    if size >= @job_size or at == hours.size - 1 {
+      jobs.push(job.take())
+      size = 0
+    }
+  }
+
+  jobs
+}
+
+// Reads the run through the buffer, which grows if a line doesn't fit, and passes on its pieces.
+fn cut_run(file: io.File, run: Run, edit buffer: List<u8>, handle: fn(take Heard) fails io.Error) {
+  hour = run.heading.bulletin.hour
+  var cutter = Cutter.after_heading(run.heading, run.start), at = run.start.offset
+  while at < run.end {
+    size = min(buffer.size, run.end - at)
+    if file.read_at(at, edit buffer[..size]) < size { fail file.error(:busy) }
+
+    end = if at + size == run.end { size } else { (buffer[..size].find_last('\n') else -1) + 1 }
+    _ = cutter.skim(buffer[..end], (take heard) => {
+      if heard.hour() != hour { fail file.error(:changed) }
+      handle(heard)
+    })
+
+    at += end
+    if end == 0 { buffer.grow_by(buffer.size, 0) }
+  }
+}

@@ -1,0 +1,131 @@
+// The first of a replay's two passes over a file. It lists the damage, and notes where each hour's
+// parts are, so that the second pass can take one hour at a time.
+//
+// The file is cut in chunks, on all cores. A start signal leaves the cutter in the same state
+// whatever came before it, so all between a chunk's first and last one can be cut by itself. Only
+// the seams between those stretches are cut in order.
+import cores
+import io
+import ./cutter { Cutter, Event, Place }
+import ./heading { Heading, Hour }
+import ./notices { Notices }
+import ./roster { Roster }
+
+// A stretch of the file whose reports are all from one hour. It goes from the end of its first
+// heading to the end of the next run's.
+pub data Run { heading: Heading, start: Place, end: Size }
+
+pub type Survey {
+  pub readonly runs: Map<Hour, List<Run>>,  // with the hours in the order that they first came
+  pub readonly roster: Roster,
+  pub readonly notices: Notices,
+  last_run: Run? = none,
+  cutter: Cutter,
+  seam: List<u8> = [],  // what has been read, and is still to be cut
+}
+
+// What a cutter found, apart from the pieces.
+data Findings { headings: List<(Heading, Place)> = [], damage: List<(Int, Text)> = [] }
+
+// A chunk's bytes are its head, the inside that has been cut, if any, and its tail.
+data Chunk { head: List<u8>, inside: Inside?, tail: List<u8> }
+
+// Its lines are counted from 0, since those before it haven't been counted yet.
+data Inside { findings: Findings, end: Place }
+
+pub fn Survey.of_file(
+  file: io.File,
+  size: Size,
+  chunk_size: Size,
+  take notices: Notices,
+) -> Survey {
+  require chunk_size > 0
+
+  var survey = cores.fold(
+    List.filled_by(size.ceil_div(chunk_size), number => number * chunk_size),
+    :in_order,
+    Survey { runs: Map(), roster: Roster.new(), notices, cutter: Cutter.new() },
+    start => {
+      bytes = file.read_exact(start, min(chunk_size, size - start)) else fail file.error(:busy)
+      cut_chunk(bytes, start)
+    },
+    (edit so_far, take chunk) => so_far.add(chunk),
+  )
+
+  survey.cut_seam()
+  survey.note(findings_in(survey.cutter.finish()), 0)
+  survey.end_run(size)
+  survey.notices.finish(survey.roster)
+  survey
+}
+
+fn cut_chunk(bytes: [u8], offset: Size) -> Chunk {
+  first = bytes.find('<') else {
+    end = (bytes.find_last('\n') else -1) + 1
+    return Chunk { head: copy bytes[..end], inside: none, tail: copy bytes[end..] }
+  }
+
+  last = bytes.find_last('<') else first
+  var cutter = Cutter.after_start_signal(Place { offset: offset + first + 1, line: 0 })
+  findings = findings_in(skim(edit cutter, bytes[first + 1..last + 1]))
+  Chunk {
+    head: copy bytes[..first + 1],
+    inside: Inside { findings, end: cutter.place() },
+    tail: copy bytes[last + 1..],
+  }
+}
+
+fn skim(edit cutter: Cutter, text: [u8]) -> List<Event> {
+  cutter.skim(text, (take _heard) => {})
+}
+
+fn findings_in(events: [Event]) -> Findings {
+  var findings = Findings {}
+  for event in events {
+    if event is :heading(heading, end) { findings.headings.push((heading, end)) }
+    if event is :damage(line, damage) { findings.damage.push((line, "{damage}")) }
+  }
+
+  findings
+}
+
+fn Survey.add(edit self, chunk: Chunk) {
+  if not chunk.head.is_empty() {
+    @seam.extend(chunk.head)
+    @cut_seam()
+  }
+
+  if chunk.inside is some(inside) {
+    line = @cutter.place().line
+    @note(inside.findings, line)
+    @cutter = Cutter.after_start_signal(Place { ..inside.end, line: line + inside.end.line })
+  }
+
+  @seam.extend(chunk.tail)
+  @notices.flush()
+}
+
+fn Survey.cut_seam(edit self) {
+  @note(findings_in(skim(edit @cutter, @seam)), 0)
+  @seam.clear()
+}
+
+fn Survey.note(edit self, findings: Findings, lines_before: Int) {
+  for (line, message) in findings.damage { @notices.add_damage(lines_before + line, message) }
+  for (heading, end) in findings.headings {
+    @roster.add(heading)
+    if @last_run is some(run) and run.heading.bulletin.hour == heading.bulletin.hour { continue }
+
+    @end_run(end.offset)
+    @last_run = Run {
+      heading,
+      start: Place { ..end, line: lines_before + end.line },
+      end: end.offset,
+    }
+  }
+}
+
+fn Survey.end_run(edit self, end: Size) {
+  run = @last_run.take() else return
+  @runs.get_or_insert(run.heading.bulletin.hour, []).push(Run { ..run, end })
+}
