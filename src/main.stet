@@ -102,12 +102,11 @@ fn print_at_end(
 
 fn print_changes(edit feed: io.Reader, edit notices: Notices, print: fn([u8]) fails io.Error) {
   var archive = Archive.new(), out = List<u8>()
-  _ = cut_feed(edit feed, edit notices, (take heard) => {
-    hour = heard.hour()
-    listing.put_change(edit out, hour.digits(), edit archive.ledger(hour), heard)
-    if not out.is_empty() { print(out) }
-    out.clear()
-  })
+  _ = cut_feed(
+    edit feed,
+    edit notices,
+    (take heard) => listing.print_change(edit archive, heard, edit out, print),
+  )
 }
 
 // These two return whether the feed had damage.
@@ -125,7 +124,12 @@ fn stream(take feed: io.Reader, options: Options) -> Bool {
 fn replay_file(file: io.File, size: Size, options: Options, chunk: Size) -> Bool {
   survey = Survey.of_file(file, size, chunk, Notices.new(options.quiet))
   replay = Replay { file, runs: survey.runs, job_size: chunk, read_size: min(chunk, 64 * 1024) }
-  replay.print_hours(if options.show is :bulletins { survey.roster } else { none })
+  if options.show is :changes {
+    replay.print_changes()
+  } else {
+    replay.print_hours(if options.show is :bulletins { survey.roster } else { none })
+  }
+
   survey.notices.saw_damage
 }
 
@@ -136,7 +140,7 @@ fn run(options: Options, chunk: Size) -> Bool {
   }
 
   stat = file.stat()
-  if stat.kind is :file and stat.size > chunk and options.show is :reports | :bulletins {
+  if stat.kind is :file and stat.size > chunk and options.show is not :boundaries {
     return replay_file(file, stat.size, options, chunk)
   }
 

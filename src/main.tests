@@ -106,12 +106,32 @@ test "each view of a generated feed is the plain version's" (parts: u8) with sce
 
 test "so is each view of a replay, whatever the size of its chunks" (parts: u8) with scenarios {
   generated = feeds.any_feed(parts % 32)
-  chunk = sim.one_of([13, 64, 200, 1000])
-  scenarios.run(() => command(chunk), autostart: false, files: [("generated", generated)], () => {
+  expect_plain_replay(generated, sim.one_of([13, 64, 200, 1000]))
+}
+
+fn expect_plain_replay(input: [u8], chunk: Size) {
+  scenarios.run(() => command(chunk), autostart: false, files: [("input", input)], () => {
     for view in ["reports", "changes", "bulletins"] {
-      expect run_command("--show {view} generated") == plain.run(generated, view)
+      expect run_command("--show {view} input") == plain.run(input, view)
     }
   })
+}
+
+test "an hour with too many changes to hold is replayed in step with the others" with scenarios {
+  var input = ""
+  for number in 1..=20 {
+    revision = "COR{number.zero_pad(2)} PT01/01"
+    input.add("< GBR01 2027-01-07T12Z {revision}\nEGLL 11111=\n>\n")
+    input.add("< GBR01 2027-01-07T09Z {revision}\nEGP{Char(u8(number) + 'A')} 22222=\n>\n")
+  }
+
+  expect plain.run(input, "changes").stdout.size > 4 * input.size
+  expect_plain_replay(input, 100)
+}
+
+test "a feed is replayed alike wherever its first chunk ends" with scenarios {
+  input = noisy_feed + "\n" + feed.replace("\n>\n< GBR01 2027-01-07T09Z", " 1GBR01 2027-01-07T09Z")
+  expect_plain_replay(input, each(30..100))
 }
 
 test "it rebuilds each bulletin from its parts" with scenarios {

@@ -2,6 +2,7 @@
 // again, filed and printed by itself, on all cores. Only the hours under way are ever in memory.
 import cores
 import io
+import ./archive { Archive }
 import ./cutter { Cutter }
 import ./heading { Hour }
 import ./ledger { Ledger }
@@ -43,6 +44,74 @@ pub fn Replay.print_hours(self, roster: Roster?) {
     },
     (edit _, take out) => io.with_stdout(print => print(out)),
   )
+}
+
+// Prints the changes in the feed's order. The cores work them out an hour at a time, so each run's
+// are held until those of all the runs before it have been printed.
+pub fn Replay.print_changes(self) {
+  if @runs.is_empty() { return }
+  _ = cores.fold(
+    @jobs(@runs.keys()),
+    :in_order,
+    Backlog { next: @runs.value_at(0)[0].start.offset, waiting: Map(), archive: Archive.new() },
+    hours => {
+      var buffer = List.filled(@read_size, u8(0))
+      hours.flat_map(hour => @changes_in(hour, edit buffer)
+        else @runs[hour].map(run => Changes { run, text: none }))
+    },
+    (edit backlog, take done) => {
+      for changes in take done { backlog.waiting[changes.run.start.offset] = changes }
+      io.with_stdout(print => @print_ready(edit backlog, print))
+    },
+  )
+}
+
+// What a run prints. If it has no text, that's worked out as it's printed.
+data Changes { run: Run, text: List<u8>? }
+
+data Backlog {
+  next: Size,                   // where the next run to print starts
+  waiting: Map<Size, Changes>,  // by where they start
+  archive: Archive,             // for the hours whose runs have no text
+}
+
+// Each change repeats its station's whole history, so there can be far more to print than to read.
+// This many times the hour's own size is as much as is held.
+const most_growth = 4
+
+// Returns none if there's too much to hold.
+fn Replay.changes_in(self, hour: Hour, edit buffer: List<u8>) -> List<Changes>? {
+  var ledger = Ledger.new(hour), room = most_growth * @size_of(hour), found = List<Changes>()
+  digits = hour.digits()
+  for run in @runs[hour] {
+    var text = List<u8>()
+    text.reserve((run.end - run.start.offset) * 3 / 2)
+    cut_run(@file, run, edit buffer, (take heard) => {
+      if text.size <= room { listing.put_change(edit text, digits, edit ledger, heard) }
+    })
+
+    if text.size > room { return none }
+    room -= text.size
+    found.push(Changes { run, text })
+  }
+
+  found
+}
+
+fn Replay.print_ready(self, edit backlog: Backlog, print: fn([u8]) fails io.Error) {
+  while backlog.waiting.swap_remove(backlog.next) is some(changes) {
+    backlog.next = changes.run.end
+    if changes.text is some(text) {
+      print(text)
+      continue
+    }
+
+    var buffer = List.filled(min(@read_size, changes.run.end - changes.run.start.offset), u8(0))
+    var out = List<u8>()
+    cut_run(@file, changes.run, edit buffer, (take heard) => {
+      listing.print_change(edit backlog.archive, heard, edit out, print)
+    })
+  }
 }
 
 fn Replay.size_of(self, hour: Hour) -> Size { @runs[hour].sum(run => run.end - run.start.offset) }
