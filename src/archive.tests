@@ -47,8 +47,8 @@ fn archive_of(feed: [u8]) -> Archive {
 fn Archive.histories(self) -> Map<(Hour, Station), History> {
   var found = Map<(Hour, Station), History>()
   for hour, filed in @hours {
-    for at in filed.order() {
-      found[(hour, filed.entries.key_at(at))] = filed.with_history(at, history => copy history)
+    for at in filed.stations.order() {
+      found[(hour, filed.stations.at(at))] = filed.with_history(at, history => copy history)
     }
   }
 
@@ -60,7 +60,7 @@ fn is_faithful(archive: Archive) -> Bool {
   archive.histories().all(((hour, name), history) => {
     station = stations.find("{name}") else return true  // Noise can spell a name.
     history.reports().all(report => {
-      sent = whole_report(station, hour.hour, report.bulletin().revision)
+      sent = whole_report(station, u8(hour == Hour.on(2027, 1, 7, 1)), report.bulletin().revision)
       text = report.text().utf8_lossy()
       groups = text.words().filter(word => word.size == 5 and word.bytes.all(b => b.is_digit()))
       groups.all(word => sent.contains(word))
@@ -125,7 +125,7 @@ test "repeats, late parts and lost marks give the model's histories" (
   for hour in [u8(0), 1] {
     for station, name in stations {
       letter = name.bytes[0]
-      when = Hour { year: 2027, month: 1, day: 7, hour }
+      when = Hour.on(2027, 1, 7, hour)
       var found = List<(u8, Bool)>()
       if histories.get((when, Station { name: [letter; 4] })) is some(history) {
         for report in history.reports() {

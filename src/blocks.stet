@@ -31,6 +31,8 @@ pub inline fn start_alike(left: [u8], right: [u8], size: Size) -> Bool {
 
 // The position of the first set bit in two blocks' masks, or 128 if there's none.
 pub inline fn first_in_two(first: u64, second: u64) -> Size {
-  in_first = masks.first_set_bit(first)
-  in_first + (masks.first_set_bit(second) & -(in_first >> 6))
+  claim result <= window_size
+
+  (in_first, in_second) = (masks.first_set_bit(first), block_size + masks.first_set_bit(second))
+  if first != 0 { in_first } else { in_second }
 }

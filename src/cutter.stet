@@ -4,11 +4,9 @@
 // harm than one that holds another station's groups or is filed under the wrong heading.
 import ./damage { Damage }
 import ./heading { Heading, is_capital }
-import ./piece { Ending, Heard, Piece, SoundPiece, Station, is_group }
+import ./piece { Ending, Heard, Piece, Station, is_group }
 import ./scanner
-import ./shapes { group_size }
-
-const blank = ascii_set(" \t\r")
+import ./sound_reports { blank, ends_line, report_goes_on }
 
 // A point in the feed.
 pub data Place { offset: Size, line: Int }
@@ -70,7 +68,9 @@ pub simd fn Cutter.skim<E>(edit self, lines: [u8], file: fn(take Heard) fails E)
   // Each pass starts where `read` would be in an empty span.
   var at: Size = 0
   while at < lines.size {
-    if @open is some(open) { at = skim_reports(lines, at, open, edit @line, file) }
+    if @open is some(open) {
+      (at, @line) = sound_reports.skim(lines, at, @line, open.bulletin.hour, open.issue(), file)
+    }
 
     match lines.get(at) else break {
       '\n' => (at, @line) = (at + 1, @line + 1)
@@ -110,51 +110,6 @@ fn Cutter.read_unusual<E>(edit self, line: [u8], file: fn(take Heard) fails E) {
   }
 
   @events = events
-}
-
-// Passes on the sound reports from `start` on, and returns where they end.
-inline fn skim_reports<E>(
-  lines: [u8],
-  start: Size,
-  heading: Heading,
-  edit line: Int,
-  file: fn(take Heard) fails E,
-) -> Size {
-  var at = start
-  while lines.size - at >= 8 and is_station(lines.load_le32(at)) {
-    resumes = lines.load_le32(at + 4) == dots
-    groups_start = if resumes { at + 8 } else { at + 4 }
-    fitting = shapes.size_of_groups(lines, groups_start)
-    var size = fitting, end = groups_start + fitting + 1, is_continued = false
-    if fitting % group_size != 0 or lines.le16(end - 1) != separator_and_line_end {
-      size = fitting - fitting % group_size
-      mark = groups_start + size
-      is_continued = lines.le32(mark) == dots and ends_line(lines, mark + 4)
-      is_closed = lines.get(mark) == '=' and not report_goes_on(lines, mark + 1)
-      if not is_continued and not is_closed { break }
-      end = if is_continued { mark + 4 } else { mark + 1 }
-    }
-
-    station = Station { name: lines.load_le32(at).le_bytes() }
-    rest = lines[groups_start..]
-    file(:sound(SoundPiece { heading, station, resumes, is_continued, rest, size, line }))
-    if lines.get(end) != '\n' { return end }
-    (at, line) = (end + 1, line + 1)
-  }
-
-  at
-}
-
-const dots = " ...".bytes.load_le32(0)
-const separator_and_line_end = "=\n".bytes.load_le16(0)
-
-// Whether all four bytes are capitals. The sums set a byte's top bit from `A` on, and after `Z`.
-inline fn is_station(name: u32) -> Bool {
-  (~name & (name +% 0x3f3f_3f3f) & ~(name +% 0x2525_2525) & 0x8080_8080) == 0x8080_8080
-}
-
-inline fn ends_line(lines: [u8], at: Size) -> Bool {
-  lines.get(at) is none | some('\n') or lines.slice(at, at + 2) == "\r\n".bytes
 }
 
 // Says that the feed has ended.
@@ -257,11 +212,6 @@ fn station_at_end(word: [u8]) -> Station? {
   if not (is_capital(a) and is_capital(b) and is_capital(c) and is_capital(d)) { return none }
   if word.size > 4 and is_capital(word[word.size - 5]) { return none }
   Station { name: [a, b, c, d] }
-}
-
-// Whether the separator before `at` is only noise in the middle of a report.
-fn report_goes_on(lines: [u8], at: Size) -> Bool {
-  lines.get(lines.skip(at, blank)) is some('0'..='9' | '.')
 }
 
 fn count_non_digits(text: [u8]) -> Int {

@@ -128,21 +128,22 @@ test "skimming a generated feed finds what reading it does" (parts: u8) {
   expect_skim_agrees(feeds.any_feed(parts % 32))
 }
 
-test "skimming finds what reading does, with one wrong, extra or lost byte at any position" {
-  noise = each("", " ", "\r", "\n", "<", ">", "=", ".", "/", "0", "9", ":", "@", "A", "Z", "[", "é")
-  feed = bulletin("EGLL ... 11111=\nEGPH 22222=\r\nEGCC=\nEGKK 33333 ...").bytes.list()
-  for at in 0..feed.size {
-    expect_skim_agrees(concat([feed[..at], noise, feed[at..]]))
-    expect_skim_agrees(concat([feed[..at], noise, feed[at + 1..]]))
-    expect_skim_agrees(concat([feed[..at], noise]))
+test "so does skimming a report of any size, at any distance from the text's end" {
+  after = "\n".repeat(each(0, 1, 60, 140))
+  for size in 0..300 {
+    expect_skim_agrees("< {first}\nEGLL{" 12345".repeat(50)[..size]}={after}")
   }
 }
 
-test "a station's name is four capitals, whatever byte is in any one place" {
-  var name = copy each("AAAA", "ZZZZ").bytes
-  at = each(0..4)
-  for byte in 0..=255 {
-    name[at] = u8(byte)
-    expect is_station(name.load_le32(0)) == is_capital(u8(byte))
+test "skimming finds what reading does, with one wrong, extra or lost byte at any position" {
+  noise = each("", " ", "\r", "\n", "<", ">", "=", ".", "/", "0", "9", ":", "@", "A", "Z", "[", "é")
+  damaged = bulletin("EGLL ... 11111=\nEGPH 22222=\r\nEGCC=\nEGAA 33333=\nEGKK 44444 ...")
+
+  // The innermost loop only runs when there are two whole blocks left.
+  feed = concat([damaged, " ".repeat(each(0, 128))])
+  for at in 0..damaged.size {
+    expect_skim_agrees(concat([feed[..at], noise, feed[at..]]))
+    expect_skim_agrees(concat([feed[..at], noise, feed[at + 1..]]))
+    expect_skim_agrees(concat([feed[..at], noise]))
   }
 }

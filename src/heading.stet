@@ -8,8 +8,15 @@ import ./shapes { Shape }
 // Three capitals and two digits.
 pub data Series { name: [u8; 5] }
 
-// The hour, in UTC, that a bulletin's reports describe.
-pub data Hour { year: u16, month: u8, day: u8, hour: u8 }
+// The hour, in UTC, that a bulletin's reports describe. It's one number that sorts as the hours do,
+// with 5 bits each for the month, the day and the hour, below the year.
+pub type Hour = distinct u32
+
+pub inline fn Hour.on(year: u16, month: u8, day: u8, hour: u8) -> Hour {
+  require month <= 12, day <= 31, hour <= 23
+
+  Hour(((u32(year) * 32 + month) * 32 + day) * 32 + hour)
+}
 
 // The original is 0, and its corrections count up from 1 in the order that they were issued.
 pub type Revision = u8 where it <= 99
@@ -21,8 +28,31 @@ pub data Bulletin { hour: Hour, revision: Revision, series: Series, parts: Part 
 
 pub data Heading { bulletin: Bulletin, part: Part }
 
+// A heading without its hour, as one number, which is quick to compare, hash and copy.
+pub type Issue = distinct u64
+
+pub inline fn Heading.issue(self) -> Issue {
+  name = @bulletin.series.name
+  numbers = u64(name[4])
+    | (u64(@bulletin.revision) << 8)
+    | (u64(@bulletin.parts) << 16)
+    | (u64(@part) << 24)
+  Issue(u64(name.load_le32(0)) | (numbers << 32))
+}
+
+pub inline fn Issue.series(self) -> Series {
+  [a, b, c, d, e, ..] = u64(self).le_bytes()
+  Series { name: [a, b, c, d, e] }
+}
+
+pub inline fn Issue.revision(self) -> Revision { u64(self).le_bytes()[5] }
+
+pub inline fn Issue.heading(self, hour: Hour) -> Heading {
+  [.., parts, part] = u64(self).le_bytes()
+  Heading { bulletin: Bulletin { hour, revision: @revision(), series: @series(), parts }, part }
+}
+
 Series is Ordered
-Hour is Ordered
 Bulletin is Ordered
 Heading is Ordered
 
@@ -59,11 +89,11 @@ inline fn hour_of_digits(word: [u8]) -> Hour? {
   year = u16(two_digits(word, 0)) * 100 + two_digits(word, 2)
   (month, day, hour) = (two_digits(word, 5), two_digits(word, 8), two_digits(word, 11))
   if time.Date.of(year, month, day) is none or hour > 23 { return none }
-  Hour { year, month, day, hour }
+  Hour.on(year, month, day, hour)
 }
 
 // An original is spelled so that no changed digit can turn it into a correction.
-fn parse_revision(word: [u8]) -> Revision? {
+inline fn parse_revision(word: [u8]) -> Revision? {
   if word == "FIRST" { return 0 }
   if not has_shape(word, "CORnn") or word == "COR00" { return none }
   Revision.of(two_digits(word, 3))
@@ -134,10 +164,18 @@ pub type HourText = [u8; 14]
 pub fn Hour.digits(self) -> HourText {
   var text = [u8(0); 14]
   text.copy_from("0000-00-00T00Z")
-  pairs = [(0, u8(@year / 100)), (2, u8(@year % 100)), (5, @month), (8, @day), (11, @hour)]
+  bits = u32(self)
+  year = bits >> 15
+  pairs = [
+    (0, year / 100),
+    (2, year % 100),
+    (5, (bits >> 10) & 31),
+    (8, (bits >> 5) & 31),
+    (11, bits & 31),
+  ]
   for (at, pair) in pairs {
-    text[at] += pair / 10
-    text[at + 1] += pair % 10
+    text[at] += u8(pair / 10)
+    text[at + 1] += u8(pair % 10)
   }
 
   text

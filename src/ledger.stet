@@ -2,16 +2,19 @@
 //
 // Most stations send one sound report an hour, and nothing else but exact repeats of it. That's
 // kept as a small record. A station gets a full History only when anything else is heard from it.
+import hint
 import ./blocks
-import ./heading { Bulletin, Heading, Hour }
+import ./heading { Bulletin, Hour, Issue }
 import ./history { History }
 import ./piece { Heard, Kept, Piece, SoundPiece, Station }
+import ./stations { Stations }
 
 // A report that's whole and sound in one piece, and is all that has been heard from its station.
+// One whose numbers don't fit these fields gets a full history.
 pub data Lone {
-  heading: Heading,
-  start: Size,  // of its groups, in the ledger's
+  issue: Issue,
   line: Int,
+  start: u32,  // of its groups, in the ledger's
   size: u16,
   copies: u16,
 }
@@ -20,53 +23,64 @@ pub type Entry = lone(Lone) | full(History)
 
 pub type Ledger {
   pub readonly hour: Hour,
-  pub readonly entries: Map<Station, Entry>,
-  pub readonly groups: List<u8> = [],  // of the lone reports, with one space before each
+  pub readonly stations: Stations,
+  pub readonly entries: List<Entry> = [],  // by their stations' numbers
+  pub readonly groups: List<u8> = [],      // of the lone reports, with one space before each
 }
-  // No entry holds a piece from another station or hour, so no report is joined from two.
-  tested claim every station, entry in @entries {
-    match entry {
-      :lone(lone) => lone.heading.bulletin.hour == @hour
-      :full(history) => every kept in history.pieces {
-        kept.piece.station == station and kept.piece.heading.bulletin.hour == @hour
+  // No history holds a piece from another station or hour, so no report is joined from two.
+  tested claim every number in 0..@entries.size {
+    if @entries[number] is :full(history) {
+      every kept in history.pieces {
+        kept.piece.station == @stations.at(number) and kept.piece.heading.bulletin.hour == @hour
       }
     }
   }
 
-pub fn Ledger.new(hour: Hour) -> Ledger { Ledger { hour, entries: Map() } }
+// It has room for that many stations, and that many bytes of groups, before it has to grow.
+pub fn Ledger.new(hour: Hour, stations: Size = 0, bytes: Size = 0) -> Ledger {
+  var ledger = Ledger { hour, stations: Stations(stations) }
+  ledger.entries.reserve(stations)
+  ledger.groups.reserve(bytes)
+  ledger
+}
 
 spec fn Ledger.has_heard(self, station: Station, bulletin: Bulletin) -> Bool {
-  match @entries.get(station) {
-    some(:lone(lone)) => lone.heading.bulletin == bulletin
-    some(:full(history)) => history.has_heard(bulletin)
-    none => false
+  any number in 0..@entries.size {
+    @stations.at(number) == station and match @entries[number] {
+      :lone(lone) => lone.issue.heading(@hour).bulletin == bulletin
+      :full(history) => history.has_heard(bulletin)
+    }
   }
 }
 
 pub inline fn Ledger.add(edit self, take heard: Heard) {
+  require heard.hour() == @hour
+
   if heard is :sound(sound) and @add_lone(sound) is not :refused { return }
-  @add_to_history(heard.to_piece())
+  hint.cold_path()
+  _ = @add_to_history(heard.to_piece())
 }
 
 pub type Filing = first(Lone) | repeat | refused
 
 // Files the piece if its station then has just a lone report. Otherwise it needs the history.
 pub inline fn Ledger.add_lone(edit self, sound: SoundPiece) -> Filing {
-  require sound.heading.bulletin.hour == @hour
+  require sound.hour == @hour
 
   size = u16.of(sound.size) else return :refused
+  start = u32.of(@groups.size) else return :refused
   if sound.resumes or sound.is_continued { return :refused }
 
-  count = @entries.size
-  first = Lone { heading: sound.heading, start: @groups.size, line: sound.line, size, copies: 1 }
-  position = @entries.position_or_insert(sound.station, :lone(first))
-  if position == count {
+  number = @stations.number(sound.station)
+  if number == @entries.size {
+    first = Lone { issue: sound.issue, line: sound.line, start, size, copies: 1 }
+    @entries.push(:lone(first))
     blocks.extend(edit @groups, sound.rest, size)
     return :first(first)
   }
 
-  if edit @entries.value_at(position) is :lone(lone)
-      and lone.heading == sound.heading
+  if edit @entries[number] is :lone(lone)
+      and lone.issue == sound.issue
       and lone.size == size
       and lone.copies < u16.max_value()
       and blocks.start_alike(@groups[lone.start..], sound.rest, size) {
@@ -77,8 +91,8 @@ pub inline fn Ledger.add_lone(edit self, sound: SoundPiece) -> Filing {
   :refused
 }
 
-// Files any piece. Its station is given a full history, if it has none yet.
-pub fn Ledger.add_to_history(edit self, take piece: Piece) {
+// Files any piece, and returns its station's number. The station is given a full history.
+pub fn Ledger.add_to_history(edit self, take piece: Piece) -> Size {
   require piece.heading.bulletin.hour == @hour
 
   // The piece is filed, and no station loses a bulletin that it had.
@@ -89,36 +103,42 @@ pub fn Ledger.add_to_history(edit self, take piece: Piece) {
     }
   }
 
-  edit entry = @entries.get_or_insert(piece.station, :full(History.new()))
-  if entry is :lone(lone) { entry = :full(lone.to_history(piece.station, @groups)) }
-  if edit entry is :full(history) { history.add(piece) }
+  number = @make_history(piece.station)
+  if edit @entries[number] is :full(history) { history.add(piece) }
+  number
 }
 
-// Passes on the history of the entry at this position, even if it's kept as a lone report.
-pub fn Ledger.with_history<R: Owned>(self, at: Size, look: fn(History) -> R) -> R {
-  match @entries.value_at(at) {
-    :lone(lone) => look(lone.to_history(@entries.key_at(at), @groups))
+// Gives the station a full history if it has none yet, and returns its number.
+pub fn Ledger.make_history(edit self, station: Station) -> Size {
+  number = @stations.number(station)
+  if number == @entries.size {
+    @entries.push(:full(History.new()))
+  } else if @entries[number] is :lone(lone) {
+    @entries[number] = :full(@history_of(station, lone))
+  }
+
+  number
+}
+
+// Passes on the history of the station with this number, even if it's kept as a lone report.
+pub fn Ledger.with_history<R: Owned>(self, number: Size, look: fn(History) -> R) -> R {
+  match @entries[number] {
+    :lone(lone) => look(@history_of(@stations.at(number), lone))
     :full(history) => look(history)
   }
 }
 
-fn Lone.to_history(self, station: Station, groups: [u8]) -> History {
+fn Ledger.history_of(self, station: Station, lone: Lone) -> History {
   sound = SoundPiece {
-    heading: @heading,
+    hour: @hour,
+    issue: lone.issue,
     station,
     resumes: false,
     is_continued: false,
-    rest: groups[@start..],
-    size: @size,
-    line: @line,
+    rest: @groups[lone.start..],
+    size: lone.size,
+    line: lone.line,
   }
 
-  History.of(Kept { piece: sound.to_piece(), copies: @copies })
-}
-
-// The positions of the entries, in order of station.
-pub fn Ledger.order(self) -> List<u32> {
-  var positions = List.filled_by(@entries.size, at => u32(at))
-  positions.sort_by_int(at => @entries.key_at(at).name.load_be32(0))
-  positions
+  History.of(Kept { piece: sound.to_piece(), copies: lone.copies })
 }

@@ -3,20 +3,30 @@ import ./samples { sample }
 // A sound piece of `count` groups, which are at the start of `rest`.
 fn sound(rest: [u8], count: Size, line: Int = 1) -> SoundPiece {
   Piece { heading, station, .. } = sample("=")
-  SoundPiece { heading, station, resumes: false, is_continued: false, rest, size: count * 6, line }
+  (hour, issue) = (heading.bulletin.hour, heading.issue())
+  SoundPiece {
+    hour,
+    issue,
+    station,
+    resumes: false,
+    is_continued: false,
+    rest,
+    size: count * 6,
+    line,
+  }
 }
 
 // Files the pieces in a ledger and in a history, which have to agree, and says if the entry is
 // lone.
 fn stays_lone(pieces: [SoundPiece]) -> Bool {
-  var ledger = Ledger.new(pieces[0].heading.bulletin.hour), history = History.new()
+  var ledger = Ledger.new(pieces[0].hour), history = History.new()
   for piece in pieces {
     ledger.add(:sound(piece))
     history.add(piece.to_piece())
   }
 
   expect ledger.with_history(0, filed => filed == history)
-  ledger.entries.value_at(0) is :lone(_)
+  ledger.entries[0] is :lone(_)
 }
 
 test "a report stays lone while only exact repeats of it come" {
@@ -30,7 +40,7 @@ test "anything else gives it a history, which has all that was heard before" {
     sound(" 11111 22223", 2),
     SoundPiece { ..first, resumes: true },
     SoundPiece { ..first, is_continued: true },
-    SoundPiece { ..first, heading: sample("=", revision: 1).heading },
+    SoundPiece { ..first, issue: sample("=", revision: 1).heading.issue() },
   )
   expect not stays_lone([first, first, other, first])
   expect not stays_lone([other, first])

@@ -18,14 +18,28 @@ const revision_names: List<[u8; 5]> = List.filled_by(100, revision => {
 
 const label_width = "truncated".size
 
+// The entries are visited in another order than they're stored in, so each is fetched this many
+// turns early, and its groups half as many.
+const lookahead = 16
+
 // Every station's entry for the hour, in order of station.
 pub simd fn put_reports(edit out: List<u8>, ledger: Ledger) {
-  hour_text = ledger.hour.digits()
-  for at in ledger.order() {
-    station = ledger.entries.key_at(at)
-    match ledger.entries.value_at(at) {
-      :lone(lone) => put_lone(edit out, hour_text, station, lone, ledger.groups[lone.start..])
-      :full(history) => put_entry(edit out, hour_text, station, history)
+  hour = ledger.hour.digits()
+  order = ledger.stations.order()
+  for at, number in order {
+    if at + lookahead < order.size {
+      ledger.entries.prefetch(order[at + lookahead])
+      if ledger.entries[order[at + lookahead / 2]] is :lone(lone) {
+        ledger.groups.prefetch(lone.start)
+        ledger.groups.prefetch(Int(lone.start) + 64)
+        ledger.groups.prefetch(Int(lone.start) + 127)
+      }
+    }
+
+    station = ledger.stations.at(number)
+    match ledger.entries[number] {
+      :lone(lone) => put_lone(edit out, hour, station, lone, ledger.groups[lone.start..])
+      :full(history) => put_entry(edit out, hour, station, history)
     }
   }
 }
@@ -33,16 +47,17 @@ pub simd fn put_reports(edit out: List<u8>, ledger: Ledger) {
 // The entry that `put_entry` would write for a lone report. Its groups are at the start of
 // `groups`.
 inline fn put_lone(edit out: List<u8>, hour: HourText, station: Station, lone: Lone, groups: [u8]) {
-  out.extend(hour)
-  out.push(' ')
-  out.extend(station.name)
-  out.push(' ')
-  out.extend(revision_names[lone.heading.bulletin.revision])
-  out.extend(" complete ")
+  start = out.size
+  out.extend("0000-00-00T00Z AAAA FIRST complete ")
+  edit head = out[start..start + 25]
+  head[..14].copy_from(hour)
+  head[15..19].copy_from(station.name)
+  if lone.issue.revision() > 0 { head[20..].copy_from(revision_names[lone.issue.revision()]) }
+
   blocks.extend(edit out, groups, lone.size)
-  out.extend(" (")
-  out.extend(lone.heading.bulletin.series.name)
-  out.extend(", line ")
+  end = out.size
+  out.extend(" (AAA00, line ")
+  out[end + 2..end + 7].copy_from(lone.issue.series().name)
   out.extend_number(lone.line, 10)
   put_copies(edit out, lone.copies)
   out.extend(")\n")
@@ -93,15 +108,18 @@ pub inline fn put_change(
 
 fn put_history_change(edit out: List<u8>, hour: HourText, edit ledger: Ledger, take piece: Piece) {
   station = piece.station
-  before = ledger.entries.position(station).map(at => ledger.with_history(at, current_reading))
-  ledger.add_to_history(piece)
-  :full(history) = ledger.entries[station] else panic("its piece was just filed")
-  if current_reading(history) != before { put_entry(edit out, hour, station, history) }
+  number = ledger.make_history(station)
+  before = ledger.with_history(number, current_reading)
+  _ = ledger.add_to_history(piece)
+  ledger.with_history(number, history => {
+    if current_reading(history) != before { put_entry(edit out, hour, station, history) }
+  })
 }
 
 // What the current report says, apart from where and how often it was heard.
 fn current_reading(history: History) -> List<u8> {
   reports = history.reports()
+  if reports.is_empty() { return [] }
   var out: List<u8> = [reports[0].bulletin().revision]
   put_content(edit out, reports[0], reports[0].rival_line(reports[1..]))
   out
@@ -110,8 +128,8 @@ fn current_reading(history: History) -> List<u8> {
 // The hour's bulletins, each with the reports from all its parts in order of station.
 pub fn put_bulletins(edit out: List<u8>, tallies: [Tally], ledger: Ledger) {
   var bodies = Map<Bulletin, List<u8>>()
-  for at in ledger.order() {
-    station = ledger.entries.key_at(at)
+  for at in ledger.stations.order() {
+    station = ledger.stations.at(at)
     ledger.with_history(
       at,
       history => for found in history.reports() {

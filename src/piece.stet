@@ -1,5 +1,5 @@
 // A piece is as much of a station's report as one copy of one part holds, which is usually all.
-import ./heading { Heading, Hour }
+import ./heading { Heading, Hour, Issue }
 
 // Four capitals.
 pub data Station { name: [u8; 4] }
@@ -29,7 +29,8 @@ pub data Piece {
 // A piece with no damage, as it lies in the feed. Most are only compared or copied, so this doesn't
 // own its groups.
 pub data SoundPiece {
-  heading: Heading,
+  hour: Hour,
+  issue: Issue,
   station: Station,
   resumes: Bool,
   is_continued: Bool,
@@ -43,7 +44,7 @@ pub type Heard = sound(SoundPiece) | other(Piece)
 
 pub inline fn Heard.hour(self) -> Hour {
   match self {
-    :sound(sound) => sound.heading.bulletin.hour
+    :sound(sound) => sound.hour
     :other(piece) => piece.heading.bulletin.hour
   }
 }
@@ -55,9 +56,9 @@ pub inline fn Heard.to_piece(take self) -> Piece {
   }
 }
 
-pub fn SoundPiece.to_piece(self) -> Piece {
+pub inline fn SoundPiece.to_piece(self) -> Piece {
   Piece {
-    heading: @heading,
+    heading: @issue.heading(@hour),
     station: @station,
     resumes: @resumes,
     groups: copy @rest[min(@size, 1)..@size],

@@ -28,8 +28,9 @@ pub fn Replay.print_hours(self, roster: Roster?) {
     (),
     hours => {
       var out = List<u8>(), buffer = List.filled(@read_size, u8(0))
+      out.reserve_exact(min(hours.sum(hour => @size_of(hour)) * 9 / 8, 4 << 20))
       for hour in hours {
-        var ledger = Ledger.new(hour)
+        var ledger = @ledger_for(hour)
         for run in @runs[hour] {
           cut_run(@file, run, edit buffer, (take heard) => ledger.add(heard))
         }
@@ -81,7 +82,7 @@ const most_growth = 4
 
 // Returns none if there's too much to hold.
 fn Replay.changes_in(self, hour: Hour, edit buffer: List<u8>) -> List<Changes>? {
-  var ledger = Ledger.new(hour), room = most_growth * @size_of(hour), found = List<Changes>()
+  var ledger = @ledger_for(hour), room = most_growth * @size_of(hour), found = List<Changes>()
   digits = hour.digits()
   for run in @runs[hour] {
     var text = List<u8>()
@@ -112,6 +113,12 @@ fn Replay.print_ready(self, edit backlog: Backlog, print: fn([u8]) fails io.Erro
       listing.print_change(edit backlog.archive, heard, edit out, print)
     })
   }
+}
+
+// Makes room for what an hour of its size usually holds. A huge one may be nearly all repeats.
+fn Replay.ledger_for(self, hour: Hour) -> Ledger {
+  size = min(@size_of(hour), 4 << 20)
+  Ledger.new(hour, stations: size / 100, bytes: size * 2 / 3)
 }
 
 fn Replay.size_of(self, hour: Hour) -> Size { @runs[hour].sum(run => run.end - run.start.offset) }

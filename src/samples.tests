@@ -14,7 +14,7 @@ pub fn sample(text: Str, revision: u8 = 0, part: u8 = 1, parts: u8 = 1, line: In
   }
 
   groups = rest.trim_suffix("=").trim_suffix(" ...")
-  hour = Hour { year: 2027, month: 1, day: 7, hour: 12 }
+  hour = Hour.on(2027, 1, 7, 12)
   series = Series { name: ['G', 'B', 'R', '0', '1'] }
   Piece {
     heading: Heading { bulletin: Bulletin { hour, revision, series, parts }, part },

@@ -1,0 +1,112 @@
+// Cuts the reports that have no damage and one space between their words, which is nearly all of
+// them, by their shape. It stops at anything else, and leaves that to the cutter.
+import hint
+import ./blocks { block_size }
+import ./heading { Hour, Issue }
+import ./piece { Heard, SoundPiece, Station }
+import ./shapes { Shape, group_size }
+
+pub const blank = ascii_set(" \t\r")
+
+// Passes on the sound reports from `start` on, and returns the offset and the line where they end.
+pub inline fn skim<E>(
+  lines: [u8],
+  start: Size,
+  first_line: Int,
+  hour: Hour,
+  issue: Issue,
+  file: fn(take Heard) fails E,
+) -> (Size, Int) {
+  var at = start, line = first_line
+  while starts_with_station(lines, at) {
+    (at, line) = skim_whole_reports(lines, at, line, hour, issue, file)
+
+    // What's left is a split report, a very long one, the last few of the text, or anything else.
+    if not starts_with_station(lines, at) { break }
+    resumes = lines.load_le32(at + 4) == dots
+    groups_start = if resumes { at + 8 } else { at + 4 }
+    size = shapes.size_of_groups(lines, groups_start) / group_size * group_size
+    mark = groups_start + size
+    is_continued = lines.le32(mark) == dots and ends_line(lines, mark + 4)
+    is_closed = lines.get(mark) == '=' and not report_goes_on(lines, mark + 1)
+    if not is_continued and not is_closed { break }
+
+    station = Station { name: lines.load_le32(at).le_bytes() }
+    rest = lines[groups_start..]
+    file(:sound(SoundPiece { hour, issue, station, resumes, is_continued, rest, size, line }))
+    at = if is_continued { mark + 4 } else { mark + 1 }
+    if lines.get(at) == '\r' { at += 1 }
+    if lines.get(at) != '\n' { break }
+    (at, line) = (at + 1, line + 1)
+  }
+
+  (at, line)
+}
+
+const whole_report = "aaaa" + " nnnnn".repeat(21)
+const first_block = Shape(whole_report)
+const second_block = Shape(whole_report[block_size..])
+
+// For each number of bytes that fit a whole report's shape, the two that have to come next. If that
+// many end in the middle of a word, it has a number that no two bytes make.
+const report_ends: List<u32> = List.filled_by(2 * block_size + 1, size => {
+  if size % group_size == 4 { "=\n".bytes.load_le16(0) } else { u32.max_value() }
+})
+
+// The loop that most of a feed goes through.
+simd fn skim_whole_reports<E>(
+  lines: [u8],
+  start: Size,
+  first_line: Int,
+  hour: Hour,
+  issue: Issue,
+  file: fn(take Heard) fails E,
+) -> (Size, Int) {
+  hint.no_inline()  // By itself, it has enough registers.
+
+  var at = start, line = first_line
+  while at <= lines.size - 2 * block_size - 4 {
+    lines.prefetch(at + 512)
+    window = lines[at..at + 2 * block_size + 4]
+    fitting =
+      blocks.first_in_two(first_block.misfits(window, 0), second_block.misfits(window, block_size))
+    if window.load_le16(fitting) != report_ends[fitting] { break }
+
+    station = Station { name: window.load_le32(0).le_bytes() }
+    (rest, size) = (window[4..], fitting - 4)
+    file(:sound(SoundPiece {
+      hour,
+      issue,
+      station,
+      resumes: false,
+      is_continued: false,
+      rest,
+      size,
+      line,
+    }))
+
+    (at, line) = (at + fitting + 2, line + 1)
+  }
+
+  (at, line)
+}
+
+const dots = " ...".bytes.load_le32(0)
+
+inline fn starts_with_station(lines: [u8], at: Size) -> Bool {
+  lines.size - at >= 8 and is_station(lines.load_le32(at))
+}
+
+// Whether all four bytes are capitals. The sums set a byte's top bit from `A` on, and after `Z`.
+inline fn is_station(name: u32) -> Bool {
+  (~name & (name +% 0x3f3f_3f3f) & ~(name +% 0x2525_2525) & 0x8080_8080) == 0x8080_8080
+}
+
+pub inline fn ends_line(lines: [u8], at: Size) -> Bool {
+  lines.get(at) is none | some('\n') or lines.slice(at, at + 2) == "\r\n".bytes
+}
+
+// Whether the separator before `at` is only noise in the middle of a report.
+pub fn report_goes_on(lines: [u8], at: Size) -> Bool {
+  lines.get(lines.skip(at, blank)) is some('0'..='9' | '.')
+}

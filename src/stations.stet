@@ -1,0 +1,100 @@
+// Numbers an hour's stations from 0, in the order that they're first heard.
+import hint
+import ./piece { Station }
+
+// A hash table with a chain in each bucket. Both `heads` and `next` hold a number plus 1, or 0 at a
+// chain's end. There are only 26^4 names, so a u32 holds any number, and no chain can be very long.
+pub type Stations { links: List<Link> = [], heads: List<u32> }
+
+data Link { station: Station, next: u32 }
+
+// Few chains then have two links, so a search's branches are easy to predict.
+const buckets_per_station = 2
+
+// It has room for `count` stations before it has to grow.
+pub fn Stations.new(count: Size) -> Stations {
+  var stations = Stations {
+    heads: List.filled(1 << (max(count, 4) * buckets_per_station).bit_width(), 0),
+  }
+
+  stations.links.reserve(count)
+  stations
+}
+
+pub inline fn Stations.count(self) -> Size { @links.size }
+
+pub inline fn Stations.at(self, number: Size) -> Station { @links[number].station }
+
+inline fn bucket_of(station: Station, buckets: Size) -> Size {
+  Size((u64(station.name.load_le32(0)) *% 0x9e37_79b9_7f4a_7c15) >> 40) & (buckets - 1)
+}
+
+// The station's number. A new station is given the next one.
+pub inline fn Stations.number(edit self, station: Station) -> Size {
+  bucket = bucket_of(station, @heads.size)
+  head = @heads[bucket]
+  var next = head
+  while next != 0 {
+    link = @links[next - 1]
+    if link.station.name.load_le32(0) == station.name.load_le32(0) { return next - 1 }
+    next = link.next
+  }
+
+  number = @links.size
+  @links.push(Link { station, next: head })
+  @heads[bucket] = u32(number + 1)
+  if @links.size * buckets_per_station > @heads.size { @grow() }
+  number
+}
+
+fn Stations.grow(edit self) {
+  hint.no_inline()
+
+  @heads = List.filled(@heads.size * 2, 0)
+  for number, edit link in @links {
+    link.next = replace(edit @heads[bucket_of(link.station, @heads.size)], u32(number + 1))
+  }
+}
+
+// Two capitals as a number that sorts as they do.
+inline fn pair(station: Station, at: Size) -> Size {
+  Int(station.name[at] & 31) * 32 + (station.name[at + 1] & 31)
+}
+
+const pairs = 32 * 32
+
+// The stations' numbers, in order of name.
+pub fn Stations.order(self) -> List<u32> {
+  var order = List.filled_by(@links.size, number => u32(number))
+  if order.size < 100 {
+    order.sort_by_int(number => @at(number).name.load_be32(0))
+    return order
+  }
+
+  // A radix sort, by the last two letters and then by the first two.
+  var firsts = [u32(0); pairs], lasts = [u32(0); pairs]
+  for link in @links {
+    firsts[pair(link.station, 0)] += 1
+    lasts[pair(link.station, 2)] += 1
+  }
+
+  counts_to_starts(edit firsts)
+  counts_to_starts(edit lasts)
+  var by_lasts = List.filled(order.size, u32(0))
+  for number, link in @links {
+    place(edit by_lasts, edit lasts[pair(link.station, 2)], u32(number))
+  }
+
+  for number in by_lasts { place(edit order, edit firsts[pair(@at(number), 0)], number) }
+  order
+}
+
+fn counts_to_starts(edit counts: [u32]) {
+  var start: u32 = 0
+  for edit count in counts { start += replace(edit count, start) }
+}
+
+inline fn place(edit sorted: [u32], edit next: u32, number: u32) {
+  sorted[next] = number
+  next += 1
+}
