@@ -8,7 +8,13 @@ pub type History { pub readonly pieces: List<Kept> }
 
 pub fn History.new() -> History { History { pieces: [] } }
 
-pub fn History.of(take kept: Kept) -> History { History { pieces: [kept] } }
+// It has room for another piece, since one is usually about to be added.
+pub fn History.of(take kept: Kept) -> History {
+  var pieces = List<Kept>()
+  pieces.reserve(2)
+  pieces.push(kept)
+  History { pieces }
+}
 
 pub spec fn History.has_heard(self, bulletin: Bulletin) -> Bool {
   any kept in @pieces { kept.piece.heading.bulletin == bulletin }
@@ -58,10 +64,37 @@ pub fn History.reports(self) -> List<Report> {
   }
 
   var reports = report.join(@pieces)
+
+  // Nearly always, each is from a later revision than the one before.
+  if is_rising(reports) {
+    reports.reverse()
+    return reports
+  }
+
   reports.sort_by(
     listed => (-Int(listed.bulletin().revision), -Int(listed.condition()), -listed.good_groups())
   )
   reports
+}
+
+fn is_rising(reports: [Report]) -> Bool {
+  for at in 1..reports.size {
+    if reports[at - 1].bulletin().revision >= reports[at].bulletin().revision { return false }
+  }
+
+  true
+}
+
+// What adding a piece would do to the current report, as far as that's plain to see.
+pub type Effect = replaces | nothing | unknown
+
+pub fn History.effect_of(self, piece: Piece) -> Effect {
+  latest = (@pieces.last() else return :replaces).piece.heading.bulletin.revision
+  if piece.heading.bulletin.revision > latest { return :replaces }
+  if piece.heading.bulletin.revision < latest { return :nothing }
+  is_repeat =
+    @pieces.any(kept => kept.piece.heading == piece.heading and kept.piece.reads_the_same_as(piece))
+  if is_repeat { :nothing } else { :unknown }
 }
 
 // The harm that must never happen: whatever came before a correction, and whatever comes after it,

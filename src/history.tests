@@ -53,3 +53,13 @@ test "two series are rivals only if they differ about one revision" {
   reports = history.reports()
   expect reports[0].rival_line(reports[1..]) == rival_line
 }
+
+test "a piece's effect is known if it's a repeat, or from another revision than the latest" {
+  history = history_of([sample("11111="), sample("22222=", revision: 1)])
+  expect History.new().effect_of(sample("11111=")) == :replaces
+  expect history.effect_of(sample("22222=", revision: 2)) == :replaces
+  expect history.effect_of(sample("33333=")) == :nothing
+  expect history.effect_of(sample("22222=", revision: 1, line: 9)) == :nothing
+  expect history.effect_of(sample("22227=", revision: 1)) == :unknown
+  expect history.effect_of(in_other_series(sample("22222=", revision: 1))) == :unknown
+}

@@ -4,7 +4,7 @@
 // kept as a small record. A station gets a full History only when anything else is heard from it.
 import hint
 import ./blocks
-import ./heading { Bulletin, Hour, Issue }
+import ./heading { Bulletin, Hour, HourText, Issue }
 import ./history { History }
 import ./piece { Heard, Kept, Piece, SoundPiece, Station }
 import ./stations { Stations }
@@ -23,6 +23,7 @@ pub type Entry = lone(Lone) | full(History)
 
 pub type Ledger {
   pub readonly hour: Hour,
+  pub readonly hour_text: HourText,
   pub readonly stations: Stations,
   pub readonly entries: List<Entry> = [],  // by their stations' numbers
   pub readonly groups: List<u8> = [],      // of the lone reports, with one space before each
@@ -38,7 +39,7 @@ pub type Ledger {
 
 // It has room for that many stations, and that many bytes of groups, before it has to grow.
 pub fn Ledger.new(hour: Hour, stations: Size = 0, bytes: Size = 0) -> Ledger {
-  var ledger = Ledger { hour, stations: Stations(stations) }
+  var ledger = Ledger { hour, hour_text: hour.digits(), stations: Stations(stations) }
   ledger.entries.reserve(stations)
   ledger.groups.reserve(bytes)
   ledger

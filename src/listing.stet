@@ -16,15 +16,13 @@ const revision_names: List<[u8; 5]> = List.filled_by(100, revision => {
   name
 })
 
-const label_width = "truncated".size
-
 // The entries are visited in another order than they're stored in, so each is fetched this many
 // turns early, and its groups half as many.
 const lookahead = 16
 
 // Every station's entry for the hour, in order of station.
 pub simd fn put_reports(edit out: List<u8>, ledger: Ledger) {
-  hour = ledger.hour.digits()
+  hour = ledger.hour_text
   order = ledger.stations.order()
   for at, number in order {
     if at + lookahead < order.size {
@@ -81,46 +79,46 @@ pub inline fn print_change<E>(
   edit scratch: List<u8>,
   print: fn([u8]) fails E,
 ) {
-  hour = heard.hour()
-  put_change(edit scratch, hour.digits(), edit archive.ledger(hour), heard)
+  put_change(edit scratch, edit archive.ledger(heard.hour()), heard)
   if not scratch.is_empty() { print(scratch) }
   scratch.clear()
 }
 
 // Files the piece in its hour's ledger, and writes its station's entry if that changes what's
 // current.
-pub inline fn put_change(
-  edit out: List<u8>,
-  hour: HourText,
-  edit ledger: Ledger,
-  take heard: Heard,
-) {
+pub inline fn put_change(edit out: List<u8>, edit ledger: Ledger, take heard: Heard) {
   if heard is :sound(sound) {
     match ledger.add_lone(sound) {
-      :first(lone) => return put_lone(edit out, hour, sound.station, lone, sound.rest)
+      :first(lone) => return put_lone(edit out, ledger.hour_text, sound.station, lone, sound.rest)
       :repeat => return
       :refused => {}
     }
   }
 
-  put_history_change(edit out, hour, edit ledger, heard.to_piece())
+  put_history_change(edit out, edit ledger, heard.to_piece())
 }
 
-fn put_history_change(edit out: List<u8>, hour: HourText, edit ledger: Ledger, take piece: Piece) {
-  station = piece.station
+fn put_history_change(edit out: List<u8>, edit ledger: Ledger, take piece: Piece) {
+  (hour, station) = (ledger.hour_text, piece.station)
   number = ledger.make_history(station)
-  before = ledger.with_history(number, current_reading)
+  effect = ledger.with_history(number, history => history.effect_of(piece))
+  before = if effect is :unknown { ledger.with_history(number, current_reading) } else { [] }
   _ = ledger.add_to_history(piece)
+  if effect is :nothing { return }
+
   ledger.with_history(number, history => {
-    if current_reading(history) != before { put_entry(edit out, hour, station, history) }
+    if effect is :replaces or current_reading(history) != before {
+      put_entry(edit out, hour, station, history)
+    }
   })
 }
 
 // What the current report says, apart from where and how often it was heard.
 fn current_reading(history: History) -> List<u8> {
   reports = history.reports()
-  if reports.is_empty() { return [] }
-  var out: List<u8> = [reports[0].bulletin().revision]
+  var out = List<u8>()
+  out.reserve(256)
+  out.push(reports[0].bulletin().revision)
   put_content(edit out, reports[0], reports[0].rival_line(reports[1..]))
   out
 }
@@ -162,8 +160,7 @@ fn put_entry(edit out: List<u8>, hour: HourText, station: Station, history: Hist
       out.push(' ')
       out.extend(station.name)
     } else {
-      out.grow_by(hour.size, ' ')
-      out.extend("  was")
+      out.extend("                was")
     }
 
     out.push(' ')
@@ -183,11 +180,13 @@ fn put_report(edit out: List<u8>, found: Report, rival_line: Int?) {
 
 // The report's label and groups. Those that aren't five digits are in brackets.
 fn put_content(edit out: List<u8>, found: Report, rival_line: Int?) {
-  condition = found.condition()
-  is_disputed = condition is :complete and rival_line is not none
-  label = if is_disputed { "disputed" } else { condition.name }
-  out.extend(label)
-  out.grow_by(label_width - label.size, ' ')
+  match found.condition() {
+    :truncated => out.extend("truncated")
+    :garbled => out.extend("garbled  ")
+    :complete if rival_line is none => out.extend("complete ")
+    :complete => out.extend("disputed ")
+  }
+
   found.each_stretch((words, are_sound) => {
     if are_sound {
       out.push(' ')
@@ -195,8 +194,8 @@ fn put_content(edit out: List<u8>, found: Report, rival_line: Int?) {
     }
 
     for word in words.split(' ') {
-      shown = damage.printable(word)
-      out.extend(if is_group(word) { " {shown}" } else { " [{shown}]" })
+      out.push(' ')
+      if is_group(word) { out.extend(word) } else { out.extend("[{damage.printable(word)}]") }
     }
   })
 }

@@ -83,12 +83,11 @@ const most_growth = 4
 // Returns none if there's too much to hold.
 fn Replay.changes_in(self, hour: Hour, edit buffer: List<u8>) -> List<Changes>? {
   var ledger = @ledger_for(hour), room = most_growth * @size_of(hour), found = List<Changes>()
-  digits = hour.digits()
   for run in @runs[hour] {
     var text = List<u8>()
     text.reserve((run.end - run.start.offset) * 3 / 2)
     cut_run(@file, run, edit buffer, (take heard) => {
-      if text.size <= room { listing.put_change(edit text, digits, edit ledger, heard) }
+      if text.size <= room { listing.put_change(edit text, edit ledger, heard) }
     })
 
     if text.size > room { return none }
