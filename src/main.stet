@@ -23,7 +23,7 @@ Options is cli.Cli { file as "FILE", show as "--show", quiet as "-q --quiet" }
 type View = reports | bulletins | changes | boundaries
 
 // A file that's larger than this is replayed in two passes on all cores, and not read as a stream.
-const chunk_size = 256 * 1024
+const chunk_size = 128 * 1024
 
 // Passes on the feed as it arrives, a run of whole lines at a time, so that no word is cut in two.
 // Only the last run may lack a line end.
@@ -122,15 +122,17 @@ fn stream(take feed: io.Reader, options: Options) -> Bool {
 }
 
 fn replay_file(file: io.File, size: Size, options: Options, chunk: Size) -> Bool {
-  survey = Survey.of_file(file, size, chunk, Notices.new(options.quiet))
-  replay = Replay { file, runs: survey.runs, job_size: chunk, read_size: min(chunk, 64 * 1024) }
-  if options.show is :changes {
-    replay.print_changes()
-  } else {
-    replay.print_hours(if options.show is :bulletins { survey.roster } else { none })
+  var found = Survey.of_file(file, size, chunk, Notices.new(options.quiet))
+  if options.show is not :bulletins { found.roster = Roster.new() }  // to free its memory
+
+  replay = Replay { file, runs: found.runs, job_size: chunk, read_size: min(chunk, 64 * 1024) }
+  match options.show {
+    :changes => replay.print_changes()
+    :bulletins => replay.print_hours(found.roster)
+    else => replay.print_hours(none)
   }
 
-  survey.notices.saw_damage
+  found.saw_damage
 }
 
 fn run(options: Options, chunk: Size) -> Bool {

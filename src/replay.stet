@@ -143,8 +143,7 @@ fn cut_run(file: io.File, run: Run, edit buffer: List<u8>, handle: fn(take Heard
   var cutter = Cutter.after_heading(run.heading, run.start), at = run.start.offset
   while at < run.end {
     size = min(buffer.size, run.end - at)
-    if file.read_at(at, edit buffer[..size]) < size { fail file.error(:busy) }
-
+    survey.read_fully(file, at, edit buffer[..size])
     end = if at + size == run.end { size } else { (buffer[..size].find_last('\n') else -1) + 1 }
     _ = cutter.skim(buffer[..end], (take heard) => {
       if heard.hour() != hour { fail file.error(:changed) }

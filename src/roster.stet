@@ -1,19 +1,25 @@
 // Notes which parts of each bulletin have come.
-import ./heading { Bulletin, Heading, Hour, Part }
+import ./heading { Bulletin, Heading, Hour, Issue, Part }
 
 // Bit n is set if part n has come.
 type PartSet = [u32; 4]
 
 // A feed stays on one hour for a while, so that hour's small map stays in the processor's cache.
-pub type Roster { hours: Map<Hour, Map<Bulletin, PartSet>> }
+// Each bulletin is under the issue of its first part.
+pub type Roster { hours: Map<Hour, Map<Issue, PartSet>>, last_used: Size = 0 }
 
 pub data Tally { bulletin: Bulletin, missing: List<Part> }
 
 pub fn Roster.new() -> Roster { Roster { hours: Map() } }
 
 pub fn Roster.add(edit self, heading: Heading) {
-  edit bulletins = @hours.get_or_insert_by(heading.bulletin.hour, () => Map())
-  edit heard = bulletins.get_or_insert(heading.bulletin, [0; 4])
+  hour = heading.bulletin.hour
+  if @last_used >= @hours.size or @hours.key_at(@last_used) != hour {
+    @last_used = @hours.position_or_insert(hour, Map())
+  }
+
+  first_part = Heading { ..heading, part: 1 }
+  edit heard = @hours.value_at(@last_used).get_or_insert(first_part.issue(), [0; 4])
   heard[heading.part / 32] |= u32(1) << (heading.part % 32)
 }
 
@@ -31,7 +37,8 @@ pub fn Roster.unfinished(self) -> List<Tally> {
 fn Roster.tallies(self, hour: Hour, least_missing: Int) -> List<Tally> {
   var found = List<Tally>()
   bulletins = @hours.get(hour) else return found
-  for bulletin, heard in bulletins {
+  for issue, heard in bulletins {
+    bulletin = issue.heading(hour).bulletin
     if bulletin.parts - heard.sum(bits => bits.count_ones()) < least_missing { continue }
 
     var missing = List<Part>()

@@ -15,10 +15,14 @@ import ./roster { Roster }
 // heading to the end of the next run's.
 pub data Run { heading: Heading, start: Place, end: Size }
 
-pub type Survey {
-  pub readonly runs: Map<Hour, List<Run>>,  // with the hours in the order that they first came
-  pub readonly roster: Roster,
-  pub readonly notices: Notices,
+// The hours are in the order that they first came.
+pub data Survey { runs: Map<Hour, List<Run>>, roster: Roster, saw_damage: Bool }
+
+// Puts the chunks together, in order.
+type Surveyor {
+  runs: Map<Hour, List<Run>>,
+  roster: Roster,
+  notices: Notices,
   last_run: Run? = none,
   cutter: Cutter,
   seam: List<u8> = [],  // what has been read, and is still to be cut
@@ -41,22 +45,40 @@ pub fn Survey.of_file(
 ) -> Survey {
   require chunk_size > 0
 
-  var survey = cores.fold(
-    List.filled_by(size.ceil_div(chunk_size), number => number * chunk_size),
+  job_size = chunks_per_job * chunk_size
+  var surveyor = cores.fold(
+    List.filled_by(size.ceil_div(job_size), number => number * job_size),
     :in_order,
-    Survey { runs: Map(), roster: Roster.new(), notices, cutter: Cutter.new() },
-    start => {
-      bytes = file.read_exact(start, min(chunk_size, size - start)) else fail file.error(:busy)
-      cut_chunk(bytes, start)
+    Surveyor { runs: Map(), roster: Roster.new(), notices, cutter: Cutter.new() },
+    start => cut_chunks(file, start, min(start + job_size, size), chunk_size),
+    (edit so_far, take chunks) => {
+      for chunk in chunks { so_far.add(chunk) }
+      so_far.notices.flush()
     },
-    (edit so_far, take chunk) => so_far.add(chunk),
   )
 
-  survey.cut_seam()
-  survey.note(findings_in(survey.cutter.finish()), 0)
-  survey.end_run(size)
-  survey.notices.finish(survey.roster)
-  survey
+  surveyor.finish(size)
+}
+
+// Each job clears one buffer and writes its notices once, so it has several chunks.
+const chunks_per_job = 8
+
+fn cut_chunks(file: io.File, start: Size, end: Size, chunk_size: Size) -> List<Chunk> {
+  require chunk_size > 0
+
+  var buffer = List.filled(chunk_size, u8(0)), chunks = List<Chunk>()
+  for at in start..end by chunk_size {
+    buffer.truncate(end - at)
+    read_fully(file, at, edit buffer)
+    chunks.push(cut_chunk(buffer, at))
+  }
+
+  chunks
+}
+
+// Fails as an `io.Reader` does if the file has become shorter.
+pub fn read_fully(file: io.File, at: Size, edit buffer: [u8]) {
+  if file.read_at(at, edit buffer) < buffer.size { fail file.error(:busy) }
 }
 
 fn cut_chunk(bytes: [u8], offset: Size) -> Chunk {
@@ -81,6 +103,7 @@ fn skim(edit cutter: Cutter, text: [u8]) -> List<Event> {
 
 fn findings_in(events: [Event]) -> Findings {
   var findings = Findings {}
+  findings.headings.reserve(events.size)
   for event in events {
     if event is :heading(heading, end) { findings.headings.push((heading, end)) }
     if event is :damage(line, damage) { findings.damage.push((line, "{damage}")) }
@@ -89,7 +112,7 @@ fn findings_in(events: [Event]) -> Findings {
   findings
 }
 
-fn Survey.add(edit self, chunk: Chunk) {
+fn Surveyor.add(edit self, chunk: Chunk) {
   if not chunk.head.is_empty() {
     @seam.extend(chunk.head)
     @cut_seam()
@@ -102,15 +125,22 @@ fn Survey.add(edit self, chunk: Chunk) {
   }
 
   @seam.extend(chunk.tail)
-  @notices.flush()
 }
 
-fn Survey.cut_seam(edit self) {
+fn Surveyor.finish(take self, size: Size) -> Survey {
+  @cut_seam()
+  @note(findings_in(@cutter.finish()), 0)
+  @end_run(size)
+  @notices.finish(@roster)
+  Survey { runs: @runs, roster: @roster, saw_damage: @notices.saw_damage }
+}
+
+fn Surveyor.cut_seam(edit self) {
   @note(findings_in(skim(edit @cutter, @seam)), 0)
   @seam.clear()
 }
 
-fn Survey.note(edit self, findings: Findings, lines_before: Int) {
+fn Surveyor.note(edit self, findings: Findings, lines_before: Int) {
   for (line, message) in findings.damage { @notices.add_damage(lines_before + line, message) }
   for (heading, end) in findings.headings {
     @roster.add(heading)
@@ -125,7 +155,7 @@ fn Survey.note(edit self, findings: Findings, lines_before: Int) {
   }
 }
 
-fn Survey.end_run(edit self, end: Size) {
+fn Surveyor.end_run(edit self, end: Size) {
   run = @last_run.take() else return
   @runs.get_or_insert(run.heading.bulletin.hour, []).push(Run { ..run, end })
 }
