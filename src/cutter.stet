@@ -124,7 +124,8 @@ fn Cutter.read_signal(edit self, is_start: Bool) {
 }
 
 fn Cutter.close_unended(edit self) {
-  if @open.take() is some(heading) { @note(:no_end_signal(heading)) }
+  if @open is some(heading) { @note(:no_end_signal(heading)) }
+  @open = none
 }
 
 fn Cutter.note(edit self, take found: Damage) { @events.push(:damage(@line, found)) }

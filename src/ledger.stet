@@ -40,8 +40,8 @@ pub type Ledger {
 // It has room for that many stations, and that many bytes of groups, before it has to grow.
 pub fn Ledger.new(hour: Hour, stations: Size = 0, bytes: Size = 0) -> Ledger {
   var ledger = Ledger { hour, hour_text: hour.digits(), stations: Stations(stations) }
-  ledger.entries.reserve(stations)
-  ledger.groups.reserve(bytes)
+  ledger.entries.reserve_exact(stations)
+  ledger.groups.reserve_exact(bytes)
   ledger
 }
 

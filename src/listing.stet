@@ -1,6 +1,5 @@
 // Writes reports as the text that the command prints. Each `put_` function adds to a buffer, so
 // that a sound report is printed with no allocation for its text.
-import ./archive { Archive }
 import ./blocks
 import ./damage
 import ./heading { Bulletin, HourText }
@@ -69,19 +68,6 @@ inline fn put_copies(edit out: List<u8>, copies: Int) {
   out.extend(", 0 copies")
   out[start + 2] += u8(copies)
   out.truncate(start + ", 0 copies".size * Int(copies > 1))
-}
-
-// Files the piece, and prints its station's entry if that changes what's current. `scratch` is
-// empty.
-pub inline fn print_change<E>(
-  edit archive: Archive,
-  take heard: Heard,
-  edit scratch: List<u8>,
-  print: fn([u8]) fails E,
-) {
-  put_change(edit scratch, edit archive.ledger(heard.hour()), heard)
-  if not scratch.is_empty() { print(scratch) }
-  scratch.clear()
 }
 
 // Files the piece in its hour's ledger, and writes its station's entry if that changes what's

@@ -102,11 +102,11 @@ fn print_at_end(
 
 fn print_changes(edit feed: io.Reader, edit notices: Notices, print: fn([u8]) fails io.Error) {
   var archive = Archive.new(), out = List<u8>()
-  _ = cut_feed(
-    edit feed,
-    edit notices,
-    (take heard) => listing.print_change(edit archive, heard, edit out, print),
-  )
+  _ = cut_feed(edit feed, edit notices, (take heard) => {
+    listing.put_change(edit out, edit archive.ledger(heard.hour()), heard)
+    if not out.is_empty() { print(out) }
+    out.clear()
+  })
 }
 
 // These two return whether the feed had damage.

@@ -85,12 +85,15 @@ fn Replay.changes_in(self, hour: Hour, edit buffer: List<u8>) -> List<Changes>? 
   var ledger = @ledger_for(hour), room = most_growth * @size_of(hour), found = List<Changes>()
   for run in @runs[hour] {
     var text = List<u8>()
-    text.reserve((run.end - run.start.offset) * 3 / 2)
+    text.reserve(run.size() * 3 / 2)
     cut_run(@file, run, edit buffer, (take heard) => {
       if text.size <= room { listing.put_change(edit text, edit ledger, heard) }
     })
 
     if text.size > room { return none }
+
+    // A short text is cheap to move, and a shuffled feed has very many.
+    if text.size < 4096 { text = copy text[..] }
     room -= text.size
     found.push(Changes { run, text })
   }
@@ -98,20 +101,34 @@ fn Replay.changes_in(self, hour: Hour, edit buffer: List<u8>) -> List<Changes>? 
   found
 }
 
+// A file takes a few large writes much faster than many small ones.
+const write_size = 256 * 1024
+
 fn Replay.print_ready(self, edit backlog: Backlog, print: fn([u8]) fails io.Error) {
+  var out = List<u8>()
+  out.reserve(2 * write_size)
   while backlog.waiting.swap_remove(backlog.next) is some(changes) {
     backlog.next = changes.run.end
     if changes.text is some(text) {
-      print(text)
+      out.extend(text)
+      print_if_full(edit out, print)
       continue
     }
 
-    var buffer = List.filled(min(@read_size, changes.run.end - changes.run.start.offset), u8(0))
-    var out = List<u8>()
+    var buffer = List.filled(min(@read_size, changes.run.size()), u8(0))
     cut_run(@file, changes.run, edit buffer, (take heard) => {
-      listing.print_change(edit backlog.archive, heard, edit out, print)
+      listing.put_change(edit out, edit backlog.archive.ledger(heard.hour()), heard)
+      print_if_full(edit out, print)
     })
   }
+
+  print(out)
+}
+
+inline fn print_if_full(edit out: List<u8>, print: fn([u8]) fails io.Error) {
+  if out.size < write_size { return }
+  print(out)
+  out.clear()
 }
 
 // Makes room for what an hour of its size usually holds. A huge one may be nearly all repeats.
@@ -120,7 +137,7 @@ fn Replay.ledger_for(self, hour: Hour) -> Ledger {
   Ledger.new(hour, stations: size / 100, bytes: size * 2 / 3)
 }
 
-fn Replay.size_of(self, hour: Hour) -> Size { @runs[hour].sum(run => run.end - run.start.offset) }
+fn Replay.size_of(self, hour: Hour) -> Size { @runs[hour].sum(run => run.size()) }
 
 // Gathers the hours, in order, into jobs that are large enough to be worth handing to a core.
 fn Replay.jobs(self, hours: [Hour]) -> List<List<Hour>> {

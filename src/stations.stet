@@ -17,7 +17,7 @@ pub fn Stations.new(count: Size) -> Stations {
     heads: List.filled(1 << (max(count, 4) * buckets_per_station).bit_width(), 0),
   }
 
-  stations.links.reserve(count)
+  stations.links.reserve_exact(count)
   stations
 }
 

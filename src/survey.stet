@@ -15,6 +15,8 @@ import ./roster { Roster }
 // heading to the end of the next run's.
 pub data Run { heading: Heading, start: Place, end: Size }
 
+pub fn Run.size(self) -> Size { @end - @start.offset }
+
 // The hours are in the order that they first came.
 pub data Survey { runs: Map<Hour, List<Run>>, roster: Roster, saw_damage: Bool }
 
