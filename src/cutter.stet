@@ -240,12 +240,14 @@ simd fn evenly_spaced(groups: [u8]) -> List<u8> {
 
   if uneven == 0 { return copy groups }
 
-  var out = List<u8>()
-  for word in groups.split_in(blank) {
-    if word.is_empty() { continue }
-    if not out.is_empty() { out.push(' ') }
-    out.extend(word)
+  var out = List.filled(groups.size, u8(' ')), size = 0, was_blank = false
+  for byte in groups {
+    is_blank = blank.has(byte)
+    if not is_blank { out[size] = byte }
+    if not (is_blank and was_blank) { size += 1 }
+    was_blank = is_blank
   }
 
+  out.truncate(size)
   out
 }

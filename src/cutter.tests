@@ -53,6 +53,12 @@ test "a clean bulletin is cut into its reports, however it's spaced" {
   expect damage_in(feed) == []
 }
 
+test "any run of blanks between groups becomes one space" (gaps: List<u8>) {
+  blanks = [" ", "\t", "\r", "  ", " \t\r "]
+  uneven = "1" + gaps.map(gap => "{blanks[gap % 5]}{gap}").join("")
+  expect evenly_spaced(uneven) == uneven.words().list().join(" ").bytes
+}
+
 test "a report may go on from one part to the next" {
   feed = bulletin("EGLL ... 11111=\nEGPH ... 22222 ...\nEGCC 33333 ...")
   expect pieces_in(feed) == ["0 EGLL ...11111=", "0 EGPH ...22222...", "0 EGCC 33333..."]
