@@ -29,9 +29,17 @@ pub data Bulletin { hour: Hour, revision: Revision, series: Series, parts: Part 
 pub data Heading { bulletin: Bulletin, part: Part }
 
 // A heading without its hour, as one number, which is quick to compare, hash and copy.
-pub type Issue = distinct u64
+// Its bytes are the series, the revision, the number of parts and the part.
+pub type Issue = distinct u64 where is_issue(u64(it))
+
+inline fn is_issue(bits: u64) -> Bool {
+  [.., revision, parts, part] = bits.le_bytes()
+  revision <= 99 and 1 <= parts <= 99 and 1 <= part <= 99
+}
 
 pub inline fn Heading.issue(self) -> Issue {
+  claim result.heading(@bulletin.hour) == self
+
   name = @bulletin.series.name
   numbers = u64(name[4])
     | (u64(@bulletin.revision) << 8)

@@ -77,8 +77,20 @@ pub fn History.reports(self) -> List<Report> {
   reports
 }
 
+spec fn are_in_issued_order(reports: [Report], count: Int) -> Bool {
+  every later in 0..min(count, reports.size) {
+    every earlier in 0..later {
+      reports[earlier].bulletin().revision <= reports[later].bulletin().revision
+    }
+  }
+}
+
 fn is_rising(reports: [Report]) -> Bool {
+  claim if result { are_in_issued_order(reports, reports.size) }
+
   for at in 1..reports.size {
+    invariant are_in_issued_order(reports, at)
+
     if reports[at - 1].bulletin().revision >= reports[at].bulletin().revision { return false }
   }
 

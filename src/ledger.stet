@@ -28,8 +28,10 @@ pub type Ledger {
   pub readonly entries: List<Entry> = [],  // by their stations' numbers
   pub readonly groups: List<u8> = [],      // of the lone reports, with one space before each
 }
+  claim @entries.size == @stations.count()
+
   // No history holds a piece from another station or hour, so no report is joined from two.
-  tested claim every number in 0..@entries.size {
+  claim every number in 0..@entries.size {
     if @entries[number] is :full(history) {
       every kept in history.pieces {
         kept.piece.station == @stations.at(number) and kept.piece.heading.bulletin.hour == @hour
@@ -54,8 +56,19 @@ spec fn Ledger.has_heard(self, station: Station, bulletin: Bulletin) -> Bool {
   }
 }
 
+// Whether no station has lost a bulletin that it had.
+spec fn Ledger.keeps_all_of(self, before: Ledger) -> Bool {
+  every station: Station {
+    every bulletin: Bulletin {
+      if before.has_heard(station, bulletin) { @has_heard(station, bulletin) }
+    }
+  }
+}
+
 pub inline fn Ledger.add(edit self, take heard: Heard) {
   require heard.hour() == @hour
+
+  claim @has_heard((old heard).station(), (old heard).bulletin()) and @keeps_all_of(old self)
 
   if heard is :sound(sound) and @add_lone(sound) is not :refused { return }
   hint.cold_path()
@@ -67,6 +80,9 @@ pub type Filing = first(Lone) | repeat | refused
 // Files the piece if its station then has just a lone report. Otherwise it needs the history.
 pub inline fn Ledger.add_lone(edit self, sound: SoundPiece) -> Filing {
   require sound.hour == @hour
+
+  claim result is :refused or @has_heard(sound.station, sound.issue.heading(@hour).bulletin)
+  claim @keeps_all_of(old self)
 
   size = u16.of(sound.size) else return :refused
   start = u32.of(@groups.size) else return :refused
@@ -96,13 +112,7 @@ pub inline fn Ledger.add_lone(edit self, sound: SoundPiece) -> Filing {
 pub fn Ledger.add_to_history(edit self, take piece: Piece) -> Size {
   require piece.heading.bulletin.hour == @hour
 
-  // The piece is filed, and no station loses a bulletin that it had.
-  tested claim @has_heard((old piece).station, (old piece).heading.bulletin)
-  tested claim every station: Station {
-    every bulletin: Bulletin {
-      if (old self).has_heard(station, bulletin) { @has_heard(station, bulletin) }
-    }
-  }
+  claim @has_heard((old piece).station, (old piece).heading.bulletin) and @keeps_all_of(old self)
 
   number = @make_history(piece.station)
   if edit @entries[number] is :full(history) { history.add(piece) }
@@ -111,6 +121,8 @@ pub fn Ledger.add_to_history(edit self, take piece: Piece) -> Size {
 
 // Gives the station a full history if it has none yet, and returns its number.
 pub fn Ledger.make_history(edit self, station: Station) -> Size {
+  claim @keeps_all_of(old self)
+
   number = @stations.number(station)
   if number == @entries.size {
     @entries.push(:full(History.new()))

@@ -1,5 +1,5 @@
 // A piece is as much of a station's report as one copy of one part holds, which is usually all.
-import ./heading { Heading, Hour, Issue }
+import ./heading { Bulletin, Heading, Hour, Issue }
 
 // Four capitals.
 pub data Station { name: [u8; 4] }
@@ -46,6 +46,20 @@ pub inline fn Heard.hour(self) -> Hour {
   match self {
     :sound(sound) => sound.hour
     :other(piece) => piece.heading.bulletin.hour
+  }
+}
+
+pub spec fn Heard.station(self) -> Station {
+  match self {
+    :sound(sound) => sound.station
+    :other(piece) => piece.station
+  }
+}
+
+pub spec fn Heard.bulletin(self) -> Bulletin {
+  match self {
+    :sound(sound) => sound.issue.heading(sound.hour).bulletin
+    :other(piece) => piece.heading.bulletin
   }
 }
 

@@ -21,7 +21,7 @@ pub fn Stations.new(count: Size) -> Stations {
   stations
 }
 
-pub inline fn Stations.count(self) -> Size { @links.size }
+pub spec fn Stations.count(self) -> Size { @links.size }
 
 pub inline fn Stations.at(self, number: Size) -> Station { @links[number].station }
 
@@ -31,6 +31,10 @@ inline fn bucket_of(station: Station, buckets: Size) -> Size {
 
 // The station's number. A new station is given the next one.
 pub inline fn Stations.number(edit self, station: Station) -> Size {
+  claim @at(result) == station and result < @count()
+  claim @count() == max((old self).count(), result + 1) and result <= (old self).count()
+  claim every number in 0..(old self).count() { @at(number) == (old self).at(number) }
+
   bucket = bucket_of(station, @heads.size)
   head = @heads[bucket]
   var next = head
@@ -48,6 +52,9 @@ pub inline fn Stations.number(edit self, station: Station) -> Size {
 }
 
 fn Stations.grow(edit self) {
+  claim @links.size == (old @links).size
+  claim every number in 0..@links.size { @at(number) == (old self).at(number) }
+
   hint.no_inline()
 
   @heads = List.filled(@heads.size * 2, 0)
