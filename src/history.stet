@@ -89,8 +89,6 @@ fn is_rising(reports: [Report]) -> Bool {
   claim if result { are_in_issued_order(reports, reports.size) }
 
   for at in 1..reports.size {
-    invariant are_in_issued_order(reports, at)
-
     if reports[at - 1].bulletin().revision >= reports[at].bulletin().revision { return false }
   }
 
