@@ -9,7 +9,7 @@
 - **What is the issued order if two series carry the same station and hour?** Here it's the
   correction number alone, as it is within one series.
 - **When may an old hour be forgotten?** Here never, since a correction may be any amount late. So
-  memory grows with the number of different reports.
+  on a live feed or a pipe, memory grows with the number of different reports.
 
 ## Rules that must always hold
 1. A late copy of an original never displaces its correction. The current report is the one that
@@ -38,4 +38,8 @@
 - Parts that disagree about how many parts there are belong to different bulletins.
 - A disputed report isn't listed as damage, and doesn't change the exit code.
 - A byte of noise that isn't printable ASCII is shown as `?`.
+- A replay lists all the damage before it prints anything else, even with `--show changes`. Standard
+  output and standard error each get just what they would from a pipe.
+- A file that grows while it's read is read to the size that it had. It's an error if it shrinks, or
+  if a replay's second pass finds a report from another hour than the first pass did.
 - No line is too long, but each is held in memory until it ends.

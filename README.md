@@ -31,7 +31,8 @@ bulletins: line 7: the report from EGCC is truncated
 2027-01-07T12Z EGPH FIRST complete  10054 20031 39871 (GBR01, line 8+4)
 ```
 
-It reads standard input, or the file that you name.
+It reads standard input, or the file that you name. A file of over 128 KB is *replayed*: it's read
+twice on all cores, first to list its damage and find each hour's parts, and then an hour at a time.
 
 | Option | What it prints |
 |-|-|
@@ -65,22 +66,42 @@ NOTES.md says how noise is handled, and what kind can't be noticed.
 
 ## What's proved, and what's only tested
 These are proved, for the reports as they're cut from the feed:
-- Once a station's correction has been filed, nothing that was issued before it is ever current
-  again. The history lists every bulletin that was filed, with the latest issue first.
-- A history holds only what was read under its own station and hour.
-- A report is labeled truncated exactly when it lacks its start, its separator or a part between,
-  and complete exactly when it lacks none and no bad group was found in it.
-- A sound copy is never lost to a truncated or garbled one.
+- Once a correction is in a station's history, nothing that was issued before it is ever current
+  there again. The history lists every bulletin that was added to it, with the latest issue first.
+- Each report's bulletin is filed under its station, and no station loses one that it had. A history
+  holds only what was read under its own station and hour.
+- A report in a history is labeled truncated exactly when it lacks its start, its separator or a part
+  between, and complete exactly when it lacks none and no bad group was found in it.
+- A sound copy in a history is never lost to a truncated or garbled one.
+
+A station that has sent one sound report, and nothing else but exact repeats, has a small record in
+place of a history. It's only tested that this keeps the report's groups and prints as a history
+would, and that a station is always found again in its hour's table, so that it's listed just once.
 
 The cutting itself is only tested. That includes recognizing headings, noticing a missing end mark
 or a bad group, and keeping two stations' groups apart. The tests compare it with a model on generated
-feeds, and put nine kinds of one-byte fault at every position of a sample. The `disputed` label, the
-missing parts and the printing are only tested too.
+feeds, and put nine kinds of one-byte fault at every position of a sample. Sound lines are cut by
+their shape, and that's compared with cutting them by the scanner's boundaries.
 
-So is the agreement between the SIMD scanner and the plain one in src/plain_scanner.stet. It's tested
-on generated text and at every position in a block, and the built program is compared with a regular
+The replay, the `disputed` label, the missing parts, what counts as a change and the printing are
+only tested too. They're compared on generated feeds with the plain version in src/plain.tests.
+
+The agreement between the SIMD scanner and the plain one in src/plain_scanner.stet is only tested, on
+generated text and at every position in a block. The built program is also compared with a regular
 expression on 4 MB of noise.
 
 ## Speed
-On one server core, a 290 MB feed with 2.7 million different reports takes about 2 s and 700 MB of
-memory. Repeats take no more memory.
+`python3 bench/feed.py FILE` writes three weeks of feed: 674 MB, with 5 million different reports.
+These times are from a server with four cores, with that file in its cache and the output discarded.
+
+| Run | Time | Memory |
+|-|-|-|
+| `bulletins FILE` | 0.35 s | 29 MB |
+| `bulletins --show changes FILE` | 0.39 s | 43 MB |
+| `STET_CORES=1 bulletins FILE`, on one core | 1.3 s | 19 MB |
+| `cat FILE \| bulletins` | 1.8 s | 710 MB |
+
+A replay holds the hours that it's working on, and a short note of each bulletin and each switch of
+hour. With `--show changes` it also holds what it can't print yet, which is most of the output if the
+whole file is shuffled. A pipe can't be read twice, so all its different reports are held, and
+repeats take no more memory.
