@@ -2,7 +2,6 @@
 //
 // Most stations send one sound report an hour, and nothing else but exact repeats of it. That's
 // kept as a small record. A station gets a full History only when anything else is heard from it.
-import hint
 import ./blocks
 import ./heading { Bulletin, Hour, HourText, Issue }
 import ./history { History }
@@ -71,7 +70,6 @@ pub inline fn Ledger.add(edit self, take heard: Heard) {
   claim @has_heard((old heard).station(), (old heard).bulletin()) and @keeps_all_of(old self)
 
   if heard is :sound(sound) and @add_lone(sound) is not :refused { return }
-  hint.cold_path()
   _ = @add_to_history(heard.to_piece())
 }
 

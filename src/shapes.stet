@@ -1,6 +1,5 @@
 // Compares 64 bytes of a feed at once with the shape that they have if they're sound. One mask then
 // shows where a report's separator is, or else its first group that isn't five digits.
-import hint
 import masks
 import ./blocks { block_size }
 
@@ -36,13 +35,10 @@ inline fn Shape.misfits_in(self, block: [u8]) -> u64 {
 pub inline fn Shape.misfits(self, text: [u8], at: Size) -> u64 {
   if at + block_size <= text.size { return @misfits_in(text[at..at + block_size]) }
 
-  hint.cold_path()
   @misfits_in(padded(text, at))
 }
 
 fn padded(text: [u8], at: Size) -> [u8; block_size] {
-  hint.no_inline()
-
   var block = [u8('\n'); block_size]
   if at < text.size {
     rest = text[at..].first_items(block_size)

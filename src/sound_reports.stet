@@ -1,6 +1,5 @@
 // Cuts the reports that have no damage and one space between their words, which is nearly all of
 // them, by their shape. It stops at anything else, and leaves that to the cutter.
-import hint
 import ./blocks { block_size }
 import ./heading { Hour, Issue }
 import ./piece { Heard, SoundPiece, Station }
@@ -62,8 +61,6 @@ simd fn skim_whole_reports<E>(
   issue: Issue,
   file: fn(take Heard) fails E,
 ) -> (Size, Int) {
-  hint.no_inline()  // By itself, it has enough registers.
-
   var at = start, line = first_line
   while at <= lines.size - 2 * block_size - 4 {
     lines.prefetch(at + 512)

@@ -1,5 +1,4 @@
 // Numbers an hour's stations from 0, in the order that they're first heard.
-import hint
 import ./piece { Station }
 
 // A hash table with a chain in each bucket. Both `heads` and `next` hold a number plus 1, or 0 at a
@@ -54,8 +53,6 @@ pub inline fn Stations.number(edit self, station: Station) -> Size {
 fn Stations.grow(edit self) {
   claim @links.size == (old @links).size
   claim every number in 0..@links.size { @at(number) == (old self).at(number) }
-
-  hint.no_inline()
 
   @heads = List.filled(@heads.size * 2, 0)
   for number, edit link in @links {

@@ -1,7 +1,7 @@
-import arrays
-
 fn station(code: Int) -> Station {
-  Station { name: arrays.map([26 * 26 * 26, 26 * 26, 26, 1], unit => 'A' + u8(code / unit % 26)) }
+  var name = [u8(0); 4]
+  for at in 0..4 { name[at] = 'A' + u8(code / Int(26).pow(at) % 26) }
+  Station { name }
 }
 
 test "stations are numbered and sorted as a Map would have them, however many there are" (
