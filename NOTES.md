@@ -2,8 +2,11 @@
 
 ## Open questions
 - **What is the code?** SPEC.md only says that it's invented, so README.md defines one. It has no
-  checksum. So noise that leaves valid code behind can't be noticed: one digit changed to another,
-  or a dropout that takes an end mark *and* all of the next station's name or heading.
+  checksum, so some noise can't be noticed: one digit changed to another, or a dropout that takes
+  whole groups or splices two names or headings into a third. Nor can a dropout that takes an end
+  mark *and* all of the next station's name, or all of the next heading as far as its slash. Rules
+  1 to 4 hold for what was received, so such a dropout can still put groups under the wrong station
+  or heading.
 - **Does a damaged correction replace a whole original?** Here it does, since the original is known
   to be wrong. It's labeled, and the original is right below it in the history.
 - **What is the issued order if two series carry the same station and hour?** Here it's the
@@ -23,12 +26,13 @@
 
 ## Other rules
 - A station's name always begins a new report, even if it touches the group before it.
-- A word in a report counts as a garbled group if it has a digit, and at most two other bytes. Any
-  other word may be what's left of a name or a heading, so the report is truncated there.
+- A word in a report counts as a garbled group if it has a digit and at most two other bytes, has no
+  slash and doesn't end with a capital. Any other word may be what's left of a name or a heading, so
+  the report is truncated there.
 - A `=` that's followed on its line by a digit or a dot is taken for noise, and its report is truncated.
 - A heading counts even without its start signal.
-- Unreadable text is skipped. If it has more than two bytes that aren't digits or blanks (six, if it
-  ends with `=`), it may have been a heading, so the open bulletin ends there.
+- Unreadable text is skipped. If it has a slash, or more than two bytes that aren't digits or blanks
+  (six, if it ends with `=`), it may have been a heading, so the open bulletin ends there.
 - A report outside any bulletin is skipped, since its hour and revision aren't known.
 - A report is kept even if its bulletin never closes or lacks other parts.
 - Among copies of one part, a sound report beats a garbled one, which beats a truncated one. Then the

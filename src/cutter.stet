@@ -219,14 +219,19 @@ fn count_non_digits(text: [u8]) -> Int {
   text.count(byte => not byte.is_digit() and not blank.has(byte))
 }
 
-// A station's name with one fault in it fails this test, and so does each word of a heading.
+// A station's name with one fault in it fails this test, and so does each word of a heading. So
+// does the end of a name or of a heading, which a dropout may join to the start of a group.
 fn could_be_group(word: [u8]) -> Bool {
-  count_non_digits(word) <= 2 and word.any(byte => byte.is_digit())
+  count_non_digits(word) <= 2
+    and word.any(byte => byte.is_digit())
+    and not is_capital(word[word.size - 1])
+    and not word.has('/')
 }
 
-// Whether unreadable text is more than a speck of noise, or a report with a damaged name.
+// Whether unreadable text is more than a speck of noise, or a report with a damaged name. Only
+// a heading has a slash.
 fn could_be_heading(text: [u8], ending: Ending) -> Bool {
-  count_non_digits(text) > if ending is :closed { 6 } else { 2 }
+  text.has('/') or count_non_digits(text) > if ending is :closed { 6 } else { 2 }
 }
 
 // The groups have no blank at either end.

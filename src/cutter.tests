@@ -77,6 +77,12 @@ test "nor does it if the next station's name is damaged too" {
   expect pieces[1..] == ["0 EGCC 33333="]
 }
 
+test "nor if a dropout joins the end of that name to a group" {
+  word = each("222PH", "22222H", "2H")
+  expect pieces_in(bulletin("EGLL 11111 {word} 33333=\nEGCC 44444="))
+    == ["0 EGLL 11111", "0 EGCC 44444="]
+}
+
 test "a group that isn't five digits is kept and counted" {
   feed = bulletin("EGLL 1111 22222 3x3x3 444444=")
   expect pieces_in(feed) == ["0 EGLL 1111 22222 3x3x3 444444="]
@@ -117,6 +123,12 @@ test "the reports after a damaged heading aren't filed under the one before" {
   feed = "< {correction}\nEGLL 11111=\n{remains}\nEGPH 22222=\n>"
   expect pieces_in(feed) == ["1 EGLL 11111="]
   expect damage_in(feed).has("4: skipped a report from EGPH that has no heading")
+}
+
+test "nor are they if a dropout leaves only the heading's end" {
+  remains = each("=\n", " ", " 22") + each("T01/01", "1/01", "/01")
+  feed = "< {correction}\nEGLL 11111{remains}\nEGPH 33333=\n>"
+  expect pieces_in(feed).size == 1 and pieces_in(feed)[0].trim_suffix("=") == "1 EGLL 11111"
 }
 
 test "a speck of noise doesn't cost the rest of the bulletin" {
