@@ -4,8 +4,38 @@ import ./piece { Station }
 // A hash table with a chain in each bucket. Both `heads` and `next` hold a number plus 1, or 0 at a
 // chain's end. There are only 26^4 names, so a u32 holds any number, and no chain can be very long.
 pub type Stations { links: List<Link> = [], heads: List<u32> }
+  // No station has two numbers.
+  claim every later in 0..@links.size {
+    every earlier in 0..later { @links[earlier].station != @links[later].station }
+  }
+
+  // Each chain has all of its bucket's stations, from the last that was numbered to the first.
+  claim are_chained(@links, @links.size, @heads)
 
 data Link { station: Station, next: u32 }
+
+// Whether `next` leads to the last of the first `count` links that's in this bucket.
+spec fn leads_to_last(links: [Link], count: Int, buckets: Size, bucket: Int, next: Int) -> Bool {
+  0 <= next <= count <= links.size
+    and buckets > 0
+    and (next == 0 or bucket_of(links[next - 1].station, buckets) == bucket)
+    and every number in next..count { bucket_of(links[number].station, buckets) != bucket }
+}
+
+spec fn are_chained(links: [Link], count: Int, heads: [u32]) -> Bool {
+  0 <= count <= links.size
+    and 0 < heads.size <= 1 << 48
+    and (every bucket, head in heads { leads_to_last(links, count, heads.size, bucket, head) })
+    and every number in 0..count {
+      leads_to_last(
+        links,
+        number,
+        heads.size,
+        bucket_of(links[number].station, heads.size),
+        links[number].next,
+      )
+    }
+}
 
 // Few chains then have two links, so a search's branches are easy to predict.
 const buckets_per_station = 2
@@ -25,6 +55,8 @@ pub spec fn Stations.count(self) -> Size { @links.size }
 pub inline fn Stations.at(self, number: Size) -> Station { @links[number].station }
 
 inline fn bucket_of(station: Station, buckets: Size) -> Size {
+  claim if buckets > 0 { result < buckets }
+
   Size((u64(station.name.load_le32(0)) *% 0x9e37_79b9_7f4a_7c15) >> 40) & (buckets - 1)
 }
 
@@ -34,10 +66,19 @@ pub inline fn Stations.number(edit self, station: Station) -> Size {
   claim @count() == max((old self).count(), result + 1) and result <= (old self).count()
   claim every number in 0..(old self).count() { @at(number) == (old self).at(number) }
 
+  // A station that has a number is always found again.
+  claim every number in 0..(old self).count() {
+    if (old self).at(number) == station { result == number }
+  }
+
   bucket = bucket_of(station, @heads.size)
   head = @heads[bucket]
   var next = head
   while next != 0 {
+    invariant next <= @links.size
+    invariant next == 0 or bucket_of(@links[next - 1].station, @heads.size) == bucket
+    invariant every number in next..@links.size { @links[number].station != station }
+
     link = @links[next - 1]
     if link.station.name.load_le32(0) == station.name.load_le32(0) { return next - 1 }
     next = link.next
@@ -56,6 +97,8 @@ fn Stations.grow(edit self) {
 
   @heads = List.filled(@heads.size * 2, 0)
   for number, edit link in @links {
+    invariant are_chained(@links, number, @heads)
+
     link.next = replace(edit @heads[bucket_of(link.station, @heads.size)], u32(number + 1))
   }
 }
