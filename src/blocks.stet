@@ -5,9 +5,10 @@ import masks
 pub const block_size = 64
 const window_size = 2 * block_size
 
-// Adds `source[..size]` to the list.
 pub inline fn extend(edit out: List<u8>, source: [u8], size: Size) {
   require size <= source.size
+
+  claim out == old out + source[..size]
 
   if size > window_size or source.size < window_size { return out.extend(source[..size]) }
 
@@ -16,9 +17,10 @@ pub inline fn extend(edit out: List<u8>, source: [u8], size: Size) {
   out.truncate(end)
 }
 
-// Whether `left[..size] == right[..size]`.
 pub inline fn start_alike(left: [u8], right: [u8], size: Size) -> Bool {
   require size <= left.size, size <= right.size
+
+  claim result == (left[..size] == right[..size])
 
   if size > window_size or min(left.size, right.size) < window_size {
     return left[..size] == right[..size]
@@ -32,6 +34,9 @@ pub inline fn start_alike(left: [u8], right: [u8], size: Size) -> Bool {
 // The position of the first set bit in two blocks' masks, or 128 if there's none.
 pub inline fn first_in_two(first: u64, second: u64) -> Size {
   claim result <= window_size
+  claim every k in 0..min(result, block_size) { not has_bit(first, k) }
+  claim every k in 0..result - block_size { not has_bit(second, k) }
+  claim result == window_size or has_bit(first, result) or has_bit(second, result - block_size)
 
   (in_first, in_second) = (masks.first_set_bit(first), block_size + masks.first_set_bit(second))
   if first != 0 { in_first } else { in_second }

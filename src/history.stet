@@ -3,8 +3,13 @@ import ./heading { Bulletin, Heading }
 import ./piece { Kept, Piece }
 import ./report { Report }
 
-// The pieces are in the order of their headings, with one for each.
 pub type History { pub readonly pieces: List<Kept> }
+  // The pieces are in the order of their headings, with one for each.
+  claim every later in 0..@pieces.size {
+    every earlier in 0..later {
+      @pieces[earlier].piece.heading < @pieces[later].piece.heading
+    }
+  }
 
 pub fn History.new() -> History { History { pieces: [] } }
 
@@ -26,7 +31,29 @@ spec fn History.has_sound_copy(self, heading: Heading) -> Bool {
   }
 }
 
+// Whether this very piece is among them, with all of its groups.
+pub spec fn holds(pieces: [Kept], piece: Piece) -> Bool {
+  any kept in pieces { kept.piece == piece }
+}
+
+// Whether `substitute` is a copy from the same part as `piece`, and is no more damaged.
+pub spec fn can_stand_for(substitute: Piece, piece: Piece) -> Bool {
+  substitute.heading == piece.heading and Int(substitute.condition()) >= Int(piece.condition())
+}
+
+// What filing a piece may do to a station's pieces. Nothing is made up or altered, and a piece is
+// only left out in favor of a copy that can stand for it.
+pub spec fn is_filing(before: [Kept], piece: Piece, after: [Kept]) -> Bool {
+  (every kept in after { kept.piece == piece or holds(before, kept.piece) })
+    and (any kept in after { can_stand_for(kept.piece, piece) })
+    and every had in before {
+      holds(after, had.piece) or (holds(after, piece) and can_stand_for(piece, had.piece))
+    }
+}
+
 pub fn History.add(edit self, take piece: Piece) {
+  claim is_filing(old @pieces, old piece, @pieces)
+
   // No bulletin is forgotten, and none is made up.
   claim every bulletin: Bulletin {
     @has_heard(bulletin)

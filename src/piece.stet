@@ -114,6 +114,7 @@ pub data Kept {
 pub fn Kept.add_copy(edit self, take other: Piece) {
   // One of the two is kept as it was heard, and it's never the more damaged one.
   claim @piece == old @piece or @piece == old other
+  claim Int(@piece.condition()) == max(Int((old @piece).condition()), Int((old other).condition()))
   claim if (old @piece).condition() is :complete or (old other).condition() is :complete {
     @piece.condition() is :complete
   }
