@@ -3,8 +3,8 @@
 // Most stations send one sound report an hour, and nothing else but exact repeats of it. That's
 // kept as a small record. A station gets a full History only when anything else is heard from it.
 import ./blocks
-import ./heading { Bulletin, Hour, HourText, Issue }
-import ./history { History }
+import ./heading { Hour, HourText, Issue }
+import ./history { History, is_filing }
 import ./piece { Heard, Kept, Piece, SoundPiece, Station }
 import ./stations { Stations }
 
@@ -38,36 +38,61 @@ pub type Ledger {
     }
   }
 
+  // Each lone report's groups are there.
+  claim every entry in @entries {
+    if entry is :lone(lone) { lone.start + lone.size <= @groups.size }
+  }
+
 // It has room for that many stations, and that many bytes of groups, before it has to grow.
 pub fn Ledger.new(hour: Hour, stations: Size = 0, bytes: Size = 0) -> Ledger {
+  claim result.hour == hour and every station: Station { result.pieces(station).is_empty() }
+
   var ledger = Ledger { hour, hour_text: hour.digits(), stations: Stations(stations) }
   ledger.entries.reserve_exact(stations)
   ledger.groups.reserve_exact(bytes)
   ledger
 }
 
-spec fn Ledger.has_heard(self, station: Station, bulletin: Bulletin) -> Bool {
-  any number in 0..@entries.size {
-    @stations.at(number) == station and match @entries[number] {
-      :lone(lone) => lone.issue.heading(@hour).bulletin == bulletin
-      :full(history) => history.has_heard(bulletin)
-    }
+// The one piece that a lone report stands for.
+spec fn Lone.piece(self, hour: Hour, station: Station, groups: [u8]) -> Piece {
+  end = min(@start + @size, groups.size)
+  Piece {
+    heading: @issue.heading(hour),
+    station,
+    resumes: false,
+    groups: groups[min(@start + 1, end)..end],
+    bad_groups: 0,
+    ending: :closed,
+    line: @line,
   }
 }
 
-// Whether no station has lost a bulletin that it had.
-spec fn Ledger.keeps_all_of(self, before: Ledger) -> Bool {
-  every station: Station {
-    every bulletin: Bulletin {
-      if before.has_heard(station, bulletin) { @has_heard(station, bulletin) }
-    }
+// All that's kept for the station, in whichever form.
+pub spec fn Ledger.pieces(self, station: Station) -> [Kept] {
+  number = @stations.find(station) else return []
+  match @entries[number] {
+    :lone(lone) => [Kept { piece: lone.piece(@hour, station, @groups), copies: lone.copies }]
+    :full(history) => history.pieces
   }
+}
+
+// Whether this is the earlier ledger with the piece filed under its station, and no other change.
+pub spec fn Ledger.has_filed(self, before: Ledger, piece: Piece) -> Bool {
+  @hour == before.hour
+    and is_filing(before.pieces(piece.station), piece, @pieces(piece.station))
+    and every other: Station {
+      other == piece.station or @pieces(other) == before.pieces(other)
+    }
+}
+
+pub spec fn Ledger.has_the_same_as(self, before: Ledger) -> Bool {
+  @hour == before.hour and every station: Station { @pieces(station) == before.pieces(station) }
 }
 
 pub inline fn Ledger.add(edit self, take heard: Heard) {
   require heard.hour() == @hour
 
-  claim @has_heard((old heard).station(), (old heard).bulletin()) and @keeps_all_of(old self)
+  claim @has_filed(old self, (old heard).piece())
 
   if heard is :sound(sound) and @add_lone(sound) is not :refused { return }
   _ = @add_to_history(heard.to_piece())
@@ -79,8 +104,11 @@ pub type Filing = first(Lone) | repeat | refused
 pub inline fn Ledger.add_lone(edit self, sound: SoundPiece) -> Filing {
   require sound.hour == @hour
 
-  claim result is :refused or @has_heard(sound.station, sound.issue.heading(@hour).bulletin)
-  claim @keeps_all_of(old self)
+  claim if result is :refused {
+    @has_the_same_as(old self)
+  } else {
+    @has_filed(old self, sound.piece())
+  }
 
   size = u16.of(sound.size) else return :refused
   start = u32.of(@groups.size) else return :refused
@@ -110,7 +138,7 @@ pub inline fn Ledger.add_lone(edit self, sound: SoundPiece) -> Filing {
 pub fn Ledger.add_to_history(edit self, take piece: Piece) -> Size {
   require piece.heading.bulletin.hour == @hour
 
-  claim @has_heard((old piece).station, (old piece).heading.bulletin) and @keeps_all_of(old self)
+  claim @has_filed(old self, old piece) and @stations.find((old piece).station) == result
 
   number = @make_history(piece.station)
   if edit @entries[number] is :full(history) { history.add(piece) }
@@ -119,7 +147,8 @@ pub fn Ledger.add_to_history(edit self, take piece: Piece) -> Size {
 
 // Gives the station a full history if it has none yet, and returns its number.
 pub fn Ledger.make_history(edit self, station: Station) -> Size {
-  claim @keeps_all_of(old self)
+  claim @has_the_same_as(old self)
+  claim @stations.find(station) == result and @entries[result] is :full(_)
 
   number = @stations.number(station)
   if number == @entries.size {
@@ -133,13 +162,20 @@ pub fn Ledger.make_history(edit self, station: Station) -> Size {
 
 // Passes on the history of the station with this number, even if it's kept as a lone report.
 pub fn Ledger.with_history<R: Owned>(self, number: Size, look: fn(History) -> R) -> R {
+  claim before pass_on(history, _) { history.pieces == @pieces(@stations.at(number)) }
+
   match @entries[number] {
-    :lone(lone) => look(@history_of(@stations.at(number), lone))
-    :full(history) => look(history)
+    :lone(lone) => pass_on(@history_of(@stations.at(number), lone), look)
+    :full(history) => pass_on(history, look)
   }
 }
 
+// A claim can't name a callback's calls, so they go through this.
+inline fn pass_on<R: Owned>(history: History, look: fn(History) -> R) -> R { look(history) }
+
 fn Ledger.history_of(self, station: Station, lone: Lone) -> History {
+  claim result.pieces == [Kept { piece: lone.piece(@hour, station, @groups), copies: lone.copies }]
+
   sound = SoundPiece {
     hour: @hour,
     issue: lone.issue,

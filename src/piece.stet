@@ -37,7 +37,7 @@ pub data SoundPiece {
   rest: [u8],  // The feed from its groups on, so that they can be read in whole blocks.
   size: Size,  // of the groups, with one space before each
   line: Int,
-}
+} where size <= rest.size
 
 // A piece as it's cut from the feed. `other` may be sound too, if it's spaced in an unusual way.
 pub type Heard = sound(SoundPiece) | other(Piece)
@@ -49,21 +49,29 @@ pub inline fn Heard.hour(self) -> Hour {
   }
 }
 
-pub spec fn Heard.station(self) -> Station {
+pub spec fn Heard.piece(self) -> Piece {
   match self {
-    :sound(sound) => sound.station
-    :other(piece) => piece.station
+    :sound(sound) => sound.piece()
+    :other(piece) => piece
   }
 }
 
-pub spec fn Heard.bulletin(self) -> Bulletin {
-  match self {
-    :sound(sound) => sound.issue.heading(sound.hour).bulletin
-    :other(piece) => piece.heading.bulletin
+// The piece that this stands for.
+pub spec fn SoundPiece.piece(self) -> Piece {
+  Piece {
+    heading: @issue.heading(@hour),
+    station: @station,
+    resumes: @resumes,
+    groups: @rest[min(@size, 1)..@size],
+    bad_groups: 0,
+    ending: if @is_continued { :continued } else { :closed },
+    line: @line,
   }
 }
 
 pub inline fn Heard.to_piece(take self) -> Piece {
+  claim result == (old self).piece()
+
   match take self {
     :sound(sound) => sound.to_piece()
     :other(piece) => piece
@@ -71,6 +79,8 @@ pub inline fn Heard.to_piece(take self) -> Piece {
 }
 
 pub inline fn SoundPiece.to_piece(self) -> Piece {
+  claim result == @piece()
+
   Piece {
     heading: @issue.heading(@hour),
     station: @station,

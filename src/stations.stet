@@ -54,6 +54,14 @@ pub spec fn Stations.count(self) -> Size { @links.size }
 
 pub inline fn Stations.at(self, number: Size) -> Station { @links[number].station }
 
+// The station's number, if it has one.
+pub spec fn Stations.find(self, station: Station) -> Int? {
+  claim if result is some(found) { 0 <= found < @count() }
+  claim every number in 0..@count() { (@links[number].station == station) == (result == number) }
+
+  @links.find_where(link => link.station == station)
+}
+
 inline fn bucket_of(station: Station, buckets: Size) -> Size {
   claim if buckets > 0 { result < buckets }
 
@@ -67,9 +75,8 @@ pub inline fn Stations.number(edit self, station: Station) -> Size {
   claim every number in 0..(old self).count() { @at(number) == (old self).at(number) }
 
   // A station that has a number is always found again.
-  claim every number in 0..(old self).count() {
-    if (old self).at(number) == station { result == number }
-  }
+  claim result == ((old self).find(station) else (old self).count()) and @find(station) == result
+  claim every other: Station { other == station or @find(other) == (old self).find(other) }
 
   bucket = bucket_of(station, @heads.size)
   head = @heads[bucket]
