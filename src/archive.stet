@@ -1,18 +1,63 @@
 // Files each piece in the ledger of its hour.
 import ./heading { Hour }
+import ./history { is_filing }
 import ./ledger { Ledger }
-import ./piece
+import ./listing
+import ./piece { Heard, Kept, Piece, Station }
 
 pub type Archive { pub readonly hours: Map<Hour, Ledger>, last_used: Size = 0 }
+  claim every hour, ledger in @hours { ledger.hour == hour }
 
-pub fn Archive.new() -> Archive { Archive { hours: Map() } }
+pub fn Archive.new() -> Archive {
+  claim result.hours.is_empty()
 
-pub inline fn Archive.ledger(edit self, hour: Hour) -> edit Ledger {
-  if @last_used >= @hours.size or @hours.key_at(@last_used) != hour { @turn_to(hour) }
-  @hours.value_at(@last_used)
+  Archive { hours: Map() }
 }
 
-fn Archive.turn_to(edit self, hour: Hour) {
+// All that's kept for the station and hour.
+pub spec fn Archive.pieces(self, hour: Hour, station: Station) -> [Kept] {
+  if @hours.get(hour) is some(ledger) { ledger.pieces(station) } else { [] }
+}
+
+// Whether this is the earlier archive with the piece filed under its own station and hour, and all
+// the others as they were.
+spec fn Archive.has_filed(self, before: Archive, piece: Piece) -> Bool {
+  every hour: Hour {
+    every station: Station {
+      if hour == piece.heading.bulletin.hour and station == piece.station {
+        is_filing(before.pieces(hour, station), piece, @pieces(hour, station))
+      } else {
+        @pieces(hour, station) == before.pieces(hour, station)
+      }
+    }
+  }
+}
+
+pub inline fn Archive.add(edit self, take heard: Heard) {
+  claim @has_filed(old self, (old heard).piece())
+
+  @turn_to(heard.hour())
+  @hours.value_at(@last_used).add(heard)
+}
+
+// Does what `add` does, and writes the station's entry if that changes what's current.
+pub inline fn Archive.put_change(edit self, edit out: List<u8>, take heard: Heard) {
+  claim @has_filed(old self, (old heard).piece())
+
+  @turn_to(heard.hour())
+  listing.put_change(edit out, edit @hours.value_at(@last_used), heard)
+}
+
+inline fn Archive.turn_to(edit self, hour: Hour) {
+  claim @last_used < @hours.size and @hours.key_at(@last_used) == hour
+  claim every when: Hour {
+    every station: Station { @pieces(when, station) == (old self).pieces(when, station) }
+  }
+
+  if @last_used >= @hours.size or @hours.key_at(@last_used) != hour { @look_up(hour) }
+}
+
+fn Archive.look_up(edit self, hour: Hour) {
   @last_used = @hours.position(hour) else @hours.position_or_insert(hour, @new_ledger(hour))
 }
 
@@ -22,5 +67,3 @@ fn Archive.new_ledger(self, hour: Hour) -> Ledger {
   before = @hours.value_at(@hours.size - 1)
   Ledger.new(hour, stations: before.entries.size * 9 / 8, bytes: before.groups.size * 9 / 8)
 }
-
-pub inline fn Archive.add(edit self, take heard: piece.Heard) { @ledger(heard.hour()).add(heard) }

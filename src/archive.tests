@@ -74,9 +74,9 @@ type Fault = intact | loses_line | loses_end(u8) | runs_on
 data Transmission { sent: Sent, has_start: Bool, has_end: Bool, faults: [Fault; 2] }
 
 // A line that reached the receiver with at least its station's name.
-data Heard { sent: Sent, station: Int, is_intact: Bool }
+data Received { sent: Sent, station: Int, is_intact: Bool }
 
-fn transmit(transmission: Transmission, edit feed: Text, edit heard: List<Heard>) {
+fn transmit(transmission: Transmission, edit feed: Text, edit heard: List<Received>) {
   sent = transmission.sent
   if transmission.has_start { feed.add("< ") }
   feed.add(sent.heading())
@@ -89,14 +89,14 @@ fn transmit(transmission: Transmission, edit feed: Text, edit heard: List<Heard>
       :runs_on => feed.add("{line.trim_suffix("=").trim_suffix(" ...")} ")
     }
 
-    heard.push(Heard { sent, station, is_intact: fault is :intact })
+    heard.push(Received { sent, station, is_intact: fault is :intact })
   }
 
   if transmission.has_end { feed.add(">\n") }
 }
 
 // The model: each revision that was heard, latest first, and whether all of it came through.
-fn expected_history(heard: [Heard], hour: u8, station: Int) -> List<(u8, Bool)> {
+fn expected_history(heard: [Received], hour: u8, station: Int) -> List<(u8, Bool)> {
   var history = List<(u8, Bool)>()
   for revision in [u8(2), 1, 0] {
     lines = heard.filter(line => {
@@ -116,7 +116,7 @@ fn expected_history(heard: [Heard], hour: u8, station: Int) -> List<(u8, Bool)> 
 test "repeats, late parts and lost marks give the model's histories" (
   transmissions: List<Transmission>,
 ) {
-  var feed = "", heard = List<Heard>()
+  var feed = "", heard = List<Received>()
   for transmission in transmissions { transmit(transmission, edit feed, edit heard) }
   archive = archive_of(feed)
   expect is_faithful(archive)

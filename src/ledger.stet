@@ -90,7 +90,7 @@ pub spec fn Ledger.has_the_same_as(self, before: Ledger) -> Bool {
 }
 
 pub inline fn Ledger.add(edit self, take heard: Heard) {
-  require heard.hour() == @hour
+  proved require heard.hour() == @hour
 
   claim @has_filed(old self, (old heard).piece())
 
@@ -102,7 +102,7 @@ pub type Filing = first(Lone) | repeat | refused
 
 // Files the piece if its station then has just a lone report. Otherwise it needs the history.
 pub inline fn Ledger.add_lone(edit self, sound: SoundPiece) -> Filing {
-  require sound.hour == @hour
+  proved require sound.hour == @hour
 
   claim if result is :refused {
     @has_the_same_as(old self)
@@ -136,7 +136,7 @@ pub inline fn Ledger.add_lone(edit self, sound: SoundPiece) -> Filing {
 
 // Files any piece, and returns its station's number. The station is given a full history.
 pub fn Ledger.add_to_history(edit self, take piece: Piece) -> Size {
-  require piece.heading.bulletin.hour == @hour
+  proved require piece.heading.bulletin.hour == @hour
 
   claim @has_filed(old self, old piece) and @stations.find((old piece).station) == result
 

@@ -73,6 +73,10 @@ inline fn put_copies(edit out: List<u8>, copies: Int) {
 // Files the piece in its hour's ledger, and writes its station's entry if that changes what's
 // current.
 pub inline fn put_change(edit out: List<u8>, edit ledger: Ledger, take heard: Heard) {
+  proved require heard.hour() == ledger.hour
+
+  claim ledger.has_filed(old ledger, (old heard).piece())
+
   if heard is :sound(sound) {
     match ledger.add_lone(sound) {
       :first(lone) => return put_lone(edit out, ledger.hour_text, sound.station, lone, sound.rest)
@@ -85,6 +89,10 @@ pub inline fn put_change(edit out: List<u8>, edit ledger: Ledger, take heard: He
 }
 
 fn put_history_change(edit out: List<u8>, edit ledger: Ledger, take piece: Piece) {
+  proved require piece.heading.bulletin.hour == ledger.hour
+
+  claim ledger.has_filed(old ledger, old piece)
+
   (hour, station) = (ledger.hour_text, piece.station)
   number = ledger.make_history(station)
   effect = ledger.with_history(number, history => history.effect_of(piece))

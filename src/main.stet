@@ -3,6 +3,7 @@ import cli
 import io
 import ./archive { Archive }
 import ./cutter { Cutter, Event }
+import ./ledger { Ledger }
 import ./listing
 import ./notices { Notices }
 import ./piece { Heard }
@@ -89,10 +90,12 @@ fn print_at_end(
   var archive = Archive.new(), out = List<u8>()
   roster = cut_feed(edit feed, edit notices, (take heard) => archive.add(heard))
   for hour in roster.sorted_hours() {
+    no_reports = Ledger.new(hour)
+    ledger = archive.hours.get(hour) else no_reports
     if view is :bulletins {
-      listing.put_bulletins(edit out, roster.bulletins(hour), archive.ledger(hour))
+      listing.put_bulletins(edit out, roster.bulletins(hour), ledger)
     } else {
-      listing.put_reports(edit out, archive.ledger(hour))
+      listing.put_reports(edit out, ledger)
     }
 
     print(out)
@@ -103,7 +106,7 @@ fn print_at_end(
 fn print_changes(edit feed: io.Reader, edit notices: Notices, print: fn([u8]) fails io.Error) {
   var archive = Archive.new(), out = List<u8>()
   _ = cut_feed(edit feed, edit notices, (take heard) => {
-    listing.put_change(edit out, edit archive.ledger(heard.hour()), heard)
+    archive.put_change(edit out, heard)
     if not out.is_empty() { print(out) }
     out.clear()
   })

@@ -32,7 +32,7 @@ pub fn Replay.print_hours(self, roster: Roster?) {
       for hour in hours {
         var ledger = @ledger_for(hour)
         for run in @runs[hour] {
-          cut_run(@file, run, edit buffer, (take heard) => ledger.add(heard))
+          cut_run(@file, hour, run, edit buffer, (take heard) => ledger.add(heard))
         }
 
         match roster {
@@ -86,7 +86,7 @@ fn Replay.changes_in(self, hour: Hour, edit buffer: List<u8>) -> List<Changes>? 
   for run in @runs[hour] {
     var text = List<u8>()
     text.reserve(run.size() * 3 / 2)
-    cut_run(@file, run, edit buffer, (take heard) => {
+    cut_run(@file, hour, run, edit buffer, (take heard) => {
       if text.size <= room { listing.put_change(edit text, edit ledger, heard) }
     })
 
@@ -116,8 +116,8 @@ fn Replay.print_ready(self, edit backlog: Backlog, print: fn([u8]) fails io.Erro
     }
 
     var buffer = List.filled(min(@read_size, changes.run.size()), u8(0))
-    cut_run(@file, changes.run, edit buffer, (take heard) => {
-      listing.put_change(edit out, edit backlog.archive.ledger(heard.hour()), heard)
+    cut_run(@file, changes.run.heading.bulletin.hour, changes.run, edit buffer, (take heard) => {
+      backlog.archive.put_change(edit out, heard)
       print_if_full(edit out, print)
     })
   }
@@ -155,8 +155,14 @@ fn Replay.jobs(self, hours: [Hour]) -> List<List<Hour>> {
 }
 
 // Reads the run through the buffer, which grows if a line doesn't fit, and passes on its pieces.
-fn cut_run(file: io.File, run: Run, edit buffer: List<u8>, handle: fn(take Heard) fails io.Error) {
-  hour = run.heading.bulletin.hour
+// They're all from this hour, unless the file has changed.
+fn cut_run(
+  file: io.File,
+  hour: Hour,
+  run: Run,
+  edit buffer: List<u8>,
+  handle: fn(take Heard) fails io.Error,
+) {
   var cutter = Cutter.after_heading(run.heading, run.start), at = run.start.offset
   while at < run.end {
     size = min(buffer.size, run.end - at)

@@ -13,7 +13,7 @@ fn count_pieces(text: Str) -> Int {
   start = Place { offset: first_heading.size, line: 1 }
   var buffer = List.filled(4, u8(0)), count = 0
   run = Run { heading: found, start, end: surveyed.size }
-  cut_run(io.open("feed"), run, edit buffer, (take _heard) => { count += 1 })
+  cut_run(io.open("feed"), found.bulletin.hour, run, edit buffer, (take _heard) => { count += 1 })
   count
 }
 
