@@ -1,7 +1,9 @@
 // Finds a feed's boundaries 64 bytes at a time, with a bit for each byte. Five-digit groups are
 // ruled out by arithmetic on those masks, so only the marks and the odd words are ever visited.
 import masks
-import ./plain_scanner { Boundary, Kind }
+import ./plain_scanner {
+  Boundary, Kind, are_boundaries, is_break, is_digit_at, is_group_at, is_mark_at, starts_boundary,
+}
 
 const block_size = 64
 
@@ -12,8 +14,19 @@ data Block {
   breaks: u64,  // The marks and the blanks, either of which ends a word.
 }
 
+// Whether these are the masks of the 64 bytes from `text[at]` on.
+spec fn Block.describes(self, text: [u8], at: Int) -> Bool {
+  every k in 0..block_size {
+    has_bit(@digits, k) == is_digit_at(text, at + k)
+      and has_bit(@marks, k) == is_mark_at(text, at + k)
+      and has_bit(@breaks, k) == is_break(text, at + k)
+  }
+}
+
 inline fn classify(bytes: [u8]) -> Block {
   require bytes.size == block_size
+
+  claim result.describes(bytes, 0)
 
   digits = masks.bitmask_x64(k => bytes[k] -% '0' < 10)
 
@@ -25,6 +38,8 @@ inline fn classify(bytes: [u8]) -> Block {
 
 // Past its end, the text reads as blanks.
 inline fn block_at(text: [u8], at: Size) -> Block {
+  claim result.describes(text, at)
+
   if at + block_size <= text.size { return classify(text[at..at + block_size]) }
 
   var padded = [u8(' '); block_size]
@@ -36,6 +51,11 @@ inline fn block_at(text: [u8], at: Size) -> Block {
 inline fn ahead(mask: u64, next_mask: u64, distance: Int) -> u64 {
   require 0 < distance < block_size
 
+  claim every k in 0..block_size {
+    has_bit(result, k)
+      == (has_bit(mask, k + distance) or has_bit(next_mask, k + distance - block_size))
+  }
+
   (mask >> distance) | (next_mask <<% (block_size - distance))
 }
 
@@ -44,6 +64,34 @@ inline fn group_starts(block: Block, next: Block) -> u64 {
   var starts = block.digits & ahead(block.breaks, next.breaks, 5)
   for distance in 1..5 { starts &= ahead(block.digits, next.digits, distance) }
   starts
+}
+
+// The bytes of a block at which a mark or an odd word starts.
+inline fn boundary_starts(block: Block, next: Block, break_before: u64) -> u64 {
+  word_starts = ~block.breaks & ((block.breaks <<% 1) | break_before)
+  block.marks | (word_starts & ~group_starts(block, next))
+}
+
+proof fn starts_are_right(
+  text: [u8],
+  at: Int,
+  block: Block,
+  next: Block,
+  break_before: u64,
+  k: Int,
+) {
+  require block.describes(text, at), next.describes(text, at + block_size), 0 <= k < block_size
+  require break_before == if is_break(text, at - 1) { 1 } else { 0 }
+  claim has_bit(boundary_starts(block, next, break_before), k) == starts_boundary(text, at + k)
+
+  prove every distance in 1..6 {
+    has_bit(ahead(block.digits, next.digits, distance), k) == is_digit_at(text, at + k + distance)
+      and has_bit(ahead(block.breaks, next.breaks, distance), k)
+        == is_break(text, at + k + distance)
+  }
+
+  prove has_bit(group_starts(block, next), k) == is_group_at(text, at + k)
+  prove has_bit((block.breaks <<% 1) | break_before, k) == is_break(text, at + k - 1)
 }
 
 inline fn kind_at(first_byte: u8) -> Kind {
@@ -58,7 +106,12 @@ inline fn kind_at(first_byte: u8) -> Kind {
 
 // Where the first break at or after `from` is, or else the text's end.
 inline fn next_break(text: [u8], from: Size) -> Size {
+  claim min(from, text.size) <= result <= text.size and is_break(text, result)
+  claim every at in from..result { not is_break(text, at) }
+
   for at in from..text.size by block_size {
+    invariant every earlier in from..at { not is_break(text, earlier) }
+
     breaks = block_at(text, at).breaks
     if breaks != 0 { return at + masks.first_set_bit(breaks) }
   }
@@ -67,33 +120,76 @@ inline fn next_break(text: [u8], from: Size) -> Size {
 }
 
 pub simd fn scan(text: [u8]) -> List<Boundary> {
-  tested claim same as plain_scanner.scan
+  claim same as plain_scanner.scan
+  claim are_boundaries(text, result, text.size)
 
   var found = List<Boundary>(), block = block_at(text, 0)
   var break_before: u64 = 1  // Whether the byte before this block is a break.
   for at in 0..text.size by block_size {
-    next = block_at(text, at + block_size)
-    word_starts = ~block.breaks & ((block.breaks <<% 1) | break_before)
-    var starts = block.marks | (word_starts & ~group_starts(block, next))
-    while starts != 0 {
-      lane = masks.first_set_bit(starts)
-      start = at + lane
-      breaks = block.breaks >> lane
+    invariant block.describes(text, at) and are_boundaries(text, found, min(at, text.size))
+    invariant break_before == if is_break(text, at - 1) { 1 } else { 0 }
 
-      // A mark is a break itself, and is one byte long.
-      end = if breaks != 0 {
-        start + max(masks.first_set_bit(breaks), 1)
-      } else {
-        next_break(text, at + block_size)
+    next = block_at(text, at + block_size)
+    var starts = boundary_starts(block, next, break_before)
+    prove every k in 0..block_size { has_bit(starts, k) == starts_boundary(text, at + k) } by {
+      starts_are_right(text, at, block, next, break_before, k)
+    }
+
+    spec var done = 0
+    while starts != 0 {
+      invariant 0 <= done <= block_size
+        and at + done <= text.size
+        and are_boundaries(text, found, at + done)
+      invariant every k in 0..block_size {
+        has_bit(starts, k) == (k >= done and starts_boundary(text, at + k))
       }
 
-      found.push(Boundary { kind: kind_at(text[start]), start, end })
+      decreases starts
+
+      lane = masks.first_set_bit(starts)
+      boundary = boundary_at(text, at, lane, block)
+      prove every skipped in at + done..at + lane {
+        not has_bit(starts, skipped - at) and not starts_boundary(text, skipped)
+      }
+
+      proof plain_scanner.one_more(text, found, boundary)
+      found.push(boundary)
       starts = masks.clear_first_set_bit(starts)
+      spec done = lane + 1
+    }
+
+    prove every skipped in at + done..at + block_size {
+      not has_bit(starts, skipped - at) and not starts_boundary(text, skipped)
     }
 
     break_before = block.breaks >> 63
     block = next
   }
 
+  proof plain_scanner.are_unique(text, found, plain_scanner.scan(text))
   found
+}
+
+// The boundary that starts in this lane of the block at `text[at]`.
+inline fn boundary_at(text: [u8], at: Size, lane: Size, block: Block) -> Boundary {
+  proved require lane < block_size
+    and block.describes(text, at)
+    and starts_boundary(text, at + lane)
+
+  claim result.start == at + lane and plain_scanner.is_boundary(text, result)
+
+  start = at + lane
+  breaks = block.breaks >> lane
+  prove every inside in start..at + block_size {
+    has_bit(breaks, inside - start) == is_break(text, inside)
+  }
+
+  // A mark is a break itself, and is one byte long.
+  end = if breaks != 0 {
+    start + max(masks.first_set_bit(breaks), 1)
+  } else {
+    next_break(text, at + block_size)
+  }
+
+  Boundary { kind: kind_at(text[start]), start, end }
 }
