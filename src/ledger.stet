@@ -6,6 +6,7 @@ import ./blocks
 import ./heading { Hour, HourText, Issue }
 import ./history { History, is_filing }
 import ./piece { Heard, Kept, Piece, SoundPiece, Station }
+import ./shapes { are_whole_groups }
 import ./stations { Stations }
 
 // A report that's whole and sound in one piece, and is all that has been heard from its station.
@@ -38,9 +39,11 @@ pub type Ledger {
     }
   }
 
-  // Each lone report's groups are there.
+  // Each lone report's groups are there, and each is five digits.
   claim every entry in @entries {
-    if entry is :lone(lone) { lone.start + lone.size <= @groups.size }
+    if entry is :lone(lone) {
+      are_whole_groups(@groups, lone.start, lone.start + lone.size)
+    }
   }
 
 // It has room for that many stations, and that many bytes of groups, before it has to grow.
@@ -174,18 +177,10 @@ pub fn Ledger.with_history<R: Owned>(self, number: Size, look: fn(History) -> R)
 inline fn pass_on<R: Owned>(history: History, look: fn(History) -> R) -> R { look(history) }
 
 fn Ledger.history_of(self, station: Station, lone: Lone) -> History {
+  proved require are_whole_groups(@groups, lone.start, lone.start + lone.size)
+
   claim result.pieces == [Kept { piece: lone.piece(@hour, station, @groups), copies: lone.copies }]
 
-  sound = SoundPiece {
-    hour: @hour,
-    issue: lone.issue,
-    station,
-    resumes: false,
-    is_continued: false,
-    rest: @groups[lone.start..],
-    size: lone.size,
-    line: lone.line,
-  }
-
+  sound = SoundPiece(@hour, lone.issue, station, @groups[lone.start..], lone.size, lone.line)
   History.of(Kept { piece: sound.to_piece(), copies: lone.copies })
 }

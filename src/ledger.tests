@@ -1,19 +1,17 @@
 import ./samples { sample }
 
 // A sound piece of `count` groups, which are at the start of `rest`.
-fn sound(rest: [u8], count: Size, line: Int = 1) -> SoundPiece {
-  Piece { heading, station, .. } = sample("=")
+fn sound(
+  rest: [u8],
+  count: Size,
+  line: Int = 1,
+  revision: u8 = 0,
+  resumes: Bool = false,
+  is_continued: Bool = false,
+) -> SoundPiece {
+  Piece { heading, station, .. } = sample("=", revision)
   (hour, issue) = (heading.bulletin.hour, heading.issue())
-  SoundPiece {
-    hour,
-    issue,
-    station,
-    resumes: false,
-    is_continued: false,
-    rest,
-    size: count * 6,
-    line,
-  }
+  SoundPiece(hour, issue, station, rest, count * 6, line, resumes, is_continued)
 }
 
 // Files the pieces in a ledger and in a history, which have to agree, and says if the entry is
@@ -38,9 +36,9 @@ test "anything else gives it a history, which has all that was heard before" {
   other = each(
     sound(" 11111 22222", 1),
     sound(" 11111 22223", 2),
-    SoundPiece { ..first, resumes: true },
-    SoundPiece { ..first, is_continued: true },
-    SoundPiece { ..first, issue: sample("=", revision: 1).heading.issue() },
+    sound(" 11111 22222", 2, resumes: true),
+    sound(" 11111 22222", 2, is_continued: true),
+    sound(" 11111 22222", 2, revision: 1),
   )
   expect not stays_lone([first, first, other, first])
   expect not stays_lone([other, first])

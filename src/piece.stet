@@ -1,5 +1,6 @@
 // A piece is as much of a station's report as one copy of one part holds, which is usually all.
 import ./heading { Bulletin, Heading, Hour, Issue }
+import ./shapes { are_whole_groups }
 
 // Four capitals.
 pub data Station { name: [u8; 4] }
@@ -28,16 +29,34 @@ pub data Piece {
 
 // A piece with no damage, as it lies in the feed. Most are only compared or copied, so this doesn't
 // own its groups.
-pub data SoundPiece {
+pub type SoundPiece {
+  pub readonly hour: Hour,
+  pub readonly issue: Issue,
+  pub readonly station: Station,
+  // The feed from its groups on, so that they can be read in whole blocks.
+  pub readonly rest: [u8],
+  pub readonly size: Size,  // of the groups, with one space before each
+  pub readonly line: Int,
+  pub readonly resumes: Bool,
+  pub readonly is_continued: Bool,
+}
+  claim are_whole_groups(@rest, 0, @size)
+
+pub inline fn SoundPiece.new(
   hour: Hour,
   issue: Issue,
   station: Station,
-  resumes: Bool,
-  is_continued: Bool,
-  rest: [u8],  // The feed from its groups on, so that they can be read in whole blocks.
-  size: Size,  // of the groups, with one space before each
+  rest: [u8],
+  size: Size,
   line: Int,
-} where size <= rest.size
+  resumes: Bool = false,
+  is_continued: Bool = false,
+) -> SoundPiece {
+  from rest
+  proved require are_whole_groups(rest, 0, size)
+
+  SoundPiece { hour, issue, station, rest, size, line, resumes, is_continued }
+}
 
 // A piece as it's cut from the feed. `other` may be sound too, if it's spaced in an unusual way.
 pub type Heard = sound(SoundPiece) | other(Piece)

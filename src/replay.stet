@@ -2,7 +2,6 @@
 // again, filed and printed by itself, on all cores. Only the hours under way are ever in memory.
 import cores
 import io
-import ./archive { Archive }
 import ./cutter { Cutter }
 import ./heading { Hour }
 import ./ledger { Ledger }
@@ -32,7 +31,13 @@ pub fn Replay.print_hours(self, roster: Roster?) {
       for hour in hours {
         var ledger = @ledger_for(hour)
         for run in @runs[hour] {
-          cut_run(@file, hour, run, edit buffer, (take heard) => ledger.add(heard))
+          cut_run(
+            @file,
+            run,
+            edit buffer,
+            edit ledger,
+            (edit filed, take heard) => filed.add(heard),
+          )
         }
 
         match roster {
@@ -54,7 +59,7 @@ pub fn Replay.print_changes(self) {
   _ = cores.fold(
     @jobs(@runs.keys()),
     :in_order,
-    Backlog { next: @runs.value_at(0)[0].start.offset, waiting: Map(), archive: Archive.new() },
+    Backlog { next: @runs.value_at(0)[0].start.offset, waiting: Map(), ledgers: Map() },
     hours => {
       var buffer = List.filled(@read_size, u8(0))
       hours.flat_map(hour => @changes_in(hour, edit buffer)
@@ -73,7 +78,7 @@ data Changes { run: Run, text: List<u8>? }
 data Backlog {
   next: Size,                   // where the next run to print starts
   waiting: Map<Size, Changes>,  // by where they start
-  archive: Archive,             // for the hours whose runs have no text
+  ledgers: Map<Hour, Ledger>,   // for the hours whose runs have no text
 }
 
 // Each change repeats its station's whole history, so there can be far more to print than to read.
@@ -86,8 +91,8 @@ fn Replay.changes_in(self, hour: Hour, edit buffer: List<u8>) -> List<Changes>? 
   for run in @runs[hour] {
     var text = List<u8>()
     text.reserve(run.size() * 3 / 2)
-    cut_run(@file, hour, run, edit buffer, (take heard) => {
-      if text.size <= room { listing.put_change(edit text, edit ledger, heard) }
+    cut_run(@file, run, edit buffer, edit ledger, (edit filed, take heard) => {
+      if text.size <= room { listing.put_change(edit text, edit filed, heard) }
     })
 
     if text.size > room { return none }
@@ -116,8 +121,10 @@ fn Replay.print_ready(self, edit backlog: Backlog, print: fn([u8]) fails io.Erro
     }
 
     var buffer = List.filled(min(@read_size, changes.run.size()), u8(0))
-    cut_run(@file, changes.run.heading.bulletin.hour, changes.run, edit buffer, (take heard) => {
-      backlog.archive.put_change(edit out, heard)
+    hour = changes.run.heading.bulletin.hour
+    edit ledger = backlog.ledgers.get_or_insert_by(hour, () => Ledger.new(hour))
+    cut_run(@file, changes.run, edit buffer, edit ledger, (edit filed, take heard) => {
+      listing.put_change(edit out, edit filed, heard)
       print_if_full(edit out, print)
     })
   }
@@ -154,14 +161,14 @@ fn Replay.jobs(self, hours: [Hour]) -> List<List<Hour>> {
   jobs
 }
 
-// Reads the run through the buffer, which grows if a line doesn't fit, and passes on its pieces.
-// They're all from this hour, unless the file has changed.
+// Reads the run through the buffer, which grows if a line doesn't fit, and passes on its pieces
+// with the ledger. They're all from its hour, unless the file has changed.
 fn cut_run(
   file: io.File,
-  hour: Hour,
   run: Run,
   edit buffer: List<u8>,
-  handle: fn(take Heard) fails io.Error,
+  edit ledger: Ledger,
+  handle: fn(edit Ledger, take Heard) fails io.Error,
 ) {
   var cutter = Cutter.after_heading(run.heading, run.start), at = run.start.offset
   while at < run.end {
@@ -169,8 +176,8 @@ fn cut_run(
     survey.read_fully(file, at, edit buffer[..size])
     end = if at + size == run.end { size } else { (buffer[..size].find_last('\n') else -1) + 1 }
     _ = cutter.skim(buffer[..end], (take heard) => {
-      if heard.hour() != hour { fail file.error(:changed) }
-      handle(heard)
+      if heard.hour() != ledger.hour { fail file.error(:changed) }
+      handle(edit ledger, heard)
     })
 
     at += end

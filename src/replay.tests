@@ -11,9 +11,9 @@ fn count_pieces(text: Str) -> Int {
   Fs.files["feed"] = copy text.bytes
   (_, found) = heading.parse_at_end(first_heading) else panic("the heading is sound")
   start = Place { offset: first_heading.size, line: 1 }
-  var buffer = List.filled(4, u8(0)), count = 0
+  var buffer = List.filled(4, u8(0)), filed = Ledger.new(found.bulletin.hour), count = 0
   run = Run { heading: found, start, end: surveyed.size }
-  cut_run(io.open("feed"), found.bulletin.hour, run, edit buffer, (take _heard) => { count += 1 })
+  cut_run(io.open("feed"), run, edit buffer, edit filed, (edit _, take _heard) => { count += 1 })
   count
 }
 

@@ -3,7 +3,7 @@
 import ./blocks { block_size }
 import ./heading { Hour, Issue }
 import ./piece { Heard, SoundPiece, Station }
-import ./shapes { Shape, group_size }
+import ./shapes { Shape, fits_groups, group_size }
 
 pub const blank = ascii_set(" \t\r")
 
@@ -32,7 +32,7 @@ pub inline fn skim<E>(
 
     station = Station { name: lines.load_le32(at).le_bytes() }
     rest = lines[groups_start..]
-    file(:sound(SoundPiece { hour, issue, station, resumes, is_continued, rest, size, line }))
+    file(:sound(SoundPiece(hour, issue, station, rest, size, line, resumes, is_continued)))
     at = if is_continued { mark + 4 } else { mark + 1 }
     if lines.get(at) == '\r' { at += 1 }
     if lines.get(at) != '\n' { break }
@@ -52,6 +52,39 @@ const report_ends: List<u32> = List.filled_by(2 * block_size + 1, size => {
   if size % group_size == 4 { "=\n".bytes.load_le16(0) } else { u32.max_value() }
 })
 
+proof fn report_ends_are_right(size: Int) {
+  require 0 <= size <= 2 * block_size
+  claim report_ends.size > size
+    and report_ends[size]
+      == if size % group_size == 4 { u32('=') + 256 * u32('\n') } else { u32.max_value() }
+}
+
+// Whether the byte belongs at this distance from the start of a whole report.
+spec fn fits_report(distance: Int, byte: u8) -> Bool {
+  if distance < 4 { byte is 'A'..='Z' } else { fits_groups(distance - 4, byte) }
+}
+
+proof fn blocks_allow_a_report(k: Int, byte: u8) {
+  require 0 <= k < block_size
+  claim first_block.allows(k, byte) == fits_report(k, byte)
+  claim second_block.allows(k, byte) == fits_report(block_size + k, byte)
+}
+
+// How many bytes of the window's first two blocks fit a whole report's shape.
+inline fn fitting_size(window: [u8]) -> Size {
+  proved require window.size >= 2 * block_size
+
+  claim result <= 2 * block_size and every at in 0..result { fits_report(at, window[at]) }
+
+  size =
+    blocks.first_in_two(first_block.misfits(window, 0), second_block.misfits(window, block_size))
+  prove every at in 0..size { fits_report(at, window[at]) } by {
+    blocks_allow_a_report(at % block_size, window[at])
+  }
+
+  size
+}
+
 // The loop that most of a feed goes through.
 simd fn skim_whole_reports<E>(
   lines: [u8],
@@ -65,23 +98,12 @@ simd fn skim_whole_reports<E>(
   while at <= lines.size - 2 * block_size - 4 {
     lines.prefetch(at + 512)
     window = lines[at..at + 2 * block_size + 4]
-    fitting =
-      blocks.first_in_two(first_block.misfits(window, 0), second_block.misfits(window, block_size))
+    fitting = fitting_size(window)
     if window.load_le16(fitting) != report_ends[fitting] { break }
+    proof report_ends_are_right(fitting)
 
     station = Station { name: window.load_le32(0).le_bytes() }
-    (rest, size) = (window[4..], fitting - 4)
-    file(:sound(SoundPiece {
-      hour,
-      issue,
-      station,
-      resumes: false,
-      is_continued: false,
-      rest,
-      size,
-      line,
-    }))
-
+    file(:sound(SoundPiece(hour, issue, station, window[4..], fitting - 4, line)))
     (at, line) = (at + fitting + 2, line + 1)
   }
 
@@ -96,6 +118,8 @@ inline fn starts_with_station(lines: [u8], at: Size) -> Bool {
 
 // Whether all four bytes are capitals. The sums set a byte's top bit from `A` on, and after `Z`.
 inline fn is_station(name: u32) -> Bool {
+  claim result == every k in 0..4 { name.le_bytes()[k] is 'A'..='Z' }
+
   (~name & (name +% 0x3f3f_3f3f) & ~(name +% 0x2525_2525) & 0x8080_8080) == 0x8080_8080
 }
 
