@@ -83,6 +83,8 @@ pub fn History.reports(self) -> List<Report> {
     @has_heard(bulletin) == any listed in result { listed.bulletin() == bulletin }
   }
 
+  claim every listed in result { report.is_run_of(listed.pieces, @pieces) }
+
   // They're in the reverse of their issued order.
   claim every later in 0..result.size {
     every earlier in later..result.size {

@@ -28,7 +28,7 @@ pub type Ledger {
   pub readonly entries: List<Entry> = [],  // by their stations' numbers
   pub readonly groups: List<u8> = [],      // of the lone reports, with one space before each
 }
-  claim @entries.size == @stations.count()
+  claim @entries.size == @stations.count() and @hour_text == @hour.digits()
 
   // No history holds a piece from another station or hour, so no report is joined from two.
   claim every number in 0..@entries.size {
@@ -111,6 +111,12 @@ pub inline fn Ledger.add_lone(edit self, sound: SoundPiece) -> Filing {
     @has_the_same_as(old self)
   } else {
     @has_filed(old self, sound.piece())
+  }
+
+  claim if result is :first(lone) {
+    (lone.issue, Int(lone.size)) == (sound.issue, sound.size)
+      and not (sound.resumes or sound.is_continued)
+      and @pieces(sound.station) == [Kept { piece: sound.piece() }]
   }
 
   size = u16.of(sound.size) else return :refused

@@ -5,8 +5,8 @@ import ./damage
 import ./heading { Bulletin, HourText }
 import ./history { History }
 import ./ledger { Ledger, Lone }
-import ./piece { Heard, Piece, Station, is_group }
-import ./report { Report }
+import ./piece { Heard, Kept, Piece, Station, is_group }
+import ./report { Report, is_whole }
 import ./roster { Tally }
 
 const revision_names: List<[u8; 5]> = List.filled_by(100, revision => {
@@ -15,13 +15,69 @@ const revision_names: List<[u8; 5]> = List.filled_by(100, revision => {
   name
 })
 
+// What a report's line says: its label, and if it has no damage, all of its groups and no others.
+spec fn content(pieces: [Kept], is_disputed: Bool) -> [u8] {
+  if not is_whole(pieces) { return "truncated".bytes }
+  if any kept in pieces { kept.piece.bad_groups > 0 } { return "garbled  ".bytes }
+  label = if is_disputed { "disputed ".bytes } else { "complete ".bytes }
+  label + spaced_groups(pieces) + " (".bytes
+}
+
+spec fn spaced_groups(pieces: [Kept]) -> [u8] {
+  last = pieces.last() else return []
+  before = spaced_groups(pieces[..pieces.size - 1])
+  if last.piece.groups.is_empty() { before } else { before + [' '] + last.piece.groups }
+}
+
+spec fn headline(hour: HourText, station: Station, current: [Kept], is_disputed: Bool) -> [u8] {
+  first = current.first() else return []
+  revision = first.piece.heading.bulletin.revision
+  hour[..]
+    + [' ']
+    + station.name[..]
+    + [' ']
+    + revision_names[revision][..]
+    + [' ']
+    + content(current, is_disputed)
+}
+
+// Whether `line` starts an entry whose current report is made from the station's pieces, and was
+// issued no earlier than any of them.
+spec fn is_headline(line: [u8], hour: HourText, station: Station, pieces: [Kept]) -> Bool {
+  any start in 0..pieces.size {
+    any end in start + 1..=pieces.size {
+      (every kept in pieces {
+        kept.piece.heading.bulletin.revision <= pieces[start].piece.heading.bulletin.revision
+      })
+        and (line == headline(hour, station, pieces[start..end], false)
+          or line == headline(hour, station, pieces[start..end], true))
+    }
+  }
+}
+
+// Whether the station's entry starts at `out[at]`.
+pub spec fn has_entry_at(
+  out: [u8],
+  at: Int,
+  hour: HourText,
+  station: Station,
+  pieces: [Kept],
+) -> Bool {
+  0 <= at and any end in at..=out.size { is_headline(out[at..end], hour, station, pieces) }
+}
+
+// Whether the entry at `out[at]` is what the ledger has for the station, if it has anything.
+pub spec fn shows(out: [u8], at: Int, ledger: Ledger, station: Station) -> Bool {
+  ledger.pieces(station).is_empty()
+    or has_entry_at(out, at, ledger.hour_text, station, ledger.pieces(station))
+}
+
 // The entries are visited in another order than they're stored in, so each is fetched this many
 // turns early, and its groups half as many.
 const lookahead = 16
 
 // Every station's entry for the hour, in order of station.
 pub simd fn put_reports(edit out: List<u8>, ledger: Ledger) {
-  hour = ledger.hour_text
   order = ledger.stations.order()
   for at, number in order {
     if at + lookahead < order.size {
@@ -33,17 +89,49 @@ pub simd fn put_reports(edit out: List<u8>, ledger: Ledger) {
       }
     }
 
-    station = ledger.stations.at(number)
-    match ledger.entries[number] {
-      :lone(lone) => put_lone(edit out, hour, station, lone, ledger.groups[lone.start..])
-      :full(history) => put_entry(edit out, hour, station, history)
-    }
+    put_station(edit out, ledger, number)
   }
+}
+
+inline fn put_station(edit out: List<u8>, ledger: Ledger, number: Size) {
+  claim (old out).is_prefix_of(out) and shows(out, old out.size, ledger, ledger.stations.at(number))
+
+  (hour, station) = (ledger.hour_text, ledger.stations.at(number))
+  match ledger.entries[number] {
+    :lone(lone) => {
+      put_lone(edit out, hour, station, lone, ledger.groups[lone.start..])
+      proof shows_lone(out, old out.size, hour, station, ledger.pieces(station))
+    }
+    :full(history) => put_entry(edit out, hour, station, history)
+  }
+}
+
+proof fn shows_lone(out: [u8], at: Int, hour: HourText, station: Station, pieces: [Kept]) {
+  require pieces.size == 1, 0 <= at <= out.size
+  require headline(hour, station, pieces, false).is_prefix_of(out[at..])
+  claim has_entry_at(out, at, hour, station, pieces)
+
+  line = headline(hour, station, pieces, false)
+  prove pieces[0..1] == pieces
+  prove is_headline(line, hour, station, pieces)
+  prove out[at..at + line.size] == line
 }
 
 // The entry that `put_entry` would write for a lone report. Its groups are at the start of
 // `groups`.
 inline fn put_lone(edit out: List<u8>, hour: HourText, station: Station, lone: Lone, groups: [u8]) {
+  claim (
+    old out
+      + hour[..]
+      + [' ']
+      + station.name[..]
+      + [' ']
+      + revision_names[lone.issue.revision()][..]
+      + " complete ".bytes
+      + groups[..lone.size]
+      + " (".bytes
+  ).is_prefix_of(out)
+
   start = out.size
   out.extend("0000-00-00T00Z AAAA FIRST complete ")
   edit head = out[start..start + 25]
@@ -76,10 +164,21 @@ pub inline fn put_change(edit out: List<u8>, edit ledger: Ledger, take heard: He
   proved require heard.hour() == ledger.hour
 
   claim ledger.has_filed(old ledger, (old heard).piece())
+  claim out == old out or shows(out, old out.size, ledger, (old heard).piece().station)
 
   if heard is :sound(sound) {
     match ledger.add_lone(sound) {
-      :first(lone) => return put_lone(edit out, ledger.hour_text, sound.station, lone, sound.rest)
+      :first(lone) => {
+        put_lone(edit out, ledger.hour_text, sound.station, lone, sound.rest)
+        proof shows_lone(
+          out,
+          old out.size,
+          ledger.hour_text,
+          sound.station,
+          ledger.pieces(sound.station),
+        )
+        return
+      }
       :repeat => return
       :refused => {}
     }
@@ -92,6 +191,7 @@ fn put_history_change(edit out: List<u8>, edit ledger: Ledger, take piece: Piece
   proved require piece.heading.bulletin.hour == ledger.hour
 
   claim ledger.has_filed(old ledger, old piece)
+  claim out == old out or shows(out, old out.size, ledger, (old piece).station)
 
   (hour, station) = (ledger.hour_text, piece.station)
   number = ledger.make_history(station)
@@ -147,24 +247,46 @@ pub fn bulletin_title(tally: Tally) -> Text {
 
 // The current report, with those that it replaces below it.
 fn put_entry(edit out: List<u8>, hour: HourText, station: Station, history: History) {
-  reports = history.reports()
-  for at, found in reports {
-    if at == 0 {
-      out.extend(hour)
-      out.push(' ')
-      out.extend(station.name)
-    } else {
-      out.extend("                was")
-    }
+  claim (old out).is_prefix_of(out)
+  claim history.pieces.is_empty() or has_entry_at(out, old out.size, hour, station, history.pieces)
 
-    out.push(' ')
-    out.extend(revision_names[found.bulletin().revision])
-    put_report(edit out, found, found.rival_line(if at == 0 { reports[1..] } else { [] }))
+  reports = history.reports()
+  current = reports.first() else return
+  rival_line = current.rival_line(reports[1..])
+  out.extend(hour)
+  out.push(' ')
+  out.extend(station.name)
+  put_revision(edit out, current)
+  put_report(edit out, current, rival_line)
+
+  spec line = headline(hour, station, current.pieces, rival_line is not none)
+  prove (old out + line).is_prefix_of(out)
+  prove every kept in history.pieces {
+    kept.piece.heading.bulletin.revision <= current.bulletin().revision
   }
+
+  prove is_headline(line, hour, station, history.pieces)
+
+  for replaced in reports[1..] {
+    invariant (old out + line).is_prefix_of(out)
+
+    out.extend("                was")
+    put_revision(edit out, replaced)
+    put_report(edit out, replaced, replaced.rival_line([]))
+  }
+
+  prove out[old out.size..old out.size + line.size] == line
+}
+
+inline fn put_revision(edit out: List<u8>, found: Report) {
+  out.push(' ')
+  out.extend(revision_names[found.bulletin().revision])
 }
 
 // The rest of a report's line.
 fn put_report(edit out: List<u8>, found: Report, rival_line: Int?) {
+  claim (old out + [' '] + content(found.pieces, rival_line is not none)).is_prefix_of(out)
+
   out.push(' ')
   put_content(edit out, found, rival_line)
   out.extend(" (")
@@ -174,12 +296,18 @@ fn put_report(edit out: List<u8>, found: Report, rival_line: Int?) {
 
 // The report's label and groups. Those that aren't five digits are in brackets.
 fn put_content(edit out: List<u8>, found: Report, rival_line: Int?) {
-  match found.condition() {
+  claim content(found.pieces, rival_line is not none).is_prefix_of(out[old out.size..] + " (".bytes)
+  claim (old out).is_prefix_of(out)
+
+  condition = found.condition()
+  match condition {
     :truncated => out.extend("truncated")
     :garbled => out.extend("garbled  ")
     :complete if rival_line is none => out.extend("complete ")
     :complete => out.extend("disputed ")
   }
+
+  if condition is :complete { return put_groups(edit out, found.pieces) }
 
   found.each_stretch((words, are_sound) => {
     if are_sound {
@@ -194,8 +322,22 @@ fn put_content(edit out: List<u8>, found: Report, rival_line: Int?) {
   })
 }
 
+inline fn put_groups(edit out: List<u8>, pieces: [Kept]) {
+  claim out == old out + spaced_groups(pieces)
+
+  for at, kept in pieces {
+    invariant out == old out + spaced_groups(pieces[..at])
+
+    if kept.piece.groups.is_empty() { continue }
+    out.push(' ')
+    out.extend(kept.piece.groups)
+  }
+}
+
 // Where the report came from, and how many times all of it was sent.
 fn put_source(edit out: List<u8>, found: Report, rival_line: Int?) {
+  claim (old out).is_prefix_of(out)
+
   out.extend(found.bulletin().series.name)
   var copies = found.pieces[0].copies
   for at, kept in found.pieces {

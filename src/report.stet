@@ -6,7 +6,7 @@ pub data Report { pieces: [Kept] } where pieces.size > 0
 
 // Whether nothing of the report is missing: it has its start and its separator, and each piece but
 // the last says that it goes on, in the very next part of the same bulletin.
-spec fn is_whole(pieces: [Kept]) -> Bool {
+pub spec fn is_whole(pieces: [Kept]) -> Bool {
   pieces.size > 0
     and not pieces[0].piece.resumes
     and pieces[pieces.size - 1].piece.ending is :closed
@@ -76,6 +76,13 @@ fn belong_together(before: Piece, next: Piece) -> Bool {
     and (before.ending is :continued or next.resumes)
 }
 
+// Whether `run` is some of the pieces that are next to each other.
+pub spec fn is_run_of(run: [Kept], pieces: [Kept]) -> Bool {
+  any start in 0..pieces.size {
+    any end in start + 1..=pieces.size { run == pieces[start..end] }
+  }
+}
+
 // Joins one station's pieces, which are in the order of their headings.
 pub fn join(pieces: [Kept]) -> List<Report> {
   // Every piece's bulletin has a report, and no report is from any other.
@@ -86,6 +93,8 @@ pub fn join(pieces: [Kept]) -> List<Report> {
   claim every report in result {
     any kept in pieces { report.bulletin() == kept.piece.heading.bulletin }
   }
+
+  claim every report in result { is_run_of(report.pieces, pieces) }
 
   var reports = List<Report>(), start = 0
   for at in 0..pieces.size {
