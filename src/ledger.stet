@@ -119,6 +119,12 @@ pub inline fn Ledger.add_lone(edit self, sound: SoundPiece) -> Filing {
       and @pieces(sound.station) == [Kept { piece: sound.piece() }]
   }
 
+  claim if result is :repeat {
+    any kept in (old self).pieces(sound.station) {
+      kept.piece == Piece { ..sound.piece(), line: kept.piece.line }
+    }
+  }
+
   size = u16.of(sound.size) else return :refused
   start = u32.of(@groups.size) else return :refused
   if sound.resumes or sound.is_continued { return :refused }

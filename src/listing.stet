@@ -1,5 +1,7 @@
 // Writes reports as the text that the command prints. Each `put_` function adds to a buffer, so
 // that a sound report is printed with no allocation for its text.
+part proofs/listing
+
 import ./blocks
 import ./damage
 import ./heading { Bulletin, HourText }
@@ -72,14 +74,26 @@ pub spec fn shows(out: [u8], at: Int, ledger: Ledger, station: Station) -> Bool 
     or has_entry_at(out, at, ledger.hour_text, station, ledger.pieces(station))
 }
 
+pub spec fn is_listed(out: [u8], ledger: Ledger, station: Station) -> Bool {
+  any at in 0..=out.size { shows(out, at, ledger, station) }
+}
+
 // The entries are visited in another order than they're stored in, so each is fetched this many
 // turns early, and its groups half as many.
 const lookahead = 16
 
 // Every station's entry for the hour, in order of station.
 pub simd fn put_reports(edit out: List<u8>, ledger: Ledger) {
+  claim every station: Station { is_listed(out, ledger, station) }
+  claim put_station.calls.size == ledger.entries.size
+
   order = ledger.stations.order()
   for at, number in order {
+    invariant put_station.calls.size == at
+    invariant every done in 0..at {
+      order[done] < ledger.entries.size and is_listed(out, ledger, ledger.stations.at(order[done]))
+    }
+
     if at + lookahead < order.size {
       ledger.entries.prefetch(order[at + lookahead])
       if ledger.entries[order[at + lookahead / 2]] is :lone(lone) {
@@ -89,7 +103,9 @@ pub simd fn put_reports(edit out: List<u8>, ledger: Ledger) {
       }
     }
 
+    spec before = out
     put_station(edit out, ledger, number)
+    proof stay_listed(before, out, ledger)
   }
 }
 
@@ -104,17 +120,6 @@ inline fn put_station(edit out: List<u8>, ledger: Ledger, number: Size) {
     }
     :full(history) => put_entry(edit out, hour, station, history)
   }
-}
-
-proof fn shows_lone(out: [u8], at: Int, hour: HourText, station: Station, pieces: [Kept]) {
-  require pieces.size == 1, 0 <= at <= out.size
-  require headline(hour, station, pieces, false).is_prefix_of(out[at..])
-  claim has_entry_at(out, at, hour, station, pieces)
-
-  line = headline(hour, station, pieces, false)
-  prove pieces[0..1] == pieces
-  prove is_headline(line, hour, station, pieces)
-  prove out[at..at + line.size] == line
 }
 
 // The entry that `put_entry` would write for a lone report. Its groups are at the start of
@@ -158,6 +163,12 @@ inline fn put_copies(edit out: List<u8>, copies: Int) {
   out.truncate(start + ", 0 copies".size * Int(copies > 1))
 }
 
+pub spec fn is_news(ledger: Ledger, piece: Piece) -> Bool {
+  every kept in ledger.pieces(piece.station) {
+    kept.piece.heading.bulletin.revision < piece.heading.bulletin.revision
+  }
+}
+
 // Files the piece in its hour's ledger, and writes its station's entry if that changes what's
 // current.
 pub inline fn put_change(edit out: List<u8>, edit ledger: Ledger, take heard: Heard) {
@@ -165,6 +176,11 @@ pub inline fn put_change(edit out: List<u8>, edit ledger: Ledger, take heard: He
 
   claim ledger.has_filed(old ledger, (old heard).piece())
   claim out == old out or shows(out, old out.size, ledger, (old heard).piece().station)
+
+  // A report that was issued after all the others is always printed.
+  claim if is_news(old ledger, (old heard).piece()) {
+    shows(out, old out.size, ledger, (old heard).piece().station)
+  }
 
   if heard is :sound(sound) {
     match ledger.add_lone(sound) {
@@ -192,6 +208,7 @@ fn put_history_change(edit out: List<u8>, edit ledger: Ledger, take piece: Piece
 
   claim ledger.has_filed(old ledger, old piece)
   claim out == old out or shows(out, old out.size, ledger, (old piece).station)
+  claim if is_news(old ledger, old piece) { shows(out, old out.size, ledger, (old piece).station) }
 
   (hour, station) = (ledger.hour_text, piece.station)
   number = ledger.make_history(station)

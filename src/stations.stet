@@ -1,4 +1,5 @@
 // Numbers an hour's stations from 0, in the order that they're first heard.
+import ./counting_sort
 import ./piece { Station }
 
 // A hash table with a chain in each bucket. Both `heads` and `next` hold a number plus 1, or 0 at a
@@ -111,14 +112,18 @@ fn Stations.grow(edit self) {
 }
 
 // Two capitals as a number that sorts as they do.
-inline fn pair(station: Station, at: Size) -> Size {
-  Int(station.name[at] & 31) * 32 + (station.name[at + 1] & 31)
+inline fn pair(station: Station, at: Size) -> counting_sort.SortKey {
+  u16(station.name[at] & 31) * 32 + (station.name[at + 1] & 31)
 }
-
-const pairs = 32 * 32
 
 // The stations' numbers, in order of name.
 pub fn Stations.order(self) -> List<u32> {
+  // No station is left out, so there's no room for one to be listed twice.
+  claim result.size == @count()
+  claim every number in 0..@count() {
+    any listed in result { listed == number }
+  }
+
   var order = List.filled_by(@links.size, number => u32(number))
   if order.size < 100 {
     order.sort_by_int(number => @at(number).name.load_be32(0))
@@ -126,29 +131,6 @@ pub fn Stations.order(self) -> List<u32> {
   }
 
   // A radix sort, by the last two letters and then by the first two.
-  var firsts = [u32(0); pairs], lasts = [u32(0); pairs]
-  for link in @links {
-    firsts[pair(link.station, 0)] += 1
-    lasts[pair(link.station, 2)] += 1
-  }
-
-  counts_to_starts(edit firsts)
-  counts_to_starts(edit lasts)
-  var by_lasts = List.filled(order.size, u32(0))
-  for number, link in @links {
-    place(edit by_lasts, edit lasts[pair(link.station, 2)], u32(number))
-  }
-
-  for number in by_lasts { place(edit order, edit firsts[pair(@at(number), 0)], number) }
-  order
-}
-
-fn counts_to_starts(edit counts: [u32]) {
-  var start: u32 = 0
-  for edit count in counts { start += replace(edit count, start) }
-}
-
-inline fn place(edit sorted: [u32], edit next: u32, number: u32) {
-  sorted[next] = number
-  next += 1
+  by_lasts = counting_sort.sorted(order, @links.map(link => pair(link.station, 2)))
+  counting_sort.sorted(by_lasts, by_lasts.map(number => pair(@at(number), 0)))
 }
