@@ -1,6 +1,6 @@
 // Files each piece in the ledger of its hour.
 import ./heading { Hour }
-import ./history { is_filing }
+import ./history { can_stand_for, is_filing }
 import ./ledger { Ledger }
 import ./listing
 import ./piece { Heard, Kept, Piece, Station }
@@ -66,4 +66,34 @@ fn Archive.new_ledger(self, hour: Hour) -> Ledger {
   if @hours.is_empty() { return Ledger.new(hour) }
   before = @hours.value_at(@hours.size - 1)
   Ledger.new(hour, stations: before.entries.size * 9 / 8, bytes: before.groups.size * 9 / 8)
+}
+
+// The harms that must never happen, from the filing to the printed text. Whatever came before a
+// piece and whatever comes after it, in any hour, a copy that can stand for it is still there, and
+// its station is printed with that issue or a later one. Only the prover calls this.
+pub fn piece_stands(take archive: Archive, heard: Heard, late: [Heard]) -> ProofOnly<Bool> {
+  claim result
+
+  spec piece = heard.piece()
+  hour = heard.hour()
+  archive.add(heard)
+  for other in late {
+    invariant any kept in archive.pieces(hour, piece.station) { can_stand_for(kept.piece, piece) }
+
+    archive.add(other)
+  }
+
+  ledger = archive.hours.get(hour) else return proof_only(false)
+  var out = List<u8>()
+  listing.put_reports(edit out, ledger)
+  proof listing.listed_issue_is_latest(out, ledger, piece.station, piece.heading.bulletin.revision)
+  proof_only(
+    (any kept in ledger.pieces(piece.station) { can_stand_for(kept.piece, piece) })
+      and listing.prints_issue_from(
+        out,
+        hour.digits(),
+        piece.station,
+        piece.heading.bulletin.revision,
+      )
+  )
 }

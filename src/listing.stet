@@ -4,7 +4,7 @@ part proofs/listing
 
 import ./blocks
 import ./damage
-import ./heading { Bulletin, HourText }
+import ./heading { Bulletin, HourText, Revision }
 import ./history { History }
 import ./ledger { Ledger, Lone }
 import ./piece { Heard, Kept, Piece, Station, is_group }
@@ -33,14 +33,24 @@ spec fn spaced_groups(pieces: [Kept]) -> [u8] {
 
 spec fn headline(hour: HourText, station: Station, current: [Kept], is_disputed: Bool) -> [u8] {
   first = current.first() else return []
-  revision = first.piece.heading.bulletin.revision
-  hour[..]
-    + [' ']
-    + station.name[..]
-    + [' ']
-    + revision_names[revision][..]
-    + [' ']
-    + content(current, is_disputed)
+  opening(hour, station, first.piece.heading.bulletin.revision) + content(current, is_disputed)
+}
+
+spec fn opening(hour: HourText, station: Station, revision: Revision) -> [u8] {
+  hour[..] + [' '] + station.name[..] + [' '] + revision_names[revision][..] + [' ']
+}
+
+// Whether the text gives this issue or a later one as the station's current report.
+pub spec fn prints_issue_from(
+  out: [u8],
+  hour: HourText,
+  station: Station,
+  least: Revision,
+) -> Bool {
+  any revision: Revision {
+    revision >= least
+      and any at in 0..out.size { appears_at(out, opening(hour, station, revision), at) }
+  }
 }
 
 // Whether `line` starts an entry whose current report is made from the station's pieces, and was
@@ -127,12 +137,8 @@ inline fn put_station(edit out: List<u8>, ledger: Ledger, number: Size) {
 inline fn put_lone(edit out: List<u8>, hour: HourText, station: Station, lone: Lone, groups: [u8]) {
   claim (
     old out
-      + hour[..]
-      + [' ']
-      + station.name[..]
-      + [' ']
-      + revision_names[lone.issue.revision()][..]
-      + " complete ".bytes
+      + opening(hour, station, lone.issue.revision())
+      + "complete ".bytes
       + groups[..lone.size]
       + " (".bytes
   ).is_prefix_of(out)

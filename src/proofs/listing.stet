@@ -41,3 +41,44 @@ proof fn shows_lone(out: [u8], at: Int, hour: HourText, station: Station, pieces
   prove is_headline(line, hour, station, pieces)
   prove out[at..at + line.size] == line
 }
+
+pub proof fn listed_issue_is_latest(out: [u8], ledger: Ledger, station: Station, least: Revision) {
+  require is_listed(out, ledger, station)
+  require any kept in ledger.pieces(station) { kept.piece.heading.bulletin.revision >= least }
+  claim prints_issue_from(out, ledger.hour_text, station, least)
+
+  prove every at in 0..=out.size {
+    every end in at..=out.size {
+      if is_headline(out[at..end], ledger.hour_text, station, ledger.pieces(station)) {
+        prints_issue_from(out, ledger.hour_text, station, least)
+      }
+    }
+  } by {
+    headline_has_issue(out, at, end, ledger.hour_text, station, ledger.pieces(station), least)
+  }
+}
+
+proof fn headline_has_issue(
+  out: [u8],
+  at: Int,
+  end: Int,
+  hour: HourText,
+  station: Station,
+  pieces: [Kept],
+  least: Revision,
+) {
+  require 0 <= at <= end <= out.size, is_headline(out[at..end], hour, station, pieces)
+  require any kept in pieces { kept.piece.heading.bulletin.revision >= least }
+  claim prints_issue_from(out, hour, station, least)
+
+  prove any kept in pieces {
+    kept.piece.heading.bulletin.revision >= least
+      and opening(hour, station, kept.piece.heading.bulletin.revision).is_prefix_of(out[at..end])
+  }
+
+  prove every kept in pieces {
+    if opening(hour, station, kept.piece.heading.bulletin.revision).is_prefix_of(out[at..end]) {
+      appears_at(out, opening(hour, station, kept.piece.heading.bulletin.revision), at)
+    }
+  }
+}
