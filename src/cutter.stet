@@ -2,11 +2,16 @@
 //
 // When it's in doubt it cuts, since a report that's labeled as truncated or is skipped does less
 // harm than one that holds another station's groups or is filed under the wrong heading.
+part proofs/cutter
+
+import ./cuts { follows_name, has_ending, has_sign_of_name, is_cut_from, is_one_report }
 import ./damage { Damage }
 import ./heading { Heading, is_capital }
 import ./piece { Ending, Heard, Piece, Station, is_group }
+import ./plain_scanner { Boundary, are_boundaries, is_boundary, is_break, is_mark_at }
 import ./scanner
 import ./sound_reports { blank, ends_line, report_goes_on }
+import ./words { are_blanks, ends_in_word, is_blank, words_in }
 
 // A point in the feed.
 pub data Place { offset: Size, line: Int }
@@ -25,6 +30,29 @@ pub type Cutter {
 // otherwise a heading, noise or nothing.
 data Span { start: Size, station: Station? = none, resumes: Bool = false, bad_groups: Size = 0 }
 
+// Whether the span is right about what has been read of it, which is up to `lines[end]`.
+spec fn Span.reaches(self, lines: [u8], end: Int) -> Bool {
+  @start <= end <= lines.size and match @station {
+    some(station) => follows_name(lines, @start, station, @resumes)
+      and is_one_report(lines, @start, end, @bad_groups)
+    none => every at in @start..end { not is_mark_at(lines, at) }
+  }
+}
+
+// Whether it reaches `lines[start..end]`, which is a word or the start of one.
+spec fn Span.reaches_word(self, lines: [u8], start: Int, end: Int) -> Bool {
+  @reaches(lines, start)
+    and start < end <= lines.size
+    and (every at in start..end { not is_break(lines, at) })
+    and (@station is none or (@start < start and is_blank(lines[start - 1])))
+}
+
+spec fn are_cut_from(lines: [u8], events: [Event]) -> Bool {
+  every event in events {
+    if event is :piece(piece) { is_cut_from(lines, piece) }
+  }
+}
+
 pub fn Cutter.new() -> Cutter { Cutter {} }
 
 // These two take up a feed in the middle, at points where it doesn't matter what came before.
@@ -41,21 +69,32 @@ pub fn Cutter.place(self) -> Place { Place { offset: @offset, line: @line } }
 // Reads the next whole lines of the feed. They may instead end with a start signal, a heading or
 // the feed itself.
 pub fn Cutter.read(edit self, lines: [u8]) -> List<Event> {
+  proved require @events.is_empty()
+
+  claim are_cut_from(lines, result) and @events.is_empty()
+
+  boundaries = scanner.scan(lines)
   var span = Span { start: 0 }
-  for found in scanner.scan(lines) {
+  for index, found in boundaries {
+    invariant span.reaches(lines, end_before(boundaries, index))
+    invariant span.station is none or is_break(lines, end_before(boundaries, index))
+    invariant are_cut_from(lines, @events)
+
+    proof reaches_next(lines, boundaries, index, span)
     if found.kind is :odd_word {
       @read_word(lines, found.start, found.end, edit span)
       continue
     }
 
     is_closed = found.kind is :separator and not report_goes_on(lines, found.end)
-    @end_span(span, lines[..found.start], if is_closed { :closed } else { :cut })
+    @end_span(span, lines, found.start, if is_closed { :closed } else { :cut })
     span = Span { start: found.end }
     if found.kind is :line_end { @line += 1 }
     if found.kind is :start_signal | :end_signal { @read_signal(found.kind is :start_signal) }
   }
 
-  @end_span(span, lines, :cut)
+  proof reaches_next(lines, boundaries, boundaries.size, span)
+  @end_span(span, lines, lines.size, :cut)
   @offset += lines.size
   @events.take()
 }
@@ -133,41 +172,59 @@ fn Cutter.note(edit self, take found: Damage) { @events.push(:damage(@line, foun
 // Reads a word that isn't five digits. A station's name always begins a new report, even if it
 // touches the last one's groups.
 fn Cutter.read_word(edit self, lines: [u8], start: Size, end: Size, edit span: Span) {
+  proved require span.reaches_word(lines, start, end) and is_break(lines, end)
+  proved require not words.is_five_digits(lines[start..end]) and are_cut_from(lines, @events)
+
+  claim span.reaches(lines, end) and are_cut_from(lines, @events)
+
   station =
     station_at_end(lines[start..end]) else return @read_other_word(lines, start, end, edit span)
 
   name_start = end - station.name.size
   if start < name_start and not is_group(lines[start..name_start]) {
     @read_other_word(lines, start, name_start, edit span)
+  } else {
+    proof reaches_past_group(lines, start, name_start, span)
   }
 
-  @end_span(span, lines[..name_start], :cut)
+  @end_span(span, lines, name_start, :cut)
   span = Span { start: end, station }
 }
 
 fn Cutter.read_other_word(edit self, lines: [u8], start: Size, end: Size, edit span: Span) {
+  proved require span.reaches_word(lines, start, end)
+  proved require not words.is_five_digits(lines[start..end]) and are_cut_from(lines, @events)
+
+  claim span.reaches(lines, end) and are_cut_from(lines, @events)
+
   if span.station is none { return }
   word = lines[start..end]
   if word == "..." {
     if not span.resumes and lines.skip(span.start, blank) == start {
       span = Span { ..span, start: end, resumes: true }
     } else {
-      @end_span(span, lines[..start], :continued)
+      @end_span(span, lines, start, :continued)
       span = Span { start: end }
     }
   } else if could_be_group(word) {
+    proof cuts.add_bad_group(lines, span.start, start, end, span.bad_groups)
     span.bad_groups += 1
   } else {
-    @end_span(span, lines[..start], :cut)
+    @end_span(span, lines, start, :cut)
     span = Span { start }
   }
 }
 
-// Ends the span where `lines` ends.
-fn Cutter.end_span(edit self, span: Span, lines: [u8], ending: Ending) {
-  text = lines[span.start..].trim_chars(blank)
-  station =
-    span.station else return @read_other_text(text, lines.trim_end_chars(blank).size, ending)
+// Ends the span just before `lines[end]`.
+fn Cutter.end_span(edit self, span: Span, lines: [u8], end: Size, ending: Ending) {
+  proved require span.reaches(lines, end) and has_ending(lines, end, ending)
+  proved require are_cut_from(lines, @events)
+
+  claim are_cut_from(lines, @events)
+
+  (text_start, text_end) = without_blanks(lines, span.start, end)
+  text = lines[text_start..text_end]
+  station = span.station else return @read_other_text(text, text_end, ending)
   heading = @open else return @note(:no_heading(station))
 
   if ending is :cut {
@@ -176,7 +233,7 @@ fn Cutter.end_span(edit self, span: Span, lines: [u8], ending: Ending) {
     @note(:garbled(station))
   }
 
-  @events.push(:piece(Piece {
+  piece = Piece {
     heading,
     station,
     resumes: span.resumes,
@@ -184,7 +241,24 @@ fn Cutter.end_span(edit self, span: Span, lines: [u8], ending: Ending) {
     bad_groups: span.bad_groups,
     ending,
     line: @line,
-  }))
+  }
+
+  proof words.trimming_keeps(lines[span.start..end], text_start - span.start, text_end - span.start)
+  prove lines[span.start..end][text_start - span.start..text_end - span.start] == text
+  proof cuts.cut_at(lines, span.start, end, piece)
+  @events.push(:piece(piece))
+}
+
+// Where `lines[start..end]` starts and ends without the blanks around it.
+inline fn without_blanks(lines: [u8], start: Size, end: Size) -> (Size, Size) {
+  require start <= end <= lines.size
+
+  claim result.0 <= result.1
+    and are_blanks(lines, start, result.0)
+    and are_blanks(lines, result.1, end)
+
+  first = lines[..end].skip(start, blank)
+  (first, first + lines[first..end].trim_end_chars(blank).size)
 }
 
 fn Cutter.read_other_text(edit self, text: [u8], end: Size, ending: Ending) {
@@ -209,6 +283,8 @@ fn Cutter.open_bulletin(edit self, found: Heading, end: Size) {
 
 // The station whose name the word ends with, if that's a run of exactly four capitals.
 fn station_at_end(word: [u8]) -> Station? {
+  claim if result is some(station) { appears_at(word, station.name, word.size - 4) }
+
   [a, b, c, d] = word.last_items(4) else return none
   if not (is_capital(a) and is_capital(b) and is_capital(c) and is_capital(d)) { return none }
   if word.size > 4 and is_capital(word[word.size - 5]) { return none }
@@ -222,6 +298,8 @@ fn count_non_digits(text: [u8]) -> Int {
 // A station's name with one fault in it fails this test, and so does each word of a heading. So
 // does the end of a name or of a heading, which a dropout may join to the start of a group.
 fn could_be_group(word: [u8]) -> Bool {
+  claim if result { not has_sign_of_name(word) and not word.has('/') }
+
   count_non_digits(word) <= 2
     and word.any(byte => byte.is_digit())
     and not is_capital(word[word.size - 1])
@@ -236,6 +314,8 @@ fn could_be_heading(text: [u8], ending: Ending) -> Bool {
 
 // The groups have no blank at either end.
 simd fn evenly_spaced(groups: [u8]) -> List<u8> {
+  claim words_in(result) == words_in(groups)
+
   // Nearly every report is spaced evenly already. This loop has no branch, so it's vectorized.
   var uneven: u8 = 0
   for at in 1..groups.size {
@@ -246,11 +326,18 @@ simd fn evenly_spaced(groups: [u8]) -> List<u8> {
   if uneven == 0 { return copy groups }
 
   var out = List.filled(groups.size, u8(' ')), size = 0, was_blank = false
-  for byte in groups {
-    is_blank = blank.has(byte)
-    if not is_blank { out[size] = byte }
-    if not (is_blank and was_blank) { size += 1 }
-    was_blank = is_blank
+  for at, byte in groups {
+    invariant 0 <= size <= at and out.size == groups.size and are_blanks(out, size, out.size)
+    invariant words_in(out[..size]) == words_in(groups[..at])
+    invariant ends_in_word(out[..size]) == ends_in_word(groups[..at])
+    invariant if was_blank { not ends_in_word(groups[..at]) }
+
+    spec before = out[..size]
+    is_gap = blank.has(byte)
+    if not is_gap { out[size] = byte }
+    if not (is_gap and was_blank) { size += 1 }
+    was_blank = is_gap
+    prove groups[..at + 1][..at] == groups[..at] and out[..size][..before.size] == before
   }
 
   out.truncate(size)

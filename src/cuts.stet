@@ -1,0 +1,53 @@
+// What it means for a piece to be rightly cut from a text. Only claims use this.
+part proofs/cuts
+
+import ./piece { Ending, Piece, Station }
+import ./plain_scanner { is_mark_at }
+import ./words { are_blanks, bad_words, has_only_groups, is_blank, words_in }
+
+// Whether the piece is what `text[start..end]` holds, for some stretch that follows its station's
+// name and comes just before the mark that it ends with.
+pub spec fn is_cut_from(text: [u8], piece: Piece) -> Bool {
+  opaque
+
+  any start in 0..=text.size {
+    any end in start..=text.size { is_cut_at(text, start, end, piece) }
+  }
+}
+
+pub spec fn is_cut_at(text: [u8], start: Int, end: Int, piece: Piece) -> Bool {
+  follows_name(text, start, piece.station, piece.resumes)
+    and is_one_report(text, start, end, piece.bad_groups)
+    and words_in(piece.groups) == words_in(text[start..end])
+    and has_ending(text, end, piece.ending)
+}
+
+// Whether the station's name comes just before `text[at]`, or before the `...` that does.
+pub spec fn follows_name(text: [u8], at: Int, station: Station, resumes: Bool) -> Bool {
+  if not resumes { return appears_at(text, station.name, at - 4) }
+  appears_at(text, "...", at - 3) and any end in 4..=at - 3 {
+    appears_at(text, station.name, end - 4) and are_blanks(text, end, at - 3)
+  }
+}
+
+// Whether `text[start..end]` has no mark, no line end and no sign of a station or a heading, and
+// has just this many words that aren't five digits.
+pub spec fn is_one_report(text: [u8], start: Int, end: Int, bad_groups: Int) -> Bool {
+  0 <= start <= end <= text.size
+    and (every at in start..end { not is_mark_at(text, at) and text[at] != '/' })
+    and (every word in words_in(text[start..end]) { not has_sign_of_name(word) })
+    and bad_words(text[start..end]) == bad_groups
+}
+
+// Whether the word has most of a name's letters, or ends as a name does.
+pub spec fn has_sign_of_name(word: [u8]) -> Bool {
+  word.count(byte => byte is 'A'..='Z') >= 3 or word.last() is some('A'..='Z')
+}
+
+pub spec fn has_ending(text: [u8], at: Int, ending: Ending) -> Bool {
+  match ending {
+    :closed => text.get(at) == '='
+    :continued => appears_at(text, "...", at)
+    :cut => true
+  }
+}
