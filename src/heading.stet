@@ -4,6 +4,7 @@
 // mistaken for another one.
 import time
 import ./shapes { Shape }
+import ./spelling
 
 // Three capitals and two digits.
 pub data Series { name: [u8; 5] }
@@ -85,11 +86,19 @@ fn has_shape(word: [u8], shape: [u8]) -> Bool {
 fn two_digits(word: [u8], at: Size) -> u8 { (word[at] - '0') * 10 + (word[at + 1] - '0') }
 
 fn parse_series(word: [u8]) -> Series? {
+  claim every series: Series {
+    (result == series) == (word.size == 5 and spelling.is_series_at(word, 0, series))
+  }
+
   if not has_shape(word, "aaann") { return none }
   Series { name: [word[0], word[1], word[2], word[3], word[4]] }
 }
 
 fn parse_hour(word: [u8]) -> Hour? {
+  claim every hour: Hour {
+    (result == hour) == (word.size == 14 and spelling.is_hour_at(word, 0, hour))
+  }
+
   if has_shape(word, "nnnn-nn-nnTnnZ") { hour_of_digits(word) } else { none }
 }
 
@@ -102,12 +111,35 @@ inline fn hour_of_digits(word: [u8]) -> Hour? {
 
 // An original is spelled so that no changed digit can turn it into a correction.
 inline fn parse_revision(word: [u8]) -> Revision? {
+  claim every revision: Revision {
+    (result == revision) == (word.size == 5 and spelling.is_revision_at(word, 0, revision))
+  }
+
   if word == "FIRST" { return 0 }
   if not has_shape(word, "CORnn") or word == "COR00" { return none }
   Revision.of(two_digits(word, 3))
 }
 
+// The part, and how many there are.
+fn parse_part(word: [u8]) -> (Part, Part)? {
+  claim every part: Part {
+    every parts: Part {
+      (result == (part, parts)) == (word.size == 7 and spelling.is_part_at(word, 0, part, parts))
+    }
+  }
+
+  if not has_shape(word, "PTnn/nn") { return none }
+  part = try Part.of(two_digits(word, 2))
+  parts = try Part.of(two_digits(word, 5))
+  if part > parts { return none }
+  (part, parts)
+}
+
 fn cut_last_word(text: [u8]) -> ([u8], [u8]) {
+  claim spelling.is_last_word(text, result.0.size, result.0.size + result.1.size)
+  claim result.0 == text[..result.0.size]
+    and result.1 == text[result.0.size..result.0.size + result.1.size]
+
   trimmed = text.trim_end()
   start = (trimmed.find_last_where(byte => byte.is_space()) else -1) + 1
   (trimmed[..start], trimmed[start..])
@@ -116,12 +148,10 @@ fn cut_last_word(text: [u8]) -> ([u8], [u8]) {
 // Reads the heading that the text ends with, and also returns whatever came before it. That may
 // touch the heading, as it does when a report breaks off in the middle of a group.
 pub fn parse_at_end(text: [u8]) -> ([u8], Heading)? {
-  (before_part, part_word) = cut_last_word(text)
-  if not has_shape(part_word, "PTnn/nn") { return none }
-  part = try Part.of(two_digits(part_word, 2))
-  parts = try Part.of(two_digits(part_word, 5))
-  if part > parts { return none }
+  claim if result is some((_, found)) { spelling.ends_with(text, found) }
 
+  (before_part, part_word) = cut_last_word(text)
+  (part, parts) = try parse_part(part_word)
   (before_revision, revision_word) = cut_last_word(before_part)
   (before_hour, hour_word) = cut_last_word(before_revision)
   rest = before_hour.trim_end()
@@ -132,6 +162,18 @@ pub fn parse_at_end(text: [u8]) -> ([u8], Heading)? {
     parts,
   }
 
+  prove spelling.is_part_at(text, before_part.size, part, parts)
+  prove spelling.is_revision_at(text, before_revision.size, bulletin.revision)
+  prove spelling.is_hour_at(text, before_hour.size, bulletin.hour)
+  prove spelling.is_series_at(text, rest.size - 5, bulletin.series)
+  proof spelling.found_at(
+    text,
+    rest.size - 5,
+    before_hour.size,
+    before_revision.size,
+    before_part.size,
+    Heading { bulletin, part },
+  )
   (rest[..rest.size - 5], Heading { bulletin, part })
 }
 
@@ -143,6 +185,8 @@ pub const usual_size = usual_pattern.size
 
 // Reads the heading that starts at `at`, if it's spaced in the usual way.
 pub inline fn parse_usual(text: [u8], at: Size) -> Heading? {
+  claim if result is some(found) { spelling.is_usual_at(text, at, found) }
+
   if usual_shape.misfits(text, at) != 0 { return none }
   words = text[at..at + usual_size]
   part = try Part.of(two_digits(words, 29))
