@@ -1,25 +1,29 @@
 // What it means for a piece to be rightly cut from a text. Only claims use this.
 part proofs/cuts
 
+import ./heading { Heading }
 import ./piece { Ending, Piece, Station }
 import ./plain_scanner { is_mark_at }
+import ./spelling
 import ./words { are_blanks, bad_words, has_only_groups, is_blank, words_in }
 
 // Whether the piece is what `text[start..end]` holds, for some stretch that follows its station's
-// name and comes just before the mark that it ends with.
-pub spec fn is_cut_from(text: [u8], piece: Piece) -> Bool {
+// name and comes just before the mark that it ends with, and is filed under the heading that's open
+// there. `first` is the one that was open where the text starts.
+pub spec fn is_cut_from(text: [u8], first: Heading?, piece: Piece) -> Bool {
   opaque
 
   any start in 0..=text.size {
-    any end in start..=text.size { is_cut_at(text, start, end, piece) }
+    any end in start..=text.size { is_cut_at(text, first, start, end, piece) }
   }
 }
 
-pub spec fn is_cut_at(text: [u8], start: Int, end: Int, piece: Piece) -> Bool {
+pub spec fn is_cut_at(text: [u8], first: Heading?, start: Int, end: Int, piece: Piece) -> Bool {
   follows_name(text, start, piece.station, piece.resumes)
     and is_one_report(text, start, end, piece.bad_groups)
     and words_in(piece.groups) == words_in(text[start..end])
     and has_ending(text, end, piece.ending)
+    and is_open_at(text, first, end, piece.heading)
 }
 
 // Whether the station's name comes just before `text[at]`, or before the `...` that does.
@@ -50,4 +54,20 @@ pub spec fn has_ending(text: [u8], at: Int, ending: Ending) -> Bool {
     :continued => appears_at(text, "...", at)
     :cut => true
   }
+}
+
+// Whether the heading comes before `text[at]`, with no signal and no other heading since.
+pub spec fn is_open_at(text: [u8], first: Heading?, at: Int, heading: Heading) -> Bool {
+  opaque
+
+  (first == heading and is_one_part(text, 0, at)) or any start in 0..=text.size {
+    any end in start..=text.size {
+      spelling.ends_with(text[start..end], heading) and is_one_part(text, end, at)
+    }
+  }
+}
+
+// Whether `text[start..end]` has no signal, and no slash, which every heading has.
+pub spec fn is_one_part(text: [u8], start: Int, end: Int) -> Bool {
+  0 <= start <= end <= text.size and every at in start..end { text[at] is not '<' | '>' | '/' }
 }

@@ -4,13 +4,14 @@
 // harm than one that holds another station's groups or is filed under the wrong heading.
 part proofs/cutter
 
-import ./cuts { follows_name, has_ending, has_sign_of_name, is_cut_from, is_one_report }
+import ./cuts { follows_name, has_ending, has_sign_of_name, is_cut_from, is_one_report, is_open_at }
 import ./damage { Damage }
 import ./heading { Heading, is_capital }
 import ./piece { Ending, Heard, Piece, Station, is_group }
 import ./plain_scanner { Boundary, are_boundaries, is_boundary, is_break, is_mark_at }
 import ./scanner
 import ./sound_reports { blank, ends_line, report_goes_on }
+import ./spelling
 import ./words { are_blanks, ends_in_word, is_blank, words_in }
 
 // A point in the feed.
@@ -47,10 +48,28 @@ spec fn Span.reaches_word(self, lines: [u8], start: Int, end: Int) -> Bool {
     and (@station is none or (@start < start and is_blank(lines[start - 1])))
 }
 
-spec fn are_cut_from(lines: [u8], events: [Event]) -> Bool {
+spec fn are_cut_from(lines: [u8], first: Heading?, events: [Event]) -> Bool {
   every event in events {
-    if event is :piece(piece) { is_cut_from(lines, piece) }
+    if event is :piece(piece) { is_cut_from(lines, first, piece) }
   }
+}
+
+// Whether its pieces are rightly cut, and any heading that it has open is the one at `lines[at]`.
+spec fn Cutter.has_read(self, lines: [u8], first: Heading?, at: Int) -> Bool {
+  are_cut_from(lines, first, @events)
+    and if @open is some(open) { is_open_at(lines, first, at, open) }
+}
+
+// Whether it's still right at `lines[end]`, if `before` was right at `lines[start]`.
+spec fn Cutter.goes_on_from(self, before: Cutter, lines: [u8], start: Int, end: Int) -> Bool {
+  every first: Heading? {
+    if before.has_read(lines, first, start) { @has_read(lines, first, end) }
+  }
+}
+
+spec fn Cutter.adds_no_piece_to(self, before: Cutter) -> Bool {
+  before.events.is_prefix_of(@events)
+    and every event in @events[before.events.size..] { event is not :piece(_) }
 }
 
 pub fn Cutter.new() -> Cutter { Cutter {} }
@@ -71,14 +90,16 @@ pub fn Cutter.place(self) -> Place { Place { offset: @offset, line: @line } }
 pub fn Cutter.read(edit self, lines: [u8]) -> List<Event> {
   proved require @events.is_empty()
 
-  claim are_cut_from(lines, result) and @events.is_empty()
+  claim are_cut_from(lines, old @open, result)
+  claim @has_read(lines, old @open, lines.size) and @events.is_empty()
 
+  proof cuts.was_open(lines)
   boundaries = scanner.scan(lines)
   var span = Span { start: 0 }
   for index, found in boundaries {
     invariant span.reaches(lines, end_before(boundaries, index))
     invariant span.station is none or is_break(lines, end_before(boundaries, index))
-    invariant are_cut_from(lines, @events)
+    invariant @has_read(lines, old @open, span.start)
 
     proof reaches_next(lines, boundaries, index, span)
     if found.kind is :odd_word {
@@ -88,6 +109,7 @@ pub fn Cutter.read(edit self, lines: [u8]) -> List<Event> {
 
     is_closed = found.kind is :separator and not report_goes_on(lines, found.end)
     @end_span(span, lines, found.start, if is_closed { :closed } else { :cut })
+    proof cuts.stays_open(lines, found.start, found.end)
     span = Span { start: found.end }
     if found.kind is :line_end { @line += 1 }
     if found.kind is :start_signal | :end_signal { @read_signal(found.kind is :start_signal) }
@@ -173,9 +195,9 @@ fn Cutter.note(edit self, take found: Damage) { @events.push(:damage(@line, foun
 // touches the last one's groups.
 fn Cutter.read_word(edit self, lines: [u8], start: Size, end: Size, edit span: Span) {
   proved require span.reaches_word(lines, start, end) and is_break(lines, end)
-  proved require not words.is_five_digits(lines[start..end]) and are_cut_from(lines, @events)
+  proved require not words.is_five_digits(lines[start..end])
 
-  claim span.reaches(lines, end) and are_cut_from(lines, @events)
+  claim span.reaches(lines, end) and @goes_on_from(old self, lines, old span.start, span.start)
 
   station =
     station_at_end(lines[start..end]) else return @read_other_word(lines, start, end, edit span)
@@ -188,22 +210,25 @@ fn Cutter.read_word(edit self, lines: [u8], start: Size, end: Size, edit span: S
   }
 
   @end_span(span, lines, name_start, :cut)
+  proof cuts.stays_open(lines, name_start, end)
   span = Span { start: end, station }
 }
 
 fn Cutter.read_other_word(edit self, lines: [u8], start: Size, end: Size, edit span: Span) {
   proved require span.reaches_word(lines, start, end)
-  proved require not words.is_five_digits(lines[start..end]) and are_cut_from(lines, @events)
+  proved require not words.is_five_digits(lines[start..end])
 
-  claim span.reaches(lines, end) and are_cut_from(lines, @events)
+  claim span.reaches(lines, end) and @goes_on_from(old self, lines, old span.start, span.start)
 
   if span.station is none { return }
   word = lines[start..end]
   if word == "..." {
     if not span.resumes and lines.skip(span.start, blank) == start {
+      proof cuts.stays_open(lines, span.start, end)
       span = Span { ..span, start: end, resumes: true }
     } else {
       @end_span(span, lines, start, :continued)
+      proof cuts.stays_open(lines, start, end)
       span = Span { start: end }
     }
   } else if could_be_group(word) {
@@ -218,13 +243,19 @@ fn Cutter.read_other_word(edit self, lines: [u8], start: Size, end: Size, edit s
 // Ends the span just before `lines[end]`.
 fn Cutter.end_span(edit self, span: Span, lines: [u8], end: Size, ending: Ending) {
   proved require span.reaches(lines, end) and has_ending(lines, end, ending)
-  proved require are_cut_from(lines, @events)
 
-  claim are_cut_from(lines, @events)
+  claim @goes_on_from(old self, lines, span.start, end)
 
   (text_start, text_end) = without_blanks(lines, span.start, end)
   text = lines[text_start..text_end]
-  station = span.station else return @read_other_text(text, text_end, ending)
+  proof cuts.stays_open(lines, span.start, end)
+  station = span.station else {
+    @read_other_text(text, text_end, ending)
+    proof cuts.opens(lines, text_start, text_end)
+    proof cuts.stays_open(lines, text_end, end)
+    return
+  }
+
   heading = @open else return @note(:no_heading(station))
 
   if ending is :cut {
@@ -262,6 +293,11 @@ inline fn without_blanks(lines: [u8], start: Size, end: Size) -> (Size, Size) {
 }
 
 fn Cutter.read_other_text(edit self, text: [u8], end: Size, ending: Ending) {
+  claim @adds_no_piece_to(old self)
+  claim if @open is some(open) {
+    spelling.ends_with(text, open) or (old @open == open and not text.has('/'))
+  }
+
   if text.is_empty() { return }
   (noise, found) = heading.parse_at_end(text) else {
     @note(damage.unreadable(text))
@@ -283,7 +319,10 @@ fn Cutter.open_bulletin(edit self, found: Heading, end: Size) {
 
 // The station whose name the word ends with, if that's a run of exactly four capitals.
 fn station_at_end(word: [u8]) -> Station? {
-  claim if result is some(station) { appears_at(word, station.name, word.size - 4) }
+  claim if result is some(station) {
+    appears_at(word, station.name, word.size - 4)
+      and every letter in station.name { letter is 'A'..='Z' }
+  }
 
   [a, b, c, d] = word.last_items(4) else return none
   if not (is_capital(a) and is_capital(b) and is_capital(c) and is_capital(d)) { return none }

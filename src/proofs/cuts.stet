@@ -1,8 +1,32 @@
 part of cuts
 
 pub proof fn cut_at(text: [u8], start: Int, end: Int, piece: Piece) {
-  require is_cut_at(text, start, end, piece)
-  claim is_cut_from(text, piece)
+  claim every first: Heading? {
+    if is_cut_at(text, first, start, end, piece) { is_cut_from(text, first, piece) }
+  }
+}
+
+pub proof fn opens(text: [u8], start: Int, end: Int) {
+  require 0 <= start <= end <= text.size
+  claim every first: Heading? {
+    every heading: Heading {
+      if spelling.ends_with(text[start..end], heading) { is_open_at(text, first, end, heading) }
+    }
+  }
+}
+
+pub proof fn was_open(text: [u8]) {
+  claim every heading: Heading { is_open_at(text, heading, 0, heading) }
+}
+
+pub proof fn stays_open(text: [u8], start: Int, end: Int) {
+  claim every first: Heading? {
+    every heading: Heading {
+      if is_one_part(text, start, end) and is_open_at(text, first, start, heading) {
+        is_open_at(text, first, end, heading)
+      }
+    }
+  }
 }
 
 pub proof fn group_is_no_name(word: [u8]) {
