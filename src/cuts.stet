@@ -2,8 +2,9 @@
 part proofs/cuts
 
 import ./heading { Heading }
-import ./piece { Ending, Piece, Station }
+import ./piece { Ending, Piece, SoundPiece, Station }
 import ./plain_scanner { is_mark_at }
+import ./shapes
 import ./spelling
 import ./words { are_blanks, bad_words, has_only_groups, is_blank, words_in }
 
@@ -15,6 +16,13 @@ pub spec fn is_cut_from(text: [u8], first: Heading?, piece: Piece) -> Bool {
 
   any start in 0..=text.size {
     any end in start..=text.size { is_cut_at(text, first, start, end, piece) }
+  }
+}
+
+// The same, supposing that this heading is open at `text[at]`.
+pub spec fn is_cut_after(text: [u8], at: Int, open: Heading, piece: Piece) -> Bool {
+  every first: Heading? {
+    if is_open_at(text, first, at, open) { is_cut_from(text, first, piece) }
   }
 }
 

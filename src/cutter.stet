@@ -124,15 +124,24 @@ pub fn Cutter.read(edit self, lines: [u8]) -> List<Event> {
 // Does what `read` does, but passes each piece to `file` instead of returning it. Signals, headings
 // and reports that have their usual shape are taken whole, and only the other lines go to `read`.
 pub simd fn Cutter.skim<E>(edit self, lines: [u8], file: fn(take Heard) fails E) -> List<Event> {
+  claim before Heard.pass_to(heard, _) { is_cut_from(lines, old @open, heard.piece()) }
+  claim if succeeds and @open is some(open) { is_open_at(lines, old @open, lines.size, open) }
+
   offset = @offset
+  proof cuts.was_open(lines)
 
   // Each pass starts where `read` would be in an empty span.
   var at: Size = 0
   while at < lines.size {
+    invariant at <= lines.size and if @open is some(open) { is_open_at(lines, old @open, at, open) }
+
+    spec start = at
     if @open is some(open) {
       (at, @line) = sound_reports.skim(lines, at, @line, open.bulletin.hour, open.issue(), file)
     }
 
+    proof cuts.stays_open(lines, start, at)
+    proof cuts.stays_open(lines, at, at + 1)
     match lines.get(at) else break {
       '\n' => (at, @line) = (at + 1, @line + 1)
       ' ' | '\r' => at += 1
@@ -146,11 +155,13 @@ pub simd fn Cutter.skim<E>(edit self, lines: [u8], file: fn(take Heard) fails E)
       }
       else => if heading.parse_usual(lines, at) is some(found)
           and ends_line(lines, at + heading.usual_size) {
+        proof cuts.opens_as_usual(lines, at, found)
         at += heading.usual_size
         @open_bulletin(found, offset + at)
       } else {
         end = min(at + lines[at..].find_or_end('\n') + 1, lines.size)
         @offset = offset + at
+        proof cuts.widen(lines, old @open, at, end, @open)
         @read_unusual(lines[at..end], file)
         at = end
       }
@@ -162,10 +173,13 @@ pub simd fn Cutter.skim<E>(edit self, lines: [u8], file: fn(take Heard) fails E)
 }
 
 fn Cutter.read_unusual<E>(edit self, line: [u8], file: fn(take Heard) fails E) {
+  claim before Heard.pass_to(heard, _) { is_cut_from(line, old @open, heard.piece()) }
+  claim if succeeds and @open is some(open) { is_open_at(line, old @open, line.size, open) }
+
   var events = @events.take()
   for event in take @read(line) {
     match take event {
-      :piece(piece) => file(:other(piece))
+      :piece(piece) => Heard.other(piece).pass_to(file)
       other => events.push(other)
     }
   }

@@ -88,6 +88,9 @@ pub spec fn SoundPiece.piece(self) -> Piece {
   }
 }
 
+// A claim can't name a callback's calls, so the cutter always passes on a piece through this.
+pub inline fn Heard.pass_to<E>(take self, file: fn(take Heard) fails E) { file(self) }
+
 pub inline fn Heard.to_piece(take self) -> Piece {
   claim result == (old self).piece()
 

@@ -1,9 +1,13 @@
 // Cuts the reports that have no damage and one space between their words, which is nearly all of
 // them, by their shape. It stops at anything else, and leaves that to the cutter.
+part proofs/sound_reports
+
 import ./blocks { block_size }
+import ./cuts { follows_name, is_cut_after, is_one_part }
 import ./heading { Hour, Issue }
 import ./piece { Heard, SoundPiece, Station }
 import ./shapes { Shape, fits_groups, group_size }
+import ./words
 
 pub const blank = ascii_set(" \t\r")
 
@@ -16,8 +20,19 @@ pub inline fn skim<E>(
   issue: Issue,
   file: fn(take Heard) fails E,
 ) -> (Size, Int) {
+  proved require start <= lines.size
+
+  claim before Heard.pass_to(heard, _) {
+    is_cut_after(lines, start, issue.heading(hour), heard.piece())
+  }
+
+  claim if succeeds { is_one_part(lines, start, result.0) }
+
   var at = start, line = first_line
   while starts_with_station(lines, at) {
+    invariant is_one_part(lines, start, at)
+
+    proof cuts.stays_open(lines, start, at)
     (at, line) = skim_whole_reports(lines, at, line, hour, issue, file)
 
     // What's left is a split report, a very long one, the last few of the text, or anything else.
@@ -32,7 +47,10 @@ pub inline fn skim<E>(
 
     station = Station { name: lines.load_le32(at).le_bytes() }
     rest = lines[groups_start..]
-    file(:sound(SoundPiece(hour, issue, station, rest, size, line, resumes, is_continued)))
+    sound = SoundPiece(hour, issue, station, rest, size, line, resumes, is_continued)
+    proof name_starts_report(lines, at, station, resumes)
+    proof cuts.sound_piece(lines, start, groups_start, sound)
+    Heard.sound(sound).pass_to(file)
     at = if is_continued { mark + 4 } else { mark + 1 }
     if lines.get(at) == '\r' { at += 1 }
     if lines.get(at) != '\n' { break }
@@ -52,22 +70,9 @@ const report_ends: List<u32> = List.filled_by(2 * block_size + 1, size => {
   if size % group_size == 4 { "=\n".bytes.load_le16(0) } else { u32.max_value() }
 })
 
-proof fn report_ends_are_right(size: Int) {
-  require 0 <= size <= 2 * block_size
-  claim report_ends.size > size
-    and report_ends[size]
-      == if size % group_size == 4 { u32('=') + 256 * u32('\n') } else { u32.max_value() }
-}
-
 // Whether the byte belongs at this distance from the start of a whole report.
 spec fn fits_report(distance: Int, byte: u8) -> Bool {
   if distance < 4 { byte is 'A'..='Z' } else { fits_groups(distance - 4, byte) }
-}
-
-proof fn blocks_allow_a_report(k: Int, byte: u8) {
-  require 0 <= k < block_size
-  claim first_block.allows(k, byte) == fits_report(k, byte)
-  claim second_block.allows(k, byte) == fits_report(block_size + k, byte)
 }
 
 // How many bytes of the window's first two blocks fit a whole report's shape.
@@ -94,8 +99,18 @@ simd fn skim_whole_reports<E>(
   issue: Issue,
   file: fn(take Heard) fails E,
 ) -> (Size, Int) {
+  proved require start <= lines.size
+
+  claim before Heard.pass_to(heard, _) {
+    is_cut_after(lines, start, issue.heading(hour), heard.piece())
+  }
+
+  claim if succeeds { is_one_part(lines, start, result.0) }
+
   var at = start, line = first_line
   while at <= lines.size - 2 * block_size - 4 {
+    invariant is_one_part(lines, start, at)
+
     lines.prefetch(at + 512)
     window = lines[at..at + 2 * block_size + 4]
     fitting = fitting_size(window)
@@ -103,7 +118,9 @@ simd fn skim_whole_reports<E>(
     proof report_ends_are_right(fitting)
 
     station = Station { name: window.load_le32(0).le_bytes() }
-    file(:sound(SoundPiece(hour, issue, station, window[4..], fitting - 4, line)))
+    sound = SoundPiece(hour, issue, station, window[4..], fitting - 4, line)
+    proof cuts.sound_piece(lines, start, at + 4, sound)
+    Heard.sound(sound).pass_to(file)
     (at, line) = (at + fitting + 2, line + 1)
   }
 
