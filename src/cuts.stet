@@ -48,7 +48,14 @@ pub spec fn is_one_report(text: [u8], start: Int, end: Int, bad_groups: Int) -> 
   0 <= start <= end <= text.size
     and (every at in start..end { not is_mark_at(text, at) and text[at] != '/' })
     and (every word in words_in(text[start..end]) { not has_sign_of_name(word) })
+    and (every at in start..end - 2 { not has_three_capitals_at(text, at) })
     and bad_words(text[start..end]) == bad_groups
+}
+
+pub spec fn has_three_capitals_at(text: [u8], at: Int) -> Bool {
+  spelling.is_capital_at(text, at)
+    and spelling.is_capital_at(text, at + 1)
+    and spelling.is_capital_at(text, at + 2)
 }
 
 // Whether the word has most of a name's letters, or ends as a name does.

@@ -31,45 +31,29 @@ pub type Cutter {
 // otherwise a heading, noise or nothing.
 data Span { start: Size, station: Station? = none, resumes: Bool = false, bad_groups: Size = 0 }
 
-// Whether the span is right about what has been read of it, which is up to `lines[end]`.
-spec fn Span.reaches(self, lines: [u8], end: Int) -> Bool {
-  @start <= end <= lines.size and match @station {
-    some(station) => follows_name(lines, @start, station, @resumes)
-      and is_one_report(lines, @start, end, @bad_groups)
-    none => every at in @start..end { not is_mark_at(lines, at) }
-  }
-}
-
-// Whether it reaches `lines[start..end]`, which is a word or the start of one.
-spec fn Span.reaches_word(self, lines: [u8], start: Int, end: Int) -> Bool {
-  @reaches(lines, start)
-    and start < end <= lines.size
-    and (every at in start..end { not is_break(lines, at) })
-    and (@station is none or (@start < start and is_blank(lines[start - 1])))
-}
-
 spec fn are_cut_from(lines: [u8], first: Heading?, events: [Event]) -> Bool {
   every event in events {
     if event is :piece(piece) { is_cut_from(lines, first, piece) }
   }
 }
 
-// Whether its pieces are rightly cut, and any heading that it has open is the one at `lines[at]`.
-spec fn Cutter.has_read(self, lines: [u8], first: Heading?, at: Int) -> Bool {
-  are_cut_from(lines, first, @events)
-    and if @open is some(open) { is_open_at(lines, first, at, open) }
-}
-
-// Whether it's still right at `lines[end]`, if `before` was right at `lines[start]`.
-spec fn Cutter.goes_on_from(self, before: Cutter, lines: [u8], start: Int, end: Int) -> Bool {
-  every first: Heading? {
-    if before.has_read(lines, first, start) { @has_read(lines, first, end) }
+// Whether there's an event for each heading that starts in `lines[start..end]`, is spaced in the
+// usual way and ends its line, whatever comes before it. `offset` is where the lines are in the
+// feed.
+spec fn has_headings(events: [Event], lines: [u8], offset: Int, start: Int, end: Int) -> Bool {
+  every at in start..end {
+    every heading: Heading {
+      if spelling.ends_line_at(lines, at, heading) {
+        has_heading(events, heading, offset + at + 34)
+      }
+    }
   }
 }
 
-spec fn Cutter.adds_no_piece_to(self, before: Cutter) -> Bool {
-  before.events.is_prefix_of(@events)
-    and every event in @events[before.events.size..] { event is not :piece(_) }
+spec fn has_heading(events: [Event], heading: Heading, offset: Int) -> Bool {
+  any event in events {
+    event is :heading(found, end) and found == heading and end.offset == offset
+  }
 }
 
 pub fn Cutter.new() -> Cutter { Cutter {} }
@@ -91,6 +75,7 @@ pub fn Cutter.read(edit self, lines: [u8]) -> List<Event> {
   proved require @events.is_empty()
 
   claim are_cut_from(lines, old @open, result)
+  claim has_headings(result, lines, old @offset, 0, lines.size)
   claim @has_read(lines, old @open, lines.size) and @events.is_empty()
 
   proof cuts.was_open(lines)
@@ -100,6 +85,7 @@ pub fn Cutter.read(edit self, lines: [u8]) -> List<Event> {
     invariant span.reaches(lines, end_before(boundaries, index))
     invariant span.station is none or is_break(lines, end_before(boundaries, index))
     invariant @has_read(lines, old @open, span.start)
+    invariant @offset == old @offset and has_headings(@events, lines, @offset, 0, span.start)
 
     proof reaches_next(lines, boundaries, index, span)
     if found.kind is :odd_word {
@@ -126,6 +112,7 @@ pub fn Cutter.read(edit self, lines: [u8]) -> List<Event> {
 pub simd fn Cutter.skim<E>(edit self, lines: [u8], file: fn(take Heard) fails E) -> List<Event> {
   claim before Heard.pass_to(heard, _) { is_cut_from(lines, old @open, heard.piece()) }
   claim if succeeds and @open is some(open) { is_open_at(lines, old @open, lines.size, open) }
+  claim if succeeds { has_headings(result, lines, old @offset, 0, lines.size) }
 
   offset = @offset
   proof cuts.was_open(lines)
@@ -134,12 +121,14 @@ pub simd fn Cutter.skim<E>(edit self, lines: [u8], file: fn(take Heard) fails E)
   var at: Size = 0
   while at < lines.size {
     invariant at <= lines.size and if @open is some(open) { is_open_at(lines, old @open, at, open) }
+    invariant has_headings(@events, lines, offset, 0, at)
 
     spec start = at
     if @open is some(open) {
       (at, @line) = sound_reports.skim(lines, at, @line, open.bulletin.hour, open.issue(), file)
     }
 
+    proof no_heading_in_sound_reports(lines, start, at)
     proof cuts.stays_open(lines, start, at)
     proof cuts.stays_open(lines, at, at + 1)
     match lines.get(at) else break {
@@ -156,12 +145,14 @@ pub simd fn Cutter.skim<E>(edit self, lines: [u8], file: fn(take Heard) fails E)
       else => if heading.parse_usual(lines, at) is some(found)
           and ends_line(lines, at + heading.usual_size) {
         proof cuts.opens_as_usual(lines, at, found)
+        proof only_heading(lines, at, found)
         at += heading.usual_size
         @open_bulletin(found, offset + at)
       } else {
         end = min(at + lines[at..].find_or_end('\n') + 1, lines.size)
         @offset = offset + at
         proof cuts.widen(lines, old @open, at, end, @open)
+        proof headings_in_line(lines, at, end)
         @read_unusual(lines[at..end], file)
         at = end
       }
@@ -175,9 +166,17 @@ pub simd fn Cutter.skim<E>(edit self, lines: [u8], file: fn(take Heard) fails E)
 fn Cutter.read_unusual<E>(edit self, line: [u8], file: fn(take Heard) fails E) {
   claim before Heard.pass_to(heard, _) { is_cut_from(line, old @open, heard.piece()) }
   claim if succeeds and @open is some(open) { is_open_at(line, old @open, line.size, open) }
+  claim if succeeds {
+    (old @events).is_prefix_of(@events) and has_headings(@events, line, old @offset, 0, line.size)
+  }
 
   var events = @events.take()
-  for event in take @read(line) {
+  found = @read(line)
+  spec all_found = found
+  for index, event in take found {
+    invariant (old @events).is_prefix_of(events)
+    invariant every earlier in all_found[..index] { earlier is :piece(_) or events.has(earlier) }
+
     match take event {
       :piece(piece) => Heard.other(piece).pass_to(file)
       other => events.push(other)
@@ -208,10 +207,13 @@ fn Cutter.note(edit self, take found: Damage) { @events.push(:damage(@line, foun
 // Reads a word that isn't five digits. A station's name always begins a new report, even if it
 // touches the last one's groups.
 fn Cutter.read_word(edit self, lines: [u8], start: Size, end: Size, edit span: Span) {
-  proved require span.reaches_word(lines, start, end) and is_break(lines, end)
+  proved require span.reaches_word(lines, start, end)
+    and is_break(lines, start - 1)
+    and is_break(lines, end)
   proved require not words.is_five_digits(lines[start..end])
 
   claim span.reaches(lines, end) and @goes_on_from(old self, lines, old span.start, span.start)
+  claim old span.start <= span.start and spelling.has_no_heading(lines, old span.start, span.start)
 
   station =
     station_at_end(lines[start..end]) else return @read_other_word(lines, start, end, edit span)
@@ -225,6 +227,7 @@ fn Cutter.read_word(edit self, lines: [u8], start: Size, end: Size, edit span: S
 
   @end_span(span, lines, name_start, :cut)
   proof cuts.stays_open(lines, name_start, end)
+  proof no_heading_has_name(lines, old span.start, end)
   span = Span { start: end, station }
 }
 
@@ -233,8 +236,10 @@ fn Cutter.read_other_word(edit self, lines: [u8], start: Size, end: Size, edit s
   proved require not words.is_five_digits(lines[start..end])
 
   claim span.reaches(lines, end) and @goes_on_from(old self, lines, old span.start, span.start)
+  claim old span.start <= span.start and spelling.has_no_heading(lines, old span.start, span.start)
 
   if span.station is none { return }
+  proof no_heading_in_report(lines, start, span)
   word = lines[start..end]
   if word == "..." {
     if not span.resumes and lines.skip(span.start, blank) == start {
@@ -259,10 +264,14 @@ fn Cutter.end_span(edit self, span: Span, lines: [u8], end: Size, ending: Ending
   proved require span.reaches(lines, end) and has_ending(lines, end, ending)
 
   claim @goes_on_from(old self, lines, span.start, end)
+  claim if end == lines.size or is_mark_at(lines, end) {
+    has_headings(@events, lines, @offset, span.start, end)
+  }
 
   (text_start, text_end) = without_blanks(lines, span.start, end)
   text = lines[text_start..text_end]
   proof cuts.stays_open(lines, span.start, end)
+  proof headings_end_span(lines, span, text_start, text_end, end)
   station = span.station else {
     @read_other_text(text, text_end, ending)
     proof cuts.opens(lines, text_start, text_end)
@@ -301,6 +310,7 @@ inline fn without_blanks(lines: [u8], start: Size, end: Size) -> (Size, Size) {
   claim result.0 <= result.1
     and are_blanks(lines, start, result.0)
     and are_blanks(lines, result.1, end)
+    and (result.0 == result.1 or not is_blank(lines[result.1 - 1]))
 
   first = lines[..end].skip(start, blank)
   (first, first + lines[first..end].trim_end_chars(blank).size)
@@ -310,6 +320,12 @@ fn Cutter.read_other_text(edit self, text: [u8], end: Size, ending: Ending) {
   claim @adds_no_piece_to(old self)
   claim if @open is some(open) {
     spelling.ends_with(text, open) or (old @open == open and not text.has('/'))
+  }
+
+  claim every sent: Heading {
+    if spelling.is_usual_at(text, text.size - heading.usual_size, sent) {
+      has_heading(@events, sent, @offset + end)
+    }
   }
 
   if text.is_empty() { return }
@@ -336,6 +352,7 @@ fn station_at_end(word: [u8]) -> Station? {
   claim if result is some(station) {
     appears_at(word, station.name, word.size - 4)
       and every letter in station.name { letter is 'A'..='Z' }
+      and not spelling.is_capital_at(word, word.size - 5)
   }
 
   [a, b, c, d] = word.last_items(4) else return none

@@ -149,12 +149,38 @@ fn cut_last_word(text: [u8]) -> ([u8], [u8]) {
 // touch the heading, as it does when a report breaks off in the middle of a group.
 pub fn parse_at_end(text: [u8]) -> ([u8], Heading)? {
   claim if result is some((_, found)) { spelling.ends_with(text, found) }
+  claim every sent: Heading {
+    if spelling.is_usual_at(text, text.size - usual_size, sent) {
+      result is some((_, found)) and found == sent
+    }
+  }
 
   (before_part, part_word) = cut_last_word(text)
-  (part, parts) = try parse_part(part_word)
   (before_revision, revision_word) = cut_last_word(before_part)
   (before_hour, hour_word) = cut_last_word(before_revision)
   rest = before_hour.trim_end()
+  prove every sent: Heading {
+    if spelling.is_usual_at(text, text.size - usual_size, sent) {
+      spelling.is_part_at(part_word, 0, sent.part, sent.bulletin.parts)
+        and part_word.size == 7
+        and spelling.is_revision_at(revision_word, 0, sent.bulletin.revision)
+        and revision_word.size == 5
+        and spelling.is_hour_at(hour_word, 0, sent.bulletin.hour)
+        and hour_word.size == 14
+        and rest.size >= 5
+        and spelling.is_series_at(rest[rest.size - 5..], 0, sent.bulletin.series)
+    }
+  } by {
+    spelling.bytes_of_usual(text, text.size - usual_size, sent)
+    prove part_word == text[text.size - 7..] and before_part == text[..text.size - 7]
+    prove revision_word == text[text.size - 13..text.size - 8]
+      and before_revision == text[..text.size - 13]
+    prove hour_word == text[text.size - 28..text.size - 14]
+      and before_hour == text[..text.size - 28]
+    prove rest == text[..text.size - 29]
+  }
+
+  (part, parts) = try parse_part(part_word)
   bulletin = Bulletin {
     hour: try parse_hour(hour_word),
     revision: try parse_revision(revision_word),

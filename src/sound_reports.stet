@@ -11,6 +11,11 @@ import ./words
 
 pub const blank = ascii_set(" \t\r")
 
+// Whether `lines[start..end]` stays in one part, and ends where a report or its line does.
+pub spec fn are_passed(lines: [u8], start: Int, end: Int) -> Bool {
+  is_one_part(lines, start, end) and (start == end or lines[end - 1] is '=' | '.' | '\r' | '\n')
+}
+
 // Passes on the sound reports from `start` on, and returns the offset and the line where they end.
 pub inline fn skim<E>(
   lines: [u8],
@@ -26,11 +31,11 @@ pub inline fn skim<E>(
     is_cut_after(lines, start, issue.heading(hour), heard.piece())
   }
 
-  claim if succeeds { is_one_part(lines, start, result.0) }
+  claim if succeeds { are_passed(lines, start, result.0) }
 
   var at = start, line = first_line
   while starts_with_station(lines, at) {
-    invariant is_one_part(lines, start, at)
+    invariant are_passed(lines, start, at)
 
     proof cuts.stays_open(lines, start, at)
     (at, line) = skim_whole_reports(lines, at, line, hour, issue, file)
@@ -105,11 +110,11 @@ simd fn skim_whole_reports<E>(
     is_cut_after(lines, start, issue.heading(hour), heard.piece())
   }
 
-  claim if succeeds { is_one_part(lines, start, result.0) }
+  claim if succeeds { are_passed(lines, start, result.0) }
 
   var at = start, line = first_line
   while at <= lines.size - 2 * block_size - 4 {
-    invariant is_one_part(lines, start, at)
+    invariant are_passed(lines, start, at)
 
     lines.prefetch(at + 512)
     window = lines[at..at + 2 * block_size + 4]

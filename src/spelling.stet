@@ -99,6 +99,20 @@ pub spec fn is_usual_at(text: [u8], at: Int, heading: Heading) -> Bool {
     and text.get(at + 26) == ' '
 }
 
+// The same, with the line's end right after it.
+pub spec fn ends_line_at(text: [u8], at: Int, heading: Heading) -> Bool {
+  end = at + 34
+  is_usual_at(text, at, heading)
+    and (end == text.size or text.get(end) == '\n' or appears_at(text, "\r\n", end))
+}
+
+// Whether no such heading starts in `text[start..end]`.
+pub spec fn has_no_heading(text: [u8], start: Int, end: Int) -> Bool {
+  every at in start..end {
+    every heading: Heading { not ends_line_at(text, at, heading) }
+  }
+}
+
 // Whether `text[start..end]` is the text's last word, which is empty if it has none.
 pub spec fn is_last_word(text: [u8], start: Int, end: Int) -> Bool {
   0 <= start <= end

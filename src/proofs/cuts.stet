@@ -50,6 +50,13 @@ pub proof fn add_groups(text: [u8], start: Int, middle: Int, end: Int, bad_group
   prove bad_words(text[middle..end]) == 0
 }
 
+proof fn few_capitals(word: [u8], at: Int) {
+  require 0 <= at < word.size - 2
+  claim if has_three_capitals_at(word, at) { has_sign_of_name(word) }
+
+  prove word == word[..at] + [word[at], word[at + 1], word[at + 2]] + word[at + 3..]
+}
+
 // It also goes on through a garbled group, which is counted.
 pub proof fn add_bad_group(text: [u8], start: Int, middle: Int, end: Int, bad_groups: Int) {
   require is_one_report(text, start, middle, bad_groups), start < middle < end <= text.size
@@ -60,6 +67,9 @@ pub proof fn add_bad_group(text: [u8], start: Int, middle: Int, end: Int, bad_gr
 
   words.split_at(text, start, middle, end)
   words.one_word(text[middle..end])
+  prove every at in middle..end - 2 { not has_three_capitals_at(text, at) } by {
+    few_capitals(text[middle..end], at - middle)
+  }
 }
 
 // What's rightly cut from a stretch of the text is rightly cut from all of it.

@@ -1,5 +1,41 @@
 part of cutter
 
+// Whether the span is right about what has been read of it, which is up to `lines[end]`.
+spec fn Span.reaches(self, lines: [u8], end: Int) -> Bool {
+  @start <= end <= lines.size and match @station {
+    some(station) => follows_name(lines, @start, station, @resumes)
+      and is_one_report(lines, @start, end, @bad_groups)
+    none => every at in @start..end { not is_mark_at(lines, at) }
+  }
+}
+
+// Whether it reaches `lines[start..end]`, which is a word or the start of one.
+spec fn Span.reaches_word(self, lines: [u8], start: Int, end: Int) -> Bool {
+  @reaches(lines, start)
+    and start < end <= lines.size
+    and (every at in start..end { not is_break(lines, at) })
+    and (@station is none or (@start < start and is_blank(lines[start - 1])))
+}
+
+// Whether its pieces are rightly cut, and any heading that it has open is the one at `lines[at]`.
+spec fn Cutter.has_read(self, lines: [u8], first: Heading?, at: Int) -> Bool {
+  are_cut_from(lines, first, @events)
+    and if @open is some(open) { is_open_at(lines, first, at, open) }
+}
+
+// Whether it's still right at `lines[end]`, if `before` was right at `lines[start]`.
+spec fn Cutter.goes_on_from(self, before: Cutter, lines: [u8], start: Int, end: Int) -> Bool {
+  @offset == before.offset and before.events.is_prefix_of(@events) and every first: Heading? {
+    if before.has_read(lines, first, start) { @has_read(lines, first, end) }
+  }
+}
+
+spec fn Cutter.adds_no_piece_to(self, before: Cutter) -> Bool {
+  @offset == before.offset
+    and before.events.is_prefix_of(@events)
+    and every event in @events[before.events.size..] { event is not :piece(_) }
+}
+
 // Where the boundary before the one with this index ends.
 spec fn end_before(boundaries: [Boundary], index: Int) -> Int {
   if 0 < index <= boundaries.size { boundaries[index - 1].end } else { 0 }
@@ -41,5 +77,100 @@ proof fn reaches_past_group(lines: [u8], start: Int, end: Int, span: Span) {
   if start < end and span.station is not none {
     words.one_word(lines[start..end])
     cuts.add_groups(lines, span.start, start, end, span.bad_groups)
+  }
+}
+
+// A station's name never ends inside a heading, so no heading is passed over to reach it.
+proof fn no_heading_has_name(lines: [u8], start: Int, end: Int) {
+  require 0 <= start, 4 <= end <= lines.size, every at in start..end { not is_mark_at(lines, at) }
+  require every at in end - 4..end { spelling.is_capital_at(lines, at) }
+  require is_break(lines, end), not spelling.is_capital_at(lines, end - 5)
+  claim spelling.has_no_heading(lines, start, end)
+
+  prove every at in start..end {
+    every heading: Heading {
+      if spelling.ends_line_at(lines, at, heading) { false }
+    }
+  } by {
+    spelling.bytes_of_usual(lines, at, heading)
+    prove not is_mark_at(lines, at + 34) or end <= at + 34
+    prove end <= at + 35
+    prove end - at is 5 | 20 | 26
+  }
+}
+
+// Nor does a heading start in a report, since its series has three capitals.
+proof fn no_heading_in_report(lines: [u8], end: Int, span: Span) {
+  require span.station is not none, span.reaches(lines, end)
+  require end == lines.size or is_break(lines, end) or is_break(lines, end - 1)
+  claim spelling.has_no_heading(lines, span.start, end)
+
+  prove every at in span.start..end {
+    every heading: Heading {
+      if spelling.ends_line_at(lines, at, heading) { false }
+    }
+  } by {
+    spelling.bytes_of_usual(lines, at, heading)
+    prove at + 3 <= end and cuts.has_three_capitals_at(lines, at)
+  }
+}
+
+// If a span runs to a mark or the text's end, a heading in it is at the end of its trimmed text.
+proof fn headings_end_span(lines: [u8], span: Span, text_start: Int, text_end: Int, end: Int) {
+  require span.reaches(lines, end), text_start <= text_end
+  require are_blanks(lines, span.start, text_start), are_blanks(lines, text_end, end)
+  require text_start == text_end or not is_blank(lines[text_end - 1])
+  claim every at in span.start..end {
+    every heading: Heading {
+      if (end == lines.size or is_mark_at(lines, end))
+          and spelling.ends_line_at(lines, at, heading) {
+        span.station is none
+          and text_end == at + 34
+          and spelling.is_usual_at(lines[text_start..text_end], text_end - text_start - 34, heading)
+      }
+    }
+  } by {
+    spelling.bytes_of_usual(lines, at, heading)
+    prove at + 34 <= end <= at + 35 and text_start <= at and text_end == at + 34
+    spelling.usual_in_stretch(lines, text_start, text_end, at, heading)
+  }
+}
+
+proof fn no_heading_in_sound_reports(lines: [u8], start: Int, end: Int) {
+  require start == end or sound_reports.are_passed(lines, start, end)
+  claim spelling.has_no_heading(lines, start, end)
+
+  prove every at in start..end {
+    every heading: Heading {
+      if spelling.ends_line_at(lines, at, heading) { false }
+    }
+  } by {
+    spelling.bytes_of_usual(lines, at, heading)
+  }
+}
+
+proof fn only_heading(lines: [u8], start: Int, found: Heading) {
+  require spelling.is_usual_at(lines, start, found)
+  claim every at in start..start + 34 {
+    every heading: Heading {
+      if spelling.is_usual_at(lines, at, heading) { at == start and heading == found }
+    }
+  } by {
+    spelling.usual_ones_are_apart(lines, start, found, at, heading)
+  }
+}
+
+// A heading that starts in a line ends there too.
+proof fn headings_in_line(lines: [u8], start: Int, end: Int) {
+  require 0 <= start < end <= lines.size, end == lines.size or lines[end - 1] == '\n'
+  claim every at in start..end {
+    every heading: Heading {
+      if spelling.ends_line_at(lines, at, heading) {
+        spelling.ends_line_at(lines[start..end], at - start, heading)
+      }
+    }
+  } by {
+    spelling.bytes_of_usual(lines, at, heading)
+    spelling.usual_in_stretch(lines, start, end, at, heading)
   }
 }
