@@ -53,7 +53,11 @@ pub fn Stations.new(count: Size) -> Stations {
 
 pub spec fn Stations.count(self) -> Size { @links.size }
 
-pub inline fn Stations.at(self, number: Size) -> Station { @links[number].station }
+pub inline fn Stations.at(self, number: Size) -> Station {
+  require number < @links.size
+
+  @links[number].station
+}
 
 // The station's number, if it has one.
 pub spec fn Stations.find(self, station: Station) -> Int? {
