@@ -12,11 +12,7 @@ pub fn sorted(numbers: [u32], keys: [SortKey]) -> List<u32> {
   claim result.size == numbers.size and every number in numbers { result.has(number) }
 
   var next = [u32(0); key_count]
-  for at, key in keys {
-    invariant every other in 0..key_count { next[other] == count_at(keys, at, other) }
-
-    next[key] += 1
-  }
+  for key in keys { next[key] += 1 }
 
   var start: u32 = 0
   for key in 0..key_count {
@@ -30,13 +26,11 @@ pub fn sorted(numbers: [u32], keys: [SortKey]) -> List<u32> {
         }
     }
 
-    proof counts_add_up(keys, keys.size, key, key + 1)
     start += replace(edit next[key], start)
   }
 
   var out = List.filled(numbers.size, u32(0))
   for at, key in keys {
-    invariant out.size == numbers.size
     invariant every other in 0..key_count {
       next[other] == count_below(keys, keys.size, other) + count_at(keys, at, other)
     }

@@ -1,7 +1,7 @@
 // What it means for a piece to be rightly cut from a text. Only claims use this.
 part proofs/cuts
 
-import ./heading { Heading }
+import ./heading { Heading, usual_size }
 import ./piece { Ending, Piece, SoundPiece, Station }
 import ./plain_scanner { is_mark_at }
 import ./shapes

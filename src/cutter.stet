@@ -6,7 +6,7 @@ part proofs/cutter
 
 import ./cuts { follows_name, has_ending, has_sign_of_name, is_cut_from, is_one_report, is_open_at }
 import ./damage { Damage }
-import ./heading { Heading, is_capital }
+import ./heading { Heading, is_capital, usual_size }
 import ./piece { Ending, Heard, Piece, Station, is_group }
 import ./plain_scanner { Boundary, are_boundaries, is_boundary, is_break, is_mark_at }
 import ./scanner
@@ -44,7 +44,7 @@ spec fn has_headings(events: [Event], lines: [u8], offset: Int, start: Int, end:
   every at in start..end {
     every heading: Heading {
       if spelling.ends_line_at(lines, at, heading) {
-        has_heading(events, heading, offset + at + 34)
+        has_heading(events, heading, offset + at + usual_size)
       }
     }
   }
@@ -78,12 +78,11 @@ pub fn Cutter.read(edit self, lines: [u8]) -> List<Event> {
   claim has_headings(result, lines, old @offset, 0, lines.size)
   claim @has_read(lines, old @open, lines.size) and @events.is_empty()
 
-  proof cuts.was_open(lines)
   boundaries = scanner.scan(lines)
   var span = Span { start: 0 }
   for index, found in boundaries {
+    // The span is right as far as the last boundary, and all before the span has been dealt with.
     invariant span.reaches(lines, end_before(boundaries, index))
-    invariant span.station is none or is_break(lines, end_before(boundaries, index))
     invariant @has_read(lines, old @open, span.start)
     invariant @offset == old @offset and has_headings(@events, lines, @offset, 0, span.start)
 
@@ -143,10 +142,10 @@ pub simd fn Cutter.skim<E>(edit self, lines: [u8], file: fn(take Heard) fails E)
         at += if lines.get(at + 1) == ' ' { 2 } else { 1 }
       }
       else => if heading.parse_usual(lines, at) is some(found)
-          and ends_line(lines, at + heading.usual_size) {
+          and ends_line(lines, at + usual_size) {
         proof cuts.opens_as_usual(lines, at, found)
         proof only_heading(lines, at, found)
-        at += heading.usual_size
+        at += usual_size
         @open_bulletin(found, offset + at)
       } else {
         end = min(at + lines[at..].find_or_end('\n') + 1, lines.size)
@@ -174,7 +173,6 @@ fn Cutter.read_unusual<E>(edit self, line: [u8], file: fn(take Heard) fails E) {
   found = @read(line)
   spec all_found = found
   for index, event in take found {
-    invariant (old @events).is_prefix_of(events)
     invariant every earlier in all_found[..index] { earlier is :piece(_) or events.has(earlier) }
 
     match take event {
@@ -227,7 +225,6 @@ fn Cutter.read_word(edit self, lines: [u8], start: Size, end: Size, edit span: S
 
   @end_span(span, lines, name_start, :cut)
   proof cuts.stays_open(lines, name_start, end)
-  proof no_heading_has_name(lines, old span.start, end)
   span = Span { start: end, station }
 }
 
@@ -298,8 +295,6 @@ fn Cutter.end_span(edit self, span: Span, lines: [u8], end: Size, ending: Ending
   }
 
   proof words.trimming_keeps(lines[span.start..end], text_start - span.start, text_end - span.start)
-  prove lines[span.start..end][text_start - span.start..text_end - span.start] == text
-  proof cuts.cut_at(lines, span.start, end, piece)
   @events.push(:piece(piece))
 }
 
@@ -323,7 +318,7 @@ fn Cutter.read_other_text(edit self, text: [u8], end: Size, ending: Ending) {
   }
 
   claim every sent: Heading {
-    if spelling.is_usual_at(text, text.size - heading.usual_size, sent) {
+    if spelling.is_usual_at(text, text.size - usual_size, sent) {
       has_heading(@events, sent, @offset + end)
     }
   }
@@ -402,12 +397,10 @@ simd fn evenly_spaced(groups: [u8]) -> List<u8> {
     invariant ends_in_word(out[..size]) == ends_in_word(groups[..at])
     invariant if was_blank { not ends_in_word(groups[..at]) }
 
-    spec before = out[..size]
     is_gap = blank.has(byte)
     if not is_gap { out[size] = byte }
     if not (is_gap and was_blank) { size += 1 }
     was_blank = is_gap
-    prove groups[..at + 1][..at] == groups[..at] and out[..size][..before.size] == before
   }
 
   out.truncate(size)

@@ -172,12 +172,6 @@ pub fn parse_at_end(text: [u8]) -> ([u8], Heading)? {
     }
   } by {
     spelling.bytes_of_usual(text, text.size - usual_size, sent)
-    prove part_word == text[text.size - 7..] and before_part == text[..text.size - 7]
-    prove revision_word == text[text.size - 13..text.size - 8]
-      and before_revision == text[..text.size - 13]
-    prove hour_word == text[text.size - 28..text.size - 14]
-      and before_hour == text[..text.size - 28]
-    prove rest == text[..text.size - 29]
   }
 
   (part, parts) = try parse_part(part_word)

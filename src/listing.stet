@@ -291,14 +291,10 @@ fn put_entry(edit out: List<u8>, hour: HourText, station: Station, history: Hist
   prove is_headline(line, hour, station, history.pieces)
 
   for replaced in reports[1..] {
-    invariant (old out + line).is_prefix_of(out)
-
     out.extend("                was")
     put_revision(edit out, replaced)
     put_report(edit out, replaced, replaced.rival_line([]))
   }
-
-  prove out[old out.size..old out.size + line.size] == line
 }
 
 inline fn put_revision(edit out: List<u8>, found: Report) {
@@ -348,9 +344,7 @@ fn put_content(edit out: List<u8>, found: Report, rival_line: Int?) {
 inline fn put_groups(edit out: List<u8>, pieces: [Kept]) {
   claim out == old out + spaced_groups(pieces)
 
-  for at, kept in pieces {
-    invariant out == old out + spaced_groups(pieces[..at])
-
+  for kept in pieces {
     if kept.piece.groups.is_empty() { continue }
     out.push(' ')
     out.extend(kept.piece.groups)

@@ -2,6 +2,7 @@
 //
 // A feed is made of marks, blanks and words. Most words are groups of five digits, which need no
 // attention, so a scanner lists only the marks and the other words.
+part proofs/plain_scanner
 
 pub table Kind | label: Str {
   start_signal | "start signal"
@@ -37,15 +38,11 @@ pub fn scan(text: [u8]) -> List<Boundary> {
 
     word = text[word_start..at]
     is_group = word.size == 5 and word.all(byte => byte.is_digit())
-    prove is_group == is_group_at(text, word_start)
     if not word.is_empty() and not is_group {
-      proof one_more(text, found, Boundary { kind: :odd_word, start: word_start, end: at })
       found.push(Boundary { kind: :odd_word, start: word_start, end: at })
     }
 
-    prove are_boundaries(text, found, at)
     if at < text.size and mark(text[at]) is some(kind) {
-      proof one_more(text, found, Boundary { kind, start: at, end: at + 1 })
       found.push(Boundary { kind, start: at, end: at + 1 })
     }
 
@@ -110,17 +107,4 @@ pub spec fn are_boundaries(text: [u8], found: [Boundary], end: Int) -> Bool {
   (every index, each in found {
     is_boundary(text, each) and has_no_boundary(text, search_start(found, index), each.start)
   }) and has_no_boundary(text, search_start(found, found.size), end)
-}
-
-pub proof fn one_more(text: [u8], found: [Boundary], next: Boundary) {
-  require are_boundaries(text, found, next.start), is_boundary(text, next)
-  claim are_boundaries(text, found + [next], next.start + 1)
-}
-
-// A text has only one list of boundaries.
-pub proof fn are_unique(text: [u8], left: [Boundary], right: [Boundary]) {
-  require are_boundaries(text, left, text.size), are_boundaries(text, right, text.size)
-  claim left == right
-
-  prove every index in 0..min(left.size, right.size) { left[index] == right[index] }
 }

@@ -1,5 +1,7 @@
 // Finds a feed's boundaries 64 bytes at a time, with a bit for each byte. Five-digit groups are
 // ruled out by arithmetic on those masks, so only the marks and the odd words are ever visited.
+part proofs/scanner
+
 import masks
 import ./plain_scanner {
   Boundary, Kind, are_boundaries, is_break, is_digit_at, is_group_at, is_mark_at, starts_boundary,
@@ -72,28 +74,6 @@ inline fn boundary_starts(block: Block, next: Block, break_before: u64) -> u64 {
   block.marks | (word_starts & ~group_starts(block, next))
 }
 
-proof fn starts_are_right(
-  text: [u8],
-  at: Int,
-  block: Block,
-  next: Block,
-  break_before: u64,
-  k: Int,
-) {
-  require block.describes(text, at), next.describes(text, at + block_size), 0 <= k < block_size
-  require break_before == if is_break(text, at - 1) { 1 } else { 0 }
-  claim has_bit(boundary_starts(block, next, break_before), k) == starts_boundary(text, at + k)
-
-  prove every distance in 1..6 {
-    has_bit(ahead(block.digits, next.digits, distance), k) == is_digit_at(text, at + k + distance)
-      and has_bit(ahead(block.breaks, next.breaks, distance), k)
-        == is_break(text, at + k + distance)
-  }
-
-  prove has_bit(group_starts(block, next), k) == is_group_at(text, at + k)
-  prove has_bit((block.breaks <<% 1) | break_before, k) == is_break(text, at + k - 1)
-}
-
 inline fn kind_at(first_byte: u8) -> Kind {
   match first_byte {
     '<' => :start_signal
@@ -110,8 +90,6 @@ inline fn next_break(text: [u8], from: Size) -> Size {
   claim every at in from..result { not is_break(text, at) }
 
   for at in from..text.size by block_size {
-    invariant every earlier in from..at { not is_break(text, earlier) }
-
     breaks = block_at(text, at).breaks
     if breaks != 0 { return at + masks.first_set_bit(breaks) }
   }
@@ -127,7 +105,6 @@ pub simd fn scan(text: [u8]) -> List<Boundary> {
   var break_before: u64 = 1  // Whether the byte before this block is a break.
   for at in 0..text.size by block_size {
     invariant block.describes(text, at) and are_boundaries(text, found, min(at, text.size))
-    invariant break_before == if is_break(text, at - 1) { 1 } else { 0 }
 
     next = block_at(text, at + block_size)
     var starts = boundary_starts(block, next, break_before)
@@ -148,9 +125,6 @@ pub simd fn scan(text: [u8]) -> List<Boundary> {
 
       lane = masks.first_set_bit(starts)
       boundary = boundary_at(text, at, lane, block)
-      prove every skipped in at + done..at + lane {
-        not has_bit(starts, skipped - at) and not starts_boundary(text, skipped)
-      }
 
       proof plain_scanner.one_more(text, found, boundary)
       found.push(boundary)

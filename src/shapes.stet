@@ -1,5 +1,7 @@
 // Compares 64 bytes of a feed at once with the shape that they have if they're sound. One mask then
 // shows where a report's separator is, or else its first group that isn't five digits.
+part proofs/shapes
+
 import masks
 import ./blocks { block_size }
 
@@ -82,12 +84,6 @@ pub spec fn are_groups(text: [u8], start: Int, end: Int) -> Bool {
 
 pub spec fn are_whole_groups(text: [u8], start: Int, end: Int) -> Bool {
   are_groups(text, start, end) and (end - start) % group_size == 0
-}
-
-proof fn blocks_allow_groups(k: Int, byte: u8) {
-  require 0 <= k < block_size
-  claim first_block.allows(k, byte) == fits_groups(k, byte)
-  claim second_block.allows(k, byte) == fits_groups(block_size + k, byte)
 }
 
 // How many bytes from `start` on fit a series of groups, each with one space before it. The last

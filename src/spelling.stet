@@ -2,7 +2,7 @@
 part proofs/spelling
 
 import time
-import ./heading { Heading, Hour, Series }
+import ./heading { Heading, Hour, Series, usual_size }
 import ./plain_scanner { is_digit_at }
 
 pub spec fn is_capital_at(text: [u8], at: Int) -> Bool { text.get(at) is some('A'..='Z') }
@@ -101,7 +101,7 @@ pub spec fn is_usual_at(text: [u8], at: Int, heading: Heading) -> Bool {
 
 // The same, with the line's end right after it.
 pub spec fn ends_line_at(text: [u8], at: Int, heading: Heading) -> Bool {
-  end = at + 34
+  end = at + usual_size
   is_usual_at(text, at, heading)
     and (end == text.size or text.get(end) == '\n' or appears_at(text, "\r\n", end))
 }

@@ -87,7 +87,6 @@ pub inline fn Stations.number(edit self, station: Station) -> Size {
   head = @heads[bucket]
   var next = head
   while next != 0 {
-    invariant next <= @links.size
     invariant next == 0 or bucket_of(@links[next - 1].station, @heads.size) == bucket
     invariant every number in next..@links.size { @links[number].station != station }
 

@@ -1,11 +1,5 @@
 part of cuts
 
-pub proof fn cut_at(text: [u8], start: Int, end: Int, piece: Piece) {
-  claim every first: Heading? {
-    if is_cut_at(text, first, start, end, piece) { is_cut_from(text, first, piece) }
-  }
-}
-
 pub proof fn opens(text: [u8], start: Int, end: Int) {
   require 0 <= start <= end <= text.size
   claim every first: Heading? {
@@ -29,11 +23,6 @@ pub proof fn stays_open(text: [u8], start: Int, end: Int) {
   }
 }
 
-pub proof fn group_is_no_name(word: [u8]) {
-  require words.is_five_digits(word)
-  claim not has_sign_of_name(word)
-}
-
 // A report goes on through blanks and groups.
 pub proof fn add_groups(text: [u8], start: Int, middle: Int, end: Int, bad_groups: Int) {
   require is_one_report(text, start, middle, bad_groups), middle <= end <= text.size
@@ -43,18 +32,11 @@ pub proof fn add_groups(text: [u8], start: Int, middle: Int, end: Int, bad_group
   claim is_one_report(text, start, end, bad_groups)
 
   words.split_at(text, start, middle, end)
-  prove every word in words_in(text[middle..end]) { not has_sign_of_name(word) } by {
-    group_is_no_name(word)
-  }
-
-  prove bad_words(text[middle..end]) == 0
 }
 
 proof fn few_capitals(word: [u8], at: Int) {
   require 0 <= at < word.size - 2
   claim if has_three_capitals_at(word, at) { has_sign_of_name(word) }
-
-  prove word == word[..at] + [word[at], word[at + 1], word[at + 2]] + word[at + 3..]
 }
 
 // It also goes on through a garbled group, which is counted.
@@ -102,7 +84,6 @@ pub proof fn widen(text: [u8], first: Heading?, from: Int, to: Int, open: Headin
     }
   } by {
     widen_report(text, from, to, start, end, piece)
-    cut_at(text, from + start, from + end, piece)
   }
 }
 
@@ -121,22 +102,6 @@ proof fn widen_heading(
 
   prove every end in 0..=at {
     if is_one_part(text[from..to], end, at) { is_one_part(text, from + end, from + at) }
-  } by {
-    prove every inside in from + end..from + at { text[inside] == text[from..to][inside - from] }
-  }
-
-  stays_open(text, from, from + at)
-  prove every start in 0..=to - from {
-    every end in start..=to - from {
-      if spelling.ends_with(text[from..to][start..end], heading)
-          and is_one_part(text[from..to], end, at) {
-        is_open_at(text, first, from + at, heading)
-      }
-    }
-  } by {
-    prove text[from..to][start..end] == text[from + start..from + end]
-    opens(text, from + start, from + end)
-    stays_open(text, from + end, from + at)
   }
 }
 
@@ -149,16 +114,6 @@ proof fn widen_report(text: [u8], from: Int, to: Int, start: Int, end: Int, piec
   claim is_one_report(text, from + start, from + end, piece.bad_groups)
     and has_ending(text, from + end, piece.ending)
   claim text[from..to][start..end] == text[from + start..from + end]
-
-  prove text[from..to][start..end] == text[from + start..from + end]
-  prove every inside in from..to { text[inside] == text[from..to][inside - from] }
-  prove every name_end in 4..=start - 3 {
-    if appears_at(text[from..to], piece.station.name, name_end - 4)
-        and are_blanks(text[from..to], name_end, start - 3) {
-      appears_at(text, piece.station.name, from + name_end - 4)
-        and are_blanks(text, from + name_end, from + start - 3)
-    }
-  }
 }
 
 // A series of groups that has the usual shape is a report with no bad group.
@@ -170,9 +125,6 @@ proof fn usual_groups(text: [u8], start: Int, end: Int) {
   if start < end {
     last = end - shapes.group_size
     usual_groups(text, start, last)
-    words.one_word(text[last + 1..end])
-    words.no_words(text[last..last + 1])
-    words.split_at(text, last, last + 1, end)
     add_groups(text, start, last, end, 0)
   }
 }
@@ -188,26 +140,21 @@ pub proof fn sound_piece(text: [u8], from: Int, start: Int, sound: SoundPiece) {
   claim is_cut_after(text, from, sound.issue.heading(sound.hour), sound.piece())
   claim is_one_part(text, from, end)
 
-  prove every at in start..end { text[at] == sound.rest[at - start] }
   usual_groups(text, start, end)
   if start < end {
-    words.no_words(text[start..start + 1])
     words.split_at(text, start, start + 1, end)
     prove sound.piece().groups == text[start + 1..end]
   }
 
   mark = if sound.is_continued { end + 1 } else { end }
-  words.no_words(text[end..mark])
-  words.split_at(text, start, end, mark)
   add_groups(text, start, end, mark, 0)
   stays_open(text, from, mark)
-  cut_at(text, start, mark, sound.piece())
 }
 
 pub proof fn opens_as_usual(text: [u8], at: Int, heading: Heading) {
   require spelling.is_usual_at(text, at, heading)
-  claim every first: Heading? { is_open_at(text, first, at + 34, heading) }
+  claim every first: Heading? { is_open_at(text, first, at + usual_size, heading) }
 
-  spelling.found_at(text[0..at + 34], at, at + 6, at + 21, at + 27, heading)
-  opens(text, 0, at + 34)
+  spelling.found_at(text[0..at + usual_size], at, at + 6, at + 21, at + 27, heading)
+  opens(text, 0, at + usual_size)
 }

@@ -57,12 +57,8 @@ proof fn reaches_next(lines: [u8], boundaries: [Boundary], index: Int, span: Spa
 
   start = end_before(boundaries, index)
   end = if index < boundaries.size { boundaries[index].start } else { lines.size }
-  prove index == 0 or is_boundary(lines, boundaries[index - 1])
-  prove index == boundaries.size or is_boundary(lines, boundaries[index])
-  prove start <= end
   words.between_boundaries(lines, start, end)
   if span.station is not none {
-    prove start == end or not plain_scanner.starts_boundary(lines, start)
     cuts.add_groups(lines, span.start, start, end, span.bad_groups)
   }
 }
@@ -75,44 +71,15 @@ proof fn reaches_past_group(lines: [u8], start: Int, end: Int, span: Span) {
   claim span.reaches(lines, end)
 
   if start < end and span.station is not none {
-    words.one_word(lines[start..end])
     cuts.add_groups(lines, span.start, start, end, span.bad_groups)
   }
 }
 
-// A station's name never ends inside a heading, so no heading is passed over to reach it.
-proof fn no_heading_has_name(lines: [u8], start: Int, end: Int) {
-  require 0 <= start, 4 <= end <= lines.size, every at in start..end { not is_mark_at(lines, at) }
-  require every at in end - 4..end { spelling.is_capital_at(lines, at) }
-  require is_break(lines, end), not spelling.is_capital_at(lines, end - 5)
-  claim spelling.has_no_heading(lines, start, end)
-
-  prove every at in start..end {
-    every heading: Heading {
-      if spelling.ends_line_at(lines, at, heading) { false }
-    }
-  } by {
-    spelling.bytes_of_usual(lines, at, heading)
-    prove not is_mark_at(lines, at + 34) or end <= at + 34
-    prove end <= at + 35
-    prove end - at is 5 | 20 | 26
-  }
-}
-
-// Nor does a heading start in a report, since its series has three capitals.
+// No heading starts in a report, since its series has three capitals.
 proof fn no_heading_in_report(lines: [u8], end: Int, span: Span) {
   require span.station is not none, span.reaches(lines, end)
   require end == lines.size or is_break(lines, end) or is_break(lines, end - 1)
   claim spelling.has_no_heading(lines, span.start, end)
-
-  prove every at in span.start..end {
-    every heading: Heading {
-      if spelling.ends_line_at(lines, at, heading) { false }
-    }
-  } by {
-    spelling.bytes_of_usual(lines, at, heading)
-    prove at + 3 <= end and cuts.has_three_capitals_at(lines, at)
-  }
 }
 
 // If a span runs to a mark or the text's end, a heading in it is at the end of its trimmed text.
@@ -125,38 +92,28 @@ proof fn headings_end_span(lines: [u8], span: Span, text_start: Int, text_end: I
       if (end == lines.size or is_mark_at(lines, end))
           and spelling.ends_line_at(lines, at, heading) {
         span.station is none
-          and text_end == at + 34
-          and spelling.is_usual_at(lines[text_start..text_end], text_end - text_start - 34, heading)
+          and text_end == at + usual_size
+          and spelling.is_usual_at(
+            lines[text_start..text_end],
+            text_end - text_start - usual_size,
+            heading,
+          )
       }
     }
-  } by {
-    spelling.bytes_of_usual(lines, at, heading)
-    prove at + 34 <= end <= at + 35 and text_start <= at and text_end == at + 34
-    spelling.usual_in_stretch(lines, text_start, text_end, at, heading)
   }
 }
 
 proof fn no_heading_in_sound_reports(lines: [u8], start: Int, end: Int) {
   require start == end or sound_reports.are_passed(lines, start, end)
   claim spelling.has_no_heading(lines, start, end)
-
-  prove every at in start..end {
-    every heading: Heading {
-      if spelling.ends_line_at(lines, at, heading) { false }
-    }
-  } by {
-    spelling.bytes_of_usual(lines, at, heading)
-  }
 }
 
 proof fn only_heading(lines: [u8], start: Int, found: Heading) {
   require spelling.is_usual_at(lines, start, found)
-  claim every at in start..start + 34 {
+  claim every at in start..start + usual_size {
     every heading: Heading {
       if spelling.is_usual_at(lines, at, heading) { at == start and heading == found }
     }
-  } by {
-    spelling.usual_ones_are_apart(lines, start, found, at, heading)
   }
 }
 
@@ -169,8 +126,5 @@ proof fn headings_in_line(lines: [u8], start: Int, end: Int) {
         spelling.ends_line_at(lines[start..end], at - start, heading)
       }
     }
-  } by {
-    spelling.bytes_of_usual(lines, at, heading)
-    spelling.usual_in_stretch(lines, start, end, at, heading)
   }
 }

@@ -22,7 +22,4 @@ proof fn name_starts_report(lines: [u8], at: Int, station: Station, resumes: Boo
   claim follows_name(lines, end, station, resumes) and is_one_part(lines, at, end)
 
   prove appears_at(lines, station.name, at)
-  prove if resumes {
-    appears_at(lines, " ...", at + 4) and words.are_blanks(lines, at + 4, at + 5)
-  }
 }

@@ -7,11 +7,7 @@ pub proof fn split_at(text: [u8], start: Int, middle: Int, end: Int) {
   claim words_in(text[start..end]) == words_in(text[start..middle]) + words_in(text[middle..end])
   decreases end - middle
 
-  if middle < end {
-    split_at(text, start, middle, end - 1)
-    prove text[start..end][..end - start - 1] == text[start..end - 1]
-    prove text[middle..end][..end - middle - 1] == text[middle..end - 1]
-  }
+  if middle < end { split_at(text, start, middle, end - 1) }
 }
 
 pub proof fn one_word(word: [u8]) {
@@ -21,21 +17,10 @@ pub proof fn one_word(word: [u8]) {
   if word.size > 1 { one_word(word[..word.size - 1]) }
 }
 
-pub proof fn no_words(blanks: [u8]) {
-  require every byte in blanks { is_blank(byte) }
-  claim words_in(blanks).is_empty()
-}
-
 // Blanks at a text's ends make no difference.
 pub proof fn trimming_keeps(text: [u8], start: Int, end: Int) {
   require start <= end, are_blanks(text, 0, start), are_blanks(text, end, text.size)
   claim words_in(text[start..end]) == words_in(text)
-
-  split_at(text, 0, start, end)
-  split_at(text, 0, end, text.size)
-  no_words(text[0..start])
-  no_words(text[end..text.size])
-  prove text[0..text.size] == text
 }
 
 // All that lies between two boundaries is blanks and groups.
@@ -48,16 +33,11 @@ pub proof fn between_boundaries(text: [u8], start: Int, end: Int) {
   decreases end - start
 
   if start < end {
-    prove not starts_boundary(text, start)
     if is_blank(text[start]) {
       between_boundaries(text, start + 1, end)
-      no_words(text[start..start + 1])
       split_at(text, start, start + 1, end)
     } else {
-      prove is_group_at(text, start) and start + 5 <= end
-      prove start + 5 == end or not starts_boundary(text, start + 5)
       between_boundaries(text, start + 5, end)
-      one_word(text[start..start + 5])
       split_at(text, start, start + 5, end)
     }
   }
