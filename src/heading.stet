@@ -234,6 +234,11 @@ pub Series is Shown {
 pub type HourText = [u8; 14]
 
 pub fn Hour.digits(self) -> HourText {
+  // An hour is printed just as it was spelled in its heading.
+  claim every spelled: HourText {
+    if spelling.is_hour_at(spelled, 0, self) { result == spelled }
+  }
+
   var text = [u8(0); 14]
   text.copy_from("0000-00-00T00Z")
   bits = u32(self)

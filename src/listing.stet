@@ -10,12 +10,18 @@ import ./ledger { Ledger, Lone }
 import ./piece { Heard, Kept, Piece, Station, is_group }
 import ./report { Report, is_whole }
 import ./roster { Tally }
+import ./spelling
 
 const revision_names: List<[u8; 5]> = List.filled_by(100, revision => {
   var name = [u8(0); 5]
   name.copy_from(heading.revision_text(u8(revision)))
   name
 })
+
+// A revision is printed just as it was spelled in its heading.
+pub proof fn revision_is_spelled(revision: Revision) {
+  claim spelling.is_revision_at(revision_names[revision], 0, revision)
+}
 
 // What a report's line says: its label, and if it has no damage, all of its groups and no others.
 spec fn content(pieces: [Kept], is_disputed: Bool) -> [u8] {
