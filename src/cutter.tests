@@ -137,6 +137,13 @@ test "a speck of noise doesn't cost the rest of the bulletin" {
   expect damage_in(feed).size == 1
 }
 
+test "noise ends the bulletin from its third odd byte, or its seventh if it ends as a report does" {
+  (most, end) = each((2, ""), (6, "="))
+  count = each(most, most + 1)
+  pieces = pieces_in(bulletin("{"#".repeat(count)} 22222{end}\nEGCC 33333="))
+  expect pieces.join("") == if count == most { "0 EGCC 33333=" } else { "" }
+}
+
 test "noise is quoted briefly, and can't control a terminal" {
   expect damage_in(concat([[u8(27), 255], "x".repeat(50)]))
     == ["1: skipped unreadable text: ??{"x".repeat(38)} and 12 more bytes"]
