@@ -65,30 +65,64 @@ with 2 for a wrong option, a feed that it can't read or output that it can't wri
 NOTES.md says how noise is handled, and what kind can't be noticed.
 
 ## What's proved, and what's only tested
-These are proved, for the reports as they're cut from the feed:
-- Once a correction is in a station's history, nothing that was issued before it is ever current
-  there again. The history lists every bulletin that was added to it, with the latest issue first.
-- Each report's bulletin is filed under its station, and no station loses one that it had. A history
-  holds only what was read under its own station and hour.
-- A report in a history is labeled truncated exactly when it lacks its start, its separator or a part
-  between, and complete exactly when it lacks none and no bad group was found in it.
-- A sound copy in a history is never lost to a truncated or garbled one.
+The numbers are those of the rules in NOTES.md. The proofs are about the bytes that were received,
+for any bytes at all, in calls that return. That the program doesn't panic is only tested.
 
-A station that has sent one sound report, and nothing else but exact repeats, has a small record in
-place of a history. It's only tested that this keeps the report's groups and prints as a history
-would, and that a station is always found again in its hour's table, so that it's listed just once.
+**Boundaries (6).** It's proved that the SIMD scanner finds exactly the boundaries that the plain
+one in src/plain_scanner.stet does, in any text.
 
-The cutting itself is only tested. That includes recognizing headings, noticing a missing end mark
-or a bad group, and keeping two stations' groups apart. The tests compare it with a model on generated
-feeds, and put nine kinds of one-byte fault at every position of a sample. Sound lines are cut by
-their shape, and that's compared with cutting them by the scanner's boundaries.
+**Cutting (2, 3, 4).** These are proved of each run of lines that the cutter is given, whether a
+line is cut by its shape or by the scanner. src/cuts.stet has the exact words.
+- A report's groups are the words of one stretch of a line, which comes right after its station's
+  name, or after the `...` there. That stretch has no mark, no slash, no word with three capitals
+  and none that ends with a capital, so it never runs past another station's name or the end of one.
+- A report counts as closed only if `=` ends that stretch, and as continued only if `...` does.
+- Its count of bad groups is just the number of its words that aren't five digits.
+- It's filed under a heading that's spelled before it, or was already open, with no signal and no
+  slash since. Every heading has a slash, so a report is never filed under an older heading than the
+  last.
+- A heading that has one space between its words and ends its line is always recognized, whatever
+  comes before it.
 
-The replay, the `disputed` label, the missing parts, what counts as a change and the printing are
-only tested too. They're compared on generated feeds with the plain version in src/plain.tests.
+**Filing (1, 5).** These are proved of the ledgers, for a small record as well as a full history.
+- Each piece of a report is filed under its own station and hour, and all the others are left as
+  they were. A station has just one entry in an hour.
+- No piece is altered or made up. One is only left out in favor of a copy from the same part that's
+  no more damaged, so no original or correction is forgotten, and no damaged repeat spoils a good
+  copy.
 
-The agreement between the SIMD scanner and the plain one in src/plain_scanner.stet is only tested, on
-generated text and at every position in a block. The built program is also compared with a regular
-expression on 4 MB of noise.
+**Printing (1, 3).** These are proved of the text that's made from an hour's ledger.
+- By default, each station that was heard gets an entry. With `--show changes`, one is made whenever
+  a station's report was issued after all its others.
+- In both views an entry starts with its hour, its station and the latest issue that's filed for it.
+  So whatever comes after a correction, its station's entry never starts with an earlier issue.
+- That line says `truncated` exactly when the pieces that it's made from lack their start, their
+  separator or a part between. Otherwise it says `garbled` if they have a bad group, and else gives
+  all of their groups and no others.
+
+### Where the proofs stop
+All of this is only tested:
+- That the cutter passes on every report that it can, and doesn't call a sound one truncated. Also
+  that a split report's parts are joined, and that a heading with unusual spacing is recognized.
+- What lies between those stages: cutting the input into runs of whole lines, the replay's chunks
+  and its two passes, handing each piece to a ledger, going through the hours, and writing the text.
+- That nothing stray is printed. Also the `was` lines, `--show bulletins`, the order of stations,
+  the groups that are shown for a damaged report, and which of two equally late reports or equally
+  sound copies wins.
+- The `disputed` label, line numbers, counts of copies, the missing parts, the list of damage, the
+  exit code, and what else counts as a change.
+
+It's checked at run time that each report in a replay's second pass is from the hour that the first
+pass found there. The command fails if it isn't.
+
+### The tests
+- Some judge the reports by what was really sent. They put nine kinds of one-byte fault at every
+  position of a sample, drop every stretch of another, and send 2 MB with thousands of dropouts
+  through the built program. They leave out the noise that NOTES.md says can't be noticed.
+- Each view is compared on generated feeds with the plain version in src/plain.tests, as a stream
+  and as a replay. That version shares the cutter and the history.
+- The built program's boundaries are compared with a regular expression on 4 MB of noise, and its
+  replay on several cores with its output from a pipe.
 
 ## Speed
 `python3 bench/feed.py FILE` writes three weeks of feed: 674 MB, with 5 million different reports.
