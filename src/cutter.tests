@@ -95,6 +95,16 @@ test "a separator in the middle of a report doesn't make it look whole" {
   expect pieces_in(bulletin("EGLL 11111= ...")) == ["0 EGLL 11111"]
 }
 
+test "nor does one that has more noise after it, or a `...` in the middle" {
+  rest = each("=#222 33333=", "==222 33333=", "=>222 33333=", "=# ...", "... 33333=")
+  expect pieces_in(bulletin("EGLL 11111 {rest}")) == ["0 EGLL 11111"]
+}
+
+test "noise after a report's end doesn't spoil it, and nor do the digits of what comes next" {
+  after = each("#", "=", "#EGPH 22222=", "><7 {first}", "#{first}", "\n22222=")
+  expect pieces_in(bulletin("EGLL 11111={after}"))[0] == "0 EGLL 11111="
+}
+
 test "a feed may end in the middle of a report" {
   feed = "< {first}\nEGLL 11111 22"
   expect pieces_in(feed) == ["0 EGLL 11111 22"]
