@@ -1,4 +1,5 @@
-// These tests drop every stretch of bytes from a feed, and judge what's filed by what was sent.
+// These tests drop every stretch of bytes from a feed, or put a burst of noise at every position,
+// and judge what's filed by what was sent.
 // Each group is one digit five times, so that no two can be spliced into a third.
 import ./archive { Archive }
 import ./cutter { Cutter }
@@ -136,4 +137,30 @@ test "nor does it cost a line before it, or a part whose heading comes after it"
 
     expect (received, lost) == (received, [])
   })
+}
+
+// Whether it may end a report just as the sender would. That's so if it has a separator, and either
+// starts a new line or part, or takes the place of a whole `...`.
+fn passes_for_an_end(noise: Str, lost: Str) -> Bool {
+  noise.has('=') and (noise.has('\n') or noise.has('<') or lost == "...")
+}
+
+test "a burst of noise misfiles no group and hides no damage, unless it passes for a report's end" {
+  bytes = ["", " ", "\n", "<", ">", "=", ".", "#", "Q"]
+  noise = each("=", ".", "#", " ... ") + each(bytes) + each(bytes)
+  for at in 0..whole_feed.size - 3 {
+    for lost in ["", whole_feed[at..at + 3]] {
+      if passes_for_an_end(noise, lost) { continue }
+      received = whole_feed[..at] + noise + whole_feed[at + lost.size..]
+
+      // A name that has had a letter changed to Q can't be told from another station's.
+      wrong = filed_from(received).filter(filed => {
+        looks_sent = filed.text == sent(filed.station, filed.revision)
+        not filed.station.has('Q')
+          and (filed.has_stray_group() or (filed.is_complete and not looks_sent))
+      })
+
+      expect (received, wrong) == (received, [])
+    }
+  }
 }
