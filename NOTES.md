@@ -29,7 +29,8 @@
 - A word in a report counts as a garbled group if it has a digit and at most two other bytes, has no
   slash and doesn't end with a capital. Any other word may be what's left of a name or a heading, so
   the report is truncated there.
-- A `=` that's followed on its line by a digit or a dot is taken for noise, and its report is truncated.
+- A `=` or `...` that would end a report is taken for noise, and the report is truncated, if a digit or
+  a dot follows it before the next line end, start signal or three capitals in a row.
 - A heading counts even without its start signal.
 - Unreadable text is skipped. If it has a slash, or more than two bytes that aren't digits or blanks
   (six, if it ends with `=`), it may have been a heading, so the open bulletin ends there.

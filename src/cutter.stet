@@ -92,7 +92,9 @@ pub fn Cutter.read(edit self, lines: [u8]) -> List<Event> {
       continue
     }
 
-    is_closed = found.kind is :separator and not report_goes_on(lines, found.end)
+    // It only looks ahead from a report, so that a line of separators isn't searched once for each.
+    is_closed =
+      found.kind is :separator and (span.station is none or not report_goes_on(lines, found.end))
     @end_span(span, lines, found.start, if is_closed { :closed } else { :cut })
     proof cuts.stays_open(lines, found.start, found.end)
     span = Span { start: found.end }
@@ -243,7 +245,7 @@ fn Cutter.read_other_word(edit self, lines: [u8], start: Size, end: Size, edit s
       proof cuts.stays_open(lines, span.start, end)
       span = Span { ..span, start: end, resumes: true }
     } else {
-      @end_span(span, lines, start, :continued)
+      @end_span(span, lines, start, if report_goes_on(lines, end) { :cut } else { :continued })
       proof cuts.stays_open(lines, start, end)
       span = Span { start: end }
     }

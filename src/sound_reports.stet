@@ -4,7 +4,7 @@ part proofs/sound_reports
 
 import ./blocks { block_size }
 import ./cuts { follows_name, is_cut_after, is_one_part }
-import ./heading { Hour, Issue }
+import ./heading { Hour, Issue, is_capital }
 import ./piece { Heard, SoundPiece, Station }
 import ./shapes { Shape, fits_groups, group_size }
 import ./words
@@ -149,7 +149,16 @@ pub inline fn ends_line(lines: [u8], at: Size) -> Bool {
   lines.get(at) is none | some('\n') or lines.slice(at, at + 2) == "\r\n".bytes
 }
 
-// Whether the separator before `at` is only noise in the middle of a report.
+// Whether the end mark before `at` is only noise in the middle of a report. It is if a digit or a
+// dot comes before the next line, part, station or heading. Those last two begin with three
+// capitals.
 pub fn report_goes_on(lines: [u8], at: Size) -> Bool {
-  lines.get(lines.skip(at, blank)) is some('0'..='9' | '.')
+  var capitals = 0
+  for byte in lines[at..] {
+    if byte is '0'..='9' | '.' { return true }
+    capitals = if is_capital(byte) { capitals + 1 } else { 0 }
+    if byte is '\n' | '<' or capitals == 3 { break }
+  }
+
+  false
 }
