@@ -37,6 +37,18 @@ test "a late copy of an original doesn't displace its correction" {
   expect correction_stands(history_of([sample("11111=")]), sample("22222=", 1), [sample("11111=")])
 }
 
+test "a repeat that has gained or lost a `...` doesn't break up a report that came whole" {
+  (good, damaged) = each<(List<Piece>, Piece)>(
+    ([sample("11111 22222=", parts: 2)], sample("11111 22222 77777 ...", parts: 2)),
+    (
+      [sample("11111 ...", parts: 2), sample("... 22222=", part: 2, parts: 2)],
+      each(sample("22222=", part: 2, parts: 2), sample("11111=", parts: 2)),
+    ),
+  )
+  expect listed(good + [damaged]) == ["0: 11111 22222"]
+  expect listed([damaged] + good) == ["0: 11111 22222"]
+}
+
 test "if two series carry one revision, the sounder report is current" {
   expect listed([sample("11111"), in_other_series(sample("11111 22222="))])
     == ["0: 11111 22222", "0: 11111 ..."]
