@@ -36,9 +36,14 @@ pub spec fn holds(pieces: [Kept], piece: Piece) -> Bool {
   any kept in pieces { kept.piece == piece }
 }
 
-// Whether `substitute` is a copy from the same part as `piece`, and is no more damaged.
+// Whether `substitute` is a copy from the same part as `piece` that's less damaged, or else is as
+// damaged and joins up with the other parts in the same way.
 pub spec fn can_stand_for(substitute: Piece, piece: Piece) -> Bool {
-  substitute.heading == piece.heading and Int(substitute.condition()) >= Int(piece.condition())
+  substitute.heading == piece.heading
+    and Int(substitute.condition()) >= Int(piece.condition())
+    and if substitute.condition() == piece.condition() {
+      (substitute.resumes, substitute.ending) == (piece.resumes, piece.ending)
+    }
 }
 
 // What filing a piece may do to a station's pieces. Nothing is made up or altered, and a piece is

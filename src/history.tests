@@ -1,3 +1,4 @@
+import sim
 import ./samples { sample }
 
 fn history_of(pieces: [Piece]) -> History {
@@ -47,6 +48,39 @@ test "a repeat that has gained or lost a `...` doesn't break up a report that ca
   )
   expect listed(good + [damaged]) == ["0: 11111 22222"]
   expect listed([damaged] + good) == ["0: 11111 22222"]
+}
+
+// A piece that differs from the sent one at either end or by a bad group, with any number of
+// groups.
+fn damaged_repeat(sent: Piece) -> Piece {
+  loop {
+    start = sim.one_of(["", "... "])
+    groups = "77777 ".repeat(Sim.below(3)) + sim.one_of(["77777", "77777", "7x777"])
+    repeat = sample(start + groups + sim.one_of(["=", " ...", ""]), 0, sent.heading.part, 4)
+    if (repeat.resumes, repeat.ending, repeat.bad_groups) != (sent.resumes, sent.ending, 0) {
+      return repeat
+    }
+  }
+}
+
+test "a report that came whole is current as it was sent, among any damaged repeats in any order" (
+  span: (u8, u8),
+) {
+  first = span.0 % 4 + 1
+  last = first + span.1 % (5 - first)
+  var arrived = List<Piece>(), groups = List<Text>()
+  for part in first..=last {
+    (start, end) = (if part > first { "... " } else { "" }, if part < last { " ..." } else { "=" })
+    groups.push("0000{part} 1111{part}")
+    sent = sample("{start}0000{part} 1111{part}{end}", 0, part, 4)
+    for _ in 0..Sim.below(5) {
+      arrived.insert(Sim.below(arrived.size + 1), damaged_repeat(sent))
+    }
+
+    arrived.insert(Sim.below(arrived.size + 1), sent)
+  }
+
+  expect listed(arrived) == ["0: {groups.join(" ")}"]
 }
 
 test "if two series carry one revision, the sounder report is current" {
