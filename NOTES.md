@@ -37,9 +37,11 @@
 - A report outside any bulletin is skipped, since its hour and revision aren't known.
 - A report is kept even if its bulletin never closes or lacks other parts.
 - Among copies of one part, a sound report beats a garbled one, which beats a truncated one. Then the
-  one with more good groups wins, and then the first. The history shows just that one, and counts all.
-- Two series that carry one revision of a report are both listed, and ranked in the same way, except
-  that a tie goes to the first series by name.
+  best fit wins, which has `...` at just the ends where the bulletin's other parts have more from its
+  station. Then the one with more good groups wins, and then the first. The history shows just that
+  one, and counts all.
+- Two series that carry one revision of a report are both listed. The sounder one is current, or
+  else the one with more good groups, or else the first series by name.
 - Parts that disagree about how many parts there are belong to different bulletins.
 - A disputed report isn't listed as damage, and doesn't change the exit code.
 - A byte of noise that isn't printable ASCII is shown as `?`.

@@ -1,6 +1,6 @@
 // Files each piece in the ledger of its hour.
 import ./heading { Hour }
-import ./history { can_stand_for, is_filing }
+import ./history { holds_stand_in, is_filing }
 import ./ledger { Ledger }
 import ./listing
 import ./piece { Heard, Kept, Piece, Station }
@@ -78,7 +78,7 @@ pub fn piece_stands(take archive: Archive, heard: Heard, late: [Heard]) -> Proof
   hour = heard.hour()
   archive.add(heard)
   for other in late {
-    invariant any kept in archive.pieces(hour, piece.station) { can_stand_for(kept.piece, piece) }
+    invariant holds_stand_in(archive.pieces(hour, piece.station), piece)
 
     archive.add(other)
   }
@@ -88,7 +88,7 @@ pub fn piece_stands(take archive: Archive, heard: Heard, late: [Heard]) -> Proof
   listing.put_reports(edit out, ledger)
   proof listing.listed_issue_is_latest(out, ledger, piece.station, piece.heading.bulletin.revision)
   proof_only(
-    (any kept in ledger.pieces(piece.station) { can_stand_for(kept.piece, piece) })
+    holds_stand_in(ledger.pieces(piece.station), piece)
       and listing.prints_issue_from(
         out,
         hour.digits(),

@@ -1,6 +1,6 @@
 // All that has been heard about one station and hour, and which of it is current.
 import ./heading { Bulletin, Heading }
-import ./piece { Kept, Piece }
+import ./piece { Joins, Kept, Piece, can_stand_for }
 import ./report { Report }
 
 pub type History { pub readonly pieces: List<Kept> }
@@ -33,26 +33,24 @@ spec fn History.has_sound_copy(self, heading: Heading) -> Bool {
 
 // Whether this very piece is among them, with all of its groups.
 pub spec fn holds(pieces: [Kept], piece: Piece) -> Bool {
-  any kept in pieces { kept.piece == piece }
+  any kept in pieces { kept.has(piece) }
 }
 
-// Whether `substitute` is a copy from the same part as `piece` that's less damaged, or else is as
-// damaged and joins up with the other parts in the same way.
-pub spec fn can_stand_for(substitute: Piece, piece: Piece) -> Bool {
-  substitute.heading == piece.heading
-    and Int(substitute.condition()) >= Int(piece.condition())
-    and if substitute.condition() == piece.condition() {
-      (substitute.resumes, substitute.ending) == (piece.resumes, piece.ending)
-    }
+pub spec fn holds_stand_in(pieces: [Kept], piece: Piece) -> Bool {
+  any held: Piece { holds(pieces, held) and can_stand_for(held, piece) }
 }
 
 // What filing a piece may do to a station's pieces. Nothing is made up or altered, and a piece is
 // only left out in favor of a copy that can stand for it.
 pub spec fn is_filing(before: [Kept], piece: Piece, after: [Kept]) -> Bool {
-  (every kept in after { kept.piece == piece or holds(before, kept.piece) })
-    and (any kept in after { can_stand_for(kept.piece, piece) })
-    and every had in before {
-      holds(after, had.piece) or (holds(after, piece) and can_stand_for(piece, had.piece))
+  (every held: Piece {
+    if holds(after, held) { held == piece or holds(before, held) }
+  })
+    and holds_stand_in(after, piece)
+    and every had: Piece {
+      if holds(before, had) {
+        holds(after, had) or (holds(after, piece) and can_stand_for(piece, had))
+      }
     }
 }
 
@@ -76,8 +74,32 @@ pub fn History.add(edit self, take piece: Piece) {
   if at < @pieces.size and @pieces[at].piece.heading == piece.heading {
     @pieces[at].add_copy(piece)
   } else {
-    @pieces.insert(at, Kept { piece })
+    @pieces.insert(at, Kept(piece))
   }
+
+  // A new piece may also change which copies fit on either side of it.
+  @fit(at - 1)
+  @fit(at)
+  @fit(at + 1)
+}
+
+// Picks the copy that goes on in just the directions where its bulletin has more from the station.
+inline fn History.fit(edit self, at: Int) {
+  claim every piece: Piece { holds(@pieces, piece) == holds(old @pieces, piece) }
+  claim @pieces.size == (old @pieces).size and every index, had in old @pieces {
+    @pieces[index].piece.heading == had.piece.heading
+      and @pieces[index].piece.condition() == had.piece.condition()
+  }
+
+  kept = @pieces.get(at) else return
+  if kept.spares.is_empty() { return }
+  bulletin = kept.piece.heading.bulletin
+  wanted = Joins { before: @is_from(at - 1, bulletin), after: @is_from(at + 1, bulletin) }
+  @pieces[at].fit(wanted)
+}
+
+fn History.is_from(self, at: Int, bulletin: Bulletin) -> Bool {
+  @pieces.get(at) is some(kept) and kept.piece.heading.bulletin == bulletin
 }
 
 // The current report, and then the ones that it replaces. A later correction always comes first,

@@ -50,6 +50,13 @@ test "a repeat that has gained or lost a `...` doesn't break up a report that ca
   expect listed([damaged] + good) == ["0: 11111 22222"]
 }
 
+test "the copy that doesn't fit is the rival, whichever came first" {
+  (good, damaged) = (sample("11111 ...", parts: 2, line: 5), sample("11111=", parts: 2, line: 9))
+  rest = sample("... 22222=", part: 2, parts: 2)
+  history = history_of(each<List<Piece>>([good, damaged, rest], [rest, damaged, good]))
+  expect history.reports().map(found => found.rival_line([])) == [9]
+}
+
 // A piece that differs from the sent one at either end or by a bad group, with any number of
 // groups.
 fn damaged_repeat(sent: Piece) -> Piece {

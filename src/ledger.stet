@@ -4,7 +4,7 @@
 // kept as a small record. A station gets a full History only when anything else is heard from it.
 import ./blocks
 import ./heading { Hour, HourText, Issue }
-import ./history { History, is_filing }
+import ./history { History, holds, is_filing }
 import ./piece { Heard, Kept, Piece, SoundPiece, Station }
 import ./shapes { are_whole_groups }
 import ./stations { Stations }
@@ -33,8 +33,10 @@ pub type Ledger {
   // No history holds a piece from another station or hour, so no report is joined from two.
   claim every number in 0..@entries.size {
     if @entries[number] is :full(history) {
-      every kept in history.pieces {
-        kept.piece.station == @stations.at(number) and kept.piece.heading.bulletin.hour == @hour
+      every piece: Piece {
+        if holds(history.pieces, piece) {
+          piece.station == @stations.at(number) and piece.heading.bulletin.hour == @hour
+        }
       }
     }
   }
@@ -74,7 +76,7 @@ spec fn Lone.piece(self, hour: Hour, station: Station, groups: [u8]) -> Piece {
 pub spec fn Ledger.pieces(self, station: Station) -> [Kept] {
   number = @stations.find(station) else return []
   match @entries[number] {
-    :lone(lone) => [Kept { piece: lone.piece(@hour, station, @groups), copies: lone.copies }]
+    :lone(lone) => [Kept(lone.piece(@hour, station, @groups), lone.copies)]
     :full(history) => history.pieces
   }
 }
@@ -116,7 +118,7 @@ pub inline fn Ledger.add_lone(edit self, sound: SoundPiece) -> Filing {
   claim if result is :first(lone) {
     (lone.issue, Int(lone.size)) == (sound.issue, sound.size)
       and not (sound.resumes or sound.is_continued)
-      and @pieces(sound.station) == [Kept { piece: sound.piece() }]
+      and @pieces(sound.station) == [Kept(sound.piece())]
   }
 
   claim if result is :repeat {
@@ -191,8 +193,8 @@ inline fn pass_on<R: Owned>(history: History, look: fn(History) -> R) -> R { loo
 fn Ledger.history_of(self, station: Station, lone: Lone) -> History {
   proved require are_whole_groups(@groups, lone.start, lone.start + lone.size)
 
-  claim result.pieces == [Kept { piece: lone.piece(@hour, station, @groups), copies: lone.copies }]
+  claim result.pieces == [Kept(lone.piece(@hour, station, @groups), lone.copies)]
 
   sound = SoundPiece(@hour, lone.issue, station, @groups[lone.start..], lone.size, lone.line)
-  History.of(Kept { piece: sound.to_piece(), copies: lone.copies })
+  History.of(Kept(sound.to_piece(), lone.copies))
 }

@@ -136,14 +136,47 @@ pub fn Piece.reads_the_same_as(self, other: Piece) -> Bool {
     and @groups == other.groups
 }
 
-// The best copy of a piece that has been heard so far.
-pub data Kept {
-  piece: Piece,
-  copies: Int = 1,          // including the damaged ones
-  rival_line: Int? = none,  // where a copy was heard that looks as sound, but differs
+// Whether a report goes on in an earlier part, and in a later one.
+pub data Joins { before: Bool, after: Bool }
+
+pub fn Piece.joins(self) -> Joins { Joins { before: @resumes, after: @ending is :continued } }
+
+// Of two equally sound copies, the one with the higher rank is shown.
+fn Piece.rank(self, wanted: Joins) -> (Int, Int, Int) {
+  fitting_ends = Int(@joins().before == wanted.before) + Int(@joins().after == wanted.after)
+  (fitting_ends, @good_groups(), -@line)
+}
+
+// The best copy of a piece that has been heard so far. Noise can add or remove a `...`, and only
+// the other parts can show which copy is right. So the best with each other kind of joins is a
+// spare.
+pub type Kept {
+  pub readonly piece: Piece,
+  pub readonly copies: Int,              // including the damaged ones
+  pub readonly rival_line: Int? = none,  // where a copy was heard that looks as sound, but differs
+  pub readonly spares: List<Piece> = [],
+}
+  claim every spare in @spares {
+    spare.heading == @piece.heading and spare.condition() == @piece.condition()
+  }
+
+pub inline fn Kept.new(take piece: Piece, copies: Int = 1) -> Kept { Kept { piece, copies } }
+
+pub spec fn Kept.has(self, piece: Piece) -> Bool { @piece == piece or @spares.has(piece) }
+
+// Whether `substitute` is a copy from the same part as `piece` that's less damaged, or else is as
+// damaged and joins up with the other parts in the same way.
+pub spec fn can_stand_for(substitute: Piece, piece: Piece) -> Bool {
+  substitute.heading == piece.heading
+    and Int(substitute.condition()) >= Int(piece.condition())
+    and if substitute.condition() == piece.condition() {
+      (substitute.resumes, substitute.ending) == (piece.resumes, piece.ending)
+    }
 }
 
 pub fn Kept.add_copy(edit self, take other: Piece) {
+  proved require other.heading == @piece.heading
+
   // One of the two is kept as it was heard, and it's never the more damaged one.
   claim @piece == old @piece or @piece == old other
   claim Int(@piece.condition()) == max(Int((old @piece).condition()), Int((old other).condition()))
@@ -155,10 +188,44 @@ pub fn Kept.add_copy(edit self, take other: Piece) {
     @piece.ending is not :cut
   }
 
+  // No copy is made up, and one is only left out in favor of one that can stand for it.
+  claim every piece: Piece {
+    if @has(piece) { piece == old other or (old self).has(piece) }
+  }
+
+  claim any piece: Piece { @has(piece) and can_stand_for(piece, old other) }
+  claim every had: Piece {
+    if (old self).has(had) {
+      @has(had) or (@has(old other) and can_stand_for(old other, had))
+    }
+  }
+
   @copies += 1
   if other.reads_the_same_as(@piece) { return }
+  if other.condition() != @piece.condition() {
+    if other.is_better_than(@piece) { (@piece, @spares) = (other, []) }
+    return
+  }
 
-  are_rivals = @piece.condition() is :complete and other.condition() is :complete
-  loser = if other.is_better_than(@piece) { replace(edit @piece, other).line } else { other.line }
-  if are_rivals and @rival_line is none { @rival_line = loser }
+  var loser = other.line
+  if other.joins() == @piece.joins() {
+    if other.is_better_than(@piece) { loser = replace(edit @piece, other).line }
+  } else if @spares.find_where(spare => spare.joins() == other.joins()) is some(at) {
+    if other.is_better_than(@spares[at]) { @spares[at] = other }
+  } else {
+    @spares.push(other)
+  }
+
+  if @piece.condition() is :complete and @rival_line is none { @rival_line = loser }
+}
+
+// Changes to a spare if that's the better fit.
+pub fn Kept.fit(edit self, wanted: Joins) {
+  claim every piece: Piece { @has(piece) == (old self).has(piece) }
+  claim @piece.heading == (old @piece).heading and @piece.condition() == (old @piece).condition()
+
+  at = @spares.find_max_by(spare => spare.rank(wanted)) else return
+  if @spares[at].rank(wanted) <= @piece.rank(wanted) { return }
+  if @rival_line is not none { @rival_line = @piece.line }
+  swap(edit @piece, edit @spares[at])
 }

@@ -2,7 +2,7 @@ import ./samples { sample }
 
 // The copies are on lines 1, 2 and so on.
 fn kept_from(copies: [Str]) -> Kept {
-  var kept = Kept { piece: sample(copies[0]) }
+  var kept = Kept(sample(copies[0]))
   for at in 1..copies.size { kept.add_copy(sample(copies[at], line: at + 1)) }
   kept
 }

@@ -2,7 +2,7 @@ import ./samples { sample }
 
 // Joins the pieces in these parts of one bulletin.
 fn joined(parts: [(u8, Str)]) -> List<Text> {
-  pieces = parts.map(((part, text)) => Kept { piece: sample(text, part: part, parts: 3) })
+  pieces = parts.map(((part, text)) => Kept(sample(text, part: part, parts: 3)))
   join(pieces).map(report => "{report.condition().name} {report.text().utf8_lossy()}")
 }
 
@@ -34,8 +34,8 @@ test "nothing is joined to a report that has closed" {
 
 test "a correction's part isn't joined to the original's" {
   pieces = [
-    Kept { piece: sample("11111 ...", revision: 0, part: 1, parts: 2) },
-    Kept { piece: sample("... 22222=", revision: 1, part: 2, parts: 2) },
+    Kept(sample("11111 ...", revision: 0, part: 1, parts: 2)),
+    Kept(sample("... 22222=", revision: 1, part: 2, parts: 2)),
   ]
   expect join(pieces).map(report => report.condition()) == [:truncated, :truncated]
 }
