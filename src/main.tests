@@ -162,6 +162,29 @@ test "it says which parts never came" with scenarios {
   })
 }
 
+test "a split report that lacks one half is damage, even if every part came" with scenarios {
+  input = """
+    < GBR01 2027-01-07T12Z FIRST PT01/02
+    EGPH 10054 ...
+    >
+    < GBR01 2027-01-07T12Z FIRST PT02/02
+    EGLL ... 10112=
+    >
+    """
+  stderr = """
+    bulletins: line 2: the report from EGPH is truncated
+    bulletins: line 5: the report from EGLL is truncated
+
+    """
+  view = each("reports", "changes", "bulletins")
+  chunk = each(64, chunk_size)
+  scenarios.run(() => command(chunk), autostart: false, files: [("input", input)], () => {
+    listed = run_command("--show {view} input")
+    expect (listed.exit_code, listed.stderr) == (1, stderr)
+    expect run_command("-q --show {view} input") == CommandResult { ..listed, stderr: "" }
+  })
+}
+
 // Sends more of the feed, and returns what the command prints in response.
 fn reply_to(process: HostProcess, lines: Str) -> Text {
   before = process.stdout().size
