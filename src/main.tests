@@ -109,6 +109,26 @@ test "so is each view of a replay, whatever the size of its chunks" (parts: u8) 
   expect_plain_replay(generated, sim.one_of([13, 64, 200, 1000]))
 }
 
+test "each report that's labeled as damaged is listed as that, on one of its lines" (parts: u8)
+    with scenarios {
+  generated = feeds.any_feed(parts % 32)
+  with_tool(() => {
+    write_file("generated", generated)
+    run = run_command("--show bulletins generated")
+    for printed in run.stdout.lines() {
+      [station, label, ..] = printed.words().list() else continue
+      if label is not "truncated" | "garbled" { continue }
+
+      source = printed.cut_last('(').1?.split(',').get(1) else panic("a report has a source")
+      is_listed = source.trim_prefix(" line ").trim_suffix(")").split('+').any(line => {
+        run.stderr.contains("line {line}: the report from {station} is {label}\n")
+      })
+
+      expect (printed, is_listed, run.exit_code) == (printed, true, 1)
+    }
+  })
+}
+
 fn expect_plain_replay(input: [u8], chunk: Size) {
   scenarios.run(() => command(chunk), autostart: false, files: [("input", input)], () => {
     for view in ["reports", "changes", "bulletins"] {
