@@ -45,8 +45,9 @@
 - Parts that disagree about how many parts there are belong to different bulletins.
 - A disputed report isn't listed as damage, and doesn't change the exit code.
 - A byte of noise that isn't printable ASCII is shown as `?`.
-- A replay lists all the damage before it prints anything else, even with `--show changes`. Standard
-  output and standard error each get just what they would from a pipe.
+- A split report whose pieces never join up is listed as truncated at the feed's end, on its first line.
+- A replay lists those reports last, and all other damage before it prints anything, even with
+  `--show changes`. Standard output and standard error each get just what they would from a pipe.
 - A file that grows while it's read is read to the size that it had. It's an error if it shrinks, or
   if a replay's second pass finds a report from another hour than the first pass did.
 - No line is too long, but each is held in memory until it ends.

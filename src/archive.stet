@@ -1,4 +1,5 @@
 // Files each piece in the ledger of its hour.
+import ./damage { Unjoined }
 import ./heading { Hour }
 import ./history { holds_stand_in, is_filing }
 import ./ledger { Ledger }
@@ -46,6 +47,12 @@ pub inline fn Archive.put_change(edit self, edit out: List<u8>, take heard: Hear
 
   @turn_to(heard.hour())
   listing.put_change(edit out, edit @hours.value_at(@last_used), heard)
+}
+
+pub fn Archive.unjoined(self) -> List<Unjoined> {
+  var found = List<Unjoined>()
+  for _, ledger in @hours { found.append(ledger.unjoined()) }
+  found
 }
 
 inline fn Archive.turn_to(edit self, hour: Hour) {

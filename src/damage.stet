@@ -25,6 +25,9 @@ pub Damage is Shown {
   }
 }
 
+// A report that's truncated only where it was split, which no one line shows. `line` is its first.
+pub data Unjoined { line: Int, station: Station }
+
 // Noise can hold any byte, including those that control a terminal.
 pub fn printable(noise: [u8]) -> Text {
   noise.map(byte => if byte is ' '..='~' { byte } else { '?' }).utf8_lossy()

@@ -3,9 +3,11 @@
 // Most stations send one sound report an hour, and nothing else but exact repeats of it. That's
 // kept as a small record. A station gets a full History only when anything else is heard from it.
 import ./blocks
+import ./damage { Unjoined }
 import ./heading { Hour, HourText, Issue }
 import ./history { History, holds, is_filing }
 import ./piece { Heard, Kept, Piece, SoundPiece, Station }
+import ./report
 import ./shapes { are_whole_groups }
 import ./stations { Stations }
 
@@ -175,6 +177,23 @@ pub fn Ledger.make_history(edit self, station: Station) -> Size {
   }
 
   number
+}
+
+// Until the feed has ended, the rest of these may still come.
+pub fn Ledger.unjoined(self) -> List<Unjoined> {
+  var found = List<Unjoined>()
+  for entry in @entries {
+    :full(history) = entry else continue
+    for joined in report.join(history.pieces) {
+      was_cut = joined.pieces.any(kept => kept.piece.ending is :cut)
+      if joined.condition() is :truncated and not was_cut {
+        first = joined.pieces[0].piece
+        found.push(Unjoined { line: first.line, station: first.station })
+      }
+    }
+  }
+
+  found
 }
 
 // Passes on the history of the station with this number, even if it's kept as a lone report.

@@ -70,7 +70,7 @@ fn cut_feed<E>(
   })
 
   note_events(cutter.finish(), edit roster, edit notices)
-  notices.finish(roster)
+  notices.list_missing_parts(roster)
   roster
 }
 
@@ -89,6 +89,7 @@ fn print_at_end(
 ) {
   var archive = Archive.new(), out = List<u8>()
   roster = cut_feed(edit feed, edit notices, (take heard) => archive.add(heard))
+  notices.list_unjoined(archive.unjoined())
   for hour in roster.sorted_hours() {
     no_reports = Ledger.new(hour)
     ledger = archive.hours.get(hour) else no_reports
@@ -110,6 +111,8 @@ fn print_changes(edit feed: io.Reader, edit notices: Notices, print: fn([u8]) fa
     if not out.is_empty() { print(out) }
     out.clear()
   })
+
+  notices.list_unjoined(archive.unjoined())
 }
 
 // These two return whether the feed had damage.
@@ -129,13 +132,14 @@ fn replay_file(file: io.File, size: Size, options: Options, chunk: Size) -> Bool
   if options.show is not :bulletins { found.roster = Roster.new() }  // to free its memory
 
   replay = Replay { file, runs: found.runs, job_size: chunk, read_size: min(chunk, 64 * 1024) }
-  match options.show {
+  unjoined = match options.show {
     :changes => replay.print_changes()
     :bulletins => replay.print_hours(found.roster)
     else => replay.print_hours(none)
   }
 
-  found.saw_damage
+  found.notices.list_unjoined(unjoined)
+  found.notices.saw_damage
 }
 
 fn run(options: Options, chunk: Size) -> Bool {

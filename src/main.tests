@@ -145,6 +145,7 @@ test "an hour with too many changes to hold is replayed in step with the others"
     input.add("< GBR01 2027-01-07T09Z {revision}\nEGP{Char(u8(number) + 'A')} 22222=\n>\n")
   }
 
+  input.add("< GBR02 2027-01-07T12Z FIRST PT01/01\nEGCC 33333 ...\n>\n")
   expect plain.run(input, "changes").stdout.size > 4 * input.size
   expect_plain_replay(input, 100)
 }

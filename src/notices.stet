@@ -1,5 +1,6 @@
 // Lists the feed's damage on standard error, with one write for each batch.
 import unix { Stderr }
+import ./damage { Damage, Unjoined }
 import ./listing
 import ./roster { Roster }
 
@@ -14,12 +15,19 @@ pub fn Notices.add_damage(edit self, line: Int, message: Str) {
 }
 
 // Lists the parts that never came, at the feed's end.
-pub fn Notices.finish(edit self, roster: Roster) {
+pub fn Notices.list_missing_parts(edit self, roster: Roster) {
   for tally in roster.unfinished() {
     @saw_damage = true
     if not @is_quiet { @pending.add("bulletins: {listing.bulletin_title(tally)}\n") }
   }
 
+  @flush()
+}
+
+// Lists the reports that never joined up, once every piece has been filed.
+pub fn Notices.list_unjoined(edit self, take reports: List<Unjoined>) {
+  reports.sort_by(found => (found.line, found.station.name.load_be32(0)))
+  for found in reports { @add_damage(found.line, "{Damage.truncated(found.station)}") }
   @flush()
 }
 

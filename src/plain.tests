@@ -48,6 +48,20 @@ pub fn run(feed: [u8], view: Str) -> CommandResult {
     }
   }
 
+  var unjoined = List<(Int, Text)>()
+  for (_, station), history in histories {
+    for found in history.reports() {
+      if found.condition() is :truncated
+          and found.pieces.all(kept => kept.piece.ending is not :cut) {
+        unjoined.push((found.pieces[0].piece.line, "{station}"))
+      }
+    }
+  }
+
+  for (line, station) in unjoined.sorted() {
+    stderr.add("bulletins: line {line}: the report from {station} is truncated\n")
+  }
+
   stdout = match view {
     "changes" => changes
     "bulletins" => bulletins

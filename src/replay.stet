@@ -3,6 +3,7 @@
 import cores
 import io
 import ./cutter { Cutter }
+import ./damage { Unjoined }
 import ./heading { Hour }
 import ./ledger { Ledger }
 import ./listing
@@ -19,14 +20,15 @@ pub data Replay {
   read_size: Size,
 } where read_size > 0
 
-// Prints the reports, or the bulletins if it's given their roster.
-pub fn Replay.print_hours(self, roster: Roster?) {
-  _ = cores.fold(
+// Prints the reports, or the bulletins if it's given their roster. Like `print_changes`, it returns
+// the damage that the first pass couldn't see.
+pub fn Replay.print_hours(self, roster: Roster?) -> List<Unjoined> {
+  cores.fold(
     @jobs(@runs.keys().sorted()),
     :in_order,
-    (),
+    List<Unjoined>(),
     hours => {
-      var out = List<u8>(), buffer = List.filled(@read_size, u8(0))
+      var out = List<u8>(), unjoined = List<Unjoined>(), buffer = List.filled(@read_size, u8(0))
       out.reserve_exact(min(hours.sum(hour => @size_of(hour)) * 9 / 8, 4 << 20))
       for hour in hours {
         var ledger = @ledger_for(hour)
@@ -44,49 +46,69 @@ pub fn Replay.print_hours(self, roster: Roster?) {
           some(heard) => listing.put_bulletins(edit out, heard.bulletins(hour), ledger)
           none => listing.put_reports(edit out, ledger)
         }
+
+        unjoined.append(ledger.unjoined())
       }
 
-      out
+      (out, unjoined)
     },
-    (edit _, take out) => io.with_stdout(print => print(out)),
+    (edit all_unjoined, take done) => {
+      (out, unjoined) = done
+      all_unjoined.extend(unjoined)
+      io.with_stdout(print => print(out))
+    },
   )
 }
 
 // Prints the changes in the feed's order. The cores work them out an hour at a time, so each run's
 // are held until those of all the runs before it have been printed.
-pub fn Replay.print_changes(self) {
-  if @runs.is_empty() { return }
-  _ = cores.fold(
+pub fn Replay.print_changes(self) -> List<Unjoined> {
+  if @runs.is_empty() { return [] }
+  var finished = cores.fold(
     @jobs(@runs.keys()),
     :in_order,
     Backlog { next: @runs.value_at(0)[0].start.offset, waiting: Map(), ledgers: Map() },
     hours => {
-      var buffer = List.filled(@read_size, u8(0))
-      hours.flat_map(hour => @changes_in(hour, edit buffer)
-        else @runs[hour].map(run => Changes { run, text: none }))
+      var buffer = List.filled(@read_size, u8(0)), unjoined = List<Unjoined>()
+      changes = hours.flat_map(
+        hour => @changes_in(hour, edit buffer, edit unjoined)
+          else @runs[hour].map(run => Changes { run, text: none })
+      )
+      (changes, unjoined)
     },
     (edit backlog, take done) => {
-      for changes in take done { backlog.waiting[changes.run.start.offset] = changes }
+      (all_changes, unjoined) = take done
+      for changes in take all_changes { backlog.waiting[changes.run.start.offset] = changes }
+      backlog.unjoined.append(unjoined)
       io.with_stdout(print => @print_ready(edit backlog, print))
     },
   )
+
+  for _, ledger in finished.ledgers { finished.unjoined.append(ledger.unjoined()) }
+  finished.unjoined
 }
 
 // What a run prints. If it has no text, that's worked out as it's printed.
 data Changes { run: Run, text: List<u8>? }
 
 data Backlog {
-  next: Size,                   // where the next run to print starts
-  waiting: Map<Size, Changes>,  // by where they start
-  ledgers: Map<Hour, Ledger>,   // for the hours whose runs have no text
+  next: Size,                     // where the next run to print starts
+  waiting: Map<Size, Changes>,    // by where they start
+  ledgers: Map<Hour, Ledger>,     // for the hours whose runs have no text
+  unjoined: List<Unjoined> = [],  // from the other hours
 }
 
 // Each change repeats its station's whole history, so there can be far more to print than to read.
 // This many times the hour's own size is as much as is held.
 const most_growth = 4
 
-// Returns none if there's too much to hold.
-fn Replay.changes_in(self, hour: Hour, edit buffer: List<u8>) -> List<Changes>? {
+// Returns none if there's too much to hold, and otherwise adds the hour's unjoined reports.
+fn Replay.changes_in(
+  self,
+  hour: Hour,
+  edit buffer: List<u8>,
+  edit unjoined: List<Unjoined>,
+) -> List<Changes>? {
   var ledger = @ledger_for(hour), room = most_growth * @size_of(hour), found = List<Changes>()
   for run in @runs[hour] {
     var text = List<u8>()
@@ -103,6 +125,7 @@ fn Replay.changes_in(self, hour: Hour, edit buffer: List<u8>) -> List<Changes>? 
     found.push(Changes { run, text })
   }
 
+  unjoined.append(ledger.unjoined())
   found
 }
 

@@ -18,7 +18,7 @@ pub data Run { heading: Heading, start: Place, end: Size }
 pub fn Run.size(self) -> Size { @end - @start.offset }
 
 // The hours are in the order that they first came.
-pub data Survey { runs: Map<Hour, List<Run>>, roster: Roster, saw_damage: Bool }
+pub data Survey { runs: Map<Hour, List<Run>>, roster: Roster, notices: Notices }
 
 // Puts the chunks together, in order.
 type Surveyor {
@@ -133,8 +133,8 @@ fn Surveyor.finish(take self, size: Size) -> Survey {
   @cut_seam()
   @note(findings_in(@cutter.finish()), 0)
   @end_run(size)
-  @notices.finish(@roster)
-  Survey { runs: @runs, roster: @roster, saw_damage: @notices.saw_damage }
+  @notices.list_missing_parts(@roster)
+  Survey { runs: @runs, roster: @roster, notices: @notices }
 }
 
 fn Surveyor.cut_seam(edit self) {
