@@ -1,12 +1,25 @@
 # Notes
 
 ## Open questions
-- **What is the code?** SPEC.md only says that it's invented, so README.md defines one. It has no
-  checksum, so some noise can't be noticed: one digit changed to another, or a dropout that takes
-  whole groups or splices two names or headings into a third. Nor can a dropout that takes an end
-  mark *and* all of the next station's name, or all of the next heading as far as its slash. Rules
-  1 to 4 hold for what was received, so such a dropout can still put groups under the wrong station
-  or heading.
+- **What is the code, and should it have a checksum?** SPEC.md only says that it's invented, so
+  README.md defines one, which has none. Rules 1 to 5 hold for what was received, and this noise can
+  pass for a sound feed:
+  - One digit or letter is changed to another, or two names or headings are spliced into a third.
+  - Whole groups are dropped, or noise puts a `=` and then a line end or a `<` between two groups.
+    The shortened report is labeled `complete`.
+  - An end mark is lost with all of the next station's name, which takes only six bytes. The two
+    reports are merged, and labeled `complete`.
+  - A bulletin's end is lost with all of the next heading as far as its slash. That part's reports
+    are filed under the heading before, so a late original can pass for its correction.
+- **Which of two copies is right, if both look sound?** Here it's the longer or else the first, even
+  if all the others agree against it, so a merged or misfiled copy can beat a good one. It's labeled
+  `disputed`, with the other's line but not its groups. The alternative is to print every version.
+- **Should an original say that its correction may have been lost?** Here it stays `complete` if the
+  correction's part never came or its name was unreadable. Only the list of damage shows that.
+- **Is a report whole if another part has a stray piece from its station?** Here it is, as with
+  `EGLL 11111=` in one part and `EGLL ... 22222=` in the next. The stray piece is listed below it as
+  truncated. The alternative is to call both truncated, which lets one misread name or part number
+  spoil a good report.
 - **Does a damaged correction replace a whole original?** Here it does, since the original is known
   to be wrong. It's labeled, and the original is right below it in the history.
 - **What is the issued order if two series carry the same station and hour?** Here it's the

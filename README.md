@@ -48,7 +48,7 @@ with 2 for a wrong option, a feed that it can't read or output that it can't wri
 | Label | Meaning |
 |-|-|
 | `complete` | It has its start, its end mark and every part between, and each group is five digits. |
-| `disputed` | It's complete, but so is another copy that differs, whose line is given. |
+| `disputed` | It's complete, but differs from another copy that looks sound, whose line is given. |
 | `garbled` | Some groups aren't five digits. They're in brackets. |
 | `truncated` | It lacks its start, its end or a part. `...` shows where. |
 
@@ -57,8 +57,8 @@ with 2 for a wrong option, a feed that it can't read or output that it can't wri
 - A **heading** is four words on one line: the series (three capitals and two digits), the hour in
   UTC, `FIRST` or `COR01` to `COR99` in the order of issue, and the part, as in `PT01/02`.
 - A **report** is on one line: a station (four capitals), groups of five digits, and the separator `=`.
-- A report that's **split** ends with the word `...` in one part. In the next it has its station
-  again, and then `...` and the rest.
+- A report that's **split** between two groups ends with the word `...` in one part. In the next it
+  has its station again, and then `...` and the rest.
 - A **correction** replaces the whole report of each station that it names, and leaves the others.
 - Spaces, tabs and carriage returns separate words.
 
@@ -66,7 +66,8 @@ NOTES.md says how noise is handled, and what kind can't be noticed.
 
 ## What's proved, and what's only tested
 The numbers are those of the rules in NOTES.md. The proofs are about the bytes that were received,
-for any bytes at all, in calls that return. That the program doesn't panic is only tested.
+for any bytes at all, in calls that return. They can't say what was sent: noise that removes a whole
+name or heading can still merge or misfile reports. That the program doesn't panic is only tested.
 
 **Boundaries (6).** It's proved that the SIMD scanner finds exactly the boundaries that the plain
 one in src/plain_scanner.stet does, in any text.
@@ -87,9 +88,10 @@ line is cut by its shape or by the scanner. src/cuts.stet has the exact words.
 **Filing (1, 5).** These are proved of the ledgers, for a small record as well as a full history.
 - Each piece of a report is filed under its own station and hour, and all the others are left as
   they were. A station has just one entry in an hour.
-- No piece is altered or made up. One is only left out in favor of a copy from the same part that's
-  no more damaged, so no original or correction is forgotten, and no damaged repeat spoils a good
-  copy.
+- No piece is altered or made up. One is only left out in favor of a copy from the same part that
+  looks less damaged, or looks as sound and has the same `...` marks. So no original or correction is
+  forgotten, and a repeat that's cut short or garbled never replaces a sound copy. One that looks
+  sound may.
 
 **Printing (1, 3).** These are proved of the text that's made from an hour's ledger.
 - By default, each station that was heard gets an entry. With `--show changes`, one is made whenever
@@ -103,12 +105,13 @@ line is cut by its shape or by the scanner. src/cuts.stet has the exact words.
 ### Where the proofs stop
 All of this is only tested:
 - That the cutter passes on every report that it can, and doesn't call a sound one truncated. Also
-  that a split report's parts are joined, and that a heading with unusual spacing is recognized.
+  that an end mark in the middle of a report is taken for noise, that a split report's parts are
+  joined, and that a heading with unusual spacing is recognized.
 - What lies between those stages: cutting the input into runs of whole lines, the replay's chunks
   and its two passes, handing each piece to a ledger, going through the hours, and writing the text.
 - That nothing stray is printed. Also the `was` lines, `--show bulletins`, the order of stations,
   the groups that are shown for a damaged report, and which of two equally late reports or equally
-  sound copies wins.
+  sound copies wins, including which one fits the other parts.
 - The `disputed` label, line numbers, counts of copies, the missing parts, the list of damage, the
   exit code, and what else counts as a change.
 
@@ -117,8 +120,9 @@ pass found there. The command fails if it isn't.
 
 ### The tests
 - Some judge the reports by what was really sent. They put nine kinds of one-byte fault at every
-  position of a sample, drop every stretch of another, and send 2 MB with thousands of dropouts
-  through the built program. They leave out the noise that NOTES.md says can't be noticed.
+  position of a sample, put short bursts of noise all through another and drop every stretch of it,
+  mix damaged repeats with a split report's parts, and send 2 MB with thousands of dropouts through
+  the built program. They leave out the noise that NOTES.md says can't be noticed.
 - Each view is compared on generated feeds with the plain version in src/plain.tests, as a stream
   and as a replay. That version shares the cutter and the history.
 - The built program's boundaries are compared with a regular expression on 4 MB of noise, and its
@@ -135,7 +139,7 @@ These times are from a server with four cores, with that file in its cache and t
 | `STET_CORES=1 bulletins FILE`, on one core | 1.3 s | 19 MB |
 | `cat FILE \| bulletins` | 1.8 s | 710 MB |
 
-A replay holds the hours that it's working on, and a short note of each bulletin and each switch of
-hour. With `--show changes` it also holds what it can't print yet, which is most of the output if the
-whole file is shuffled. A pipe can't be read twice, so all its different reports are held, and
-repeats take no more memory.
+A replay holds the hours that it's working on, and a short note of each bulletin, each switch of
+hour and each split report that never joined up. With `--show changes` it also holds what it can't
+print yet, which is most of the output if the whole file is shuffled. A pipe can't be read twice, so
+all its different reports are held, and repeats take no more memory.
