@@ -206,6 +206,84 @@ test "a split report that lacks one half is damage, even if every part came" wit
   })
 }
 
+// One part of a GBR01 bulletin for noon. `issue` is the rest of its heading.
+fn part_of(issue: Str, reports: Str) -> Text { "< GBR01 2027-01-07T12Z {issue}\n{reports}\n>\n" }
+
+// A copy of that part for each text.
+fn copies_of(issue: Str, texts: [Str]) -> Text {
+  texts.map(reports => part_of(issue, reports)).join("")
+}
+
+// What the command does with this feed, which has to be the same from a pipe as in a replay.
+fn result_of(input: Str, view: Str = "reports") -> CommandResult {
+  var piped = CommandResult {}
+  scenarios.run(() => command(16), autostart: false, files: [("input", input)], () => {
+    piped = run_command("--show {view}", input: input)
+    expect run_command("--show {view} input") == piped
+  })
+
+  piped
+}
+
+test "two copies that agree beat a merged one, which is printed below them" with scenarios {
+  good = "EGLL 10112 20087=\nEGPH 10054 20031="
+  input = copies_of("FIRST PT01/01", ["EGLL 10112 20087 10054 20031=", good, good])
+  stdout = """
+    2027-01-07T12Z EGLL FIRST disputed  10112 20087 (GBR01, line 5, 3 copies, line 2 differs)
+                              or        10112 20087 10054 20031 (line 2)
+    2027-01-07T12Z EGPH FIRST complete  10054 20031 (GBR01, line 6, 2 copies)
+
+    """
+  expect result_of(input).stdout == stdout
+}
+
+test "a replaced report has its other versions too, and garbled copies get no vote" with scenarios {
+  garbled = "EGLL 10112 2#087="
+  input = copies_of("FIRST PT01/01", [
+    "EGLL 10112=",
+    "EGLL 10112 20081=",
+    "EGLL 10112 20087=",
+    garbled,
+    garbled,
+  ]) + part_of("COR01 PT01/01", "EGLL 10113 20087=")
+  stdout = """
+    2027-01-07T12Z EGLL COR01 complete  10113 20087 (GBR01, line 17)
+                    was FIRST disputed  10112 20081 (GBR01, line 5, 5 copies, line 2 differs)
+                              or        10112 (line 2)
+                              or        10112 20087 (line 8)
+
+    """
+  expect result_of(input).stdout == stdout
+}
+
+test "each part has its own vote, and a version that fits beats one with more copies"
+    with scenarios {
+  input = copies_of("FIRST PT01/02", ["EGLL 10112=", "EGLL 10112=", "EGLL 10112 20087 ..."])
+    + copies_of("FIRST PT02/02", ["EGLL ... 39990=", "EGLL ... 39984=", "EGLL ... 39984="])
+  stdout = """
+    GBR01 2027-01-07T12Z FIRST in 2 parts
+      EGLL disputed  10112 20087 39984 (GBR01, line 8+14, 3 copies, line 2 differs)
+           or        10112 (line 2, 2 copies)
+           or        ... 39990 (line 11)
+
+    """
+  expect result_of(input, "bulletins").stdout == stdout
+}
+
+test "a repeat is a change if it tips the count" with scenarios {
+  good = "EGLL 10112 20087="
+  input = copies_of("FIRST PT01/01", ["EGLL 10112 20081=", good, good, good])
+  stdout = """
+    2027-01-07T12Z EGLL FIRST complete  10112 20081 (GBR01, line 2)
+    2027-01-07T12Z EGLL FIRST disputed  10112 20081 (GBR01, line 2, 2 copies, line 5 differs)
+                              or        10112 20087 (line 5)
+    2027-01-07T12Z EGLL FIRST disputed  10112 20087 (GBR01, line 5, 3 copies, line 2 differs)
+                              or        10112 20081 (line 2)
+
+    """
+  expect result_of(input, "changes").stdout == stdout
+}
+
 // Sends more of the feed, and returns what the command prints in response.
 fn reply_to(process: HostProcess, lines: Str) -> Text {
   before = process.stdout().size
