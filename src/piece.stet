@@ -165,13 +165,15 @@ pub inline fn Kept.new(take piece: Piece, copies: Int = 1) -> Kept { Kept { piec
 pub spec fn Kept.has(self, piece: Piece) -> Bool { @piece == piece or @spares.has(piece) }
 
 // Whether `substitute` is a copy from the same part as `piece` that's less damaged, or else is as
-// damaged and joins up with the other parts in the same way.
+// damaged and joins up with the other parts in the same way. Nothing says which of two sound
+// versions was sent, so a sound piece's substitute has its very groups.
 pub spec fn can_stand_for(substitute: Piece, piece: Piece) -> Bool {
   substitute.heading == piece.heading
     and Int(substitute.condition()) >= Int(piece.condition())
     and if substitute.condition() == piece.condition() {
       (substitute.resumes, substitute.ending) == (piece.resumes, piece.ending)
     }
+    and if piece.condition() is :complete { substitute.groups == piece.groups }
 }
 
 pub fn Kept.add_copy(edit self, take other: Piece) {
