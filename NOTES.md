@@ -11,9 +11,6 @@
     reports are merged, and labeled `complete`.
   - A bulletin's end is lost with all of the next heading as far as its slash. That part's reports
     are filed under the heading before, so a late original can pass for its correction.
-- **Which of two copies is right, if both look sound?** Here it's the longer or else the first, even
-  if all the others agree against it, so a merged or misfiled copy can beat a good one. It's labeled
-  `disputed`, with the other's line but not its groups. The alternative is to print every version.
 - **Should an original say that its correction may have been lost?** Here it stays `complete` if the
   correction's part never came or its name was unreadable. Only the list of damage shows that.
 - **Is a report whole if another part has a stray piece from its station?** Here it is, as with
@@ -36,6 +33,9 @@
    under the old one.
 5. A damaged repeat never spoils a good copy, and no original or correction drops out of the history.
 6. The boundaries agree exactly with a plain scanner's, however the feed is cut into reads.
+7. Every sound version that was heard is printed in the default view, in whatever order the copies came.
+8. No version is shown over one that fits as well and has more copies.
+9. However many copies of an original come, they never outvote its correction.
 
 ## Other rules
 - A station's name always begins a new report, even if it touches the group before it.
@@ -51,8 +51,13 @@
 - A report is kept even if its bulletin never closes or lacks other parts.
 - Among copies of one part, a sound report beats a garbled one, which beats a truncated one. Then the
   best fit wins, which has `...` at just the ends where the bulletin's other parts have more from its
-  station. Then the one with more good groups wins, and then the first. The history shows just that
-  one, and counts all.
+  station. Then the version with the most copies wins, then the one with more good groups, and then
+  the first. Garbled and truncated copies get no vote, and only the best of them is kept.
+- A report gives the line of its version's first copy, and counts all copies of every kind.
+- The `or` lines go by part, and then by first line. `line N differs` names the first of them, or if
+  there's none, a report from another series or part that disputes the current one.
+- A repeat is a change if it tips the count. One that only adds to the `or` lines of a report that's
+  already disputed isn't.
 - Two series that carry one revision of a report are both listed. The sounder one is current, or
   else the one with more good groups, or else the first series by name.
 - Parts that disagree about how many parts there are belong to different bulletins.

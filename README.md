@@ -52,6 +52,15 @@ with 2 for a wrong option, a feed that it can't read or output that it can't wri
 | `garbled` | Some groups aren't five digits. They're in brackets. |
 | `truncated` | It lacks its start, its end or a part. `...` shows where. |
 
+Sound copies of a station's piece of one part are the same **version** if they have the same groups
+and `...` marks. Of the versions that fit the other parts best, the one with the most copies is shown.
+Each other one gets an `or` line right under its report, in every view that has reports.
+
+```text
+2027-01-07T12Z EGLL FIRST disputed  10112 20087 (GBR01, line 5, 3 copies, line 2 differs)
+                          or        10112 20087 10054 20031 (line 2)
+```
+
 ## The code
 - A **bulletin** is sent in parts. Each is a start signal `<`, a heading, reports, and an end signal `>`.
 - A **heading** is four words on one line: the series (three capitals and two digits), the hour in

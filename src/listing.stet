@@ -7,7 +7,7 @@ import ./damage
 import ./heading { Bulletin, HourText, Revision }
 import ./history { History }
 import ./ledger { Ledger, Lone }
-import ./piece { Heard, Kept, Piece, Station, is_group }
+import ./piece { Heard, Kept, Piece, Station, Version, is_group }
 import ./report { Report, is_whole }
 import ./roster { Tally }
 import ./spelling
@@ -258,6 +258,7 @@ pub fn put_bulletins(edit out: List<u8>, tallies: [Tally], ledger: Ledger) {
         body.extend("  ")
         body.extend(station.name)
         put_report(edit body, found, found.rival_line([]))
+        put_other_versions(edit body, found, indent: "  AAAA ".size)
       },
     )
   }
@@ -273,6 +274,8 @@ pub fn bulletin_title(tally: Tally) -> Text {
   if tally.missing.is_empty() { return title }
   "{title} lacks {tally.missing.map(part => "PT{part.zero_pad(2)}").join(", ")}"
 }
+
+const label_column = "0000-00-00T00Z AAAA FIRST ".size
 
 // The current report, with those that it replaces below it.
 fn put_entry(edit out: List<u8>, hour: HourText, station: Station, history: History) {
@@ -296,10 +299,12 @@ fn put_entry(edit out: List<u8>, hour: HourText, station: Station, history: Hist
 
   prove is_headline(line, hour, station, history.pieces)
 
+  put_other_versions(edit out, current, indent: label_column)
   for replaced in reports[1..] {
     out.extend("                was")
     put_revision(edit out, replaced)
     put_report(edit out, replaced, replaced.rival_line([]))
+    put_other_versions(edit out, replaced, indent: label_column)
   }
 }
 
@@ -371,4 +376,30 @@ fn put_source(edit out: List<u8>, found: Report, rival_line: Int?) {
 
   put_copies(edit out, copies)
   if rival_line is some(line) { out.extend(", line {line} differs") }
+}
+
+// A line for each sound version of the report's pieces that it doesn't show.
+fn put_other_versions(edit out: List<u8>, found: Report, indent: Size) {
+  claim (old out).is_prefix_of(out)
+
+  for kept in found.pieces {
+    for _, version in kept.versions {
+      if version.first != kept.piece { put_version(edit out, version, indent) }
+    }
+  }
+}
+
+fn put_version(edit out: List<u8>, version: Version, indent: Size) {
+  out.grow_by(indent, ' ')
+  out.extend("or       ")
+  if version.first.resumes { out.extend(" ...") }
+  if not version.first.groups.is_empty() {
+    out.push(' ')
+    out.extend(version.first.groups)
+  }
+
+  if version.first.ending is :continued { out.extend(" ...") }
+  out.extend(" (line {version.first.line}")
+  put_copies(edit out, version.copies)
+  out.extend(")\n")
 }

@@ -64,6 +64,7 @@ test "damage is labeled, listed unless it's told to be quiet, and makes it exit 
     2027-01-07T12Z EGCC FIRST garbled   10098 [2007x] (GBR01, line 2)
     2027-01-07T12Z EGLL FIRST truncated 10112 [200] ... (GBR01, line 3)
     2027-01-07T12Z EGPH FIRST disputed  10054 (GBR01, line 4, 2 copies, line 6 differs)
+                              or        10057 (line 6)
 
     """
   stderr = """

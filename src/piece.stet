@@ -141,28 +141,60 @@ pub data Joins { before: Bool, after: Bool }
 
 pub fn Piece.joins(self) -> Joins { Joins { before: @resumes, after: @ending is :continued } }
 
-// Of two equally sound copies, the one with the higher rank is shown.
-fn Piece.rank(self, wanted: Joins) -> (Int, Int, Int) {
-  fitting_ends = Int(@joins().before == wanted.before) + Int(@joins().after == wanted.after)
-  (fitting_ends, @good_groups(), -@line)
+// At how many of its two ends it goes on, or stops, as it should.
+fn Piece.fitting_ends(self, wanted: Joins) -> Int {
+  Int(@joins().before == wanted.before) + Int(@joins().after == wanted.after)
 }
+
+// Sound copies of one piece are the same version if they have the same wording.
+pub data Wording { joins: Joins, groups: List<u8> }
+
+fn Piece.wording(self) -> Wording { Wording { joins: @joins(), groups: @groups } }
+
+pub data Version { first: Piece, copies: Int }
 
 // The best copy of a piece that has been heard so far. Noise can add or remove a `...`, and only
 // the other parts can show which copy is right. So the best with each other kind of joins is a
 // spare.
 pub type Kept {
   pub readonly piece: Piece,
-  pub readonly copies: Int,              // including the damaged ones
-  pub readonly rival_line: Int? = none,  // where a copy was heard that looks as sound, but differs
+  pub readonly copies: Int,  // including the damaged ones
+  sound_copies: Int,
   pub readonly spares: List<Piece> = [],
+  // Every sound version, in the order that they came. It's empty until there are two, so that
+  // copies that agree cost no hashing or memory.
+  pub readonly versions: Map<Wording, Version> = Map(),
 }
   claim every spare in @spares {
     spare.heading == @piece.heading and spare.condition() == @piece.condition()
   }
 
-pub inline fn Kept.new(take piece: Piece, copies: Int = 1) -> Kept { Kept { piece, copies } }
+// The copies are all alike.
+pub inline fn Kept.new(take piece: Piece, copies: Int = 1) -> Kept {
+  sound_copies = if piece.condition() is :complete { copies } else { 0 }
+  Kept { piece, copies, sound_copies }
+}
 
-pub spec fn Kept.has(self, piece: Piece) -> Bool { @piece == piece or @spares.has(piece) }
+pub spec fn Kept.has(self, piece: Piece) -> Bool {
+  @piece == piece or @spares.has(piece) or @versions.get(piece.wording())?.first == piece
+}
+
+// Of two copies that are equally sound and fit equally well, the one with more merit is shown.
+fn Kept.merit(self, piece: Piece) -> (Int, Int, Int) {
+  at = @versions.position(piece.wording()) else return (0, piece.good_groups(), -piece.line)
+
+  // Copies may share a line, so the first version is known by its position.
+  (@versions.value_at(at).copies, piece.good_groups(), -at)
+}
+
+// The line of the first version that isn't shown.
+pub fn Kept.rival_line(self) -> Int? {
+  for _, version in @versions {
+    if version.first != @piece { return version.first.line }
+  }
+
+  none
+}
 
 // Whether `substitute` is a copy from the same part as `piece` that's less damaged, or else is as
 // damaged and joins up with the other parts in the same way. Nothing says which of two sound
@@ -179,8 +211,8 @@ pub spec fn can_stand_for(substitute: Piece, piece: Piece) -> Bool {
 pub fn Kept.add_copy(edit self, take other: Piece) {
   proved require other.heading == @piece.heading
 
-  // One of the two is kept as it was heard, and it's never the more damaged one.
-  claim @piece == old @piece or @piece == old other
+  // What's shown is as it was heard, and it's never a more damaged copy.
+  claim (old self).has(@piece) or @piece == old other
   claim Int(@piece.condition()) == max(Int((old @piece).condition()), Int((old other).condition()))
   claim if (old @piece).condition() is :complete or (old other).condition() is :complete {
     @piece.condition() is :complete
@@ -203,31 +235,41 @@ pub fn Kept.add_copy(edit self, take other: Piece) {
   }
 
   @copies += 1
-  if other.reads_the_same_as(@piece) { return }
   if other.condition() != @piece.condition() {
-    if other.is_better_than(@piece) { (@piece, @spares) = (other, []) }
+    if other.is_better_than(@piece) { self = Kept { ..Kept(other), copies: @copies } }
     return
   }
 
-  var loser = other.line
+  if other.condition() is :complete { @sound_copies += 1 }
+  if @versions.is_empty() and other.reads_the_same_as(@piece) { return }
+  if other.condition() is :complete {
+    if @versions.is_empty() {
+      @versions[@piece.wording()] = Version { first: @piece, copies: @sound_copies - 1 }
+    }
+
+    edit version = @versions.get_or_insert(other.wording(), Version { first: other, copies: 0 })
+    version.copies += 1
+    other = version.first
+  }
+
   if other.joins() == @piece.joins() {
-    if other.is_better_than(@piece) { loser = replace(edit @piece, other).line }
+    if @merit(other) > @merit(@piece) { @piece = other }
   } else if @spares.find_where(spare => spare.joins() == other.joins()) is some(at) {
-    if other.is_better_than(@spares[at]) { @spares[at] = other }
+    if @merit(other) > @merit(@spares[at]) { @spares[at] = other }
   } else {
     @spares.push(other)
   }
-
-  if @piece.condition() is :complete and @rival_line is none { @rival_line = loser }
 }
 
-// Changes to a spare if that's the better fit.
+// Changes to a spare if that fits better, or as well and has more merit.
 pub fn Kept.fit(edit self, wanted: Joins) {
   claim every piece: Piece { @has(piece) == (old self).has(piece) }
   claim @piece.heading == (old @piece).heading and @piece.condition() == (old @piece).condition()
 
-  at = @spares.find_max_by(spare => spare.rank(wanted)) else return
-  if @spares[at].rank(wanted) <= @piece.rank(wanted) { return }
-  if @rival_line is not none { @rival_line = @piece.line }
-  swap(edit @piece, edit @spares[at])
+  at = @spares.find_max_by(spare => @rank(spare, wanted)) else return
+  if @rank(@spares[at], wanted) > @rank(@piece, wanted) { swap(edit @piece, edit @spares[at]) }
+}
+
+fn Kept.rank(self, piece: Piece, wanted: Joins) -> (Int, (Int, Int, Int)) {
+  (piece.fitting_ends(wanted), @merit(piece))
 }

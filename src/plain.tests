@@ -5,13 +5,13 @@ import ./cutter { Cutter }
 import ./damage
 import ./heading { Bulletin, Hour, Part }
 import ./history { History }
-import ./piece { Station, is_group }
+import ./piece { Piece, Station, is_group }
 import ./report { Report }
 
 // What the command does with `--show view`.
 pub fn run(feed: [u8], view: Str) -> CommandResult {
   var histories = Map<(Hour, Station), History>(), parts = Map<Bulletin, List<Part>>()
-  var cutter = Cutter.new(), changes = "", stderr = ""
+  var cutter = Cutter.new(), heard = List<Piece>(), changes = "", stderr = ""
   for event in cutter.read(feed) + cutter.finish() {
     match event {
       :heading(heading, _) => parts.get_or_insert(heading.bulletin, []).push(heading.part)
@@ -21,7 +21,10 @@ pub fn run(feed: [u8], view: Str) -> CommandResult {
         edit history = histories.get_or_insert((hour, piece.station), History.new())
         before = current_reading(history)
         history.add(piece)
-        if current_reading(history) != before { changes.add(entry(hour, piece.station, history)) }
+        heard.push(piece)
+        if current_reading(history) != before {
+          changes.add(entry(hour, piece.station, history, heard))
+        }
       }
     }
   }
@@ -43,7 +46,8 @@ pub fn run(feed: [u8], view: Str) -> CommandResult {
     bulletins.add("{title}\n")
     for key in keys.filter(((hour, _)) => hour == bulletin.hour) {
       for found in histories[key].reports() {
-        if found.bulletin() == bulletin { bulletins.add("  {key.1} {line_of(found, [])}\n") }
+        if found.bulletin() != bulletin { continue }
+        bulletins.add("  {key.1} {line_of(found, [])}\n{other_versions(found, heard, 7)}")
       }
     }
   }
@@ -65,7 +69,7 @@ pub fn run(feed: [u8], view: Str) -> CommandResult {
   stdout = match view {
     "changes" => changes
     "bulletins" => bulletins
-    else => keys.map(key => entry(key.0, key.1, histories[key])).join("")
+    else => keys.map(key => entry(key.0, key.1, histories[key], heard)).join("")
   }
 
   CommandResult { exit_code: if stderr.is_empty() { 0 } else { 1 }, stdout, stderr }
@@ -77,16 +81,42 @@ fn current_reading(history: History) -> Text {
   "{current.bulletin().revision} {content(current, reports[1..])}"
 }
 
-fn entry(hour: Hour, station: Station, history: History) -> Text {
+fn entry(hour: Hour, station: Station, history: History, heard: [Piece]) -> Text {
   reports = history.reports()
   var text = ""
   for at, found in reports {
     start = if at == 0 { "{hour} {station}" } else { "was".pad_start(19) }
     revision = heading.revision_text(found.bulletin().revision)
     text.add("{start} {revision} {line_of(found, if at == 0 { reports[1..] } else { [] })}\n")
+    text.add(other_versions(found, heard, 26))
   }
 
   text
+}
+
+// These are worked out from every piece that was heard, and not from the history.
+fn other_versions(found: Report, heard: [Piece], indent: Size) -> Text {
+  var text = ""
+  for kept in found.pieces {
+    sound = heard.filter(piece => {
+      (piece.heading, piece.station) == (kept.piece.heading, kept.piece.station)
+        and piece.condition() is :complete
+    })
+
+    for words, copies in sound.group_by(words_of) {
+      if words == words_of(kept.piece) { continue }
+      count = if copies.size > 1 { ", {copies.size} copies" } else { "" }
+      text.add("{" ".repeat(indent)}or       {words} (line {copies[0].line}{count})\n")
+    }
+  }
+
+  text
+}
+
+fn words_of(piece: Piece) -> Text {
+  start = if piece.resumes { "..." } else { "" }
+  end = if piece.ending is :continued { "..." } else { "" }
+  "{start} {piece.groups.utf8_lossy()} {end}".words().map(word => " {word}").join("")
 }
 
 fn line_of(found: Report, others: [Report]) -> Text {

@@ -113,7 +113,7 @@ pub fn join(pieces: [Kept]) -> List<Report> {
 // another copy, or one of `others` from a different bulletin.
 pub fn Report.rival_line(self, others: [Report]) -> Int? {
   for kept in @pieces {
-    if kept.rival_line is some(line) { return line }
+    if kept.rival_line() is some(line) { return line }
   }
 
   rival = try others.first_where(other => {

@@ -94,11 +94,11 @@ test "the version that fits best and then has most copies is shown, with every o
       }
     }
 
-    ending = if first_other is some(line) { ", line {line} differs)" } else { none }
-    expect if ending is some(text) {
-      report.ends_with(text)
-    } else {
-      not report.contains("differs")
+    // With no other version, only a report from another part can differ.
+    named = sent.first_where(one => report.ends_with(", line {one.line} differs)"))
+    match first_other {
+      some(line) => expect named?.line == line
+      none => expect sources(sent, report).all(source => named?.part != source.part)
     }
   }
 
