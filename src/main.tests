@@ -226,6 +226,8 @@ fn result_of(input: Str, view: Str = "reports") -> CommandResult {
   piped
 }
 
+fn disputed_on(line: Int) -> Text { "bulletins: line {line}: the report from EGLL is disputed\n" }
+
 test "two copies that agree beat a merged one, which is printed below them" with scenarios {
   good = "EGLL 10112 20087=\nEGPH 10054 20031="
   input = copies_of("FIRST PT01/01", ["EGLL 10112 20087 10054 20031=", good, good])
@@ -235,7 +237,7 @@ test "two copies that agree beat a merged one, which is printed below them" with
     2027-01-07T12Z EGPH FIRST complete  10054 20031 (GBR01, line 6, 2 copies)
 
     """
-  expect result_of(input).stdout == stdout
+  expect result_of(input) == CommandResult { exit_code: 1, stdout, stderr: disputed_on(5) }
 }
 
 test "a replaced report has its other versions too, and garbled copies get no vote" with scenarios {
@@ -254,7 +256,13 @@ test "a replaced report has its other versions too, and garbled copies get no vo
                               or        10112 20087 (line 8)
 
     """
-  expect result_of(input).stdout == stdout
+  stderr = """
+    bulletins: line 11: the report from EGLL is garbled
+    bulletins: line 14: the report from EGLL is garbled
+    bulletins: line 5: the report from EGLL is disputed
+
+    """
+  expect result_of(input) == CommandResult { exit_code: 1, stdout, stderr }
 }
 
 test "each part has its own vote, and a version that fits beats one with more copies"
@@ -268,7 +276,8 @@ test "each part has its own vote, and a version that fits beats one with more co
            or        ... 39990 (line 11)
 
     """
-  expect result_of(input, "bulletins").stdout == stdout
+  expect result_of(input, "bulletins")
+    == CommandResult { exit_code: 1, stdout, stderr: disputed_on(8) }
 }
 
 test "a repeat is a change if it tips the count" with scenarios {
@@ -282,7 +291,19 @@ test "a repeat is a change if it tips the count" with scenarios {
                               or        10112 20081 (line 2)
 
     """
-  expect result_of(input, "changes").stdout == stdout
+  expect result_of(input, "changes")
+    == CommandResult { exit_code: 1, stdout, stderr: disputed_on(5) }
+}
+
+test "a report that another series disputes is damage in every view, while it's current"
+    with scenarios {
+  view = each("reports", "changes", "bulletins")
+  input = part_of("FIRST PT01/01", "EGLL 11111=")
+    + part_of("FIRST PT01/01", "EGLL 11117=").replace("GBR01", "GBR02")
+  (is_corrected, exit_code, stderr) = each((false, 1, disputed_on(2)), (true, 0, ""))
+  correction = if is_corrected { part_of("COR01 PT01/01", "EGLL 22222=") } else { "" }
+  run = result_of(input + correction, view)
+  expect run == CommandResult { exit_code, stdout: run.stdout, stderr }
 }
 
 // Sends more of the feed, and returns what the command prints in response.
