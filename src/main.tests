@@ -130,6 +130,30 @@ test "each report that's labeled as damaged is listed as that, on one of its lin
   })
 }
 
+test "every view lists just the reports that the default one labels disputed, once each" (parts: u8)
+    with scenarios {
+  generated = feeds.any_feed(parts % 32)
+  with_tool(() => {
+    write_file("generated", generated)
+    var station = "", expected = List<Text>()
+    for printed in run_command("generated").stdout.lines() {
+      if printed[0] != ' ' { station = printed[15..19] }
+      if not printed[26..].starts_with("disputed") { continue }
+
+      source = printed.cut_last('(').1?.split(',').get(1) else panic("a report has a source")
+      first_line = source.trim_suffix(")").cut('+').0
+      expected.push("bulletins:{first_line}: the report from {station} is disputed")
+    }
+
+    for view in ["reports", "changes", "bulletins"] {
+      run = run_command("--show {view} generated")
+      listed = run.stderr.lines().filter(line => line.ends_with(" is disputed"))
+      expect listed.sorted().join("\n") == expected.sorted().join("\n")
+      expect expected.is_empty() or run.exit_code == 1
+    }
+  })
+}
+
 fn expect_plain_replay(input: [u8], chunk: Size) {
   scenarios.run(() => command(chunk), autostart: false, files: [("input", input)], () => {
     for view in ["reports", "changes", "bulletins"] {
