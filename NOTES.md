@@ -61,9 +61,10 @@
 - Two series that carry one revision of a report are both listed. The sounder one is current, or
   else the one with more good groups, or else the first series by name.
 - Parts that disagree about how many parts there are belong to different bulletins.
-- A disputed report isn't listed as damage, and doesn't change the exit code.
 - A byte of noise that isn't printable ASCII is shown as `?`.
 - A split report whose pieces never join up is listed as truncated at the feed's end, on its first line.
+  So is each report that the default view labels `disputed`, current or not, whichever view is shown.
+  Both kinds go in one list, by line.
 - A replay lists those reports last, and all other damage before it prints anything, even with
   `--show changes`. Standard output and standard error each get just what they would from a pipe.
 - A file that grows while it's read is read to the size that it had. It's an error if it shrinks, or

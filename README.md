@@ -48,7 +48,7 @@ with 2 for a wrong option, a feed that it can't read or output that it can't wri
 | Label | Meaning |
 |-|-|
 | `complete` | It has its start, its end mark and every part between, and each group is five digits. |
-| `disputed` | It's complete, but differs from another copy that looks sound, whose line is given. |
+| `disputed` | It's complete, but differs from another copy that looks sound, whose line is given. It's listed as damage. |
 | `garbled` | Some groups aren't five digits. They're in brackets. |
 | `truncated` | It lacks its start, its end or a part. `...` shows where. |
 
@@ -149,6 +149,6 @@ These times are from a server with four cores, with that file in its cache and t
 | `cat FILE \| bulletins` | 1.8 s | 710 MB |
 
 A replay holds the hours that it's working on, and a short note of each bulletin, each switch of
-hour and each split report that never joined up. With `--show changes` it also holds what it can't
+hour and each report that's disputed or never joined up. With `--show changes` it also holds what it can't
 print yet, which is most of the output if the whole file is shuffled. A pipe can't be read twice, so
 all its different reports are held, and repeats take no more memory.

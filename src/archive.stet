@@ -1,5 +1,5 @@
 // Files each piece in the ledger of its hour.
-import ./damage { Unjoined }
+import ./damage { Unsettled }
 import ./heading { Hour }
 import ./history { holds_stand_in, is_filing }
 import ./ledger { Ledger }
@@ -49,9 +49,9 @@ pub inline fn Archive.put_change(edit self, edit out: List<u8>, take heard: Hear
   listing.put_change(edit out, edit @hours.value_at(@last_used), heard)
 }
 
-pub fn Archive.unjoined(self) -> List<Unjoined> {
-  var found = List<Unjoined>()
-  for _, ledger in @hours { found.append(ledger.unjoined()) }
+pub fn Archive.unsettled(self) -> List<Unsettled> {
+  var found = List<Unsettled>()
+  for _, ledger in @hours { found.append(ledger.unsettled()) }
   found
 }
 

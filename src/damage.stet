@@ -10,6 +10,7 @@ pub type Damage =
   | no_heading(Station)
   | truncated(Station)
   | garbled(Station)
+  | disputed(Station)
 
 pub Damage is Shown {
   fn text(self) -> Text {
@@ -21,12 +22,18 @@ pub Damage is Shown {
       :no_heading(station) => "skipped a report from {station} that has no heading"
       :truncated(station) => "the report from {station} is truncated"
       :garbled(station) => "the report from {station} is garbled"
+      :disputed(station) => "the report from {station} is disputed"
     }
   }
 }
 
-// A report that's truncated only where it was split, which no one line shows. `line` is its first.
-pub data Unjoined { line: Int, station: Station }
+// A report whose damage no one line shows. It's disputed, or else truncated only where it was
+// split. `line` is its first.
+pub data Unsettled { line: Int, station: Station, is_disputed: Bool }
+
+pub fn Unsettled.damage(self) -> Damage {
+  if @is_disputed { :disputed(@station) } else { :truncated(@station) }
+}
 
 // Noise can hold any byte, including those that control a terminal.
 pub fn printable(noise: [u8]) -> Text {

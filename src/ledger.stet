@@ -3,7 +3,7 @@
 // Most stations send one sound report an hour, and nothing else but exact repeats of it. That's
 // kept as a small record. A station gets a full History only when anything else is heard from it.
 import ./blocks
-import ./damage { Unjoined }
+import ./damage { Unsettled }
 import ./heading { Hour, HourText, Issue }
 import ./history { History, holds, is_filing }
 import ./piece { Heard, Kept, Piece, SoundPiece, Station }
@@ -179,16 +179,19 @@ pub fn Ledger.make_history(edit self, station: Station) -> Size {
   number
 }
 
-// Until the feed has ended, the rest of these may still come.
-pub fn Ledger.unjoined(self) -> List<Unjoined> {
-  var found = List<Unjoined>()
+// Until the feed has ended, the rest of these may still come, or more copies of them.
+pub fn Ledger.unsettled(self) -> List<Unsettled> {
+  var found = List<Unsettled>()
   for entry in @entries {
     :full(history) = entry else continue
-    for joined in report.join(history.pieces) {
-      was_cut = joined.pieces.any(kept => kept.piece.ending is :cut)
-      if joined.condition() is :truncated and not was_cut {
-        first = joined.pieces[0].piece
-        found.push(Unjoined { line: first.line, station: first.station })
+    reports = history.reports()
+    for at, listed in reports {
+      condition = listed.condition()
+      is_disputed = condition is :complete and report.rival_line_in(reports, at) is not none
+      was_cut = listed.pieces.any(kept => kept.piece.ending is :cut)
+      if is_disputed or (condition is :truncated and not was_cut) {
+        first = listed.pieces[0].piece
+        found.push(Unsettled { line: first.line, station: first.station, is_disputed })
       }
     }
   }

@@ -242,7 +242,7 @@ fn current_reading(history: History) -> List<u8> {
   var out = List<u8>()
   out.reserve(256)
   out.push(reports[0].bulletin().revision)
-  put_content(edit out, reports[0], reports[0].rival_line(reports[1..]))
+  put_content(edit out, reports[0], report.rival_line_in(reports, 0))
   out
 }
 
@@ -284,7 +284,7 @@ fn put_entry(edit out: List<u8>, hour: HourText, station: Station, history: Hist
 
   reports = history.reports()
   current = reports.first() else return
-  rival_line = current.rival_line(reports[1..])
+  rival_line = report.rival_line_in(reports, 0)
   out.extend(hour)
   out.push(' ')
   out.extend(station.name)
@@ -300,11 +300,11 @@ fn put_entry(edit out: List<u8>, hour: HourText, station: Station, history: Hist
   prove is_headline(line, hour, station, history.pieces)
 
   put_other_versions(edit out, current, indent: label_column)
-  for replaced in reports[1..] {
+  for at in 1..reports.size {
     out.extend("                was")
-    put_revision(edit out, replaced)
-    put_report(edit out, replaced, replaced.rival_line([]))
-    put_other_versions(edit out, replaced, indent: label_column)
+    put_revision(edit out, reports[at])
+    put_report(edit out, reports[at], report.rival_line_in(reports, at))
+    put_other_versions(edit out, reports[at], indent: label_column)
   }
 }
 

@@ -89,7 +89,7 @@ fn print_at_end(
 ) {
   var archive = Archive.new(), out = List<u8>()
   roster = cut_feed(edit feed, edit notices, (take heard) => archive.add(heard))
-  notices.list_unjoined(archive.unjoined())
+  notices.list_unsettled(archive.unsettled())
   for hour in roster.sorted_hours() {
     no_reports = Ledger.new(hour)
     ledger = archive.hours.get(hour) else no_reports
@@ -112,7 +112,7 @@ fn print_changes(edit feed: io.Reader, edit notices: Notices, print: fn([u8]) fa
     out.clear()
   })
 
-  notices.list_unjoined(archive.unjoined())
+  notices.list_unsettled(archive.unsettled())
 }
 
 // These two return whether the feed had damage.
@@ -132,13 +132,13 @@ fn replay_file(file: io.File, size: Size, options: Options, chunk: Size) -> Bool
   if options.show is not :bulletins { found.roster = Roster.new() }  // to free its memory
 
   replay = Replay { file, runs: found.runs, job_size: chunk, read_size: min(chunk, 64 * 1024) }
-  unjoined = match options.show {
+  unsettled = match options.show {
     :changes => replay.print_changes()
     :bulletins => replay.print_hours(found.roster)
     else => replay.print_hours(none)
   }
 
-  found.notices.list_unjoined(unjoined)
+  found.notices.list_unsettled(unsettled)
   found.notices.saw_damage
 }
 

@@ -71,6 +71,7 @@ test "damage is labeled, listed unless it's told to be quiet, and makes it exit 
     bulletins: line 2: the report from EGCC is garbled
     bulletins: line 3: the report from EGLL is truncated
     bulletins: line 5: GBR01 2027-01-07T12Z FIRST PT01/01 never closed
+    bulletins: line 4: the report from EGPH is disputed
 
     """
   with_tool(() => {

@@ -1,6 +1,6 @@
 // Lists the feed's damage on standard error, with one write for each batch.
 import unix { Stderr }
-import ./damage { Damage, Unjoined }
+import ./damage { Unsettled }
 import ./listing
 import ./roster { Roster }
 
@@ -24,10 +24,10 @@ pub fn Notices.list_missing_parts(edit self, roster: Roster) {
   @flush()
 }
 
-// Lists the reports that never joined up, once every piece has been filed.
-pub fn Notices.list_unjoined(edit self, take reports: List<Unjoined>) {
-  reports.sort_by(found => (found.line, found.station.name.load_be32(0)))
-  for found in reports { @add_damage(found.line, "{Damage.truncated(found.station)}") }
+// Lists the reports that are disputed or never joined up, once every piece has been filed.
+pub fn Notices.list_unsettled(edit self, take reports: List<Unsettled>) {
+  reports.sort_by(found => (found.line, found.station.name.load_be32(0), found.is_disputed))
+  for found in reports { @add_damage(found.line, "{found.damage()}") }
   @flush()
 }
 

@@ -52,18 +52,21 @@ pub fn run(feed: [u8], view: Str) -> CommandResult {
     }
   }
 
-  var unjoined = List<(Int, Text)>()
+  var unsettled = List<(Int, Text, Bool)>()
   for (_, station), history in histories {
-    for found in history.reports() {
-      if found.condition() is :truncated
-          and found.pieces.all(kept => kept.piece.ending is not :cut) {
-        unjoined.push((found.pieces[0].piece.line, "{station}"))
+    reports = history.reports()
+    for at, found in reports {
+      shown = content(found, if at == 0 { reports[1..] } else { [] })
+      was_cut = found.pieces.any(kept => kept.piece.ending is :cut)
+      if shown.starts_with("disputed") or (shown.starts_with("truncated") and not was_cut) {
+        unsettled.push((found.pieces[0].piece.line, "{station}", shown.starts_with("disputed")))
       }
     }
   }
 
-  for (line, station) in unjoined.sorted() {
-    stderr.add("bulletins: line {line}: the report from {station} is truncated\n")
+  for (line, station, is_disputed) in unsettled.sorted() {
+    label = if is_disputed { "disputed" } else { "truncated" }
+    stderr.add("bulletins: line {line}: the report from {station} is {label}\n")
   }
 
   stdout = match view {

@@ -3,7 +3,7 @@
 import cores
 import io
 import ./cutter { Cutter }
-import ./damage { Unjoined }
+import ./damage { Unsettled }
 import ./heading { Hour }
 import ./ledger { Ledger }
 import ./listing
@@ -22,13 +22,13 @@ pub data Replay {
 
 // Prints the reports, or the bulletins if it's given their roster. Like `print_changes`, it returns
 // the damage that the first pass couldn't see.
-pub fn Replay.print_hours(self, roster: Roster?) -> List<Unjoined> {
+pub fn Replay.print_hours(self, roster: Roster?) -> List<Unsettled> {
   cores.fold(
     @jobs(@runs.keys().sorted()),
     :in_order,
-    List<Unjoined>(),
+    List<Unsettled>(),
     hours => {
-      var out = List<u8>(), unjoined = List<Unjoined>(), buffer = List.filled(@read_size, u8(0))
+      var out = List<u8>(), unsettled = List<Unsettled>(), buffer = List.filled(@read_size, u8(0))
       out.reserve_exact(min(hours.sum(hour => @size_of(hour)) * 9 / 8, 4 << 20))
       for hour in hours {
         var ledger = @ledger_for(hour)
@@ -47,14 +47,14 @@ pub fn Replay.print_hours(self, roster: Roster?) -> List<Unjoined> {
           none => listing.put_reports(edit out, ledger)
         }
 
-        unjoined.append(ledger.unjoined())
+        unsettled.append(ledger.unsettled())
       }
 
-      (out, unjoined)
+      (out, unsettled)
     },
-    (edit all_unjoined, take done) => {
-      (out, unjoined) = done
-      all_unjoined.extend(unjoined)
+    (edit all_unsettled, take done) => {
+      (out, unsettled) = done
+      all_unsettled.extend(unsettled)
       io.with_stdout(print => print(out))
     },
   )
@@ -62,52 +62,52 @@ pub fn Replay.print_hours(self, roster: Roster?) -> List<Unjoined> {
 
 // Prints the changes in the feed's order. The cores work them out an hour at a time, so each run's
 // are held until those of all the runs before it have been printed.
-pub fn Replay.print_changes(self) -> List<Unjoined> {
+pub fn Replay.print_changes(self) -> List<Unsettled> {
   if @runs.is_empty() { return [] }
   var finished = cores.fold(
     @jobs(@runs.keys()),
     :in_order,
     Backlog { next: @runs.value_at(0)[0].start.offset, waiting: Map(), ledgers: Map() },
     hours => {
-      var buffer = List.filled(@read_size, u8(0)), unjoined = List<Unjoined>()
+      var buffer = List.filled(@read_size, u8(0)), unsettled = List<Unsettled>()
       changes = hours.flat_map(
-        hour => @changes_in(hour, edit buffer, edit unjoined)
+        hour => @changes_in(hour, edit buffer, edit unsettled)
           else @runs[hour].map(run => Changes { run, text: none })
       )
-      (changes, unjoined)
+      (changes, unsettled)
     },
     (edit backlog, take done) => {
-      (all_changes, unjoined) = take done
+      (all_changes, unsettled) = take done
       for changes in take all_changes { backlog.waiting[changes.run.start.offset] = changes }
-      backlog.unjoined.append(unjoined)
+      backlog.unsettled.append(unsettled)
       io.with_stdout(print => @print_ready(edit backlog, print))
     },
   )
 
-  for _, ledger in finished.ledgers { finished.unjoined.append(ledger.unjoined()) }
-  finished.unjoined
+  for _, ledger in finished.ledgers { finished.unsettled.append(ledger.unsettled()) }
+  finished.unsettled
 }
 
 // What a run prints. If it has no text, that's worked out as it's printed.
 data Changes { run: Run, text: List<u8>? }
 
 data Backlog {
-  next: Size,                     // where the next run to print starts
-  waiting: Map<Size, Changes>,    // by where they start
-  ledgers: Map<Hour, Ledger>,     // for the hours whose runs have no text
-  unjoined: List<Unjoined> = [],  // from the other hours
+  next: Size,                       // where the next run to print starts
+  waiting: Map<Size, Changes>,      // by where they start
+  ledgers: Map<Hour, Ledger>,       // for the hours whose runs have no text
+  unsettled: List<Unsettled> = [],  // from the other hours
 }
 
 // Each change repeats its station's whole history, so there can be far more to print than to read.
 // This many times the hour's own size is as much as is held.
 const most_growth = 4
 
-// Returns none if there's too much to hold, and otherwise adds the hour's unjoined reports.
+// Returns none if there's too much to hold, and otherwise adds the hour's unsettled reports.
 fn Replay.changes_in(
   self,
   hour: Hour,
   edit buffer: List<u8>,
-  edit unjoined: List<Unjoined>,
+  edit unsettled: List<Unsettled>,
 ) -> List<Changes>? {
   var ledger = @ledger_for(hour), room = most_growth * @size_of(hour), found = List<Changes>()
   for run in @runs[hour] {
@@ -125,7 +125,7 @@ fn Replay.changes_in(
     found.push(Changes { run, text })
   }
 
-  unjoined.append(ledger.unjoined())
+  unsettled.append(ledger.unsettled())
   found
 }
 

@@ -124,3 +124,11 @@ pub fn Report.rival_line(self, others: [Report]) -> Int? {
 
   rival.pieces[0].piece.line
 }
+
+// The rival of one report in a station's entry. Only the current one, which is first, is compared
+// with the others.
+pub fn rival_line_in(entry: [Report], at: Size) -> Int? {
+  require at < entry.size
+
+  entry[at].rival_line(if at == 0 { entry[1..] } else { [] })
+}
