@@ -331,6 +331,77 @@ test "a report that another series disputes is damage in every view, while it's 
   expect run == CommandResult { exit_code, stdout: run.stdout, stderr }
 }
 
+test "a correction that never came is noted on the reports that it may replace, and listed"
+    with scenarios {
+  input = part_of("FIRST PT01/01", "EGLL 10112 20087=\nEGPH 10054 20031=")
+    + part_of("COR02 PT01/01", "EGPH 10055 20031=")
+  stdout = """
+    2027-01-07T12Z EGLL FIRST complete  10112 20087 (GBR01, line 2, COR01 outstanding)
+    2027-01-07T12Z EGPH COR02 complete  10055 20031 (GBR01, line 6)
+                    was FIRST complete  10054 20031 (GBR01, line 3)
+
+    """
+  stderr = "bulletins: GBR01 2027-01-07T12Z lacks COR01\n"
+  expect result_of(input) == CommandResult { exit_code: 1, stdout, stderr }
+
+  other_view = result_of(input, each("changes", "bulletins"))
+  expect (other_view.exit_code, other_view.stderr) == (1, stderr)
+  expect not other_view.stdout.contains("outstanding")
+}
+
+test "a report names the lowest later correction of its series and hour that's outstanding"
+    with scenarios {
+  input = part_of("FIRST PT01/01", "EGCC 10098=\nEGLL 10112=\nEGPH 10054=")
+    + part_of("COR01 PT02/02", "EGPH 10055=")
+    + part_of("COR03 PT01/01", "EGCC 10099=")
+    + part_of("FIRST PT01/01", "LFPG 10131=").replace("GBR01", "FRA01")
+    + part_of("FIRST PT01/01", "EGLL 10120=").replace("T12Z", "T13Z")
+  stdout = """
+    2027-01-07T12Z EGCC COR03 complete  10099 (GBR01, line 10)
+                    was FIRST complete  10098 (GBR01, line 2)
+    2027-01-07T12Z EGLL FIRST complete  10112 (GBR01, line 3, COR01 outstanding)
+    2027-01-07T12Z EGPH COR01 complete  10055 (GBR01, line 7, COR02 outstanding)
+                    was FIRST complete  10054 (GBR01, line 4)
+    2027-01-07T12Z LFPG FIRST complete  10131 (FRA01, line 13)
+    2027-01-07T13Z EGLL FIRST complete  10120 (GBR01, line 16)
+
+    """
+  stderr = """
+    bulletins: GBR01 2027-01-07T12Z COR01 in 2 parts lacks PT01
+    bulletins: GBR01 2027-01-07T12Z lacks COR02
+
+    """
+  expect result_of(input) == CommandResult { exit_code: 1, stdout, stderr }
+}
+
+test "corrections that come late aren't outstanding, and nor is a FIRST that never came"
+    with scenarios {
+  input = part_of("COR02 PT02/02", "EGPH 10056=")
+    + part_of("COR01 PT01/01", "EGLL 10113=")
+    + part_of("COR02 PT01/02", "EGCC 10099=")
+  stdout = """
+    2027-01-07T12Z EGCC COR02 complete  10099 (GBR01, line 8)
+    2027-01-07T12Z EGLL COR01 complete  10113 (GBR01, line 5)
+    2027-01-07T12Z EGPH COR02 complete  10056 (GBR01, line 2)
+
+    """
+  expect result_of(input) == CommandResult { stdout }
+}
+
+test "the note comes last on a report's own line, and one line lists all that a series lacks"
+    with scenarios {
+  input = copies_of("FIRST PT01/01", ["EGLL 11111=", "EGLL 11117="])
+    + part_of("COR02 PT01/01", "")
+    + part_of("COR04 PT01/01", "")
+  stdout = """
+    2027-01-07T12Z EGLL FIRST disputed  11111 (GBR01, line 2, 2 copies, line 5 differs, COR01 outstanding)
+                              or        11117 (line 5)
+
+    """
+  stderr = "bulletins: GBR01 2027-01-07T12Z lacks COR01, COR03\n{disputed_on(2)}"
+  expect result_of(input) == CommandResult { exit_code: 1, stdout, stderr }
+}
+
 // Sends more of the feed, and returns what the command prints in response.
 fn reply_to(process: HostProcess, lines: Str) -> Text {
   before = process.stdout().size
