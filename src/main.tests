@@ -3,6 +3,7 @@ import sim
 import tasks
 import server/scenarios { CommandResult, HostProcess, run_command, start_command, write_file }
 import ./feeds
+import ./heading
 import ./plain
 
 const feed = """
@@ -400,6 +401,64 @@ test "the note comes last on a report's own line, and one line lists all that a 
     """
   stderr = "bulletins: GBR01 2027-01-07T12Z lacks COR01, COR03\n{disputed_on(2)}"
   expect result_of(input) == CommandResult { exit_code: 1, stdout, stderr }
+}
+
+// A part that was sent. Each series and hour has two stations of its own, one for each part.
+data SentPart { series: Str, hour: Str, revision: u8, part: Int, has_report: Bool, is_lost: Bool }
+
+fn SentPart.station(self) -> Text { "{@series[..3]}{["A", "B"][@part - 1]}" }
+
+fn any_sent_parts() -> List<SentPart> {
+  var sent = List<SentPart>()
+  for (series, hour) in [("GBR01", "09"), ("GBR01", "12"), ("FRA01", "12")] {
+    for revision in 0..=u8(Sim.below(5)) {
+      for part in 1..=2 {
+        (has_report, is_lost) = (revision == 0 or Sim.below(2) == 0, Sim.below(3) == 0)
+        one = SentPart { series, hour, revision, part, has_report, is_lost }
+        sent.insert(Sim.below(sent.size + 1), one)
+      }
+    }
+  }
+
+  sent
+}
+
+test "whichever parts are lost, a report that may be out of date says so, if the feed shows it" (
+  _run: u8,
+) with scenarios {
+  sent = any_sent_parts()
+  came = sent.filter(one => not one.is_lost)
+  run = result_of(
+    came
+      .map(one => {
+        issue = "{heading.revision_text(one.revision)} PT0{one.part}/02"
+        report = if one.has_report { "{one.station()} 11111=" } else { "" }
+        "< {one.series} 2027-01-07T{one.hour}Z {issue}\n{report}\n>\n"
+      })
+      .join("")
+  )
+
+  for printed in run.stdout.lines() {
+    [hour, station, revision, ..] = printed.words().list() else continue
+    if hour == "was" {
+      expect not printed.contains("outstanding")
+      continue
+    }
+
+    shown = revision.trim_prefix("COR").to_int() else 0
+    own = sent.filter(one => one.series[..3] == station[..3] and one.hour == hour[11..13])
+    missed = own.filter(lost => {
+      left_a_trace = own.any(other => not other.is_lost and other.revision >= lost.revision)
+      lost.is_lost and lost.revision > shown and left_a_trace
+    })
+
+    lowest = missed.map(lost => lost.revision).min() else {
+      expect not printed.contains("outstanding")
+      continue
+    }
+
+    expect (printed.cut_last(',').1, run.exit_code) == (" COR0{lowest} outstanding)", 1)
+  }
 }
 
 // Sends more of the feed, and returns what the command prints in response.
