@@ -11,8 +11,6 @@
     reports are merged, and labeled `complete`.
   - A bulletin's end is lost with all of the next heading as far as its slash. That part's reports
     are filed under the heading before, so a late original can pass for its correction.
-- **Should an original say that its correction may have been lost?** Here it stays `complete` if the
-  correction's part never came or its name was unreadable. Only the list of damage shows that.
 - **Is a report whole if another part has a stray piece from its station?** Here it is, as with
   `EGLL 11111=` in one part and `EGLL ... 22222=` in the next. The stray piece is listed below it as
   truncated. The alternative is to call both truncated, which lets one misread name or part number
@@ -60,7 +58,12 @@
   already disputed isn't.
 - Two series that carry one revision of a report are both listed. The sounder one is current, or
   else the one with more good groups, or else the first series by name.
-- Parts that disagree about how many parts there are belong to different bulletins.
+- Parts that disagree about how many parts there are belong to different bulletins. A correction is
+  outstanding if any of its bulletins lacks a part, even if another is whole.
+- A part has come if its heading has. So a report that's lost from a correction's part doesn't make
+  the correction outstanding, and only the list of damage may show it.
+- At the feed's end, the missing parts are listed first, and then the corrections that never came, by
+  hour and series. A FIRST that never came isn't listed.
 - A byte of noise that isn't printable ASCII is shown as `?`.
 - A split report whose pieces never join up is listed as truncated at the feed's end, on its first line.
   So is each report that the default view labels `disputed`, current or not, whichever view is shown.

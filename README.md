@@ -61,6 +61,15 @@ Each other one gets an `or` line right under its report, in every view that has 
                           or        10112 20087 10054 20031 (line 2)
 ```
 
+At the feed's end, a correction is **outstanding** if a bulletin of it lacks a part, or if none of it
+came but a higher-numbered one of its series and hour did. The default view names the lowest that may
+replace a current report, and leaves the label as it is. Those that never came are listed as damage.
+
+```text
+bulletins: GBR01 2027-01-07T12Z lacks COR01
+2027-01-07T12Z EGLL FIRST complete  10112 20087 (GBR01, line 2, COR01 outstanding)
+```
+
 ## The code
 - A **bulletin** is sent in parts. Each is a start signal `<`, a heading, reports, and an end signal `>`.
 - A **heading** is four words on one line: the series (three capitals and two digits), the hour in

@@ -4,6 +4,7 @@ import ./heading { Hour }
 import ./history { holds_stand_in, is_filing }
 import ./ledger { Ledger }
 import ./listing
+import ./outstanding { Outstanding }
 import ./piece { Heard, Kept, Piece, Station }
 
 pub type Archive { pub readonly hours: Map<Hour, Ledger>, last_used: Size = 0 }
@@ -78,7 +79,12 @@ fn Archive.new_ledger(self, hour: Hour) -> Ledger {
 // The harms that must never happen, from the filing to the printed text. Whatever came before a
 // piece and whatever comes after it, in any hour, a copy that can stand for it is still there, and
 // its station is printed with that issue or a later one. Only the prover calls this.
-pub fn piece_stands(take archive: Archive, heard: Heard, late: [Heard]) -> ProofOnly<Bool> {
+pub fn piece_stands(
+  take archive: Archive,
+  heard: Heard,
+  late: [Heard],
+  outstanding: Outstanding,
+) -> ProofOnly<Bool> {
   claim result
 
   spec piece = heard.piece()
@@ -92,7 +98,7 @@ pub fn piece_stands(take archive: Archive, heard: Heard, late: [Heard]) -> Proof
 
   ledger = archive.hours.get(hour) else return proof_only(false)
   var out = List<u8>()
-  listing.put_reports(edit out, ledger)
+  listing.put_reports(edit out, ledger, outstanding)
   proof listing.listed_issue_is_latest(out, ledger, piece.station, piece.heading.bulletin.revision)
   proof_only(
     holds_stand_in(ledger.pieces(piece.station), piece)

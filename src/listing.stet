@@ -7,6 +7,7 @@ import ./damage
 import ./heading { Bulletin, HourText, Revision }
 import ./history { History }
 import ./ledger { Ledger, Lone }
+import ./outstanding { Outstanding }
 import ./piece { Heard, Kept, Piece, Station, Version, is_group }
 import ./report { Report, is_whole }
 import ./roster { Tally }
@@ -99,7 +100,7 @@ pub spec fn is_listed(out: [u8], ledger: Ledger, station: Station) -> Bool {
 const lookahead = 16
 
 // Every station's entry for the hour, in order of station.
-pub simd fn put_reports(edit out: List<u8>, ledger: Ledger) {
+pub simd fn put_reports(edit out: List<u8>, ledger: Ledger, outstanding: Outstanding) {
   claim every station: Station { is_listed(out, ledger, station) }
   claim put_station.calls.size == ledger.entries.size
 
@@ -120,27 +121,35 @@ pub simd fn put_reports(edit out: List<u8>, ledger: Ledger) {
     }
 
     spec before = out
-    put_station(edit out, ledger, number)
+    put_station(edit out, ledger, number, outstanding)
     proof stay_listed(before, out, ledger)
   }
 }
 
-inline fn put_station(edit out: List<u8>, ledger: Ledger, number: Size) {
+inline fn put_station(edit out: List<u8>, ledger: Ledger, number: Size, outstanding: Outstanding) {
   claim (old out).is_prefix_of(out) and shows(out, old out.size, ledger, ledger.stations.at(number))
 
   (hour, station) = (ledger.hour_text, ledger.stations.at(number))
   match ledger.entries[number] {
     :lone(lone) => {
-      put_lone(edit out, hour, station, lone, ledger.groups[lone.start..])
+      awaited = outstanding.first_after(lone.issue.series(), lone.issue.revision())
+      put_lone(edit out, hour, station, lone, ledger.groups[lone.start..], awaited)
       proof shows_lone(out, old out.size, hour, station, ledger.pieces(station))
     }
-    :full(history) => put_entry(edit out, hour, station, history)
+    :full(history) => put_entry(edit out, hour, station, history, outstanding)
   }
 }
 
 // The entry that `put_entry` would write for a lone report. Its groups are at the start of
 // `groups`.
-inline fn put_lone(edit out: List<u8>, hour: HourText, station: Station, lone: Lone, groups: [u8]) {
+inline fn put_lone(
+  edit out: List<u8>,
+  hour: HourText,
+  station: Station,
+  lone: Lone,
+  groups: [u8],
+  awaited: Revision? = none,
+) {
   claim (
     old out
       + opening(hour, station, lone.issue.revision())
@@ -162,6 +171,17 @@ inline fn put_lone(edit out: List<u8>, hour: HourText, station: Station, lone: L
   out[end + 2..end + 7].copy_from(lone.issue.series().name)
   out.extend_number(lone.line, 10)
   put_copies(edit out, lone.copies)
+  end_line(edit out, awaited)
+}
+
+// Ends a report's line. `awaited` is an outstanding correction that may replace the report.
+inline fn end_line(edit out: List<u8>, awaited: Revision?) {
+  if awaited is some(revision) {
+    out.extend(", ")
+    out.extend(revision_names[revision])
+    out.extend(" outstanding")
+  }
+
   out.extend(")\n")
 }
 
@@ -231,7 +251,7 @@ fn put_history_change(edit out: List<u8>, edit ledger: Ledger, take piece: Piece
 
   ledger.with_history(number, history => {
     if effect is :replaces or current_reading(history) != before {
-      put_entry(edit out, hour, station, history)
+      put_entry(edit out, hour, station, history, Outstanding.new())
     }
   })
 }
@@ -278,7 +298,13 @@ pub fn bulletin_title(tally: Tally) -> Text {
 const label_column = "0000-00-00T00Z AAAA FIRST ".size
 
 // The current report, with those that it replaces below it.
-fn put_entry(edit out: List<u8>, hour: HourText, station: Station, history: History) {
+fn put_entry(
+  edit out: List<u8>,
+  hour: HourText,
+  station: Station,
+  history: History,
+  outstanding: Outstanding,
+) {
   claim (old out).is_prefix_of(out)
   claim history.pieces.is_empty() or has_entry_at(out, old out.size, hour, station, history.pieces)
 
@@ -289,7 +315,8 @@ fn put_entry(edit out: List<u8>, hour: HourText, station: Station, history: Hist
   out.push(' ')
   out.extend(station.name)
   put_revision(edit out, current)
-  put_report(edit out, current, rival_line)
+  awaited = outstanding.first_after(current.bulletin().series, current.bulletin().revision)
+  put_report(edit out, current, rival_line, awaited)
 
   spec line = headline(hour, station, current.pieces, rival_line is not none)
   prove (old out + line).is_prefix_of(out)
@@ -314,14 +341,14 @@ inline fn put_revision(edit out: List<u8>, found: Report) {
 }
 
 // The rest of a report's line.
-fn put_report(edit out: List<u8>, found: Report, rival_line: Int?) {
+fn put_report(edit out: List<u8>, found: Report, rival_line: Int?, awaited: Revision? = none) {
   claim (old out + [' '] + content(found.pieces, rival_line is not none)).is_prefix_of(out)
 
   out.push(' ')
   put_content(edit out, found, rival_line)
   out.extend(" (")
   put_source(edit out, found, rival_line)
-  out.extend(")\n")
+  end_line(edit out, awaited)
 }
 
 // The report's label and groups. Those that aren't five digits are in brackets.

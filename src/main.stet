@@ -3,9 +3,11 @@ import cli
 import io
 import ./archive { Archive }
 import ./cutter { Cutter, Event }
+import ./heading { Hour }
 import ./ledger { Ledger }
 import ./listing
 import ./notices { Notices }
+import ./outstanding { Outstanding }
 import ./piece { Heard }
 import ./replay { Replay }
 import ./roster { Roster }
@@ -62,7 +64,7 @@ fn cut_feed<E>(
   edit feed: io.Reader,
   edit notices: Notices,
   file: fn(take Heard) fails E,
-) -> Roster {
+) -> (Roster, Map<Hour, Outstanding>) {
   var roster = Roster.new(), cutter = Cutter.new()
   each_run_of_lines(edit feed, lines => {
     note_events(cutter.skim(lines, file), edit roster, edit notices)
@@ -70,14 +72,29 @@ fn cut_feed<E>(
   })
 
   note_events(cutter.finish(), edit roster, edit notices)
-  notices.list_missing_parts(roster)
-  roster
+  corrections = outstanding.by_hour(roster)
+  notices.list_missing(roster, corrections)
+  (roster, corrections)
 }
 
 fn note_events(events: [Event], edit roster: Roster, edit notices: Notices) {
   for event in events {
     if event is :heading(heading, _) { roster.add(heading) }
     if event is :damage(line, damage) { notices.add_damage(line, "{damage}") }
+  }
+}
+
+fn put_hour(
+  edit out: List<u8>,
+  view: View,
+  ledger: Ledger,
+  roster: Roster,
+  corrections: Map<Hour, Outstanding>,
+) {
+  if view is :bulletins {
+    listing.put_bulletins(edit out, roster.bulletins(ledger.hour), ledger)
+  } else {
+    listing.put_reports(edit out, ledger, corrections.get(ledger.hour) else Outstanding.new())
   }
 }
 
@@ -88,17 +105,12 @@ fn print_at_end(
   print: fn([u8]) fails io.Error,
 ) {
   var archive = Archive.new(), out = List<u8>()
-  roster = cut_feed(edit feed, edit notices, (take heard) => archive.add(heard))
+  (roster, corrections) = cut_feed(edit feed, edit notices, (take heard) => archive.add(heard))
   notices.list_unsettled(archive.unsettled())
   for hour in roster.sorted_hours() {
     no_reports = Ledger.new(hour)
     ledger = archive.hours.get(hour) else no_reports
-    if view is :bulletins {
-      listing.put_bulletins(edit out, roster.bulletins(hour), ledger)
-    } else {
-      listing.put_reports(edit out, ledger)
-    }
-
+    put_hour(edit out, view, ledger, roster, corrections)
     print(out)
     out.clear()
   }
@@ -134,8 +146,9 @@ fn replay_file(file: io.File, size: Size, options: Options, chunk: Size) -> Bool
   replay = Replay { file, runs: found.runs, job_size: chunk, read_size: min(chunk, 64 * 1024) }
   unsettled = match options.show {
     :changes => replay.print_changes()
-    :bulletins => replay.print_hours(found.roster)
-    else => replay.print_hours(none)
+    else => replay.print_hours((edit out, ledger) => {
+      put_hour(edit out, options.show, ledger, found.roster, found.outstanding)
+    })
   }
 
   found.notices.list_unsettled(unsettled)

@@ -389,6 +389,16 @@ test "corrections that come late aren't outstanding, and nor is a FIRST that nev
   expect result_of(input) == CommandResult { stdout }
 }
 
+test "a correction is outstanding if one bulletin of it lacks a part, though another is whole"
+    with scenarios {
+  (early, late) = each(("01/01", "01/02"), ("01/02", "01/01"))
+  input = part_of("COR98 PT01/01", "EGLL 11111=")
+    + part_of("COR99 PT{early}", "")
+    + part_of("COR99 PT{late}", "")
+  expect result_of(input).stdout
+    == "2027-01-07T12Z EGLL COR98 complete  11111 (GBR01, line 2, COR99 outstanding)\n"
+}
+
 test "the note comes last on a report's own line, and one line lists all that a series lacks"
     with scenarios {
   input = copies_of("FIRST PT01/01", ["EGLL 11111=", "EGLL 11117="])

@@ -1,7 +1,9 @@
 // Lists the feed's damage on standard error, with one write for each batch.
 import unix { Stderr }
 import ./damage { Unsettled }
+import ./heading { Hour, revision_text }
 import ./listing
+import ./outstanding { Outstanding }
 import ./roster { Roster }
 
 // Every notice is printable ASCII, so none needs escaping.
@@ -14,14 +16,21 @@ pub fn Notices.add_damage(edit self, line: Int, message: Str) {
   if not @is_quiet { @pending.add("bulletins: line {line}: {message}\n") }
 }
 
-// Lists the parts that never came, at the feed's end.
-pub fn Notices.list_missing_parts(edit self, roster: Roster) {
-  for tally in roster.unfinished() {
-    @saw_damage = true
-    if not @is_quiet { @pending.add("bulletins: {listing.bulletin_title(tally)}\n") }
+// Lists the parts and then the corrections that never came, at the feed's end.
+pub fn Notices.list_missing(edit self, roster: Roster, outstanding: Map<Hour, Outstanding>) {
+  for tally in roster.unfinished() { @add(listing.bulletin_title(tally)) }
+  for hour, corrections in outstanding {
+    for (series, revisions) in corrections.never_came() {
+      @add("{series} {hour} lacks {revisions.map(revision_text).join(", ")}")
+    }
   }
 
   @flush()
+}
+
+fn Notices.add(edit self, message: Str) {
+  @saw_damage = true
+  if not @is_quiet { @pending.add("bulletins: {message}\n") }
 }
 
 // Lists the reports that are disputed or never joined up, once every piece has been filed.

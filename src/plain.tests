@@ -3,7 +3,7 @@
 import server/scenarios { CommandResult }
 import ./cutter { Cutter }
 import ./damage
-import ./heading { Bulletin, Hour, Part }
+import ./heading { Bulletin, Hour, Part, Series }
 import ./history { History }
 import ./piece { Piece, Station, is_group }
 import ./report { Report }
@@ -23,7 +23,7 @@ pub fn run(feed: [u8], view: Str) -> CommandResult {
         history.add(piece)
         heard.push(piece)
         if current_reading(history) != before {
-          changes.add(entry(hour, piece.station, history, heard))
+          changes.add(entry(hour, piece.station, history, heard, Map()))
         }
       }
     }
@@ -52,6 +52,13 @@ pub fn run(feed: [u8], view: Str) -> CommandResult {
     }
   }
 
+  for (hour, series) in Set.of(parts.keys().map(sent => (sent.hour, sent.series))).keys().sorted() {
+    lacking = never_came(parts, hour, series).map(heading.revision_text)
+    if not lacking.is_empty() {
+      stderr.add("bulletins: {series} {hour} lacks {lacking.join(", ")}\n")
+    }
+  }
+
   var unsettled = List<(Int, Text, Bool)>()
   for (_, station), history in histories {
     reports = history.reports()
@@ -72,10 +79,30 @@ pub fn run(feed: [u8], view: Str) -> CommandResult {
   stdout = match view {
     "changes" => changes
     "bulletins" => bulletins
-    else => keys.map(key => entry(key.0, key.1, histories[key], heard)).join("")
+    else => keys.map(key => entry(key.0, key.1, histories[key], heard, parts)).join("")
   }
 
   CommandResult { exit_code: if stderr.is_empty() { 0 } else { 1 }, stdout, stderr }
+}
+
+// The parts that came, of each bulletin.
+type Parts = Map<Bulletin, List<Part>>
+
+fn never_came(parts: Parts, hour: Hour, series: Series) -> List<u8> {
+  came = parts.keys().filter(sent => (sent.hour, sent.series) == (hour, series))
+  List.filled_by(99, at => u8(at + 1)).filter(revision => {
+    came.all(sent => sent.revision != revision) and came.any(sent => sent.revision > revision)
+  })
+}
+
+fn outstanding_note(parts: Parts, shown: Bulletin) -> Text {
+  unfinished = parts.keys().filter(sent => {
+    (sent.hour, sent.series) == (shown.hour, shown.series) and Set.of(parts[sent]).size < sent.parts
+  })
+
+  outstanding = never_came(parts, shown.hour, shown.series) + unfinished.map(sent => sent.revision)
+  lowest = outstanding.filter(revision => revision > shown.revision).min() else return ""
+  ", {heading.revision_text(lowest)} outstanding"
 }
 
 fn current_reading(history: History) -> Text {
@@ -84,13 +111,19 @@ fn current_reading(history: History) -> Text {
   "{current.bulletin().revision} {content(current, reports[1..])}"
 }
 
-fn entry(hour: Hour, station: Station, history: History, heard: [Piece]) -> Text {
+fn entry(hour: Hour, station: Station, history: History, heard: [Piece], parts: Parts) -> Text {
   reports = history.reports()
   var text = ""
   for at, found in reports {
     start = if at == 0 { "{hour} {station}" } else { "was".pad_start(19) }
     revision = heading.revision_text(found.bulletin().revision)
-    text.add("{start} {revision} {line_of(found, if at == 0 { reports[1..] } else { [] })}\n")
+    line = if at == 0 {
+      line_of(found, reports[1..], outstanding_note(parts, found.bulletin()))
+    } else {
+      line_of(found, [])
+    }
+
+    text.add("{start} {revision} {line}\n")
     text.add(other_versions(found, heard, 26))
   }
 
@@ -122,13 +155,13 @@ fn words_of(piece: Piece) -> Text {
   "{start} {piece.groups.utf8_lossy()} {end}".words().map(word => " {word}").join("")
 }
 
-fn line_of(found: Report, others: [Report]) -> Text {
+fn line_of(found: Report, others: [Report], note: Str = "") -> Text {
   lines = found.pieces.map(kept => "{kept.piece.line}").join("+")
   var source = "{found.bulletin().series}, line {lines}"
   copies = found.pieces.map(kept => kept.copies).min() else 1
   if copies > 1 { source.add(", {copies} copies") }
   if found.rival_line(others) is some(line) { source.add(", line {line} differs") }
-  "{content(found, others)} ({source})"
+  "{content(found, others)} ({source}{note})"
 }
 
 fn content(found: Report, others: [Report]) -> Text {

@@ -8,7 +8,6 @@ import ./heading { Hour }
 import ./ledger { Ledger }
 import ./listing
 import ./piece { Heard }
-import ./roster { Roster }
 import ./survey { Run }
 
 // `job_size` is the least that a core takes at once, and `read_size` the most that it reads at
@@ -20,9 +19,9 @@ pub data Replay {
   read_size: Size,
 } where read_size > 0
 
-// Prints the reports, or the bulletins if it's given their roster. Like `print_changes`, it returns
-// the damage that the first pass couldn't see.
-pub fn Replay.print_hours(self, roster: Roster?) -> List<Unsettled> {
+// Prints what `put` writes of each hour's ledger. Like `print_changes`, it returns the damage that
+// the first pass couldn't see.
+pub fn Replay.print_hours(self, put: fn(edit List<u8>, Ledger)) -> List<Unsettled> {
   cores.fold(
     @jobs(@runs.keys().sorted()),
     :in_order,
@@ -42,11 +41,7 @@ pub fn Replay.print_hours(self, roster: Roster?) -> List<Unsettled> {
           )
         }
 
-        match roster {
-          some(heard) => listing.put_bulletins(edit out, heard.bulletins(hour), ledger)
-          none => listing.put_reports(edit out, ledger)
-        }
-
+        put(edit out, ledger)
         unsettled.append(ledger.unsettled())
       }
 

@@ -34,12 +34,25 @@ pub fn Roster.unfinished(self) -> List<Tally> {
   @sorted_hours().flat_map(hour => @tallies(hour, 1))
 }
 
+// Passes on each of the hour's bulletins that's a correction, and whether it lacks a part.
+pub fn Roster.each_correction(self, hour: Hour, handle: fn(Bulletin, Bool)) {
+  bulletins = @hours.get(hour) else return
+  for issue, heard in bulletins {
+    bulletin = issue.heading(hour).bulletin
+    if bulletin.revision > 0 { handle(bulletin, count_missing(bulletin, heard) > 0) }
+  }
+}
+
+fn count_missing(bulletin: Bulletin, heard: PartSet) -> Int {
+  bulletin.parts - heard.sum(bits => bits.count_ones())
+}
+
 fn Roster.tallies(self, hour: Hour, least_missing: Int) -> List<Tally> {
   var found = List<Tally>()
   bulletins = @hours.get(hour) else return found
   for issue, heard in bulletins {
     bulletin = issue.heading(hour).bulletin
-    if bulletin.parts - heard.sum(bits => bits.count_ones()) < least_missing { continue }
+    if count_missing(bulletin, heard) < least_missing { continue }
 
     var missing = List<Part>()
     for part in 1..=bulletin.parts {

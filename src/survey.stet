@@ -9,6 +9,7 @@ import io
 import ./cutter { Cutter, Event, Place }
 import ./heading { Heading, Hour }
 import ./notices { Notices }
+import ./outstanding { Outstanding }
 import ./roster { Roster }
 
 // A stretch of the file whose reports are all from one hour. It goes from the end of its first
@@ -18,7 +19,12 @@ pub data Run { heading: Heading, start: Place, end: Size }
 pub fn Run.size(self) -> Size { @end - @start.offset }
 
 // The hours are in the order that they first came.
-pub data Survey { runs: Map<Hour, List<Run>>, roster: Roster, notices: Notices }
+pub data Survey {
+  runs: Map<Hour, List<Run>>,
+  roster: Roster,
+  outstanding: Map<Hour, Outstanding>,
+  notices: Notices,
+}
 
 // Puts the chunks together, in order.
 type Surveyor {
@@ -133,8 +139,9 @@ fn Surveyor.finish(take self, size: Size) -> Survey {
   @cut_seam()
   @note(findings_in(@cutter.finish()), 0)
   @end_run(size)
-  @notices.list_missing_parts(@roster)
-  Survey { runs: @runs, roster: @roster, notices: @notices }
+  corrections = outstanding.by_hour(@roster)
+  @notices.list_missing(@roster, corrections)
+  Survey { runs: @runs, roster: @roster, outstanding: corrections, notices: @notices }
 }
 
 fn Surveyor.cut_seam(edit self) {

@@ -1,0 +1,59 @@
+// Works out which of an hour's corrections haven't all come, once the feed has ended.
+import ./heading { Hour, Revision, Series }
+import ./roster { Roster }
+
+// How much of a correction came. It's partial if any bulletin of it lacks a part.
+type Arrival = absent | whole | partial
+
+// Each series' arrivals are by revision, up to the highest that came. A FIRST is never outstanding,
+// so it counts as whole. A series with nothing outstanding is left out.
+pub type Outstanding { by_series: Map<Series, List<Arrival>> = Map() }
+
+pub fn Outstanding.new() -> Outstanding { Outstanding {} }
+
+// The hours that have an outstanding correction, in order.
+pub fn by_hour(roster: Roster) -> Map<Hour, Outstanding> {
+  var hours = Map<Hour, Outstanding>()
+  for hour in roster.sorted_hours() {
+    var by_series = Map<Series, List<Arrival>>()
+    roster.each_correction(hour, (bulletin, lacks_part) => {
+      edit arrivals = by_series.get_or_insert(bulletin.series, [:whole])
+      arrivals.grow_to(bulletin.revision + 1, :absent)
+      edit arrival = arrivals[bulletin.revision]
+      if arrival is not :partial {
+        arrival = if lacks_part { :partial } else { :whole }
+      }
+    })
+
+    gaps = by_series.filter((_, arrivals) => arrivals.any(arrival => arrival is not :whole))
+    if not gaps.is_empty() { hours[hour] = Outstanding { by_series: gaps } }
+  }
+
+  hours
+}
+
+// The lowest that may replace a report from this series and revision.
+pub inline fn Outstanding.first_after(self, series: Series, revision: Revision) -> Revision? {
+  if @by_series.is_empty() { return none }
+  arrivals = try @by_series.get(series)
+  for later in revision + 1..arrivals.size {
+    if arrivals[later] is not :whole { return u8(later) }
+  }
+
+  none
+}
+
+// The series that have corrections of which nothing came, in order, each with those corrections.
+pub fn Outstanding.never_came(self) -> List<(Series, List<Revision>)> {
+  var found = List<(Series, List<Revision>)>()
+  for series in @by_series.keys().sorted() {
+    var absent = List<Revision>()
+    for revision, arrival in @by_series[series] {
+      if arrival is :absent { absent.push(u8(revision)) }
+    }
+
+    if not absent.is_empty() { found.push((series, absent)) }
+  }
+
+  found
+}
