@@ -471,6 +471,19 @@ test "whichever parts are lost, a report that may be out of date says so, if the
   }
 }
 
+test "a part that's lost but for its signals is damage" with scenarios {
+  input = part_of("FIRST PT01/01", "EGLL 10112 20087=") + "<\n>\n"
+  stdout = "2027-01-07T12Z EGLL FIRST complete  10112 20087 (GBR01, line 2)\n"
+  stderr = "bulletins: line 4: a start signal has no heading\n"
+  expect result_of(input) == CommandResult { exit_code: 1, stdout, stderr }
+
+  other_view = result_of(input, each("changes", "bulletins"))
+  expect (other_view.exit_code, other_view.stderr) == (1, stderr)
+
+  boundaries = result_of(input, "boundaries")
+  expect boundaries == CommandResult { stdout: boundaries.stdout }
+}
+
 // Sends more of the feed, and returns what the command prints in response.
 fn reply_to(process: HostProcess, lines: Str) -> Text {
   before = process.stdout().size
