@@ -484,6 +484,45 @@ test "a part that's lost but for its signals is damage" with scenarios {
   expect boundaries == CommandResult { stdout: boundaries.stdout }
 }
 
+test "just the start signals with nothing after them are listed, in a pipe and in any chunks" (
+  count: u8,
+) with scenarios {
+  scraps = [
+    "<",
+    "<",
+    "<",
+    ">",
+    " ",
+    "\t",
+    "\r",
+    "\n",
+    "\n",
+    "=",
+    "#",
+    "12345",
+    "...",
+    "EGLL",
+    "GBR01 2027-01-07T12Z FIRST PT01/01",
+  ]
+  input = List.filled_by(count % 40, _ => sim.one_of(scraps)).join("")
+  var expected = List<Text>()
+  for at, byte in input.bytes {
+    if byte == '<' and input[at + 1..].trim_start().bytes.first() is none | some('<' | '>') {
+      line = input[..at].count("\n") + 1
+      expected.push("bulletins: line {line}: a start signal has no heading")
+    }
+  }
+
+  chunk = 1 + Sim.below(20)
+  scenarios.run(() => command(chunk), autostart: false, files: [("input", input)], () => {
+    run = run_command("", input: input)
+    listed = run.stderr.lines().filter(line => line.ends_with("a start signal has no heading"))
+    expect (input, listed.join("\n")) == (input, expected.join("\n"))
+    expect expected.is_empty() or run.exit_code == 1
+    expect run_command("input") == run
+  })
+}
+
 // Sends more of the feed, and returns what the command prints in response.
 fn reply_to(process: HostProcess, lines: Str) -> Text {
   before = process.stdout().size
