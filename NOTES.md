@@ -43,6 +43,8 @@
 - A `=` or `...` that would end a report is taken for noise, and the report is truncated, if a digit or
   a dot follows it before the next line end, start signal or three capitals in a row.
 - A heading counts even without its start signal.
+- A start signal with only blanks and line ends before the next signal or the feed's end is listed as
+  damage, on its own line. A lone `=` isn't a blank, so `<=>` isn't listed.
 - Unreadable text is skipped. If it has a slash, or more than two bytes that aren't digits or blanks
   (six, if it ends with `=`), it may have been a heading, so the open bulletin ends there.
 - A report outside any bulletin is skipped, since its hour and revision aren't known.

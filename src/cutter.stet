@@ -23,6 +23,7 @@ pub type Cutter {
   offset: Size = 0,  // of the text that it's given next, or is reading
   line: Int = 1,
   saw_start_signal: Bool = false,  // and no heading or end signal since
+  bare_signal_line: Int? = none,   // of a start signal with only blanks and line ends since
   open: Heading? = none,
   events: List<Event> = [],
 }
@@ -60,7 +61,12 @@ pub fn Cutter.new() -> Cutter { Cutter {} }
 
 // These two take up a feed in the middle, at points where it doesn't matter what came before.
 pub fn Cutter.after_start_signal(place: Place) -> Cutter {
-  Cutter { offset: place.offset, line: place.line, saw_start_signal: true }
+  Cutter {
+    offset: place.offset,
+    line: place.line,
+    saw_start_signal: true,
+    bare_signal_line: place.line,
+  }
 }
 
 pub fn Cutter.after_heading(open: Heading, end: Place) -> Cutter {
@@ -188,13 +194,20 @@ fn Cutter.read_unusual<E>(edit self, line: [u8], file: fn(take Heard) fails E) {
 
 // Says that the feed has ended.
 pub fn Cutter.finish(edit self) -> List<Event> {
+  @note_bare_signal()
   @close_unended()
   @events.take()
 }
 
 fn Cutter.read_signal(edit self, is_start: Bool) {
+  @note_bare_signal()
   if is_start { @close_unended() } else { @open = none }
   @saw_start_signal = is_start
+  if is_start { @bare_signal_line = @line }
+}
+
+fn Cutter.note_bare_signal(edit self) {
+  if @bare_signal_line.take() is some(line) { @events.push(:damage(line, :bare_signal)) }
 }
 
 fn Cutter.close_unended(edit self) {
@@ -269,6 +282,8 @@ fn Cutter.end_span(edit self, span: Span, lines: [u8], end: Size, ending: Ending
 
   (text_start, text_end) = without_blanks(lines, span.start, end)
   text = lines[text_start..text_end]
+  is_bare = span.station is none and text.is_empty() and ending is not :closed
+  if not is_bare { @bare_signal_line = none }
   proof cuts.stays_open(lines, span.start, end)
   proof headings_end_span(lines, span, text_start, text_end, end)
   station = span.station else {
@@ -340,6 +355,7 @@ fn Cutter.open_bulletin(edit self, found: Heading, end: Size) {
   @close_unended()
   if not @saw_start_signal { @note(:no_start_signal(found)) }
   @saw_start_signal = false
+  @bare_signal_line = none
   @open = found
   @events.push(:heading(found, Place { offset: end, line: @line }))
 }

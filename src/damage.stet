@@ -5,6 +5,7 @@ import ./piece { Station }
 pub type Damage =
   | no_start_signal(Heading)
   | no_end_signal(Heading)
+  | bare_signal
   | abandoned(Heading)
   | unreadable(Text)
   | no_heading(Station)
@@ -17,6 +18,7 @@ pub Damage is Shown {
     match self {
       :no_start_signal(heading) => "{heading} has no start signal"
       :no_end_signal(heading) => "{heading} never closed"
+      :bare_signal => "a start signal has no heading"
       :abandoned(heading) => "that may have been a heading, so {heading} ends here"
       :unreadable(excerpt) => "skipped unreadable text: {excerpt}"
       :no_heading(station) => "skipped a report from {station} that has no heading"
