@@ -29,7 +29,7 @@ spec fn Archive.has_filed(self, before: Archive, piece: Piece) -> Bool {
       if hour == piece.heading.bulletin.hour and station == piece.station {
         is_filing(before.pieces(hour, station), piece, @pieces(hour, station))
       } else {
-        @pieces(hour, station) == before.pieces(hour, station)
+        identical(@pieces(hour, station), before.pieces(hour, station))
       }
     }
   }
@@ -59,7 +59,9 @@ pub fn Archive.unsettled(self) -> List<Unsettled> {
 inline fn Archive.turn_to(edit self, hour: Hour) {
   claim @last_used < @hours.size and @hours.key_at(@last_used) == hour
   claim every when: Hour {
-    every station: Station { @pieces(when, station) == (old self).pieces(when, station) }
+    every station: Station {
+      identical(@pieces(when, station), (old self).pieces(when, station))
+    }
   }
 
   if @last_used >= @hours.size or @hours.key_at(@last_used) != hour { @look_up(hour) }

@@ -88,12 +88,13 @@ pub spec fn Ledger.has_filed(self, before: Ledger, piece: Piece) -> Bool {
   @hour == before.hour
     and is_filing(before.pieces(piece.station), piece, @pieces(piece.station))
     and every other: Station {
-      other == piece.station or @pieces(other) == before.pieces(other)
+      other == piece.station or identical(@pieces(other), before.pieces(other))
     }
 }
 
 pub spec fn Ledger.has_the_same_as(self, before: Ledger) -> Bool {
-  @hour == before.hour and every station: Station { @pieces(station) == before.pieces(station) }
+  @hour == before.hour
+    and every station: Station { identical(@pieces(station), before.pieces(station)) }
 }
 
 pub inline fn Ledger.add(edit self, take heard: Heard) {
@@ -120,7 +121,7 @@ pub inline fn Ledger.add_lone(edit self, sound: SoundPiece) -> Filing {
   claim if result is :first(lone) {
     (lone.issue, Int(lone.size)) == (sound.issue, sound.size)
       and not (sound.resumes or sound.is_continued)
-      and @pieces(sound.station) == [Kept(sound.piece())]
+      and identical(@pieces(sound.station), [Kept(sound.piece())])
   }
 
   claim if result is :repeat {
@@ -201,7 +202,7 @@ pub fn Ledger.unsettled(self) -> List<Unsettled> {
 
 // Passes on the history of the station with this number, even if it's kept as a lone report.
 pub fn Ledger.with_history<R: Owned>(self, number: Size, look: fn(History) -> R) -> R {
-  claim before pass_on(history, _) { history.pieces == @pieces(@stations.at(number)) }
+  claim before pass_on(history, _) { identical(history.pieces, @pieces(@stations.at(number))) }
 
   match @entries[number] {
     :lone(lone) => pass_on(@history_of(@stations.at(number), lone), look)
@@ -215,7 +216,7 @@ inline fn pass_on<R: Owned>(history: History, look: fn(History) -> R) -> R { loo
 fn Ledger.history_of(self, station: Station, lone: Lone) -> History {
   proved require are_whole_groups(@groups, lone.start, lone.start + lone.size)
 
-  claim result.pieces == [Kept(lone.piece(@hour, station, @groups), lone.copies)]
+  claim identical(result.pieces, [Kept(lone.piece(@hour, station, @groups), lone.copies)])
 
   sound = SoundPiece(@hour, lone.issue, station, @groups[lone.start..], lone.size, lone.line)
   History.of(Kept(sound.to_piece(), lone.copies))

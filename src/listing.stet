@@ -295,8 +295,6 @@ pub fn bulletin_title(tally: Tally) -> Text {
   "{title} lacks {tally.missing.map(part => "PT{part.zero_pad(2)}").join(", ")}"
 }
 
-const label_column = "0000-00-00T00Z AAAA FIRST ".size
-
 // The current report, with those that it replaces below it.
 fn put_entry(
   edit out: List<u8>,
@@ -326,12 +324,21 @@ fn put_entry(
 
   prove is_headline(line, hour, station, history.pieces)
 
-  put_other_versions(edit out, current, indent: label_column)
-  for at in 1..reports.size {
-    out.extend("                was")
-    put_revision(edit out, reports[at])
-    put_report(edit out, reports[at], report.rival_line_in(reports, at))
-    put_other_versions(edit out, reports[at], indent: label_column)
+  put_below_headline(edit out, reports)
+}
+
+// The current report's other versions, and then each report that it replaces with its own.
+fn put_below_headline(edit out: List<u8>, reports: [Report]) {
+  claim (old out).is_prefix_of(out)
+
+  for at, found in reports {
+    if at > 0 {
+      out.extend("                was")
+      put_revision(edit out, found)
+      put_report(edit out, found, report.rival_line_in(reports, at))
+    }
+
+    put_other_versions(edit out, found, indent: "0000-00-00T00Z AAAA FIRST ".size)
   }
 }
 

@@ -169,6 +169,23 @@ pub type Kept {
     spare.heading == @piece.heading and spare.condition() == @piece.condition()
   }
 
+  // The versions are sound copies from this part, and any copy that may be shown is one of them.
+  claim every wording, version in @versions {
+    version.first.wording() == wording
+      and version.first.heading == @piece.heading
+      and version.first.condition() is :complete
+  }
+
+  claim if @versions.is_empty() {
+    @spares.is_empty() or @piece.condition() is not :complete
+  } else {
+    is_version(@piece, @versions) and every spare in @spares { is_version(spare, @versions) }
+  }
+
+spec fn is_version(piece: Piece, versions: Map<Wording, Version>) -> Bool {
+  versions.get(piece.wording()) is some(version) and version.first == piece
+}
+
 // The copies are all alike.
 pub inline fn Kept.new(take piece: Piece, copies: Int = 1) -> Kept {
   sound_copies = if piece.condition() is :complete { copies } else { 0 }
@@ -176,15 +193,15 @@ pub inline fn Kept.new(take piece: Piece, copies: Int = 1) -> Kept {
 }
 
 pub spec fn Kept.has(self, piece: Piece) -> Bool {
-  @piece == piece or @spares.has(piece) or @versions.get(piece.wording())?.first == piece
+  @piece == piece or @spares.has(piece) or is_version(piece, @versions)
 }
 
 // Of two copies that are equally sound and fit equally well, the one with more merit is shown.
-fn Kept.merit(self, piece: Piece) -> (Int, Int, Int) {
-  at = @versions.position(piece.wording()) else return (0, piece.good_groups(), -piece.line)
+fn Piece.merit(self, versions: Map<Wording, Version>) -> (Int, Int, Int) {
+  at = versions.position(@wording()) else return (0, @good_groups(), -@line)
 
   // Copies may share a line, so the first version is known by its position.
-  (@versions.value_at(at).copies, piece.good_groups(), -at)
+  (versions.value_at(at).copies, @good_groups(), -at)
 }
 
 // The line of the first version that isn't shown.
@@ -253,9 +270,9 @@ pub fn Kept.add_copy(edit self, take other: Piece) {
   }
 
   if other.joins() == @piece.joins() {
-    if @merit(other) > @merit(@piece) { @piece = other }
+    if other.merit(@versions) > @piece.merit(@versions) { @piece = other }
   } else if @spares.find_where(spare => spare.joins() == other.joins()) is some(at) {
-    if @merit(other) > @merit(@spares[at]) { @spares[at] = other }
+    if other.merit(@versions) > @spares[at].merit(@versions) { @spares[at] = other }
   } else {
     @spares.push(other)
   }
@@ -271,5 +288,5 @@ pub fn Kept.fit(edit self, wanted: Joins) {
 }
 
 fn Kept.rank(self, piece: Piece, wanted: Joins) -> (Int, (Int, Int, Int)) {
-  (piece.fitting_ends(wanted), @merit(piece))
+  (piece.fitting_ends(wanted), piece.merit(@versions))
 }

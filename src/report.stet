@@ -79,7 +79,7 @@ fn belong_together(before: Piece, next: Piece) -> Bool {
 // Whether `run` is some of the pieces that are next to each other.
 pub spec fn is_run_of(run: [Kept], pieces: [Kept]) -> Bool {
   any start in 0..pieces.size {
-    any end in start + 1..=pieces.size { run == pieces[start..end] }
+    any end in start + 1..=pieces.size { identical(run, pieces[start..end]) }
   }
 }
 
