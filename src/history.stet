@@ -1,20 +1,36 @@
 // All that has been heard about one station and hour, and which of it is current.
 import ./heading { Bulletin, Heading }
-import ./piece { Joins, Kept, Piece, can_stand_for }
+import ./piece { Joins, Kept, Piece, can_stand_for, is_same_version }
 import ./report { Report }
 
 pub type History { pub readonly pieces: List<Kept> }
-  // The pieces are in the order of their headings, with one for each.
-  claim every later in 0..@pieces.size {
-    every earlier in 0..later {
-      @pieces[earlier].piece.heading < @pieces[later].piece.heading
-    }
+  claim are_in_order(@pieces)
+  claim every at in 0..@pieces.size { shows_winner(@pieces, at) }
+
+// Whether the pieces are in the order of their headings, with one for each.
+spec fn are_in_order(pieces: [Kept]) -> Bool {
+  every later in 0..pieces.size {
+    every earlier in 0..later { pieces[earlier].piece.heading < pieces[later].piece.heading }
   }
+}
+
+// Whether no version of this piece fits the other parts better than the one that's shown, or as
+// well with more copies.
+spec fn shows_winner(pieces: [Kept], at: Int) -> Bool {
+  kept = pieces.get(at) else return true
+  bulletin = kept.piece.heading.bulletin
+  kept.shows_winner(Joins {
+    before: pieces.get(at - 1)?.piece.heading.bulletin == bulletin,
+    after: pieces.get(at + 1)?.piece.heading.bulletin == bulletin,
+  })
+}
 
 pub fn History.new() -> History { History { pieces: [] } }
 
 // It has room for another piece, since one is usually about to be added.
 pub fn History.of(take kept: Kept) -> History {
+  proved require kept.versions.is_empty()
+
   var pieces = List<Kept>()
   pieces.reserve(2)
   pieces.push(kept)
@@ -40,13 +56,19 @@ pub spec fn holds_stand_in(pieces: [Kept], piece: Piece) -> Bool {
   any held: Piece { holds(pieces, held) and can_stand_for(held, piece) }
 }
 
+spec fn votes_for(pieces: [Kept], piece: Piece) -> Int { pieces.sum(kept => kept.votes_for(piece)) }
+
 // What filing a piece may do to a station's pieces. Nothing is made up or altered, and a piece is
-// only left out in favor of a copy that can stand for it.
+// only left out in favor of a copy that can stand for it. If it's sound, it's one more vote for its
+// own version.
 pub spec fn is_filing(before: [Kept], piece: Piece, after: [Kept]) -> Bool {
   (every held: Piece {
     if holds(after, held) { held == piece or holds(before, held) }
   })
     and holds_stand_in(after, piece)
+    and (every other: Piece {
+      votes_for(after, other) == votes_for(before, other) + Int(is_same_version(piece, other))
+    })
     and every had: Piece {
       if holds(before, had) {
         holds(after, had) or (holds(after, piece) and can_stand_for(piece, had))
@@ -70,36 +92,60 @@ pub fn History.add(edit self, take piece: Piece) {
 
   claim if (old piece).condition() is :complete { @has_sound_copy((old piece).heading) }
 
-  at = @pieces.partition_point(kept => kept.piece.heading < piece.heading)
-  if at < @pieces.size and @pieces[at].piece.heading == piece.heading {
-    @pieces[at].add_copy(piece)
-  } else {
-    @pieces.insert(at, Kept(piece))
-  }
+  at = put(edit @pieces, piece)
 
   // A new piece may also change which copies fit on either side of it.
-  @fit(at - 1)
-  @fit(at)
-  @fit(at + 1)
+  fit(edit @pieces, at - 1)
+  fit(edit @pieces, at)
+  fit(edit @pieces, at + 1)
+}
+
+// Adds the piece or counts it as a copy, and returns its position.
+inline fn put(edit pieces: List<Kept>, take piece: Piece) -> Size {
+  proved require are_in_order(pieces), every at in 0..pieces.size { shows_winner(pieces, at) }
+
+  claim are_in_order(pieces) and is_filing(old pieces, old piece, pieces)
+  claim every at in 0..pieces.size { result - 1 <= at <= result + 1 or shows_winner(pieces, at) }
+
+  at = pieces.partition_point(kept => kept.piece.heading < piece.heading)
+  if at < pieces.size and pieces[at].piece.heading == piece.heading {
+    pieces[at].add_copy(piece)
+  } else {
+    pieces.insert(at, Kept(piece))
+  }
+
+  at
 }
 
 // Picks the copy that goes on in just the directions where its bulletin has more from the station.
-inline fn History.fit(edit self, at: Int) {
-  claim every piece: Piece { holds(@pieces, piece) == holds(old @pieces, piece) }
-  claim @pieces.size == (old @pieces).size and every index, had in old @pieces {
-    @pieces[index].piece.heading == had.piece.heading
-      and @pieces[index].piece.condition() == had.piece.condition()
+inline fn fit(edit pieces: List<Kept>, at: Int) {
+  proved require are_in_order(pieces)
+
+  claim are_in_order(pieces)
+  claim pieces.size == (old pieces).size and every index, had in old pieces {
+    pieces[index].piece.heading == had.piece.heading
+      and pieces[index].piece.condition() == had.piece.condition()
   }
 
-  kept = @pieces.get(at) else return
+  claim every piece: Piece { holds(pieces, piece) == holds(old pieces, piece) }
+  claim every piece: Piece { votes_for(pieces, piece) == votes_for(old pieces, piece) }
+  claim every index in 0..pieces.size {
+    if index == at or shows_winner(old pieces, index) { shows_winner(pieces, index) }
+  }
+
+  kept = pieces.get(at) else return
   if kept.spares.is_empty() { return }
   bulletin = kept.piece.heading.bulletin
-  wanted = Joins { before: @is_from(at - 1, bulletin), after: @is_from(at + 1, bulletin) }
-  @pieces[at].fit(wanted)
+  wanted = Joins {
+    before: is_from(pieces, at - 1, bulletin),
+    after: is_from(pieces, at + 1, bulletin),
+  }
+
+  pieces[at].fit(wanted)
 }
 
-fn History.is_from(self, at: Int, bulletin: Bulletin) -> Bool {
-  @pieces.get(at) is some(kept) and kept.piece.heading.bulletin == bulletin
+fn is_from(pieces: [Kept], at: Int, bulletin: Bulletin) -> Bool {
+  pieces.get(at) is some(kept) and kept.piece.heading.bulletin == bulletin
 }
 
 // The current report, and then the ones that it replaces. A later correction always comes first,

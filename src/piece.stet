@@ -182,6 +182,17 @@ pub type Kept {
     is_version(@piece, @versions) and every spare in @spares { is_version(spare, @versions) }
   }
 
+  // No version has more copies than the one that's shown or spare with its joins.
+  claim every _, version in @versions {
+    leads(@piece, version, @versions) or any spare in @spares { leads(spare, version, @versions) }
+  }
+
+spec fn leads(piece: Piece, version: Version, versions: Map<Wording, Version>) -> Bool {
+  piece.joins() == version.first.joins()
+    and versions.get(piece.wording()) is some(own)
+    and own.copies >= version.copies
+}
+
 spec fn is_version(piece: Piece, versions: Map<Wording, Version>) -> Bool {
   versions.get(piece.wording()) is some(version) and version.first == piece
 }
@@ -194,6 +205,33 @@ pub inline fn Kept.new(take piece: Piece, copies: Int = 1) -> Kept {
 
 pub spec fn Kept.has(self, piece: Piece) -> Bool {
   @piece == piece or @spares.has(piece) or is_version(piece, @versions)
+}
+
+pub spec fn is_same_version(left: Piece, right: Piece) -> Bool {
+  left.heading == right.heading
+    and left.condition() is :complete
+    and right.condition() is :complete
+    and (left.resumes, left.ending) == (right.resumes, right.ending)
+    and left.groups == right.groups
+}
+
+// How many sound copies of this piece's version it has counted.
+pub spec fn Kept.votes_for(self, piece: Piece) -> Int {
+  if @versions.is_empty() {
+    return if is_same_version(@piece, piece) { @sound_copies } else { 0 }
+  }
+
+  version = @versions.get(piece.wording()) else return 0
+  if is_same_version(version.first, piece) { version.copies } else { 0 }
+}
+
+// Whether no version fits better than the one that's shown, or as well with more copies.
+pub spec fn Kept.shows_winner(self, wanted: Joins) -> Bool {
+  every _, version in @versions {
+    version.first.fitting_ends(wanted) < @piece.fitting_ends(wanted)
+      or (version.first.fitting_ends(wanted) == @piece.fitting_ends(wanted)
+        and version.copies <= @votes_for(@piece))
+  }
 }
 
 // Of two copies that are equally sound and fit equally well, the one with more merit is shown.
@@ -251,6 +289,11 @@ pub fn Kept.add_copy(edit self, take other: Piece) {
     }
   }
 
+  // A sound copy is one vote for its own version, and nothing else is a vote.
+  claim every piece: Piece {
+    @votes_for(piece) == (old self).votes_for(piece) + Int(is_same_version(old other, piece))
+  }
+
   @copies += 1
   if other.condition() != @piece.condition() {
     if other.is_better_than(@piece) { self = Kept { ..Kept(other), copies: @copies } }
@@ -282,6 +325,8 @@ pub fn Kept.add_copy(edit self, take other: Piece) {
 pub fn Kept.fit(edit self, wanted: Joins) {
   claim every piece: Piece { @has(piece) == (old self).has(piece) }
   claim @piece.heading == (old @piece).heading and @piece.condition() == (old @piece).condition()
+  claim every piece: Piece { @votes_for(piece) == (old self).votes_for(piece) }
+  claim @shows_winner(wanted)
 
   at = @spares.find_max_by(spare => @rank(spare, wanted)) else return
   if @rank(@spares[at], wanted) > @rank(@piece, wanted) { swap(edit @piece, edit @spares[at]) }
