@@ -1,28 +1,11 @@
 # Notes
 
 ## Open questions
-- **What is the code, and should it have a checksum?** SPEC.md only says that it's invented, so
-  README.md defines one, which has none. Rules 1 to 5 hold for what was received, and this noise can
-  pass for a sound feed:
-  - One digit or letter is changed to another, or two names or headings are spliced into a third.
-  - Whole groups are dropped, or noise puts a `=` and then a line end or a `<` between two groups.
-    The shortened report is labeled `complete`.
-  - An end mark is lost with all of the next station's name, which takes only six bytes. The two
-    reports are merged, and labeled `complete`.
-  - A bulletin's end is lost with all of the next heading as far as its slash. That part's reports
-    are filed under the heading before, so a late original can pass for its correction.
-- **Is a report whole if another part has a stray piece from its station?** Here it is, as with
-  `EGLL 11111=` in one part and `EGLL ... 22222=` in the next. The stray piece is listed below it as
-  truncated. The alternative is to call both truncated, which lets one misread name or part number
-  spoil a good report.
-- **Does a damaged correction replace a whole original?** Here it does, since the original is known
-  to be wrong. It's labeled, and the original is right below it in the history.
-- **What is the issued order if two series carry the same station and hour?** Here it's the
-  correction number alone, as it is within one series.
-- **When may an old hour be forgotten?** Here never, since a correction may be any amount late. So
-  on a live feed or a pipe, memory grows with the number of different reports.
+None.
 
 ## Rules that must always hold
+They hold for what was received. README.md says what noise can pass for a sound feed.
+
 1. A late copy of an original never displaces its correction. The current report is the one that
    was issued last, in whatever order they arrived.
 2. A missing end mark never merges two stations' reports.
@@ -31,7 +14,8 @@
    under the old one.
 5. A damaged repeat never spoils a good copy, and no original or correction drops out of the history.
 6. The boundaries agree exactly with a plain scanner's, however the feed is cut into reads.
-7. Every sound version that was heard is printed in the default view, in whatever order the copies came.
+7. Every sound version that was heard is printed in the default view, in whatever order the copies
+   came.
 8. No version is shown over one that fits as well and has more copies.
 9. However many copies of an original come, they never outvote its correction.
 
@@ -58,6 +42,10 @@
   there's none, a report from another series or part that disputes the current one.
 - A repeat is a change if it tips the count. One that only adds to the `or` lines of a report that's
   already disputed isn't.
+- A stray piece doesn't spoil a closed report. With `EGLL 11111=` in one part and `EGLL ... 22222=` in
+  the next, the first is complete, and the second is listed below it as truncated.
+- A damaged correction replaces a whole original. It's labeled, and the original is right below it.
+- If two series carry the same station and hour, the correction number alone gives the issued order.
 - Two series that carry one revision of a report are both listed. The sounder one is current, or
   else the one with more good groups, or else the first series by name.
 - Parts that disagree about how many parts there are belong to different bulletins. A correction is
@@ -74,4 +62,6 @@
   `--show changes`. Standard output and standard error each get just what they would from a pipe.
 - A file that grows while it's read is read to the size that it had. It's an error if it shrinks, or
   if a replay's second pass finds a report from another hour than the first pass did.
+- No hour is forgotten, since a correction may be any amount late. So on a live feed or a pipe,
+  memory grows with the number of different reports and versions.
 - No line is too long, but each is held in memory until it ends.

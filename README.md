@@ -80,7 +80,23 @@ bulletins: GBR01 2027-01-07T12Z lacks COR01
 - A **correction** replaces the whole report of each station that it names, and leaves the others.
 - Spaces, tabs and carriage returns separate words.
 
-NOTES.md says how noise is handled, and what kind can't be noticed.
+NOTES.md says how noise is handled.
+
+### What can't be noticed
+The code has no checksum, so this noise can pass for a sound feed:
+- One digit or letter is changed to another, or two names or headings are spliced into a third.
+- Whole groups are dropped, or noise puts a `=` and then a line end or a `<` between two groups.
+  The shortened report is labeled `complete`.
+- An end mark is lost with all of the next station's name, which takes only six bytes. The two
+  reports are merged, and labeled `complete`.
+- A bulletin's end is lost with all of the next heading as far as its slash. That part's reports
+  are filed under the heading before, so a late original can pass for its correction.
+
+If a good copy of the same piece comes too, the report is `disputed` and both are printed. The wrong
+one may still win the vote.
+
+The loss of a series' last correction may leave no trace, since only a higher-numbered one shows that
+it was issued. The reports that it replaced then read as current, with no warning.
 
 ## What's proved, and what's only tested
 The numbers are those of the rules in NOTES.md. The proofs are about the bytes that were received,
@@ -103,15 +119,18 @@ line is cut by its shape or by the scanner. src/cuts.stet has the exact words.
 - A heading that has one space between its words and ends its line is always recognized, whatever
   comes before it.
 
-**Filing (1, 5).** These are proved of the ledgers, for a small record as well as a full history.
+**Filing (1, 5, 7, 8, 9).** These are proved of the ledgers, for a small record as well as a full history.
 - Each piece of a report is filed under its own station and hour, and all the others are left as
   they were. A station has just one entry in an hour.
 - No piece is altered or made up. One is only left out in favor of a copy from the same part that
-  looks less damaged, or looks as sound and has the same `...` marks. So no original or correction is
-  forgotten, and a repeat that's cut short or garbled never replaces a sound copy. One that looks
-  sound may.
+  looks less damaged, or looks as damaged and has the same `...` marks. So no original or correction
+  is forgotten, and a repeat that's cut short or garbled never replaces a sound copy.
+- Every sound version is kept, with all of its groups. That each one is printed is only tested.
+- Each sound copy is one vote for its own version, and a damaged one is none.
+- No version is chosen over one that fits the other parts better, or as well and has more votes. The
+  claim shares the code's measure of fit, which is only tested.
 
-**Printing (1, 3).** These are proved of the text that's made from an hour's ledger.
+**Printing (1, 3, 9).** These are proved of the text that's made from an hour's ledger.
 - By default, each station that was heard gets an entry. With `--show changes`, one is made whenever
   a station's report was issued after all its others.
 - In both views an entry starts with its hour, its station and the latest issue that's filed for it.
@@ -127,11 +146,11 @@ All of this is only tested:
   joined, and that a heading with unusual spacing is recognized.
 - What lies between those stages: cutting the input into runs of whole lines, the replay's chunks
   and its two passes, handing each piece to a ledger, going through the hours, and writing the text.
-- That nothing stray is printed. Also the `was` lines, `--show bulletins`, the order of stations,
-  the groups that are shown for a damaged report, and which of two equally late reports or equally
-  sound copies wins, including which one fits the other parts.
-- The `disputed` label, line numbers, counts of copies, the missing parts, the list of damage, the
-  exit code, and what else counts as a change.
+- That nothing stray is printed. Also the `was` and `or` lines, `--show bulletins`, the order of
+  stations, the groups that are shown for a damaged report, and which wins of two equally late
+  reports, two equally damaged copies or two versions with as many votes.
+- The `disputed` label, line numbers, the printed counts of copies, the missing parts, the outstanding
+  corrections, the list of damage, the exit code, and what else counts as a change.
 
 It's checked at run time that each report in a replay's second pass is from the hour that the first
 pass found there. The command fails if it isn't.
@@ -140,7 +159,10 @@ pass found there. The command fails if it isn't.
 - Some judge the reports by what was really sent. They put nine kinds of one-byte fault at every
   position of a sample, put short bursts of noise all through another and drop every stretch of it,
   mix damaged repeats with a split report's parts, and send 2 MB with thousands of dropouts through
-  the built program. They leave out the noise that NOTES.md says can't be noticed.
+  the built program. They leave out the noise that can't be noticed.
+- Others draw copies of a report's parts in any order and count the votes themselves, lose any parts
+  of a series' corrections, and search any text for start signals with nothing after them. One sends
+  600,000 versions of a report through the built program.
 - Each view is compared on generated feeds with the plain version in src/plain.tests, as a stream
   and as a replay. That version shares the cutter and the history.
 - The built program's boundaries are compared with a regular expression on 4 MB of noise, and its
@@ -155,9 +177,9 @@ These times are from a server with four cores, with that file in its cache and t
 | `bulletins FILE` | 0.35 s | 29 MB |
 | `bulletins --show changes FILE` | 0.39 s | 43 MB |
 | `STET_CORES=1 bulletins FILE`, on one core | 1.3 s | 19 MB |
-| `cat FILE \| bulletins` | 1.8 s | 710 MB |
+| `cat FILE \| bulletins` | 1.8 s | 745 MB |
 
 A replay holds the hours that it's working on, and a short note of each bulletin, each switch of
-hour and each report that's disputed or never joined up. With `--show changes` it also holds what it can't
-print yet, which is most of the output if the whole file is shuffled. A pipe can't be read twice, so
-all its different reports are held, and repeats take no more memory.
+hour and each report that's disputed or never joined up. With `--show changes` it also holds what it
+can't print yet, which is most of the output if the whole file is shuffled. A pipe can't be read
+twice, so all its different reports and versions are held, and exact repeats take no more memory.
