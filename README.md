@@ -92,8 +92,8 @@ The code has no checksum, so this noise can pass for a sound feed:
 - A bulletin's end is lost with all of the next heading as far as its slash. That part's reports
   are filed under the heading before, so a late original can pass for its correction.
 
-If a good copy of the same piece comes too, the report is `disputed` and both are printed. The wrong
-one may still win the vote.
+Such a copy is only caught if one that differs is filed under the same station and heading. Then both
+are printed, but the wrong one may still win the vote.
 
 The loss of a series' last correction may leave no trace, since only a higher-numbered one shows that
 it was issued. The reports that it replaced then read as current, with no warning.
