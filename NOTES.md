@@ -1,13 +1,18 @@
 # Notes
 
 ## Open questions
-None.
+- Should `--show bulletins` list misfiled pieces as damage? It has to print what it does without a
+  list, and that's taken to mean standard output. So it lists them and exits with 1, as it does for
+  other damage.
+- Should anything clear `COR02 misfiled`? If a station's original lands under another series' COR02,
+  its own series may never issue one. The station is then wanting however many repeats come, so a
+  script that asks until the roll call exits with 0 needs a limit of its own.
 
 ## Rules that must always hold
 They hold for what was received. README.md says what noise can pass for a sound feed.
 
 1. A late copy of an original never displaces its correction. The current report is the one that
-   was issued last, in whatever order they arrived.
+   was issued last of those that aren't misfiled, in whatever order they arrived.
 2. A missing end mark never merges two stations' reports.
 3. A truncated report is labeled as such, whether it lost its end or one of its parts.
 4. A new heading is recognized even if the last bulletin never closed, and its reports aren't filed
@@ -18,6 +23,10 @@ They hold for what was received. README.md says what noise can pass for a sound 
    came.
 8. No version is shown over one that fits as well and has more copies.
 9. However many copies of an original come, they never outvote its correction.
+10. A misfiled report never changes which report is current, or its label, and is never dropped from
+    the default view.
+11. Every due station is either named once for its hour in the roll call, or has a `complete` current
+    report in the default view.
 
 ## Other rules
 - A station's name always begins a new report, even if it touches the group before it.
@@ -54,6 +63,18 @@ They hold for what was received. README.md says what noise can pass for a sound 
   the correction outstanding, and only the list of damage may show it.
 - At the feed's end, the missing parts are listed first, and then the corrections that never came, by
   hour and series. A FIRST that never came isn't listed.
+- A list of stations is read and checked before the feed, in every view. Only its first bad line is
+  named. A `#` after a line's first word isn't a comment, and an empty list makes nothing misfiled.
+- A report is misfiled if the list names its station or its series, but never the two together. It
+  isn't compared with other series, so only another copy of its own part can dispute it.
+- Each misfiled copy of a piece is listed as damage in the feed's order, right after any notice that
+  it's truncated or garbled.
+- A misfiled report is also listed at the feed's end if it's disputed or never joined up, as a `was`
+  line is. It has no note of an outstanding correction.
+- The roll call gives the first reason that applies: no current report, its label, its outstanding
+  correction, and then the highest later revision that's misfiled.
+- The roll call lists the damage of the whole feed, and not just of its hours. Its exit code is 1 just
+  if a station is wanting. Its range of hours may be any length.
 - A byte of noise that isn't printable ASCII is shown as `?`.
 - A split report whose pieces never join up is listed as truncated at the feed's end, on its first line.
   So is each report that the default view labels `disputed`, current or not, whichever view is shown.
