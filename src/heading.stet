@@ -85,7 +85,7 @@ fn has_shape(word: [u8], shape: [u8]) -> Bool {
 
 fn two_digits(word: [u8], at: Size) -> u8 { (word[at] - '0') * 10 + (word[at + 1] - '0') }
 
-fn parse_series(word: [u8]) -> Series? {
+pub fn parse_series(word: [u8]) -> Series? {
   claim every series: Series {
     (result == series) == (word.size == 5 and spelling.is_series_at(word, 0, series))
   }

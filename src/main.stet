@@ -1,6 +1,7 @@
 // The command: reads the feed, and prints what was asked for.
 import cli
 import io
+import system
 import ./archive { Archive }
 import ./cutter { Cutter, Event }
 import ./heading { Hour }
@@ -12,16 +13,20 @@ import ./piece { Heard }
 import ./replay { Replay }
 import ./roster { Roster }
 import ./scanner
+import ./station_list { StationList }
 import ./survey { Survey }
 
 // Cuts a feed into weather bulletins, and prints the current report for each station and hour.
 data Options {
   file: cli.FileOrDash?,  // the feed, if it isn't standard input
   show: View = :reports,  // what to print
+  stations: cli.File?,    // the list of which stations are due in each series
   quiet: Bool,            // don't list the feed's damage on standard error
 }
 
-Options is cli.Cli { file as "FILE", show as "--show", quiet as "-q --quiet" }
+Options is cli.Cli {
+  file as "FILE", show as "--show", stations as "--stations LIST", quiet as "-q --quiet"
+}
 
 type View = reports | bulletins | changes | boundaries
 
@@ -169,9 +174,17 @@ fn run(options: Options, chunk: Size) -> Bool {
   stream(file.into_reader(), options)
 }
 
+fn read_list(file: cli.File?) -> StationList {
+  StationList.parse(io.read(file?.path() else return StationList.empty()))
+}
+
 // The tests pass a smaller chunk size, so that they can replay a small feed.
 fn command(chunk: Size) -> u8 {
   options = cli.read<Options>("bulletins") catch e { return cli.report(e) }
+  _ = read_list(options.stations) catch e {
+    return io.report(2, "bulletins: --stations: {system.unquoted_line("{e}")}")
+  }
+
   saw_damage = run(options, chunk) catch e { return io.report(2, "bulletins: {e}") }
   if saw_damage { 1 } else { 0 }
 }

@@ -574,6 +574,23 @@ test "a missing file is an error" with scenarios {
   })
 }
 
+test "a list that's wrong or can't be read is an error in every view" with scenarios {
+  view = each("reports", "changes", "bulletins", "boundaries")
+  with_tool(() => {
+    write_file("list", "GBR01 1h EGLL EGPH\nGBR01 3h EGLL\n")
+    input = part_of("FIRST PT01/01", "EGLL 10112=")
+    expect run_command("--show {view} --stations list", input: input) == CommandResult {
+      exit_code: 2,
+      stderr: "bulletins: --stations: line 2: EGLL is already listed in GBR01\n",
+    }
+
+    expect run_command("--show {view} --stations x feed") == CommandResult {
+      exit_code: 2,
+      stderr: "bulletins: --stations: \"x\": no such file or folder\n",
+    }
+  })
+}
+
 test "a reader that goes away ends the tool with 141" with scenarios {
   with_tool(() => {
     process = start_command("feed")

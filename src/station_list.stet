@@ -1,0 +1,69 @@
+// The list of stations, which says which series carry each one and how often.
+import ./heading { Series, is_capital }
+import ./piece { Station }
+import ./sound_reports { blank }
+
+// In hours.
+type Interval = u8 where it is 1 | 3 | 6 | 12 | 24
+
+type Pairs = Map<(Station, Series), Interval>
+
+pub type StationList { pairs: Pairs = Map() }
+
+pub fn StationList.empty() -> StationList { StationList {} }
+
+type Mistake = no_series | no_interval | no_station | repeated(Station, Series)
+
+pub data BadLine { line: Int, mistake: Mistake }
+
+pub BadLine is Shown {
+  fn text(self) -> Text {
+    reason = match @mistake {
+      :no_series => "expected a series, such as GBR01"
+      :no_interval => "expected an interval of 1h, 3h, 6h, 12h or 24h"
+      :no_station => "expected a station, such as EGLL"
+      :repeated(station, series) => "{station} is already listed in {series}"
+    }
+
+    "line {@line}: {reason}"
+  }
+}
+
+// Reads lines such as `GBR01 3h EGLL EGPH`.
+pub fn StationList.parse(text: [u8]) -> StationList {
+  var pairs = Pairs()
+  for at, line in text.split('\n').list() {
+    words = line.split_where(byte => blank.has(byte)).filter(word => not word.is_empty())
+    if words.is_empty() or words[0].starts_with("#") { continue }
+
+    add_line(edit pairs, words) catch mistake { fail BadLine { line: at + 1, mistake } }
+  }
+
+  StationList { pairs }
+}
+
+fn add_line(edit pairs: Pairs, words: [[u8]]) {
+  series = heading.parse_series(words[0]) else fail Mistake.no_series
+  interval = parse_interval(words.get(1) else []) else fail Mistake.no_interval
+  if words.size < 3 { fail Mistake.no_station }
+
+  for word in words[2..] {
+    station = parse_station(word) else fail Mistake.no_station
+    if pairs.has((station, series)) { fail Mistake.repeated(station, series) }
+    pairs[(station, series)] = interval
+  }
+}
+
+table parse_interval(word: [u8]) -> Interval? {
+  "1h"  => 1
+  "3h"  => 3
+  "6h"  => 6
+  "12h" => 12
+  "24h" => 24
+  else  => none
+}
+
+fn parse_station(word: [u8]) -> Station? {
+  [a, b, c, d] = word else return none
+  if word.all(is_capital) { Station { name: [a, b, c, d] } } else { none }
+}
