@@ -3,6 +3,7 @@
 import ./cutter { Cutter }
 import ./history { History }
 import ./piece { Station }
+import ./station_list { StationList }
 
 type SentHour = u8 where it <= 1
 type SentRevision = u8 where it <= 2
@@ -40,7 +41,7 @@ fn Sent.lines(self) -> List<(Int, Text)> {
 
 fn archive_of(feed: [u8]) -> Archive {
   var archive = Archive.new(), cutter = Cutter.new()
-  _ = cutter.skim(feed, (take heard) => archive.add(heard))
+  _ = cutter.skim(feed, StationList.empty(), (take heard) => archive.add(heard))
   archive
 }
 

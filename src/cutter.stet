@@ -12,6 +12,7 @@ import ./plain_scanner { Boundary, are_boundaries, is_boundary, is_break, is_mar
 import ./scanner
 import ./sound_reports { blank, ends_line, report_goes_on }
 import ./spelling
+import ./station_list { StationList }
 import ./words { are_blanks, ends_in_word, is_blank, words_in }
 
 // A point in the feed.
@@ -116,7 +117,13 @@ pub fn Cutter.read(edit self, lines: [u8]) -> List<Event> {
 
 // Does what `read` does, but passes each piece to `file` instead of returning it. Signals, headings
 // and reports that have their usual shape are taken whole, and only the other lines go to `read`.
-pub simd fn Cutter.skim<E>(edit self, lines: [u8], file: fn(take Heard) fails E) -> List<Event> {
+// It also marks each piece that's misfiled, and notes that among the other damage.
+pub simd fn Cutter.skim<E>(
+  edit self,
+  lines: [u8],
+  list: StationList,
+  file: fn(take Heard) fails E,
+) -> List<Event> {
   claim before Heard.pass_to(heard, _) { is_cut_from(lines, old @open, heard.piece()) }
   claim if succeeds and @open is some(open) { is_open_at(lines, old @open, lines.size, open) }
   claim if succeeds { has_headings(result, lines, old @offset, 0, lines.size) }
@@ -132,7 +139,8 @@ pub simd fn Cutter.skim<E>(edit self, lines: [u8], file: fn(take Heard) fails E)
 
     spec start = at
     if @open is some(open) {
-      (at, @line) = sound_reports.skim(lines, at, @line, open.bulletin.hour, open.issue(), file)
+      (at, @line) =
+        sound_reports.skim(lines, at, @line, open.bulletin.hour, open.issue(), list, file)
     }
 
     proof no_heading_in_sound_reports(lines, start, at)
@@ -160,7 +168,7 @@ pub simd fn Cutter.skim<E>(edit self, lines: [u8], file: fn(take Heard) fails E)
         @offset = offset + at
         proof cuts.widen(lines, old @open, at, end, @open)
         proof headings_in_line(lines, at, end)
-        @read_unusual(lines[at..end], file)
+        @read_unusual(lines[at..end], list, file)
         at = end
       }
     }
@@ -170,7 +178,7 @@ pub simd fn Cutter.skim<E>(edit self, lines: [u8], file: fn(take Heard) fails E)
   @events.take()
 }
 
-fn Cutter.read_unusual<E>(edit self, line: [u8], file: fn(take Heard) fails E) {
+fn Cutter.read_unusual<E>(edit self, line: [u8], list: StationList, file: fn(take Heard) fails E) {
   claim before Heard.pass_to(heard, _) { is_cut_from(line, old @open, heard.piece()) }
   claim if succeeds and @open is some(open) { is_open_at(line, old @open, line.size, open) }
   claim if succeeds {
@@ -184,6 +192,10 @@ fn Cutter.read_unusual<E>(edit self, line: [u8], file: fn(take Heard) fails E) {
     invariant every earlier in all_found[..index] { earlier is :piece(_) or events.has(earlier) }
 
     match take event {
+      :piece(piece) if list.is_misfiled(piece.station, piece.heading.bulletin.series) => {
+        events.push(:damage(piece.line, :misfiled(piece.station, piece.heading.bulletin.series)))
+        Heard.misfiled(piece).pass_to(file)
+      }
       :piece(piece) => Heard.other(piece).pass_to(file)
       other => events.push(other)
     }

@@ -12,7 +12,8 @@ fn events_in(feed: [u8]) -> List<Event> {
 fn expect_skim_agrees(feed: [u8]) {
   var reader = Cutter.new(), skimmer = Cutter.new(), pieces = List<Event>()
   events = reader.read(feed)
-  others = skimmer.skim(feed, (take heard) => pieces.push(:piece(heard.to_piece())))
+  others =
+    skimmer.skim(feed, StationList.empty(), (take heard) => pieces.push(:piece(heard.to_piece())))
   expect pieces == events.filter(event => event is :piece(_))
   expect others == events.filter(event => event is not :piece(_))
   expect skimmer == reader

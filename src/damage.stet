@@ -1,5 +1,5 @@
 // What can be wrong with a feed, and how each thing is worded.
-import ./heading { Heading }
+import ./heading { Heading, Series }
 import ./piece { Station }
 
 pub type Damage =
@@ -12,6 +12,7 @@ pub type Damage =
   | truncated(Station)
   | garbled(Station)
   | disputed(Station)
+  | misfiled(Station, Series)
 
 pub Damage is Shown {
   fn text(self) -> Text {
@@ -25,6 +26,7 @@ pub Damage is Shown {
       :truncated(station) => "the report from {station} is truncated"
       :garbled(station) => "the report from {station} is garbled"
       :disputed(station) => "the report from {station} is disputed"
+      :misfiled(station, series) => "{station} isn't listed in {series}"
     }
   }
 }

@@ -3,6 +3,7 @@
 // Each group is one digit five times, so that no two can be spliced into a third.
 import ./archive { Archive }
 import ./cutter { Cutter }
+import ./station_list { StationList }
 
 // A correction, and then the original that it corrects.
 const whole_feed = """
@@ -34,7 +35,7 @@ data Filed { station: Text, revision: u8, is_complete: Bool, text: Text }
 
 fn filed_from(text: [u8]) -> List<Filed> {
   var archive = Archive.new(), cutter = Cutter.new(), filed = List<Filed>()
-  _ = cutter.skim(text, (take heard) => archive.add(heard))
+  _ = cutter.skim(text, StationList.empty(), (take heard) => archive.add(heard))
   for _, ledger in archive.hours {
     for number in ledger.stations.order() {
       ledger.with_history(

@@ -1,6 +1,7 @@
 // Generates feeds for the tests. They have few stations, hours and series, so that copies,
 // corrections and rivals often meet.
 import sim
+import ./plain { Listed }
 
 fn one_in(count: Int) -> Bool { Sim.below(count) == 0 }
 
@@ -11,8 +12,10 @@ fn any_heading() -> Text {
   "{sim.one_of(["GBR01", "GBR01", "GBR01", "AZZ90"])} {hour} {revision} PT{part}"
 }
 
+const stations: [Str; 7] = ["AAAA", "AAAB", "EGLL", "EGPH", "KJFK", "ZAAA", "ZZZZ"]
+
 fn any_report() -> Text {
-  var text = copy sim.one_of(["AAAA", "AAAB", "EGLL", "EGPH", "KJFK", "ZAAA", "ZZZZ"])
+  var text = copy sim.one_of(stations)
   if one_in(6) { text.add(" ...") }
   for _ in 0..sim.one_of([0, 1, 2, 2, 2, 10, 11, 21, 22, 43]) {
     text.add(if one_in(20) { " 09990" } else { " 12345" })
@@ -55,4 +58,24 @@ pub fn any_feed(parts: Int) -> List<u8> {
   }
 
   feed
+}
+
+// A list of some of those stations, in any order. No feed has FRA01.
+pub fn any_list() -> List<Listed> {
+  var list = List<Listed>()
+  for series in ["GBR01", "AZZ90", "FRA01"] {
+    var waiting = stations.map(name => copy name)
+    for _ in 0..Sim.below(3) {
+      count = 1 + Sim.below(3)
+      line = Listed {
+        series,
+        interval: sim.one_of([1, 3, 6, 12, 24]),
+        stations: List.filled_by(count, _ => waiting.remove(Sim.below(waiting.size))),
+      }
+
+      list.insert(Sim.below(list.size + 1), line)
+    }
+  }
+
+  list
 }

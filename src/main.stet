@@ -67,12 +67,13 @@ fn print_boundaries(edit feed: io.Reader, print: fn([u8]) fails io.Error) {
 // Reads the whole feed, lists its damage, and passes each piece to `file`.
 fn cut_feed<E>(
   edit feed: io.Reader,
+  list: StationList,
   edit notices: Notices,
   file: fn(take Heard) fails E,
 ) -> (Roster, Map<Hour, Outstanding>) {
   var roster = Roster.new(), cutter = Cutter.new()
   each_run_of_lines(edit feed, lines => {
-    note_events(cutter.skim(lines, file), edit roster, edit notices)
+    note_events(cutter.skim(lines, list, file), edit roster, edit notices)
     notices.flush()
   })
 
@@ -106,11 +107,13 @@ fn put_hour(
 fn print_at_end(
   edit feed: io.Reader,
   view: View,
+  list: StationList,
   edit notices: Notices,
   print: fn([u8]) fails io.Error,
 ) {
   var archive = Archive.new(), out = List<u8>()
-  (roster, corrections) = cut_feed(edit feed, edit notices, (take heard) => archive.add(heard))
+  (roster, corrections) =
+    cut_feed(edit feed, list, edit notices, (take heard) => archive.add(heard))
   notices.list_unsettled(archive.unsettled())
   for hour in roster.sorted_hours() {
     no_reports = Ledger.new(hour)
@@ -121,9 +124,14 @@ fn print_at_end(
   }
 }
 
-fn print_changes(edit feed: io.Reader, edit notices: Notices, print: fn([u8]) fails io.Error) {
+fn print_changes(
+  edit feed: io.Reader,
+  list: StationList,
+  edit notices: Notices,
+  print: fn([u8]) fails io.Error,
+) {
   var archive = Archive.new(), out = List<u8>()
-  _ = cut_feed(edit feed, edit notices, (take heard) => {
+  _ = cut_feed(edit feed, list, edit notices, (take heard) => {
     archive.put_change(edit out, heard)
     if not out.is_empty() { print(out) }
     out.clear()
@@ -133,22 +141,35 @@ fn print_changes(edit feed: io.Reader, edit notices: Notices, print: fn([u8]) fa
 }
 
 // These two return whether the feed had damage.
-fn stream(take feed: io.Reader, options: Options) -> Bool {
+fn stream(take feed: io.Reader, options: Options, list: StationList) -> Bool {
   var notices = Notices.new(options.quiet)
   io.with_stdout(print => match options.show {
-    :reports | :bulletins => print_at_end(edit feed, options.show, edit notices, print)
-    :changes => print_changes(edit feed, edit notices, print)
+    :reports | :bulletins => print_at_end(edit feed, options.show, list, edit notices, print)
+    :changes => print_changes(edit feed, list, edit notices, print)
     :boundaries => print_boundaries(edit feed, print)
   })
 
   notices.saw_damage
 }
 
-fn replay_file(file: io.File, size: Size, options: Options, chunk: Size) -> Bool {
-  var found = Survey.of_file(file, size, chunk, Notices.new(options.quiet))
+fn replay_file(
+  file: io.File,
+  size: Size,
+  options: Options,
+  list: StationList,
+  chunk: Size,
+) -> Bool {
+  var found = Survey.of_file(file, size, chunk, list, Notices.new(options.quiet))
   if options.show is not :bulletins { found.roster = Roster.new() }  // to free its memory
 
-  replay = Replay { file, runs: found.runs, job_size: chunk, read_size: min(chunk, 64 * 1024) }
+  replay = Replay {
+    file,
+    runs: found.runs,
+    list,
+    job_size: chunk,
+    read_size: min(chunk, 64 * 1024),
+  }
+
   unsettled = match options.show {
     :changes => replay.print_changes()
     else => replay.print_hours((edit out, ledger) => {
@@ -160,18 +181,18 @@ fn replay_file(file: io.File, size: Size, options: Options, chunk: Size) -> Bool
   found.notices.saw_damage
 }
 
-fn run(options: Options, chunk: Size) -> Bool {
+fn run(options: Options, list: StationList, chunk: Size) -> Bool {
   file = match options.file?.path() {
     some(path) => io.open(path)
-    none => io.open_stdin() else return stream(io.stdin(), options)
+    none => io.open_stdin() else return stream(io.stdin(), options, list)
   }
 
   stat = file.stat()
   if stat.kind is :file and stat.size > chunk and options.show is not :boundaries {
-    return replay_file(file, stat.size, options, chunk)
+    return replay_file(file, stat.size, options, list, chunk)
   }
 
-  stream(file.into_reader(), options)
+  stream(file.into_reader(), options, list)
 }
 
 fn read_list(file: cli.File?) -> StationList {
@@ -181,11 +202,11 @@ fn read_list(file: cli.File?) -> StationList {
 // The tests pass a smaller chunk size, so that they can replay a small feed.
 fn command(chunk: Size) -> u8 {
   options = cli.read<Options>("bulletins") catch e { return cli.report(e) }
-  _ = read_list(options.stations) catch e {
+  list = read_list(options.stations) catch e {
     return io.report(2, "bulletins: --stations: {system.unquoted_line("{e}")}")
   }
 
-  saw_damage = run(options, chunk) catch e { return io.report(2, "bulletins: {e}") }
+  saw_damage = run(options, list, chunk) catch e { return io.report(2, "bulletins: {e}") }
   if saw_damage { 1 } else { 0 }
 }
 

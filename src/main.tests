@@ -523,6 +523,73 @@ test "just the start signals with nothing after them are listed, in a pipe and i
   })
 }
 
+const list = "GBR01 1h EGCC EGLL EGPH\nFRA01 1h LFPG\n"
+
+// What the command does with a list and these options, from a pipe and in a replay alike.
+fn result_with(stations: Str, input: [u8], options: Str = "", chunk: Size = 16) -> CommandResult {
+  var piped = CommandResult {}
+  files: List<(Str, [u8])> = [("input", input), ("list", stations.bytes)]
+  scenarios.run(() => command(chunk), autostart: false, files: files, () => {
+    piped = run_command("--stations list {options}", input: input)
+    expect run_command("--stations list {options} input") == piped
+  })
+
+  piped
+}
+
+// One part for noon, in any series.
+fn part_in(series: Str, issue: Str, reports: Str) -> Text {
+  part_of(issue, reports).replace("GBR01", series)
+}
+
+fn not_listed(line: Int, station: Str, series: Str) -> Text {
+  "bulletins: line {line}: {station} isn't listed in {series}\n"
+}
+
+test "a piece is misfiled if the list names its station or its series, but not the two together"
+    with scenarios {
+  (series, station, is_misfiled) = each(
+    ("GBR01", "EGLL", false),
+    ("DEU01", "EDDF", false),
+    ("FRA01", "EGLL", true),
+    ("DEU01", "EGLL", true),
+    ("GBR01", "EDDF", true),
+  )
+  view = each("reports", "changes", "bulletins")
+  input = part_in(series, "FIRST PT01/01", "{station} 10112=").repeat(2)
+  run = result_with(list, input, "--show {view}")
+  listed = (1, not_listed(2, station, series) + not_listed(5, station, series))
+  expect (run.exit_code, run.stderr) == if is_misfiled { listed } else { (0, "") }
+  expect result_with(list, input, "-q --show {view}") == CommandResult { ..run, stderr: "" }
+}
+
+test "misfiled pieces are listed in order among a line's other damage, wherever a chunk ends"
+    with scenarios {
+  input = part_in("FRA01", "FIRST PT01/01", "EGLL 1#112= LFPG 101 EGPH 10054=")
+    .replace("\n", " ")
+    .repeat(2)
+  once = not_listed(1, "EGLL", "FRA01")
+    + "bulletins: line 1: the report from LFPG is truncated\n"
+    + not_listed(1, "EGPH", "FRA01")
+  expect result_with(list, input, chunk: each(30..90)).stderr
+    == "bulletins: line 1: the report from EGLL is garbled\n{once}".repeat(2)
+}
+
+test "a list changes nothing in the view of boundaries" with scenarios {
+  input = part_in("FRA01", "FIRST PT01/01", "EGLL 10112=")
+  expect result_with(list, input, "--show boundaries") == result_of(input, "boundaries")
+}
+
+test "with a list, each view of a generated feed is the plain version's" (parts: u8)
+    with scenarios {
+  (generated, listed) = (feeds.any_feed(parts % 32), feeds.any_list())
+  chunk = sim.one_of([13, 64, 200, 1000])
+  for view in ["reports", "changes", "bulletins"] {
+    expect result_with(plain.list_text(listed), generated, "--show {view}", chunk)
+      == plain.run(generated, view, listed)
+  }
+}
+
 // Sends more of the feed, and returns what the command prints in response.
 fn reply_to(process: HostProcess, lines: Str) -> Text {
   before = process.stdout().size

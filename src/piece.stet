@@ -59,19 +59,20 @@ pub inline fn SoundPiece.new(
 }
 
 // A piece as it's cut from the feed. `other` may be sound too, if it's spaced in an unusual way.
-pub type Heard = sound(SoundPiece) | other(Piece)
+// A piece is `misfiled`, however sound it is, if the list of stations rules out its series.
+pub type Heard = sound(SoundPiece) | other(Piece) | misfiled(Piece)
 
 pub inline fn Heard.hour(self) -> Hour {
   match self {
     :sound(sound) => sound.hour
-    :other(piece) => piece.heading.bulletin.hour
+    :other(piece) | :misfiled(piece) => piece.heading.bulletin.hour
   }
 }
 
 pub spec fn Heard.piece(self) -> Piece {
   match self {
     :sound(sound) => sound.piece()
-    :other(piece) => piece
+    :other(piece) | :misfiled(piece) => piece
   }
 }
 
@@ -96,7 +97,7 @@ pub inline fn Heard.to_piece(take self) -> Piece {
 
   match take self {
     :sound(sound) => sound.to_piece()
-    :other(piece) => piece
+    :other(piece) | :misfiled(piece) => piece
   }
 }
 

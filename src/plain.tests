@@ -8,8 +8,21 @@ import ./history { History }
 import ./piece { Piece, Station, is_group }
 import ./report { Report }
 
-// What the command does with `--show view`.
-pub fn run(feed: [u8], view: Str) -> CommandResult {
+// A line of a list of stations.
+pub data Listed { series: Text, interval: Int, stations: List<Text> }
+
+pub fn list_text(list: [Listed]) -> Text {
+  list.map(line => "{line.series} {line.interval}h {line.stations.join(" ")}\n").join("")
+}
+
+fn is_misfiled(list: [Listed], piece: Piece) -> Bool {
+  (station, series) = ("{piece.station}", "{piece.heading.bulletin.series}")
+  list.any(line => line.series == series or line.stations.has(station))
+    and not list.any(line => line.series == series and line.stations.has(station))
+}
+
+// What the command does with `--show view`, and with that list if it isn't empty.
+pub fn run(feed: [u8], view: Str, list: [Listed] = []) -> CommandResult {
   var histories = Map<(Hour, Station), History>(), parts = Map<Bulletin, List<Part>>()
   var cutter = Cutter.new(), heard = List<Piece>(), changes = "", stderr = ""
   for event in cutter.read(feed) + cutter.finish() {
@@ -17,6 +30,11 @@ pub fn run(feed: [u8], view: Str) -> CommandResult {
       :heading(heading, _) => parts.get_or_insert(heading.bulletin, []).push(heading.part)
       :damage(line, found) => stderr.add("bulletins: line {line}: {found}\n")
       :piece(piece) => {
+        if is_misfiled(list, piece) {
+          series = piece.heading.bulletin.series
+          stderr.add("bulletins: line {piece.line}: {piece.station} isn't listed in {series}\n")
+        }
+
         hour = piece.heading.bulletin.hour
         edit history = histories.get_or_insert((hour, piece.station), History.new())
         before = current_reading(history)

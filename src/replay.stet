@@ -8,6 +8,7 @@ import ./heading { Hour }
 import ./ledger { Ledger }
 import ./listing
 import ./piece { Heard }
+import ./station_list { StationList }
 import ./survey { Run }
 
 // `job_size` is the least that a core takes at once, and `read_size` the most that it reads at
@@ -15,6 +16,7 @@ import ./survey { Run }
 pub data Replay {
   file: read io.File,
   runs: read Map<Hour, List<Run>>,
+  list: read StationList,
   job_size: Size,
   read_size: Size,
 } where read_size > 0
@@ -35,6 +37,7 @@ pub fn Replay.print_hours(self, put: fn(edit List<u8>, Ledger)) -> List<Unsettle
           cut_run(
             @file,
             run,
+            @list,
             edit buffer,
             edit ledger,
             (edit filed, take heard) => filed.add(heard),
@@ -108,7 +111,7 @@ fn Replay.changes_in(
   for run in @runs[hour] {
     var text = List<u8>()
     text.reserve(run.size() * 3 / 2)
-    cut_run(@file, run, edit buffer, edit ledger, (edit filed, take heard) => {
+    cut_run(@file, run, @list, edit buffer, edit ledger, (edit filed, take heard) => {
       if text.size <= room { listing.put_change(edit text, edit filed, heard) }
     })
 
@@ -141,7 +144,7 @@ fn Replay.print_ready(self, edit backlog: Backlog, print: fn([u8]) fails io.Erro
     var buffer = List.filled(min(@read_size, changes.run.size()), u8(0))
     hour = changes.run.heading.bulletin.hour
     edit ledger = backlog.ledgers.get_or_insert_by(hour, () => Ledger.new(hour))
-    cut_run(@file, changes.run, edit buffer, edit ledger, (edit filed, take heard) => {
+    cut_run(@file, changes.run, @list, edit buffer, edit ledger, (edit filed, take heard) => {
       listing.put_change(edit out, edit filed, heard)
       print_if_full(edit out, print)
     })
@@ -184,6 +187,7 @@ fn Replay.jobs(self, hours: [Hour]) -> List<List<Hour>> {
 fn cut_run(
   file: io.File,
   run: Run,
+  list: StationList,
   edit buffer: List<u8>,
   edit ledger: Ledger,
   handle: fn(edit Ledger, take Heard) fails io.Error,
@@ -193,7 +197,7 @@ fn cut_run(
     size = min(buffer.size, run.end - at)
     survey.read_fully(file, at, edit buffer[..size])
     end = if at + size == run.end { size } else { (buffer[..size].find_last('\n') else -1) + 1 }
-    _ = cutter.skim(buffer[..end], (take heard) => {
+    _ = cutter.skim(buffer[..end], list, (take heard) => {
       if heard.hour() != ledger.hour { fail file.error(:changed) }
       handle(edit ledger, heard)
     })

@@ -13,7 +13,14 @@ fn count_pieces(text: Str) -> Int {
   start = Place { offset: first_heading.size, line: 1 }
   var buffer = List.filled(4, u8(0)), filed = Ledger.new(found.bulletin.hour), count = 0
   run = Run { heading: found, start, end: surveyed.size }
-  cut_run(io.open("feed"), run, edit buffer, edit filed, (edit _, take _heard) => { count += 1 })
+  cut_run(
+    io.open("feed"),
+    run,
+    StationList.empty(),
+    edit buffer,
+    edit filed,
+    (edit _, take _heard) => { count += 1 },
+  )
   count
 }
 

@@ -1,5 +1,6 @@
 // Cuts the reports that have no damage and one space between their words, which is nearly all of
-// them, by their shape. It stops at anything else, and leaves that to the cutter.
+// them, by their shape. It stops at anything else, even a misfiled report, and leaves that to the
+// cutter.
 part proofs/sound_reports
 
 import ./blocks { block_size }
@@ -7,6 +8,7 @@ import ./cuts { follows_name, is_cut_after, is_one_part }
 import ./heading { Hour, Issue, is_capital }
 import ./piece { Heard, SoundPiece, Station }
 import ./shapes { Shape, fits_groups, group_size }
+import ./station_list { StationList }
 import ./words
 
 pub const blank = ascii_set(" \t\r")
@@ -23,6 +25,7 @@ pub inline fn skim<E>(
   first_line: Int,
   hour: Hour,
   issue: Issue,
+  list: StationList,
   file: fn(take Heard) fails E,
 ) -> (Size, Int) {
   proved require start <= lines.size
@@ -38,7 +41,7 @@ pub inline fn skim<E>(
     invariant are_passed(lines, start, at)
 
     proof cuts.stays_open(lines, start, at)
-    (at, line) = skim_whole_reports(lines, at, line, hour, issue, file)
+    (at, line) = skim_whole_reports(lines, at, line, hour, issue, list, file)
 
     // What's left is a split report, a very long one, the last few of the text, or anything else.
     if not starts_with_station(lines, at) { break }
@@ -51,6 +54,8 @@ pub inline fn skim<E>(
     if not is_continued and not is_closed { break }
 
     station = Station { name: lines.load_le32(at).le_bytes() }
+    if list.is_misfiled(station, issue.series()) { break }
+
     rest = lines[groups_start..]
     sound = SoundPiece(hour, issue, station, rest, size, line, resumes, is_continued)
     proof name_starts_report(lines, at, station, resumes)
@@ -102,6 +107,7 @@ simd fn skim_whole_reports<E>(
   first_line: Int,
   hour: Hour,
   issue: Issue,
+  list: StationList,
   file: fn(take Heard) fails E,
 ) -> (Size, Int) {
   proved require start <= lines.size
@@ -123,6 +129,8 @@ simd fn skim_whole_reports<E>(
     proof report_ends_are_right(fitting)
 
     station = Station { name: window.load_le32(0).le_bytes() }
+    if list.is_misfiled(station, issue.series()) { break }
+
     sound = SoundPiece(hour, issue, station, window[4..], fitting - 4, line)
     proof cuts.sound_piece(lines, start, at + 4, sound)
     Heard.sound(sound).pass_to(file)

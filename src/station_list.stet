@@ -6,11 +6,30 @@ import ./sound_reports { blank }
 // In hours.
 type Interval = u8 where it is 1 | 3 | 6 | 12 | 24
 
-type Pairs = Map<(Station, Series), Interval>
+pub type StationList {
+  pairs: Map<(Station, Series), Interval> = Map(),
+  stations: Set<Station> = Set(),
+  series: Set<Series> = Set(),
+}
 
-pub type StationList { pairs: Pairs = Map() }
-
+// With this list, nothing is misfiled.
 pub fn StationList.empty() -> StationList { StationList {} }
+
+// Whether the list names the station or the series, but never the two together. Every report is
+// looked up, so with no list it stops at the first test.
+pub inline fn StationList.is_misfiled(self, station: Station, series: Series) -> Bool {
+  not @pairs.is_empty() and @names_apart(station, series)
+}
+
+fn StationList.names_apart(self, station: Station, series: Series) -> Bool {
+  not @pairs.has((station, series)) and (@stations.has(station) or @series.has(series))
+}
+
+fn StationList.add(edit self, station: Station, series: Series, interval: Interval) {
+  @pairs[(station, series)] = interval
+  @stations.add(station)
+  @series.add(series)
+}
 
 type Mistake = no_series | no_interval | no_station | repeated(Station, Series)
 
@@ -31,26 +50,26 @@ pub BadLine is Shown {
 
 // Reads lines such as `GBR01 3h EGLL EGPH`.
 pub fn StationList.parse(text: [u8]) -> StationList {
-  var pairs = Pairs()
+  var list = StationList.empty()
   for at, line in text.split('\n').list() {
     words = line.split_where(byte => blank.has(byte)).filter(word => not word.is_empty())
     if words.is_empty() or words[0].starts_with("#") { continue }
 
-    add_line(edit pairs, words) catch mistake { fail BadLine { line: at + 1, mistake } }
+    list.add_line(words) catch mistake { fail BadLine { line: at + 1, mistake } }
   }
 
-  StationList { pairs }
+  list
 }
 
-fn add_line(edit pairs: Pairs, words: [[u8]]) {
+fn StationList.add_line(edit self, words: [[u8]]) {
   series = heading.parse_series(words[0]) else fail Mistake.no_series
   interval = parse_interval(words.get(1) else []) else fail Mistake.no_interval
   if words.size < 3 { fail Mistake.no_station }
 
   for word in words[2..] {
     station = parse_station(word) else fail Mistake.no_station
-    if pairs.has((station, series)) { fail Mistake.repeated(station, series) }
-    pairs[(station, series)] = interval
+    if @pairs.has((station, series)) { fail Mistake.repeated(station, series) }
+    @add(station, series, interval)
   }
 }
 

@@ -11,6 +11,7 @@ import ./heading { Heading, Hour }
 import ./notices { Notices }
 import ./outstanding { Outstanding }
 import ./roster { Roster }
+import ./station_list { StationList }
 
 // A stretch of the file whose reports are all from one hour. It goes from the end of its first
 // heading to the end of the next run's.
@@ -49,6 +50,7 @@ pub fn Survey.of_file(
   file: io.File,
   size: Size,
   chunk_size: Size,
+  list: StationList,
   take notices: Notices,
 ) -> Survey {
   require chunk_size > 0
@@ -58,27 +60,33 @@ pub fn Survey.of_file(
     List.filled_by(size.ceil_div(job_size), number => number * job_size),
     :in_order,
     Surveyor { runs: Map(), roster: Roster.new(), notices, cutter: Cutter.new() },
-    start => cut_chunks(file, start, min(start + job_size, size), chunk_size),
+    start => cut_chunks(file, start, min(start + job_size, size), chunk_size, list),
     (edit so_far, take chunks) => {
-      for chunk in chunks { so_far.add(chunk) }
+      for chunk in chunks { so_far.add(chunk, list) }
       so_far.notices.flush()
     },
   )
 
-  surveyor.finish(size)
+  surveyor.finish(size, list)
 }
 
 // Each job clears one buffer and writes its notices once, so it has several chunks.
 const chunks_per_job = 8
 
-fn cut_chunks(file: io.File, start: Size, end: Size, chunk_size: Size) -> List<Chunk> {
+fn cut_chunks(
+  file: io.File,
+  start: Size,
+  end: Size,
+  chunk_size: Size,
+  list: StationList,
+) -> List<Chunk> {
   require chunk_size > 0
 
   var buffer = List.filled(chunk_size, u8(0)), chunks = List<Chunk>()
   for at in start..end by chunk_size {
     buffer.truncate(end - at)
     read_fully(file, at, edit buffer)
-    chunks.push(cut_chunk(buffer, at))
+    chunks.push(cut_chunk(buffer, at, list))
   }
 
   chunks
@@ -89,7 +97,7 @@ pub fn read_fully(file: io.File, at: Size, edit buffer: [u8]) {
   if file.read_at(at, edit buffer) < buffer.size { fail file.error(:busy) }
 }
 
-fn cut_chunk(bytes: [u8], offset: Size) -> Chunk {
+fn cut_chunk(bytes: [u8], offset: Size, list: StationList) -> Chunk {
   first = bytes.find('<') else {
     end = (bytes.find_last('\n') else -1) + 1
     return Chunk { head: copy bytes[..end], inside: none, tail: copy bytes[end..] }
@@ -97,7 +105,7 @@ fn cut_chunk(bytes: [u8], offset: Size) -> Chunk {
 
   last = bytes.find_last('<') else first
   var cutter = Cutter.after_start_signal(Place { offset: offset + first + 1, line: 0 })
-  findings = findings_in(skim(edit cutter, bytes[first + 1..last + 1]))
+  findings = findings_in(skim(edit cutter, bytes[first + 1..last + 1], list))
   Chunk {
     head: copy bytes[..first + 1],
     inside: Inside { findings, end: cutter.place() },
@@ -105,8 +113,8 @@ fn cut_chunk(bytes: [u8], offset: Size) -> Chunk {
   }
 }
 
-fn skim(edit cutter: Cutter, text: [u8]) -> List<Event> {
-  cutter.skim(text, (take _heard) => {})
+fn skim(edit cutter: Cutter, text: [u8], list: StationList) -> List<Event> {
+  cutter.skim(text, list, (take _heard) => {})
 }
 
 fn findings_in(events: [Event]) -> Findings {
@@ -120,10 +128,10 @@ fn findings_in(events: [Event]) -> Findings {
   findings
 }
 
-fn Surveyor.add(edit self, chunk: Chunk) {
+fn Surveyor.add(edit self, chunk: Chunk, list: StationList) {
   if not chunk.head.is_empty() {
     @seam.extend(chunk.head)
-    @cut_seam()
+    @cut_seam(list)
   }
 
   if chunk.inside is some(inside) {
@@ -135,8 +143,8 @@ fn Surveyor.add(edit self, chunk: Chunk) {
   @seam.extend(chunk.tail)
 }
 
-fn Surveyor.finish(take self, size: Size) -> Survey {
-  @cut_seam()
+fn Surveyor.finish(take self, size: Size, list: StationList) -> Survey {
+  @cut_seam(list)
   @note(findings_in(@cutter.finish()), 0)
   @end_run(size)
   corrections = outstanding.by_hour(@roster)
@@ -144,8 +152,8 @@ fn Surveyor.finish(take self, size: Size) -> Survey {
   Survey { runs: @runs, roster: @roster, outstanding: corrections, notices: @notices }
 }
 
-fn Surveyor.cut_seam(edit self) {
-  @note(findings_in(skim(edit @cutter, @seam)), 0)
+fn Surveyor.cut_seam(edit self, list: StationList) {
+  @note(findings_in(skim(edit @cutter, @seam, list)), 0)
   @seam.clear()
 }
 

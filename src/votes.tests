@@ -5,6 +5,7 @@ import ./archive { Archive }
 import ./cutter { Cutter }
 import ./listing
 import ./outstanding { Outstanding }
+import ./station_list { StationList }
 
 // `words` is all after the station's name, but for a separator.
 data Sent { revision: Str, part: Int, words: Text, is_cut: Bool, line: Int }
@@ -34,7 +35,11 @@ fn any_copies(count: Int) -> List<Sent> {
 
 fn printed_for(sent: [Sent]) -> Text {
   var archive = Archive.new(), cutter = Cutter.new(), out = List<u8>()
-  _ = cutter.skim(sent.map(one => one.text()).join(""), (take heard) => archive.add(heard))
+  _ = cutter.skim(
+    sent.map(one => one.text()).join(""),
+    StationList.empty(),
+    (take heard) => archive.add(heard),
+  )
   for _, ledger in archive.hours { listing.put_reports(edit out, ledger, Outstanding.new()) }
   out.utf8_lossy()
 }
