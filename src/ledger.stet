@@ -2,12 +2,14 @@
 //
 // Most stations send one sound report an hour, and nothing else but exact repeats of it. That's
 // kept as a small record. A station gets a full History only when anything else is heard from it.
+//
+// A station's misfiled pieces have a history of their own, so they can't affect what's current.
 import ./blocks
 import ./damage { Unsettled }
 import ./heading { Hour, HourText, Issue }
 import ./history { History, holds, is_filing }
 import ./piece { Heard, Kept, Piece, SoundPiece, Station }
-import ./report
+import ./report { Report }
 import ./shapes { are_whole_groups }
 import ./stations { Stations }
 
@@ -29,6 +31,7 @@ pub type Ledger {
   pub readonly stations: Stations,
   pub readonly entries: List<Entry> = [],  // by their stations' numbers
   pub readonly groups: List<u8> = [],      // of the lone reports, with one space before each
+  pub readonly misfiled: Map<Station, History> = Map(),
 }
   claim @entries.size == @stations.count() and @hour_text == @hour.digits()
 
@@ -103,7 +106,21 @@ pub inline fn Ledger.add(edit self, take heard: Heard) {
   claim @has_filed(old self, (old heard).piece())
 
   if heard is :sound(sound) and @add_lone(sound) is not :refused { return }
+  if heard is :misfiled(_) { return @add_misfiled(heard.to_piece()) }
   _ = @add_to_history(heard.to_piece())
+}
+
+// The station is given a full history too, which is empty if nothing else has come from it.
+pub fn Ledger.add_misfiled(edit self, take piece: Piece) {
+  proved require piece.heading.bulletin.hour == @hour
+
+  _ = @make_history(piece.station)
+  @misfiled.get_or_insert(piece.station, History.new()).add(piece)
+}
+
+// In the order that they're printed.
+pub fn Ledger.misfiled_reports(self, station: Station) -> List<Report> {
+  (@misfiled.get(station) else return []).reports()
 }
 
 pub type Filing = first(Lone) | repeat | refused
@@ -187,17 +204,25 @@ pub fn Ledger.unsettled(self) -> List<Unsettled> {
     :full(history) = entry else continue
     reports = history.reports()
     for at, listed in reports {
-      condition = listed.condition()
-      is_disputed = condition is :complete and report.rival_line_in(reports, at) is not none
-      was_cut = listed.pieces.any(kept => kept.piece.ending is :cut)
-      if is_disputed or (condition is :truncated and not was_cut) {
-        first = listed.pieces[0].piece
-        found.push(Unsettled { line: first.line, station: first.station, is_disputed })
-      }
+      add_if_unsettled(edit found, listed, report.rival_line_in(reports, at))
     }
   }
 
+  for _, history in @misfiled {
+    for listed in history.reports() { add_if_unsettled(edit found, listed, listed.rival_line([])) }
+  }
+
   found
+}
+
+inline fn add_if_unsettled(edit found: List<Unsettled>, listed: Report, rival_line: Int?) {
+  condition = listed.condition()
+  is_disputed = condition is :complete and rival_line is not none
+  was_cut = listed.pieces.any(kept => kept.piece.ending is :cut)
+  if is_disputed or (condition is :truncated and not was_cut) {
+    first = listed.pieces[0].piece
+    found.push(Unsettled { line: first.line, station: first.station, is_disputed })
+  }
 }
 
 // Passes on the history of the station with this number, even if it's kept as a lone report.

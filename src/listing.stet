@@ -136,7 +136,10 @@ inline fn put_station(edit out: List<u8>, ledger: Ledger, number: Size, outstand
       put_lone(edit out, hour, station, lone, ledger.groups[lone.start..], awaited)
       proof shows_lone(out, old out.size, hour, station, ledger.pieces(station))
     }
-    :full(history) => put_entry(edit out, hour, station, history, outstanding)
+    :full(history) => {
+      put_entry(edit out, hour, station, history, outstanding)
+      put_misfiled(edit out, ledger.misfiled_reports(station))
+    }
   }
 }
 
@@ -232,6 +235,7 @@ pub inline fn put_change(edit out: List<u8>, edit ledger: Ledger, take heard: He
     }
   }
 
+  if heard is :misfiled(_) { return ledger.add_misfiled(heard.to_piece()) }
   put_history_change(edit out, edit ledger, heard.to_piece())
 }
 
@@ -252,6 +256,7 @@ fn put_history_change(edit out: List<u8>, edit ledger: Ledger, take piece: Piece
   ledger.with_history(number, history => {
     if effect is :replaces or current_reading(history) != before {
       put_entry(edit out, hour, station, history, Outstanding.new())
+      put_misfiled(edit out, ledger.misfiled_reports(station))
     }
   })
 }
@@ -273,7 +278,7 @@ pub fn put_bulletins(edit out: List<u8>, tallies: [Tally], ledger: Ledger) {
     station = ledger.stations.at(at)
     ledger.with_history(
       at,
-      history => for found in history.reports() {
+      history => for found in history.reports() + ledger.misfiled_reports(station) {
         edit body = bodies.get_or_insert(found.bulletin(), [])
         body.extend("  ")
         body.extend(station.name)
@@ -295,7 +300,8 @@ pub fn bulletin_title(tally: Tally) -> Text {
   "{title} lacks {tally.missing.map(part => "PT{part.zero_pad(2)}").join(", ")}"
 }
 
-// The current report, with those that it replaces below it.
+// The current report, with those that it replaces below it. The history is empty if all that came
+// from the station was misfiled.
 fn put_entry(
   edit out: List<u8>,
   hour: HourText,
@@ -307,11 +313,11 @@ fn put_entry(
   claim history.pieces.is_empty() or has_entry_at(out, old out.size, hour, station, history.pieces)
 
   reports = history.reports()
-  current = reports.first() else return
-  rival_line = report.rival_line_in(reports, 0)
   out.extend(hour)
   out.push(' ')
   out.extend(station.name)
+  current = reports.first() else return out.extend(" no report\n")
+  rival_line = report.rival_line_in(reports, 0)
   put_revision(edit out, current)
   awaited = outstanding.first_after(current.bulletin().series, current.bulletin().revision)
   put_report(edit out, current, rival_line, awaited)
@@ -338,7 +344,21 @@ fn put_below_headline(edit out: List<u8>, reports: [Report]) {
       put_report(edit out, found, report.rival_line_in(reports, at))
     }
 
-    put_other_versions(edit out, found, indent: "0000-00-00T00Z AAAA FIRST ".size)
+    put_other_versions(edit out, found, indent: label_column)
+  }
+}
+
+const label_column = "0000-00-00T00Z AAAA FIRST ".size
+
+// The last lines of a station's entry.
+fn put_misfiled(edit out: List<u8>, reports: [Report]) {
+  claim (old out).is_prefix_of(out)
+
+  for found in reports {
+    out.extend("           misfiled")
+    put_revision(edit out, found)
+    put_report(edit out, found, found.rival_line([]))
+    put_other_versions(edit out, found, indent: label_column)
   }
 }
 

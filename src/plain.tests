@@ -1,5 +1,6 @@
 // The whole command in its plainest form, for the tests to compare the fast one with. It cuts the
 // feed by the scanner's boundaries alone, and keeps a full history for every station and hour.
+// That has the misfiled reports too, which are only set apart when they're printed.
 import server/scenarios { CommandResult }
 import ./cutter { Cutter }
 import ./damage
@@ -37,11 +38,11 @@ pub fn run(feed: [u8], view: Str, list: [Listed] = []) -> CommandResult {
 
         hour = piece.heading.bulletin.hour
         edit history = histories.get_or_insert((hour, piece.station), History.new())
-        before = current_reading(history)
+        before = current_reading(history, list)
         history.add(piece)
         heard.push(piece)
-        if current_reading(history) != before {
-          changes.add(entry(hour, piece.station, history, heard, Map()))
+        if current_reading(history, list) != before {
+          changes.add(entry(hour, piece.station, history, heard, Map(), list))
         }
       }
     }
@@ -79,9 +80,9 @@ pub fn run(feed: [u8], view: Str, list: [Listed] = []) -> CommandResult {
 
   var unsettled = List<(Int, Text, Bool)>()
   for (_, station), history in histories {
-    reports = history.reports()
-    for at, found in reports {
-      shown = content(found, if at == 0 { reports[1..] } else { [] })
+    (reports, misfiled) = sorted_out(history, list)
+    for at, found in reports + misfiled {
+      shown = content(found, if at == 0 and not reports.is_empty() { reports[1..] } else { [] })
       was_cut = found.pieces.any(kept => kept.piece.ending is :cut)
       if shown.starts_with("disputed") or (shown.starts_with("truncated") and not was_cut) {
         unsettled.push((found.pieces[0].piece.line, "{station}", shown.starts_with("disputed")))
@@ -97,7 +98,7 @@ pub fn run(feed: [u8], view: Str, list: [Listed] = []) -> CommandResult {
   stdout = match view {
     "changes" => changes
     "bulletins" => bulletins
-    else => keys.map(key => entry(key.0, key.1, histories[key], heard, parts)).join("")
+    else => keys.map(key => entry(key.0, key.1, histories[key], heard, parts, list)).join("")
   }
 
   CommandResult { exit_code: if stderr.is_empty() { 0 } else { 1 }, stdout, stderr }
@@ -123,15 +124,32 @@ fn outstanding_note(parts: Parts, shown: Bulletin) -> Text {
   ", {heading.revision_text(lowest)} outstanding"
 }
 
-fn current_reading(history: History) -> Text {
-  reports = history.reports()
+// The reports that may be current, and the misfiled ones.
+fn sorted_out(history: History, list: [Listed]) -> (List<Report>, List<Report>) {
+  from history
+
+  (
+    history.reports().filter(found => not is_misfiled(list, found.pieces[0].piece)),
+    history.reports().filter(found => is_misfiled(list, found.pieces[0].piece)),
+  )
+}
+
+fn current_reading(history: History, list: [Listed]) -> Text {
+  (reports, _) = sorted_out(history, list)
   current = reports.first() else return ""
   "{current.bulletin().revision} {content(current, reports[1..])}"
 }
 
-fn entry(hour: Hour, station: Station, history: History, heard: [Piece], parts: Parts) -> Text {
-  reports = history.reports()
-  var text = ""
+fn entry(
+  hour: Hour,
+  station: Station,
+  history: History,
+  heard: [Piece],
+  parts: Parts,
+  list: [Listed],
+) -> Text {
+  (reports, misfiled) = sorted_out(history, list)
+  var text = if reports.is_empty() { "{hour} {station} no report\n" } else { "" }
   for at, found in reports {
     start = if at == 0 { "{hour} {station}" } else { "was".pad_start(19) }
     revision = heading.revision_text(found.bulletin().revision)
@@ -142,6 +160,12 @@ fn entry(hour: Hour, station: Station, history: History, heard: [Piece], parts: 
     }
 
     text.add("{start} {revision} {line}\n")
+    text.add(other_versions(found, heard, 26))
+  }
+
+  for found in misfiled {
+    revision = heading.revision_text(found.bulletin().revision)
+    text.add("{"misfiled".pad_start(19)} {revision} {line_of(found, [])}\n")
     text.add(other_versions(found, heard, 26))
   }
 
