@@ -19,6 +19,18 @@ pub inline fn Hour.on(year: u16, month: u8, day: u8, hour: u8) -> Hour {
   Hour(((u32(year) * 32 + month) * 32 + day) * 32 + hour)
 }
 
+pub fn Hour.of_day(self) -> u8 { u8(u32(self) & 31) }
+
+// There's none after the year 9999.
+pub fn Hour.next(self) -> Hour? {
+  bits = u32(self)
+  if @of_day() < 23 { return Hour(bits + 1) }
+
+  today = try time.Date.of(bits >> 15, (bits >> 10) & 31, (bits >> 5) & 31)
+  tomorrow = try today.plus_days(1)
+  Hour.on(u16(tomorrow.year), u8(tomorrow.month), u8(tomorrow.day), 0)
+}
+
 // The original is 0, and its corrections count up from 1 in the order that they were issued.
 pub type Revision = u8 where it <= 99
 
@@ -94,7 +106,7 @@ pub fn parse_series(word: [u8]) -> Series? {
   Series { name: [word[0], word[1], word[2], word[3], word[4]] }
 }
 
-fn parse_hour(word: [u8]) -> Hour? {
+pub fn parse_hour(word: [u8]) -> Hour? {
   claim every hour: Hour {
     (result == hour) == (word.size == 14 and spelling.is_hour_at(word, 0, hour))
   }
