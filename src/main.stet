@@ -5,12 +5,14 @@ import system
 import ./archive { Archive }
 import ./cutter { Cutter, Event }
 import ./heading { Hour }
+import ./hour_range { HourRange }
 import ./ledger { Ledger }
 import ./listing
 import ./notices { Notices }
 import ./outstanding { Outstanding }
 import ./piece { Heard }
 import ./replay { Replay }
+import ./roll_call { RollCall }
 import ./roster { Roster }
 import ./scanner
 import ./station_list { StationList }
@@ -21,14 +23,30 @@ data Options {
   file: cli.FileOrDash?,  // the feed, if it isn't standard input
   show: View = :reports,  // what to print
   stations: cli.File?,    // the list of which stations are due in each series
+  hours: HourRange?,      // the hours that --show missing goes through
   quiet: Bool,            // don't list the feed's damage on standard error
 }
+  where show is not :missing or (stations is not none and hours is not none),
+    "--show missing needs --stations and --hours",
+    show is :missing or hours is none, "only --show missing takes --hours"
 
 Options is cli.Cli {
-  file as "FILE", show as "--show", stations as "--stations LIST", quiet as "-q --quiet"
+  file as "FILE",
+  show as "--show",
+  stations as "--stations LIST",
+  hours as "--hours FIRST..LAST",
+  quiet as "-q --quiet"
 }
 
-type View = reports | bulletins | changes | boundaries
+type View = reports | bulletins | changes | boundaries | missing
+
+fn Options.roll_call(
+  self,
+  list: StationList,
+  take corrections: Map<Hour, Outstanding>,
+) -> RollCall {
+  RollCall.new(list, @hours else panic("--show missing has --hours"), corrections)
+}
 
 // A file that's larger than this is replayed in two passes on all cores, and not read as a stream.
 const chunk_size = 128 * 1024
@@ -140,16 +158,34 @@ fn print_changes(
   notices.list_unsettled(archive.unsettled())
 }
 
-// These two return whether the feed had damage.
+// Returns whether any station is wanting.
+fn call_roll(
+  edit feed: io.Reader,
+  options: Options,
+  list: StationList,
+  edit notices: Notices,
+  print: fn([u8]) fails io.Error,
+) -> Bool {
+  var archive = Archive.new()
+  (_, corrections) = cut_feed(edit feed, list, edit notices, (take heard) => archive.add(heard))
+  notices.list_unsettled(archive.unsettled())
+  var roll = options.roll_call(list, corrections)
+  for hour in archive.hours.keys().sorted() { roll.advance_to(archive.hours[hour], print) }
+  roll.finish(print)
+}
+
+// These two return whether to exit with 1. That's for a wanting station in a roll call, and for
+// damage in the other views.
 fn stream(take feed: io.Reader, options: Options, list: StationList) -> Bool {
-  var notices = Notices.new(options.quiet)
+  var notices = Notices.new(options.quiet), is_wanting: Bool? = none
   io.with_stdout(print => match options.show {
     :reports | :bulletins => print_at_end(edit feed, options.show, list, edit notices, print)
     :changes => print_changes(edit feed, list, edit notices, print)
     :boundaries => print_boundaries(edit feed, print)
+    :missing => is_wanting = call_roll(edit feed, options, list, edit notices, print)
   })
 
-  notices.saw_damage
+  is_wanting else notices.saw_damage
 }
 
 fn replay_file(
@@ -168,6 +204,12 @@ fn replay_file(
     list,
     job_size: chunk,
     read_size: min(chunk, 64 * 1024),
+  }
+
+  if options.show is :missing {
+    (is_wanting, unsettled) = replay.call_roll(options.roll_call(list, found.outstanding))
+    found.notices.list_unsettled(unsettled)
+    return is_wanting
   }
 
   unsettled = match options.show {
@@ -206,8 +248,8 @@ fn command(chunk: Size) -> u8 {
     return io.report(2, "bulletins: --stations: {system.unquoted_line("{e}")}")
   }
 
-  saw_damage = run(options, list, chunk) catch e { return io.report(2, "bulletins: {e}") }
-  if saw_damage { 1 } else { 0 }
+  fell_short = run(options, list, chunk) catch e { return io.report(2, "bulletins: {e}") }
+  if fell_short { 1 } else { 0 }
 }
 
 fn main() -> u8 { command(chunk_size) }

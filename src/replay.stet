@@ -8,6 +8,7 @@ import ./heading { Hour }
 import ./ledger { Ledger }
 import ./listing
 import ./piece { Heard }
+import ./roll_call { RollCall }
 import ./station_list { StationList }
 import ./survey { Run }
 
@@ -32,18 +33,7 @@ pub fn Replay.print_hours(self, put: fn(edit List<u8>, Ledger)) -> List<Unsettle
       var out = List<u8>(), unsettled = List<Unsettled>(), buffer = List.filled(@read_size, u8(0))
       out.reserve_exact(min(hours.sum(hour => @size_of(hour)) * 9 / 8, 4 << 20))
       for hour in hours {
-        var ledger = @ledger_for(hour)
-        for run in @runs[hour] {
-          cut_run(
-            @file,
-            run,
-            @list,
-            edit buffer,
-            edit ledger,
-            (edit filed, take heard) => filed.add(heard),
-          )
-        }
-
+        ledger = @read_hour(hour, edit buffer)
         put(edit out, ledger)
         unsettled.append(ledger.unsettled())
       }
@@ -56,6 +46,49 @@ pub fn Replay.print_hours(self, put: fn(edit List<u8>, Ledger)) -> List<Unsettle
       io.with_stdout(print => print(out))
     },
   )
+}
+
+// Every hour is read, for its damage, even if the roll call leaves it out. It also returns whether
+// any station is wanting.
+pub fn Replay.call_roll(self, take roll: RollCall) -> (Bool, List<Unsettled>) {
+  var finished = cores.fold(
+    @jobs(@runs.keys().sorted()),
+    :in_order,
+    Calling { roll },
+    hours => {
+      var buffer = List.filled(@read_size, u8(0))
+      ledgers = hours.map(hour => @read_hour(hour, edit buffer))
+      unsettled = ledgers.flat_map(ledger => ledger.unsettled())
+      (ledgers, unsettled)
+    },
+    (edit so_far, take done) => {
+      (ledgers, unsettled) = done
+      so_far.unsettled.extend(unsettled)
+      io.with_stdout(print => for ledger in ledgers { so_far.roll.advance_to(ledger, print) })
+    },
+  )
+
+  var is_wanting = false
+  io.with_stdout(print => { is_wanting = finished.roll.finish(print) })
+  (is_wanting, finished.unsettled)
+}
+
+data Calling { roll: RollCall, unsettled: List<Unsettled> = [] }
+
+fn Replay.read_hour(self, hour: Hour, edit buffer: List<u8>) -> Ledger {
+  var ledger = @ledger_for(hour)
+  for run in @runs[hour] {
+    cut_run(
+      @file,
+      run,
+      @list,
+      edit buffer,
+      edit ledger,
+      (edit filed, take heard) => filed.add(heard),
+    )
+  }
+
+  ledger
 }
 
 // Prints the changes in the feed's order. The cores work them out an hour at a time, so each run's

@@ -1,5 +1,5 @@
 // The list of stations, which says which series carry each one and how often.
-import ./heading { Series, is_capital }
+import ./heading { Hour, Series, is_capital }
 import ./piece { Station }
 import ./sound_reports { blank }
 
@@ -7,8 +7,7 @@ import ./sound_reports { blank }
 type Interval = u8 where it is 1 | 3 | 6 | 12 | 24
 
 pub type StationList {
-  pairs: Map<(Station, Series), Interval> = Map(),
-  stations: Set<Station> = Set(),
+  stations: Map<Station, Map<Series, Interval>> = Map(),
   series: Set<Series> = Set(),
 }
 
@@ -18,16 +17,31 @@ pub fn StationList.empty() -> StationList { StationList {} }
 // Whether the list names the station or the series, but never the two together. Every report is
 // looked up, so with no list it stops at the first test.
 pub inline fn StationList.is_misfiled(self, station: Station, series: Series) -> Bool {
-  not @pairs.is_empty() and @names_apart(station, series)
+  not @stations.is_empty() and @names_apart(station, series)
 }
 
 fn StationList.names_apart(self, station: Station, series: Series) -> Bool {
-  not @pairs.has((station, series)) and (@stations.has(station) or @series.has(series))
+  if @stations.get(station) is some(own) { not own.has(series) } else { @series.has(series) }
 }
 
+pub fn StationList.sorted_stations(self) -> List<Station> {
+  @stations.keys().sorted_by(station => station.name.load_be32(0))
+}
+
+pub fn StationList.is_due(self, station: Station, hour: Hour) -> Bool {
+  @stations.get(station) is some(own) and own.any((_, interval) => falls_on(interval, hour))
+}
+
+// The series in which the station is due, in order.
+pub fn StationList.due_in(self, station: Station, hour: Hour) -> List<Series> {
+  own = @stations.get(station) else return []
+  own.filter((_, interval) => falls_on(interval, hour)).keys().sorted()
+}
+
+fn falls_on(interval: Interval, hour: Hour) -> Bool { hour.of_day() % interval == 0 }
+
 fn StationList.add(edit self, station: Station, series: Series, interval: Interval) {
-  @pairs[(station, series)] = interval
-  @stations.add(station)
+  @stations.get_or_insert(station, Map())[series] = interval
   @series.add(series)
 }
 
@@ -68,7 +82,10 @@ fn StationList.add_line(edit self, words: [[u8]]) {
 
   for word in words[2..] {
     station = parse_station(word) else fail Mistake.no_station
-    if @pairs.has((station, series)) { fail Mistake.repeated(station, series) }
+    if @stations.get(station) is some(own) and own.has(series) {
+      fail Mistake.repeated(station, series)
+    }
+
     @add(station, series, interval)
   }
 }

@@ -1,9 +1,11 @@
 fn pairs_in(text: [u8]) -> Text {
   list = StationList.parse(text) catch e { return "{e}" }
-  list.pairs
-    .map(((station, series), interval) => "{station} {series} {interval}")
-    .sorted()
-    .join(", ")
+  var pairs = List<Text>()
+  for station, own in list.stations {
+    for series, interval in own { pairs.push("{station} {series} {interval}") }
+  }
+
+  pairs.sorted().join(", ")
 }
 
 test "a series or a station may be on several lines" {

@@ -73,6 +73,24 @@ inline fn bucket_of(station: Station, buckets: Size) -> Size {
   Size((u64(station.name.load_le32(0)) *% 0x9e37_79b9_7f4a_7c15) >> 40) & (buckets - 1)
 }
 
+// Does what `find` does, by the station's chain.
+pub inline fn Stations.look_up(self, station: Station) -> Size? {
+  claim result == @find(station)
+
+  bucket = bucket_of(station, @heads.size)
+  var next = @heads[bucket]
+  while next != 0 {
+    invariant next == 0 or bucket_of(@links[next - 1].station, @heads.size) == bucket
+    invariant every number in next..@links.size { @links[number].station != station }
+
+    link = @links[next - 1]
+    if link.station.name.load_le32(0) == station.name.load_le32(0) { return next - 1 }
+    next = link.next
+  }
+
+  none
+}
+
 // The station's number. A new station is given the next one.
 pub inline fn Stations.number(edit self, station: Station) -> Size {
   claim @at(result) == station and result < @count()
@@ -83,20 +101,11 @@ pub inline fn Stations.number(edit self, station: Station) -> Size {
   claim result == ((old self).find(station) else (old self).count()) and @find(station) == result
   claim every other: Station { other == station or @find(other) == (old self).find(other) }
 
+  if @look_up(station) is some(found) { return found }
+
   bucket = bucket_of(station, @heads.size)
-  head = @heads[bucket]
-  var next = head
-  while next != 0 {
-    invariant next == 0 or bucket_of(@links[next - 1].station, @heads.size) == bucket
-    invariant every number in next..@links.size { @links[number].station != station }
-
-    link = @links[next - 1]
-    if link.station.name.load_le32(0) == station.name.load_le32(0) { return next - 1 }
-    next = link.next
-  }
-
   number = @links.size
-  @links.push(Link { station, next: head })
+  @links.push(Link { station, next: @heads[bucket] })
   @heads[bucket] = u32(number + 1)
   if @links.size * buckets_per_station > @heads.size { @grow() }
   number
