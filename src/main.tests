@@ -800,6 +800,17 @@ test "a station is in hand if any of its series carried it, even one in which it
     == CommandResult { stdout: "2027-01-07T12Z 1 of 1 in hand\n" }
 }
 
+test "the roll call of a generated feed is what can be read from its default view" (parts: u8)
+    with scenarios {
+  (generated, listed) = (feeds.any_feed(parts % 48), feeds.any_list())
+  first = sim.one_of([0, 9, 10, 12, 12])
+  last = max(first, sim.one_of([9, 11, 12, 12, 13]))
+  hours = "2027-01-07T{first.zero_pad(2)}Z..2027-01-07T{last.zero_pad(2)}Z"
+  chunk = sim.one_of([13, 64, 200, 1000])
+  expect result_with(plain.list_text(listed), generated, "--show missing --hours {hours}", chunk)
+    == plain.roll_call(generated, listed, "2027-01-07", first, last)
+}
+
 test "the roll call needs a list and good hours, and no other view takes hours" with scenarios {
   (options, message) = each(
     ("--show missing {each("", "--stations list", "--hours 2027-01-07T12Z")}", "needs"),

@@ -104,6 +104,55 @@ pub fn run(feed: [u8], view: Str, list: [Listed] = []) -> CommandResult {
   CommandResult { exit_code: if stderr.is_empty() { 0 } else { 1 }, stdout, stderr }
 }
 
+// What the command does with `--show missing`, for some hours of one day. It's all read from the
+// text of the default view.
+pub fn roll_call(feed: [u8], list: [Listed], day: Str, first: Int, last: Int) -> CommandResult {
+  default_view = run(feed, "reports", list)
+  var stdout = "", exit_code = 0
+  for of_day in first..=last {
+    hour = "{day}T{of_day.zero_pad(2)}Z"
+    lines = list.filter(line => of_day % line.interval == 0)
+    due = Set.of(lines.flat_map(line => line.stations)).keys().sorted()
+    var in_hand = 0
+    for station in due {
+      reason = reason_in(default_view.stdout.lines(), "{hour} {station}") else {
+        in_hand += 1
+        continue
+      }
+
+      series = lines.filter(line => line.stations.has(station)).map(line => line.series).sorted()
+      stdout.add("{hour} {station} {reason} ({series.join(", ")})\n")
+      exit_code = 1
+    }
+
+    stdout.add("{hour} {in_hand} of {due.size} in hand\n")
+  }
+
+  CommandResult { exit_code, stdout, stderr: default_view.stderr }
+}
+
+// Why the entry that starts this way is wanting, if it is.
+fn reason_in(printed: [Str], start: Str) -> Text? {
+  at = printed.find_where(line => line.starts_with(start)) else return "missing"
+  [_, _, revision, label, ..] = printed[at].words().list() else panic("an entry has four words")
+  if revision == "no" { return "missing" }
+  if label != "complete" { return label }
+  if printed[at].ends_with(" outstanding)") {
+    return printed[at].trim_suffix(")").last_bytes("COR01 outstanding".size)
+  }
+
+  var highest = revision.replace("FIRST", "COR00"), reason: Text? = none
+  for line in printed[at + 1..] {
+    if line[0] != ' ' { break }
+    if line.words().list() is ["misfiled", other, ..] and other != "FIRST" and other > highest {
+      highest = other
+      reason = "{other} misfiled"
+    }
+  }
+
+  reason
+}
+
 // The parts that came, of each bulletin.
 type Parts = Map<Bulletin, List<Part>>
 
