@@ -41,9 +41,12 @@ pub inline fn skim<E>(
     invariant are_passed(lines, start, at)
 
     proof cuts.stays_open(lines, start, at)
-    (at, line) = skim_whole_reports(lines, at, line, hour, issue, list, file)
+    if list.is_empty() {
+      (at, line) = skim_whole_reports(lines, at, line, hour, issue, file)
+    }
 
-    // What's left is a split report, a very long one, the last few of the text, or anything else.
+    // What's left is a split report, a very long one, the last few of the text, one that has to be
+    // looked up in the list, or anything else.
     if not starts_with_station(lines, at) { break }
     resumes = lines.load_le32(at + 4) == dots
     groups_start = if resumes { at + 8 } else { at + 4 }
@@ -100,14 +103,14 @@ inline fn fitting_size(window: [u8]) -> Size {
   size
 }
 
-// The loop that most of a feed goes through.
+// The loop that most of a feed goes through if there's no list. Even a lookup that it never made
+// would slow it, since the call would move its constants out of their registers.
 simd fn skim_whole_reports<E>(
   lines: [u8],
   start: Size,
   first_line: Int,
   hour: Hour,
   issue: Issue,
-  list: StationList,
   file: fn(take Heard) fails E,
 ) -> (Size, Int) {
   proved require start <= lines.size
@@ -129,8 +132,6 @@ simd fn skim_whole_reports<E>(
     proof report_ends_are_right(fitting)
 
     station = Station { name: window.load_le32(0).le_bytes() }
-    if list.is_misfiled(station, issue.series()) { break }
-
     sound = SoundPiece(hour, issue, station, window[4..], fitting - 4, line)
     proof cuts.sound_piece(lines, start, at + 4, sound)
     Heard.sound(sound).pass_to(file)

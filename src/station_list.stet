@@ -14,10 +14,12 @@ pub type StationList {
 // With this list, nothing is misfiled.
 pub fn StationList.empty() -> StationList { StationList {} }
 
+pub inline fn StationList.is_empty(self) -> Bool { @stations.is_empty() }
+
 // Whether the list names the station or the series, but never the two together. Every report is
 // looked up, so with no list it stops at the first test.
 pub inline fn StationList.is_misfiled(self, station: Station, series: Series) -> Bool {
-  not @stations.is_empty() and @names_apart(station, series)
+  not @is_empty() and @names_apart(station, series)
 }
 
 fn StationList.names_apart(self, station: Station, series: Series) -> Bool {
