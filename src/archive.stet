@@ -16,27 +16,38 @@ pub fn Archive.new() -> Archive {
   Archive { hours: Map() }
 }
 
-// All that's kept for the station and hour.
+// All that's kept for the station and hour, and isn't misfiled.
 pub spec fn Archive.pieces(self, hour: Hour, station: Station) -> [Kept] {
   if @hours.get(hour) is some(ledger) { ledger.pieces(station) } else { [] }
 }
 
-// Whether this is the earlier archive with the piece filed under its own station and hour, and all
-// the others as they were.
-spec fn Archive.has_filed(self, before: Archive, piece: Piece) -> Bool {
+pub spec fn Archive.misfiled_pieces(self, hour: Hour, station: Station) -> [Kept] {
+  if @hours.get(hour) is some(ledger) { ledger.misfiled_pieces(station) } else { [] }
+}
+
+// Whether this is the earlier archive with the piece filed under its own station and hour, among
+// the misfiled ones just if it's one of them, and all the others as they were.
+spec fn Archive.has_filed(self, before: Archive, heard: Heard) -> Bool {
+  piece = heard.piece()
   every hour: Hour {
     every station: Station {
-      if hour == piece.heading.bulletin.hour and station == piece.station {
+      is_own = hour == piece.heading.bulletin.hour and station == piece.station
+      (if is_own and heard is not :misfiled(_) {
         is_filing(before.pieces(hour, station), piece, @pieces(hour, station))
       } else {
         identical(@pieces(hour, station), before.pieces(hour, station))
-      }
+      })
+        and if is_own and heard is :misfiled(_) {
+          is_filing(before.misfiled_pieces(hour, station), piece, @misfiled_pieces(hour, station))
+        } else {
+          identical(@misfiled_pieces(hour, station), before.misfiled_pieces(hour, station))
+        }
     }
   }
 }
 
 pub inline fn Archive.add(edit self, take heard: Heard) {
-  claim @has_filed(old self, (old heard).piece())
+  claim @has_filed(old self, old heard)
 
   @turn_to(heard.hour())
   @hours.value_at(@last_used).add(heard)
@@ -44,7 +55,7 @@ pub inline fn Archive.add(edit self, take heard: Heard) {
 
 // Does what `add` does, and writes the station's entry if that changes what's current.
 pub inline fn Archive.put_change(edit self, edit out: List<u8>, take heard: Heard) {
-  claim @has_filed(old self, (old heard).piece())
+  claim @has_filed(old self, old heard)
 
   @turn_to(heard.hour())
   listing.put_change(edit out, edit @hours.value_at(@last_used), heard)
@@ -61,6 +72,7 @@ inline fn Archive.turn_to(edit self, hour: Hour) {
   claim every when: Hour {
     every station: Station {
       identical(@pieces(when, station), (old self).pieces(when, station))
+        and identical(@misfiled_pieces(when, station), (old self).misfiled_pieces(when, station))
     }
   }
 
@@ -87,6 +99,8 @@ pub fn piece_stands(
   late: [Heard],
   outstanding: Outstanding,
 ) -> ProofOnly<Bool> {
+  proved require heard is not :misfiled(_)
+
   claim result
 
   spec piece = heard.piece()

@@ -46,6 +46,16 @@ pub type Ledger {
     }
   }
 
+  // Nor does a misfiled one, and its station has a full entry, which it's printed with.
+  claim every station, history in @misfiled {
+    (@stations.find(station) is some(number) and @entries[number] is :full(_))
+      and every piece: Piece {
+        if holds(history.pieces, piece) {
+          piece.station == station and piece.heading.bulletin.hour == @hour
+        }
+      }
+  }
+
   // Each lone report's groups are there, and each is five digits.
   claim every entry in @entries {
     if entry is :lone(lone) {
@@ -56,6 +66,7 @@ pub type Ledger {
 // It has room for that many stations, and that many bytes of groups, before it has to grow.
 pub fn Ledger.new(hour: Hour, stations: Size = 0, bytes: Size = 0) -> Ledger {
   claim result.hour == hour and every station: Station { result.pieces(station).is_empty() }
+  claim result.misfiled.is_empty()
 
   var ledger = Ledger { hour, hour_text: hour.digits(), stations: Stations(stations) }
   ledger.entries.reserve_exact(stations)
@@ -77,7 +88,7 @@ spec fn Lone.piece(self, hour: Hour, station: Station, groups: [u8]) -> Piece {
   }
 }
 
-// All that's kept for the station, in whichever form.
+// All that's kept for the station and isn't misfiled, in whichever form.
 pub spec fn Ledger.pieces(self, station: Station) -> [Kept] {
   number = @stations.find(station) else return []
   match @entries[number] {
@@ -86,24 +97,49 @@ pub spec fn Ledger.pieces(self, station: Station) -> [Kept] {
   }
 }
 
+pub spec fn Ledger.misfiled_pieces(self, station: Station) -> [Kept] {
+  if @misfiled.get(station) is some(history) { history.pieces } else { [] }
+}
+
 // Whether this is the earlier ledger with the piece filed under its station, and no other change.
 pub spec fn Ledger.has_filed(self, before: Ledger, piece: Piece) -> Bool {
   @hour == before.hour
+    and identical(@misfiled, before.misfiled)
     and is_filing(before.pieces(piece.station), piece, @pieces(piece.station))
     and every other: Station {
       other == piece.station or identical(@pieces(other), before.pieces(other))
     }
 }
 
+// The same for a misfiled piece, which leaves all that may be current as it was.
+pub spec fn Ledger.has_set_apart(self, before: Ledger, piece: Piece) -> Bool {
+  @hour == before.hour
+    and is_filing(before.misfiled_pieces(piece.station), piece, @misfiled_pieces(piece.station))
+    and every station: Station {
+      identical(@pieces(station), before.pieces(station))
+        and (station == piece.station
+          or identical(@misfiled_pieces(station), before.misfiled_pieces(station)))
+    }
+}
+
+pub spec fn Ledger.has_taken(self, before: Ledger, heard: Heard) -> Bool {
+  if heard is :misfiled(piece) {
+    @has_set_apart(before, piece)
+  } else {
+    @has_filed(before, heard.piece())
+  }
+}
+
 pub spec fn Ledger.has_the_same_as(self, before: Ledger) -> Bool {
   @hour == before.hour
+    and identical(@misfiled, before.misfiled)
     and every station: Station { identical(@pieces(station), before.pieces(station)) }
 }
 
 pub inline fn Ledger.add(edit self, take heard: Heard) {
   proved require heard.hour() == @hour
 
-  claim @has_filed(old self, (old heard).piece())
+  claim @has_taken(old self, old heard)
 
   if heard is :sound(sound) and @add_lone(sound) is not :refused { return }
   if heard is :misfiled(_) { return @add_misfiled(heard.to_piece()) }
@@ -113,6 +149,8 @@ pub inline fn Ledger.add(edit self, take heard: Heard) {
 // The station is given a full history too, which is empty if nothing else has come from it.
 pub fn Ledger.add_misfiled(edit self, take piece: Piece) {
   proved require piece.heading.bulletin.hour == @hour
+
+  claim @has_set_apart(old self, old piece)
 
   _ = @make_history(piece.station)
   @misfiled.get_or_insert(piece.station, History.new()).add(piece)

@@ -209,11 +209,13 @@ pub spec fn is_news(ledger: Ledger, piece: Piece) -> Bool {
 pub inline fn put_change(edit out: List<u8>, edit ledger: Ledger, take heard: Heard) {
   proved require heard.hour() == ledger.hour
 
-  claim ledger.has_filed(old ledger, (old heard).piece())
+  claim ledger.has_taken(old ledger, old heard)
   claim out == old out or shows(out, old out.size, ledger, (old heard).piece().station)
 
-  // A report that was issued after all the others is always printed.
-  claim if is_news(old ledger, (old heard).piece()) {
+  // A misfiled piece is never a change. Any other that was issued after all the rest always is.
+  claim if (old heard) is :misfiled(_) {
+    out == old out
+  } else if is_news(old ledger, (old heard).piece()) {
     shows(out, old out.size, ledger, (old heard).piece().station)
   }
 
