@@ -125,6 +125,7 @@ pub simd fn Cutter.skim<E>(
   file: fn(take Heard) fails E,
 ) -> List<Event> {
   claim before Heard.pass_to(heard, _) { is_cut_from(lines, old @open, heard.piece()) }
+  claim before Heard.pass_to(heard, _) { list.agrees_with(heard) }
   claim if succeeds and @open is some(open) { is_open_at(lines, old @open, lines.size, open) }
   claim if succeeds { has_headings(result, lines, old @offset, 0, lines.size) }
 
@@ -180,6 +181,7 @@ pub simd fn Cutter.skim<E>(
 
 fn Cutter.read_unusual<E>(edit self, line: [u8], list: StationList, file: fn(take Heard) fails E) {
   claim before Heard.pass_to(heard, _) { is_cut_from(line, old @open, heard.piece()) }
+  claim before Heard.pass_to(heard, _) { list.agrees_with(heard) }
   claim if succeeds and @open is some(open) { is_open_at(line, old @open, line.size, open) }
   claim if succeeds {
     (old @events).is_prefix_of(@events) and has_headings(@events, line, old @offset, 0, line.size)

@@ -85,10 +85,39 @@ pub spec fn has_entry_at(
   0 <= at and any end in at..=out.size { is_headline(out[at..end], hour, station, pieces) }
 }
 
+spec fn misfiled_line(pieces: [Kept], is_disputed: Bool) -> [u8] {
+  first = pieces.first() else return []
+  "           misfiled ".bytes
+    + revision_names[first.piece.heading.bulletin.revision][..]
+    + [' ']
+    + content(pieces, is_disputed)
+}
+
+// Whether the report has a `misfiled` line, at `out[start]` or later.
+spec fn has_misfiled_line(out: [u8], start: Int, found: [Kept]) -> Bool {
+  any at in start..out.size {
+    appears_at(out, misfiled_line(found, false), at)
+      or appears_at(out, misfiled_line(found, true), at)
+  }
+}
+
+// Whether each bulletin of these pieces has such a line, which is made from its pieces.
+spec fn has_misfiled_lines(out: [u8], at: Int, pieces: [Kept]) -> Bool {
+  every kept in pieces {
+    any start in 0..pieces.size {
+      any end in start + 1..=pieces.size {
+        pieces[start].piece.heading.bulletin == kept.piece.heading.bulletin
+          and has_misfiled_line(out, at, pieces[start..end])
+      }
+    }
+  }
+}
+
 // Whether the entry at `out[at]` is what the ledger has for the station, if it has anything.
 pub spec fn shows(out: [u8], at: Int, ledger: Ledger, station: Station) -> Bool {
-  ledger.pieces(station).is_empty()
-    or has_entry_at(out, at, ledger.hour_text, station, ledger.pieces(station))
+  (ledger.pieces(station).is_empty()
+      or has_entry_at(out, at, ledger.hour_text, station, ledger.pieces(station)))
+    and has_misfiled_lines(out, at, ledger.misfiled_pieces(station))
 }
 
 pub spec fn is_listed(out: [u8], ledger: Ledger, station: Station) -> Bool {
@@ -248,19 +277,15 @@ fn put_history_change(edit out: List<u8>, edit ledger: Ledger, take piece: Piece
   claim out == old out or shows(out, old out.size, ledger, (old piece).station)
   claim if is_news(old ledger, old piece) { shows(out, old out.size, ledger, (old piece).station) }
 
-  (hour, station) = (ledger.hour_text, piece.station)
-  number = ledger.make_history(station)
+  number = ledger.make_history(piece.station)
   effect = ledger.with_history(number, history => history.effect_of(piece))
   before = if effect is :unknown { ledger.with_history(number, current_reading) } else { [] }
   _ = ledger.add_to_history(piece)
   if effect is :nothing { return }
 
-  ledger.with_history(number, history => {
-    if effect is :replaces or current_reading(history) != before {
-      put_entry(edit out, hour, station, history, Outstanding.new())
-      put_misfiled(edit out, ledger.misfiled_reports(station))
-    }
-  })
+  if effect is :replaces or ledger.with_history(number, current_reading) != before {
+    put_station(edit out, ledger, number, Outstanding.new())
+  }
 }
 
 // What the current report says, apart from where and how often it was heard.
@@ -355,12 +380,20 @@ const label_column = "0000-00-00T00Z AAAA FIRST ".size
 // The last lines of a station's entry.
 fn put_misfiled(edit out: List<u8>, reports: [Report]) {
   claim (old out).is_prefix_of(out)
+  claim every found in reports { has_misfiled_line(out, old out.size, found.pieces) }
 
-  for found in reports {
+  for at, found in reports {
+    invariant (old out).is_prefix_of(out)
+    invariant every done in 0..at { has_misfiled_line(out, old out.size, reports[done].pieces) }
+
+    spec before = out
+    rival_line = found.rival_line([])
     out.extend("           misfiled")
     put_revision(edit out, found)
-    put_report(edit out, found, found.rival_line([]))
+    put_report(edit out, found, rival_line)
     put_other_versions(edit out, found, indent: label_column)
+    prove appears_at(out, misfiled_line(found.pieces, rival_line is not none), before.size)
+    proof lines_stay(before, out)
   }
 }
 

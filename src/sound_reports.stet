@@ -34,6 +34,7 @@ pub inline fn skim<E>(
     is_cut_after(lines, start, issue.heading(hour), heard.piece())
   }
 
+  claim before Heard.pass_to(heard, _) { list.agrees_with(heard) }
   claim if succeeds { are_passed(lines, start, result.0) }
 
   var at = start, line = first_line
@@ -119,6 +120,7 @@ simd fn skim_whole_reports<E>(
     is_cut_after(lines, start, issue.heading(hour), heard.piece())
   }
 
+  claim before Heard.pass_to(heard, _) { heard is :sound(_) }
   claim if succeeds { are_passed(lines, start, result.0) }
 
   var at = start, line = first_line

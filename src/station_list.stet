@@ -1,6 +1,6 @@
 // The list of stations, which says which series carry each one and how often.
 import ./heading { Hour, Series, is_capital }
-import ./piece { Station }
+import ./piece { Heard, Station }
 import ./sound_reports { blank }
 
 // In hours.
@@ -10,15 +10,37 @@ pub type StationList {
   stations: Map<Station, Map<Series, Interval>> = Map(),
   series: Set<Series> = Set(),
 }
+  claim every _, own in @stations { not own.is_empty() }
+  claim every series: Series {
+    @series.has(series) == any station: Station { @pairs(station, series) }
+  }
+
+// Whether the list names the two together.
+pub spec fn StationList.pairs(self, station: Station, series: Series) -> Bool {
+  @stations.get(station) is some(own) and own.has(series)
+}
+
+// Whether it names the station or the series, but never the two together.
+pub spec fn StationList.rules_out(self, station: Station, series: Series) -> Bool {
+  ((any other: Series { @pairs(station, other) }) or any other: Station { @pairs(other, series) })
+    and not @pairs(station, series)
+}
+
+// Whether the piece is marked as misfiled just if the list rules it out.
+pub spec fn StationList.agrees_with(self, heard: Heard) -> Bool {
+  (heard is :misfiled(_))
+    == @rules_out(heard.piece().station, heard.piece().heading.bulletin.series)
+}
 
 // With this list, nothing is misfiled.
 pub fn StationList.empty() -> StationList { StationList {} }
 
 pub inline fn StationList.is_empty(self) -> Bool { @stations.is_empty() }
 
-// Whether the list names the station or the series, but never the two together. Every report is
-// looked up, so with no list it stops at the first test.
+// Many reports are looked up, so with no list it stops at the first test.
 pub inline fn StationList.is_misfiled(self, station: Station, series: Series) -> Bool {
+  claim result == @rules_out(station, series)
+
   not @is_empty() and @names_apart(station, series)
 }
 

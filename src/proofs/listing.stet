@@ -18,3 +18,12 @@ pub proof fn listed_issue_is_latest(out: [u8], ledger: Ledger, station: Station,
   require any kept in ledger.pieces(station) { kept.piece.heading.bulletin.revision >= least }
   claim prints_issue_from(out, ledger.hour_text, station, least)
 }
+
+proof fn lines_stay(out: [u8], longer: [u8]) {
+  require out.is_prefix_of(longer)
+  claim every start: Int {
+    every found: [Kept] {
+      if has_misfiled_line(out, start, found) { has_misfiled_line(longer, start, found) }
+    }
+  }
+}
