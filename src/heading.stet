@@ -19,7 +19,13 @@ pub inline fn Hour.on(year: u16, month: u8, day: u8, hour: u8) -> Hour {
   Hour(((u32(year) * 32 + month) * 32 + day) * 32 + hour)
 }
 
-pub fn Hour.of_day(self) -> u8 { u8(u32(self) & 31) }
+pub fn Hour.of_day(self) -> u8 {
+  claim every spelled: HourText {
+    if spelling.is_hour_at(spelled, 0, self) { result == spelling.number_at(spelled, 11) }
+  }
+
+  u8(u32(self) & 31)
+}
 
 // There's none after the year 9999.
 pub fn Hour.next(self) -> Hour? {

@@ -101,6 +101,15 @@ pub spec fn Ledger.misfiled_pieces(self, station: Station) -> [Kept] {
   if @misfiled.get(station) is some(history) { history.pieces } else { [] }
 }
 
+// Whether the station has a current report that's whole, sound and undisputed.
+pub spec fn Ledger.has_complete_report(self, station: Station) -> Bool {
+  number = @stations.find(station) else return false
+  match @entries[number] {
+    :lone(_) => true
+    :full(history) => report.starts_complete(history.reports())
+  }
+}
+
 // Whether this is the earlier ledger with the piece filed under its station, and no other change.
 pub spec fn Ledger.has_filed(self, before: Ledger, piece: Piece) -> Bool {
   @hour == before.hour

@@ -85,6 +85,13 @@ pub spec fn has_entry_at(
   0 <= at and any end in at..=out.size { is_headline(out[at..end], hour, station, pieces) }
 }
 
+// Whether the entry at `out[at]` is the station's, and is labeled `complete`.
+spec fn says_complete(out: [u8], at: Int, hour: HourText, station: Station) -> Bool {
+  any revision: Revision {
+    appears_at(out, opening(hour, station, revision) + "complete ".bytes, at)
+  }
+}
+
 spec fn misfiled_line(pieces: [Kept], is_disputed: Bool) -> [u8] {
   first = pieces.first() else return []
   "           misfiled ".bytes
@@ -157,6 +164,9 @@ pub simd fn put_reports(edit out: List<u8>, ledger: Ledger, outstanding: Outstan
 
 inline fn put_station(edit out: List<u8>, ledger: Ledger, number: Size, outstanding: Outstanding) {
   claim (old out).is_prefix_of(out) and shows(out, old out.size, ledger, ledger.stations.at(number))
+  claim if ledger.has_complete_report(ledger.stations.at(number)) {
+    says_complete(out, old out.size, ledger.hour_text, ledger.stations.at(number))
+  }
 
   (hour, station) = (ledger.hour_text, ledger.stations.at(number))
   match ledger.entries[number] {
@@ -338,6 +348,9 @@ fn put_entry(
 ) {
   claim (old out).is_prefix_of(out)
   claim history.pieces.is_empty() or has_entry_at(out, old out.size, hour, station, history.pieces)
+  claim if report.starts_complete(history.reports()) {
+    says_complete(out, old out.size, hour, station)
+  }
 
   reports = history.reports()
   out.extend(hour)

@@ -132,3 +132,8 @@ pub fn rival_line_in(entry: [Report], at: Size) -> Int? {
 
   entry[at].rival_line(if at == 0 { entry[1..] } else { [] })
 }
+
+// Whether an entry has a current report that's whole, sound and undisputed.
+pub spec fn starts_complete(entry: [Report]) -> Bool {
+  entry.size > 0 and entry[0].condition() is :complete and rival_line_in(entry, 0) is none
+}

@@ -25,6 +25,9 @@ Reason is Shown {
 
 // It's none if the station is in hand.
 fn reason_for(ledger: Ledger, station: Station, outstanding: Outstanding) -> Reason? {
+  claim ledger.has_complete_report(station)
+    == (result is none | some(:outstanding(_) | :misfiled(_)))
+
   number = ledger.stations.look_up(station) else return :missing
   match ledger.entries[number] {
     :lone(lone) =>
@@ -55,6 +58,9 @@ pub type RollCall {
   left: HourRange?,  // the hours that are still to be called
   saw_wanting: Bool = false,
 }
+  claim every station: Station {
+    @stations.count(listed => listed == station) == Int(@list.names(station))
+  }
 
 pub fn RollCall.new(
   take list: StationList,
@@ -85,17 +91,47 @@ pub fn RollCall.finish<E>(edit self, print: fn([u8]) fails E) -> Bool {
 
 fn RollCall.call<E>(edit self, ledger: Ledger, print: fn([u8]) fails E) {
   hour = "{ledger.hour}"
-  due = @stations.filter(station => @list.is_due(station, ledger.hour))
-  named = wanting(due, ledger, @corrections.get(ledger.hour) else Outstanding.new())
+  (named, in_hand) = @check(ledger)
   for (station, reason) in named {
     series = @list.due_in(station, ledger.hour).map(one => "{one}").join(", ")
     print("{hour} {station} {reason} ({series})\n")
   }
 
-  print("{hour} {due.size - named.size} of {due.size} in hand\n")
+  print("{hour} {in_hand} of {in_hand + named.size} in hand\n")
   if not named.is_empty() { @saw_wanting = true }
 }
 
-fn wanting(due: [Station], ledger: Ledger, outstanding: Outstanding) -> List<(Station, Reason)> {
-  due.filter_map(station => (station, try reason_for(ledger, station, outstanding)))
+// The due stations that are wanting at the ledger's hour, in order, and how many others there are.
+fn RollCall.check(self, ledger: Ledger) -> (List<(Station, Reason)>, Int) {
+  // Every due station is named once or has a complete report, and no other station is named.
+  claim every station: Station {
+    times = result.0.count(named => named.0 == station)
+    if @list.expects(station, ledger.hour) {
+      times == 1 or (times == 0 and ledger.has_complete_report(station))
+    } else {
+      times == 0
+    }
+  }
+
+  outstanding = @corrections.get(ledger.hour) else Outstanding.new()
+  var wanting = List<(Station, Reason)>(), in_hand = 0
+  for at, station in @stations {
+    invariant every other: Station {
+      times = wanting.count(named => named.0 == other)
+      if @list.expects(other, ledger.hour) {
+        times == @stations[..at].count(listed => listed == other)
+          or (times == 0 and ledger.has_complete_report(other))
+      } else {
+        times == 0
+      }
+    }
+
+    if not @list.is_due(station, ledger.hour) { continue }
+    match reason_for(ledger, station, outstanding) {
+      some(reason) => wanting.push((station, reason))
+      none => in_hand += 1
+    }
+  }
+
+  (wanting, in_hand)
 }

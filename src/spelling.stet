@@ -8,7 +8,7 @@ import ./plain_scanner { is_digit_at }
 pub spec fn is_capital_at(text: [u8], at: Int) -> Bool { text.get(at) is some('A'..='Z') }
 
 // The number that two digits spell, or -1 if they aren't both digits.
-spec fn number_at(text: [u8], at: Int) -> Int {
+pub spec fn number_at(text: [u8], at: Int) -> Int {
   if not (is_digit_at(text, at) and is_digit_at(text, at + 1)) { return -1 }
   (Int(text[at]) - '0') * 10 + Int(text[at + 1]) - '0'
 }

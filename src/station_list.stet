@@ -20,6 +20,13 @@ pub spec fn StationList.pairs(self, station: Station, series: Series) -> Bool {
   @stations.get(station) is some(own) and own.has(series)
 }
 
+pub spec fn StationList.names(self, station: Station) -> Bool { @stations.has(station) }
+
+// Whether the hour is a multiple of the station's interval in any series.
+pub spec fn StationList.expects(self, station: Station, hour: Hour) -> Bool {
+  @stations.get(station) is some(own) and any _, interval in own { hour.of_day() % interval == 0 }
+}
+
 // Whether it names the station or the series, but never the two together.
 pub spec fn StationList.rules_out(self, station: Station, series: Series) -> Bool {
   ((any other: Series { @pairs(station, other) }) or any other: Station { @pairs(other, series) })
@@ -49,10 +56,16 @@ fn StationList.names_apart(self, station: Station, series: Series) -> Bool {
 }
 
 pub fn StationList.sorted_stations(self) -> List<Station> {
+  claim every station: Station {
+    result.count(listed => listed == station) == Int(@names(station))
+  }
+
   @stations.keys().sorted_by(station => station.name.load_be32(0))
 }
 
 pub fn StationList.is_due(self, station: Station, hour: Hour) -> Bool {
+  claim result == @expects(station, hour)
+
   @stations.get(station) is some(own) and own.any((_, interval) => falls_on(interval, hour))
 }
 
