@@ -395,10 +395,7 @@ fn put_misfiled(edit out: List<u8>, reports: [Report]) {
   claim (old out).is_prefix_of(out)
   claim every found in reports { has_misfiled_line(out, old out.size, found.pieces) }
 
-  for at, found in reports {
-    invariant (old out).is_prefix_of(out)
-    invariant every done in 0..at { has_misfiled_line(out, old out.size, reports[done].pieces) }
-
+  for found in reports {
     spec before = out
     rival_line = found.rival_line([])
     out.extend("           misfiled")
