@@ -40,10 +40,13 @@ twice on all cores, first to list its damage and find each hour's parts, and the
 | `--show changes` | The same entries, each as soon as its current report changes. Use it on a live feed. |
 | `--show bulletins` | At the feed's end, each bulletin with its parts joined, and the parts that it lacks. |
 | `--show boundaries` | The byte offsets of each mark, and of each word that isn't five digits. |
+| `--show missing` | At the feed's end, the roll call: which due stations are still wanting. It needs the next two. |
+| `--stations LIST` | In the entries, the reports that the list shows to be misfiled, apart from the rest. |
+| `--hours FIRST..LAST` | The roll call for each of these hours, both ends included. One hour may be given alone. |
 | `-q`, `--quiet` | No list of the feed's damage on standard error. |
 
 It exits with 1 if there was damage to list, though it still prints all that it could read. It exits
-with 2 for a wrong option, a feed that it can't read or output that it can't write.
+with 2 for a wrong option, a bad list, a file that it can't read or output that it can't write.
 
 | Label | Meaning |
 |-|-|
@@ -70,6 +73,55 @@ bulletins: GBR01 2027-01-07T12Z lacks COR01
 2027-01-07T12Z EGLL FIRST complete  10112 20087 (GBR01, line 2, COR01 outstanding)
 ```
 
+## The list of stations
+Each line has a series, an interval (`1h`, `3h`, `6h`, `12h` or `24h`) and its stations. They're
+**due** in that series at each UTC hour that's a multiple of the interval. A series or a station may
+be on several lines, but not the two together. Blank lines are skipped, and so are those whose first
+word begins with `#`. Any other line is refused with its number.
+
+```text
+# Britain
+GBR01 1h EGCC EGLL EGPH
+GBR06 6h EGPH
+FRA01 1h LFPG
+```
+
+A report is **misfiled** if the list names its station or its series, but never the two together,
+as when a dropout swallows a heading. It's never current, never disputes the current report, and is
+never a change. It comes last in its station's entry, and each copy is listed as damage when it's
+read. `--show bulletins` still prints it under the heading that it came with.
+
+```text
+bulletins: line 7: EGLL isn't listed in FRA01
+bulletins: line 8: EGPH isn't listed in FRA01
+2027-01-07T12Z EGCC FIRST complete  10098 (GBR01, line 3)
+2027-01-07T12Z EGLL FIRST complete  10112 20087 (GBR01, line 2)
+           misfiled COR01 complete  10099 20001 (FRA01, line 7)
+2027-01-07T12Z EGPH no report
+           misfiled COR01 complete  10054 (FRA01, line 8)
+2027-01-07T12Z LFPG COR01 complete  10131 (FRA01, line 6)
+```
+
+For that feed, `--stations LIST --show missing --hours 2027-01-07T12Z` prints this roll call. Each
+station that's **wanting** has the series in which it's due, and the first reason that applies.
+
+```text
+2027-01-07T12Z EGLL COR01 misfiled (GBR01)
+2027-01-07T12Z EGPH missing (GBR01, GBR06)
+2027-01-07T12Z 2 of 4 in hand
+```
+
+| Reason | Meaning |
+|-|-|
+| `missing` | It has no current report. |
+| `truncated`, `garbled`, `disputed` | That's its current report's label. |
+| `COR01 outstanding` | The default view gives it that note. |
+| `COR02 misfiled` | It has a misfiled report of a later revision, which may be its correction. The highest is named. |
+
+The other due stations are **in hand**, whichever of their listed series carried the report. The
+roll call lists damage as the default view does. But it exits with 1 if any station is wanting, and
+otherwise with 0, whatever the damage.
+
 ## The code
 - A **bulletin** is sent in parts. Each is a start signal `<`, a heading, reports, and an end signal `>`.
 - A **heading** is four words on one line: the series (three capitals and two digits), the hour in
@@ -90,10 +142,11 @@ The code has no checksum, so this noise can pass for a sound feed:
 - An end mark is lost with all of the next station's name, which takes only six bytes. The two
   reports are merged, and labeled `complete`.
 - A bulletin's end is lost with all of the next heading as far as its slash. That part's reports
-  are filed under the heading before, so a late original can pass for its correction.
+  are filed under the heading before, so a late original can pass for its correction. A list of
+  stations shows that they're misfiled, unless it has them in that series too, or names neither.
 
-Such a copy is only caught if one that differs is filed under the same station and heading. Then both
-are printed, but the wrong one may still win the vote.
+Otherwise such a copy is only caught if one that differs is filed under the same station and
+heading. Then both are printed, but the wrong one may still win the vote.
 
 The loss of a series' last correction may leave no trace, since only a higher-numbered one shows that
 it was issued. The reports that it replaced then read as current, with no warning.
@@ -118,10 +171,14 @@ line is cut by its shape or by the scanner. src/cuts.stet has the exact words.
   last.
 - A heading that has one space between its words and ends its line is always recognized, whatever
   comes before it.
+- A piece is marked as misfiled just if the list names its station or its series, but never the two
+  together. Reading the list from its file is only tested.
 
-**Filing (1, 5, 7, 8, 9).** These are proved of the ledgers, for a small record as well as a full history.
+**Filing (1, 5, 7, 8, 9, 10).** These are proved of the ledgers, for a small record as well as a full history.
 - Each piece of a report is filed under its own station and hour, and all the others are left as
   they were. A station has just one entry in an hour.
+- A misfiled piece is kept apart by these same rules, and changes none of the pieces that the current
+  report and its label are worked out from.
 - No piece is altered or made up. One is only left out in favor of a copy from the same part that
   looks less damaged, or looks as damaged and has the same `...` marks. So no original or correction
   is forgotten, and a repeat that's cut short or garbled never replaces a sound copy.
@@ -130,14 +187,25 @@ line is cut by its shape or by the scanner. src/cuts.stet has the exact words.
 - No version is chosen over one that fits the other parts better, or as well and has more votes. The
   claim shares the code's measure of fit, which is only tested.
 
-**Printing (1, 3, 9).** These are proved of the text that's made from an hour's ledger.
+**Printing (1, 3, 9, 10).** These are proved of the text that's made from an hour's ledger.
 - By default, each station that was heard gets an entry. With `--show changes`, one is made whenever
-  a station's report was issued after all its others.
-- In both views an entry starts with its hour, its station and the latest issue that's filed for it.
-  So whatever comes after a correction, its station's entry never starts with an earlier issue.
+  a station's report was issued after all its others, leaving aside the misfiled ones. A misfiled
+  piece prints nothing there.
+- In both views an entry starts with its hour, its station and the latest issue that's filed for it
+  and isn't misfiled. So whatever comes after such a correction, its station's entry never starts
+  with an earlier issue. The `no report` line is only tested.
 - That line says `truncated` exactly when the pieces that it's made from lack their start, their
   separator or a part between. Otherwise it says `garbled` if they have a bad group, and else gives
   all of their groups and no others.
+- For each bulletin that has a station's misfiled pieces, some `misfiled` line gives its issue, with a
+  label and groups by that same rule. It's only tested that every misfiled report has a line of its
+  own, at the end of the right entry.
+
+**The roll call (11).** These are proved of the stations that are picked from an hour's ledger.
+- Every due station is either named once, or has a current report whose entry in the default view
+  says `complete`. No station is named that isn't due.
+- A station that has such a report is only named for an outstanding or a misfiled correction. Which
+  reason is given, the series, the counts and the text are only tested.
 
 ### Where the proofs stop
 All of this is only tested:
@@ -164,7 +232,11 @@ pass found there. The command fails if it isn't.
   of a series' corrections, and search any text for start signals with nothing after them. One sends
   600,000 versions of a report through the built program.
 - Each view is compared on generated feeds with the plain version in src/plain.tests, as a stream
-  and as a replay. That version shares the cutter and the history.
+  and as a replay, with and without a generated list. That version shares the cutter and the history.
+  Its roll call is read from the text of its default view.
+- One mixes reports from other series into a station's own, and checks that they're all printed and
+  change no other line. Another sends a day from 10,000 listed stations through the built program,
+  with parts lost and misfiled, and judges the roll call by what was sent.
 - The built program's boundaries are compared with a regular expression on 4 MB of noise, and its
   replay on several cores with its output from a pipe.
 
@@ -178,6 +250,10 @@ These times are from a server with four cores, with that file in its cache and t
 | `bulletins --show changes FILE` | 0.39 s | 43 MB |
 | `STET_CORES=1 bulletins FILE`, on one core | 1.3 s | 19 MB |
 | `cat FILE \| bulletins` | 1.8 s | 745 MB |
+
+With a list of that feed's 10,000 stations, a replay takes about 50% longer, since each
+report is looked up in both passes. A roll call takes about as long as that, since it reads every
+hour for its damage.
 
 A replay holds the hours that it's working on, and a short note of each bulletin, each switch of
 hour and each report that's disputed or never joined up. With `--show changes` it also holds what it
