@@ -1,12 +1,10 @@
 # Notes
 
 ## Open questions
-- Should `--show bulletins` list misfiled pieces as damage? It has to print what it does without a
-  list, and that's taken to mean standard output. So it lists them and exits with 1, as it does for
-  other damage.
-- Should anything clear `COR02 misfiled`? If a station's original lands under another series' COR02,
-  its own series may never issue one. The station is then wanting however many repeats come, so a
-  script that asks until the roll call exits with 0 needs a limit of its own.
+- Should a NIL in a correction give way to a real report of an earlier revision? The ticket has a NIL
+  give way to any other bulletin's, but then a late original would displace its correction, against
+  rules 1 and 9. So a NIL gives way only to its own revision or a later one, in any series. A COR01 NIL
+  is current and in hand, and the FIRST's figures are a `was` line.
 
 ## Rules that must always hold
 They hold for what was received. README.md says what noise can pass for a sound feed.
@@ -27,6 +25,8 @@ They hold for what was received. README.md says what noise can pass for a sound 
     the default view.
 11. Every due station is either named once for its hour in the roll call, or has a `complete` current
     report in the default view.
+12. A report is only printed as a NIL if its station's name, `NIL` and `=` came together on one line.
+13. The rules for NILs change no answer for a feed that has none, and don't slow it.
 
 ## Other rules
 - A station's name always begins a new report, even if it touches the group before it.
@@ -57,6 +57,11 @@ They hold for what was received. README.md says what noise can pass for a sound 
 - If two series carry the same station and hour, the correction number alone gives the issued order.
 - Two series that carry one revision of a report are both listed. The sounder one is current, or
   else the one with more good groups, or else the first series by name.
+- Within one revision the real reports come first, then the NILs, and then the truncated reports with
+  no good group. That order holds for `was` and `misfiled` lines too, and in `--show bulletins`.
+- `EGPH=` isn't a NIL. It's a real report with no groups, and a different version from `EGPH NIL=`.
+- A NIL is never joined to a piece from another part, and nor are the pieces on either side of it
+  joined to each other. When the fit of their copies is judged, it counts as more from its station.
 - Parts that disagree about how many parts there are belong to different bulletins. A correction is
   outstanding if any of its bulletins lacks a part, even if another is whole.
 - A part has come if its heading has. So a report that's lost from a correction's part doesn't make
@@ -68,7 +73,7 @@ They hold for what was received. README.md says what noise can pass for a sound 
 - A report is misfiled if the list names its station or its series, but never the two together. It
   isn't compared with other series, so only another copy of its own part can dispute it.
 - Each misfiled copy of a piece is listed as damage in the feed's order, right after any notice that
-  it's truncated or garbled.
+  it's truncated or garbled. `--show bulletins` lists them too, and exits with 1.
 - A misfiled report is also listed at the feed's end if it's disputed or never joined up, as a `was`
   line is. It has no note of an outstanding correction.
 - The roll call gives the first reason that applies: no current report, its label, its outstanding

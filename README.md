@@ -122,6 +122,10 @@ The other due stations are **in hand**, whichever of their listed series carried
 roll call lists damage as the default view does. But it exits with 1 if any station is wanting, and
 otherwise with 0, whatever the damage.
 
+A script that asks for repeats until the roll call exits with 0 needs a limit of its own. If an
+original lands under another series' COR02, its own series may never issue one, and then no repeat
+clears `COR02 misfiled`.
+
 ## The code
 - A **bulletin** is sent in parts. Each is a start signal `<`, a heading, reports, and an end signal `>`.
 - A **heading** is four words on one line: the series (three capitals and two digits), the hour in
