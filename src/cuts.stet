@@ -66,6 +66,8 @@ pub spec fn has_sign_of_name(word: [u8]) -> Bool {
 pub spec fn has_ending(text: [u8], at: Int, ending: Ending) -> Bool {
   match ending {
     :closed => text.get(at) == '='
+    :nil => appears_at(text, "NIL", at)
+      and any mark in at + 3..text.size { are_blanks(text, at + 3, mark) and text[mark] == '=' }
     :continued => appears_at(text, "...", at)
     :cut => true
   }

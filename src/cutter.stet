@@ -33,6 +33,11 @@ pub type Cutter {
 // otherwise a heading, noise or nothing.
 data Span { start: Size, station: Station? = none, resumes: Bool = false, bad_groups: Size = 0 }
 
+// Whether only blanks lie between its station's name and `lines[at]`.
+inline fn Span.is_blank_until(self, lines: [u8], at: Size) -> Bool {
+  not @resumes and lines.skip(@start, blank) == at
+}
+
 spec fn are_cut_from(lines: [u8], first: Heading?, events: [Event]) -> Bool {
   every event in events {
     if event is :piece(piece) { is_cut_from(lines, first, piece) }
@@ -268,7 +273,7 @@ fn Cutter.read_other_word(edit self, lines: [u8], start: Size, end: Size, edit s
   proof no_heading_in_report(lines, start, span)
   word = lines[start..end]
   if word == "..." {
-    if not span.resumes and lines.skip(span.start, blank) == start {
+    if span.is_blank_until(lines, start) {
       proof cuts.stays_open(lines, span.start, end)
       span = Span { ..span, start: end, resumes: true }
     } else {
@@ -279,10 +284,19 @@ fn Cutter.read_other_word(edit self, lines: [u8], start: Size, end: Size, edit s
   } else if could_be_group(word) {
     proof cuts.add_bad_group(lines, span.start, start, end, span.bad_groups)
     span.bad_groups += 1
+  } else if word == "NIL" and span.is_blank_until(lines, start) and closes_report(lines, end) {
+    @end_span(span, lines, start, :nil)
+    span = Span { start: end }
   } else {
     @end_span(span, lines, start, :cut)
     span = Span { start }
   }
+}
+
+// Whether a separator comes next, after any blanks, and isn't only noise.
+fn closes_report(lines: [u8], at: Size) -> Bool {
+  mark = lines.skip(at, blank)
+  lines.get(mark) == '=' and not report_goes_on(lines, mark + 1)
 }
 
 // Ends the span just before `lines[end]`.

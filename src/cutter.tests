@@ -26,6 +26,7 @@ fn pieces_in(feed: [u8]) -> List<Text> {
     start = if found.resumes { "..." } else { "" }
     end = match found.ending {
       :closed => "="
+      :nil => "NIL="
       :continued => "..."
       :cut => ""
     }
@@ -104,6 +105,34 @@ test "nor does one that has more noise after it, or a `...` in the middle" {
 test "noise after a report's end doesn't spoil it, and nor do the digits of what comes next" {
   after = each("#", "=", "#EGPH 22222=", "><7 {first}", "#{first}", "\n22222=")
   expect pieces_in(bulletin("EGLL 11111={after}"))[0] == "0 EGLL 11111="
+}
+
+test "a NIL is no damage, with any blanks, and any separator that would end another report" {
+  (before, after) = (each(" ", "\t \r"), each("", " ", "\t \r"))
+  feed = bulletin("EGPH{before}NIL{after}={each("\n", "\r\n", "", " ", "=")}EGCC 33333=")
+  expect pieces_in(feed) == ["0 EGPH NIL=", "0 EGCC 33333="]
+  expect damage_in(feed) == []
+}
+
+test "a NIL may follow a report that's broken off, or end the feed" {
+  expect pieces_in("< {first}\nEGLL 11111EGPH NIL=") == ["0 EGLL 11111", "0 EGPH NIL="]
+}
+
+test "a NIL outside any bulletin is skipped, as any report is" {
+  expect damage_in("EGPH NIL=") == ["1: skipped a report from EGPH that has no heading"]
+}
+
+test "anywhere else, the word is read as any other three capitals are" {
+  feed = bulletin(
+    each(
+      "EGPH {each("11111 ", "1#111 ", "... ", "\n", "=", ">", "1", "NIL ")}NIL=",
+      "EGPH NIL{each(" 11111=", " ...", " ...=", "", "\n=", ">=", "#=", "=11111", "= #...")}",
+      "{each("", "EGPH", "EG#H ")}NIL=",
+    ) + "\nEGCC 33333="
+  )
+  other = feed.replace("NIL", "NIX")
+  expect pieces_in(feed) == pieces_in(other)
+  expect damage_in(feed) == damage_in(other).map(notice => notice.replace("NIX", "NIL"))
 }
 
 test "a feed may end in the middle of a report" {

@@ -25,6 +25,7 @@ pub proof fn revision_is_spelled(revision: Revision) {
 }
 
 // What a report's line says: its label, and if it has no damage, all of its groups and no others.
+// A NIL has that word in their place.
 spec fn content(pieces: [Kept], is_disputed: Bool) -> [u8] {
   if not is_whole(pieces) { return "truncated".bytes }
   if any kept in pieces { kept.piece.bad_groups > 0 } { return "garbled  ".bytes }
@@ -35,6 +36,7 @@ spec fn content(pieces: [Kept], is_disputed: Bool) -> [u8] {
 spec fn spaced_groups(pieces: [Kept]) -> [u8] {
   last = pieces.last() else return []
   before = spaced_groups(pieces[..pieces.size - 1])
+  if last.piece.ending is :nil { return before + " NIL".bytes }
   if last.piece.groups.is_empty() { before } else { before + [' '] + last.piece.groups }
 }
 
@@ -455,9 +457,9 @@ inline fn put_groups(edit out: List<u8>, pieces: [Kept]) {
   claim out == old out + spaced_groups(pieces)
 
   for kept in pieces {
-    if kept.piece.groups.is_empty() { continue }
+    if kept.piece.words().is_empty() { continue }
     out.push(' ')
-    out.extend(kept.piece.groups)
+    out.extend(kept.piece.words())
   }
 }
 
@@ -492,9 +494,9 @@ fn put_version(edit out: List<u8>, version: Version, indent: Size) {
   out.grow_by(indent, ' ')
   out.extend("or       ")
   if version.first.resumes { out.extend(" ...") }
-  if not version.first.groups.is_empty() {
+  if not version.first.words().is_empty() {
     out.push(' ')
-    out.extend(version.first.groups)
+    out.extend(version.first.words())
   }
 
   if version.first.ending is :continued { out.extend(" ...") }

@@ -830,6 +830,58 @@ test "the roll call needs a list and good hours, and no other view takes hours" 
   })
 }
 
+test "a NIL is a complete report in every view, and isn't damage" with scenarios {
+  input =
+    copies_of("FIRST PT01/01", ["EGLL 10112=\nEGPH NIL=\nEGCC  NIL = EGKK 10101=", "EGPH NIL="])
+  stdout = """
+    2027-01-07T12Z EGCC FIRST complete  NIL (GBR01, line 4)
+    2027-01-07T12Z EGKK FIRST complete  10101 (GBR01, line 4)
+    2027-01-07T12Z EGLL FIRST complete  10112 (GBR01, line 2)
+    2027-01-07T12Z EGPH FIRST complete  NIL (GBR01, line 3, 2 copies)
+
+    """
+  expect result_of(input) == CommandResult { stdout }
+  expect result_of(input, "bulletins").stdout
+    .ends_with("  EGPH complete  NIL (GBR01, line 3, 2 copies)\n")
+  expect result_of(input, "changes").stdout.count("EGPH FIRST complete  NIL (GBR01, line 3") == 1
+}
+
+test "the word NIL truncates a report if it has a group, a `...` or no end" with scenarios {
+  run = result_of(
+    part_of(
+      "FIRST PT01/01",
+      "EGBB 10090 NIL=\nEGCC NIL 10098=\nEGKK ... NIL=\nEGLL NIL=10112\nEGPH NIL",
+    )
+  )
+  stdout = """
+    2027-01-07T12Z EGBB FIRST truncated 10090 ... (GBR01, line 2)
+    2027-01-07T12Z EGCC FIRST truncated ... (GBR01, line 3)
+    2027-01-07T12Z EGKK FIRST truncated ... ... (GBR01, line 4)
+    2027-01-07T12Z EGLL FIRST truncated ... (GBR01, line 5)
+    2027-01-07T12Z EGPH FIRST truncated ... (GBR01, line 6)
+
+    """
+  expect (run.exit_code, run.stdout, run.stderr.count(" is truncated\n")) == (1, stdout, 5)
+}
+
+test "among copies of one part, a NIL gets votes, and can dispute or be disputed" with scenarios {
+  input =
+    copies_of("FIRST PT01/01", ["EGCC NIL=\nEGPH NIL=", "EGCC 10098=\nEGPH 10054=", "EGPH NIL="])
+  stdout = """
+    2027-01-07T12Z EGCC FIRST disputed  10098 (GBR01, line 6, 2 copies, line 2 differs)
+                              or        NIL (line 2)
+    2027-01-07T12Z EGPH FIRST disputed  NIL (GBR01, line 3, 3 copies, line 7 differs)
+                              or        10054 (line 7)
+
+    """
+  stderr = """
+    bulletins: line 3: the report from EGPH is disputed
+    bulletins: line 6: the report from EGCC is disputed
+
+    """
+  expect result_of(input) == CommandResult { exit_code: 1, stdout, stderr }
+}
+
 // Sends more of the feed, and returns what the command prints in response.
 fn reply_to(process: HostProcess, lines: Str) -> Text {
   before = process.stdout().size

@@ -11,6 +11,7 @@ pub Station is Shown {
 
 pub type Ending =
   | closed     // by its separator
+  | nil        // by `NIL` and a separator, with nothing else after the station's name
   | continued  // by `...`, so the rest is in the next part
   | cut        // by anything else
 
@@ -120,6 +121,13 @@ pub fn Piece.condition(self) -> Condition {
   if @ending is :cut { :truncated } else if @bad_groups > 0 { :garbled } else { :complete }
 }
 
+pub fn Piece.is_nil(self) -> Bool { @ending is :nil }
+
+// What's printed for it, apart from any `...`.
+pub inline fn Piece.words(self) -> [u8] {
+  if @is_nil() { "NIL".bytes } else { @groups }
+}
+
 pub fn is_group(word: [u8]) -> Bool { word.size == 5 and word.all(byte => byte.is_digit()) }
 
 pub fn Piece.good_groups(self) -> Int {
@@ -148,9 +156,11 @@ fn Piece.fitting_ends(self, wanted: Joins) -> Int {
 }
 
 // Sound copies of one piece are the same version if they have the same wording.
-pub data Wording { joins: Joins, groups: List<u8> }
+pub data Wording { joins: Joins, is_nil: Bool, groups: List<u8> }
 
-fn Piece.wording(self) -> Wording { Wording { joins: @joins(), groups: @groups } }
+fn Piece.wording(self) -> Wording {
+  Wording { joins: @joins(), is_nil: @is_nil(), groups: @groups }
+}
 
 pub data Version { first: Piece, copies: Int }
 

@@ -37,6 +37,11 @@ test "of sound versions, the one with most copies is shown, or else the longer, 
   expect outcome(["11111=", "11117=", "11117=", "11111="]) == (sample("11111="), 4, 2)
 }
 
+test "a NIL is a sound version, and not the same one as a report with no groups" {
+  expect outcome(["=", "NIL=", "NIL="]) == (sample("NIL=", line: 2), 3, 1)
+  expect outcome(["1x111=", "NIL=", "11111"]) == (sample("NIL=", line: 2), 3, none)
+}
+
 test "the first version wins a tie even if all the copies are on one line" {
   var kept = Kept(sample("11111="))
   for text in ["11117=", "11117=", "11111="] { kept.add_copy(sample(text)) }

@@ -9,7 +9,7 @@ pub data Report { pieces: [Kept] } where pieces.size > 0
 pub spec fn is_whole(pieces: [Kept]) -> Bool {
   pieces.size > 0
     and not pieces[0].piece.resumes
-    and pieces[pieces.size - 1].piece.ending is :closed
+    and pieces[pieces.size - 1].piece.ending is :closed | :nil
     and every at in 1..pieces.size {
       pieces[at - 1].piece.ending is :continued
         and pieces[at].piece.resumes
@@ -38,7 +38,7 @@ pub fn Report.has_gap_before(self, at: Size) -> Bool {
 
   if at == 0 { return @pieces[0].piece.resumes }
   before = @pieces[at - 1].piece
-  if at == @pieces.size { return before.ending is not :closed }
+  if at == @pieces.size { return before.ending is not :closed | :nil }
   next = @pieces[at].piece
   is_adjacent = next.heading.bulletin == before.heading.bulletin
     and next.heading.part - 1 == before.heading.part
@@ -47,13 +47,13 @@ pub fn Report.has_gap_before(self, at: Size) -> Bool {
 
 pub fn Report.good_groups(self) -> Int { @pieces.sum(kept => kept.piece.good_groups()) }
 
-// Passes on each piece's groups, with `...` wherever some are missing, and whether they're all
+// Passes on each piece's words, with `...` wherever some are missing, and whether they're all
 // sound.
 pub fn Report.each_stretch(self, handle: fn([u8], Bool)) {
   for at in 0..=@pieces.size {
     if @has_gap_before(at) { handle("...", true) }
-    if @pieces.get(at) is some(kept) and not kept.piece.groups.is_empty() {
-      handle(kept.piece.groups, kept.piece.bad_groups == 0)
+    if @pieces.get(at) is some(kept) and not kept.piece.words().is_empty() {
+      handle(kept.piece.words(), kept.piece.bad_groups == 0)
     }
   }
 }
@@ -69,10 +69,11 @@ pub fn Report.text(self) -> List<u8> {
 }
 
 // Whether two of a station's pieces are from one report, even if some of it is missing between
-// them.
+// them. A NIL is a whole report by itself.
 fn belong_together(before: Piece, next: Piece) -> Bool {
   before.heading.bulletin == next.heading.bulletin
-    and before.ending is not :closed
+    and before.ending is not :closed | :nil
+    and not next.is_nil()
     and (before.ending is :continued or next.resumes)
 }
 

@@ -32,6 +32,11 @@ test "nothing is joined to a report that has closed" {
   expect joined([(1, "11111="), (2, "... 22222=")]) == ["complete 11111", "truncated ... 22222"]
 }
 
+test "a NIL is a complete report by itself, whatever the parts beside it have" {
+  expect joined([(1, "11111 ..."), (2, "NIL="), (3, "... 33333=")])
+    == ["truncated 11111 ...", "complete NIL", "truncated ... 33333"]
+}
+
 test "a correction's part isn't joined to the original's" {
   pieces = [
     Kept(sample("11111 ...", revision: 0, part: 1, parts: 2)),

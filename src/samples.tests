@@ -5,7 +5,9 @@ import ./piece { Ending, Piece, Station, is_group }
 // Makes a piece from its text after the station's name, such as "... 11111 22222=".
 pub fn sample(text: Str, revision: u8 = 0, part: u8 = 1, parts: u8 = 1, line: Int = 1) -> Piece {
   rest = text.trim_prefix("... ")
-  ending: Ending = if rest.ends_with("=") {
+  ending: Ending = if text == "NIL=" {
+    :nil
+  } else if rest.ends_with("=") {
     :closed
   } else if rest.ends_with("...") {
     :continued
@@ -13,7 +15,7 @@ pub fn sample(text: Str, revision: u8 = 0, part: u8 = 1, parts: u8 = 1, line: In
     :cut
   }
 
-  groups = rest.trim_suffix("=").trim_suffix(" ...")
+  groups = rest.trim_suffix("NIL=").trim_suffix("=").trim_suffix(" ...")
   hour = Hour.on(2027, 1, 7, 12)
   series = Series { name: ['G', 'B', 'R', '0', '1'] }
   Piece {
