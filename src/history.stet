@@ -149,7 +149,8 @@ fn is_from(pieces: [Kept], at: Int, bulletin: Bulletin) -> Bool {
 }
 
 // The current report, and then the ones that it replaces. A later correction always comes first,
-// even if it's damaged, since whatever it corrects is known to be wrong.
+// even if it's damaged or a NIL, since whatever it corrects is known to be wrong. Within a revision
+// the real reports come first.
 pub fn History.reports(self) -> List<Report> {
   // Every bulletin that was heard is listed, and no other.
   claim every bulletin: Bulletin {
@@ -173,10 +174,18 @@ pub fn History.reports(self) -> List<Report> {
     return reports
   }
 
-  reports.sort_by(
-    listed => (-Int(listed.bulletin().revision), -Int(listed.condition()), -listed.good_groups())
-  )
+  reports.sort_by(rank)
   reports
+}
+
+// The report with the lowest rank is current.
+inline fn rank(listed: Report) -> (Int, Bool, Int, Int) {
+  (
+    -Int(listed.bulletin().revision),
+    not listed.is_real(),
+    -Int(listed.condition()),
+    -listed.good_groups(),
+  )
 }
 
 spec fn are_in_issued_order(reports: [Report], count: Int) -> Bool {

@@ -95,6 +95,25 @@ test "if two series carry one revision, the sounder report is current" {
     == ["0: 11111 22222", "0: 11111 ..."]
 }
 
+test "a NIL gives way to a real report from another part or series, whichever comes first" {
+  (text, is_real) = each(
+    (each("11111=", "=", "1x111=", "11111", "11111 ...", "... 11111="), true),
+    (each("", "1x111", "1x111 ...", "... ="), false),
+  )
+  part = each(1, 3)
+  other = each(sample(text, part: u8(part), parts: 3), in_other_series(sample(text)))
+  nil = sample("NIL=", part: 2, parts: 3)
+  history = history_of(each<List<Piece>>([nil, other], [other, nil]))
+  reports = history.reports()
+  expect reports.map(found => found.is_nil()) == [not is_real, is_real]
+  expect reports[0].rival_line(reports[1..]) == none
+}
+
+test "but a NIL in a correction doesn't give way to an original, from any series" {
+  original = each(sample("11111="), in_other_series(sample("11111=")))
+  expect listed([original, sample("NIL=", revision: 1), original]) == ["1: NIL", "0: 11111"]
+}
+
 test "two series are rivals only if they differ about one revision" {
   (other, rival_line) = each<(Piece, Int?)>(
     (sample("11117=", revision: 1, line: 9), 9),

@@ -882,6 +882,74 @@ test "among copies of one part, a NIL gets votes, and can dispute or be disputed
   expect result_of(input) == CommandResult { exit_code: 1, stdout, stderr }
 }
 
+test "a NIL gives way to another bulletin's figures, and neither disputes the other"
+    with scenarios {
+  input = part_of("FIRST PT01/01", "EGPH NIL=\nEGCC 10098=\nEGLL NIL=")
+    + part_in("GBR06", "FIRST PT01/01", "EGPH 10054 20031=\nEGCC NIL=\nEGLL NIL=")
+  stdout = """
+    2027-01-07T12Z EGCC FIRST complete  10098 (GBR01, line 3)
+                    was FIRST complete  NIL (GBR06, line 8)
+    2027-01-07T12Z EGLL FIRST complete  NIL (GBR01, line 4)
+                    was FIRST complete  NIL (GBR06, line 9)
+    2027-01-07T12Z EGPH FIRST complete  10054 20031 (GBR06, line 7)
+                    was FIRST complete  NIL (GBR01, line 2)
+
+    """
+  expect result_of(input) == CommandResult { stdout }
+}
+
+test "it gives way to a damaged report too, unless that's truncated and has no good group"
+    with scenarios {
+  input = part_of("FIRST PT01/01", "EGCC 1#098=\nEGLL 10112\nEGPH N#L=")
+    + part_in("GBR06", "FIRST PT01/01", "EGCC NIL=\nEGLL NIL=\nEGPH NIL=")
+  stdout = """
+    2027-01-07T12Z EGCC FIRST garbled   [1#098] (GBR01, line 2)
+                    was FIRST complete  NIL (GBR06, line 7)
+    2027-01-07T12Z EGLL FIRST truncated 10112 ... (GBR01, line 3)
+                    was FIRST complete  NIL (GBR06, line 8)
+    2027-01-07T12Z EGPH FIRST complete  NIL (GBR06, line 9)
+                    was FIRST truncated ... (GBR01, line 4)
+
+    """
+  stderr = """
+    bulletins: line 2: the report from EGCC is garbled
+    bulletins: line 3: the report from EGLL is truncated
+    bulletins: line 4: the report from EGPH is truncated
+    bulletins: line 4: skipped unreadable text: N#L
+
+    """
+  expect result_of(input) == CommandResult { exit_code: 1, stdout, stderr }
+}
+
+test "a NIL is a change if it becomes current, and so is what replaces it" with scenarios {
+  input = part_of("FIRST PT01/01", "EGCC 10098=\nEGPH NIL=")
+    + part_in("GBR06", "FIRST PT01/01", "EGCC NIL=\nEGPH NIL=")
+    + part_of("COR01 PT01/01", "EGPH 10054=")
+  stdout = """
+    2027-01-07T12Z EGCC FIRST complete  10098 (GBR01, line 2)
+    2027-01-07T12Z EGPH FIRST complete  NIL (GBR01, line 3)
+    2027-01-07T12Z EGPH COR01 complete  10054 (GBR01, line 10)
+                    was FIRST complete  NIL (GBR01, line 3)
+                    was FIRST complete  NIL (GBR06, line 7)
+
+    """
+  expect result_of(input, "changes") == CommandResult { stdout }
+}
+
+test "a NIL's station is in hand, unless the NIL is misfiled or gave way to damage" with scenarios {
+  input = part_of("FIRST PT01/01", "EGCC NIL=\nEGLL 10112=\nEGPH NIL=\nLFPG NIL=")
+    + part_in("GBR06", "FIRST PT01/01", "EGCC 10098 2#011=")
+  stdout = """
+    2027-01-07T12Z EGCC garbled (GBR01, GBR06)
+    2027-01-07T12Z LFPG missing (FRA01)
+    2027-01-07T12Z 2 of 4 in hand
+
+    """
+  stderr = not_listed(5, "LFPG", "GBR01") + "bulletins: line 8: the report from EGCC is garbled\n"
+  expect roll_call(list + "GBR06 6h EGCC\n", input)
+    == CommandResult { exit_code: 1, stdout, stderr }
+}
+
 // Sends more of the feed, and returns what the command prints in response.
 fn reply_to(process: HostProcess, lines: Str) -> Text {
   before = process.stdout().size

@@ -47,6 +47,13 @@ pub fn Report.has_gap_before(self, at: Size) -> Bool {
 
 pub fn Report.good_groups(self) -> Int { @pieces.sum(kept => kept.piece.good_groups()) }
 
+pub fn Report.is_nil(self) -> Bool { @pieces[0].piece.is_nil() }
+
+// Whether a NIL of the same revision gives way to it.
+pub fn Report.is_real(self) -> Bool {
+  not @is_nil() and (@condition() is not :truncated or @good_groups() > 0)
+}
+
 // Passes on each piece's words, with `...` wherever some are missing, and whether they're all
 // sound.
 pub fn Report.each_stretch(self, handle: fn([u8], Bool)) {
@@ -111,7 +118,8 @@ pub fn join(pieces: [Kept]) -> List<Report> {
 }
 
 // The line of something that was issued as this very report and looks as sound, but differs. That's
-// another copy, or one of `others` from a different bulletin.
+// another copy, or one of `others` from a different bulletin. But a NIL and a real report are only
+// rivals as copies of one part.
 pub fn Report.rival_line(self, others: [Report]) -> Int? {
   for kept in @pieces {
     if kept.rival_line() is some(line) { return line }
@@ -120,6 +128,7 @@ pub fn Report.rival_line(self, others: [Report]) -> Int? {
   rival = try others.first_where(other => {
     other.bulletin().revision == @bulletin().revision
       and other.condition() is :complete
+      and other.is_nil() == @is_nil()
       and other.text() != @text()
   })
 
