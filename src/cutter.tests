@@ -202,7 +202,8 @@ test "so does skimming a report of any size, at any distance from the text's end
 
 test "skimming finds what reading does, with one wrong, extra or lost byte at any position" {
   noise = each("", " ", "\r", "\n", "<", ">", "=", ".", "/", "0", "9", ":", "@", "A", "Z", "[", "é")
-  damaged = bulletin("EGLL ... 11111=\nEGPH 22222=\r\nEGCC=\nEGAA 33333=\nEGKK 44444 ...")
+  damaged =
+    bulletin("EGLL ... 11111=\nEGPH 22222=\r\nEGCC=\nEGBB NIL=\nEGAA 33333=\nEGKK 44444 ...")
 
   // The innermost loop only runs when there are two whole blocks left.
   feed = concat([damaged, " ".repeat(each(0, 128))])

@@ -17,6 +17,7 @@ const stations: [Str; 7] = ["AAAA", "AAAB", "EGLL", "EGPH", "KJFK", "ZAAA", "ZZZ
 fn any_report() -> Text {
   var text = copy sim.one_of(stations)
   if one_in(6) { text.add(" ...") }
+  if one_in(6) { return text + sim.one_of([" NIL=", " NIL=", " NIL ="]) }
   for _ in 0..sim.one_of([0, 1, 2, 2, 2, 10, 11, 21, 22, 43]) {
     text.add(if one_in(20) { " 09990" } else { " 12345" })
   }

@@ -950,6 +950,32 @@ test "a NIL's station is in hand, unless the NIL is misfiled or gave way to dama
     == CommandResult { exit_code: 1, stdout, stderr }
 }
 
+// From the most wanted to the least, each as it's sent and as it's printed.
+const preferences: List<(Text, Text)> = [
+  ("11111=", "complete  11111"),
+  ("1#111=", "garbled   [1#111]"),
+  ("11111", "truncated 11111 ..."),
+  ("NIL=", "complete  NIL"),
+  ("NIL", "truncated ..."),
+]
+
+test "in any order, the latest issue comes first, and within an issue a NIL follows what's real" (
+  count: u8,
+) with scenarios {
+  var waiting = List.filled_by(1 + count % 8, at => "GBR0{at}")
+  var input = "", sent = List<(Int, Int, Text)>()
+  while not waiting.is_empty() {
+    series = waiting.remove(Sim.below(waiting.size))
+    (revision, choice) = (Sim.below(2), Sim.below(preferences.size))
+    (issue, (words, shown)) = (["FIRST", "COR01"][revision], preferences[choice])
+    input.add(part_in(series, "{issue} PT01/01", "EGLL {words}"))
+    sent.push((-revision, choice, "{issue} {shown} ({series}, line {3 * sent.size + 2})\n"))
+  }
+
+  lines = sent.sorted().map(one => one.2)
+  expect result_of(input).stdout == "2027-01-07T12Z EGLL " + lines.join("was ".pad_start(20))
+}
+
 // Sends more of the feed, and returns what the command prints in response.
 fn reply_to(process: HostProcess, lines: Str) -> Text {
   before = process.stdout().size

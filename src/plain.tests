@@ -241,6 +241,7 @@ fn other_versions(found: Report, heard: [Piece], indent: Size) -> Text {
 }
 
 fn words_of(piece: Piece) -> Text {
+  if piece.ending is :nil { return " NIL" }
   start = if piece.resumes { "..." } else { "" }
   end = if piece.ending is :continued { "..." } else { "" }
   "{start} {piece.groups.utf8_lossy()} {end}".words().map(word => " {word}").join("")

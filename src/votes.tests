@@ -23,10 +23,11 @@ fn any_copies(count: Int) -> List<Sent> {
     start = sim.one_of(["", "", "", "... "])
     groups = sim.one_of(["11111", "11111", "22222", "11111 22222", "11111 2#222"])
     end = sim.one_of(["", "", "", " ..."])
+    words = if Sim.below(6) == 0 { "NIL" } else { "{start}{groups}{end}" }
     Sent {
       revision: sim.one_of(["FIRST", "FIRST", "FIRST", "COR01"]),
       part: 1 + Sim.below(parts),
-      words: "{start}{groups}{end}",
+      words,
       is_cut: end.is_empty() and Sim.below(8) == 0,
       line: 3 * at + 2,
     }
@@ -87,7 +88,7 @@ test "the version that fits best and then has most copies is shown, with every o
         (
           fit(sent, first),
           copies,
-          first.words.words().count() - first.words.count("..."),
+          first.words.words().list().count(word => word.size == 5),
           -first.line,
         )
       }) else continue
