@@ -178,14 +178,21 @@ pub fn History.reports(self) -> List<Report> {
   reports
 }
 
+// The kinds of report, from the most wanted to the least. Those before `nil` are real.
+type Preference = complete | garbled | truncated | nil | no_good_group
+
 // The report with the lowest rank is current.
-inline fn rank(listed: Report) -> (Int, Bool, Int, Int) {
-  (
-    -Int(listed.bulletin().revision),
-    not listed.is_real(),
-    -Int(listed.condition()),
-    -listed.good_groups(),
-  )
+inline fn rank(listed: Report) -> (Int, Int, Int) {
+  good_groups = listed.good_groups()
+  preference: Preference = match listed.condition() {
+    :complete if listed.is_nil() => :nil
+    :complete => :complete
+    :garbled => :garbled
+    :truncated if good_groups > 0 => :truncated
+    :truncated => :no_good_group
+  }
+
+  (-Int(listed.bulletin().revision), Int(preference), -good_groups)
 }
 
 spec fn are_in_issued_order(reports: [Report], count: Int) -> Bool {

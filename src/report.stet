@@ -49,11 +49,6 @@ pub fn Report.good_groups(self) -> Int { @pieces.sum(kept => kept.piece.good_gro
 
 pub fn Report.is_nil(self) -> Bool { @pieces[0].piece.is_nil() }
 
-// Whether a NIL of the same revision gives way to it.
-pub fn Report.is_real(self) -> Bool {
-  not @is_nil() and (@condition() is not :truncated or @good_groups() > 0)
-}
-
 // Passes on each piece's words, with `...` wherever some are missing, and whether they're all
 // sound.
 pub fn Report.each_stretch(self, handle: fn([u8], Bool)) {
