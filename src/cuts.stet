@@ -32,6 +32,24 @@ pub spec fn is_cut_at(text: [u8], first: Heading?, start: Int, end: Int, piece: 
     and words_in(piece.groups) == words_in(text[start..end])
     and has_ending(text, end, piece.ending)
     and is_open_at(text, first, end, piece.heading)
+    and if piece.ending is :nil { not piece.resumes and are_blanks(text, start, end) }
+}
+
+// The harm that must never happen: a station is said to have nothing to report, though its name,
+// `NIL` and `=` didn't come together on one line.
+pub proof fn nil_came_whole(text: [u8], first: Heading?, piece: Piece) {
+  require is_cut_from(text, first, piece), piece.ending is :nil
+  claim any name in 0..text.size {
+    any word in name + 4..text.size {
+      any mark in word + 3..text.size {
+        appears_at(text, piece.station.name, name)
+          and are_blanks(text, name + 4, word)
+          and appears_at(text, "NIL", word)
+          and are_blanks(text, word + 3, mark)
+          and text[mark] == '='
+      }
+    }
+  }
 }
 
 // Whether the station's name comes just before `text[at]`, or before the `...` that does.

@@ -302,6 +302,7 @@ fn closes_report(lines: [u8], at: Size) -> Bool {
 // Ends the span just before `lines[end]`.
 fn Cutter.end_span(edit self, span: Span, lines: [u8], end: Size, ending: Ending) {
   proved require span.reaches(lines, end) and has_ending(lines, end, ending)
+  proved require if ending is :nil { not span.resumes and are_blanks(lines, span.start, end) }
 
   claim @goes_on_from(old self, lines, span.start, end)
   claim if end == lines.size or is_mark_at(lines, end) {

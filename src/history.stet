@@ -166,6 +166,16 @@ pub fn History.reports(self) -> List<Report> {
     }
   }
 
+  // Within a revision, a NIL comes after just the real reports and other NILs.
+  claim every above in 0..result.size {
+    every below in above + 1..result.size {
+      if result[above].bulletin().revision == result[below].bulletin().revision {
+        (if result[above].is_nil() { not result[below].is_real() })
+          and if result[below].is_nil() { result[above].is_real() or result[above].is_nil() }
+      }
+    }
+  }
+
   var reports = report.join(@pieces)
 
   // Nearly always, each is from a later revision than the one before.
@@ -183,9 +193,13 @@ type Preference = complete | garbled | truncated | nil | no_good_group
 
 // The report with the lowest rank is current.
 inline fn rank(listed: Report) -> (Int, Int, Int) {
+  claim result.0 == -Int(listed.bulletin().revision)
+  claim listed.is_real() == (result.1 < Int(Preference.nil))
+  claim listed.is_nil() == (result.1 == Int(Preference.nil))
+
   good_groups = listed.good_groups()
   preference: Preference = match listed.condition() {
-    :complete if listed.is_nil() => :nil
+    _ if listed.is_nil() => :nil
     :complete => :complete
     :garbled => :garbled
     :truncated if good_groups > 0 => :truncated
@@ -198,7 +212,7 @@ inline fn rank(listed: Report) -> (Int, Int, Int) {
 spec fn are_in_issued_order(reports: [Report], count: Int) -> Bool {
   every later in 0..min(count, reports.size) {
     every earlier in 0..later {
-      reports[earlier].bulletin().revision <= reports[later].bulletin().revision
+      reports[earlier].bulletin().revision < reports[later].bulletin().revision
     }
   }
 }

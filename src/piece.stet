@@ -118,7 +118,11 @@ pub inline fn SoundPiece.to_piece(self) -> Piece {
 
 // How well this copy came through. A whole report may need other pieces too.
 pub fn Piece.condition(self) -> Condition {
-  if @ending is :cut { :truncated } else if @bad_groups > 0 { :garbled } else { :complete }
+  match @ending {
+    :cut => :truncated
+    :closed | :continued if @bad_groups > 0 => :garbled
+    :closed | :continued | :nil => :complete
+  }
 }
 
 pub fn Piece.is_nil(self) -> Bool { @ending is :nil }

@@ -49,6 +49,11 @@ pub fn Report.good_groups(self) -> Int { @pieces.sum(kept => kept.piece.good_gro
 
 pub fn Report.is_nil(self) -> Bool { @pieces[0].piece.is_nil() }
 
+// Any report is real but a NIL, or a truncated one with no good group.
+pub spec fn Report.is_real(self) -> Bool {
+  not @is_nil() and (is_whole(@pieces) or @good_groups() > 0)
+}
+
 // Passes on each piece's words, with `...` wherever some are missing, and whether they're all
 // sound.
 pub fn Report.each_stretch(self, handle: fn([u8], Bool)) {
@@ -99,9 +104,15 @@ pub fn join(pieces: [Kept]) -> List<Report> {
 
   claim every report in result { is_run_of(report.pieces, pieces) }
 
+  // Nothing is joined to a NIL.
+  claim every report in result {
+    report.pieces.size == 1 or every kept in report.pieces { kept.piece.ending is not :nil }
+  }
+
   var reports = List<Report>(), start = 0
   for at in 0..pieces.size {
     invariant 0 <= start <= at and (start == at or at < pieces.size)
+    invariant start == at or every joined in start..=at { pieces[joined].piece.ending is not :nil }
 
     if at + 1 == pieces.size or not belong_together(pieces[at].piece, pieces[at + 1].piece) {
       reports.push(Report { pieces: pieces[start..at + 1] })
@@ -116,6 +127,11 @@ pub fn join(pieces: [Kept]) -> List<Report> {
 // another copy, or one of `others` from a different bulletin. But a NIL and a real report are only
 // rivals as copies of one part.
 pub fn Report.rival_line(self, others: [Report]) -> Int? {
+  claim if (every kept in @pieces { kept.versions.is_empty() })
+      and (every other in others { other.is_nil() != @is_nil() }) {
+    result is none
+  }
+
   for kept in @pieces {
     if kept.rival_line() is some(line) { return line }
   }
