@@ -64,6 +64,17 @@ Each other one gets an `or` line right under its report, in every view that has 
                           or        10112 20087 10054 20031 (line 2)
 ```
 
+A **NIL** says that a station has nothing to report. It's `complete`, and prints `NIL` where the groups
+would be. It gives way if another part or bulletin of the same revision has a **real** report, which is
+any but a NIL or a truncated one with no good group. Neither disputes the other. Otherwise it's treated
+as any sound report is, so it's a version among copies of one part, and a NIL in a correction replaces
+the original's figures.
+
+```text
+2027-01-07T12Z EGCC FIRST garbled   [1#098] (GBR01, line 2)
+                was FIRST complete  NIL (GBR06, line 7)
+```
+
 At the feed's end, a correction is **outstanding** if a bulletin of it lacks a part, or if none of it
 came but a higher-numbered one of its series and hour did. The default view names the lowest that may
 replace a current report, and leaves the label as it is. Those that never came are listed as damage.
@@ -131,6 +142,8 @@ clears `COR02 misfiled`.
 - A **heading** is four words on one line: the series (three capitals and two digits), the hour in
   UTC, `FIRST` or `COR01` to `COR99` in the order of issue, and the part, as in `PT01/02`.
 - A **report** is on one line: a station (four capitals), groups of five digits, and the separator `=`.
+- A **NIL** has just the word `NIL` between its station and its `=`, as in `EGPH NIL=`. Anywhere else
+  that word is noise.
 - A report that's **split** between two groups ends with the word `...` in one part. In the next it
   has its station again, and then `...` and the rest.
 - A **correction** replaces the whole report of each station that it names, and leaves the others.
@@ -144,7 +157,8 @@ The code has no checksum, so this noise can pass for a sound feed:
 - Whole groups are dropped, or noise puts a `=` and then a line end or a `<` between two groups.
   The shortened report is labeled `complete`.
 - An end mark is lost with all of the next station's name, which takes only six bytes. The two
-  reports are merged, and labeled `complete`.
+  reports are merged, and labeled `complete`. If the first one's groups are lost too and the second
+  is a NIL, the first station seems to have sent the NIL.
 - A bulletin's end is lost with all of the next heading as far as its slash. That part's reports
   are filed under the heading before, so a late original can pass for its correction. A list of
   stations shows that they're misfiled, unless it has them in that series too, or names neither.
@@ -163,12 +177,13 @@ name or heading can still merge or misfile reports. That the program doesn't pan
 **Boundaries (6).** It's proved that the SIMD scanner finds exactly the boundaries that the plain
 one in src/plain_scanner.stet does, in any text.
 
-**Cutting (2, 3, 4).** These are proved of each run of lines that the cutter is given, whether a
+**Cutting (2, 3, 4, 12).** These are proved of each run of lines that the cutter is given, whether a
 line is cut by its shape or by the scanner. src/cuts.stet has the exact words.
 - A report's groups are the words of one stretch of a line, which comes right after its station's
   name, or after the `...` there. That stretch has no mark, no slash, no word with three capitals
   and none that ends with a capital, so it never runs past another station's name or the end of one.
 - A report counts as closed only if `=` ends that stretch, and as continued only if `...` does.
+- It counts as a NIL only if its station's name, `NIL` and `=` are on one line, with just blanks between.
 - Its count of bad groups is just the number of its words that aren't five digits.
 - It's filed under a heading that's spelled before it, or was already open, with no signal and no
   slash since. Every heading has a slash, so a report is never filed under an older heading than the
@@ -191,7 +206,7 @@ line is cut by its shape or by the scanner. src/cuts.stet has the exact words.
 - No version is chosen over one that fits the other parts better, or as well and has more votes. The
   claim shares the code's measure of fit, which is only tested.
 
-**Printing (1, 3, 9, 10).** These are proved of the text that's made from an hour's ledger.
+**Printing (1, 3, 9, 10, 12).** These are proved of the text that's made from an hour's ledger.
 - By default, each station that was heard gets an entry. With `--show changes`, one is made whenever
   a station's report was issued after all its others, leaving aside the misfiled ones. A misfiled
   piece prints nothing there.
@@ -200,7 +215,9 @@ line is cut by its shape or by the scanner. src/cuts.stet has the exact words.
   with an earlier issue. The `no report` line is only tested.
 - That line says `truncated` exactly when the pieces that it's made from lack their start, their
   separator or a part between. Otherwise it says `garbled` if they have a bad group, and else gives
-  all of their groups and no others.
+  all of their groups and no others, with `NIL` in their place just if the piece was cut as a NIL.
+- Nothing is joined to a NIL. Among the reports of one revision it's ranked below the real ones, and
+  above the truncated ones with no good group. That the lines follow that ranking is only tested.
 - For each bulletin that has a station's misfiled pieces, some `misfiled` line gives its issue, with a
   label and groups by that same rule. It's only tested that every misfiled report has a line of its
   own, at the end of the right entry.
@@ -213,8 +230,8 @@ line is cut by its shape or by the scanner. src/cuts.stet has the exact words.
 
 ### Where the proofs stop
 All of this is only tested:
-- That the cutter passes on every report that it can, and doesn't call a sound one truncated. Also
-  that an end mark in the middle of a report is taken for noise, that a split report's parts are
+- That the cutter passes on every report that it can, and doesn't call a sound one or a NIL truncated.
+  Also that an end mark in the middle of a report is taken for noise, that a split report's parts are
   joined, and that a heading with unusual spacing is recognized.
 - What lies between those stages: cutting the input into runs of whole lines, the replay's chunks
   and its two passes, handing each piece to a ledger, going through the hours, and writing the text.
@@ -241,7 +258,9 @@ pass found there. The command fails if it isn't.
 - One mixes reports from other series into a station's own, and checks that they're all printed and
   change no other line. Another sends a day from 10,000 listed stations through the built program,
   with parts lost and misfiled, and judges the roll call by what was sent.
-- The built program's boundaries are compared with a regular expression on 4 MB of noise, and its
+- One sends NILs among sound and damaged reports in any order, and judges the entry by what was sent.
+  Another does so with half a million NILs and some figures, through the built program.
+ are compared with a regular expression on 4 MB of noise, and its
   replay on several cores with its output from a pipe.
 
 ## Speed
@@ -258,6 +277,9 @@ These times are from a server with four cores, with that file in its cache and t
 With a list of that feed's 10,000 stations, a replay takes about 50% longer, since each
 report is looked up in both passes. A roll call takes about as long as that, since it reads every
 hour for its damage.
+
+A NIL is cut by the scanner and gets a full history. With a NIL in place of each of that feed's
+reports, a run takes about four times as long, and 1.1 GB from a pipe.
 
 A replay holds the hours that it's working on, and a short note of each bulletin, each switch of
 hour and each report that's disputed or never joined up. With `--show changes` it also holds what it
