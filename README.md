@@ -174,70 +174,72 @@ The numbers are those of the rules in NOTES.md. The proofs are about the bytes t
 for any bytes at all, in calls that return. They can't say what was sent: noise that removes a whole
 name or heading can still merge or misfile reports. That the program doesn't panic is only tested.
 
+A **piece** is as much of a station's report as one copy of one part holds, which is usually all of it.
+
 **Boundaries (6).** It's proved that the SIMD scanner finds exactly the boundaries that the plain
 one in src/plain_scanner.stet does, in any text.
 
-**Cutting (2, 3, 4, 12).** These are proved of each run of lines that the cutter is given, whether a
-line is cut by its shape or by the scanner. src/cuts.stet has the exact words.
-- A report's groups are the words of one stretch of a line, which comes right after its station's
-  name, or after the `...` there. That stretch has no mark, no slash, no word with three capitals
-  and none that ends with a capital, so it never runs past another station's name or the end of one.
-- A report counts as closed only if `=` ends that stretch, and as continued only if `...` does.
+**Cutting (2, 3, 4, 12).** These are proved of cutting whole lines into pieces. src/cuts.stet has the
+exact words.
+- A piece's groups are the words of one stretch of a line, which comes right after its station's
+  name, or after the `...` there. That stretch has no `<`, `>`, `=` or slash, no word with three
+  capitals and none that ends with a capital. So it never runs past another station's name, or the
+  end of one.
+- A piece counts as closed only if `=` ends that stretch, and as continued only if `...` does.
 - It counts as a NIL only if its station's name, `NIL` and `=` are on one line, with just blanks between.
 - Its count of bad groups is just the number of its words that aren't five digits.
-- It's filed under a heading that's spelled before it, or was already open, with no signal and no
-  slash since. Every heading has a slash, so a report is never filed under an older heading than the
-  last.
+- It's filed under a heading that came before it, with no signal and no slash since. Every heading
+  has a slash, so a piece is never filed under an older heading than the last.
 - A heading that has one space between its words and ends its line is always recognized, whatever
   comes before it.
 - A piece is marked as misfiled just if the list names its station or its series, but never the two
   together. Reading the list from its file is only tested.
 
-**Filing (1, 5, 7, 8, 9, 10).** These are proved of the ledgers, for a small record as well as a full history.
-- Each piece of a report is filed under its own station and hour, and all the others are left as
-  they were. A station has just one entry in an hour.
+**Filing (1, 5, 7, 8, 9, 10).** These are proved of storing the pieces. They rely on the code's own
+ratings of whether a copy is sound, garbled or truncated, and of how well it fits the other parts.
+Those ratings are only tested.
+- Each piece is filed under its own station and hour, and all the others are left as they were. A
+  station has just one entry in an hour.
+- No piece is altered or made up. One is only left out in favor of a copy from the same part that's
+  less damaged, or is as damaged and has the same `...` marks. So no original or correction is
+  forgotten, and a damaged repeat never replaces a sound copy.
+- Every sound version is kept, with all of its groups.
+- Each sound copy is one vote for its own version, and a damaged one is none.
+- No version is chosen over one that fits the other parts better, or as well and has more votes.
 - A misfiled piece is kept apart by these same rules, and changes none of the pieces that the current
   report and its label are worked out from.
-- No piece is altered or made up. One is only left out in favor of a copy from the same part that
-  looks less damaged, or looks as damaged and has the same `...` marks. So no original or correction
-  is forgotten, and a repeat that's cut short or garbled never replaces a sound copy.
-- Every sound version is kept, with all of its groups. That each one is printed is only tested.
-- Each sound copy is one vote for its own version, and a damaged one is none.
-- No version is chosen over one that fits the other parts better, or as well and has more votes. The
-  claim shares the code's measure of fit, which is only tested.
 
-**Printing (1, 3, 9, 10, 12).** These are proved of the text that's made from an hour's ledger.
+**Printing (1, 3, 9, 10, 12).** These are proved of the text that's made from an hour's pieces.
 - By default, each station that was heard gets an entry. With `--show changes`, one is made whenever
   a station's report was issued after all its others, leaving aside the misfiled ones. A misfiled
   piece prints nothing there.
-- In both views an entry starts with its hour, its station and the latest issue that's filed for it
-  and isn't misfiled. So whatever comes after such a correction, its station's entry never starts
-  with an earlier issue. The `no report` line is only tested.
+- In both views an entry starts with its hour, its station and its latest revision that isn't
+  misfiled. So once a correction is filed, the entry never starts with an earlier revision.
 - That line says `truncated` exactly when the pieces that it's made from lack their start, their
-  separator or a part between. Otherwise it says `garbled` if they have a bad group, and else gives
-  all of their groups and no others, with `NIL` in their place just if the piece was cut as a NIL.
-- Nothing is joined to a NIL. Among the reports of one revision it's ranked below the real ones, and
-  above the truncated ones with no good group. That the lines follow that ranking is only tested.
-- For each bulletin that has a station's misfiled pieces, some `misfiled` line gives its issue, with a
-  label and groups by that same rule. It's only tested that every misfiled report has a line of its
-  own, at the end of the right entry.
+  `=` or a part between. Otherwise it says `garbled` if they have a bad group. Otherwise it gives
+  all of their groups and no others, or `NIL` just if the piece is a NIL.
+- Nothing is joined to a NIL. Within a revision it's ranked below the real reports, and above the
+  rest. It's only tested that a truncated report is rightly counted as real or not, and that the
+  report ranked first is the one printed as current.
+- For each bulletin that has a station's misfiled pieces, some `misfiled` line gives its revision,
+  labeled as a current report would be. It's only tested that every misfiled report has a line of
+  its own, at the end of the right entry.
 
-**The roll call (11).** These are proved of the stations that are picked from an hour's ledger.
-- Every due station is either named once, or has a current report whose entry in the default view
-  says `complete`. No station is named that isn't due.
-- A station that has such a report is only named for an outstanding or a misfiled correction. Which
-  reason is given, the series, the counts and the text are only tested.
+**The roll call (11).** It's proved that every due station is either named once, or has a current
+report that the default view labels `complete`, and that no other station is named. Whether a station
+with a `complete` report is named is only tested: it should be just if it has an outstanding or a
+misfiled correction. The reasons, the series, the counts and the text are only tested too.
 
 ### Where the proofs stop
 All of this is only tested:
-- That the cutter passes on every report that it can, and doesn't call a sound one or a NIL truncated.
-  Also that an end mark in the middle of a report is taken for noise, that a split report's parts are
-  joined, and that a heading with unusual spacing is recognized.
-- What lies between those stages: cutting the input into runs of whole lines, the replay's chunks
-  and its two passes, handing each piece to a ledger, going through the hours, and writing the text.
-- That nothing stray is printed. Also the `was` and `or` lines, `--show bulletins`, the order of
-  stations, the groups that are shown for a damaged report, and which wins of two equally late
-  reports, two equally damaged copies or two versions with as many votes.
+- That every readable piece is passed on, just once, and that a sound one or a NIL isn't called
+  truncated. Also that an end mark in the middle of a report is taken for noise, that a split report's
+  parts are joined, and that a heading with unusual spacing is recognized.
+- What lies between those stages: reading the input as whole lines, the replay's chunks and its two
+  passes, handing each piece on to be filed, going through the hours, and writing the text.
+- That nothing stray is printed. Also the `was`, `or` and `no report` lines, `--show bulletins`, the
+  order of stations, the groups that are shown for a damaged report, and which wins of two reports of
+  one revision, two equally damaged copies or two versions with as many votes.
 - The `disputed` label, line numbers, the printed counts of copies, the missing parts, the outstanding
   corrections, the list of damage, the exit code, and what else counts as a change.
 
@@ -260,7 +262,7 @@ pass found there. The command fails if it isn't.
   with parts lost and misfiled, and judges the roll call by what was sent.
 - One sends NILs among sound and damaged reports in any order, and judges the entry by what was sent.
   Another does so with half a million NILs and some figures, through the built program.
- are compared with a regular expression on 4 MB of noise, and its
+- The built program's boundaries are compared with a regular expression on 4 MB of noise, and its
   replay on several cores with its output from a pipe.
 
 ## Speed
