@@ -800,6 +800,54 @@ test "a station is in hand if any of its series carried it, even one in which it
     == CommandResult { stdout: "2027-01-07T12Z 1 of 1 in hand\n" }
 }
 
+test "a correction with text skipped is outstanding, though no part of it is listed as lacking"
+    with scenarios {
+  input = part_of("FIRST PT01/01", "EGLL 10112=\nEGPH 10054=")
+    + part_of("COR01 PT01/01", "EGPH 10055=\n###\nEGLL 10999=")
+  stdout = """
+    2027-01-07T12Z EGLL FIRST complete  10112 (GBR01, line 2, COR01 outstanding)
+    2027-01-07T12Z EGPH COR01 complete  10055 (GBR01, line 6)
+                    was FIRST complete  10054 (GBR01, line 3)
+
+    """
+  stderr = """
+    bulletins: line 7: skipped unreadable text: ###
+    bulletins: line 7: that may have been a heading, so GBR01 2027-01-07T12Z COR01 PT01/01 ends here
+    bulletins: line 8: skipped a report from EGLL that has no heading
+
+    """
+  expect result_of(input) == CommandResult { exit_code: 1, stdout, stderr }
+  expect not result_of(input, "bulletins").stdout.contains("lacks")
+}
+
+test "a correction that's cut off or loses a name leaves stations wanting, and a FIRST doesn't"
+    with scenarios {
+  input = part_of("COR01 PT01/01", "EGPH 10055=").trim_suffix(">\n")
+    + part_of("FIRST PT01/01", "EGLL 10112=\nEGPH 10054=")
+    + part_in("FRA01", "FIRST PT01/01", "LFPG 10131=")
+    + part_in("FRA01", "COR01 PT01/01", "LF#G 10132=")
+    + part_in("DEU01", "FIRST PT01/01", "EDDF 10140=").trim_suffix(">\n")
+  stdout = """
+    2027-01-07T12Z EGLL COR01 outstanding (GBR01)
+    2027-01-07T12Z LFPG COR01 outstanding (FRA01)
+    2027-01-07T12Z 2 of 4 in hand
+
+    """
+  run = roll_call("GBR01 1h EGLL EGPH\nFRA01 1h LFPG\nDEU01 1h EDDF\n", input)
+  expect (run.exit_code, run.stdout) == (1, stdout)
+}
+
+test "one copy of each part that's read through is enough, even if its reports are damaged"
+    with scenarios {
+  input = part_of("FIRST PT01/01", "EGLL 10112=\nEGPH 10054=")
+    + part_of("COR01 PT01/02", "###\nEGPH 10055=")
+    + part_of("COR01 PT02/02", "EGCC 1#099=\nEGKK 10101")
+    + part_of("COR01 PT01/02", "EGPH 10055=")
+    + "< GBR01 2027-01-07T12Z COR01 PT02/02\n"
+  run = roll_call("GBR01 1h EGLL EGPH\nGBR01 24h EGCC EGKK\n", input)
+  expect (run.exit_code, run.stdout) == (0, "2027-01-07T12Z 2 of 2 in hand\n")
+}
+
 test "the roll call of a generated feed is what can be read from its default view" (parts: u8)
     with scenarios {
   (generated, listed) = (feeds.any_feed(parts % 48), feeds.any_list())
