@@ -848,6 +848,54 @@ test "one copy of each part that's read through is enough, even if its reports a
   expect (run.exit_code, run.stdout) == (0, "2027-01-07T12Z 2 of 2 in hand\n")
 }
 
+// What may come of a copy after its heading, and whether that's all read as far as its `>`.
+const fates: List<(Text, Bool)> = [
+  ("\nEGPH 22222=\n>\n", true),
+  (">", true),
+  (" EGPH NIL= = >", true),
+  ("\nEGPH 2#222=\nEGCC 22222\nLFPG 22222=\n>\n", true),
+  ("\nEGPH 22222=\n>###\n>\n", true),
+  ("\n", false),
+  ("\nEGPH 22222=\n", false),
+  ("\nEGPH 22222=\n<\nEGLL 22222=\n>\n", false),
+  ("\n###\nEGLL 22222=\n>\n", false),
+  ("\nEG#L 22222=\nEGPH 22222=\n>\n", false),
+  ("\nEGPH 22222=22222=\n>\n", false),
+  ("\nEGPH 22222=\n#>>\n", false),
+]
+
+test "in any order, an original is in hand just if each part of its corrections was read through" (
+  _run: u8,
+) with scenarios {
+  var copies = List<Text>(), expected = ""
+  for hour in ["2027-01-07T11Z", "2027-01-07T12Z"] {
+    copies.push("< GBR01 {hour} FIRST PT01/01\nEGLL 11111=\n{sim.one_of([">", "#>", ""])}")
+    var lowest: Text? = none
+    for revision in ["COR01", "COR02"] {
+      for part in sim.one_of(["01/01", "01/02 02/02", "01/01 01/02 02/02"]).words() {
+        came = List.filled_by(1 + Sim.below(4), _ => sim.one_of(fates))
+        if not came.any(fate => fate.1) { lowest = lowest else revision }
+        for (rest, _) in came {
+          copies.push("{sim.one_of(["< ", "", "< # "])}GBR01 {hour} {revision} PT{part}{rest}")
+        }
+      }
+    }
+
+    if lowest is some(revision) { expected.add("{hour} EGLL {revision} outstanding (GBR01)\n") }
+    expected.add("{hour} {Int(lowest is none)} of 1 in hand\n")
+  }
+
+  options = "--show missing --hours 2027-01-07T11Z..2027-01-07T12Z"
+  run = result_with("GBR01 1h EGLL", in_any_order(copies), options, sim.one_of([13, 64, 1000]))
+  expect (run.stdout, run.exit_code) == (expected, Int(expected.contains("outstanding")))
+}
+
+fn in_any_order(take parts: List<Text>) -> Text {
+  var input = ""
+  while not parts.is_empty() { input.add(parts.remove(Sim.below(parts.size))) }
+  input
+}
+
 test "the roll call of a generated feed is what can be read from its default view" (parts: u8)
     with scenarios {
   (generated, listed) = (feeds.any_feed(parts % 48), feeds.any_list())
