@@ -27,6 +27,9 @@ They hold for what was received. README.md says what noise can pass for a sound 
     report in the default view.
 12. A report is only printed as a NIL if its station's name, `NIL` and `=` came together on one line.
 13. The rules for NILs change no answer for a feed that has none, and don't slow it.
+14. If a correction's heading was read but every copy of that part was cut off or had text skipped,
+    no station is in hand on an earlier revision of that series and hour, in whatever order the
+    copies came.
 
 ## Other rules
 - A station's name always begins a new report, even if it touches the group before it.
@@ -63,9 +66,11 @@ They hold for what was received. README.md says what noise can pass for a sound 
 - A NIL is never joined to a piece from another part, and nor are the pieces on either side of it
   joined to each other. When the fit of their copies is judged, it counts as more from its station.
 - Parts that disagree about how many parts there are belong to different bulletins. A correction is
-  outstanding if any of its bulletins lacks a part, even if another is whole.
-- A part has come if its heading has. So a report that's lost from a correction's part doesn't make
-  the correction outstanding, and only the list of damage may show it.
+  outstanding if any of its bulletins has a part that wasn't read through, even if another is whole.
+- In the list of damage and `--show bulletins`, a part has come if its heading has. So a correction
+  may be outstanding though nothing says that it lacks a part.
+- Any text that's listed as unreadable between a copy's heading and its `>` counts against it, even a
+  speck, or the rest of a truncated report. Noise before the heading, or a lost `<`, doesn't.
 - At the feed's end, the missing parts are listed first, and then the corrections that never came, by
   hour and series. A FIRST that never came isn't listed.
 - A list of stations is read and checked before the feed, in every view. Only its first bad line is

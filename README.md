@@ -75,9 +75,14 @@ the original's figures.
                 was FIRST complete  NIL (GBR06, line 7)
 ```
 
-At the feed's end, a correction is **outstanding** if a bulletin of it lacks a part, or if none of it
-came but a higher-numbered one of its series and hour did. The default view names the lowest that may
-replace a current report, and leaves the label as it is. Those that never came are listed as damage.
+A copy of a part is **read through** if it's read from its heading to its `>`, with no text between
+them skipped as unreadable. A garbled or truncated report doesn't itself count against it.
+
+At the feed's end, a correction is **outstanding** if a bulletin of it has a part of which no copy was
+read through, or if none of it came but a higher-numbered one of its series and hour did. Those that
+never came are listed as damage.
+
+The default view names the lowest that may replace a current report, and leaves the label as it is.
 
 ```text
 bulletins: GBR01 2027-01-07T12Z lacks COR01
@@ -168,6 +173,10 @@ heading. Then both are printed, but the wrong one may still win the vote.
 
 The loss of a series' last correction may leave no trace, since only a higher-numbered one shows that
 it was issued. The reports that it replaced then read as current, with no warning.
+
+A stray `>` or an unreadable heading can still hide a loss from the roll call. A copy that a stray `>`
+ends early counts as read through, and one whose heading can't be read isn't known to be a correction.
+Only the list of damage shows the reports that were skipped.
 
 ## What's proved, and what's only tested
 The numbers are those of the rules in NOTES.md. The proofs are about the bytes that were received,

@@ -18,7 +18,11 @@ import ./words { are_blanks, ends_in_word, is_blank, words_in }
 // A point in the feed.
 pub data Place { offset: Size, line: Int }
 
-pub type Event = heading(Heading, end: Place) | piece(Piece) | damage(line: Int, Damage)
+pub type Event =
+  | heading(Heading, end: Place)
+  | read_through(Heading)  // A copy has reached its end signal, with no text skipped as unreadable.
+  | piece(Piece)
+  | damage(line: Int, Damage)
 
 pub type Cutter {
   offset: Size = 0,  // of the text that it's given next, or is reading
@@ -26,6 +30,7 @@ pub type Cutter {
   saw_start_signal: Bool = false,  // and no heading or end signal since
   bare_signal_line: Int? = none,   // of a start signal with only blanks and line ends since
   open: Heading? = none,
+  skipped_text: Bool = false,  // as unreadable, since the last heading
   events: List<Event> = [],
 }
 
@@ -220,7 +225,12 @@ pub fn Cutter.finish(edit self) -> List<Event> {
 
 fn Cutter.read_signal(edit self, is_start: Bool) {
   @note_bare_signal()
-  if is_start { @close_unended() } else { @open = none }
+  if is_start {
+    @close_unended()
+  } else if @open.take() is some(heading) and not @skipped_text {
+    @events.push(:read_through(heading))
+  }
+
   @saw_start_signal = is_start
   if is_start { @bare_signal_line = @line }
 }
@@ -372,6 +382,7 @@ fn Cutter.read_other_text(edit self, text: [u8], end: Size, ending: Ending) {
   if text.is_empty() { return }
   (noise, found) = heading.parse_at_end(text) else {
     @note(damage.unreadable(text))
+    @skipped_text = true
     if could_be_heading(text, ending) and @open.take() is some(open) { @note(:abandoned(open)) }
     return
   }
@@ -386,6 +397,7 @@ fn Cutter.open_bulletin(edit self, found: Heading, end: Size) {
   @saw_start_signal = false
   @bare_signal_line = none
   @open = found
+  @skipped_text = false
   @events.push(:heading(found, Place { offset: end, line: @line }))
 }
 

@@ -104,6 +104,7 @@ fn cut_feed<E>(
 fn note_events(events: [Event], edit roster: Roster, edit notices: Notices) {
   for event in events {
     if event is :heading(heading, _) { roster.add(heading) }
+    if event is :read_through(heading) { roster.add_read_through(heading) }
     if event is :damage(line, damage) { notices.add_damage(line, "{damage}") }
   }
 }

@@ -2,7 +2,7 @@
 import ./heading { Hour, Revision, Series }
 import ./roster { Roster }
 
-// How much of a correction came. It's partial if any bulletin of it lacks a part.
+// How much of a correction came. It's whole if each part of each of its bulletins was read through.
 type Arrival = absent | whole | partial
 
 // Each series' arrivals are by revision, up to the highest that came. A FIRST is never outstanding,
@@ -16,12 +16,12 @@ pub fn by_hour(roster: Roster) -> Map<Hour, Outstanding> {
   var hours = Map<Hour, Outstanding>()
   for hour in roster.sorted_hours() {
     var by_series = Map<Series, List<Arrival>>()
-    roster.each_correction(hour, (bulletin, lacks_part) => {
+    roster.each_correction(hour, (bulletin, is_whole) => {
       edit arrivals = by_series.get_or_insert(bulletin.series, [:whole])
       arrivals.grow_to(bulletin.revision + 1, :absent)
       edit arrival = arrivals[bulletin.revision]
       if arrival is not :partial {
-        arrival = if lacks_part { :partial } else { :whole }
+        arrival = if is_whole { :whole } else { :partial }
       }
     })
 

@@ -24,11 +24,13 @@ fn is_misfiled(list: [Listed], piece: Piece) -> Bool {
 
 // What the command does with `--show view`, and with that list if it isn't empty.
 pub fn run(feed: [u8], view: Str, list: [Listed] = []) -> CommandResult {
-  var histories = Map<(Hour, Station), History>(), parts = Map<Bulletin, List<Part>>()
+  var histories = Map<(Hour, Station), History>(), parts = Map<Bulletin, Arrivals>()
   var cutter = Cutter.new(), heard = List<Piece>(), changes = "", stderr = ""
   for event in cutter.read(feed) + cutter.finish() {
     match event {
-      :heading(heading, _) => parts.get_or_insert(heading.bulletin, []).push(heading.part)
+      :heading(heading, _) =>
+        parts.get_or_insert(heading.bulletin, Arrivals {}).came.push(heading.part)
+      :read_through(heading) => parts[heading.bulletin].read_through.push(heading.part)
       :damage(line, found) => stderr.add("bulletins: line {line}: {found}\n")
       :piece(piece) => {
         if is_misfiled(list, piece) {
@@ -53,7 +55,7 @@ pub fn run(feed: [u8], view: Str, list: [Listed] = []) -> CommandResult {
   for bulletin in parts.keys().sorted() {
     var missing = List<Text>()
     for part in 1..=bulletin.parts {
-      if not parts[bulletin].has(part) { missing.push("PT{part.zero_pad(2)}") }
+      if not parts[bulletin].came.has(part) { missing.push("PT{part.zero_pad(2)}") }
     }
 
     var title = "{bulletin} in {Int(bulletin.parts).with_noun("part", "parts")}"
@@ -153,8 +155,9 @@ fn reason_in(printed: [Str], start: Str) -> Text? {
   reason
 }
 
-// The parts that came, of each bulletin.
-type Parts = Map<Bulletin, List<Part>>
+// The parts of each bulletin whose headings came, and those that were read through.
+type Parts = Map<Bulletin, Arrivals>
+data Arrivals { came: List<Part> = [], read_through: List<Part> = [] }
 
 fn never_came(parts: Parts, hour: Hour, series: Series) -> List<u8> {
   came = parts.keys().filter(sent => (sent.hour, sent.series) == (hour, series))
@@ -165,7 +168,8 @@ fn never_came(parts: Parts, hour: Hour, series: Series) -> List<u8> {
 
 fn outstanding_note(parts: Parts, shown: Bulletin) -> Text {
   unfinished = parts.keys().filter(sent => {
-    (sent.hour, sent.series) == (shown.hour, shown.series) and Set.of(parts[sent]).size < sent.parts
+    (sent.hour, sent.series) == (shown.hour, shown.series)
+      and Set.of(parts[sent].read_through).size < sent.parts
   })
 
   outstanding = never_came(parts, shown.hour, shown.series) + unfinished.map(sent => sent.revision)

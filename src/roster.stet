@@ -1,27 +1,39 @@
-// Notes which parts of each bulletin have come.
+// Notes which parts of each bulletin have come, and which of a correction's were read through.
 import ./heading { Bulletin, Heading, Hour, Issue, Part }
 
-// Bit n is set if part n has come.
+// Bit n stands for part n.
 type PartSet = [u32; 4]
+
+data Parts { came: PartSet = [0; 4], read_through: PartSet = [0; 4] }
 
 // A feed stays on one hour for a while, so that hour's small map stays in the processor's cache.
 // Each bulletin is under the issue of its first part.
-pub type Roster { hours: Map<Hour, Map<Issue, PartSet>>, last_used: Size = 0 }
+pub type Roster { hours: Map<Hour, Map<Issue, Parts>>, last_used: Size = 0 }
 
 pub data Tally { bulletin: Bulletin, missing: List<Part> }
 
 pub fn Roster.new() -> Roster { Roster { hours: Map() } }
 
 pub fn Roster.add(edit self, heading: Heading) {
+  add_part(edit @parts_of(heading).came, heading.part)
+}
+
+// A FIRST is never outstanding, so it isn't worth looking up.
+pub fn Roster.add_read_through(edit self, heading: Heading) {
+  if heading.bulletin.revision > 0 { add_part(edit @parts_of(heading).read_through, heading.part) }
+}
+
+inline fn Roster.parts_of(edit self, heading: Heading) -> edit Parts {
   hour = heading.bulletin.hour
   if @last_used >= @hours.size or @hours.key_at(@last_used) != hour {
     @last_used = @hours.position_or_insert(hour, Map())
   }
 
   first_part = Heading { ..heading, part: 1 }
-  edit heard = @hours.value_at(@last_used).get_or_insert(first_part.issue(), [0; 4])
-  heard[heading.part / 32] |= u32(1) << (heading.part % 32)
+  @hours.value_at(@last_used).get_or_insert(first_part.issue(), Parts {})
 }
+
+inline fn add_part(edit parts: PartSet, part: Part) { parts[part / 32] |= u32(1) << (part % 32) }
 
 // Every hour that a heading has named, in order.
 pub fn Roster.sorted_hours(self) -> List<Hour> { @hours.keys().sorted() }
@@ -34,12 +46,15 @@ pub fn Roster.unfinished(self) -> List<Tally> {
   @sorted_hours().flat_map(hour => @tallies(hour, 1))
 }
 
-// Passes on each of the hour's bulletins that's a correction, and whether it lacks a part.
+// Passes on each of the hour's bulletins that's a correction, and whether some copy of each of its
+// parts was read through.
 pub fn Roster.each_correction(self, hour: Hour, handle: fn(Bulletin, Bool)) {
   bulletins = @hours.get(hour) else return
   for issue, heard in bulletins {
     bulletin = issue.heading(hour).bulletin
-    if bulletin.revision > 0 { handle(bulletin, count_missing(bulletin, heard) > 0) }
+    if bulletin.revision > 0 {
+      handle(bulletin, count_missing(bulletin, heard.read_through) == 0)
+    }
   }
 }
 
@@ -52,11 +67,11 @@ fn Roster.tallies(self, hour: Hour, least_missing: Int) -> List<Tally> {
   bulletins = @hours.get(hour) else return found
   for issue, heard in bulletins {
     bulletin = issue.heading(hour).bulletin
-    if count_missing(bulletin, heard) < least_missing { continue }
+    if count_missing(bulletin, heard.came) < least_missing { continue }
 
     var missing = List<Part>()
     for part in 1..=bulletin.parts {
-      if ((heard[part / 32] >> (part % 32)) & 1) == 0 { missing.push(part) }
+      if ((heard.came[part / 32] >> (part % 32)) & 1) == 0 { missing.push(part) }
     }
 
     found.push(Tally { bulletin, missing })

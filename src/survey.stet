@@ -38,7 +38,11 @@ type Surveyor {
 }
 
 // What a cutter found, apart from the pieces.
-data Findings { headings: List<(Heading, Place)> = [], damage: List<(Int, Text)> = [] }
+data Findings {
+  headings: List<(Heading, Place)> = [],
+  read_through: List<Heading> = [],
+  damage: List<(Int, Text)> = [],
+}
 
 // A chunk's bytes are its head, the inside that has been cut, if any, and its tail.
 data Chunk { head: List<u8>, inside: Inside?, tail: List<u8> }
@@ -122,6 +126,7 @@ fn findings_in(events: [Event]) -> Findings {
   findings.headings.reserve(events.size)
   for event in events {
     if event is :heading(heading, end) { findings.headings.push((heading, end)) }
+    if event is :read_through(heading) { findings.read_through.push(heading) }
     if event is :damage(line, damage) { findings.damage.push((line, "{damage}")) }
   }
 
@@ -170,6 +175,8 @@ fn Surveyor.note(edit self, findings: Findings, lines_before: Int) {
       end: end.offset,
     }
   }
+
+  for heading in findings.read_through { @roster.add_read_through(heading) }
 }
 
 fn Surveyor.end_run(edit self, end: Size) {
