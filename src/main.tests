@@ -896,6 +896,47 @@ fn in_any_order(take parts: List<Text>) -> Text {
   input
 }
 
+test "a correction is noted from any series that has the station's report, unless that's misfiled"
+    with scenarios {
+  input = part_of("FIRST PT01/01", "EGCC 10098=\nEGLL 10112=\nEGPH 10054=")
+    + part_in("GBR06", "FIRST PT01/01", "EGCC 10098=\nEGPH 10054=")
+    + part_in("GBR06", "COR01 PT01/02", "EGAA 10061=")
+    + part_of("COR01 PT01/01", "EGKK 10101=")
+    + part_of("COR02 PT01/02", "EGKK 10102=")
+  stdout = """
+    2027-01-07T12Z EGAA COR01 complete  10061 (GBR06, line 11)
+    2027-01-07T12Z EGCC FIRST complete  10098 (GBR01, line 2, COR02 outstanding)
+               misfiled FIRST complete  10098 (GBR06, line 7)
+    2027-01-07T12Z EGKK COR02 complete  10102 (GBR01, line 17)
+                    was COR01 complete  10101 (GBR01, line 14)
+    2027-01-07T12Z EGLL FIRST complete  10112 (GBR01, line 3, COR02 outstanding)
+    2027-01-07T12Z EGPH FIRST complete  10054 (GBR01, line 4, COR01 outstanding in GBR06)
+                    was FIRST complete  10054 (GBR06, line 8)
+
+    """
+  run = result_with("GBR01 1h EGCC EGKK EGLL EGPH\nGBR06 6h EGAA EGLL EGPH\n", input)
+  expect (run.exit_code, run.stdout) == (1, stdout)
+}
+
+test "on a tie, the roll call names the current report's series, or else the first by name"
+    with scenarios {
+  stations = "GBR01 1h EGCC EGPH\nGBR03 3h EGCC EGKK EGLL EGPH\nGBR06 6h EGAA EGLL EGPH\n"
+  input = part_in("GBR06", "FIRST PT01/01", "EGLL 10112=\nEGPH 10054=")
+    + part_in("GBR03", "FIRST PT01/01", "EGLL NIL=\nEGPH NIL=\nEGCC 10098=")
+    + part_of("FIRST PT01/01", "EGPH 10054=")
+    + part_in("GBR06", "COR01 PT01/02", "EGAA 10061=")
+    + part_in("GBR03", "COR01 PT02/02", "EGKK 10101=")
+    + part_of("COR01 PT01/01", "EGCC 10099=")
+  stdout = """
+    2027-01-07T12Z EGLL COR01 outstanding (GBR03, GBR06)
+    2027-01-07T12Z EGPH COR01 outstanding in GBR03 (GBR01, GBR03, GBR06)
+    2027-01-07T12Z 3 of 5 in hand
+
+    """
+  run = roll_call(stations, input)
+  expect (run.exit_code, run.stdout) == (1, stdout)
+}
+
 test "the roll call of a generated feed is what can be read from its default view" (parts: u8)
     with scenarios {
   (generated, listed) = (feeds.any_feed(parts % 48), feeds.any_list())
