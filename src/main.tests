@@ -937,6 +937,43 @@ test "on a tie, the roll call names the current report's series, or else the fir
   expect (run.exit_code, run.stdout) == (1, stdout)
 }
 
+test "whichever series carry a station, it's told of the lowest correction that may replace it" (
+  _run: u8,
+) with scenarios {
+  var parts = List<Text>(), reports = List<(u8, Text)>(), unfinished = List<(u8, Text)>()
+  for series in ["GBR01", "GBR03", "GBR06"] {
+    for revision in 0..=u8(Sim.below(4)) {
+      (has_report, lacks_part) = (Sim.below(3 + 6 * revision) < 2, Sim.below(2) == 0)
+      issue = "{heading.revision_text(revision)} PT01/0{1 + Int(lacks_part)}"
+      parts.push(part_in(series, issue, if has_report { "EGPH 11111=" } else { "" }))
+      if has_report { reports.push((revision, series)) }
+      if lacks_part { unfinished.push((revision, series)) }
+    }
+  }
+
+  // It's misfiled in this series, which never counts.
+  parts.push(part_in("FRA01", "FIRST PT01/01", "EGPH 11111="))
+  parts.push(part_in("FRA01", "COR01 PT01/02", ""))
+
+  (shown, own) = reports.min_by(((revision, _)) => -Int(revision)) else return
+  reason = unfinished
+    .filter(((revision, series)) => revision > shown and reports.any(sent => sent.1 == series))
+    .map(((revision, series)) => {
+      "COR0{revision} outstanding{if series == own { "" } else { " in {series}" }}"
+    })
+    .min()
+
+  (stations, input) = ("GBR01 1h EGPH\nGBR03 24h EGPH\nGBR06 24h EGPH\n", in_any_order(parts))
+  headline = result_with(stations, input, chunk: 200).stdout.cut(')').0
+  expect headline.split_text(", ").get(2) == reason
+
+  called = result_with(stations, input, "--show missing --hours 2027-01-07T12Z", 200)
+  expect (called.exit_code, called.stdout.lines()[0]) == match reason {
+    some(text) => (1, "2027-01-07T12Z EGPH {text} (GBR01)")
+    none => (0, "2027-01-07T12Z 1 of 1 in hand")
+  }
+}
+
 test "the roll call of a generated feed is what can be read from its default view" (parts: u8)
     with scenarios {
   (generated, listed) = (feeds.any_feed(parts % 48), feeds.any_list())

@@ -1,5 +1,6 @@
 // Works out which of an hour's corrections haven't all come, once the feed has ended.
 import ./heading { Hour, Revision, Series }
+import ./piece { Kept }
 import ./roster { Roster }
 
 // How much of a correction came. It's whole if each part of each of its bulletins was read through.
@@ -10,6 +11,19 @@ type Arrival = absent | whole | partial
 pub type Outstanding { by_series: Map<Series, List<Arrival>> = Map() }
 
 pub fn Outstanding.new() -> Outstanding { Outstanding {} }
+
+spec fn Outstanding.has(self, series: Series, revision: Int) -> Bool {
+  @by_series.get(series) is some(arrivals) and arrivals.get(revision) is some(:absent | :partial)
+}
+
+// Whether the series of any of a station's pieces has a correction outstanding that's later than
+// them all.
+pub spec fn Outstanding.may_replace(self, pieces: [Kept]) -> Bool {
+  any revision: Int {
+    (any kept in pieces { @has(kept.piece.heading.bulletin.series, revision) })
+      and every kept in pieces { kept.piece.heading.bulletin.revision < revision }
+  }
+}
 
 // The hours that have an outstanding correction, in order.
 pub fn by_hour(roster: Roster) -> Map<Hour, Outstanding> {

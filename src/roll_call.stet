@@ -27,6 +27,9 @@ Reason is Shown {
 fn reason_for(ledger: Ledger, station: Station, outstanding: Outstanding) -> Reason? {
   claim ledger.has_complete_report(station)
     == (result is none | some(:outstanding(_) | :misfiled(_)))
+  claim if ledger.has_complete_report(station) {
+    (result is some(:outstanding(_))) == outstanding.may_replace(ledger.pieces(station))
+  }
 
   number = ledger.stations.look_up(station) else return :missing
   match ledger.entries[number] {
