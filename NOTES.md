@@ -71,6 +71,8 @@ They hold for what was received. README.md says what noise can pass for a sound 
   may be outstanding though nothing says that it lacks a part.
 - Any text that's listed as unreadable between a copy's heading and its `>` counts against it, even a
   speck, or the rest of a truncated report. Noise before the heading, or a lost `<`, doesn't.
+- Any report makes its series' outstanding corrections count for a station, even a NIL, a damaged one
+  or one that was replaced. Being listed or due in a series doesn't.
 - At the feed's end, the missing parts are listed first, and then the corrections that never came, by
   hour and series. A FIRST that never came isn't listed.
 - A list of stations is read and checked before the feed, in every view. Only its first bad line is

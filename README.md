@@ -83,6 +83,9 @@ read through, or if none of it came but a higher-numbered one of its series and 
 never came are listed as damage.
 
 The default view names the lowest that may replace a current report, and leaves the label as it is.
+That's any later revision in a series that has a report from that station and hour, unless it's
+misfiled there. A tie goes to the current report's series, or else to the first by name. Another
+series is named in the note, as in `COR01 outstanding in GBR06`.
 
 ```text
 bulletins: GBR01 2027-01-07T12Z lacks COR01
@@ -131,7 +134,7 @@ station that's **wanting** has the series in which it's due, and the first reaso
 |-|-|
 | `missing` | It has no current report. |
 | `truncated`, `garbled`, `disputed` | That's its current report's label. |
-| `COR01 outstanding` | The default view gives it that note. |
+| `COR01 outstanding`, `COR01 outstanding in GBR06` | The default view gives it that note. |
 | `COR02 misfiled` | It has a misfiled report of a later revision, which may be its correction. The highest is named. |
 
 The other due stations are **in hand**, whichever of their listed series carried the report. The

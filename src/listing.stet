@@ -7,7 +7,7 @@ import ./damage
 import ./heading { Bulletin, HourText, Revision }
 import ./history { History }
 import ./ledger { Ledger, Lone }
-import ./outstanding { Outstanding }
+import ./outstanding { Awaited, Outstanding }
 import ./piece { Heard, Kept, Piece, Station, Version, is_group }
 import ./report { Report, is_whole }
 import ./roster { Tally }
@@ -173,7 +173,7 @@ inline fn put_station(edit out: List<u8>, ledger: Ledger, number: Size, outstand
   (hour, station) = (ledger.hour_text, ledger.stations.at(number))
   match ledger.entries[number] {
     :lone(lone) => {
-      awaited = outstanding.first_after(lone.issue.series(), lone.issue.revision())
+      awaited = outstanding.for_lone(lone.issue)
       put_lone(edit out, hour, station, lone, ledger.groups[lone.start..], awaited)
       proof shows_lone(out, old out.size, hour, station, ledger.pieces(station))
     }
@@ -192,7 +192,7 @@ inline fn put_lone(
   station: Station,
   lone: Lone,
   groups: [u8],
-  awaited: Revision? = none,
+  awaited: Awaited? = none,
 ) {
   claim (
     old out
@@ -219,11 +219,12 @@ inline fn put_lone(
 }
 
 // Ends a report's line. `awaited` is an outstanding correction that may replace the report.
-inline fn end_line(edit out: List<u8>, awaited: Revision?) {
-  if awaited is some(revision) {
+inline fn end_line(edit out: List<u8>, awaited: Awaited?) {
+  if awaited is some(correction) {
     out.extend(", ")
-    out.extend(revision_names[revision])
+    out.extend(revision_names[correction.revision])
     out.extend(" outstanding")
+    if correction.other_series is some(series) { out.extend(" in {series}") }
   }
 
   out.extend(")\n")
@@ -361,7 +362,7 @@ fn put_entry(
   current = reports.first() else return out.extend(" no report\n")
   rival_line = report.rival_line_in(reports, 0)
   put_revision(edit out, current)
-  awaited = outstanding.first_after(current.bulletin().series, current.bulletin().revision)
+  awaited = outstanding.for_entry(reports)
   put_report(edit out, current, rival_line, awaited)
 
   spec line = headline(hour, station, current.pieces, rival_line is not none)
@@ -415,7 +416,7 @@ inline fn put_revision(edit out: List<u8>, found: Report) {
 }
 
 // The rest of a report's line.
-fn put_report(edit out: List<u8>, found: Report, rival_line: Int?, awaited: Revision? = none) {
+fn put_report(edit out: List<u8>, found: Report, rival_line: Int?, awaited: Awaited? = none) {
   claim (old out + [' '] + content(found.pieces, rival_line is not none)).is_prefix_of(out)
 
   out.push(' ')

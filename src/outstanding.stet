@@ -1,6 +1,7 @@
 // Works out which of an hour's corrections haven't all come, once the feed has ended.
-import ./heading { Hour, Revision, Series }
+import ./heading { Hour, Issue, Revision, Series }
 import ./piece { Kept }
+import ./report { Report }
 import ./roster { Roster }
 
 // How much of a correction came. It's whole if each part of each of its bulletins was read through.
@@ -46,8 +47,45 @@ pub fn by_hour(roster: Roster) -> Map<Hour, Outstanding> {
   hours
 }
 
-// The lowest that may replace a report from this series and revision.
-pub inline fn Outstanding.first_after(self, series: Series, revision: Revision) -> Revision? {
+// The outstanding correction that's named for a report, with its series if that isn't the report's.
+pub data Awaited { revision: Revision, other_series: Series? }
+
+// For a station whose only report is from this issue.
+pub inline fn Outstanding.for_lone(self, issue: Issue) -> Awaited? {
+  Awaited { revision: try @first_after(issue.series(), issue.revision()), other_series: none }
+}
+
+// For a station's current report, which is the first of its entry. It's the lowest in any of their
+// series. A tie goes to the current report's own, or else to the first by name.
+pub fn Outstanding.for_entry(self, entry: [Report]) -> Awaited? {
+  require entry.size > 0
+
+  claim (result is not none) == any listed in entry {
+    any later: Int {
+      later > entry[0].bulletin().revision and @has(listed.bulletin().series, later)
+    }
+  }
+
+  current = entry[0].bulletin()
+  var lowest: (Revision, Bool, Series)? = none
+  for listed in entry {
+    series = listed.bulletin().series
+    later = @first_after(series, current.revision) else continue
+    found = (later, series != current.series, series)
+    if found <= (lowest else found) { lowest = found }
+  }
+
+  (revision, is_other, series) = try lowest
+  Awaited { revision, other_series: if is_other { series } else { none } }
+}
+
+// The series' lowest that's later than this revision.
+inline fn Outstanding.first_after(self, series: Series, revision: Revision) -> Revision? {
+  claim if result is some(found) { found > revision and @has(series, found) }
+  claim every later: Int {
+    if later > revision and @has(series, later) { result is some(found) and found <= later }
+  }
+
   if @by_series.is_empty() { return none }
   arrivals = try @by_series.get(series)
   for later in revision + 1..arrivals.size {

@@ -139,8 +139,8 @@ fn reason_in(printed: [Str], start: Str) -> Text? {
   [_, _, revision, label, ..] = printed[at].words().list() else panic("an entry has four words")
   if revision == "no" { return "missing" }
   if label != "complete" { return label }
-  if printed[at].ends_with(" outstanding)") {
-    return printed[at].trim_suffix(")").last_bytes("COR01 outstanding".size)
+  if printed[at].cut_last(',').1 is some(note) and note.contains(" outstanding") {
+    return note.trim().trim_suffix(")")
   }
 
   var highest = revision.replace("FIRST", "COR00"), reason: Text? = none
@@ -166,15 +166,27 @@ fn never_came(parts: Parts, hour: Hour, series: Series) -> List<u8> {
   })
 }
 
-fn outstanding_note(parts: Parts, shown: Bulletin) -> Text {
+fn outstanding_in(parts: Parts, hour: Hour, series: Series) -> List<u8> {
   unfinished = parts.keys().filter(sent => {
-    (sent.hour, sent.series) == (shown.hour, shown.series)
+    (sent.hour, sent.series) == (hour, series)
       and Set.of(parts[sent].read_through).size < sent.parts
   })
 
-  outstanding = never_came(parts, shown.hour, shown.series) + unfinished.map(sent => sent.revision)
-  lowest = outstanding.filter(revision => revision > shown.revision).min() else return ""
-  ", {heading.revision_text(lowest)} outstanding"
+  never_came(parts, hour, series) + unfinished.map(sent => sent.revision)
+}
+
+// The note for the first of a station's reports.
+fn outstanding_note(parts: Parts, reports: [Report]) -> Text {
+  shown = reports[0].bulletin()
+  notes = reports.flat_map(found => {
+    series = found.bulletin().series
+    place = if series == shown.series { "" } else { " in {series}" }
+    outstanding_in(parts, shown.hour, series)
+      .filter(revision => revision > shown.revision)
+      .map(revision => ", {heading.revision_text(revision)} outstanding{place}")
+  })
+
+  notes.min() else ""
 }
 
 // The reports that may be current, and the misfiled ones.
@@ -207,7 +219,7 @@ fn entry(
     start = if at == 0 { "{hour} {station}" } else { "was".pad_start(19) }
     revision = heading.revision_text(found.bulletin().revision)
     line = if at == 0 {
-      line_of(found, reports[1..], outstanding_note(parts, found.bulletin()))
+      line_of(found, reports[1..], outstanding_note(parts, reports))
     } else {
       line_of(found, [])
     }

@@ -2,13 +2,13 @@
 import ./heading { Hour, Revision, revision_text }
 import ./hour_range { HourRange }
 import ./ledger { Ledger }
-import ./outstanding { Outstanding }
+import ./outstanding { Awaited, Outstanding }
 import ./piece { Station }
 import ./report
 import ./station_list { StationList }
 
 // Why a station is wanting. The first of these that applies is given.
-type Reason = missing | truncated | garbled | disputed | outstanding(Revision) | misfiled(Revision)
+type Reason = missing | truncated | garbled | disputed | outstanding(Awaited) | misfiled(Revision)
 
 Reason is Shown {
   fn text(self) -> Text {
@@ -17,7 +17,10 @@ Reason is Shown {
       :truncated => "truncated"
       :garbled => "garbled"
       :disputed => "disputed"
-      :outstanding(revision) => "{revision_text(revision)} outstanding"
+      :outstanding(awaited) => {
+        place = if awaited.other_series is some(series) { " in {series}" } else { "" }
+        "{revision_text(awaited.revision)} outstanding{place}"
+      }
       :misfiled(revision) => "{revision_text(revision)} misfiled"
     }
   }
@@ -33,8 +36,7 @@ fn reason_for(ledger: Ledger, station: Station, outstanding: Outstanding) -> Rea
 
   number = ledger.stations.look_up(station) else return :missing
   match ledger.entries[number] {
-    :lone(lone) =>
-      :outstanding(try outstanding.first_after(lone.issue.series(), lone.issue.revision()))
+    :lone(lone) => :outstanding(try outstanding.for_lone(lone.issue))
     :full(history) => {
       reports = history.reports()
       current = reports.first() else return :missing
@@ -44,11 +46,10 @@ fn reason_for(ledger: Ledger, station: Station, outstanding: Outstanding) -> Rea
         :complete => if report.rival_line_in(reports, 0) is not none { return :disputed }
       }
 
-      (series, revision) = (current.bulletin().series, current.bulletin().revision)
-      if outstanding.first_after(series, revision) is some(awaited) { return :outstanding(awaited) }
+      if outstanding.for_entry(reports) is some(awaited) { return :outstanding(awaited) }
 
       highest = (try ledger.misfiled_reports(station).first()).bulletin().revision
-      if highest > revision { :misfiled(highest) } else { none }
+      if highest > current.bulletin().revision { :misfiled(highest) } else { none }
     }
   }
 }
