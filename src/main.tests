@@ -1194,6 +1194,47 @@ test "it lists the boundaries" with scenarios {
   })
 }
 
+// Standard input that fails where it would have ended.
+data BrokenLink { reason: system.FsError }
+
+BrokenLink is Stdin {
+  fn read(self, max_bytes: Int) -> Stdin.read {
+    answer = Stdin.read(max_bytes)
+    if answer is :closed { :failed(@reason) } else { answer }
+  }
+
+  fn read_into(self, edit into: [u8]) -> Stdin.read_into {
+    answer = Stdin.read_into(edit into)
+    if answer is :closed { :failed(@reason) } else { answer }
+  }
+
+  fn open_file(self) -> Stdin.open_file { :stream }
+  fn stat_file(self) -> Stdin.stat_file { :stream }
+}
+
+test "wherever a link breaks, each view is that of a feed that ended there, and then the error" (
+  parts: u8,
+) with scenarios {
+  generated = feeds.any_feed(parts % 32)
+  (came, listed) = (generated[..Sim.below(generated.size + 1)], plain.list_text(feeds.any_list()))
+  view =
+    sim.one_of(["reports", "changes", "bulletins", "boundaries", "missing --hours 2027-01-07T12Z"])
+  options = "--show {view}{sim.one_of(["", " -q"])}"
+  ended = if came.is_empty() { CommandResult {} } else { result_with(listed, came, options, 1000) }
+
+  link = BrokenLink { reason: sim.one_of([system.FsError.other, :closed, :busy]) }
+  error = io.Error { path: "standard input", reason: link.reason }
+  scenarios.run(
+    () => with Stdin = link { main() },
+    autostart: false,
+    files: [("list", listed)],
+    () => {
+      expect run_command("--stations list {options}", input: came)
+        == CommandResult { ..ended, exit_code: 2, stderr: "{ended.stderr}bulletins: {error}\n" }
+    },
+  )
+}
+
 test "a missing file is an error" with scenarios {
   with_tool(() => {
     expect run_command("x")
