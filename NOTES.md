@@ -30,6 +30,7 @@ They hold for what was received. README.md says what noise can pass for a sound 
 14. If a correction's heading was read but every copy of that part was cut off or had text skipped,
     no station is in hand on an earlier revision of that series and hour, in whatever order the
     copies came.
+15. A broken link loses nothing that had arrived, and never exits with 0 or 1.
 
 ## Other rules
 - A station's name always begins a new report, even if it touches the group before it.
@@ -95,6 +96,8 @@ They hold for what was received. README.md says what noise can pass for a sound 
   `--show changes`. Standard output and standard error each get just what they would from a pipe.
 - A file that grows while it's read is read to the size that it had. It's an error if it shrinks, or
   if a replay's second pass finds a report from another hour than the first pass did.
+- A file that's too small to be replayed is read as a link is. So if it fails or shrinks after some
+  bytes have been read, they're printed before the error.
 - No hour is forgotten, since a correction may be any amount late. So on a live feed or a pipe,
   memory grows with the number of different reports and versions.
 - No line is too long, but each is held in memory until it ends.

@@ -48,6 +48,10 @@ twice on all cores, first to list its damage and find each hour's parts, and the
 It exits with 1 if there was damage to list, though it still prints all that it could read. It exits
 with 2 for a wrong option, a bad list, a file that it can't read or output that it can't write.
 
+If reading fails after some bytes have come, as when a socket is reset, every view first prints and
+lists just what it would if the feed had ended there. Then it gives the error and exits with 2, even
+for a roll call. A replay stops at the failure, since its file can be read again.
+
 | Label | Meaning |
 |-|-|
 | `complete` | It has its start, its end mark and every part between, and each group is five digits. |

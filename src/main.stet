@@ -4,6 +4,7 @@ import io
 import system
 import ./archive { Archive }
 import ./cutter { Cutter, Event }
+import ./feed_reader { FeedReader }
 import ./heading { Hour }
 import ./hour_range { HourRange }
 import ./ledger { Ledger }
@@ -51,29 +52,9 @@ fn Options.roll_call(
 // A file that's larger than this is replayed in two passes on all cores, and not read as a stream.
 const chunk_size = 128 * 1024
 
-// Passes on the feed as it arrives, a run of whole lines at a time, so that no word is cut in two.
-// Only the last run may lack a line end.
-fn each_run_of_lines<E>(edit feed: io.Reader, handle: fn([u8]) fails E) {
-  var searched = 0
-  loop {
-    size = feed.fill(searched + 1)
-    if size == searched { return handle(feed.buffered()) }
-
-    last = feed.buffered()[searched..].find_last('\n') else {
-      searched = size
-      continue
-    }
-
-    end = searched + last + 1
-    handle(feed.buffered()[..end])
-    feed.skip(end)
-    searched = size - end
-  }
-}
-
-fn print_boundaries(edit feed: io.Reader, print: fn([u8]) fails io.Error) {
+fn print_boundaries(edit feed: FeedReader, print: fn([u8]) fails io.Error) {
   var offset = 0
-  each_run_of_lines(edit feed, lines => {
+  feed.each_run_of_lines(lines => {
     for found in scanner.scan(lines) {
       print("{offset + found.start} {offset + found.end} {found.kind.label}\n")
     }
@@ -84,13 +65,13 @@ fn print_boundaries(edit feed: io.Reader, print: fn([u8]) fails io.Error) {
 
 // Reads the whole feed, lists its damage, and passes each piece to `file`.
 fn cut_feed<E>(
-  edit feed: io.Reader,
+  edit feed: FeedReader,
   list: StationList,
   edit notices: Notices,
   file: fn(take Heard) fails E,
 ) -> (Roster, Map<Hour, Outstanding>) {
   var roster = Roster.new(), cutter = Cutter.new()
-  each_run_of_lines(edit feed, lines => {
+  feed.each_run_of_lines(lines => {
     note_events(cutter.skim(lines, list, file), edit roster, edit notices)
     notices.flush()
   })
@@ -124,7 +105,7 @@ fn put_hour(
 }
 
 fn print_at_end(
-  edit feed: io.Reader,
+  edit feed: FeedReader,
   view: View,
   list: StationList,
   edit notices: Notices,
@@ -144,7 +125,7 @@ fn print_at_end(
 }
 
 fn print_changes(
-  edit feed: io.Reader,
+  edit feed: FeedReader,
   list: StationList,
   edit notices: Notices,
   print: fn([u8]) fails io.Error,
@@ -161,7 +142,7 @@ fn print_changes(
 
 // Returns whether any station is wanting.
 fn call_roll(
-  edit feed: io.Reader,
+  edit feed: FeedReader,
   options: Options,
   list: StationList,
   edit notices: Notices,
@@ -177,8 +158,8 @@ fn call_roll(
 
 // These two return whether to exit with 1. That's for a wanting station in a roll call, and for
 // damage in the other views.
-fn stream(take feed: io.Reader, options: Options, list: StationList) -> Bool {
-  var notices = Notices.new(options.quiet), is_wanting: Bool? = none
+fn stream(take reader: io.Reader, options: Options, list: StationList) -> Bool {
+  var feed = FeedReader.new(reader), notices = Notices.new(options.quiet), is_wanting: Bool? = none
   io.with_stdout(print => match options.show {
     :reports | :bulletins => print_at_end(edit feed, options.show, list, edit notices, print)
     :changes => print_changes(edit feed, list, edit notices, print)
@@ -186,6 +167,7 @@ fn stream(take feed: io.Reader, options: Options, list: StationList) -> Bool {
     :missing => is_wanting = call_roll(edit feed, options, list, edit notices, print)
   })
 
+  feed.fail_if_broken()
   is_wanting else notices.saw_damage
 }
 
