@@ -1038,6 +1038,32 @@ test "the word NIL truncates a report if it has a group, a `...` or no end" with
   expect (run.exit_code, run.stdout, run.stderr.count(" is truncated\n")) == (1, stdout, 5)
 }
 
+test "a damaged NIL is unreadable, but doesn't cost the rest of its part unless it has a slash"
+    with scenarios {
+  reports = """
+    EG#C NIL=
+    EGAA 10061=
+    EGCCNIL=
+    EGBB 10090=
+    EGCC NIL
+    EGKK NIL#
+    EGLL 10112=
+    NIL/02
+    LFPG 10131=
+    """
+  stdout = """
+    2027-01-07T12Z EGAA FIRST complete  10061 (GBR01, line 3)
+    2027-01-07T12Z EGBB FIRST complete  10090 (GBR01, line 5)
+    2027-01-07T12Z EGCC FIRST truncated ... (GBR01, line 6)
+    2027-01-07T12Z EGKK FIRST truncated ... (GBR01, line 7)
+    2027-01-07T12Z EGLL FIRST complete  10112 (GBR01, line 8)
+
+    """
+  run = result_of(part_of("FIRST PT01/01", reports))
+  expect (run.exit_code, run.stdout, run.stderr.count("skipped unreadable text")) == (1, stdout, 5)
+  expect run.stderr.ends_with("line 10: skipped a report from LFPG that has no heading\n")
+}
+
 test "among copies of one part, a NIL gets votes, and can dispute or be disputed" with scenarios {
   input =
     copies_of("FIRST PT01/01", ["EGCC NIL=\nEGPH NIL=", "EGCC 10098=\nEGPH 10054=", "EGPH NIL="])
