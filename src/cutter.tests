@@ -1,3 +1,4 @@
+import sim
 import ./feeds
 
 const first = "GBR01 2027-01-07T12Z FIRST PT01/01"
@@ -182,6 +183,32 @@ test "noise ends the bulletin from its third odd byte, or its seventh if it ends
   count = each(most, most + 1)
   pieces = pieces_in(bulletin("{"#".repeat(count)} 22222{end}\nEGCC 33333="))
   expect pieces.join("") == if count == most { "0 EGCC 33333=" } else { "" }
+}
+
+fn keeps_next_report(text: [u8]) -> Bool {
+  pieces_in(concat(["< {first}\n", text, "\nEGLL 33333=\n>\n"])).has("0 EGLL 33333=")
+}
+
+test "no wrong, extra or lost byte in a NIL costs the next report, unless it would in figures" {
+  (nil, figures) = ("EGCC NIL=", "EGCC 123=")
+  at = each(0..=nil.size)
+  rest = min(at + each(0, 1), nil.size)
+  for byte in -1..=255 {
+    noise: List<u8> = if byte < 0 { [] } else { [u8(byte)] }
+    expect keeps_next_report(concat([nil[..at], noise, nil[rest..]]))
+      or not keeps_next_report(concat([figures[..at], noise, figures[rest..]]))
+  }
+}
+
+test "wherever NIL stands in unreadable text, just the other bytes decide if the bulletin ends" (
+  count: u8,
+) {
+  scraps =
+    List.filled_by(count % 12, _ => sim.one_of(["NIL", "NIL", "#", "#", "LI#", "7", " ", "/"]))
+  (most, end) = sim.one_of([(2, ""), (6, "=")])
+  odd_bytes = scraps.sum(scrap => if scrap.has('#') { scrap.size } else { 0 })
+  text = scraps.join("") + end
+  expect (text, keeps_next_report(text)) == (text, odd_bytes <= most and not text.has('/'))
 }
 
 test "noise is quoted briefly, and can't control a terminal" {
