@@ -26,7 +26,7 @@ They hold for what was received. README.md says what noise can pass for a sound 
 11. Every due station is either named once for its hour in the roll call, or has a `complete` current
     report in the default view.
 12. A report is only printed as a NIL if its station's name, `NIL` and `=` came together on one line.
-13. The rules for NILs change no answer for a feed that has none, and don't slow it.
+13. The rules for NILs change no answer for a feed without the letters `NIL`, and don't slow it.
 14. If a correction's heading was read but every copy of that part was cut off or had text skipped,
     no station is in hand on an earlier revision of that series and hour, in whatever order the
     copies came.
@@ -43,7 +43,8 @@ They hold for what was received. README.md says what noise can pass for a sound 
 - A start signal with only blanks and line ends before the next signal or the feed's end is listed as
   damage, on its own line. A lone `=` isn't a blank, so `<=>` isn't listed.
 - Unreadable text is skipped. If it has a slash, or more than two bytes that aren't digits or blanks
-  (six, if it ends with `=`), it may have been a heading, so the open bulletin ends there.
+  (six, if it ends with `=`), it may have been a heading, so the open bulletin ends there. The three
+  letters `NIL` in a row don't count toward those bytes, wherever they stand.
 - A report outside any bulletin is skipped, since its hour and revision aren't known.
 - A report is kept even if its bulletin never closes or lacks other parts.
 - Among copies of one part, a sound report beats a garbled one, which beats a truncated one. Then the

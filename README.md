@@ -155,7 +155,7 @@ clears `COR02 misfiled`.
   UTC, `FIRST` or `COR01` to `COR99` in the order of issue, and the part, as in `PT01/02`.
 - A **report** is on one line: a station (four capitals), groups of five digits, and the separator `=`.
 - A **NIL** has just the word `NIL` between its station and its `=`, as in `EGPH NIL=`. Anywhere else
-  that word is noise.
+  that word is noise, but it's no sign of a lost heading.
 - A report that's **split** between two groups ends with the word `...` in one part. In the next it
   has its station again, and then `...` and the rest.
 - A **correction** replaces the whole report of each station that it names, and leaves the others.

@@ -430,10 +430,10 @@ fn could_be_group(word: [u8]) -> Bool {
     and not word.has('/')
 }
 
-// Whether unreadable text is more than a speck of noise, or a report with a damaged name. Only
-// a heading has a slash.
+// Whether unreadable text is more than a speck of noise, a report with a damaged name, or a damaged
+// NIL. Only a heading has a slash.
 fn could_be_heading(text: [u8], ending: Ending) -> Bool {
-  text.has('/') or count_non_digits(text) > if ending is :closed { 6 } else { 2 }
+  text.has('/') or count_non_digits(text.replace("NIL", "")) > if ending is :closed { 6 } else { 2 }
 }
 
 // The groups have no blank at either end.

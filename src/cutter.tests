@@ -123,17 +123,20 @@ test "a NIL outside any bulletin is skipped, as any report is" {
   expect damage_in("EGPH NIL=") == ["1: skipped a report from EGPH that has no heading"]
 }
 
-test "anywhere else, the word is read as any other three capitals are" {
-  feed = bulletin(
-    each(
-      "EGPH {each("11111 ", "1#111 ", "... ", "\n", "=", ">", "1", "NIL ")}NIL=",
-      "EGPH NIL{each(" 11111=", " ...", " ...=", "", "\n=", ">=", "#=", "=11111", "= #...")}",
-      "{each("", "EGPH", "EG#H ")}NIL=",
-    ) + "\nEGCC 33333="
+test "anywhere else, the word is read as any three capitals are, but is no sign of a heading" {
+  text = each(
+    "EGPH {each("11111 ", "1#111 ", "... ", "\n", "=", ">", "1", "NIL ")}NIL=",
+    "EGPH NIL{each(" 11111=", " ...", " ...=", "", "\n=", ">=", "#=", "=11111", "= #...")}",
+    "{each("", "EGPH", "EG#H ")}NIL=",
   )
-  other = feed.replace("NIL", "NIX")
+  (feed, other) = (bulletin(text), bulletin(text.replace("NIL", "NIX")))
   expect pieces_in(feed) == pieces_in(other)
-  expect damage_in(feed) == damage_in(other).map(notice => notice.replace("NIX", "NIL"))
+
+  // Three dots are enough by themselves to end the bulletin.
+  is_abandoned = text.ends_with("...")
+  notices = damage_in(other).filter(notice => is_abandoned or not notice.ends_with(" ends here"))
+  expect damage_in(feed) == notices.map(notice => notice.replace("NIX", "NIL"))
+  expect keeps_next_report(text) == not (is_abandoned or text.has('>'))
 }
 
 test "a feed may end in the middle of a report" {
