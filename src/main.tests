@@ -1064,6 +1064,44 @@ test "a damaged NIL is unreadable, but doesn't cost the rest of its part unless 
   expect run.stderr.ends_with("line 10: skipped a report from LFPG that has no heading\n")
 }
 
+test "a stray `=` in one copy of a NIL doesn't dispute a good one" with scenarios {
+  input = copies_of("FIRST PT01/01", ["EGPH=NIL=\nEGCC =IL=", "EGPH NIL=\nEGCC NIL="])
+  stdout = """
+    2027-01-07T12Z EGCC FIRST complete  NIL (GBR01, line 7, 2 copies)
+    2027-01-07T12Z EGPH FIRST complete  NIL (GBR01, line 6, 2 copies)
+
+    """
+  stderr = """
+    bulletins: line 2: the report from EGPH is truncated
+    bulletins: line 2: skipped unreadable text: NIL
+    bulletins: line 3: the report from EGCC is truncated
+    bulletins: line 3: skipped unreadable text: IL
+
+    """
+  expect result_of(input) == CommandResult { exit_code: 1, stdout, stderr }
+}
+
+test "a name with only blanks before its `=` is truncated, as if the `=` were lost" with scenarios {
+  input = part_of("FIRST PT01/01", "EGLL=\nEGPH =\nEGKK 10101=")
+    + part_in("GBR06", "FIRST PT01/01", "EGPH NIL=")
+  stdout = """
+    2027-01-07T12Z EGKK FIRST complete  10101 (GBR01, line 4)
+    2027-01-07T12Z EGLL FIRST truncated ... (GBR01, line 2)
+    2027-01-07T12Z EGPH FIRST complete  NIL (GBR06, line 7)
+                    was FIRST truncated ... (GBR01, line 3)
+
+    """
+  stderr = result_of(input.replace("EGLL=", "EGLL").replace("EGPH =", "EGPH ")).stderr
+  expect result_of(input) == CommandResult { exit_code: 1, stdout, stderr }
+}
+
+test "a split report's last piece still needs no group of its own" with scenarios {
+  input = part_of("FIRST PT01/02", "EGPH 10054 ...")
+    + part_of("FIRST PT02/02", "EGPH ...{each("", " ")}=")
+  expect result_of(input)
+    == CommandResult { stdout: "2027-01-07T12Z EGPH FIRST complete  10054 (GBR01, line 2+5)\n" }
+}
+
 test "among copies of one part, a NIL gets votes, and can dispute or be disputed" with scenarios {
   input =
     copies_of("FIRST PT01/01", ["EGCC NIL=\nEGPH NIL=", "EGCC 10098=\nEGPH 10054=", "EGPH NIL="])
