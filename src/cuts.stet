@@ -4,6 +4,7 @@ part proofs/cuts
 import ./heading { Heading, usual_size }
 import ./piece { Ending, Piece, SoundPiece, Station }
 import ./plain_scanner { is_mark_at }
+import ./report { Report }
 import ./shapes
 import ./spelling
 import ./words { are_blanks, bad_words, has_only_groups, is_blank, words_in }
@@ -32,7 +33,13 @@ pub spec fn is_cut_at(text: [u8], first: Heading?, start: Int, end: Int, piece: 
     and words_in(piece.groups) == words_in(text[start..end])
     and has_ending(text, end, piece.ending)
     and is_open_at(text, first, end, piece.heading)
+    and not is_hollow(piece)
     and if piece.ending is :nil { not piece.resumes and are_blanks(text, start, end) }
+}
+
+// Whether it passes for the sound start of a report, though it has no group and isn't a NIL.
+pub spec fn is_hollow(piece: Piece) -> Bool {
+  not piece.resumes and piece.groups.is_empty() and piece.ending is :closed | :continued
 }
 
 // The harm that must never happen: a station is said to have nothing to report, though its name,
@@ -50,6 +57,18 @@ pub proof fn nil_came_whole(text: [u8], first: Heading?, piece: Piece) {
       }
     }
   }
+}
+
+// Another: a report that says nothing is labeled `complete` or `disputed`.
+pub proof fn complete_report_says_something(found: Report) {
+  require found.condition() is :complete
+  require every kept in found.pieces {
+    any text: [u8] {
+      any first: Heading? { is_cut_from(text, first, kept.piece) }
+    }
+  }
+
+  claim found.is_nil() or any kept in found.pieces { kept.piece.good_groups() > 0 }
 }
 
 // Whether the station's name comes just before `text[at]`, or before the `...` that does.

@@ -140,6 +140,20 @@ test "nor does it cost a line before it, or a part whose heading comes after it"
   })
 }
 
+test "no wrong, extra or lost byte in a repeat spoils a good NIL, whichever comes first" {
+  (start, nil) = ("< GBR01 2027-01-07T12Z FIRST PT01/01\n", "EGPH NIL=\n")
+  at = each(0..nil.size)
+  rest = at + each(0, 1)
+  for byte in -1..=255 {
+    noise: List<u8> = if byte < 0 { [] } else { [u8(byte)] }
+    (good, bad) = (concat([start, nil]), concat([start, nil[..at], noise, nil[rest..]]))
+    for received in [good + bad, bad + good] {
+      expect filed_from(received).filter(filed => filed.station == "EGPH")
+        == [Filed { station: "EGPH", revision: 0, is_complete: true, text: "NIL" }]
+    }
+  }
+}
+
 // Whether it may end a report just as the sender would. That's so if it has a separator, and either
 // starts a new line or part, or takes the place of a whole `...`.
 fn passes_for_an_end(noise: Str, lost: Str) -> Bool {
