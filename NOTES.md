@@ -31,6 +31,7 @@ They hold for what was received. README.md says what noise can pass for a sound 
     no station is in hand on an earlier revision of that series and hour, in whatever order the
     copies came.
 15. A broken link loses nothing that had arrived, and never exits with 0 or 1.
+16. No report is labeled `complete` or `disputed` unless it has a group or is a NIL.
 
 ## Other rules
 - A station's name always begins a new report, even if it touches the group before it.
@@ -64,7 +65,8 @@ They hold for what was received. README.md says what noise can pass for a sound 
   else the one with more good groups, or else the first series by name.
 - Within one revision the real reports come first, then the NILs, and then the truncated reports with
   no good group. That order holds for `was` and `misfiled` lines too, and in `--show bulletins`.
-- `EGPH=` isn't a NIL. It's a real report with no groups, and a different version from `EGPH NIL=`.
+- A station's name with only blanks before its `=` is a truncated report with no good group, just as
+  if the `=` were lost. But `EGPH ... =` is a sound end of a split report.
 - A NIL is never joined to a piece from another part, and nor are the pieces on either side of it
   joined to each other. When the fit of their copies is judged, it counts as more from its station.
 - Parts that disagree about how many parts there are belong to different bulletins. A correction is

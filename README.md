@@ -153,7 +153,8 @@ clears `COR02 misfiled`.
 - A **bulletin** is sent in parts. Each is a start signal `<`, a heading, reports, and an end signal `>`.
 - A **heading** is four words on one line: the series (three capitals and two digits), the hour in
   UTC, `FIRST` or `COR01` to `COR99` in the order of issue, and the part, as in `PT01/02`.
-- A **report** is on one line: a station (four capitals), groups of five digits, and the separator `=`.
+- A **report** is on one line: a station (four capitals), one or more groups of five digits, and the
+  separator `=`.
 - A **NIL** has just the word `NIL` between its station and its `=`, as in `EGPH NIL=`. Anywhere else
   that word is noise, but it's no sign of a lost heading.
 - A report that's **split** between two groups ends with the word `...` in one part. In the next it

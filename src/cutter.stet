@@ -43,6 +43,13 @@ inline fn Span.is_blank_until(self, lines: [u8], at: Size) -> Bool {
   not @resumes and lines.skip(@start, blank) == at
 }
 
+// Whether the separator at `lines[at]` closes it. One that comes right after a station's name, or
+// in the middle of a report, is only noise.
+inline fn Span.is_closed_at(self, lines: [u8], at: Size) -> Bool {
+  // It only looks ahead from a report, so that a line of separators isn't searched once for each.
+  @station is none or not (@is_blank_until(lines, at) or report_goes_on(lines, at + 1))
+}
+
 spec fn are_cut_from(lines: [u8], first: Heading?, events: [Event]) -> Bool {
   every event in events {
     if event is :piece(piece) { is_cut_from(lines, first, piece) }
@@ -109,9 +116,7 @@ pub fn Cutter.read(edit self, lines: [u8]) -> List<Event> {
       continue
     }
 
-    // It only looks ahead from a report, so that a line of separators isn't searched once for each.
-    is_closed =
-      found.kind is :separator and (span.station is none or not report_goes_on(lines, found.end))
+    is_closed = found.kind is :separator and span.is_closed_at(lines, found.start)
     @end_span(span, lines, found.start, if is_closed { :closed } else { :cut })
     proof cuts.stays_open(lines, found.start, found.end)
     span = Span { start: found.end }
@@ -313,6 +318,9 @@ fn closes_report(lines: [u8], at: Size) -> Bool {
 fn Cutter.end_span(edit self, span: Span, lines: [u8], end: Size, ending: Ending) {
   proved require span.reaches(lines, end) and has_ending(lines, end, ending)
   proved require if ending is :nil { not span.resumes and are_blanks(lines, span.start, end) }
+  proved require if span.station is not none and ending is :closed | :continued {
+    span.resumes or not are_blanks(lines, span.start, end)
+  }
 
   claim @goes_on_from(old self, lines, span.start, end)
   claim if end == lines.size or is_mark_at(lines, end) {

@@ -19,7 +19,7 @@ const feed = """
   >
   < GBR01 2027-01-07T09Z FIRST PT01/01
   EGPH 10040=
-  EGCC=
+  EGCC 10098=
   >
   < GBR01 2027-01-07T12Z FIRST PT01/02
   EGLL 10112 20087 39984=
@@ -44,7 +44,7 @@ fn with_tool(scene: fn()) {
 test "it prints the current reports of a file or of standard input, with their history"
     with scenarios {
   stdout = """
-    2027-01-07T09Z EGCC FIRST complete  (GBR01, line 13)
+    2027-01-07T09Z EGCC FIRST complete  10098 (GBR01, line 13)
     2027-01-07T09Z EGPH FIRST complete  10040 (GBR01, line 12)
     2027-01-07T12Z EGLL COR01 complete  10112 20087 39990 (GBR01, line 2)
                     was FIRST complete  10112 20087 39984 (GBR01, line 8, 2 copies)
@@ -185,7 +185,7 @@ test "a feed is replayed alike wherever its first chunk ends" with scenarios {
 test "it rebuilds each bulletin from its parts" with scenarios {
   stdout = """
     GBR01 2027-01-07T09Z FIRST in 1 part
-      EGCC complete  (GBR01, line 13)
+      EGCC complete  10098 (GBR01, line 13)
       EGPH complete  10040 (GBR01, line 12)
     GBR01 2027-01-07T12Z FIRST in 2 parts
       EGLL complete  10112 20087 39984 (GBR01, line 8, 2 copies)

@@ -7,7 +7,7 @@ fn joined(parts: [(u8, Str)]) -> List<Text> {
 }
 
 expect joined([(1, "11111 22222=")]) == ["complete 11111 22222"]
-expect joined([(1, "=")]) == ["complete "]
+expect joined([(1, "")]) == ["truncated ..."]
 expect joined([(1, "11111 2222=")]) == ["garbled 11111 2222"]
 expect joined([(1, "11111 22222")]) == ["truncated 11111 22222 ..."]
 

@@ -52,6 +52,8 @@ pub inline fn skim<E>(
     resumes = lines.load_le32(at + 4) == dots
     groups_start = if resumes { at + 8 } else { at + 4 }
     size = shapes.size_of_groups(lines, groups_start) / group_size * group_size
+    if size == 0 and not resumes { break }
+
     mark = groups_start + size
     is_continued = lines.le32(mark) == dots and ends_line(lines, mark + 4)
     is_closed = lines.get(mark) == '=' and not report_goes_on(lines, mark + 1)
@@ -79,9 +81,9 @@ const first_block = Shape(whole_report)
 const second_block = Shape(whole_report[block_size..])
 
 // For each number of bytes that fit a whole report's shape, the two that have to come next. If that
-// many end in the middle of a word, it has a number that no two bytes make.
+// many don't end with a whole group, it has a number that no two bytes make.
 const report_ends: List<u32> = List.filled_by(2 * block_size + 1, size => {
-  if size % group_size == 4 { "=\n".bytes.load_le16(0) } else { u32.max_value() }
+  if size > 4 and size % group_size == 4 { "=\n".bytes.load_le16(0) } else { u32.max_value() }
 })
 
 // Whether the byte belongs at this distance from the start of a whole report.

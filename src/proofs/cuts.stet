@@ -136,6 +136,7 @@ pub proof fn sound_piece(text: [u8], from: Int, start: Int, sound: SoundPiece) {
   require 0 <= from <= start <= end <= text.size, sound.rest[..sound.size] == text[start..end]
   require is_one_part(text, from, start), follows_name(text, start, sound.station, sound.resumes)
   require if sound.is_continued { appears_at(text, " ...", end) } else { text.get(end) == '=' }
+  require sound.resumes or sound.size > 0
 
   claim is_cut_after(text, from, sound.issue.heading(sound.hour), sound.piece())
   claim is_one_part(text, from, end)

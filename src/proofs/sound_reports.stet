@@ -4,7 +4,11 @@ proof fn report_ends_are_right(size: Int) {
   require 0 <= size <= 2 * block_size
   claim report_ends.size > size
     and report_ends[size]
-      == if size % group_size == 4 { u32('=') + 256 * u32('\n') } else { u32.max_value() }
+      == if size > 4 and size % group_size == 4 {
+        u32('=') + 256 * u32('\n')
+      } else {
+        u32.max_value()
+      }
 }
 
 proof fn blocks_allow_a_report(k: Int, byte: u8) {
