@@ -20,7 +20,7 @@ pub data Place { offset: Size, line: Int }
 
 pub type Event =
   | heading(Heading, end: Place)
-  | read_through(Heading)  // A copy has reached its end signal, with no text skipped as unreadable.
+  | read_through(Heading)  // A correction's part reached its `>` with no unreadable text.
   | piece(Piece)
   | damage(line: Int, Damage)
 
@@ -233,7 +233,8 @@ fn Cutter.read_signal(edit self, is_start: Bool) {
   if is_start {
     @close_unended()
   } else if @open.take() is some(heading) and not @skipped_text {
-    @events.push(:read_through(heading))
+    // A FIRST is never outstanding, and an event for each of its parts would slow every feed.
+    if heading.bulletin.revision > 0 { @events.push(:read_through(heading)) }
   }
 
   @saw_start_signal = is_start

@@ -18,9 +18,8 @@ pub fn Roster.add(edit self, heading: Heading) {
   add_part(edit @parts_of(heading).came, heading.part)
 }
 
-// A FIRST is never outstanding, so it isn't worth looking up.
 pub fn Roster.add_read_through(edit self, heading: Heading) {
-  if heading.bulletin.revision > 0 { add_part(edit @parts_of(heading).read_through, heading.part) }
+  add_part(edit @parts_of(heading).read_through, heading.part)
 }
 
 inline fn Roster.parts_of(edit self, heading: Heading) -> edit Parts {
