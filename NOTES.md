@@ -1,10 +1,7 @@
 # Notes
 
 ## Open questions
-- Should a NIL in a correction give way to a real report of an earlier revision? The ticket has a NIL
-  give way to any other bulletin's, but then a late original would displace its correction, against
-  rules 1 and 9. So a NIL gives way only to its own revision or a later one, in any series. A COR01 NIL
-  is current and in hand, and the FIRST's figures are a `was` line.
+None.
 
 ## Rules that must always hold
 They hold for what was received. README.md says what noise can pass for a sound feed.
@@ -65,6 +62,8 @@ They hold for what was received. README.md says what noise can pass for a sound 
   else the one with more good groups, or else the first series by name.
 - Within one revision the real reports come first, then the NILs, and then the truncated reports with
   no good group. That order holds for `was` and `misfiled` lines too, and in `--show bulletins`.
+- A NIL in a correction is current over an earlier revision's figures, in any series, and its station
+  is in hand as it would be with figures.
 - A station's name with only blanks before its `=` is a truncated report with no good group, just as
   if the `=` were lost. But `EGPH ... =` is a sound end of a split report.
 - A NIL is never joined to a piece from another part, and nor are the pieces on either side of it

@@ -175,6 +175,7 @@ The code has no checksum, so this noise can pass for a sound feed:
 - A bulletin's end is lost with all of the next heading as far as its slash. That part's reports
   are filed under the heading before, so a late original can pass for its correction. A list of
   stations shows that they're misfiled, unless it has them in that series too, or names neither.
+  Since the letters `NIL` are no sign of a heading, a series such as NIL01 is lost this way more easily.
 
 Otherwise such a copy is only caught if one that differs is filed under the same station and
 heading. Then both are printed, but the wrong one may still win the vote.
@@ -196,14 +197,16 @@ A **piece** is as much of a station's report as one copy of one part holds, whic
 **Boundaries (6).** It's proved that the SIMD scanner finds exactly the boundaries that the plain
 one in src/plain_scanner.stet does, in any text.
 
-**Cutting (2, 3, 4, 12).** These are proved of cutting whole lines into pieces. src/cuts.stet has the
-exact words.
+**Cutting (2, 3, 4, 12, 16).** These are proved of cutting whole lines into pieces. src/cuts.stet has
+the exact words.
 - A piece's groups are the words of one stretch of a line, which comes right after its station's
   name, or after the `...` there. That stretch has no `<`, `>`, `=` or slash, no word with three
   capitals and none that ends with a capital. So it never runs past another station's name, or the
   end of one.
 - A piece counts as closed only if `=` ends that stretch, and as continued only if `...` does.
 - It counts as a NIL only if its station's name, `NIL` and `=` are on one line, with just blanks between.
+- Unless it begins with `...`, it counts as closed or continued only if it has a group. So a whole,
+  sound report that's joined from such pieces has a group or is a NIL.
 - Its count of bad groups is just the number of its words that aren't five digits.
 - It's filed under a heading that came before it, with no signal and no slash since. Every heading
   has a slash, so a piece is never filed under an older heading than the last.
@@ -243,9 +246,11 @@ Those ratings are only tested.
   its own, at the end of the right entry.
 
 **The roll call (11).** It's proved that every due station is either named once, or has a current
-report that the default view labels `complete`, and that no other station is named. Whether a station
-with a `complete` report is named is only tested: it should be just if it has an outstanding or a
-misfiled correction. The reasons, the series, the counts and the text are only tested too.
+report that the default view labels `complete`, and that no other station is named. A station with a
+`complete` report is given the reason `outstanding` just if a later correction has been found
+outstanding in some series that has its report, not counting misfiled ones. Finding which corrections
+are outstanding (14) is only tested, and so is which of them is named. So are the other reasons, that
+such a station is then named, the series, the counts and the text.
 
 ### Where the proofs stop
 All of this is only tested:
@@ -254,6 +259,7 @@ All of this is only tested:
   parts are joined, and that a heading with unusual spacing is recognized.
 - What lies between those stages: reading the input as whole lines, the replay's chunks and its two
   passes, handing each piece on to be filed, going through the hours, and writing the text.
+- That a broken link loses nothing, and exits with 2 (15).
 - That nothing stray is printed. Also the `was`, `or` and `no report` lines, `--show bulletins`, the
   order of stations, the groups that are shown for a damaged report, and which wins of two reports of
   one revision, two equally damaged copies or two versions with as many votes.
@@ -279,6 +285,12 @@ pass found there. The command fails if it isn't.
   with parts lost and misfiled, and judges the roll call by what was sent.
 - One sends NILs among sound and damaged reports in any order, and judges the entry by what was sent.
   Another does so with half a million NILs and some figures, through the built program.
+- Two draw corrections whose copies are cut off or have text skipped, or that lack parts in several
+  series, send them in any order, and judge the roll call by what was sent.
+- Two put every one-byte fault in a NIL. It mustn't spoil a good copy, or cost the next report unless
+  the same fault in figures would.
+- One breaks the link at any byte of a generated feed, in every view. The built program is also given
+  a socket that's reset.
 - The built program's boundaries are compared with a regular expression on 4 MB of noise, and its
   replay on several cores with its output from a pipe.
 
@@ -288,10 +300,10 @@ These times are from a server with four cores, with that file in its cache and t
 
 | Run | Time | Memory |
 |-|-|-|
-| `bulletins FILE` | 0.35 s | 29 MB |
+| `bulletins FILE` | 0.36 s | 32 MB |
 | `bulletins --show changes FILE` | 0.39 s | 43 MB |
-| `STET_CORES=1 bulletins FILE`, on one core | 1.3 s | 19 MB |
-| `cat FILE \| bulletins` | 1.8 s | 745 MB |
+| `STET_CORES=1 bulletins FILE`, on one core | 1.3 s | 23 MB |
+| `cat FILE \| bulletins` | 1.8 s | 748 MB |
 
 With a list of that feed's 10,000 stations, a replay takes about 50% longer, since each
 report is looked up in both passes. A roll call takes about as long as that, since it reads every

@@ -1,5 +1,7 @@
 # Reviews
 
+Gaps 1, 2, 3, 9 and 12 have since been fixed, and the owner has chosen to keep 4. The others are open.
+
 ## 2027-01-07, at 5f5d028
 **No bug was found.** The gaps below are for the owner to decide.
 
