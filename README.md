@@ -197,7 +197,7 @@ A **piece** is as much of a station's report as one copy of one part holds, whic
 **Boundaries (6).** It's proved that the SIMD scanner finds exactly the boundaries that the plain
 one in src/plain_scanner.stet does, in any text.
 
-**Cutting (2, 3, 4, 12, 16).** These are proved of cutting whole lines into pieces. src/cuts.stet has
+**Cutting (2, 3, 4, 11).** These are proved of cutting whole lines into pieces. src/cuts.stet has
 the exact words.
 - A piece's groups are the words of one stretch of a line, which comes right after its station's
   name, or after the `...` there. That stretch has no `<`, `>`, `=` or slash, no word with three
@@ -215,7 +215,7 @@ the exact words.
 - A piece is marked as misfiled just if the list names its station or its series, but never the two
   together. Reading the list from its file is only tested.
 
-**Filing (1, 5, 7, 8, 9, 10).** These are proved of storing the pieces. They rely on the code's own
+**Filing (1, 5, 7, 8).** These are proved of storing the pieces. They rely on the code's own
 ratings of whether a copy is sound, garbled or truncated, and of how well it fits the other parts.
 Those ratings are only tested.
 - Each piece is filed under its own station and hour, and all the others are left as they were. A
@@ -229,7 +229,7 @@ Those ratings are only tested.
 - A misfiled piece is kept apart by these same rules, and changes none of the pieces that the current
   report and its label are worked out from.
 
-**Printing (1, 3, 9, 10, 12).** These are proved of the text that's made from an hour's pieces.
+**Printing (1, 3, 8, 11).** These are proved of the text that's made from an hour's pieces.
 - By default, each station that was heard gets an entry. With `--show changes`, one is made whenever
   a station's report was issued after all its others, leaving aside the misfiled ones. A misfiled
   piece prints nothing there.
@@ -245,11 +245,11 @@ Those ratings are only tested.
   labeled as a current report would be. It's only tested that every misfiled report has a line of
   its own, at the end of the right entry.
 
-**The roll call (11).** It's proved that every due station is either named once, or has a current
+**The roll call (9).** It's proved that every due station is either named once, or has a current
 report that the default view labels `complete`, and that no other station is named. A station with a
 `complete` report is given the reason `outstanding` just if a later correction has been found
 outstanding in some series that has its report, not counting misfiled ones. Finding which corrections
-are outstanding (14) is only tested, and so is which of them is named. So are the other reasons, that
+are outstanding (10) is only tested, and so is which of them is named. So are the other reasons, that
 such a station is then named, the series, the counts and the text.
 
 ### Where the proofs stop
@@ -259,7 +259,7 @@ All of this is only tested:
   parts are joined, and that a heading with unusual spacing is recognized.
 - What lies between those stages: reading the input as whole lines, the replay's chunks and its two
   passes, handing each piece on to be filed, going through the hours, and writing the text.
-- That a broken link loses nothing, and exits with 2 (15).
+- That a broken link loses nothing, and exits with 2 (12).
 - That nothing stray is printed. Also the `was`, `or` and `no report` lines, `--show bulletins`, the
   order of stations, the groups that are shown for a damaged report, and which wins of two reports of
   one revision, two equally damaged copies or two versions with as many votes.
