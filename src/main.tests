@@ -41,6 +41,41 @@ fn with_tool(scene: fn()) {
   scenarios.run(main, autostart: false, files: [("feed", feed)], scene)
 }
 
+// What the command does with this feed and any list of stations. That has to be the same from a
+// pipe as from a file, which is replayed if it's larger than `chunk`.
+fn result_of(
+  input: [u8],
+  options: Str = "",
+  stations: Str? = none,
+  chunk: Size = 16,
+) -> CommandResult {
+  var piped = CommandResult {}
+  arguments = if stations is none { copy options } else { "--stations list {options}" }
+  files: List<(Str, [u8])> = [("input", input), ("list", (stations else "").bytes)]
+  scenarios.run(() => command(chunk), autostart: false, files: files, () => {
+    piped = run_command(arguments, input: input)
+    expect run_command("{arguments} input") == piped
+  })
+
+  piped
+}
+
+fn expect_plain_views(input: [u8], chunk: Size) {
+  for view in ["reports", "changes", "bulletins"] {
+    expect result_of(input, "--show {view}", chunk: chunk) == plain.run(input, view)
+  }
+}
+
+// One copy of one part. `issue` is the end of its heading, such as "FIRST PT01/02".
+fn part_of(issue: Str, reports: Str, series: Str = "GBR01", hour: Str = "2027-01-07T12Z") -> Text {
+  "< {series} {hour} {issue}\n{reports}\n>\n"
+}
+
+// A copy of that part for each text.
+fn copies_of(issue: Str, texts: [Str]) -> Text {
+  texts.map(reports => part_of(issue, reports)).join("")
+}
+
 test "it prints the current reports of a file or of standard input, with their history"
     with scenarios {
   stdout = """
@@ -109,7 +144,7 @@ test "each view of a generated feed is the plain version's" (parts: u8) with sce
 
 test "so is each view of a replay, whatever the size of its chunks" (parts: u8) with scenarios {
   generated = feeds.any_feed(parts % 32)
-  expect_plain_replay(generated, sim.one_of([13, 64, 200, 1000]))
+  expect_plain_views(generated, sim.one_of([13, 64, 200, 1000]))
 }
 
 test "each report that's labeled as damaged is listed as that, on one of its lines" (parts: u8)
@@ -156,14 +191,6 @@ test "every view lists just the reports that the default one labels disputed, on
   })
 }
 
-fn expect_plain_replay(input: [u8], chunk: Size) {
-  scenarios.run(() => command(chunk), autostart: false, files: [("input", input)], () => {
-    for view in ["reports", "changes", "bulletins"] {
-      expect run_command("--show {view} input") == plain.run(input, view)
-    }
-  })
-}
-
 test "an hour with too many changes to hold is replayed in step with the others" with scenarios {
   var input = ""
   for number in 1..=20 {
@@ -174,12 +201,12 @@ test "an hour with too many changes to hold is replayed in step with the others"
 
   input.add("< GBR02 2027-01-07T12Z FIRST PT01/01\nEGCC 33333 ...\n>\n")
   expect plain.run(input, "changes").stdout.size > 4 * input.size
-  expect_plain_replay(input, 100)
+  expect_plain_views(input, 100)
 }
 
 test "a feed is replayed alike wherever its first chunk ends" with scenarios {
   input = noisy_feed + "\n" + feed.replace("\n>\n< GBR01 2027-01-07T09Z", " 1GBR01 2027-01-07T09Z")
-  expect_plain_replay(input, each(30..100))
+  expect_plain_views(input, each(30..100))
 }
 
 test "it rebuilds each bulletin from its parts" with scenarios {
@@ -226,30 +253,10 @@ test "a split report that lacks one half is damage, even if every part came" wit
     """
   view = each("reports", "changes", "bulletins")
   chunk = each(64, chunk_size)
-  scenarios.run(() => command(chunk), autostart: false, files: [("input", input)], () => {
-    listed = run_command("--show {view} input")
-    expect (listed.exit_code, listed.stderr) == (1, stderr)
-    expect run_command("-q --show {view} input") == CommandResult { ..listed, stderr: "" }
-  })
-}
-
-// One part of a GBR01 bulletin for noon. `issue` is the rest of its heading.
-fn part_of(issue: Str, reports: Str) -> Text { "< GBR01 2027-01-07T12Z {issue}\n{reports}\n>\n" }
-
-// A copy of that part for each text.
-fn copies_of(issue: Str, texts: [Str]) -> Text {
-  texts.map(reports => part_of(issue, reports)).join("")
-}
-
-// What the command does with this feed, which has to be the same from a pipe as in a replay.
-fn result_of(input: Str, view: Str = "reports") -> CommandResult {
-  var piped = CommandResult {}
-  scenarios.run(() => command(16), autostart: false, files: [("input", input)], () => {
-    piped = run_command("--show {view}", input: input)
-    expect run_command("--show {view} input") == piped
-  })
-
-  piped
+  listed = result_of(input, "--show {view}", chunk: chunk)
+  expect (listed.exit_code, listed.stderr) == (1, stderr)
+  expect result_of(input, "-q --show {view}", chunk: chunk)
+    == CommandResult { ..listed, stderr: "" }
 }
 
 fn disputed_on(line: Int) -> Text { "bulletins: line {line}: the report from EGLL is disputed\n" }
@@ -302,7 +309,7 @@ test "each part has its own vote, and a version that fits beats one with more co
            or        ... 39990 (line 11)
 
     """
-  expect result_of(input, "bulletins")
+  expect result_of(input, "--show bulletins")
     == CommandResult { exit_code: 1, stdout, stderr: disputed_on(8) }
 }
 
@@ -317,18 +324,17 @@ test "a repeat is a change if it tips the count" with scenarios {
                               or        10112 20081 (line 2)
 
     """
-  expect result_of(input, "changes")
+  expect result_of(input, "--show changes")
     == CommandResult { exit_code: 1, stdout, stderr: disputed_on(5) }
 }
 
 test "a report that another series disputes is damage in every view, while it's current"
     with scenarios {
   view = each("reports", "changes", "bulletins")
-  input = part_of("FIRST PT01/01", "EGLL 11111=")
-    + part_of("FIRST PT01/01", "EGLL 11117=").replace("GBR01", "GBR02")
+  input = part_of("FIRST PT01/01", "EGLL 11111=") + part_of("FIRST PT01/01", "EGLL 11117=", "GBR02")
   (is_corrected, exit_code, stderr) = each((false, 1, disputed_on(2)), (true, 0, ""))
   correction = if is_corrected { part_of("COR01 PT01/01", "EGLL 22222=") } else { "" }
-  run = result_of(input + correction, view)
+  run = result_of(input + correction, "--show {view}")
   expect run == CommandResult { exit_code, stdout: run.stdout, stderr }
 }
 
@@ -345,7 +351,7 @@ test "a correction that never came is noted on the reports that it may replace, 
   stderr = "bulletins: GBR01 2027-01-07T12Z lacks COR01\n"
   expect result_of(input) == CommandResult { exit_code: 1, stdout, stderr }
 
-  other_view = result_of(input, each("changes", "bulletins"))
+  other_view = result_of(input, "--show {each("changes", "bulletins")}")
   expect (other_view.exit_code, other_view.stderr) == (1, stderr)
   expect not other_view.stdout.contains("outstanding")
 }
@@ -355,8 +361,8 @@ test "a report names the lowest later correction of its series and hour that's o
   input = part_of("FIRST PT01/01", "EGCC 10098=\nEGLL 10112=\nEGPH 10054=")
     + part_of("COR01 PT02/02", "EGPH 10055=")
     + part_of("COR03 PT01/01", "EGCC 10099=")
-    + part_of("FIRST PT01/01", "LFPG 10131=").replace("GBR01", "FRA01")
-    + part_of("FIRST PT01/01", "EGLL 10120=").replace("T12Z", "T13Z")
+    + part_of("FIRST PT01/01", "LFPG 10131=", "FRA01")
+    + part_of("FIRST PT01/01", "EGLL 10120=", hour: "2027-01-07T13Z")
   stdout = """
     2027-01-07T12Z EGCC COR03 complete  10099 (GBR01, line 10)
                     was FIRST complete  10098 (GBR01, line 2)
@@ -443,7 +449,7 @@ test "whichever parts are lost, a report that may be out of date says so, if the
       .map(one => {
         issue = "{heading.revision_text(one.revision)} PT0{one.part}/02"
         report = if one.has_report { "{one.station()} 11111=" } else { "" }
-        "< {one.series} 2027-01-07T{one.hour}Z {issue}\n{report}\n>\n"
+        part_of(issue, report, one.series, "2027-01-07T{one.hour}Z")
       })
       .join("")
   )
@@ -477,10 +483,10 @@ test "a part that's lost but for its signals is damage" with scenarios {
   stderr = "bulletins: line 4: a start signal has no heading\n"
   expect result_of(input) == CommandResult { exit_code: 1, stdout, stderr }
 
-  other_view = result_of(input, each("changes", "bulletins"))
+  other_view = result_of(input, "--show {each("changes", "bulletins")}")
   expect (other_view.exit_code, other_view.stderr) == (1, stderr)
 
-  boundaries = result_of(input, "boundaries")
+  boundaries = result_of(input, "--show boundaries")
   expect boundaries == CommandResult { stdout: boundaries.stdout }
 }
 
@@ -513,34 +519,13 @@ test "just the start signals with nothing after them are listed, in a pipe and i
     }
   }
 
-  chunk = 1 + Sim.below(20)
-  scenarios.run(() => command(chunk), autostart: false, files: [("input", input)], () => {
-    run = run_command("", input: input)
-    listed = run.stderr.lines().filter(line => line.ends_with("a start signal has no heading"))
-    expect (input, listed.join("\n")) == (input, expected.join("\n"))
-    expect expected.is_empty() or run.exit_code == 1
-    expect run_command("input") == run
-  })
+  run = result_of(input, chunk: 1 + Sim.below(20))
+  listed = run.stderr.lines().filter(line => line.ends_with("a start signal has no heading"))
+  expect (input, listed.join("\n")) == (input, expected.join("\n"))
+  expect expected.is_empty() or run.exit_code == 1
 }
 
 const list = "GBR01 1h EGCC EGLL EGPH\nFRA01 1h LFPG\n"
-
-// What the command does with a list and these options, from a pipe and in a replay alike.
-fn result_with(stations: Str, input: [u8], options: Str = "", chunk: Size = 16) -> CommandResult {
-  var piped = CommandResult {}
-  files: List<(Str, [u8])> = [("input", input), ("list", stations.bytes)]
-  scenarios.run(() => command(chunk), autostart: false, files: files, () => {
-    piped = run_command("--stations list {options}", input: input)
-    expect run_command("--stations list {options} input") == piped
-  })
-
-  piped
-}
-
-// One part for noon, in any series.
-fn part_in(series: Str, issue: Str, reports: Str) -> Text {
-  part_of(issue, reports).replace("GBR01", series)
-}
 
 fn not_listed(line: Int, station: Str, series: Str) -> Text {
   "bulletins: line {line}: {station} isn't listed in {series}\n"
@@ -556,31 +541,31 @@ test "a piece is misfiled if the list names its station or its series, but not t
     ("GBR01", "EDDF", true),
   )
   view = each("reports", "changes", "bulletins")
-  input = part_in(series, "FIRST PT01/01", "{station} 10112=").repeat(2)
-  run = result_with(list, input, "--show {view}")
+  input = part_of("FIRST PT01/01", "{station} 10112=", series).repeat(2)
+  run = result_of(input, "--show {view}", list)
   listed = (1, not_listed(2, station, series) + not_listed(5, station, series))
   expect (run.exit_code, run.stderr) == if is_misfiled { listed } else { (0, "") }
-  expect result_with(list, input, "-q --show {view}") == CommandResult { ..run, stderr: "" }
+  expect result_of(input, "-q --show {view}", list) == CommandResult { ..run, stderr: "" }
 }
 
 test "misfiled pieces are listed in order among a line's other damage, wherever a chunk ends"
     with scenarios {
-  input = part_in("FRA01", "FIRST PT01/01", "EGLL 1#112= LFPG 101 EGPH 10054=")
+  input = part_of("FIRST PT01/01", "EGLL 1#112= LFPG 101 EGPH 10054=", "FRA01")
     .replace("\n", " ")
     .repeat(2)
   once = not_listed(1, "EGLL", "FRA01")
     + "bulletins: line 1: the report from LFPG is truncated\n"
     + not_listed(1, "EGPH", "FRA01")
-  expect result_with(list, input, chunk: each(30..90)).stderr
+  expect result_of(input, stations: list, chunk: each(30..90)).stderr
     == "bulletins: line 1: the report from EGLL is garbled\n{once}".repeat(2)
 }
 
 test "a misfiled report comes last in its entry, and is never current and disputes nothing"
     with scenarios {
   input = part_of("FIRST PT01/01", "EGLL 10112 20087=\nEGCC 10098=")
-    + part_in("FRA01", "COR01 PT01/01", "LFPG 10131=\nEGLL 10099 20001=\nEGPH 10054=")
-    + part_in("FRA01", "FIRST PT01/01", "EGCC 10077=")
-    + part_in("DEU01", "FIRST PT01/01", "EDDF 10140=")
+    + part_of("COR01 PT01/01", "LFPG 10131=\nEGLL 10099 20001=\nEGPH 10054=", "FRA01")
+    + part_of("FIRST PT01/01", "EGCC 10077=", "FRA01")
+    + part_of("FIRST PT01/01", "EDDF 10140=", "DEU01")
   stdout = """
     2027-01-07T12Z EDDF FIRST complete  10140 (DEU01, line 14)
     2027-01-07T12Z EGCC FIRST complete  10098 (GBR01, line 3)
@@ -595,18 +580,19 @@ test "a misfiled report comes last in its entry, and is never current and disput
   stderr = not_listed(7, "EGLL", "FRA01")
     + not_listed(8, "EGPH", "FRA01")
     + not_listed(11, "EGCC", "FRA01")
-  expect result_with(list, input) == CommandResult { exit_code: 1, stdout, stderr }
-  expect result_with(list, input, "--show bulletins")
-    == CommandResult { ..result_of(input, "bulletins"), stderr }
+  expect result_of(input, stations: list) == CommandResult { exit_code: 1, stdout, stderr }
+  expect result_of(input, "--show bulletins", list)
+    == CommandResult { ..result_of(input, "--show bulletins"), stderr }
 }
 
 test "misfiled reports are ordered and printed as replaced ones are, whether they're due or not"
     with scenarios {
-  input = part_in("GBR07", "FIRST PT01/01", "EGLL 10111=")
-    + part_in("GBR07", "COR01 PT01/01", "EGLL 10113")
-    + part_in("GBR07", "FIRST PT01/01", "EGLL 10117=")
-    + part_of("COR01 PT01/01", "EGLL 10114=")
-    + part_of("FIRST PT01/01", "EGLL 10112=\nEGQL 10054=")
+  hour = "2027-01-07T13Z"
+  input = part_of("FIRST PT01/01", "EGLL 10111=", "GBR07", hour)
+    + part_of("COR01 PT01/01", "EGLL 10113", "GBR07", hour)
+    + part_of("FIRST PT01/01", "EGLL 10117=", "GBR07", hour)
+    + part_of("COR01 PT01/01", "EGLL 10114=", "GBR01", hour)
+    + part_of("FIRST PT01/01", "EGLL 10112=\nEGQL 10054=", "GBR01", hour)
   stdout = """
     2027-01-07T13Z EGLL COR01 complete  10114 (GBR01, line 11)
                     was FIRST complete  10112 (GBR01, line 14)
@@ -626,14 +612,14 @@ test "misfiled reports are ordered and printed as replaced ones are, whether the
     bulletins: line 2: the report from EGLL is disputed
 
     """
-  expect result_with("GBR01 6h EGLL\n", input.replace("T12Z", "T13Z"))
+  expect result_of(input, stations: "GBR01 6h EGLL\n")
     == CommandResult { exit_code: 1, stdout, stderr }
 }
 
 test "a misfiled piece is never a change, though later entries include it" with scenarios {
-  input = part_in("FRA01", "COR01 PT01/01", "EGLL 10099=")
+  input = part_of("COR01 PT01/01", "EGLL 10099=", "FRA01")
     + part_of("FIRST PT01/01", "EGLL 10112=")
-    + part_in("FRA01", "FIRST PT01/01", "EGLL 10077=")
+    + part_of("FIRST PT01/01", "EGLL 10077=", "FRA01")
     + part_of("COR01 PT01/01", "EGLL 10113=")
   stdout = """
     2027-01-07T12Z EGLL FIRST complete  10112 (GBR01, line 5)
@@ -645,8 +631,7 @@ test "a misfiled piece is never a change, though later entries include it" with 
 
     """
   stderr = not_listed(2, "EGLL", "FRA01") + not_listed(8, "EGLL", "FRA01")
-  expect result_with(list, input, "--show changes")
-    == CommandResult { exit_code: 1, stdout, stderr }
+  expect result_of(input, "--show changes", list) == CommandResult { exit_code: 1, stdout, stderr }
 }
 
 test "on a feed that stays open, a misfiled piece is listed as soon as its line arrives"
@@ -679,19 +664,19 @@ test "whatever lands under another series is printed, and changes no other line"
     series = sim.one_of(["GBR01", "GBR01", "FRA01", "DEU01"])
     issue = "{sim.one_of(["FIRST", "COR01", "COR02"])} PT0{1 + Sim.below(2)}/02"
     report = "EGLL {sim.one_of(["", "... "])}{at.zero_pad(5)}{sim.one_of(["=", "=", " ..."])}"
-    mixed.add(part_in(series, issue, report))
-    without.add(part_in(series, issue, if series == "GBR01" { report } else { "" }))
+    mixed.add(part_of(issue, report, series))
+    without.add(part_of(issue, if series == "GBR01" { report } else { "" }, series))
     if series != "GBR01" { strays.push(at.zero_pad(5)) }
   }
 
-  printed = result_with(list, mixed, chunk: 200).stdout
+  printed = result_of(mixed, stations: list, chunk: 200).stdout
   expect lines_not_misfiled(printed) == result_of(without).stdout
   expect strays.filter(group => not printed.contains(" {group} ")) == []
 }
 
 test "a list changes nothing in the view of boundaries" with scenarios {
-  input = part_in("FRA01", "FIRST PT01/01", "EGLL 10112=")
-  expect result_with(list, input, "--show boundaries") == result_of(input, "boundaries")
+  input = part_of("FIRST PT01/01", "EGLL 10112=", "FRA01")
+  expect result_of(input, "--show boundaries", list) == result_of(input, "--show boundaries")
 }
 
 test "with a list, each view of a generated feed is the plain version's" (parts: u8)
@@ -699,13 +684,13 @@ test "with a list, each view of a generated feed is the plain version's" (parts:
   (generated, listed) = (feeds.any_feed(parts % 32), feeds.any_list())
   chunk = sim.one_of([13, 64, 200, 1000])
   for view in ["reports", "changes", "bulletins"] {
-    expect result_with(plain.list_text(listed), generated, "--show {view}", chunk)
+    expect result_of(generated, "--show {view}", plain.list_text(listed), chunk)
       == plain.run(generated, view, listed)
   }
 }
 
 fn roll_call(stations: Str, input: [u8], hours: Str = "2027-01-07T12Z") -> CommandResult {
-  result_with(stations, input, "--show missing --hours {hours}")
+  result_of(input, "--show missing --hours {hours}", stations)
 }
 
 test "the roll call names each due station that's wanting, with the first reason that applies"
@@ -721,9 +706,9 @@ test "the roll call names each due station that's wanting, with the first reason
     """
   input = part_of("FIRST PT01/01", "EGLL 10112=\nEGCC 10098 200\nEGBB 1#090=\nEGKK 10101=")
     + part_of("FIRST PT01/01", "EGKK 10107=")
-    + part_in("GBR06", "FIRST PT01/01", "EGAA 10061=")
-    + part_in("FRA01", "FIRST PT01/01", "LFPG 10131=\nLFPO 10133=")
-    + part_in("FRA01", "COR02 PT01/01", "LFPO 10134=\nEGLL 10099=\nEGPH 10054=")
+    + part_of("FIRST PT01/01", "EGAA 10061=", "GBR06")
+    + part_of("FIRST PT01/01", "LFPG 10131=\nLFPO 10133=", "FRA01")
+    + part_of("COR02 PT01/01", "LFPO 10134=\nEGLL 10099=\nEGPH 10054=", "FRA01")
   stdout = """
     2027-01-07T12Z EGBB garbled (GBR01)
     2027-01-07T12Z EGCC truncated (GBR01)
@@ -735,7 +720,7 @@ test "the roll call names each due station that's wanting, with the first reason
 
     """
   expect roll_call(stations, input)
-    == CommandResult { exit_code: 1, stdout, stderr: result_with(stations, input).stderr }
+    == CommandResult { exit_code: 1, stdout, stderr: result_of(input, stations: stations).stderr }
 }
 
 test "it goes through every hour of its range, even one of which nothing came" with scenarios {
@@ -780,7 +765,7 @@ test "it exits with 0 if no station is wanting, whatever the damage" with scenar
 
 test "only a later revision that's misfiled counts, the highest is named, and it's the last reason"
     with scenarios {
-  stray = part_in("DEU01", "COR03 PT01/01", "EGLL 1#") + part_in("FRA01", "COR02 PT01/01", "EGLL=")
+  stray = part_of("COR03 PT01/01", "EGLL 1#", "DEU01") + part_of("COR02 PT01/01", "EGLL=", "FRA01")
   (own, reason) = each<(Text, Str?)>(
     (part_of("COR01 PT01/01", "EGLL 11111="), "COR03 misfiled"),
     (part_of("COR03 PT01/01", "EGLL 11111="), none),
@@ -795,7 +780,7 @@ test "only a later revision that's misfiled counts, the highest is named, and it
 
 test "a station is in hand if any of its series carried it, even one in which it isn't due"
     with scenarios {
-  input = part_in("GBR24", "FIRST PT01/01", "EGLL 11111=")
+  input = part_of("FIRST PT01/01", "EGLL 11111=", "GBR24")
   expect roll_call("GBR24 24h EGLL\nGBR12 12h EGLL", input)
     == CommandResult { stdout: "2027-01-07T12Z 1 of 1 in hand\n" }
 }
@@ -817,16 +802,16 @@ test "a correction with text skipped is outstanding, though no part of it is lis
 
     """
   expect result_of(input) == CommandResult { exit_code: 1, stdout, stderr }
-  expect not result_of(input, "bulletins").stdout.contains("lacks")
+  expect not result_of(input, "--show bulletins").stdout.contains("lacks")
 }
 
 test "a correction that's cut off or loses a name leaves stations wanting, and a FIRST doesn't"
     with scenarios {
   input = part_of("COR01 PT01/01", "EGPH 10055=").trim_suffix(">\n")
     + part_of("FIRST PT01/01", "EGLL 10112=\nEGPH 10054=")
-    + part_in("FRA01", "FIRST PT01/01", "LFPG 10131=")
-    + part_in("FRA01", "COR01 PT01/01", "LF#G 10132=")
-    + part_in("DEU01", "FIRST PT01/01", "EDDF 10140=").trim_suffix(">\n")
+    + part_of("FIRST PT01/01", "LFPG 10131=", "FRA01")
+    + part_of("COR01 PT01/01", "LF#G 10132=", "FRA01")
+    + part_of("FIRST PT01/01", "EDDF 10140=", "DEU01").trim_suffix(">\n")
   stdout = """
     2027-01-07T12Z EGLL COR01 outstanding (GBR01)
     2027-01-07T12Z LFPG COR01 outstanding (FRA01)
@@ -886,7 +871,7 @@ test "in any order, an original is in hand just if each part of its corrections 
   }
 
   options = "--show missing --hours 2027-01-07T11Z..2027-01-07T12Z"
-  run = result_with("GBR01 1h EGLL", in_any_order(copies), options, sim.one_of([13, 64, 1000]))
+  run = result_of(in_any_order(copies), options, "GBR01 1h EGLL", sim.one_of([13, 64, 1000]))
   expect (run.stdout, run.exit_code) == (expected, Int(expected.contains("outstanding")))
 }
 
@@ -899,8 +884,8 @@ fn in_any_order(take parts: List<Text>) -> Text {
 test "a correction is noted from any series that has the station's report, unless that's misfiled"
     with scenarios {
   input = part_of("FIRST PT01/01", "EGCC 10098=\nEGLL 10112=\nEGPH 10054=")
-    + part_in("GBR06", "FIRST PT01/01", "EGCC 10098=\nEGPH 10054=")
-    + part_in("GBR06", "COR01 PT01/02", "EGAA 10061=")
+    + part_of("FIRST PT01/01", "EGCC 10098=\nEGPH 10054=", "GBR06")
+    + part_of("COR01 PT01/02", "EGAA 10061=", "GBR06")
     + part_of("COR01 PT01/01", "EGKK 10101=")
     + part_of("COR02 PT01/02", "EGKK 10102=")
   stdout = """
@@ -914,18 +899,18 @@ test "a correction is noted from any series that has the station's report, unles
                     was FIRST complete  10054 (GBR06, line 8)
 
     """
-  run = result_with("GBR01 1h EGCC EGKK EGLL EGPH\nGBR06 6h EGAA EGLL EGPH\n", input)
+  run = result_of(input, stations: "GBR01 1h EGCC EGKK EGLL EGPH\nGBR06 6h EGAA EGLL EGPH\n")
   expect (run.exit_code, run.stdout) == (1, stdout)
 }
 
 test "on a tie, the roll call names the current report's series, or else the first by name"
     with scenarios {
   stations = "GBR01 1h EGCC EGPH\nGBR03 3h EGCC EGKK EGLL EGPH\nGBR06 6h EGAA EGLL EGPH\n"
-  input = part_in("GBR06", "FIRST PT01/01", "EGLL 10112=\nEGPH 10054=")
-    + part_in("GBR03", "FIRST PT01/01", "EGLL NIL=\nEGPH NIL=\nEGCC 10098=")
+  input = part_of("FIRST PT01/01", "EGLL 10112=\nEGPH 10054=", "GBR06")
+    + part_of("FIRST PT01/01", "EGLL NIL=\nEGPH NIL=\nEGCC 10098=", "GBR03")
     + part_of("FIRST PT01/01", "EGPH 10054=")
-    + part_in("GBR06", "COR01 PT01/02", "EGAA 10061=")
-    + part_in("GBR03", "COR01 PT02/02", "EGKK 10101=")
+    + part_of("COR01 PT01/02", "EGAA 10061=", "GBR06")
+    + part_of("COR01 PT02/02", "EGKK 10101=", "GBR03")
     + part_of("COR01 PT01/01", "EGCC 10099=")
   stdout = """
     2027-01-07T12Z EGLL COR01 outstanding (GBR03, GBR06)
@@ -945,15 +930,15 @@ test "whichever series carry a station, it's told of the lowest correction that 
     for revision in 0..=u8(Sim.below(4)) {
       (has_report, lacks_part) = (Sim.below(3 + 6 * revision) < 2, Sim.below(2) == 0)
       issue = "{heading.revision_text(revision)} PT01/0{1 + Int(lacks_part)}"
-      parts.push(part_in(series, issue, if has_report { "EGPH 11111=" } else { "" }))
+      parts.push(part_of(issue, if has_report { "EGPH 11111=" } else { "" }, series))
       if has_report { reports.push((revision, series)) }
       if lacks_part { unfinished.push((revision, series)) }
     }
   }
 
   // It's misfiled in this series, which never counts.
-  parts.push(part_in("FRA01", "FIRST PT01/01", "EGPH 11111="))
-  parts.push(part_in("FRA01", "COR01 PT01/02", ""))
+  parts.push(part_of("FIRST PT01/01", "EGPH 11111=", "FRA01"))
+  parts.push(part_of("COR01 PT01/02", "", "FRA01"))
 
   (shown, own) = reports.min_by(((revision, _)) => -Int(revision)) else return
   reason = unfinished
@@ -964,10 +949,10 @@ test "whichever series carry a station, it's told of the lowest correction that 
     .min()
 
   (stations, input) = ("GBR01 1h EGPH\nGBR03 24h EGPH\nGBR06 24h EGPH\n", in_any_order(parts))
-  headline = result_with(stations, input, chunk: 200).stdout.cut(')').0
+  headline = result_of(input, stations: stations, chunk: 200).stdout.cut(')').0
   expect headline.split_text(", ").get(2) == reason
 
-  called = result_with(stations, input, "--show missing --hours 2027-01-07T12Z", 200)
+  called = result_of(input, "--show missing --hours 2027-01-07T12Z", stations, 200)
   expect (called.exit_code, called.stdout.lines()[0]) == match reason {
     some(text) => (1, "2027-01-07T12Z EGPH {text} (GBR01)")
     none => (0, "2027-01-07T12Z 1 of 1 in hand")
@@ -981,7 +966,7 @@ test "the roll call of a generated feed is what can be read from its default vie
   last = max(first, sim.one_of([9, 11, 12, 12, 13]))
   hours = "2027-01-07T{first.zero_pad(2)}Z..2027-01-07T{last.zero_pad(2)}Z"
   chunk = sim.one_of([13, 64, 200, 1000])
-  expect result_with(plain.list_text(listed), generated, "--show missing --hours {hours}", chunk)
+  expect result_of(generated, "--show missing --hours {hours}", plain.list_text(listed), chunk)
     == plain.roll_call(generated, listed, "2027-01-07", first, last)
 }
 
@@ -1015,9 +1000,10 @@ test "a NIL is a complete report in every view, and isn't damage" with scenarios
 
     """
   expect result_of(input) == CommandResult { stdout }
-  expect result_of(input, "bulletins").stdout
+  expect result_of(input, "--show bulletins").stdout
     .ends_with("  EGPH complete  NIL (GBR01, line 3, 2 copies)\n")
-  expect result_of(input, "changes").stdout.count("EGPH FIRST complete  NIL (GBR01, line 3") == 1
+  expect result_of(input, "--show changes").stdout.count("EGPH FIRST complete  NIL (GBR01, line 3")
+    == 1
 }
 
 test "the word NIL truncates a report if it has a group, a `...` or no end" with scenarios {
@@ -1083,7 +1069,7 @@ test "a stray `=` in one copy of a NIL doesn't dispute a good one" with scenario
 
 test "a name with only blanks before its `=` is truncated, as if the `=` were lost" with scenarios {
   input = part_of("FIRST PT01/01", "EGLL=\nEGPH =\nEGKK 10101=")
-    + part_in("GBR06", "FIRST PT01/01", "EGPH NIL=")
+    + part_of("FIRST PT01/01", "EGPH NIL=", "GBR06")
   stdout = """
     2027-01-07T12Z EGKK FIRST complete  10101 (GBR01, line 4)
     2027-01-07T12Z EGLL FIRST truncated ... (GBR01, line 2)
@@ -1123,7 +1109,7 @@ test "among copies of one part, a NIL gets votes, and can dispute or be disputed
 test "a NIL gives way to another bulletin's figures, and neither disputes the other"
     with scenarios {
   input = part_of("FIRST PT01/01", "EGPH NIL=\nEGCC 10098=\nEGLL NIL=")
-    + part_in("GBR06", "FIRST PT01/01", "EGPH 10054 20031=\nEGCC NIL=\nEGLL NIL=")
+    + part_of("FIRST PT01/01", "EGPH 10054 20031=\nEGCC NIL=\nEGLL NIL=", "GBR06")
   stdout = """
     2027-01-07T12Z EGCC FIRST complete  10098 (GBR01, line 3)
                     was FIRST complete  NIL (GBR06, line 8)
@@ -1139,7 +1125,7 @@ test "a NIL gives way to another bulletin's figures, and neither disputes the ot
 test "it gives way to a damaged report too, unless that's truncated and has no good group"
     with scenarios {
   input = part_of("FIRST PT01/01", "EGCC 1#098=\nEGLL 10112\nEGPH N#L=")
-    + part_in("GBR06", "FIRST PT01/01", "EGCC NIL=\nEGLL NIL=\nEGPH NIL=")
+    + part_of("FIRST PT01/01", "EGCC NIL=\nEGLL NIL=\nEGPH NIL=", "GBR06")
   stdout = """
     2027-01-07T12Z EGCC FIRST garbled   [1#098] (GBR01, line 2)
                     was FIRST complete  NIL (GBR06, line 7)
@@ -1161,7 +1147,7 @@ test "it gives way to a damaged report too, unless that's truncated and has no g
 
 test "a NIL is a change if it becomes current, and so is what replaces it" with scenarios {
   input = part_of("FIRST PT01/01", "EGCC 10098=\nEGPH NIL=")
-    + part_in("GBR06", "FIRST PT01/01", "EGCC NIL=\nEGPH NIL=")
+    + part_of("FIRST PT01/01", "EGCC NIL=\nEGPH NIL=", "GBR06")
     + part_of("COR01 PT01/01", "EGPH 10054=")
   stdout = """
     2027-01-07T12Z EGCC FIRST complete  10098 (GBR01, line 2)
@@ -1171,12 +1157,12 @@ test "a NIL is a change if it becomes current, and so is what replaces it" with 
                     was FIRST complete  NIL (GBR06, line 7)
 
     """
-  expect result_of(input, "changes") == CommandResult { stdout }
+  expect result_of(input, "--show changes") == CommandResult { stdout }
 }
 
 test "a NIL's station is in hand, unless the NIL is misfiled or gave way to damage" with scenarios {
   input = part_of("FIRST PT01/01", "EGCC NIL=\nEGLL 10112=\nEGPH NIL=\nLFPG NIL=")
-    + part_in("GBR06", "FIRST PT01/01", "EGCC 10098 2#011=")
+    + part_of("FIRST PT01/01", "EGCC 10098 2#011=", "GBR06")
   stdout = """
     2027-01-07T12Z EGCC garbled (GBR01, GBR06)
     2027-01-07T12Z LFPG missing (FRA01)
@@ -1206,7 +1192,7 @@ test "in any order, the latest issue comes first, and within an issue a NIL foll
     series = waiting.remove(Sim.below(waiting.size))
     (revision, choice) = (Sim.below(2), Sim.below(preferences.size))
     (issue, (words, shown)) = (["FIRST", "COR01"][revision], preferences[choice])
-    input.add(part_in(series, "{issue} PT01/01", "EGLL {words}"))
+    input.add(part_of("{issue} PT01/01", "EGLL {words}", series))
     sent.push((-revision, choice, "{issue} {shown} ({series}, line {3 * sent.size + 2})\n"))
   }
 
@@ -1284,7 +1270,7 @@ test "wherever a link breaks, each view is that of a feed that ended there, and 
   view =
     sim.one_of(["reports", "changes", "bulletins", "boundaries", "missing --hours 2027-01-07T12Z"])
   options = "--show {view}{sim.one_of(["", " -q"])}"
-  ended = if came.is_empty() { CommandResult {} } else { result_with(listed, came, options, 1000) }
+  ended = if came.is_empty() { CommandResult {} } else { result_of(came, options, listed, 1000) }
 
   link = BrokenLink { reason: sim.one_of([system.FsError.other, :closed, :busy]) }
   error = io.Error { path: "standard input", reason: link.reason }
