@@ -1,7 +1,27 @@
-// Generates feeds for the tests. They have few stations, hours and series, so that copies,
-// corrections and rivals often meet.
+// Writes and generates feeds for the tests.
 import sim
 import ./plain { Listed }
+
+// One copy of one part. `issue` is the end of its heading, such as "FIRST PT01/02".
+pub fn part_of(
+  issue: Str,
+  reports: Str,
+  series: Str = "GBR01",
+  hour: Str = "2027-01-07T12Z",
+) -> Text {
+  "< {series} {hour} {issue}\n{reports}\n>\n"
+}
+
+// A copy of that part for each text.
+pub fn copies_of(issue: Str, texts: [Str]) -> Text {
+  texts.map(reports => part_of(issue, reports)).join("")
+}
+
+pub fn in_any_order(take parts: List<Text>) -> Text {
+  var input = ""
+  while not parts.is_empty() { input.add(parts.remove(Sim.below(parts.size))) }
+  input
+}
 
 fn one_in(count: Int) -> Bool { Sim.below(count) == 0 }
 
@@ -50,6 +70,7 @@ fn with_noise(part: [u8]) -> List<u8> {
   concat([part[..start], noise, part[end..]])
 }
 
+// It has few stations, hours and series, so that copies, corrections and rivals often meet.
 pub fn any_feed(parts: Int) -> List<u8> {
   var sent = List<Text>(), feed = List<u8>()
   for _ in 0..parts {

@@ -2,11 +2,12 @@
 import sim
 import tasks
 import server/scenarios { CommandResult, HostProcess, run_command, start_command, write_file }
-import ./feeds
+import ./feeds { copies_of, in_any_order, part_of }
 import ./heading
 import ./plain
 
-const feed = """
+// A sound feed, with a correction that comes before its original, a split report and a repeat.
+pub const feed = """
   < GBR01 2027-01-07T12Z COR01 PT01/01
   EGLL 10112 20087 39990=
   >
@@ -27,7 +28,7 @@ const feed = """
   >
   """
 
-const noisy_feed = """
+pub const noisy_feed = """
   < GBR01 2027-01-07T12Z FIRST PT01/01
   EGCC 10098 2007x=
   EGLL 10112 200
@@ -37,13 +38,14 @@ const noisy_feed = """
   >
   """
 
-fn with_tool(scene: fn()) {
+// Runs a scene in which the file "feed" holds that feed.
+pub fn with_tool(scene: fn()) {
   scenarios.run(main, autostart: false, files: [("feed", feed)], scene)
 }
 
 // What the command does with this feed and any list of stations. That has to be the same from a
 // pipe as from a file, which is replayed if it's larger than `chunk`.
-fn result_of(
+pub fn result_of(
   input: [u8],
   options: Str = "",
   stations: Str? = none,
@@ -60,20 +62,32 @@ fn result_of(
   piped
 }
 
+pub fn roll_call(stations: Str, input: [u8], hours: Str = "2027-01-07T12Z") -> CommandResult {
+  result_of(input, "--show missing --hours {hours}", stations)
+}
+
+// Sends more of the feed, and returns what the command prints in response.
+pub fn reply_to(process: HostProcess, lines: Str) -> Text {
+  before = process.stdout().size
+  process.type_text(lines)
+  _ = tasks.sleep(1s)
+  process.stdout()[before..]
+}
+
+pub const list = "GBR01 1h EGCC EGLL EGPH\nFRA01 1h LFPG\n"
+
+pub fn disputed_on(line: Int) -> Text {
+  "bulletins: line {line}: the report from EGLL is disputed\n"
+}
+
+pub fn not_listed(line: Int, station: Str, series: Str) -> Text {
+  "bulletins: line {line}: {station} isn't listed in {series}\n"
+}
+
 fn expect_plain_views(input: [u8], chunk: Size) {
   for view in ["reports", "changes", "bulletins"] {
     expect result_of(input, "--show {view}", chunk: chunk) == plain.run(input, view)
   }
-}
-
-// One copy of one part. `issue` is the end of its heading, such as "FIRST PT01/02".
-fn part_of(issue: Str, reports: Str, series: Str = "GBR01", hour: Str = "2027-01-07T12Z") -> Text {
-  "< {series} {hour} {issue}\n{reports}\n>\n"
-}
-
-// A copy of that part for each text.
-fn copies_of(issue: Str, texts: [Str]) -> Text {
-  texts.map(reports => part_of(issue, reports)).join("")
 }
 
 test "it prints the current reports of a file or of standard input, with their history"
@@ -252,14 +266,12 @@ test "a split report that lacks one half is damage, even if every part came" wit
 
     """
   view = each("reports", "changes", "bulletins")
-  chunk = each(64, chunk_size)
+  chunk = each(64, input.size)  // A file that fits in one chunk is read as a stream.
   listed = result_of(input, "--show {view}", chunk: chunk)
   expect (listed.exit_code, listed.stderr) == (1, stderr)
   expect result_of(input, "-q --show {view}", chunk: chunk)
     == CommandResult { ..listed, stderr: "" }
 }
-
-fn disputed_on(line: Int) -> Text { "bulletins: line {line}: the report from EGLL is disputed\n" }
 
 test "two copies that agree beat a merged one, which is printed below them" with scenarios {
   good = "EGLL 10112 20087=\nEGPH 10054 20031="
@@ -525,12 +537,6 @@ test "just the start signals with nothing after them are listed, in a pipe and i
   expect expected.is_empty() or run.exit_code == 1
 }
 
-const list = "GBR01 1h EGCC EGLL EGPH\nFRA01 1h LFPG\n"
-
-fn not_listed(line: Int, station: Str, series: Str) -> Text {
-  "bulletins: line {line}: {station} isn't listed in {series}\n"
-}
-
 test "a piece is misfiled if the list names its station or its series, but not the two together"
     with scenarios {
   (series, station, is_misfiled) = each(
@@ -687,10 +693,6 @@ test "with a list, each view of a generated feed is the plain version's" (parts:
     expect result_of(generated, "--show {view}", plain.list_text(listed), chunk)
       == plain.run(generated, view, listed)
   }
-}
-
-fn roll_call(stations: Str, input: [u8], hours: Str = "2027-01-07T12Z") -> CommandResult {
-  result_of(input, "--show missing --hours {hours}", stations)
 }
 
 test "the roll call names each due station that's wanting, with the first reason that applies"
@@ -873,12 +875,6 @@ test "in any order, an original is in hand just if each part of its corrections 
   options = "--show missing --hours 2027-01-07T11Z..2027-01-07T12Z"
   run = result_of(in_any_order(copies), options, "GBR01 1h EGLL", sim.one_of([13, 64, 1000]))
   expect (run.stdout, run.exit_code) == (expected, Int(expected.contains("outstanding")))
-}
-
-fn in_any_order(take parts: List<Text>) -> Text {
-  var input = ""
-  while not parts.is_empty() { input.add(parts.remove(Sim.below(parts.size))) }
-  input
 }
 
 test "a correction is noted from any series that has the station's report, unless that's misfiled"
@@ -1198,14 +1194,6 @@ test "in any order, the latest issue comes first, and within an issue a NIL foll
 
   lines = sent.sorted().map(one => one.2)
   expect result_of(input).stdout == "2027-01-07T12Z EGLL " + lines.join("was ".pad_start(20))
-}
-
-// Sends more of the feed, and returns what the command prints in response.
-fn reply_to(process: HostProcess, lines: Str) -> Text {
-  before = process.stdout().size
-  process.type_text(lines)
-  _ = tasks.sleep(1s)
-  process.stdout()[before..]
 }
 
 test "on a feed that stays open, it prints each change as soon as its line arrives" with scenarios {
