@@ -159,9 +159,10 @@ test "wherever a link breaks, each view is that of a feed that ended there, and 
   )
 }
 
-test "a missing file is an error" with scenarios {
+test "a missing file is an error, whatever standard input has" with scenarios {
+  input = each("", part_of("FIRST PT01/01", "EGLL 10112="))
   with_tool(() => {
-    expect run_command("x")
+    expect run_command("x", input: input)
       == CommandResult { exit_code: 2, stderr: "bulletins: \"x\": no such file or folder\n" }
   })
 }

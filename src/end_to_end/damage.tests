@@ -46,6 +46,42 @@ test "each report that's labeled as damaged is listed as that, on one of its lin
   })
 }
 
+test "lost marks merge no reports, and a heading in the middle of one starts a new part"
+    with scenarios {
+  input = """
+    < GBR01 2027-01-07T12Z COR01 PT01/01
+    EGLL 10113 EGCC 10099=
+    EGKK 10101 20GBR01 2027-01-07T12Z FIRST PT01/01
+    EGLL 10112=
+    EGPH 10054=
+    >
+
+    """
+  stdout = """
+    2027-01-07T12Z EGCC COR01 complete  10099 (GBR01, line 2)
+    2027-01-07T12Z EGKK COR01 truncated 10101 ... (GBR01, line 3)
+    2027-01-07T12Z EGLL COR01 truncated 10113 ... (GBR01, line 2)
+                    was FIRST complete  10112 (GBR01, line 4)
+    2027-01-07T12Z EGPH FIRST complete  10054 (GBR01, line 5, COR01 outstanding)
+
+    """
+  run = result_of(input)
+  expect (run.exit_code, run.stdout) == (1, stdout)
+  expect run.stderr.ends_with("line 3: GBR01 2027-01-07T12Z FIRST PT01/01 has no start signal\n")
+}
+
+test "odd spacing is no damage, and a control byte in a group is printed as `?`" with scenarios {
+  input = "<\tGBR01  2027-01-07T12Z\tFIRST PT01/01\r\n"
+    + "EGLL\t10112  20087 =\r\nEGPH 10\u{1b}54 20031=\r\n>\r\n"
+    + part_of("FIRST PT01/01", "EGLL 10112 20087=")
+  stdout = """
+    2027-01-07T12Z EGLL FIRST complete  10112 20087 (GBR01, line 2, 2 copies)
+    2027-01-07T12Z EGPH FIRST garbled   [10?54] 20031 (GBR01, line 3)
+
+    """
+  expect result_of(input, "-q") == CommandResult { exit_code: 1, stdout }
+}
+
 test "it says which parts never came" with scenarios {
   input = "< GBR01 2027-01-07T12Z COR01 PT02/03\n>\n"
   title = "GBR01 2027-01-07T12Z COR01 in 3 parts lacks PT01, PT03\n"

@@ -147,6 +147,25 @@ test "whatever lands under another series is printed, and changes no other line"
   expect strays.filter(group => not printed.contains(" {group} ")) == []
 }
 
+test "the view of bulletins prints a misfiled report under the heading that it came with"
+    with scenarios {
+  input = part_of("FIRST PT03/03", "EGPH ... 39871=\nLFPG 10131=")
+    + part_of("FIRST PT01/03", "EGLL 10112=\nEGPH 10054 ...")
+    + part_of("FIRST PT01/01", "LFPG NIL=", "FRA01")
+  stdout = """
+    FRA01 2027-01-07T12Z FIRST in 1 part
+      LFPG complete  NIL (FRA01, line 10)
+    GBR01 2027-01-07T12Z FIRST in 3 parts lacks PT02
+      EGLL complete  10112 (GBR01, line 6)
+      EGPH truncated 10054 ... 39871 (GBR01, line 7+2)
+      LFPG complete  10131 (GBR01, line 3)
+
+    """
+  run = result_of(input, "--show bulletins", "GBR01 1h EGLL EGPH\nFRA01 1h LFPG\n")
+  expect (run.exit_code, run.stdout) == (1, stdout)
+  expect run.stderr.starts_with(not_listed(3, "LFPG", "GBR01"))
+}
+
 test "a list changes nothing in the view of boundaries" with scenarios {
   input = part_of("FIRST PT01/01", "EGLL 10112=", "FRA01")
   expect result_of(input, "--show boundaries", list) == result_of(input, "--show boundaries")

@@ -181,6 +181,26 @@ test "a correction that's cut off or loses a name leaves stations wanting, and a
   expect (run.exit_code, run.stdout) == (1, stdout)
 }
 
+test "a correction that never closes is outstanding for the stations that it didn't bring"
+    with scenarios {
+  input = part_of("COR01 PT01/01", "EGLL 10112 20087 39990=").trim_suffix(">\n")
+    + part_of("FIRST PT02/02", "EGPH ... 39871=")
+    + part_of("FIRST PT01/02", "EGCC 10098 200EGLL 10112 20087 39984=\nEGPH 10054 20031 ...")
+  stdout = """
+    2027-01-07T12Z EGCC FIRST truncated 10098 [200] ... (GBR01, line 7, COR01 outstanding)
+    2027-01-07T12Z EGLL COR01 complete  10112 20087 39990 (GBR01, line 2)
+                    was FIRST complete  10112 20087 39984 (GBR01, line 7)
+    2027-01-07T12Z EGPH FIRST complete  10054 20031 39871 (GBR01, line 8+4, COR01 outstanding)
+
+    """
+  stderr = """
+    bulletins: line 3: GBR01 2027-01-07T12Z COR01 PT01/01 never closed
+    bulletins: line 7: the report from EGCC is truncated
+
+    """
+  expect result_of(input) == CommandResult { exit_code: 1, stdout, stderr }
+}
+
 test "one copy of each part that's read through is enough, even if its reports are damaged"
     with scenarios {
   input = part_of("FIRST PT01/01", "EGLL 10112=\nEGPH 10054=")

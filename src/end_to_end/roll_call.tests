@@ -64,6 +64,21 @@ test "it goes through every hour of its range, even one of which nothing came" w
     == CommandResult { exit_code: 1, stdout }
 }
 
+test "it goes on from a leap day, and a day that doesn't exist stands for no other" with scenarios {
+  input = part_of("FIRST PT01/01", "EGLL 10112=", hour: "2028-02-29T23Z")
+    + part_of("FIRST PT01/01", "EGLL 10108=", hour: "2028-02-30T00Z")
+    + part_of("FIRST PT01/01", "EGPH 10054=", "GBR24", "2028-03-01T00Z")
+  stdout = """
+    2028-02-29T23Z 1 of 1 in hand
+    2028-03-01T00Z EGLL missing (GBR01)
+    2028-03-01T00Z 1 of 2 in hand
+
+    """
+  run = roll_call("GBR01 1h EGLL\nGBR24 24h EGPH\n", input, "2028-02-29T23Z..2028-03-01T00Z")
+  expect (run.exit_code, run.stdout) == (1, stdout)
+  expect run.stderr.starts_with("bulletins: line 4: skipped unreadable text: GBR01 2028-02-30T00Z")
+}
+
 test "it exits with 0 if no station is wanting, whatever the damage" with scenarios {
   input = part_of("FIRST PT01/02", "EGLL 10112 2#087=\nEGPH 10054 ...")
     + part_of("FIRST PT02/02", "EGPH ... 20031=")

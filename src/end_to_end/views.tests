@@ -1,7 +1,7 @@
 // What each view prints, and that it's what the plain version prints.
 import sim
 import server/scenarios { CommandResult, run_command, start_command, write_file }
-import ../feeds
+import ../feeds { part_of }
 import ../main { feed, noisy_feed, reply_to, result_of, with_tool }
 import ../plain
 
@@ -37,6 +37,37 @@ test "it lists the boundaries" with scenarios {
     expect run_command("--show boundaries", input: "<\nEGLL 12345 678=\n>")
       == CommandResult { stdout }
   })
+}
+
+test "only words of five digits aren't boundaries, whatever blanks part them" with scenarios {
+  stdout = """
+    0 1 start signal
+    1 2 line end
+    2 6 odd word
+    13 17 odd word
+    18 24 odd word
+    24 25 separator
+    26 27 line end
+    32 33 end signal
+
+    """
+  expect result_of("<\nEGLL 10112 2008\t399900=\r\n10054>", "--show boundaries")
+    == CommandResult { stdout }
+}
+
+test "a late original is no change, even while its correction lacks a part" with scenarios {
+  original = part_of("FIRST PT01/01", "EGPH 10054 39871=")
+  input = part_of("COR01 PT02/02", "EGPH ... 39872=")
+    + original
+    + part_of("COR01 PT01/02", "EGPH 10055 ...")
+    + original
+  stdout = """
+    2027-01-07T12Z EGPH COR01 truncated ... 39872 (GBR01, line 2)
+    2027-01-07T12Z EGPH COR01 complete  10055 39872 (GBR01, line 8+2)
+                    was FIRST complete  10054 39871 (GBR01, line 5)
+
+    """
+  expect result_of(input, "--show changes") == CommandResult { stdout }
 }
 
 test "on a feed that stays open, it prints each change as soon as its line arrives" with scenarios {
