@@ -1,9 +1,8 @@
 // These tests send bulletins through a bad line, and compare what's filed with what was sent.
 // Each group spells out its station, hour and revision, so one that's misfiled can be seen.
-import ./cutter { Cutter }
 import ./history { History }
 import ./piece { Station }
-import ./station_list { StationList }
+import ./samples { archive_of }
 
 type SentHour = u8 where it <= 1
 type SentRevision = u8 where it <= 2
@@ -37,12 +36,6 @@ fn Sent.lines(self) -> List<(Int, Text)> {
   var lines: List<(Int, Text)> = [(1, "BBBB ... {group(1, @hour, @revision, 2)}=")]
   if @revision == 0 { lines.push((2, "CCCC {whole_report(2, @hour, @revision)}=")) }
   lines
-}
-
-fn archive_of(feed: [u8]) -> Archive {
-  var archive = Archive.new(), cutter = Cutter.new()
-  _ = cutter.skim(feed, StationList.empty(), (take heard) => archive.add(heard))
-  archive
 }
 
 fn Archive.histories(self) -> Map<(Hour, Station), History> {

@@ -1,9 +1,7 @@
 // These tests drop every stretch of bytes from a feed, or put a burst of noise at every position,
 // and judge what's filed by what was sent.
 // Each group is one digit five times, so that no two can be spliced into a third.
-import ./archive { Archive }
-import ./cutter { Cutter }
-import ./station_list { StationList }
+import ./samples { archive_of }
 
 // A correction, and then the original that it corrects.
 const whole_feed = """
@@ -34,9 +32,8 @@ table sent(station: Str, revision: u8) -> Str {
 data Filed { station: Text, revision: u8, is_complete: Bool, text: Text }
 
 fn filed_from(text: [u8]) -> List<Filed> {
-  var archive = Archive.new(), cutter = Cutter.new(), filed = List<Filed>()
-  _ = cutter.skim(text, StationList.empty(), (take heard) => archive.add(heard))
-  for _, ledger in archive.hours {
+  var filed = List<Filed>()
+  for _, ledger in archive_of(text).hours {
     for number in ledger.stations.order() {
       ledger.with_history(
         number,

@@ -1,6 +1,9 @@
-// Helpers that make pieces for the tests.
+// Helpers that make pieces and archives for the tests.
+import ./archive { Archive }
+import ./cutter { Cutter }
 import ./heading { Bulletin, Heading, Hour, Series }
 import ./piece { Ending, Piece, Station, is_group }
+import ./station_list { StationList }
 
 // Makes a piece from its text after the station's name, such as "... 11111 22222=".
 pub fn sample(text: Str, revision: u8 = 0, part: u8 = 1, parts: u8 = 1, line: Int = 1) -> Piece {
@@ -27,4 +30,11 @@ pub fn sample(text: Str, revision: u8 = 0, part: u8 = 1, parts: u8 = 1, line: In
     ending,
     line,
   }
+}
+
+// Files a feed, with no list of stations.
+pub fn archive_of(feed: [u8]) -> Archive {
+  var archive = Archive.new(), cutter = Cutter.new()
+  _ = cutter.skim(feed, StationList.empty(), (take heard) => archive.add(heard))
+  archive
 }

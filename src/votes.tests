@@ -1,11 +1,9 @@
 // These tests send copies of a station's parts in any order, and judge the printed entry by all the
 // copies that were sent. Their rules share no code with the program's.
 import sim
-import ./archive { Archive }
-import ./cutter { Cutter }
 import ./listing
 import ./outstanding { Outstanding }
-import ./station_list { StationList }
+import ./samples { archive_of }
 
 // `words` is all after the station's name, but for a separator.
 data Sent { revision: Str, part: Int, words: Text, is_cut: Bool, line: Int }
@@ -35,12 +33,8 @@ fn any_copies(count: Int) -> List<Sent> {
 }
 
 fn printed_for(sent: [Sent]) -> Text {
-  var archive = Archive.new(), cutter = Cutter.new(), out = List<u8>()
-  _ = cutter.skim(
-    sent.map(one => one.text()).join(""),
-    StationList.empty(),
-    (take heard) => archive.add(heard),
-  )
+  archive = archive_of(sent.map(one => one.text()).join(""))
+  var out = List<u8>()
   for _, ledger in archive.hours { listing.put_reports(edit out, ledger, Outstanding.new()) }
   out.utf8_lossy()
 }
