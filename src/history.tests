@@ -97,8 +97,8 @@ test "if two series carry one revision, the sounder report is current" {
 
 test "a NIL gives way to a real report from another part or series, whichever comes first" {
   (text, is_real) = each(
-    (each("11111=", "=", "1x111=", "11111", "11111 ...", "... 11111="), true),
-    (each("", "1x111", "1x111 ...", "... ="), false),
+    (each("11111=", "1x111=", "11111", "11111 ...", "... 11111="), true),
+    (each("", "=", "1x111", "1x111 ...", "... ="), false),
   )
   part = each(1, 3)
   other = each(sample(text, part: u8(part), parts: 3), in_other_series(sample(text)))

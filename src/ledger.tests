@@ -9,7 +9,7 @@ fn sound(
   resumes: Bool = false,
   is_continued: Bool = false,
 ) -> SoundPiece {
-  Piece { heading, station, .. } = sample("=", revision)
+  Piece { heading, station, .. } = sample("11111=", revision)
   (hour, issue) = (heading.bulletin.hour, heading.issue())
   SoundPiece(hour, issue, station, rest, count * 6, line, resumes, is_continued)
 }

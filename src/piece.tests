@@ -37,9 +37,16 @@ test "of sound versions, the one with most copies is shown, or else the longer, 
   expect outcome(["11111=", "11117=", "11117=", "11111="]) == (sample("11111="), 4, 2)
 }
 
-test "a NIL is a sound version, and not the same one as a report with no groups" {
-  expect outcome(["=", "NIL=", "NIL="]) == (sample("NIL=", line: 2), 3, 1)
+test "a NIL is a sound version, which beats any damaged copy" {
+  expect outcome(["11111=", "NIL=", "NIL="]) == (sample("NIL=", line: 2), 3, 1)
   expect outcome(["1x111=", "NIL=", "11111"]) == (sample("NIL=", line: 2), 3, none)
+  expect outcome(["=", "NIL=", "NIL="]) == (sample("NIL=", line: 2), 3, none)
+}
+
+test "it isn't the same version as a split report's last piece that has no groups" {
+  var kept = kept_from(["... =", "NIL=", "NIL="])
+  kept.fit(Joins { before: false, after: false })
+  expect (kept.piece, kept.copies, kept.rival_line()) == (sample("NIL=", line: 2), 3, 1)
 }
 
 test "the first version wins a tie even if all the copies are on one line" {

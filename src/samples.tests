@@ -5,12 +5,13 @@ import ./heading { Bulletin, Heading, Hour, Series }
 import ./piece { Ending, Piece, Station, is_group }
 import ./station_list { StationList }
 
-// Makes a piece from its text after the station's name, such as "... 11111 22222=".
+// Makes a piece from its text after the station's name, such as "... 11111 22222=". As in the
+// cutter, a `=` with nothing before it leaves the piece cut.
 pub fn sample(text: Str, revision: u8 = 0, part: u8 = 1, parts: u8 = 1, line: Int = 1) -> Piece {
   rest = text.trim_prefix("... ")
   ending: Ending = if text == "NIL=" {
     :nil
-  } else if rest.ends_with("=") {
+  } else if rest.ends_with("=") and text != "=" {
     :closed
   } else if rest.ends_with("...") {
     :continued
