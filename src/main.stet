@@ -5,18 +5,17 @@ import system
 import ./archive { Archive }
 import ./cutter { Cutter, Event }
 import ./feed_reader { FeedReader }
-import ./heading { Hour }
 import ./hour_range { HourRange }
 import ./ledger { Ledger }
 import ./listing
 import ./notices { Notices }
-import ./outstanding { Outstanding }
 import ./piece { Heard }
 import ./replay { Replay }
 import ./roll_call { RollCall }
 import ./roster { Roster }
 import ./scanner
 import ./station_list { StationList }
+import ./summary { Summary }
 import ./survey { Survey }
 
 // Cuts a feed into weather bulletins, and prints the current report for each station and hour.
@@ -41,12 +40,8 @@ Options is cli.Cli {
 
 type View = reports | bulletins | changes | boundaries | missing
 
-fn Options.roll_call(
-  self,
-  list: StationList,
-  take corrections: Map<Hour, Outstanding>,
-) -> RollCall {
-  RollCall.new(list, @hours else panic("--show missing has --hours"), corrections)
+fn Options.roll_call(self, list: StationList, take summary: Summary) -> RollCall {
+  RollCall.new(list, @hours else panic("--show missing has --hours"), summary)
 }
 
 // A file that's larger than this is replayed in two passes on all cores, and not read as a stream.
@@ -69,7 +64,7 @@ fn cut_feed<E>(
   list: StationList,
   edit notices: Notices,
   file: fn(take Heard) fails E,
-) -> (Roster, Map<Hour, Outstanding>) {
+) -> Summary {
   var roster = Roster.new(), cutter = Cutter.new()
   feed.each_run_of_lines(lines => {
     note_events(cutter.skim(lines, list, file), edit roster, edit notices)
@@ -77,9 +72,9 @@ fn cut_feed<E>(
   })
 
   note_events(cutter.finish(), edit roster, edit notices)
-  corrections = outstanding.by_hour(roster)
-  notices.list_missing(roster, corrections)
-  (roster, corrections)
+  summary = Summary.of(roster)
+  notices.list_missing(summary)
+  summary
 }
 
 fn note_events(events: [Event], edit roster: Roster, edit notices: Notices) {
@@ -90,17 +85,11 @@ fn note_events(events: [Event], edit roster: Roster, edit notices: Notices) {
   }
 }
 
-fn put_hour(
-  edit out: List<u8>,
-  view: View,
-  ledger: Ledger,
-  roster: Roster,
-  corrections: Map<Hour, Outstanding>,
-) {
+fn put_hour(edit out: List<u8>, view: View, ledger: Ledger, summary: Summary) {
   if view is :bulletins {
-    listing.put_bulletins(edit out, roster.bulletins(ledger.hour), ledger)
+    listing.put_bulletins(edit out, summary.bulletins_at(ledger.hour), ledger)
   } else {
-    listing.put_reports(edit out, ledger, corrections.get(ledger.hour) else Outstanding.new())
+    listing.put_reports(edit out, ledger, summary.outstanding_at(ledger.hour))
   }
 }
 
@@ -112,13 +101,12 @@ fn print_at_end(
   print: fn([u8]) fails io.Error,
 ) {
   var archive = Archive.new(), out = List<u8>()
-  (roster, corrections) =
-    cut_feed(edit feed, list, edit notices, (take heard) => archive.add(heard))
+  summary = cut_feed(edit feed, list, edit notices, (take heard) => archive.add(heard))
   notices.list_unsettled(archive.unsettled())
-  for hour in roster.sorted_hours() {
+  for hour in summary.hours() {
     no_reports = Ledger.new(hour)
     ledger = archive.hours.get(hour) else no_reports
-    put_hour(edit out, view, ledger, roster, corrections)
+    put_hour(edit out, view, ledger, summary)
     print(out)
     out.clear()
   }
@@ -149,9 +137,9 @@ fn call_roll(
   print: fn([u8]) fails io.Error,
 ) -> Bool {
   var archive = Archive.new()
-  (_, corrections) = cut_feed(edit feed, list, edit notices, (take heard) => archive.add(heard))
+  summary = cut_feed(edit feed, list, edit notices, (take heard) => archive.add(heard))
   notices.list_unsettled(archive.unsettled())
-  var roll = options.roll_call(list, corrections)
+  var roll = options.roll_call(list, summary)
   for hour in archive.hours.keys().sorted() { roll.advance_to(archive.hours[hour], print) }
   roll.finish(print)
 }
@@ -179,7 +167,7 @@ fn replay_file(
   chunk: Size,
 ) -> Bool {
   var found = Survey.of_file(file, size, chunk, list, Notices.new(options.quiet))
-  if options.show is not :bulletins { found.roster = Roster.new() }  // to free its memory
+  if options.show is not :bulletins { found.summary.forget_bulletins() }
 
   replay = Replay {
     file,
@@ -190,7 +178,7 @@ fn replay_file(
   }
 
   if options.show is :missing {
-    (is_wanting, unsettled) = replay.call_roll(options.roll_call(list, found.outstanding))
+    (is_wanting, unsettled) = replay.call_roll(options.roll_call(list, found.summary))
     found.notices.list_unsettled(unsettled)
     return is_wanting
   }
@@ -198,7 +186,7 @@ fn replay_file(
   unsettled = match options.show {
     :changes => replay.print_changes()
     else => replay.print_hours((edit out, ledger) => {
-      put_hour(edit out, options.show, ledger, found.roster, found.outstanding)
+      put_hour(edit out, options.show, ledger, found.summary)
     })
   }
 

@@ -1,10 +1,7 @@
 // Lists the feed's damage on standard error, with one write for each batch.
 import unix { Stderr }
 import ./damage { Unsettled }
-import ./heading { Hour, revision_text }
-import ./listing
-import ./outstanding { Outstanding }
-import ./roster { Roster }
+import ./summary { Summary }
 
 // Every notice is printable ASCII, so none needs escaping.
 pub type Notices { is_quiet: Bool, pending: Text = "", pub readonly saw_damage: Bool = false }
@@ -17,14 +14,8 @@ pub fn Notices.add_damage(edit self, line: Int, message: Str) {
 }
 
 // Lists the parts and then the corrections that never came, at the feed's end.
-pub fn Notices.list_missing(edit self, roster: Roster, outstanding: Map<Hour, Outstanding>) {
-  for tally in roster.unfinished() { @add(listing.bulletin_title(tally)) }
-  for hour, corrections in outstanding {
-    for (series, revisions) in corrections.never_came() {
-      @add("{series} {hour} lacks {revisions.map(revision_text).join(", ")}")
-    }
-  }
-
+pub fn Notices.list_missing(edit self, summary: Summary) {
+  summary.each_lack(message => @add(message))
   @flush()
 }
 

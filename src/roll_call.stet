@@ -1,11 +1,12 @@
 // Names the stations that are due and still wanting, for each hour of a range.
-import ./heading { Hour, Revision, revision_text }
+import ./heading { Revision, revision_text }
 import ./hour_range { HourRange }
 import ./ledger { Ledger }
 import ./outstanding { Awaited, Outstanding }
 import ./piece { Station }
 import ./report
 import ./station_list { StationList }
+import ./summary { Summary }
 
 // Why a station is wanting. The first of these that applies is given.
 type Reason = missing | truncated | garbled | disputed | outstanding(Awaited) | misfiled(Revision)
@@ -58,7 +59,7 @@ fn reason_for(ledger: Ledger, station: Station, outstanding: Outstanding) -> Rea
 pub type RollCall {
   list: StationList,
   stations: List<Station>,  // the list's, in order
-  corrections: Map<Hour, Outstanding>,
+  summary: Summary,
   left: HourRange?,  // the hours that are still to be called
   saw_wanting: Bool = false,
 }
@@ -66,12 +67,8 @@ pub type RollCall {
     @stations.count(listed => listed == station) == Int(@list.names(station))
   }
 
-pub fn RollCall.new(
-  take list: StationList,
-  hours: HourRange,
-  take corrections: Map<Hour, Outstanding>,
-) -> RollCall {
-  RollCall { stations: list.sorted_stations(), list, corrections, left: hours }
+pub fn RollCall.new(take list: StationList, hours: HourRange, take summary: Summary) -> RollCall {
+  RollCall { stations: list.sorted_stations(), list, summary, left: hours }
 }
 
 // Calls the range as far as this ledger's hour. Nothing came of those that it passes on the way.
@@ -117,7 +114,7 @@ fn RollCall.check(self, ledger: Ledger) -> (List<(Station, Reason)>, Int) {
     }
   }
 
-  outstanding = @corrections.get(ledger.hour) else Outstanding.new()
+  outstanding = @summary.outstanding_at(ledger.hour)
   var wanting = List<(Station, Reason)>(), in_hand = 0
   for at, station in @stations {
     invariant every other: Station {

@@ -9,9 +9,9 @@ import io
 import ./cutter { Cutter, Event, Place }
 import ./heading { Heading, Hour }
 import ./notices { Notices }
-import ./outstanding { Outstanding }
 import ./roster { Roster }
 import ./station_list { StationList }
+import ./summary { Summary }
 
 // A stretch of the file whose reports are all from one hour. It goes from the end of its first
 // heading to the end of the next run's.
@@ -20,12 +20,7 @@ pub data Run { heading: Heading, start: Place, end: Size }
 pub fn Run.size(self) -> Size { @end - @start.offset }
 
 // The hours are in the order that they first came.
-pub data Survey {
-  runs: Map<Hour, List<Run>>,
-  roster: Roster,
-  outstanding: Map<Hour, Outstanding>,
-  notices: Notices,
-}
+pub data Survey { runs: Map<Hour, List<Run>>, summary: Summary, notices: Notices }
 
 // Puts the chunks together, in order.
 type Surveyor {
@@ -152,9 +147,9 @@ fn Surveyor.finish(take self, size: Size, list: StationList) -> Survey {
   @cut_seam(list)
   @note(findings_in(@cutter.finish()), 0)
   @end_run(size)
-  corrections = outstanding.by_hour(@roster)
-  @notices.list_missing(@roster, corrections)
-  Survey { runs: @runs, roster: @roster, outstanding: corrections, notices: @notices }
+  summary = Summary.of(@roster)
+  @notices.list_missing(summary)
+  Survey { runs: @runs, summary, notices: @notices }
 }
 
 fn Surveyor.cut_seam(edit self, list: StationList) {
