@@ -3,7 +3,8 @@ import cli
 import io
 import system
 import ./archive { Archive }
-import ./cutter { Cutter, Event }
+import ./books { Books }
+import ./cutter { Cutter }
 import ./feed_reader { FeedReader }
 import ./hour_range { HourRange }
 import ./ledger { Ledger }
@@ -12,7 +13,6 @@ import ./notices { Notices }
 import ./piece { Heard }
 import ./replay { Replay }
 import ./roll_call { RollCall }
-import ./roster { Roster }
 import ./scanner
 import ./station_list { StationList }
 import ./summary { Summary }
@@ -62,27 +62,16 @@ fn print_boundaries(edit feed: FeedReader, print: fn([u8]) fails io.Error) {
 fn cut_feed<E>(
   edit feed: FeedReader,
   list: StationList,
-  edit notices: Notices,
+  take books: Books,
   file: fn(take Heard) fails E,
-) -> Summary {
-  var roster = Roster.new(), cutter = Cutter.new()
+) -> (Summary, Notices) {
+  var cutter = Cutter.new()
   feed.each_run_of_lines(lines => {
-    note_events(cutter.skim(lines, list, file), edit roster, edit notices)
-    notices.flush()
+    books.note(cutter.skim(lines, list, file))
+    books.flush()
   })
 
-  note_events(cutter.finish(), edit roster, edit notices)
-  summary = Summary.of(roster)
-  notices.list_missing(summary)
-  summary
-}
-
-fn note_events(events: [Event], edit roster: Roster, edit notices: Notices) {
-  for event in events {
-    if event is :heading(heading, _) { roster.add(heading) }
-    if event is :read_through(heading) { roster.add_read_through(heading) }
-    if event is :damage(line, damage) { notices.add_damage(line, "{damage}") }
-  }
+  books.close(cutter.finish())
 }
 
 fn put_hour(edit out: List<u8>, view: View, ledger: Ledger, summary: Summary) {
@@ -93,16 +82,37 @@ fn put_hour(edit out: List<u8>, view: View, ledger: Ledger, summary: Summary) {
   }
 }
 
-fn print_at_end(
+// Files the whole feed, and prints any view but the boundaries. It returns whether to exit with 1,
+// as `stream`, `replay_file` and `run` do. That's for a wanting station in a roll call, and for
+// damage in the other views.
+fn assemble(
   edit feed: FeedReader,
-  view: View,
+  options: Options,
   list: StationList,
-  edit notices: Notices,
   print: fn([u8]) fails io.Error,
-) {
+) -> Bool {
   var archive = Archive.new(), out = List<u8>()
-  summary = cut_feed(edit feed, list, edit notices, (take heard) => archive.add(heard))
+  books = Books.new(options.quiet)
+  var (summary, notices) = match options.show {
+    :changes => cut_feed(edit feed, list, books, (take heard) => {
+      archive.put_change(edit out, heard)
+      if not out.is_empty() { print(out) }
+      out.clear()
+    })
+    else => cut_feed(edit feed, list, books, (take heard) => archive.add(heard))
+  }
+
   notices.list_unsettled(archive.unsettled())
+  if options.show is :missing {
+    return call_roll(options.roll_call(list, summary), archive, print)
+  }
+
+  if options.show is not :changes { print_hours(options.show, archive, summary, print) }
+  notices.saw_damage
+}
+
+fn print_hours(view: View, archive: Archive, summary: Summary, print: fn([u8]) fails io.Error) {
+  var out = List<u8>()
   for hour in summary.hours() {
     no_reports = Ledger.new(hour)
     ledger = archive.hours.get(hour) else no_reports
@@ -112,51 +122,21 @@ fn print_at_end(
   }
 }
 
-fn print_changes(
-  edit feed: FeedReader,
-  list: StationList,
-  edit notices: Notices,
-  print: fn([u8]) fails io.Error,
-) {
-  var archive = Archive.new(), out = List<u8>()
-  _ = cut_feed(edit feed, list, edit notices, (take heard) => {
-    archive.put_change(edit out, heard)
-    if not out.is_empty() { print(out) }
-    out.clear()
-  })
-
-  notices.list_unsettled(archive.unsettled())
-}
-
 // Returns whether any station is wanting.
-fn call_roll(
-  edit feed: FeedReader,
-  options: Options,
-  list: StationList,
-  edit notices: Notices,
-  print: fn([u8]) fails io.Error,
-) -> Bool {
-  var archive = Archive.new()
-  summary = cut_feed(edit feed, list, edit notices, (take heard) => archive.add(heard))
-  notices.list_unsettled(archive.unsettled())
-  var roll = options.roll_call(list, summary)
+fn call_roll(take roll: RollCall, archive: Archive, print: fn([u8]) fails io.Error) -> Bool {
   for hour in archive.hours.keys().sorted() { roll.advance_to(archive.hours[hour], print) }
   roll.finish(print)
 }
 
-// These two return whether to exit with 1. That's for a wanting station in a roll call, and for
-// damage in the other views.
 fn stream(take reader: io.Reader, options: Options, list: StationList) -> Bool {
-  var feed = FeedReader.new(reader), notices = Notices.new(options.quiet), is_wanting: Bool? = none
+  var feed = FeedReader.new(reader), fell_short = false
   io.with_stdout(print => match options.show {
-    :reports | :bulletins => print_at_end(edit feed, options.show, list, edit notices, print)
-    :changes => print_changes(edit feed, list, edit notices, print)
     :boundaries => print_boundaries(edit feed, print)
-    :missing => is_wanting = call_roll(edit feed, options, list, edit notices, print)
+    else => fell_short = assemble(edit feed, options, list, print)
   })
 
   feed.fail_if_broken()
-  is_wanting else notices.saw_damage
+  fell_short
 }
 
 fn replay_file(
@@ -166,7 +146,7 @@ fn replay_file(
   list: StationList,
   chunk: Size,
 ) -> Bool {
-  var found = Survey.of_file(file, size, chunk, list, Notices.new(options.quiet))
+  var found = Survey.of_file(file, size, chunk, list, Books.new(options.quiet))
   if options.show is not :bulletins { found.summary.forget_bulletins() }
 
   replay = Replay {

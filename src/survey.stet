@@ -6,10 +6,10 @@
 // the seams between those stretches are cut in order.
 import cores
 import io
+import ./books { Books }
 import ./cutter { Cutter, Event, Place }
 import ./heading { Heading, Hour }
 import ./notices { Notices }
-import ./roster { Roster }
 import ./station_list { StationList }
 import ./summary { Summary }
 
@@ -25,19 +25,15 @@ pub data Survey { runs: Map<Hour, List<Run>>, summary: Summary, notices: Notices
 // Puts the chunks together, in order.
 type Surveyor {
   runs: Map<Hour, List<Run>>,
-  roster: Roster,
-  notices: Notices,
+  books: Books,
   last_run: Run? = none,
   cutter: Cutter,
   seam: List<u8> = [],  // what has been read, and is still to be cut
 }
 
-// What a cutter found, apart from the pieces.
-data Findings {
-  headings: List<(Heading, Place)> = [],
-  read_through: List<Heading> = [],
-  damage: List<(Int, Text)> = [],
-}
+// What a cutter found, apart from the pieces. Its damage is put in words at once, so that all the
+// cores share that work, and the other events are left for the books.
+data Findings { damage: List<(Int, Text)>, events: List<Event> }
 
 // A chunk's bytes are its head, the inside that has been cut, if any, and its tail.
 data Chunk { head: List<u8>, inside: Inside?, tail: List<u8> }
@@ -50,7 +46,7 @@ pub fn Survey.of_file(
   size: Size,
   chunk_size: Size,
   list: StationList,
-  take notices: Notices,
+  take books: Books,
 ) -> Survey {
   require chunk_size > 0
 
@@ -58,11 +54,11 @@ pub fn Survey.of_file(
   var surveyor = cores.fold(
     List.filled_by(size.ceil_div(job_size), number => number * job_size),
     :in_order,
-    Surveyor { runs: Map(), roster: Roster.new(), notices, cutter: Cutter.new() },
+    Surveyor { runs: Map(), books, cutter: Cutter.new() },
     start => cut_chunks(file, start, min(start + job_size, size), chunk_size, list),
     (edit so_far, take chunks) => {
       for chunk in chunks { so_far.add(chunk, list) }
-      so_far.notices.flush()
+      so_far.books.flush()
     },
   )
 
@@ -104,7 +100,7 @@ fn cut_chunk(bytes: [u8], offset: Size, list: StationList) -> Chunk {
 
   last = bytes.find_last('<') else first
   var cutter = Cutter.after_start_signal(Place { offset: offset + first + 1, line: 0 })
-  findings = findings_in(skim(edit cutter, bytes[first + 1..last + 1], list))
+  findings = findings_in(edit cutter, bytes[first + 1..last + 1], list)
   Chunk {
     head: copy bytes[..first + 1],
     inside: Inside { findings, end: cutter.place() },
@@ -112,20 +108,12 @@ fn cut_chunk(bytes: [u8], offset: Size, list: StationList) -> Chunk {
   }
 }
 
-fn skim(edit cutter: Cutter, text: [u8], list: StationList) -> List<Event> {
-  cutter.skim(text, list, (take _heard) => {})
-}
-
-fn findings_in(events: [Event]) -> Findings {
-  var findings = Findings {}
-  findings.headings.reserve(events.size)
-  for event in events {
-    if event is :heading(heading, end) { findings.headings.push((heading, end)) }
-    if event is :read_through(heading) { findings.read_through.push(heading) }
-    if event is :damage(line, damage) { findings.damage.push((line, "{damage}")) }
-  }
-
-  findings
+fn findings_in(edit cutter: Cutter, text: [u8], list: StationList) -> Findings {
+  var events = cutter.skim(text, list, (take _heard) => {})
+  damage =
+    events.filter_map(event => if event is :damage(line, found) { (line, "{found}") } else { none })
+  events.retain(event => event is not :damage(_, _))
+  Findings { damage, events }
 }
 
 fn Surveyor.add(edit self, chunk: Chunk, list: StationList) {
@@ -145,22 +133,22 @@ fn Surveyor.add(edit self, chunk: Chunk, list: StationList) {
 
 fn Surveyor.finish(take self, size: Size, list: StationList) -> Survey {
   @cut_seam(list)
-  @note(findings_in(@cutter.finish()), 0)
   @end_run(size)
-  summary = Summary.of(@roster)
-  @notices.list_missing(summary)
-  Survey { runs: @runs, summary, notices: @notices }
+  (summary, notices) = @books.close(@cutter.finish())
+  Survey { runs: @runs, summary, notices }
 }
 
 fn Surveyor.cut_seam(edit self, list: StationList) {
-  @note(findings_in(skim(edit @cutter, @seam, list)), 0)
+  @note(findings_in(edit @cutter, @seam, list), 0)
   @seam.clear()
 }
 
+// Notes the findings, and starts a run at each heading whose hour differs from the last.
 fn Surveyor.note(edit self, findings: Findings, lines_before: Int) {
-  for (line, message) in findings.damage { @notices.add_damage(lines_before + line, message) }
-  for (heading, end) in findings.headings {
-    @roster.add(heading)
+  for (line, message) in findings.damage { @books.note_damage(lines_before + line, message) }
+  @books.note(findings.events)
+  for event in findings.events {
+    :heading(heading, end) = event else continue
     if @last_run is some(run) and run.heading.bulletin.hour == heading.bulletin.hour { continue }
 
     @end_run(end.offset)
@@ -170,8 +158,6 @@ fn Surveyor.note(edit self, findings: Findings, lines_before: Int) {
       end: end.offset,
     }
   }
-
-  for heading in findings.read_through { @roster.add_read_through(heading) }
 }
 
 fn Surveyor.end_run(edit self, end: Size) {
