@@ -188,6 +188,14 @@ pub fn History.reports(self) -> List<Report> {
   reports
 }
 
+// The same reports, as the station's entry gives them. The current one is compared with the rest,
+// so it may also be disputed from another series or part.
+pub inline fn History.entry(self) -> List<Report> {
+  var reports = @reports()
+  if reports.size > 1 { reports[0] = reports[0].compared_with(reports[1..]) }
+  reports
+}
+
 // The kinds of report, from the most wanted to the least. Those before `nil` are real.
 type Preference = complete | garbled | truncated | nil | no_good_group
 

@@ -54,7 +54,7 @@ test "the copy that doesn't fit is the rival, whichever came first" {
   (good, damaged) = (sample("11111 ...", parts: 2, line: 5), sample("11111=", parts: 2, line: 9))
   rest = sample("... 22222=", part: 2, parts: 2)
   history = history_of(each<List<Piece>>([good, damaged, rest], [rest, damaged, good]))
-  expect history.reports().map(found => found.rival_line([])) == [9]
+  expect history.reports().map(found => found.rival_line()) == [9]
 }
 
 // A piece that differs from the sent one at either end or by a bad group, with any number of
@@ -104,9 +104,9 @@ test "a NIL gives way to a real report from another part or series, whichever co
   other = each(sample(text, part: u8(part), parts: 3), in_other_series(sample(text)))
   nil = sample("NIL=", part: 2, parts: 3)
   history = history_of(each<List<Piece>>([nil, other], [other, nil]))
-  reports = history.reports()
+  reports = history.entry()
   expect reports.map(found => found.is_nil()) == [not is_real, is_real]
-  expect reports[0].rival_line(reports[1..]) == none
+  expect reports[0].rival_line() == none
 }
 
 test "but a NIL in a correction doesn't give way to an original, from any series" {
@@ -122,8 +122,8 @@ test "two series are rivals only if they differ about one revision" {
     (sample("11117=", revision: 0, line: 9), none),
   )
   history = history_of([sample("11111=", revision: 1), in_other_series(other)])
-  reports = history.reports()
-  expect reports[0].rival_line(reports[1..]) == rival_line
+  reports = history.entry()
+  expect reports[0].rival_line() == rival_line
 }
 
 test "a piece's effect is known if it's a repeat, or from another revision than the latest" {

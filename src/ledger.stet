@@ -165,7 +165,7 @@ pub fn Ledger.add_misfiled(edit self, take piece: Piece) {
   @misfiled.get_or_insert(piece.station, History.new()).add(piece)
 }
 
-// In the order that they're printed.
+// In the order that they're printed. None is current, so none is compared with the others.
 pub fn Ledger.misfiled_reports(self, station: Station) -> List<Report> {
   (@misfiled.get(station) else return []).reports()
 }
@@ -249,26 +249,26 @@ pub fn Ledger.unsettled(self) -> List<Unsettled> {
   var found = List<Unsettled>()
   for entry in @entries {
     :full(history) = entry else continue
-    reports = history.reports()
-    for at, listed in reports {
-      add_if_unsettled(edit found, listed, report.rival_line_in(reports, at))
-    }
+    for listed in history.entry() { add_if_unsettled(edit found, listed) }
   }
 
   for _, history in @misfiled {
-    for listed in history.reports() { add_if_unsettled(edit found, listed, listed.rival_line([])) }
+    for listed in history.reports() { add_if_unsettled(edit found, listed) }
   }
 
   found
 }
 
-inline fn add_if_unsettled(edit found: List<Unsettled>, listed: Report, rival_line: Int?) {
-  condition = listed.condition()
-  is_disputed = condition is :complete and rival_line is not none
+inline fn add_if_unsettled(edit found: List<Unsettled>, listed: Report) {
+  label = listed.label()
   was_cut = listed.pieces.any(kept => kept.piece.ending is :cut)
-  if is_disputed or (condition is :truncated and not was_cut) {
+  if label is :disputed or (label is :truncated and not was_cut) {
     first = listed.pieces[0].piece
-    found.push(Unsettled { line: first.line, station: first.station, is_disputed })
+    found.push(Unsettled {
+      line: first.line,
+      station: first.station,
+      is_disputed: label is :disputed,
+    })
   }
 }
 

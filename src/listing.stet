@@ -303,15 +303,16 @@ fn put_history_change(edit out: List<u8>, edit ledger: Ledger, take piece: Piece
 
 // What the current report says, apart from where and how often it was heard.
 fn current_reading(history: History) -> List<u8> {
-  reports = history.reports()
+  reports = history.entry()
   var out = List<u8>()
   out.reserve(256)
   out.push(reports[0].bulletin().revision)
-  put_content(edit out, reports[0], report.rival_line_in(reports, 0))
+  put_content(edit out, reports[0])
   out
 }
 
-// The hour's bulletins, each with the reports from all its parts in order of station.
+// The hour's bulletins, each with the reports from all its parts in order of station. They aren't
+// compared with other bulletins' reports.
 pub fn put_bulletins(edit out: List<u8>, tallies: [Tally], ledger: Ledger) {
   var bodies = Map<Bulletin, List<u8>>()
   for at in ledger.stations.order() {
@@ -322,7 +323,7 @@ pub fn put_bulletins(edit out: List<u8>, tallies: [Tally], ledger: Ledger) {
         edit body = bodies.get_or_insert(found.bulletin(), [])
         body.extend("  ")
         body.extend(station.name)
-        put_report(edit body, found, found.rival_line([]))
+        put_report(edit body, found)
         put_other_versions(edit body, found, indent: "  AAAA ".size)
       },
     )
@@ -355,17 +356,16 @@ fn put_entry(
     says_complete(out, old out.size, hour, station)
   }
 
-  reports = history.reports()
+  reports = history.entry()
   out.extend(hour)
   out.push(' ')
   out.extend(station.name)
   current = reports.first() else return out.extend(" no report\n")
-  rival_line = report.rival_line_in(reports, 0)
   put_revision(edit out, current)
   awaited = outstanding.for_entry(reports)
-  put_report(edit out, current, rival_line, awaited)
+  put_report(edit out, current, awaited)
 
-  spec line = headline(hour, station, current.pieces, rival_line is not none)
+  spec line = headline(hour, station, current.pieces, current.rival_line() is not none)
   prove (old out + line).is_prefix_of(out)
   prove every kept in history.pieces {
     kept.piece.heading.bulletin.revision <= current.bulletin().revision
@@ -384,7 +384,7 @@ fn put_below_headline(edit out: List<u8>, reports: [Report]) {
     if at > 0 {
       out.extend("                was")
       put_revision(edit out, found)
-      put_report(edit out, found, report.rival_line_in(reports, at))
+      put_report(edit out, found)
     }
 
     put_other_versions(edit out, found, indent: label_column)
@@ -400,12 +400,11 @@ fn put_misfiled(edit out: List<u8>, reports: [Report]) {
 
   for found in reports {
     spec before = out
-    rival_line = found.rival_line([])
     out.extend("           misfiled")
     put_revision(edit out, found)
-    put_report(edit out, found, rival_line)
+    put_report(edit out, found)
     put_other_versions(edit out, found, indent: label_column)
-    prove appears_at(out, misfiled_line(found.pieces, rival_line is not none), before.size)
+    prove appears_at(out, misfiled_line(found.pieces, found.rival_line() is not none), before.size)
     proof lines_stay(before, out)
   }
 }
@@ -416,30 +415,31 @@ inline fn put_revision(edit out: List<u8>, found: Report) {
 }
 
 // The rest of a report's line.
-fn put_report(edit out: List<u8>, found: Report, rival_line: Int?, awaited: Awaited? = none) {
-  claim (old out + [' '] + content(found.pieces, rival_line is not none)).is_prefix_of(out)
+fn put_report(edit out: List<u8>, found: Report, awaited: Awaited? = none) {
+  claim (old out + [' '] + content(found.pieces, found.rival_line() is not none)).is_prefix_of(out)
 
   out.push(' ')
-  put_content(edit out, found, rival_line)
+  put_content(edit out, found)
   out.extend(" (")
-  put_source(edit out, found, rival_line)
+  put_source(edit out, found)
   end_line(edit out, awaited)
 }
 
 // The report's label and groups. Those that aren't five digits are in brackets.
-fn put_content(edit out: List<u8>, found: Report, rival_line: Int?) {
-  claim content(found.pieces, rival_line is not none).is_prefix_of(out[old out.size..] + " (".bytes)
+fn put_content(edit out: List<u8>, found: Report) {
+  claim content(found.pieces, found.rival_line() is not none)
+    .is_prefix_of(out[old out.size..] + " (".bytes)
   claim (old out).is_prefix_of(out)
 
-  condition = found.condition()
-  match condition {
-    :truncated => out.extend("truncated")
+  label = found.label()
+  match label {
+    :complete => out.extend("complete ")
+    :disputed => out.extend("disputed ")
     :garbled => out.extend("garbled  ")
-    :complete if rival_line is none => out.extend("complete ")
-    :complete => out.extend("disputed ")
+    :truncated => out.extend("truncated")
   }
 
-  if condition is :complete { return put_groups(edit out, found.pieces) }
+  if label is :complete | :disputed { return put_groups(edit out, found.pieces) }
 
   found.each_stretch((words, are_sound) => {
     if are_sound {
@@ -465,7 +465,7 @@ inline fn put_groups(edit out: List<u8>, pieces: [Kept]) {
 }
 
 // Where the report came from, and how many times all of it was sent.
-fn put_source(edit out: List<u8>, found: Report, rival_line: Int?) {
+fn put_source(edit out: List<u8>, found: Report) {
   claim (old out).is_prefix_of(out)
 
   out.extend(found.bulletin().series.name)
@@ -477,7 +477,7 @@ fn put_source(edit out: List<u8>, found: Report, rival_line: Int?) {
   }
 
   put_copies(edit out, copies)
-  if rival_line is some(line) { out.extend(", line {line} differs") }
+  if found.rival_line() is some(line) { out.extend(", line {line} differs") }
 }
 
 // A line for each sound version of the report's pieces that it doesn't show.

@@ -268,12 +268,13 @@ fn line_of(found: Report, others: [Report], note: Str = "") -> Text {
   var source = "{found.bulletin().series}, line {lines}"
   copies = found.pieces.map(kept => kept.copies).min() else 1
   if copies > 1 { source.add(", {copies} copies") }
-  if found.rival_line(others) is some(line) { source.add(", line {line} differs") }
+  if found.compared_with(others).rival_line() is some(line) { source.add(", line {line} differs") }
   "{content(found, others)} ({source}{note})"
 }
 
 fn content(found: Report, others: [Report]) -> Text {
-  is_disputed = found.condition() is :complete and found.rival_line(others) is not none
+  is_disputed =
+    found.condition() is :complete and found.compared_with(others).rival_line() is not none
   var text = (if is_disputed { "disputed" } else { found.condition().name }).pad_end(9)
   found.each_stretch(
     (words, are_sound) => for word in words.split(' ') {

@@ -2,7 +2,10 @@
 import ./heading { Bulletin }
 import ./piece { Condition, Kept, Piece }
 
-pub data Report { pieces: [Kept] } where pieces.size > 0
+pub type Report {
+  pub readonly pieces: [Kept],
+  rival_elsewhere: Int? = none,  // the line of a report that `compared_with` found to differ
+} where pieces.size > 0
 
 // Whether nothing of the report is missing: it has its start and its separator, and each piece but
 // the last says that it goes on, in the very next part of the same bulletin.
@@ -123,38 +126,57 @@ pub fn join(pieces: [Kept]) -> List<Report> {
   reports
 }
 
-// The line of something that was issued as this very report and looks as sound, but differs. That's
-// another copy, or one of `others` from a different bulletin. But a NIL and a real report are only
+// The report as it stands once it's current over `others`. Any of those that was issued as this
+// very report and looks as sound, but differs, is its rival. But a NIL and a real report are only
 // rivals as copies of one part.
-pub fn Report.rival_line(self, others: [Report]) -> Int? {
+pub fn Report.compared_with(self, others: [Report]) -> Report {
+  from self
+
+  claim identical(result.pieces, @pieces)
   claim if (every kept in @pieces { kept.versions.is_empty() })
       and (every other in others { other.is_nil() != @is_nil() }) {
-    result is none
+    result.rival_line() is none
   }
 
-  for kept in @pieces {
-    if kept.rival_line() is some(line) { return line }
-  }
+  alone = Report { pieces: @pieces }
+  if alone.rival_line() is not none { return alone }
 
-  rival = try others.first_where(other => {
+  rival = others.first_where(other => {
     other.bulletin().revision == @bulletin().revision
       and other.condition() is :complete
       and other.is_nil() == @is_nil()
       and other.text() != @text()
   })
 
-  rival.pieces[0].piece.line
+  Report { pieces: @pieces, rival_elsewhere: rival?.pieces[0].piece.line }
 }
 
-// The rival of one report in a station's entry. Only the current one, which is first, is compared
-// with the others.
-pub fn rival_line_in(entry: [Report], at: Size) -> Int? {
-  require at < entry.size
+// The line of something that looks as sound, but differs. That's another version of one of its
+// pieces, or else a report that it was compared with.
+pub fn Report.rival_line(self) -> Int? {
+  for kept in @pieces {
+    if kept.rival_line() is some(line) { return line }
+  }
 
-  entry[at].rival_line(if at == 0 { entry[1..] } else { [] })
+  @rival_elsewhere
 }
 
-// Whether an entry has a current report that's whole, sound and undisputed.
-pub spec fn starts_complete(entry: [Report]) -> Bool {
-  entry.size > 0 and entry[0].condition() is :complete and rival_line_in(entry, 0) is none
+pub type Label = complete | disputed | garbled | truncated
+
+// Every view, the roll call and the list of damage go by this.
+pub inline fn Report.label(self) -> Label {
+  match @condition() {
+    :truncated => :truncated
+    :garbled => :garbled
+    :complete if @rival_line() is none => :complete
+    :complete => :disputed
+  }
+}
+
+// Whether the first of these is whole and sound, and neither a copy nor any of the rest disputes
+// it.
+pub spec fn starts_complete(reports: [Report]) -> Bool {
+  reports.size > 0
+    and reports[0].condition() is :complete
+    and reports[0].compared_with(reports[1..]).rival_line() is none
 }

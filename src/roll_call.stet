@@ -4,20 +4,18 @@ import ./hour_range { HourRange }
 import ./ledger { Ledger }
 import ./outstanding { Awaited, Outstanding }
 import ./piece { Station }
-import ./report
+import ./report { Label }
 import ./station_list { StationList }
 import ./summary { Summary }
 
 // Why a station is wanting. The first of these that applies is given.
-type Reason = missing | truncated | garbled | disputed | outstanding(Awaited) | misfiled(Revision)
+type Reason = missing | labeled(Label) | outstanding(Awaited) | misfiled(Revision)
 
 Reason is Shown {
   fn text(self) -> Text {
     match self {
       :missing => "missing"
-      :truncated => "truncated"
-      :garbled => "garbled"
-      :disputed => "disputed"
+      :labeled(label) => label.name
       :outstanding(awaited) => {
         place = if awaited.other_series is some(series) { " in {series}" } else { "" }
         "{revision_text(awaited.revision)} outstanding{place}"
@@ -39,14 +37,10 @@ fn reason_for(ledger: Ledger, station: Station, outstanding: Outstanding) -> Rea
   match ledger.entries[number] {
     :lone(lone) => :outstanding(try outstanding.for_lone(lone.issue))
     :full(history) => {
-      reports = history.reports()
+      reports = history.entry()
       current = reports.first() else return :missing
-      match current.condition() {
-        :truncated => return :truncated
-        :garbled => return :garbled
-        :complete => if report.rival_line_in(reports, 0) is not none { return :disputed }
-      }
-
+      label = current.label()
+      if label is not :complete { return :labeled(label) }
       if outstanding.for_entry(reports) is some(awaited) { return :outstanding(awaited) }
 
       highest = (try ledger.misfiled_reports(station).first()).bulletin().revision
