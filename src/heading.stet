@@ -245,6 +245,18 @@ pub fn revision_text(revision: Revision) -> Text {
   if revision == 0 { "FIRST" } else { "COR{revision.zero_pad(2)}" }
 }
 
+// The same, for text that has to be written with no allocation.
+pub const revision_names: List<[u8; 5]> = List.filled_by(100, revision => {
+  var name = [u8(0); 5]
+  name.copy_from(revision_text(u8(revision)))
+  name
+})
+
+// A revision is printed just as it was spelled in its heading.
+pub proof fn revision_is_spelled(revision: Revision) {
+  claim spelling.is_revision_at(revision_names[revision], 0, revision)
+}
+
 pub Series is Shown {
   fn text(self) -> Text { @name.utf8_lossy() }
 }

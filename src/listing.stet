@@ -4,25 +4,13 @@ part proofs/listing
 
 import ./blocks
 import ./damage
-import ./heading { Bulletin, HourText, Revision }
+import ./heading { Bulletin, HourText, Revision, revision_names }
 import ./history { History }
 import ./ledger { Ledger, Lone }
 import ./outstanding { Awaited, Outstanding }
 import ./piece { Heard, Kept, Piece, Station, Version, is_group }
 import ./report { Report, is_whole }
 import ./roster { Tally }
-import ./spelling
-
-const revision_names: List<[u8; 5]> = List.filled_by(100, revision => {
-  var name = [u8(0); 5]
-  name.copy_from(heading.revision_text(u8(revision)))
-  name
-})
-
-// A revision is printed just as it was spelled in its heading.
-pub proof fn revision_is_spelled(revision: Revision) {
-  claim spelling.is_revision_at(revision_names[revision], 0, revision)
-}
 
 // What a report's line says: its label, and if it has no damage, all of its groups and no others.
 // A NIL has that word in their place.
@@ -222,9 +210,7 @@ inline fn put_lone(
 inline fn end_line(edit out: List<u8>, awaited: Awaited?) {
   if awaited is some(correction) {
     out.extend(", ")
-    out.extend(revision_names[correction.revision])
-    out.extend(" outstanding")
-    if correction.other_series is some(series) { out.extend(" in {series}") }
+    correction.put(edit out)
   }
 
   out.extend(")\n")

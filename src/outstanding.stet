@@ -1,5 +1,5 @@
 // Works out which of an hour's corrections haven't all come, once the feed has ended.
-import ./heading { Hour, Issue, Revision, Series }
+import ./heading { Hour, Issue, Revision, Series, revision_names }
 import ./piece { Kept }
 import ./report { Report }
 import ./roster { Roster }
@@ -49,6 +49,21 @@ pub fn by_hour(roster: Roster) -> Map<Hour, Outstanding> {
 
 // The outstanding correction that's named for a report, with its series if that isn't the report's.
 pub data Awaited { revision: Revision, other_series: Series? }
+
+// Writes its note, such as `COR01 outstanding in GBR06`, for the default view or the roll call.
+pub inline fn Awaited.put(self, edit out: List<u8>) {
+  out.extend(revision_names[@revision])
+  out.extend(" outstanding")
+  if @other_series is some(series) { out.extend(" in {series}") }
+}
+
+pub Awaited is Shown {
+  fn text(self) -> Text {
+    var note = List<u8>()
+    @put(edit note)
+    note.utf8_lossy()
+  }
+}
 
 // For a station whose only report is from this issue.
 pub inline fn Outstanding.for_lone(self, issue: Issue) -> Awaited? {

@@ -16,10 +16,7 @@ Reason is Shown {
     match self {
       :missing => "missing"
       :labeled(label) => label.name
-      :outstanding(awaited) => {
-        place = if awaited.other_series is some(series) { " in {series}" } else { "" }
-        "{revision_text(awaited.revision)} outstanding{place}"
-      }
+      :outstanding(awaited) => "{awaited}"
       :misfiled(revision) => "{revision_text(revision)} misfiled"
     }
   }
