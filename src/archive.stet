@@ -6,6 +6,7 @@ import ./ledger { Ledger }
 import ./listing
 import ./outstanding { Outstanding }
 import ./piece { Heard, Kept, Piece, Station }
+import ./printed
 
 pub type Archive { pub readonly hours: Map<Hour, Ledger>, last_used: Size = 0 }
   claim every hour, ledger in @hours { ledger.hour == hour }
@@ -115,10 +116,10 @@ pub fn piece_stands(
   ledger = archive.hours.get(hour) else return proof_only(false)
   var out = List<u8>()
   listing.put_reports(edit out, ledger, outstanding)
-  proof listing.listed_issue_is_latest(out, ledger, piece.station, piece.heading.bulletin.revision)
+  proof printed.listed_issue_is_latest(out, ledger, piece.station, piece.heading.bulletin.revision)
   proof_only(
     holds_stand_in(ledger.pieces(piece.station), piece)
-      and listing.prints_issue_from(
+      and printed.prints_issue_from(
         out,
         hour.digits(),
         piece.station,

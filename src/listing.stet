@@ -1,125 +1,19 @@
 // Writes reports as the text that the command prints. Each `put_` function adds to a buffer, so
-// that a sound report is printed with no allocation for its text.
-part proofs/listing
-
+// that a sound report is printed with no allocation for its text. printed.stet defines the terms of
+// the claims.
 import ./blocks
 import ./damage
-import ./heading { Bulletin, HourText, Revision, revision_names }
+import ./heading { Bulletin, HourText, revision_names }
 import ./history { History }
 import ./ledger { Ledger, Lone }
 import ./outstanding { Awaited, Outstanding }
 import ./piece { Heard, Kept, Piece, Station, Version, is_group }
-import ./report { Report, is_whole }
+import ./printed {
+  content, has_entry_at, has_misfiled_line, headline, is_headline, is_listed, misfiled_line,
+  opening, says_complete, shows, spaced_groups,
+}
+import ./report { Report }
 import ./roster { Tally }
-
-// What a report's line says: its label, and if it has no damage, all of its groups and no others.
-// A NIL has that word in their place.
-spec fn content(pieces: [Kept], is_disputed: Bool) -> [u8] {
-  if not is_whole(pieces) { return "truncated".bytes }
-  if any kept in pieces { kept.piece.bad_groups > 0 } { return "garbled  ".bytes }
-  label = if is_disputed { "disputed ".bytes } else { "complete ".bytes }
-  label + spaced_groups(pieces) + " (".bytes
-}
-
-spec fn spaced_groups(pieces: [Kept]) -> [u8] {
-  last = pieces.last() else return []
-  before = spaced_groups(pieces[..pieces.size - 1])
-  if last.piece.ending is :nil { return before + " NIL".bytes }
-  if last.piece.groups.is_empty() { before } else { before + [' '] + last.piece.groups }
-}
-
-spec fn headline(hour: HourText, station: Station, current: [Kept], is_disputed: Bool) -> [u8] {
-  first = current.first() else return []
-  opening(hour, station, first.piece.heading.bulletin.revision) + content(current, is_disputed)
-}
-
-spec fn opening(hour: HourText, station: Station, revision: Revision) -> [u8] {
-  hour[..] + [' '] + station.name[..] + [' '] + revision_names[revision][..] + [' ']
-}
-
-// Whether the text gives this issue or a later one as the station's current report.
-pub spec fn prints_issue_from(
-  out: [u8],
-  hour: HourText,
-  station: Station,
-  least: Revision,
-) -> Bool {
-  any revision: Revision {
-    revision >= least
-      and any at in 0..out.size { appears_at(out, opening(hour, station, revision), at) }
-  }
-}
-
-// Whether `line` starts an entry whose current report is made from the station's pieces, and was
-// issued no earlier than any of them.
-spec fn is_headline(line: [u8], hour: HourText, station: Station, pieces: [Kept]) -> Bool {
-  any start in 0..pieces.size {
-    any end in start + 1..=pieces.size {
-      (every kept in pieces {
-        kept.piece.heading.bulletin.revision <= pieces[start].piece.heading.bulletin.revision
-      })
-        and (line == headline(hour, station, pieces[start..end], false)
-          or line == headline(hour, station, pieces[start..end], true))
-    }
-  }
-}
-
-// Whether the station's entry starts at `out[at]`.
-pub spec fn has_entry_at(
-  out: [u8],
-  at: Int,
-  hour: HourText,
-  station: Station,
-  pieces: [Kept],
-) -> Bool {
-  0 <= at and any end in at..=out.size { is_headline(out[at..end], hour, station, pieces) }
-}
-
-// Whether the entry at `out[at]` is the station's, and is labeled `complete`.
-spec fn says_complete(out: [u8], at: Int, hour: HourText, station: Station) -> Bool {
-  any revision: Revision {
-    appears_at(out, opening(hour, station, revision) + "complete ".bytes, at)
-  }
-}
-
-spec fn misfiled_line(pieces: [Kept], is_disputed: Bool) -> [u8] {
-  first = pieces.first() else return []
-  "           misfiled ".bytes
-    + revision_names[first.piece.heading.bulletin.revision][..]
-    + [' ']
-    + content(pieces, is_disputed)
-}
-
-// Whether the report has a `misfiled` line, at `out[start]` or later.
-spec fn has_misfiled_line(out: [u8], start: Int, found: [Kept]) -> Bool {
-  any at in start..out.size {
-    appears_at(out, misfiled_line(found, false), at)
-      or appears_at(out, misfiled_line(found, true), at)
-  }
-}
-
-// Whether each bulletin of these pieces has such a line, which is made from its pieces.
-spec fn has_misfiled_lines(out: [u8], at: Int, pieces: [Kept]) -> Bool {
-  every kept in pieces {
-    any start in 0..pieces.size {
-      any end in start + 1..=pieces.size {
-        pieces[start].piece.heading.bulletin == kept.piece.heading.bulletin
-          and has_misfiled_line(out, at, pieces[start..end])
-      }
-    }
-  }
-}
-
-// Whether the entry at `out[at]` is what the ledger has for the station, if it has anything.
-pub spec fn shows(out: [u8], at: Int, ledger: Ledger, station: Station) -> Bool {
-  (ledger.pieces(station).is_empty()
-      or has_entry_at(out, at, ledger.hour_text, station, ledger.pieces(station)))
-    and has_misfiled_lines(out, at, ledger.misfiled_pieces(station))
-}
-
-pub spec fn is_listed(out: [u8], ledger: Ledger, station: Station) -> Bool {
-  any at in 0..=out.size { shows(out, at, ledger, station) }
-}
 
 // The entries are visited in another order than they're stored in, so each is fetched this many
 // turns early, and its groups half as many.
@@ -148,7 +42,7 @@ pub simd fn put_reports(edit out: List<u8>, ledger: Ledger, outstanding: Outstan
 
     spec before = out
     put_station(edit out, ledger, number, outstanding)
-    proof stay_listed(before, out, ledger)
+    proof printed.stay_listed(before, out, ledger)
   }
 }
 
@@ -163,7 +57,7 @@ inline fn put_station(edit out: List<u8>, ledger: Ledger, number: Size, outstand
     :lone(lone) => {
       awaited = outstanding.for_lone(lone.issue)
       put_lone(edit out, hour, station, lone, ledger.groups[lone.start..], awaited)
-      proof shows_lone(out, old out.size, hour, station, ledger.pieces(station))
+      proof printed.shows_lone(out, old out.size, hour, station, ledger.pieces(station))
     }
     :full(history) => {
       put_entry(edit out, hour, station, history, outstanding)
@@ -251,7 +145,7 @@ pub inline fn put_change(edit out: List<u8>, edit ledger: Ledger, take heard: He
     match ledger.add_lone(sound) {
       :first(lone) => {
         put_lone(edit out, ledger.hour_text, sound.station, lone, sound.rest)
-        proof shows_lone(
+        proof printed.shows_lone(
           out,
           old out.size,
           ledger.hour_text,
@@ -391,7 +285,7 @@ fn put_misfiled(edit out: List<u8>, reports: [Report]) {
     put_report(edit out, found)
     put_other_versions(edit out, found, indent: label_column)
     prove appears_at(out, misfiled_line(found.pieces, found.rival_line() is not none), before.size)
-    proof lines_stay(before, out)
+    proof printed.lines_stay(before, out)
   }
 }
 

@@ -1,13 +1,13 @@
-part of listing
+part of printed
 
-proof fn stay_listed(out: [u8], longer: [u8], ledger: Ledger) {
+pub proof fn stay_listed(out: [u8], longer: [u8], ledger: Ledger) {
   require out.is_prefix_of(longer)
   claim every station: Station {
     if is_listed(out, ledger, station) { is_listed(longer, ledger, station) }
   }
 }
 
-proof fn shows_lone(out: [u8], at: Int, hour: HourText, station: Station, pieces: [Kept]) {
+pub proof fn shows_lone(out: [u8], at: Int, hour: HourText, station: Station, pieces: [Kept]) {
   require pieces.size == 1, 0 <= at <= out.size
   require headline(hour, station, pieces, false).is_prefix_of(out[at..])
   claim has_entry_at(out, at, hour, station, pieces)
@@ -19,7 +19,7 @@ pub proof fn listed_issue_is_latest(out: [u8], ledger: Ledger, station: Station,
   claim prints_issue_from(out, ledger.hour_text, station, least)
 }
 
-proof fn lines_stay(out: [u8], longer: [u8]) {
+pub proof fn lines_stay(out: [u8], longer: [u8]) {
   require out.is_prefix_of(longer)
   claim every start: Int {
     every found: [Kept] {
