@@ -1,4 +1,5 @@
 // Files each piece in the ledger of its hour.
+import ./changes
 import ./damage { Unsettled }
 import ./heading { Hour }
 import ./history { holds_stand_in, is_filing }
@@ -59,7 +60,7 @@ pub inline fn Archive.put_change(edit self, edit out: List<u8>, take heard: Hear
   claim @has_filed(old self, old heard)
 
   @turn_to(heard.hour())
-  listing.put_change(edit out, edit @hours.value_at(@last_used), heard)
+  changes.put_change(edit out, edit @hours.value_at(@last_used), heard)
 }
 
 pub fn Archive.unsettled(self) -> List<Unsettled> {

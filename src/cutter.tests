@@ -10,11 +10,18 @@ fn events_in(feed: [u8]) -> List<Event> {
   cutter.read(feed) + cutter.finish()
 }
 
+fn piece_of(heard: Heard) -> Piece {
+  match heard {
+    :sound(sound) => sound.to_piece()
+    :other(piece) | :misfiled(piece) => piece
+  }
+}
+
 fn expect_skim_agrees(feed: [u8]) {
   var reader = Cutter.new(), skimmer = Cutter.new(), pieces = List<Event>()
   events = reader.read(feed)
   others =
-    skimmer.skim(feed, StationList.empty(), (take heard) => pieces.push(:piece(heard.to_piece())))
+    skimmer.skim(feed, StationList.empty(), (take heard) => pieces.push(:piece(piece_of(heard))))
   expect pieces == events.filter(event => event is :piece(_))
   expect others == events.filter(event => event is not :piece(_))
   expect skimmer == reader

@@ -150,13 +150,34 @@ pub inline fn Ledger.add(edit self, take heard: Heard) {
 
   claim @has_taken(old self, old heard)
 
-  if heard is :sound(sound) and @add_lone(sound) is not :refused { return }
-  if heard is :misfiled(_) { return @add_misfiled(heard.to_piece()) }
-  _ = @add_to_history(heard.to_piece())
+  _ = @add_with(heard, (edit ledger, take piece) => _ = ledger.add_to_history(piece))
+}
+
+// Chooses where the piece goes, and files it there. But if that's its station's history, the filing
+// is left to `to_history`. It returns the lone report that the piece began, if it began one.
+pub inline fn Ledger.add_with(
+  edit self,
+  take heard: Heard,
+  to_history: fn(edit Ledger, take Piece),
+) -> (Lone, SoundPiece)? {
+  from heard
+  proved require heard.hour() == @hour
+
+  match take heard {
+    :sound(sound) => match @add_lone(sound) {
+      :first(lone) => return (lone, sound)
+      :repeat => {}
+      :refused => to_history(edit self, sound.to_piece())
+    }
+    :other(piece) => to_history(edit self, piece)
+    :misfiled(piece) => @add_misfiled(piece)
+  }
+
+  none
 }
 
 // The station is given a full history too, which is empty if nothing else has come from it.
-pub fn Ledger.add_misfiled(edit self, take piece: Piece) {
+fn Ledger.add_misfiled(edit self, take piece: Piece) {
   proved require piece.heading.bulletin.hour == @hour
 
   claim @has_set_apart(old self, old piece)
@@ -170,10 +191,10 @@ pub fn Ledger.misfiled_reports(self, station: Station) -> List<Report> {
   (@misfiled.get(station) else return []).reports()
 }
 
-pub type Filing = first(Lone) | repeat | refused
+type Filing = first(Lone) | repeat | refused
 
 // Files the piece if its station then has just a lone report. Otherwise it needs the history.
-pub inline fn Ledger.add_lone(edit self, sound: SoundPiece) -> Filing {
+inline fn Ledger.add_lone(edit self, sound: SoundPiece) -> Filing {
   proved require sound.hour == @hour
 
   claim if result is :refused {

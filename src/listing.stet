@@ -7,7 +7,7 @@ import ./heading { Bulletin, HourText, revision_names }
 import ./history { History }
 import ./ledger { Ledger, Lone }
 import ./outstanding { Awaited, Outstanding }
-import ./piece { Heard, Kept, Piece, Station, Version, is_group }
+import ./piece { Kept, Station, Version, is_group }
 import ./printed {
   content, has_entry_at, has_misfiled_line, headline, is_headline, is_listed, misfiled_line,
   opening, says_complete, shows, spaced_groups,
@@ -46,7 +46,13 @@ pub simd fn put_reports(edit out: List<u8>, ledger: Ledger, outstanding: Outstan
   }
 }
 
-inline fn put_station(edit out: List<u8>, ledger: Ledger, number: Size, outstanding: Outstanding) {
+// The entry of the station with this number.
+pub inline fn put_station(
+  edit out: List<u8>,
+  ledger: Ledger,
+  number: Size,
+  outstanding: Outstanding,
+) {
   claim (old out).is_prefix_of(out) and shows(out, old out.size, ledger, ledger.stations.at(number))
   claim if ledger.has_complete_report(ledger.stations.at(number)) {
     says_complete(out, old out.size, ledger.hour_text, ledger.stations.at(number))
@@ -68,7 +74,7 @@ inline fn put_station(edit out: List<u8>, ledger: Ledger, number: Size, outstand
 
 // The entry that `put_entry` would write for a lone report. Its groups are at the start of
 // `groups`.
-inline fn put_lone(
+pub inline fn put_lone(
   edit out: List<u8>,
   hour: HourText,
   station: Station,
@@ -118,77 +124,6 @@ inline fn put_copies(edit out: List<u8>, copies: Int) {
   out.extend(", 0 copies")
   out[start + 2] += u8(copies)
   out.truncate(start + ", 0 copies".size * Int(copies > 1))
-}
-
-pub spec fn is_news(ledger: Ledger, piece: Piece) -> Bool {
-  every kept in ledger.pieces(piece.station) {
-    kept.piece.heading.bulletin.revision < piece.heading.bulletin.revision
-  }
-}
-
-// Files the piece in its hour's ledger, and writes its station's entry if that changes what's
-// current.
-pub inline fn put_change(edit out: List<u8>, edit ledger: Ledger, take heard: Heard) {
-  proved require heard.hour() == ledger.hour
-
-  claim ledger.has_taken(old ledger, old heard)
-  claim out == old out or shows(out, old out.size, ledger, (old heard).piece().station)
-
-  // A misfiled piece is never a change. Any other that was issued after all the rest always is.
-  claim if (old heard) is :misfiled(_) {
-    out == old out
-  } else if is_news(old ledger, (old heard).piece()) {
-    shows(out, old out.size, ledger, (old heard).piece().station)
-  }
-
-  if heard is :sound(sound) {
-    match ledger.add_lone(sound) {
-      :first(lone) => {
-        put_lone(edit out, ledger.hour_text, sound.station, lone, sound.rest)
-        proof printed.shows_lone(
-          out,
-          old out.size,
-          ledger.hour_text,
-          sound.station,
-          ledger.pieces(sound.station),
-        )
-        return
-      }
-      :repeat => return
-      :refused => {}
-    }
-  }
-
-  if heard is :misfiled(_) { return ledger.add_misfiled(heard.to_piece()) }
-  put_history_change(edit out, edit ledger, heard.to_piece())
-}
-
-fn put_history_change(edit out: List<u8>, edit ledger: Ledger, take piece: Piece) {
-  proved require piece.heading.bulletin.hour == ledger.hour
-
-  claim ledger.has_filed(old ledger, old piece)
-  claim out == old out or shows(out, old out.size, ledger, (old piece).station)
-  claim if is_news(old ledger, old piece) { shows(out, old out.size, ledger, (old piece).station) }
-
-  number = ledger.make_history(piece.station)
-  effect = ledger.with_history(number, history => history.effect_of(piece))
-  before = if effect is :unknown { ledger.with_history(number, current_reading) } else { [] }
-  _ = ledger.add_to_history(piece)
-  if effect is :nothing { return }
-
-  if effect is :replaces or ledger.with_history(number, current_reading) != before {
-    put_station(edit out, ledger, number, Outstanding.new())
-  }
-}
-
-// What the current report says, apart from where and how often it was heard.
-fn current_reading(history: History) -> List<u8> {
-  reports = history.entry()
-  var out = List<u8>()
-  out.reserve(256)
-  out.push(reports[0].bulletin().revision)
-  put_content(edit out, reports[0])
-  out
 }
 
 // The hour's bulletins, each with the reports from all its parts in order of station. They aren't
@@ -306,7 +241,7 @@ fn put_report(edit out: List<u8>, found: Report, awaited: Awaited? = none) {
 }
 
 // The report's label and groups. Those that aren't five digits are in brackets.
-fn put_content(edit out: List<u8>, found: Report) {
+pub fn put_content(edit out: List<u8>, found: Report) {
   claim content(found.pieces, found.rival_line() is not none)
     .is_prefix_of(out[old out.size..] + " (".bytes)
   claim (old out).is_prefix_of(out)

@@ -93,15 +93,6 @@ pub spec fn SoundPiece.piece(self) -> Piece {
 // A claim can't name a callback's calls, so the cutter always passes on a piece through this.
 pub inline fn Heard.pass_to<E>(take self, file: fn(take Heard) fails E) { file(self) }
 
-pub inline fn Heard.to_piece(take self) -> Piece {
-  claim result == (old self).piece()
-
-  match take self {
-    :sound(sound) => sound.to_piece()
-    :other(piece) | :misfiled(piece) => piece
-  }
-}
-
 pub inline fn SoundPiece.to_piece(self) -> Piece {
   claim result == @piece()
 
@@ -258,7 +249,8 @@ fn Piece.merit(self, versions: Map<Wording, Version>) -> (Int, Int, Int) {
 }
 
 // The line of the first version that isn't shown.
-pub fn Kept.rival_line(self) -> Int? {
+pub inline fn Kept.rival_line(self) -> Int? {
+  if @versions.is_empty() { return none }
   for _, version in @versions {
     if version.first != @piece { return version.first.line }
   }

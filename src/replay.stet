@@ -2,11 +2,11 @@
 // again, filed and printed by itself, on all cores. Only the hours under way are ever in memory.
 import cores
 import io
+import ./changes { put_change }
 import ./cutter { Cutter }
 import ./damage { Unsettled }
 import ./heading { Hour }
 import ./ledger { Ledger }
-import ./listing
 import ./piece { Heard }
 import ./roll_call { RollCall }
 import ./station_list { StationList }
@@ -145,7 +145,7 @@ fn Replay.changes_in(
     var text = List<u8>()
     text.reserve(run.size() * 3 / 2)
     cut_run(@file, run, @list, edit buffer, edit ledger, (edit filed, take heard) => {
-      if text.size <= room { listing.put_change(edit text, edit filed, heard) }
+      if text.size <= room { put_change(edit text, edit filed, heard) }
     })
 
     if text.size > room { return none }
@@ -178,7 +178,7 @@ fn Replay.print_ready(self, edit backlog: Backlog, print: fn([u8]) fails io.Erro
     hour = changes.run.heading.bulletin.hour
     edit ledger = backlog.ledgers.get_or_insert_by(hour, () => Ledger.new(hour))
     cut_run(@file, changes.run, @list, edit buffer, edit ledger, (edit filed, take heard) => {
-      listing.put_change(edit out, edit filed, heard)
+      put_change(edit out, edit filed, heard)
       print_if_full(edit out, print)
     })
   }

@@ -153,7 +153,7 @@ pub fn Report.compared_with(self, others: [Report]) -> Report {
 
 // The line of something that looks as sound, but differs. That's another version of one of its
 // pieces, or else a report that it was compared with.
-pub fn Report.rival_line(self) -> Int? {
+pub inline fn Report.rival_line(self) -> Int? {
   for kept in @pieces {
     if kept.rival_line() is some(line) { return line }
   }
