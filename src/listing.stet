@@ -72,8 +72,13 @@ pub inline fn put_station(
   }
 }
 
+// Where each word of an entry's first line starts. The lines below it keep to the same columns.
+const station_column = "0000-00-00T00Z ".size
+const revision_column = station_column + "AAAA ".size
+const label_column = revision_column + "FIRST ".size
+
 // The entry that `put_entry` would write for a lone report. Its groups are at the start of
-// `groups`.
+// `groups`. Most lines are these, so it copies a template and then fills in the fields.
 pub inline fn put_lone(
   edit out: List<u8>,
   hour: HourText,
@@ -92,15 +97,18 @@ pub inline fn put_lone(
 
   start = out.size
   out.extend("0000-00-00T00Z AAAA FIRST complete ")
-  edit head = out[start..start + 25]
-  head[..14].copy_from(hour)
-  head[15..19].copy_from(station.name)
-  if lone.issue.revision() > 0 { head[20..].copy_from(revision_names[lone.issue.revision()]) }
+  edit head = out[start..start + label_column]
+  head[..hour.size].copy_from(hour)
+  head[station_column..][..station.name.size].copy_from(station.name)
+  if lone.issue.revision() > 0 {
+    name = revision_names[lone.issue.revision()]
+    head[revision_column..][..name.size].copy_from(name)
+  }
 
   blocks.extend(edit out, groups, lone.size)
-  end = out.size
+  (series, series_start) = (lone.issue.series().name, out.size + " (".size)
   out.extend(" (AAA00, line ")
-  out[end + 2..end + 7].copy_from(lone.issue.series().name)
+  out[series_start..series_start + series.size].copy_from(series)
   out.extend_number(lone.line, 10)
   put_copies(edit out, lone.copies)
   end_line(edit out, awaited)
@@ -122,7 +130,7 @@ inline fn put_copies(edit out: List<u8>, copies: Int) {
   // Whether a report was repeated can't be predicted, so this doesn't branch on it.
   start = out.size
   out.extend(", 0 copies")
-  out[start + 2] += u8(copies)
+  out[start + ", ".size] += u8(copies)
   out.truncate(start + ", 0 copies".size * Int(copies > 1))
 }
 
@@ -188,25 +196,9 @@ fn put_entry(
 
   prove is_headline(line, hour, station, history.pieces)
 
-  put_below_headline(edit out, reports)
+  put_other_versions(edit out, current, indent: label_column)
+  for replaced in reports[1..] { put_below(edit out, "was", replaced) }
 }
-
-// The current report's other versions, and then each report that it replaces with its own.
-fn put_below_headline(edit out: List<u8>, reports: [Report]) {
-  claim (old out).is_prefix_of(out)
-
-  for at, found in reports {
-    if at > 0 {
-      out.extend("                was")
-      put_revision(edit out, found)
-      put_report(edit out, found)
-    }
-
-    put_other_versions(edit out, found, indent: label_column)
-  }
-}
-
-const label_column = "0000-00-00T00Z AAAA FIRST ".size
 
 // The last lines of a station's entry.
 fn put_misfiled(edit out: List<u8>, reports: [Report]) {
@@ -215,13 +207,20 @@ fn put_misfiled(edit out: List<u8>, reports: [Report]) {
 
   for found in reports {
     spec before = out
-    out.extend("           misfiled")
-    put_revision(edit out, found)
-    put_report(edit out, found)
-    put_other_versions(edit out, found, indent: label_column)
+    put_below(edit out, "misfiled", found)
     prove appears_at(out, misfiled_line(found.pieces, found.rival_line() is not none), before.size)
     proof printed.lines_stay(before, out)
   }
+}
+
+// A report below its entry's first line, with its other versions. The tag says why it isn't
+// current.
+inline fn put_below(edit out: List<u8>, tag: Str, found: Report) {
+  out.grow_by(revision_column - " ".size - tag.size, ' ')
+  out.extend(tag)
+  put_revision(edit out, found)
+  put_report(edit out, found)
+  put_other_versions(edit out, found, indent: label_column)
 }
 
 inline fn put_revision(edit out: List<u8>, found: Report) {
