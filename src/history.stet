@@ -190,9 +190,17 @@ pub fn History.reports(self) -> List<Report> {
 
 // The same reports, as the station's entry gives them. The current one is compared with the rest,
 // so it may also be disputed from another series or part.
-pub inline fn History.entry(self) -> List<Report> {
+pub fn History.entry(self) -> List<Report> {
+  claim every listed in result { report.is_run_of(listed.pieces, @pieces) }
+  claim every kept in @pieces {
+    (any listed in result { listed.bulletin() == kept.piece.heading.bulletin })
+      and kept.piece.heading.bulletin.revision <= result[0].bulletin().revision
+  }
+
+  claim report.starts_complete(@reports()) == (result.first()?.label() == :complete)
+
   var reports = @reports()
-  if reports.size > 1 { reports[0] = reports[0].compared_with(reports[1..]) }
+  if not reports.is_empty() { reports[0] = reports[0].compared_with(reports[1..]) }
   reports
 }
 

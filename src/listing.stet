@@ -197,7 +197,13 @@ fn put_entry(
   prove is_headline(line, hour, station, history.pieces)
 
   put_other_versions(edit out, current, indent: label_column)
-  for replaced in reports[1..] { put_below(edit out, "was", replaced) }
+  put_replaced(edit out, reports[1..])
+}
+
+fn put_replaced(edit out: List<u8>, reports: [Report]) {
+  claim (old out).is_prefix_of(out)
+
+  for found in reports { put_below(edit out, "was", found) }
 }
 
 // The last lines of a station's entry.

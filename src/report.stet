@@ -129,7 +129,7 @@ pub fn join(pieces: [Kept]) -> List<Report> {
 // The report as it stands once it's current over `others`. Any of those that was issued as this
 // very report and looks as sound, but differs, is its rival. But a NIL and a real report are only
 // rivals as copies of one part.
-pub fn Report.compared_with(self, others: [Report]) -> Report {
+pub inline fn Report.compared_with(self, others: [Report]) -> Report {
   from self
 
   claim identical(result.pieces, @pieces)
