@@ -6,13 +6,14 @@ part proofs/cutter
 
 import ./cuts { follows_name, has_ending, has_sign_of_name, is_cut_from, is_one_report, is_open_at }
 import ./damage { Damage }
-import ./heading { Heading, is_capital, usual_size }
+import ./heading { Heading, usual_size }
 import ./piece { Ending, Heard, Piece, Station, is_group }
 import ./plain_scanner { Boundary, are_boundaries, is_boundary, is_break, is_mark_at }
 import ./scanner
-import ./sound_reports { blank, ends_line, report_goes_on }
+import ./sound_reports
 import ./spelling
 import ./station_list { StationList }
+import ./syntax { blank, ends_line, is_capital, report_goes_on }
 import ./words { are_blanks, ends_in_word, is_blank, words_in }
 
 // A point in the feed.

@@ -5,6 +5,7 @@
 import time
 import ./shapes { Shape }
 import ./spelling
+import ./syntax { is_capital }
 
 // Three capitals and two digits.
 pub data Series { name: [u8; 5] }
@@ -82,8 +83,6 @@ pub inline fn Issue.heading(self, hour: Hour) -> Heading {
 Series is Ordered
 Bulletin is Ordered
 Heading is Ordered
-
-pub fn is_capital(byte: u8) -> Bool { byte is 'A'..='Z' }
 
 // In a shape, `a` stands for any capital and `n` for any digit.
 fn has_shape(word: [u8], shape: [u8]) -> Bool {

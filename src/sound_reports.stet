@@ -5,13 +5,12 @@ part proofs/sound_reports
 
 import ./blocks { block_size }
 import ./cuts { follows_name, is_cut_after, is_one_part }
-import ./heading { Hour, Issue, is_capital }
+import ./heading { Hour, Issue }
 import ./piece { Heard, SoundPiece, Station }
 import ./shapes { Shape, fits_groups, group_size }
 import ./station_list { StationList }
+import ./syntax { ends_line, report_goes_on }
 import ./words
-
-pub const blank = ascii_set(" \t\r")
 
 // Whether `lines[start..end]` stays in one part, and ends where a report or its line does.
 pub spec fn are_passed(lines: [u8], start: Int, end: Int) -> Bool {
@@ -156,22 +155,4 @@ inline fn is_station(name: u32) -> Bool {
   claim result == every k in 0..4 { name.le_bytes()[k] is 'A'..='Z' }
 
   (~name & (name +% 0x3f3f_3f3f) & ~(name +% 0x2525_2525) & 0x8080_8080) == 0x8080_8080
-}
-
-pub inline fn ends_line(lines: [u8], at: Size) -> Bool {
-  lines.get(at) is none | some('\n') or lines.slice(at, at + 2) == "\r\n".bytes
-}
-
-// Whether the end mark before `at` is only noise in the middle of a report. It is if a digit or a
-// dot comes before the next line, part, station or heading. Those last two begin with three
-// capitals.
-pub fn report_goes_on(lines: [u8], at: Size) -> Bool {
-  var capitals = 0
-  for byte in lines[at..] {
-    if byte is '0'..='9' | '.' { return true }
-    capitals = if is_capital(byte) { capitals + 1 } else { 0 }
-    if byte is '\n' | '<' or capitals == 3 { break }
-  }
-
-  false
 }

@@ -1,4 +1,4 @@
-import ./heading { is_capital }
+import ./syntax { is_capital }
 
 test "a station's name is four capitals, whatever byte is in any one place" {
   var name = copy each("AAAA", "ZZZZ").bytes

@@ -1,7 +1,7 @@
 // The list of stations, which says which series carry each one and how often.
-import ./heading { Hour, Series, is_capital }
+import ./heading { Hour, Series }
 import ./piece { Heard, Station }
-import ./sound_reports { blank }
+import ./syntax { blank, is_capital }
 
 // In hours.
 type Interval = u8 where it is 1 | 3 | 6 | 12 | 24
