@@ -13,7 +13,7 @@ import ./scanner
 import ./sound_reports
 import ./spelling
 import ./station_list { StationList }
-import ./syntax { blank, ends_line, is_capital, report_goes_on }
+import ./syntax { blank, closes_report, ends_line, is_capital, report_goes_on }
 import ./words { are_blanks, ends_in_word, is_blank, words_in }
 
 // A point in the feed.
@@ -44,11 +44,9 @@ inline fn Span.is_blank_until(self, lines: [u8], at: Size) -> Bool {
   not @resumes and lines.skip(@start, blank) == at
 }
 
-// Whether the separator at `lines[at]` closes it. One that comes right after a station's name, or
-// in the middle of a report, is only noise.
-inline fn Span.is_closed_at(self, lines: [u8], at: Size) -> Bool {
-  // It only looks ahead from a report, so that a line of separators isn't searched once for each.
-  @station is none or not (@is_blank_until(lines, at) or report_goes_on(lines, at + 1))
+// Whether it's a report, and has more than its station's name before `lines[at]`.
+inline fn Span.has_content_before(self, lines: [u8], at: Size) -> Bool {
+  @station is not none and not @is_blank_until(lines, at)
 }
 
 spec fn are_cut_from(lines: [u8], first: Heading?, events: [Event]) -> Bool {
@@ -117,7 +115,10 @@ pub fn Cutter.read(edit self, lines: [u8]) -> List<Event> {
       continue
     }
 
-    is_closed = found.kind is :separator and span.is_closed_at(lines, found.start)
+    // It only looks ahead from a report, so that a line of separators isn't searched once for each.
+    is_closed = found.kind is :separator
+      and span.has_content_before(lines, found.start)
+      and closes_report(lines, found.start)
     @end_span(span, lines, found.start, if is_closed { :closed } else { :cut })
     proof cuts.stays_open(lines, found.start, found.end)
     span = Span { start: found.end }
@@ -301,7 +302,9 @@ fn Cutter.read_other_word(edit self, lines: [u8], start: Size, end: Size, edit s
   } else if could_be_group(word) {
     proof cuts.add_bad_group(lines, span.start, start, end, span.bad_groups)
     span.bad_groups += 1
-  } else if word == "NIL" and span.is_blank_until(lines, start) and closes_report(lines, end) {
+  } else if word == "NIL"
+      and span.is_blank_until(lines, start)
+      and closes_report(lines, lines.skip(end, blank)) {
     @end_span(span, lines, start, :nil)
     span = Span { start: end }
   } else {
@@ -310,18 +313,12 @@ fn Cutter.read_other_word(edit self, lines: [u8], start: Size, end: Size, edit s
   }
 }
 
-// Whether a separator comes next, after any blanks, and isn't only noise.
-fn closes_report(lines: [u8], at: Size) -> Bool {
-  mark = lines.skip(at, blank)
-  lines.get(mark) == '=' and not report_goes_on(lines, mark + 1)
-}
-
 // Ends the span just before `lines[end]`.
 fn Cutter.end_span(edit self, span: Span, lines: [u8], end: Size, ending: Ending) {
   proved require span.reaches(lines, end) and has_ending(lines, end, ending)
   proved require if ending is :nil { not span.resumes and are_blanks(lines, span.start, end) }
-  proved require if span.station is not none and ending is :closed | :continued {
-    span.resumes or not are_blanks(lines, span.start, end)
+  proved require if ending is :closed | :continued {
+    span.station is not none and (span.resumes or not are_blanks(lines, span.start, end))
   }
 
   claim @goes_on_from(old self, lines, span.start, end)
@@ -331,12 +328,13 @@ fn Cutter.end_span(edit self, span: Span, lines: [u8], end: Size, ending: Ending
 
   (text_start, text_end) = without_blanks(lines, span.start, end)
   text = lines[text_start..text_end]
-  is_bare = span.station is none and text.is_empty() and ending is not :closed
+  has_separator = lines.get(end) == '='
+  is_bare = span.station is none and text.is_empty() and not has_separator
   if not is_bare { @bare_signal_line = none }
   proof cuts.stays_open(lines, span.start, end)
   proof headings_end_span(lines, span, text_start, text_end, end)
   station = span.station else {
-    @read_other_text(text, text_end, ending)
+    @read_other_text(text, text_end, has_separator)
     proof cuts.opens(lines, text_start, text_end)
     proof cuts.stays_open(lines, text_end, end)
     return
@@ -377,7 +375,7 @@ inline fn without_blanks(lines: [u8], start: Size, end: Size) -> (Size, Size) {
   (first, first + lines[first..end].trim_end_chars(blank).size)
 }
 
-fn Cutter.read_other_text(edit self, text: [u8], end: Size, ending: Ending) {
+fn Cutter.read_other_text(edit self, text: [u8], end: Size, has_separator: Bool) {
   claim @adds_no_piece_to(old self)
   claim if @open is some(open) {
     spelling.ends_with(text, open) or (old @open == open and not text.has('/'))
@@ -393,7 +391,10 @@ fn Cutter.read_other_text(edit self, text: [u8], end: Size, ending: Ending) {
   (noise, found) = heading.parse_at_end(text) else {
     @note(damage.unreadable(text))
     @skipped_text = true
-    if could_be_heading(text, ending) and @open.take() is some(open) { @note(:abandoned(open)) }
+    if could_be_heading(text, has_separator) and @open.take() is some(open) {
+      @note(:abandoned(open))
+    }
+
     return
   }
 
@@ -429,21 +430,29 @@ fn count_non_digits(text: [u8]) -> Int {
   text.count(byte => not byte.is_digit() and not blank.has(byte))
 }
 
+// Up to this many bytes that aren't digits or blanks are a speck of noise. One more may be the
+// three capitals that begin a heading, or what one fault leaves of a station's name.
+const speck_size = 2
+
 // A station's name with one fault in it fails this test, and so does each word of a heading. So
 // does the end of a name or of a heading, which a dropout may join to the start of a group.
 fn could_be_group(word: [u8]) -> Bool {
   claim if result { not has_sign_of_name(word) and not word.has('/') }
 
-  count_non_digits(word) <= 2
+  count_non_digits(word) <= speck_size
     and word.any(byte => byte.is_digit())
     and not is_capital(word[word.size - 1])
     and not word.has('/')
 }
 
-// Whether unreadable text is more than a speck of noise, a report with a damaged name, or a damaged
-// NIL. Only a heading has a slash.
-fn could_be_heading(text: [u8], ending: Ending) -> Bool {
-  text.has('/') or count_non_digits(text.replace("NIL", "")) > if ending is :closed { 6 } else { 2 }
+const name_size = "EGLL".size
+
+// Whether unreadable text is more than a speck of noise. If a separator follows, it's likelier to
+// be a report with a damaged name, so it may have a name's bytes too. Nor is the word of a damaged
+// NIL counted. Only a heading has a slash.
+fn could_be_heading(text: [u8], has_separator: Bool) -> Bool {
+  allowed = if has_separator { name_size + speck_size } else { speck_size }
+  text.has('/') or count_non_digits(text.replace("NIL", "")) > allowed
 }
 
 // The groups have no blank at either end.

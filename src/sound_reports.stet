@@ -9,7 +9,7 @@ import ./heading { Hour, Issue }
 import ./piece { Heard, SoundPiece, Station }
 import ./shapes { Shape, fits_groups, group_size }
 import ./station_list { StationList }
-import ./syntax { ends_line, report_goes_on }
+import ./syntax { closes_report, ends_line }
 import ./words
 
 // Whether `lines[start..end]` stays in one part, and ends where a report or its line does.
@@ -55,7 +55,7 @@ pub inline fn skim<E>(
 
     mark = groups_start + size
     is_continued = lines.le32(mark) == dots and ends_line(lines, mark + 4)
-    is_closed = lines.get(mark) == '=' and not report_goes_on(lines, mark + 1)
+    is_closed = closes_report(lines, mark)
     if not is_continued and not is_closed { break }
 
     station = Station { name: lines.load_le32(at).le_bytes() }

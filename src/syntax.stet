@@ -10,6 +10,11 @@ pub inline fn ends_line(lines: [u8], at: Size) -> Bool {
   lines.get(at) is none | some('\n') or lines.slice(at, at + 2) == "\r\n".bytes
 }
 
+// Whether `lines[at]` is a separator that ends a report, and isn't only noise in the middle of one.
+pub inline fn closes_report(lines: [u8], at: Size) -> Bool {
+  lines.get(at) == '=' and not report_goes_on(lines, at + 1)
+}
+
 // Whether the end mark before `at` is only noise in the middle of a report. It is if a digit or a
 // dot comes before the next line, part, station or heading. Those last two begin with three
 // capitals.
