@@ -6,7 +6,7 @@ part proofs/cutter
 
 import ./cuts { follows_name, has_ending, has_sign_of_name, is_cut_from, is_one_report, is_open_at }
 import ./damage { Damage }
-import ./heading { Heading, usual_size }
+import ./heading { Heading, can_be_outstanding, usual_size }
 import ./piece { Ending, Heard, Piece, Station, is_group }
 import ./plain_scanner { Boundary, are_boundaries, is_boundary, is_break, is_mark_at }
 import ./scanner
@@ -235,8 +235,8 @@ fn Cutter.read_signal(edit self, is_start: Bool) {
   if is_start {
     @close_unended()
   } else if @open.take() is some(heading) and not @skipped_text {
-    // A FIRST is never outstanding, and an event for each of its parts would slow every feed.
-    if heading.bulletin.revision > 0 { @events.push(:read_through(heading)) }
+    // Nothing else needs this event, and one for every part would slow every feed.
+    if can_be_outstanding(heading.bulletin.revision) { @events.push(:read_through(heading)) }
   }
 
   @saw_start_signal = is_start

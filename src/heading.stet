@@ -41,6 +41,9 @@ pub fn Hour.next(self) -> Hour? {
 // The original is 0, and its corrections count up from 1 in the order that they were issued.
 pub type Revision = u8 where it <= 99
 
+// A FIRST replaces nothing, so its loss can't leave a report out of date.
+pub inline fn can_be_outstanding(revision: Revision) -> Bool { revision > 0 }
+
 pub type Part = u8 where 1 <= it <= 99
 
 // What all the parts of one bulletin share. Bulletins sort by hour, and then in issued order.

@@ -1,14 +1,15 @@
 // Works out which of an hour's corrections haven't all come, once the feed has ended.
-import ./heading { Hour, Issue, Revision, Series, revision_names }
+import ./heading { Hour, Issue, Revision, Series, can_be_outstanding, revision_names }
 import ./piece { Kept }
 import ./report { Report }
 import ./roster { Roster }
 
-// How much of a correction came. It's whole if each part of each of its bulletins was read through.
-type Arrival = absent | whole | partial
+// How much of a revision came. It's settled if each part of each of its bulletins was read through,
+// or if it can't be outstanding.
+type Arrival = absent | settled | partial
 
-// Each series' arrivals are by revision, up to the highest that came. A FIRST is never outstanding,
-// so it counts as whole. A series with nothing outstanding is left out.
+// Each series' arrivals are by revision, up to the highest that came. A series with nothing
+// outstanding is left out.
 pub type Outstanding { by_series: Map<Series, List<Arrival>> = Map() }
 
 pub fn Outstanding.new() -> Outstanding { Outstanding {} }
@@ -31,16 +32,21 @@ pub fn by_hour(roster: Roster) -> Map<Hour, Outstanding> {
   var hours = Map<Hour, Outstanding>()
   for hour in roster.sorted_hours() {
     var by_series = Map<Series, List<Arrival>>()
-    roster.each_correction(hour, (bulletin, is_whole) => {
-      edit arrivals = by_series.get_or_insert(bulletin.series, [:whole])
-      arrivals.grow_to(bulletin.revision + 1, :absent)
+    roster.each_bulletin(hour, (bulletin, is_whole) => {
+      if not can_be_outstanding(bulletin.revision) { return }
+
+      edit arrivals = by_series.get_or_insert(bulletin.series, [])
+      for revision in arrivals.size..=bulletin.revision {
+        arrivals.push(if can_be_outstanding(u8(revision)) { :absent } else { :settled })
+      }
+
       edit arrival = arrivals[bulletin.revision]
       if arrival is not :partial {
-        arrival = if is_whole { :whole } else { :partial }
+        arrival = if is_whole { :settled } else { :partial }
       }
     })
 
-    gaps = by_series.filter((_, arrivals) => arrivals.any(arrival => arrival is not :whole))
+    gaps = by_series.filter((_, arrivals) => arrivals.any(arrival => arrival is not :settled))
     if not gaps.is_empty() { hours[hour] = Outstanding { by_series: gaps } }
   }
 
@@ -104,7 +110,7 @@ inline fn Outstanding.first_after(self, series: Series, revision: Revision) -> R
   if @by_series.is_empty() { return none }
   arrivals = try @by_series.get(series)
   for later in revision + 1..arrivals.size {
-    if arrivals[later] is not :whole { return u8(later) }
+    if arrivals[later] is not :settled { return u8(later) }
   }
 
   none

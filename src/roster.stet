@@ -1,4 +1,4 @@
-// Notes which parts of each bulletin have come, and which of a correction's were read through.
+// Notes which parts of each bulletin have come, and which the cutter found to be read through.
 import ./heading { Bulletin, Heading, Hour, Issue, Part }
 
 // Bit n stands for part n.
@@ -45,15 +45,12 @@ pub fn Roster.unfinished(self) -> List<Tally> {
   @sorted_hours().flat_map(hour => @tallies(hour, 1))
 }
 
-// Passes on each of the hour's bulletins that's a correction, and whether some copy of each of its
-// parts was read through.
-pub fn Roster.each_correction(self, hour: Hour, handle: fn(Bulletin, Bool)) {
+// Passes on each of the hour's bulletins, and whether all its parts were noted as read through.
+pub fn Roster.each_bulletin(self, hour: Hour, handle: fn(Bulletin, Bool)) {
   bulletins = @hours.get(hour) else return
   for issue, heard in bulletins {
     bulletin = issue.heading(hour).bulletin
-    if bulletin.revision > 0 {
-      handle(bulletin, count_missing(bulletin, heard.read_through) == 0)
-    }
+    handle(bulletin, count_missing(bulletin, heard.read_through) == 0)
   }
 }
 
