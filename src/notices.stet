@@ -26,7 +26,7 @@ fn Notices.add(edit self, message: Str) {
 
 // Lists the reports that are disputed or never joined up, once every piece has been filed.
 pub fn Notices.list_unsettled(edit self, take reports: List<Unsettled>) {
-  reports.sort_by(found => (found.line, found.station.name.load_be32(0), found.is_disputed))
+  reports.sort_by(found => (found.line, found.station.sort_key(), found.is_disputed))
   for found in reports { @add_damage(found.line, "{found.damage()}") }
   @flush()
 }

@@ -9,6 +9,10 @@ pub Station is Shown {
   fn text(self) -> Text { @name.utf8_lossy() }
 }
 
+// A number that sorts as the names do, since the first letter is its highest byte. It's quicker to
+// compare than four letters are.
+pub inline fn Station.sort_key(self) -> u32 { @name.load_be32(0) }
+
 pub type Ending =
   | closed     // by its separator
   | nil        // by `NIL` and a separator, with nothing else after the station's name

@@ -38,11 +38,11 @@ inline fn add_part(edit parts: PartSet, part: Part) { parts[part / 32] |= u32(1)
 pub fn Roster.sorted_hours(self) -> List<Hour> { @hours.keys().sorted() }
 
 // The hour's bulletins, in issued order.
-pub fn Roster.bulletins(self, hour: Hour) -> List<Tally> { @tallies(hour, 0) }
+pub fn Roster.bulletins(self, hour: Hour) -> List<Tally> { @tallies(hour, only_unfinished: false) }
 
 // The bulletins that lack a part, by hour and then in issued order.
 pub fn Roster.unfinished(self) -> List<Tally> {
-  @sorted_hours().flat_map(hour => @tallies(hour, 1))
+  @sorted_hours().flat_map(hour => @tallies(hour, only_unfinished: true))
 }
 
 // Passes on each of the hour's bulletins, and whether all its parts were noted as read through.
@@ -58,12 +58,12 @@ fn count_missing(bulletin: Bulletin, heard: PartSet) -> Int {
   bulletin.parts - heard.sum(bits => bits.count_ones())
 }
 
-fn Roster.tallies(self, hour: Hour, least_missing: Int) -> List<Tally> {
+fn Roster.tallies(self, hour: Hour, only_unfinished: Bool) -> List<Tally> {
   var found = List<Tally>()
   bulletins = @hours.get(hour) else return found
   for issue, heard in bulletins {
     bulletin = issue.heading(hour).bulletin
-    if count_missing(bulletin, heard.came) < least_missing { continue }
+    if only_unfinished and count_missing(bulletin, heard.came) == 0 { continue }
 
     var missing = List<Part>()
     for part in 1..=bulletin.parts {

@@ -60,7 +60,7 @@ pub fn StationList.sorted_stations(self) -> List<Station> {
     result.count(listed => listed == station) == Int(@names(station))
   }
 
-  @stations.keys().sorted_by(station => station.name.load_be32(0))
+  @stations.keys().sorted_by(station => station.sort_key())
 }
 
 pub fn StationList.is_due(self, station: Station, hour: Hour) -> Bool {

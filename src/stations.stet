@@ -138,7 +138,7 @@ pub fn Stations.order(self) -> List<u32> {
 
   var order = List.filled_by(@links.size, number => u32(number))
   if order.size < 100 {
-    order.sort_by_int(number => @at(number).name.load_be32(0))
+    order.sort_by_int(number => @at(number).sort_key())
     return order
   }
 
