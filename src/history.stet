@@ -256,7 +256,9 @@ pub fn History.effect_of(self, piece: Piece) -> Effect {
 }
 
 // The harm that must never happen: whatever came before a correction, and whatever comes after it,
-// nothing that was issued earlier is current again. Only the prover and the tests call this.
+// nothing that was issued earlier is current again. `piece_stands` only says that the default view
+// has a line with that issue or a later one. This says that it's ranked first, which the roll call
+// and the changes go by too. Only the prover and the tests call this.
 pub fn correction_stands(take history: History, correction: Piece, late: [Piece]) -> Bool {
   claim result
 

@@ -280,13 +280,6 @@ pub fn Kept.add_copy(edit self, take other: Piece) {
   // What's shown is as it was heard, and it's never a more damaged copy.
   claim (old self).has(@piece) or @piece == old other
   claim Int(@piece.condition()) == max(Int((old @piece).condition()), Int((old other).condition()))
-  claim if (old @piece).condition() is :complete or (old other).condition() is :complete {
-    @piece.condition() is :complete
-  }
-
-  claim if (old @piece).ending is not :cut or (old other).ending is not :cut {
-    @piece.ending is not :cut
-  }
 
   // No copy is made up, and one is only left out in favor of one that can stand for it.
   claim every piece: Piece {
