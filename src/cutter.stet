@@ -122,6 +122,7 @@ pub fn Cutter.read(edit self, lines: [u8]) -> List<Event> {
     @end_span(span, lines, found.start, if is_closed { :closed } else { :cut })
     proof cuts.stays_open(lines, found.start, found.end)
     span = Span { start: found.end }
+    if found.kind is :separator { @bare_signal_line = none }
     if found.kind is :line_end { @line += 1 }
     if found.kind is :start_signal | :end_signal { @read_signal(found.kind is :start_signal) }
   }
@@ -328,13 +329,12 @@ fn Cutter.end_span(edit self, span: Span, lines: [u8], end: Size, ending: Ending
 
   (text_start, text_end) = without_blanks(lines, span.start, end)
   text = lines[text_start..text_end]
-  has_separator = lines.get(end) == '='
-  is_bare = span.station is none and text.is_empty() and not has_separator
+  is_bare = span.station is none and text.is_empty()
   if not is_bare { @bare_signal_line = none }
   proof cuts.stays_open(lines, span.start, end)
   proof headings_end_span(lines, span, text_start, text_end, end)
   station = span.station else {
-    @read_other_text(text, text_end, has_separator)
+    @read_other_text(text, text_end, has_separator: lines.get(end) == '=')
     proof cuts.opens(lines, text_start, text_end)
     proof cuts.stays_open(lines, text_end, end)
     return

@@ -190,7 +190,7 @@ pub fn History.reports(self) -> List<Report> {
 
 // The same reports, as the station's entry gives them. The current one is compared with the rest,
 // so it may also be disputed from another series or part.
-pub fn History.entry(self) -> List<Report> {
+pub inline fn History.entry(self) -> List<Report> {
   claim every listed in result { report.is_run_of(listed.pieces, @pieces) }
   claim every kept in @pieces {
     (any listed in result { listed.bulletin() == kept.piece.heading.bulletin })
@@ -200,7 +200,7 @@ pub fn History.entry(self) -> List<Report> {
   claim report.starts_complete(@reports()) == (result.first()?.label() == :complete)
 
   var reports = @reports()
-  if not reports.is_empty() { reports[0] = reports[0].compared_with(reports[1..]) }
+  if reports.size > 1 { reports[0] = reports[0].compared_with(reports[1..]) }
   reports
 }
 

@@ -280,17 +280,16 @@ pub fn Ledger.unsettled(self) -> List<Unsettled> {
   found
 }
 
+// A piece that was cut or garbled has been listed already, when it was read.
 inline fn add_if_unsettled(edit found: List<Unsettled>, listed: Report) {
-  label = listed.label()
-  was_cut = listed.pieces.any(kept => kept.piece.ending is :cut)
-  if label is :disputed or (label is :truncated and not was_cut) {
-    first = listed.pieces[0].piece
-    found.push(Unsettled {
-      line: first.line,
-      station: first.station,
-      is_disputed: label is :disputed,
-    })
+  is_disputed = match listed.label() {
+    :disputed => true
+    :truncated if listed.pieces.all(kept => kept.piece.ending is not :cut) => false
+    :truncated | :garbled | :complete => return
   }
+
+  first = listed.pieces[0].piece
+  found.push(Unsettled { line: first.line, station: first.station, is_disputed })
 }
 
 // Passes on the history of the station with this number, even if it's kept as a lone report.

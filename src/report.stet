@@ -113,6 +113,7 @@ pub fn join(pieces: [Kept]) -> List<Report> {
   }
 
   var reports = List<Report>(), start = 0
+  reports.reserve_exact(pieces.size)
   for at in 0..pieces.size {
     invariant 0 <= start <= at and (start == at or at < pieces.size)
     invariant start == at or every joined in start..=at { pieces[joined].piece.ending is not :nil }
@@ -176,7 +177,7 @@ pub inline fn Report.label(self) -> Label {
 // Whether the first of these is whole and sound, and neither a copy nor any of the rest disputes
 // it.
 pub spec fn starts_complete(reports: [Report]) -> Bool {
-  reports.size > 0
-    and reports[0].condition() is :complete
-    and reports[0].compared_with(reports[1..]).rival_line() is none
+  first = reports.first() else return false
+  current = if reports.size == 1 { first } else { first.compared_with(reports[1..]) }
+  first.condition() is :complete and current.rival_line() is none
 }
