@@ -1,12 +1,14 @@
 # Weather Bulletin Assembler
 
-Cuts a noisy feed into coded weather bulletins, joins their parts, and prints the current report for
-each station and hour with its history. SIMD masks find the marks and the words that aren't five
-digits, 64 bytes at a time.
+Forecasters receive a continuous feed of coded weather bulletins over a noisy line. Bulletins are
+repeated, their parts come late, their end marks go missing, and corrections may arrive before the
+reports that they correct. This command reads such a feed, puts the bulletins back together, and prints
+the current report for each station and hour, with the reports that it replaced. It labels every
+report that it can see is damaged, and it can say which stations are still to be heard from.
 
 ## Running it
-In this feed a correction never closes, and its original arrives late, with its parts out of order
-and a report broken off.
+Build the command, and give it a feed on standard input or as a file. In this feed a correction never
+closes. Its original arrives late, with its parts out of order and a report broken off.
 
 ```sh
 stet build -o tmp/bulletins
@@ -25,15 +27,37 @@ FEED
 ```text
 bulletins: line 3: GBR01 2027-01-07T12Z COR01 PT01/01 never closed
 bulletins: line 7: the report from EGCC is truncated
-2027-01-07T12Z EGCC FIRST truncated 10098 [200] ... (GBR01, line 7)
+2027-01-07T12Z EGCC FIRST truncated 10098 [200] ... (GBR01, line 7, COR01 outstanding)
 2027-01-07T12Z EGLL COR01 complete  10112 20087 39990 (GBR01, line 2)
                 was FIRST complete  10112 20087 39984 (GBR01, line 7)
-2027-01-07T12Z EGPH FIRST complete  10054 20031 39871 (GBR01, line 8+4)
+2027-01-07T12Z EGPH FIRST complete  10054 20031 39871 (GBR01, line 8+4, COR01 outstanding)
 ```
 
-It reads standard input, or the file that you name. A file of over 128 KB is *replayed*: it's read
-twice on all cores, first to list its damage and find each hour's parts, and then an hour at a time.
+The first two lines list the feed's damage, on standard error. Then each station has an **entry** for
+the hour. EGLL's correction is current, though its original came later. EGPH's report was joined from
+lines 8 and 4. The correction never closed, so it may have had more stations in it, and EGCC and EGPH
+are marked `COR01 outstanding`.
 
+## The feed's format
+- A **bulletin** is sent in one or more parts. Each **part** is a start signal `<`, a heading, some
+  reports, and an end signal `>`. A part may be repeated, and each time that it comes is a **copy**.
+- A **heading** is four words on one line. They are the **series** (three capitals and two digits), the
+  hour in UTC, the **revision**, and the part's number, as in `PT01/02`. The revision is `FIRST` for
+  the original, and then `COR01` to `COR99` in the order of issue.
+- A **report** is on one line. It has a **station** (four capitals), one or more **groups** of five
+  digits, and the separator `=`.
+- A **NIL** says that a station has nothing to report. It has just the word `NIL` between its station
+  and its `=`, as in `EGPH NIL=`. Anywhere else that word is noise, but it's no sign of a lost heading.
+- A report may be **split** between two groups. It ends with the word `...` in one part. In the next it
+  has its station again, and then `...` and the rest.
+- A **correction** replaces the whole report of each station that it names, and leaves the others.
+- Spaces, tabs and carriage returns separate words.
+
+A **piece** is as much of a station's report as one copy of one part holds, which is usually all of it.
+A piece is **sound** if it's a NIL, or if it ends with its `=` or `...` and each of its groups is five
+digits. NOTES.md says how noise is handled.
+
+## Options and exit codes
 | Option | What it prints |
 |-|-|
 | `--show reports` | At the feed's end, each current report, with those that it replaced below it. This is the default. |
@@ -45,12 +69,20 @@ twice on all cores, first to list its damage and find each hour's parts, and the
 | `--hours FIRST..LAST` | The roll call for each of these hours, both ends included. One hour may be given alone. |
 | `-q`, `--quiet` | No list of the feed's damage on standard error. |
 
+The command reads standard input unless you name a file. A file of over 128 KB is **replayed**: it's
+read twice on all cores, first to list its damage and find each hour's parts, and then an hour at a time.
+
 It exits with 1 if there was damage to list, though it still prints all that it could read. It exits
 with 2 for a wrong option, a bad list, a file that it can't read or output that it can't write.
 
 If reading fails after some bytes have come, as when a socket is reset, every view first prints and
 lists just what it would if the feed had ended there. Then it gives the error and exits with 2, even
 for a roll call. A replay stops at the failure, since its file can be read again.
+
+## Reading an entry
+A report's line gives its hour, station, revision, label and groups. In parentheses are its series, the
+lines of the feed that it came from, and the number of copies if there were several. Each report that
+it replaced follows on a `was` line.
 
 | Label | Meaning |
 |-|-|
@@ -59,6 +91,7 @@ for a roll call. A replay stops at the failure, since its file can be read again
 | `garbled` | Some groups aren't five digits. They're in brackets. |
 | `truncated` | It lacks its start, its end or a part. `...` shows where. |
 
+### Copies that differ
 Sound copies of a station's piece of one part are the same **version** if they have the same groups
 and `...` marks. Of the versions that fit the other parts best, the one with the most copies is shown.
 Each other one gets an `or` line right under its report, in every view that has reports.
@@ -68,17 +101,18 @@ Each other one gets an `or` line right under its report, in every view that has 
                           or        10112 20087 10054 20031 (line 2)
 ```
 
-A **NIL** says that a station has nothing to report. It's `complete`, and prints `NIL` where the groups
-would be. It gives way if another part or bulletin of the same revision has a **real** report, which is
-any but a NIL or a truncated one with no good group. Neither disputes the other. Otherwise it's treated
-as any sound report is, so it's a version among copies of one part, and a NIL in a correction replaces
-the original's figures.
+### NILs
+A NIL is `complete`, and prints `NIL` where the groups would be. It gives way if another part or
+bulletin of the same revision has a **real** report, which is any but a NIL or a truncated one with no
+good group. Neither disputes the other. Otherwise it's treated as any sound report is, so it's a version
+among copies of one part, and a NIL in a correction replaces the original's figures.
 
 ```text
 2027-01-07T12Z EGCC FIRST garbled   [1#098] (GBR01, line 2)
                 was FIRST complete  NIL (GBR06, line 7)
 ```
 
+### Outstanding corrections
 A copy of a part is **read through** if it's read from its heading to its `>`, with no text between
 them skipped as unreadable. A garbled or truncated report doesn't itself count against it.
 
@@ -88,8 +122,8 @@ never came are listed as damage.
 
 The default view names the lowest that may replace a current report, and leaves the label as it is.
 That's any later revision in a series that has a report from that station and hour, unless it's
-misfiled there. A tie goes to the current report's series, or else to the first by name. Another
-series is named in the note, as in `COR01 outstanding in GBR06`.
+misfiled there (see below). A tie goes to the current report's series, or else to the first by name.
+Another series is named in the note, as in `COR01 outstanding in GBR06`.
 
 ```text
 bulletins: GBR01 2027-01-07T12Z lacks COR01
@@ -97,23 +131,40 @@ bulletins: GBR01 2027-01-07T12Z lacks COR01
 ```
 
 ## The list of stations
+The file that you give to `--stations` says which stations are expected in each series.
+
 Each line has a series, an interval (`1h`, `3h`, `6h`, `12h` or `24h`) and its stations. They're
 **due** in that series at each UTC hour that's a multiple of the interval. A series or a station may
 be on several lines, but not the two together. Blank lines are skipped, and so are those whose first
 word begins with `#`. Any other line is refused with its number.
-
-```text
-# Britain
-GBR01 1h EGCC EGLL EGPH
-GBR06 6h EGPH
-FRA01 1h LFPG
-```
 
 A report is **misfiled** if the list names its station or its series, but never the two together,
 as when a dropout swallows a heading. It's never current, never disputes the current report, and is
 never a change. It comes last in its station's entry, and each copy is listed as damage when it's
 read. `--show bulletins` still prints it under the heading that it came with.
 
+In this feed, the end of a French correction was lost with the heading of a British one.
+
+```sh
+cat > tmp/stations.txt <<'LIST'
+# Britain
+GBR01 1h EGCC EGLL EGPH
+GBR06 6h EGPH
+FRA01 1h LFPG
+LIST
+cat > tmp/feed.txt <<'FEED'
+< GBR01 2027-01-07T12Z FIRST PT01/01
+EGLL 10112 20087=
+EGCC 10098=
+>
+< FRA01 2027-01-07T12Z COR01 PT01/01
+LFPG 10131=
+EGLL 10099 20001=
+EGPH 10054=
+>
+FEED
+tmp/bulletins --stations tmp/stations.txt tmp/feed.txt
+```
 ```text
 bulletins: line 7: EGLL isn't listed in FRA01
 bulletins: line 8: EGPH isn't listed in FRA01
@@ -125,9 +176,13 @@ bulletins: line 8: EGPH isn't listed in FRA01
 2027-01-07T12Z LFPG COR01 complete  10131 (FRA01, line 6)
 ```
 
-For that feed, `--stations LIST --show missing --hours 2027-01-07T12Z` prints this roll call. Each
-station that's **wanting** has the series in which it's due, and the first reason that applies.
+### The roll call
+The roll call names each due station that's still **wanting**. It gives the first reason in the table
+that applies, and the series in which the station is due. This is the roll call of the feed above.
 
+```sh
+tmp/bulletins -q --stations tmp/stations.txt --show missing --hours 2027-01-07T12Z tmp/feed.txt
+```
 ```text
 2027-01-07T12Z EGLL COR01 misfiled (GBR01)
 2027-01-07T12Z EGPH missing (GBR01, GBR06)
@@ -145,27 +200,9 @@ The other due stations are **in hand**, whichever of their listed series carried
 roll call lists damage as the default view does. But it exits with 1 if any station is wanting, and
 otherwise with 0, whatever the damage.
 
-A script that asks for repeats until the roll call exits with 0 needs a limit of its own. If an
-original lands under another series' COR02, its own series may never issue one, and then no repeat
-clears `COR02 misfiled`.
-
-## The code
-- A **bulletin** is sent in parts. Each is a start signal `<`, a heading, reports, and an end signal `>`.
-- A **heading** is four words on one line: the series (three capitals and two digits), the hour in
-  UTC, `FIRST` or `COR01` to `COR99` in the order of issue, and the part, as in `PT01/02`.
-- A **report** is on one line: a station (four capitals), one or more groups of five digits, and the
-  separator `=`.
-- A **NIL** has just the word `NIL` between its station and its `=`, as in `EGPH NIL=`. Anywhere else
-  that word is noise, but it's no sign of a lost heading.
-- A report that's **split** between two groups ends with the word `...` in one part. In the next it
-  has its station again, and then `...` and the rest.
-- A **correction** replaces the whole report of each station that it names, and leaves the others.
-- Spaces, tabs and carriage returns separate words.
-
-NOTES.md says how noise is handled.
-
-### What can't be noticed
-The code has no checksum, so this noise can pass for a sound feed:
+## Limits
+### Noise that can't be noticed
+The format has no checksum, so this noise can pass for a sound feed:
 - One digit or letter is changed to another, or two names or headings are spliced into a third.
 - Whole groups are dropped, or noise puts a `=` and then a line end or a `<` between two groups.
   The shortened report is labeled `complete`.
@@ -177,25 +214,53 @@ The code has no checksum, so this noise can pass for a sound feed:
   stations shows that they're misfiled, unless it has them in that series too, or names neither.
   Since the letters `NIL` are no sign of a heading, a series such as NIL01 is lost this way more easily.
 
-Otherwise such a copy is only caught if one that differs is filed under the same station and
-heading. Then both are printed, but the wrong one may still win the vote.
+Such a copy is only caught if a sound one that differs is filed under the same station and heading.
+Then both are printed, but the wrong one may still win the vote.
 
-The loss of a series' last correction may leave no trace, since only a higher-numbered one shows that
-it was issued. The reports that it replaced then read as current, with no warning.
+### When a wrong report can look current
+- A wrong digit in a heading, such as COR71 for COR01, hides the corrections that are issued after it.
+  They're printed as `was` lines, and the roll call passes the stations that it named. The list of
+  damage only says that the corrections in between never came.
+- A shortened copy that looks sound is `complete`, even if longer copies came damaged. Their other
+  groups aren't printed, and they count among its copies, so `3 copies` needn't mean that three agreed.
+- The loss of a series' last correction may leave no trace, since only a higher-numbered one shows that
+  it was issued. The reports that it replaced then read as current, with no warning.
+- A stray `>` or an unreadable heading can hide a loss from the roll call. A copy that a stray `>` ends
+  early counts as read through, and one whose heading can't be read isn't known to be a correction.
+  Only the list of damage shows the reports that were skipped.
 
-A stray `>` or an unreadable heading can still hide a loss from the roll call. A copy that a stray `>`
-ends early counts as read through, and one whose heading can't be read isn't known to be a correction.
-Only the list of damage shows the reports that were skipped.
+### When a little noise costs a good report
+- A group with a slash, such as `2008/`, is taken for what's left of a heading. It truncates its report,
+  and the rest of that copy of the part is skipped.
+- If the next part has a NIL from the same station, one copy with a stray `...` at its end beats several
+  good ones. The current report is then `truncated`, and the good copies are on an `or` line.
+
+### Relying on the roll call
+A script that asks for repeats until the roll call exits with 0 needs a limit of its own, since no
+repeat clears any of these:
+- A report stays `disputed`, however many good copies follow the one that differs.
+- A correction that noise made up stays outstanding, as when one copy has `PT01/07` for `PT01/01`.
+- If an original lands under another series' COR02, its own series may never issue one. Its station
+  then stays `COR02 misfiled`.
+
+Check that the roll call counts as many stations as you expect, too:
+- A list with no stations makes nothing misfiled, and passes the roll call with `0 of 0 in hand`.
+- A list whose lines end with only a carriage return is read as one line. If that begins with `#`, the
+  whole list is a comment.
+- If you give `--stations` more than once, only the last one counts.
 
 ## What's proved, and what's only tested
-The numbers are those of the rules in NOTES.md. The proofs are about the bytes that were received,
-for any bytes at all, in calls that return. They can't say what was sent: noise that removes a whole
-name or heading can still merge or misfile reports. That the program doesn't panic is only tested.
+There are proofs about five stages of the work: finding the marks, cutting out the pieces, filing them,
+printing them and calling the roll. This section says just what each one covers. How the stages are
+joined is only tested, and so is that the program doesn't panic.
 
-A **piece** is as much of a station's report as one copy of one part holds, which is usually all of it.
+The proofs are about the bytes that were received, for any bytes at all, in calls that return. They
+can't say what was sent: noise that removes a whole name or heading can still merge or misfile reports.
+The numbers below are those of the rules in NOTES.md.
 
-**Boundaries (6).** It's proved that the SIMD scanner finds exactly the boundaries that the plain
-one in src/plain_scanner.stet does, in any text.
+**Boundaries (6).** The scanner uses SIMD masks to find the marks and the words that aren't five
+digits, 64 bytes at a time. It's proved to find exactly the boundaries that the plain scanner in
+src/plain_scanner.stet does, in any text.
 
 **Cutting (2, 3, 4, 11).** These are proved of cutting whole lines into pieces. src/cuts.stet has
 the exact words.
@@ -230,6 +295,7 @@ Those ratings are only tested.
   report and its label are worked out from.
 
 **Printing (1, 3, 8, 11).** These are proved of the text that's made from an hour's pieces.
+src/printed.stet has the exact words.
 - By default, each station that was heard gets an entry. With `--show changes`, one is made whenever
   a station's report was issued after all its others, leaving aside the misfiled ones. A misfiled
   piece prints nothing there.
@@ -270,29 +336,18 @@ It's checked at run time that each report in a replay's second pass is from the 
 pass found there. The command fails if it isn't.
 
 ### The tests
-- Some judge the reports by what was really sent. They put nine kinds of one-byte fault at every
-  position of a sample, put short bursts of noise all through another and drop every stretch of it,
-  mix damaged repeats with a split report's parts, and send 2 MB with thousands of dropouts through
-  the built program. They leave out the noise that can't be noticed.
-- Others draw copies of a report's parts in any order and count the votes themselves, lose any parts
-  of a series' corrections, and search any text for start signals with nothing after them. One sends
-  600,000 versions of a report through the built program.
-- Each view is compared on generated feeds with the plain version in src/plain.tests, as a stream
-  and as a replay, with and without a generated list. That version shares the cutter and the history.
-  Its roll call is read from the text of its default view.
-- One mixes reports from other series into a station's own, and checks that they're all printed and
-  change no other line. Another sends a day from 10,000 listed stations through the built program,
-  with parts lost and misfiled, and judges the roll call by what was sent.
-- One sends NILs among sound and damaged reports in any order, and judges the entry by what was sent.
-  Another does so with half a million NILs and some figures, through the built program.
-- Two draw corrections whose copies are cut off or have text skipped, or that lack parts in several
-  series, send them in any order, and judge the roll call by what was sent.
-- Two put every one-byte fault in a NIL. It mustn't spoil a good copy, or cost the next report unless
-  the same fault in figures would.
-- One breaks the link at any byte of a generated feed, in every view. The built program is also given
-  a socket that's reset.
-- The built program's boundaries are compared with a regular expression on 4 MB of noise, and its
-  replay on several cores with its output from a pipe.
+Run `stet prove --thorough` for the proofs, and `stet test --thorough --scripts` for the tests.
+
+A module's own tests are beside it in src/. Those that run the whole command are in src/main.tests and
+src/end_to_end/, which has a file for each subject. Most of those check that a pipe and a replay agree.
+
+Besides worked examples, there are three kinds of test:
+- Some damage a feed with wrong bytes, dropouts, lost parts and shuffled repeats, and judge the answer
+  by what was really sent. They leave out the noise that can't be noticed.
+- Some compare the reports, changes, bulletins and roll call of generated feeds with the plain version
+  in src/plain.tests. That version shares the cutter and the history with the program.
+- The scripts in test/ give the built program large and noisy feeds and a socket that's reset. One of
+  them runs the commands in this file, and checks that they print what's shown.
 
 ## Speed
 `python3 bench/feed.py FILE` writes three weeks of feed: 674 MB, with 5 million different reports.
