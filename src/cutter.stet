@@ -122,7 +122,7 @@ pub fn Cutter.read(edit self, lines: [u8]) -> List<Event> {
     @end_span(span, lines, found.start, if is_closed { :closed } else { :cut })
     proof cuts.stays_open(lines, found.start, found.end)
     span = Span { start: found.end }
-    if found.kind is :separator { @bare_signal_line = none }
+    if found.kind is :separator { @bare_signal_line = none }  // A `=` isn't a blank.
     if found.kind is :line_end { @line += 1 }
     if found.kind is :start_signal | :end_signal { @read_signal(found.kind is :start_signal) }
   }
@@ -236,7 +236,7 @@ fn Cutter.read_signal(edit self, is_start: Bool) {
   if is_start {
     @close_unended()
   } else if @open.take() is some(heading) and not @skipped_text {
-    // Nothing else needs this event, and one for every part would slow every feed.
+    // The event only serves to find what's outstanding, and one for every part would be slow.
     if can_be_outstanding(heading.bulletin.revision) { @events.push(:read_through(heading)) }
   }
 

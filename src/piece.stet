@@ -254,7 +254,7 @@ fn Piece.merit(self, versions: Map<Wording, Version>) -> (Int, Int, Int) {
 
 // The line of the first version that isn't shown.
 pub inline fn Kept.rival_line(self) -> Int? {
-  if @versions.is_empty() { return none }
+  if @versions.is_empty() { return none }  // This is quicker than starting the loop.
   for _, version in @versions {
     if version.first != @piece { return version.first.line }
   }
