@@ -334,7 +334,10 @@ fn Cutter.end_span(edit self, span: Span, lines: [u8], end: Size, ending: Ending
   proof cuts.stays_open(lines, span.start, end)
   proof headings_end_span(lines, span, text_start, text_end, end)
   station = span.station else {
-    @read_other_text(text, text_end, has_separator: lines.get(end) == '=')
+    if not is_bare {
+      @read_other_text(text, text_end, has_separator: lines.get(end) == '=')
+    }
+
     proof cuts.opens(lines, text_start, text_end)
     proof cuts.stays_open(lines, text_end, end)
     return
@@ -387,11 +390,11 @@ fn Cutter.read_other_text(edit self, text: [u8], end: Size, has_separator: Bool)
     }
   }
 
-  if text.is_empty() { return }
   (noise, found) = heading.parse_at_end(text) else {
     @note(damage.unreadable(text))
     @skipped_text = true
-    if could_be_heading(text, has_separator) and @open.take() is some(open) {
+    if @open is some(open) and could_be_heading(text, has_separator) {
+      @open = none
       @note(:abandoned(open))
     }
 
